@@ -37,3 +37,10 @@ pub fn Bins.each_near(self, at: Vec2, reach: F32, visit: fn(Size)) {
     }
   }
 }
+
+// Calls `visit` once for each two points that are within `reach` of each other.
+pub fn Bins.each_pair(self, reach: F32, visit: fn(Size, Size)) {
+  for one, point in @points {
+    @each_near(point, reach, other => if one < other { visit(one, other) })
+  }
+}

@@ -65,7 +65,7 @@ pub fn Flow.push(edit self, at: Vec2, velocity: Vec2) {
 // `thickness` runs from 0 for milk to 1 for a pot full of curd, in which currents soon die.
 pub fn Flow.step(edit self, seconds: F32, thickness: F32) {
   @carry_spin(seconds, 1 - mix(0.3, 3, thickness) * tick_seconds)
-  for _ in 0..8 { @relax_stream() }
+  for _ in 0..4 { @relax_stream() }
   @find_velocities()
 }
 

@@ -1,0 +1,41 @@
+// Draws the protein and the fat.
+import gpu
+import graphics { RenderPass }
+import shading { Quad, Rgba, Vec2, rgb, smoothstep, white }
+import ../pot/fat { Bead }
+import ../pot/specks { Speck }
+import ./camera { View }
+import ./shapes
+
+data Ball { at: Vec2, radius: F32 }
+
+pub fn draw_specks(edit pass: RenderPass, protein: gpu.Buffer<Speck>, view: View) {
+  pass.draw_quads(
+    protein,
+    :alpha,
+    speck => Quad.square(speck.body.at, 0.6),
+    (pixel, speck) => speck_color(pixel.position_2d(), speck, view),
+  )
+}
+
+fn speck_color(at: Vec2, speck: Speck, view: View) -> Rgba {
+  white.with_alpha(view.cover((at - speck.body.at).length() - 0.22))
+}
+
+pub fn draw_fat(edit pass: RenderPass, beads: [Bead], view: View) {
+  pass.draw_quads(
+    gpu.Buffer.of(beads.map(bead => Ball { at: bead.body.at, radius: bead.radius })),
+    :alpha,
+    ball => Quad.square(ball.at, ball.radius + view.pixel),
+    (pixel, ball) => bead_color(pixel.position_2d(), ball, view),
+  )
+}
+
+// A bead is a little lens, so it glints toward the lamp and glows on the far side.
+fn bead_color(at: Vec2, ball: Ball, view: View) -> Rgba {
+  offset = (at - ball.at) / ball.radius
+  gold = rgb(1, 0.56, 0.03).mix(rgb(0.62, 0.22, 0.005), smoothstep(0.55, 1, offset.length()))
+  glow = rgb(0.3, 0.3, 0.08) * shapes.ball_light(offset * -1.3).powi(4)
+  glint = smoothstep(0.93, 0.99, shapes.ball_light(offset * 1.4))
+  (gold + glow).mix(white, glint * 0.85).with_alpha(view.cover((offset.length() - 1) * ball.radius))
+}
