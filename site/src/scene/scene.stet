@@ -2,30 +2,34 @@
 import browser
 import gpu
 import graphics { Frame }
-import shading { Camera2d, black, rgb }
+import shading { Camera2d, black }
 import ../pot/pot { Pot }
 import ../pot/time
-import ../pot/vessel
 import ./camera { View }
+import ./copper
+import ./milk
+import ./room
 import ./solids
 
 pub fn draw(canvas: HTMLCanvasElement, pot: Pot, shown: Camera2d) {
-  frame = Frame(canvas)
+  var frame = Frame(canvas)
   view = View {
     camera: shown,
     pixel: shown.size.y / F32(frame.height),
     seconds: time.seconds(pot.tick),
   }
 
+  protein = gpu.Buffer.of(pot.specks)
+  speck_map = milk.map_specks(edit frame, protein, view)
   frame.render_to_screen(black, (edit pass) => {
     pass.camera = shown
-    pass.fill(pixel => if vessel.is_in_milk(pixel.position_2d()) {
-      rgb(0.2, 0.3, 0.4)
-    } else {
-      black
+    pass.fill(pixel => {
+      at = pixel.position_2d()
+      empty_pot = copper.paint(room.color_at(at, view), at, view)
+      milk.paint(empty_pot, at, speck_map.sample(pixel.uv), view)
     })
 
-    solids.draw_specks(edit pass, gpu.Buffer.of(pot.specks), view)
+    solids.draw_specks(edit pass, protein, view)
     solids.draw_fat(edit pass, pot.beads, view)
   })
 }

@@ -1,0 +1,51 @@
+// Draws the liquid. It's as cloudy as the loose specks in it make it.
+import gpu
+import graphics { Frame, Texture }
+import shading {
+  Quad, Rgb, Rgba, Vec2, exp, noise, rgb, rgba, saturate, sin, smoothstep, transparent, vec2,
+}
+import ../pot/specks { Speck }
+import ../pot/vessel
+import ./camera { View }
+import ./copper
+
+const cloud_reach: F32 = 3.4
+
+// A smooth hill that's 1 in the middle, and 0 from `reach` on.
+fn hill(offset: Vec2, reach: F32) -> F32 {
+  saturate(1 - offset.length_squared() / (reach * reach)).powi(2)
+}
+
+// A map of the picture, whose red is how many loose specks are near each pixel.
+pub fn map_specks(edit frame: Frame, protein: gpu.Buffer<Speck>, view: View) -> Texture {
+  (width, height) = (max(frame.width / 4, 1), max(frame.height / 4, 1))
+  frame.render_to_texture(width, height, transparent, (edit pass) => {
+    pass.camera = view.camera
+    pass.draw_quads(
+      protein,
+      :sum,
+      speck => Quad.square(speck.body.at, cloud_reach),
+      (pixel, speck) => rgba(hill(pixel.position_2d() - speck.body.at, cloud_reach), 0, 0, 0),
+    )
+  })
+}
+
+// Paints the liquid over the color that's behind it. `nearby` is this pixel of the specks' map.
+pub fn paint(behind: Rgb, at: Vec2, nearby: Rgba, view: View) -> Rgb {
+  down = at.y + 0.2 + sin(at.x * 0.5 + view.seconds * 1.3) * sin(at.x * 0.21 - view.seconds) * 0.14
+  wet = view.cover(max(-down, vessel.distance(at)))
+  if wet == 0 { return behind }
+
+  milk = rgb(0.5, 0.58, 0.66).mix(rgb(0.25, 0.34, 0.47), saturate(at.y / vessel.depth))
+  liquid = whey(at, view.seconds).mix(milk, 1 - exp(nearby.r * -0.28))
+  shade = 0.6 + 0.4 * smoothstep(0.5, -3, vessel.distance(at))
+  behind.mix(liquid * shade + rgb(0.4, 0.4, 0.3) * smoothstep(0.35, 0, down), wet)
+}
+
+// Whey is clear and a greenish gold, so lamplight slants through it to the far wall.
+fn whey(at: Vec2, seconds: F32) -> Rgb {
+  slant = at.x - at.y * 0.45
+  beams = noise(vec2(slant * 0.22, seconds * 0.25)) * noise(vec2(slant * 0.6, seconds * 0.4 + 7))
+  light = exp(at.y * -0.06) * (0.75 + beams * 0.9)
+  rgb(0.025, 0.04, 0.012) + rgb(0.2, 0.2, 0.035) * light + copper.far_wall(at) * 0.06
+}
