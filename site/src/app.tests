@@ -1,13 +1,32 @@
-import test_tabs { css, open_blank_tab, wait }
+import test_tabs { TestColor, wait }
+import ./playing { color_at, look_after }
 
-test "the milk is drawn" with test_tabs {
-  tab = open_blank_tab()
-  tab.add_gpu()
-  tab.resize(480, 360)
-  tab.visit("/")
-  tab.set_gpu_drawing(false)
-  wait(3s)
-  tab.set_gpu_drawing(true)
-  wait(50ms)
-  expect tab.color_at(css("canvas"), 240.0, 200.0).g > 100
+with test_tabs
+
+fn is_pale(color: TestColor) -> Bool { color.r > 150 and color.g > 150 and color.b > 130 }
+fn is_crimson(color: TestColor) -> Bool { color.r > color.g + 40 and color.b > color.g }
+fn is_brown(color: TestColor) -> Bool { color.r > color.g + 20 and color.g > color.b + 20 }
+
+test "rennet leaves the dropper, and stains the milk under it" {
+  set_time_limit(5m)
+  tab = playing.open()
+  playing.point_at(tab, 50.0, -6.0)
+  look_after(tab, 1s)
+  expect is_crimson(color_at(tab, 51.2, -10.0))
+  expect not is_crimson(color_at(tab, 50.0, 5.0))
+
+  playing.drag(tab, [(50.0, -6.0)])
+  look_after(tab, 600ms)
+  wait(300ms)
+  expect [3.0, 5.0, 7.0].any(y => is_crimson(color_at(tab, 50.0, y)))
+  expect [3.0, 5.0, 7.0].any(y => is_pale(color_at(tab, 16.0, y)))
+}
+
+test "the spoon is drawn at the pointer" {
+  set_time_limit(5m)
+  tab = playing.open()
+  tab.click("Stir")
+  playing.point_at(tab, 40.0, -8.0)
+  look_after(tab, 1s)
+  expect is_brown(color_at(tab, 40.0, -8.0)) and not is_brown(color_at(tab, 30.0, -8.0))
 }

@@ -8,7 +8,7 @@ pub const spacing: F32 = 1.5
 pub const columns = 45
 pub const rows = 23
 
-const spoon_reach: F32 = 5
+const spoon_reach: F32 = 9
 
 // Each list has an item for each node, in rows from the top. `inner` numbers the nodes that aren't
 // on a wall or the surface.
@@ -39,10 +39,13 @@ fn locate(at: Vec2) -> (Int, F32, F32) {
   (row * columns + column, x - F32(column), y - F32(row))
 }
 
-pub fn Flow.velocity_at(self, at: Vec2) -> Vec2 {
+pub fn Flow.velocity_at(self, at: Vec2) -> Vec2 { interpolate(@velocities, at) }
+
+// Blends the velocities at the four nodes around a place. A shader calls this too.
+pub fn interpolate(velocities: [Vec2], at: Vec2) -> Vec2 {
   (node, across, down) = locate(at)
-  upper = @velocities[node].mix(@velocities[node + 1], across)
-  lower = @velocities[node + columns].mix(@velocities[node + columns + 1], across)
+  upper = velocities[node].mix(velocities[node + 1], across)
+  lower = velocities[node + columns].mix(velocities[node + columns + 1], across)
   upper.mix(lower, down)
 }
 
@@ -58,7 +61,7 @@ pub fn Flow.push(edit self, at: Vec2, velocity: Vec2) {
   slip = velocity - @velocity_at(at)
   for node in @inner {
     offset = place_of(node) - at
-    @spin[node] += slip.cross(offset) * smoothstep(spoon_reach, 0, offset.length()) * 0.03
+    @spin[node] += slip.cross(offset) * smoothstep(spoon_reach, 0, offset.length()) * 0.014
   }
 }
 

@@ -1,13 +1,17 @@
 // One batch of milk, and all that happens to it.
 import random { Rng }
+import shading { Vec2 }
 import ../rules/ledger { Ledger }
 import ./bins { Bins }
 import ./body { Body }
 import ./fat { Bead }
 import ./flow { Flow }
+import ./rennet { Rennet }
 import ./specks { Speck }
 import ./time
 import ./vessel
+
+const fastest_stir: F32 = 35
 
 // A speck or a bead has the same number here as in its ledger.
 pub type Pot {
@@ -16,6 +20,7 @@ pub type Pot {
   pub readonly protein: Ledger,
   pub readonly fat: Ledger,
   pub readonly flow: Flow = Flow(),
+  pub readonly rennet: Rennet = Rennet(),
   pub readonly tick: Int = 0,
   rng: Rng,
 }
@@ -35,12 +40,24 @@ pub fn Pot.new(seed: Int) -> Pot {
   }
 }
 
+pub fn Pot.drip(edit self, hand: Vec2) { @rennet.drip(hand) }
+
+// Moves the spoon through the milk for one tick.
+pub fn Pot.stir(edit self, at: Vec2, velocity: Vec2) {
+  if not vessel.is_in_milk(at) { return }
+  @flow.push(at, velocity * (fastest_stir / max(velocity.length(), fastest_stir)))
+}
+
 // Moves everything on by one tick.
 pub fn Pot.step(edit self) {
   @tick += 1
   @flow.step(time.seconds(@tick), 0)
+  @rennet.step(edit @flow, edit @rng)
   @drift()
-  @settle(Bins(@specks.map(speck => speck.body.at)))
+  nearby = Bins(@specks.map(speck => speck.body.at))
+  @rennet.touch(edit @specks, nearby)
+  for edit speck in @specks { speck.ripen() }
+  @settle(nearby)
 }
 
 fn Pot.drift(edit self) {

@@ -3,6 +3,7 @@ import random { Rng }
 import ./bins { Bins }
 import ./body { Body }
 import ./flow { Flow }
+import ./time { tick_seconds }
 
 pub const count = 1650
 pub const radius: F32 = 0.32
@@ -10,10 +11,19 @@ pub const radius: F32 = 0.32
 // In tenths of a gram. Together the specks weigh 330 g, as the protein in ten liters of milk does.
 pub const weight: u8 = 2
 
-pub data Speck { body: Body }
+const seconds_to_turn_sticky: F32 = 9
+
+// `stickiness` rises from 0 to 1 after the speck has met rennet.
+pub data Speck { body: Body, has_met_rennet: Bool = false, stickiness: F32 = 0 }
 
 pub fn Speck.drift(edit self, flow: Flow, edit rng: Rng) {
   @body.drift(flow, body.jitter(edit rng) * 5)
+}
+
+pub fn Speck.ripen(edit self) {
+  if @has_met_rennet {
+    @stickiness = min(@stickiness + tick_seconds / seconds_to_turn_sticky, 1)
+  }
 }
 
 // Pushes apart the specks that overlap.

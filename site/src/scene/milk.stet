@@ -30,14 +30,18 @@ pub fn map_specks(edit frame: Frame, protein: gpu.Buffer<Speck>, view: View) -> 
   })
 }
 
-// Paints the liquid over the color that's behind it. `nearby` is this pixel of the specks' map.
-pub fn paint(behind: Rgb, at: Vec2, nearby: Rgba, view: View) -> Rgb {
+// Paints the liquid over the color that's behind it. `nearby` and `swirl` are from the maps
+// of the specks and the swirls.
+pub fn paint(behind: Rgb, at: Vec2, nearby: Rgba, swirl: Rgba, view: View) -> Rgb {
   down = at.y + 0.2 + sin(at.x * 0.5 + view.seconds * 1.3) * sin(at.x * 0.21 - view.seconds) * 0.14
   wet = view.cover(max(-down, vessel.distance(at)))
   if wet == 0 { return behind }
 
-  milk = rgb(0.5, 0.58, 0.66).mix(rgb(0.25, 0.34, 0.47), saturate(at.y / vessel.depth))
-  liquid = whey(at, view.seconds).mix(milk, 1 - exp(nearby.r * -0.28))
+  milk = rgb(0.74, 0.74, 0.7)
+    .mix(rgb(0.36, 0.46, 0.6), saturate(at.y / vessel.depth * 0.6 + 0.2 + swirl.b * 0.9))
+  liquid = whey(at, view.seconds)
+    .mix(milk, 1 - exp(nearby.r * -0.4))
+    .mix(rgb(0.85, 0.1, 0.3), (1 - exp(-swirl.r)) * (0.15 + 0.75 * saturate(nearby.r / 5)))
   shade = 0.6 + 0.4 * smoothstep(0.5, -3, vessel.distance(at))
   behind.mix(liquid * shade + rgb(0.4, 0.4, 0.3) * smoothstep(0.35, 0, down), wet)
 }

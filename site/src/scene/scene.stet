@@ -3,15 +3,19 @@ import browser
 import gpu
 import graphics { Frame }
 import shading { Camera2d, black }
-import ../pot/pot { Pot }
+import ../dairy { Dairy }
 import ../pot/time
 import ./camera { View }
 import ./copper
 import ./milk
 import ./room
 import ./solids
+import ./swirls
+import ./tools
 
-pub fn draw(canvas: HTMLCanvasElement, pot: Pot, shown: Camera2d) {
+// `elapsed` is the seconds since the last frame.
+pub fn draw(canvas: HTMLCanvasElement, dairy: Dairy, shown: Camera2d, elapsed: F32) {
+  pot = dairy.pot
   var frame = Frame(canvas)
   view = View {
     camera: shown,
@@ -21,15 +25,18 @@ pub fn draw(canvas: HTMLCanvasElement, pot: Pot, shown: Camera2d) {
 
   protein = gpu.Buffer.of(pot.specks)
   speck_map = milk.map_specks(edit frame, protein, view)
+  swirl_map = swirls.advance(edit frame, pot, view.seconds, elapsed)
   frame.render_to_screen(black, (edit pass) => {
     pass.camera = shown
     pass.fill(pixel => {
       at = pixel.position_2d()
       empty_pot = copper.paint(room.color_at(at, view), at, view)
-      milk.paint(empty_pot, at, speck_map.sample(pixel.uv), view)
+      milk.paint(empty_pot, at, speck_map.sample(pixel.uv), swirls.read(swirl_map, at), view)
     })
 
+    tools.draw_rennet(edit pass, pot.rennet, view)
     solids.draw_specks(edit pass, protein, view)
     solids.draw_fat(edit pass, pot.beads, view)
+    tools.draw(edit pass, dairy.hand, pot.rennet, view)
   })
 }

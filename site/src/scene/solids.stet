@@ -1,7 +1,7 @@
 // Draws the protein and the fat.
 import gpu
 import graphics { RenderPass }
-import shading { Quad, Rgba, Vec2, rgb, smoothstep, white }
+import shading { Quad, Rgba, Vec2, cos, rgb, smoothstep, white }
 import ../pot/fat { Bead }
 import ../pot/specks { Speck }
 import ./camera { View }
@@ -18,8 +18,13 @@ pub fn draw_specks(edit pass: RenderPass, protein: gpu.Buffer<Speck>, view: View
   )
 }
 
+// A speck blushes when it meets rennet, and grows burrs as it turns sticky.
 fn speck_color(at: Vec2, speck: Speck, view: View) -> Rgba {
-  white.with_alpha(view.cover((at - speck.body.at).length() - 0.22))
+  offset = at - speck.body.at
+  blush = smoothstep(0, 0.12, speck.stickiness)
+  burrs = cos(offset.y.atan2(offset.x) * 5 + speck.body.at.x * 3) * 0.07 + 0.06
+  color = white.mix(rgb(1, 0.36, 0.36), blush) * (0.75 + shapes.ball_light(offset * 3) * 0.35)
+  color.with_alpha(view.cover(offset.length() - 0.23 - burrs * blush))
 }
 
 pub fn draw_fat(edit pass: RenderPass, beads: [Bead], view: View) {

@@ -1,0 +1,30 @@
+import shading { vec2 }
+
+fn run_for(edit dairy: Dairy, ticks: Int) {
+  for _ in 0..ticks { dairy.step() }
+}
+
+test "a tap gives one drop, and holding gives more until the dropper is empty" {
+  var dairy = Dairy(1)
+  dairy.perform(:press(vec2(30, 10)))
+  dairy.perform(:release)
+  run_for(edit dairy, 60)
+  expect (dairy.pot.rennet.drops_left, dairy.pot.rennet.motes.size) == (11, 36)
+
+  dairy.perform(:press(vec2(-50, 10)))
+  run_for(edit dairy, 400)
+  expect (dairy.pot.rennet.drops_left, dairy.pot.rennet.motes.size) == (0, 12 * 36)
+}
+
+test "the spoon only stirs while it's pressed" {
+  is_pressed = each(false, true)
+  var dairy = Dairy(1)
+  dairy.perform(:pick_up(:spoon))
+  if is_pressed { dairy.perform(:press(vec2(20, 16))) }
+  for k in 0..20 {
+    dairy.perform(:move_to(vec2(20 + F32(k) / 2, 16)))
+    dairy.step()
+  }
+
+  expect (dairy.pot.flow.velocity_at(vec2(29, 16)).x > 5) == is_pressed
+}

@@ -1,0 +1,44 @@
+// The cheesemaker's hand, and what the tool in it does to the pot.
+import shading { Vec2, vec2 }
+import ./pot/pot { Pot }
+import ./pot/time { tick_seconds }
+
+pub type Tool = dropper | spoon
+
+const ticks_between_drops = 24
+
+// `velocity` is smoothed, since a pointer's moves don't come evenly.
+pub type Hand {
+  pub readonly tool: Tool = :dropper,
+  pub readonly at: Vec2,
+  pub readonly velocity: Vec2 = Vec2.zero(),
+  pub readonly is_pressed: Bool = false,
+  pub readonly ticks_pressed: Int = 0,
+  at_last_tick: Vec2,
+}
+
+pub fn Hand.new() -> Hand { Hand { at: vec2(20, -8), at_last_tick: vec2(20, -8) } }
+
+pub fn Hand.pick_up(edit self, tool: Tool) { (@tool, @is_pressed) = (tool, false) }
+
+pub fn Hand.move_to(edit self, at: Vec2) { @at = at }
+
+// A finger that lands somewhere new hasn't swept through the pot on its way there.
+pub fn Hand.press(edit self, at: Vec2, edit pot: Pot) {
+  self = Hand { tool: @tool, at, at_last_tick: at, is_pressed: true }
+  if @tool == :dropper { pot.drip(at) }
+}
+
+pub fn Hand.release(edit self) { @is_pressed = false }
+
+pub fn Hand.step(edit self, edit pot: Pot) {
+  @velocity = @velocity.mix((@at - @at_last_tick) / tick_seconds, 0.25)
+  @at_last_tick = @at
+  if not @is_pressed { return }
+
+  @ticks_pressed += 1
+  match @tool {
+    :dropper => if @ticks_pressed % ticks_between_drops == 0 { pot.drip(@at) }
+    :spoon => pot.stir(@at, @velocity)
+  }
+}

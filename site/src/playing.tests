@@ -1,0 +1,67 @@
+// Helpers for tests that play the page. Their places are in the pot's units.
+import test_tabs { BrowserTab, TestColor, css, open_blank_tab, wait }
+
+// Drawing is slow in software, so it's off until a test looks.
+pub fn open(width: Int = 860, height: Int = 540) -> BrowserTab {
+  tab = open_blank_tab()
+  tab.add_gpu()
+  tab.resize(width, height)
+  tab.set_frame_rate(15)
+  tab.visit("/")
+  tab.set_gpu_drawing(false)
+  wait(200ms)
+  tab
+}
+
+// Lets some time pass unseen, and then draws.
+pub fn look_after(tab: BrowserTab, time: Duration) {
+  tab.set_gpu_drawing(false)
+  wait(time)
+  tab.set_gpu_drawing(true)
+  wait(140ms)
+}
+
+// This is worked out apart from the camera's code, so that it checks where things are drawn.
+fn pixel_of(tab: BrowserTab, x: F64, y: F64) -> (F64, F64) {
+  canvas = tab.bounding_box(css("canvas"))
+  scale = min(canvas.height / 70.0, canvas.width / 76.0)
+  (canvas.width / 2.0 + (x - 33.0) * scale, canvas.height / 2.0 + (y - 11.0) * scale)
+}
+
+pub fn color_at(tab: BrowserTab, x: F64, y: F64) -> TestColor {
+  (column, row) = pixel_of(tab, x, y)
+  tab.color_at(css("canvas"), column, row)
+}
+
+pub fn point_at(tab: BrowserTab, x: F64, y: F64) {
+  (column, row) = pixel_of(tab, x, y)
+  tab.point_at(css("canvas"), column, row)
+}
+
+// Presses at the first place, moves through the rest with a pause at each, and lets go.
+pub fn drag(tab: BrowserTab, places: [(F64, F64)], pause: Duration = 70ms) {
+  tab.set_gpu_drawing(false)
+  for k, (x, y) in places {
+    point_at(tab, x, y)
+    if k == 0 { tab.pointer_down() }
+    wait(pause)
+  }
+
+  tab.pointer_up()
+}
+
+pub fn drip_across(tab: BrowserTab) {
+  tab.click("Drip")
+  drag(tab, List.filled_by(12, k => (3.0 + F64(k) * 5.5, -7.0)), pause: 400ms)
+}
+
+pub fn stir(tab: BrowserTab) {
+  tab.click("Stir")
+  drag(
+    tab,
+    List.filled_by(
+      60,
+      k => (33.0 + (F64(k) * 0.16).sin() * 25.0, 16.0 + (F64(k) * 0.32).sin() * 11.0),
+    ),
+  )
+}

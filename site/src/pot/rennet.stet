@@ -1,0 +1,64 @@
+// The curdling agent. It falls in drops, and each drop plunges into the milk and breaks up into
+// motes. Rennet is an enzyme, so a mote is never used up.
+import random { Rng }
+import shading { Vec2, clamp, vec2 }
+import ./bins { Bins }
+import ./body { Body }
+import ./flow { Flow }
+import ./specks { Speck }
+import ./time { tick_seconds }
+import ./vessel
+
+pub const drops_per_batch = 12
+const motes_per_drop = 36
+const motes_per_tick = 2
+
+// A speck has met a mote once they're this close.
+pub const reach: F32 = 0.9
+
+pub data Drop { at: Vec2, speed: F32 = 0, motes: Int = motes_per_drop }
+
+pub type Rennet {
+  pub readonly drops_left: Size = drops_per_batch,
+  pub readonly drops: List<Drop> = [],
+  pub readonly motes: List<Body> = [],
+}
+
+pub fn Rennet.new() -> Rennet { Rennet {} }
+
+// The dropper is held over the pot, however near or far the hand is.
+pub fn dropper_tip(hand: Vec2) -> Vec2 {
+  vec2(clamp(hand.x, 2, vessel.width - 2), clamp(hand.y, -10, -6))
+}
+
+pub fn Rennet.drip(edit self, hand: Vec2) {
+  if @drops_left == 0 { return }
+  @drops_left -= 1
+  @drops.push(Drop { at: dropper_tip(hand) })
+}
+
+pub fn Rennet.step(edit self, edit flow: Flow, edit rng: Rng) {
+  for edit drop in @drops {
+    drop.speed += 50 * tick_seconds
+    drop.at.y += drop.speed * tick_seconds
+    if drop.at.y < 0 { continue }
+    flow.push(drop.at, vec2(0, drop.speed * 0.3))
+    for _ in 0..motes_per_tick {
+      @motes.push(Body.resting(drop.at + body.jitter(edit rng) * 0.8))
+    }
+
+    drop.motes -= motes_per_tick
+  }
+
+  @drops.retain(drop => drop.motes > 0)
+  for edit mote in @motes {
+    mote.drift(flow, body.jitter(edit rng) * 14)
+    mote.at = vessel.confine(mote.at, 0.2)
+  }
+}
+
+pub fn Rennet.touch(self, edit protein: List<Speck>, nearby: Bins) {
+  for mote in @motes {
+    nearby.each_near(mote.at, reach, speck => { protein[speck].has_met_rennet = true })
+  }
+}

@@ -1,0 +1,68 @@
+// Runs the dairy. Its state is all on the CPU, so it outlasts a GPU that's lost.
+import browser
+import gpu
+import graphics
+import shading { Vec2, vec2 }
+import ./dairy { Act, Dairy }
+import ./hand { Tool }
+import ./pot/time
+import ./scene/camera
+import ./scene/scene
+
+pub var has_gpu: Bool? = none
+pub var tool = Tool.dropper
+
+var screen: HTMLCanvasElement? = none
+var shown = camera.frame(1)
+var waiting_acts: List<Act> = []
+
+pub fn draw_on(canvas: HTMLCanvasElement) { @screen = canvas }
+
+// The act is performed at the next frame.
+pub fn perform(act: Act) { @waiting_acts.push(act) }
+
+// The place in the dairy that's under a pointer on the canvas.
+pub fn place_of(event: PointerEvent) -> Vec2 {
+  camera.place_at(
+    @shown,
+    vec2(F32(event.x / max(event.width, 1.0)), F32(event.y / max(event.height, 1.0))),
+  )
+}
+
+// A browser may take its GPU away, as after a long sleep, and then have none for a while.
+task find_gpu {
+  loop {
+    @has_gpu = await gpu.start()
+    if @has_gpu == true {
+      await gpu.lost()
+      @has_gpu = none
+    }
+
+    await sleep(2s)
+  }
+}
+
+task play {
+  var dairy = Dairy(Random.below(1_000_000))
+  var last_frame = await Window.next_frame(), ticks_due = 0.25
+  loop {
+    now = await Window.next_frame()
+
+    // A hidden tab gets no frames, so the gap is limited.
+    ticks_due = min(ticks_due + (now - last_frame) * F64(time.ticks_per_second) / 1000.0, 4.25)
+    ticks = ticks_due.to_int_clamped(0, 4)
+    (last_frame, ticks_due) = (now, ticks_due - F64(ticks))
+
+    for act in replace(edit @waiting_acts, []) { dairy.perform(act) }
+    for _ in 0..ticks { dairy.step() }
+    @tool = dairy.hand.tool
+    if @has_gpu == true and ticks > 0 { draw(dairy, ticks) }
+  }
+}
+
+fn draw(dairy: Dairy, ticks_passed: Int) {
+  canvas = @screen else return
+  graphics.resize_to_display(canvas)
+  @shown = camera.frame(F32(canvas.width) / F32(max(canvas.height, 1)))
+  scene.draw(canvas, dairy, @shown, time.seconds(ticks_passed))
+}
