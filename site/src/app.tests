@@ -5,6 +5,7 @@ with test_tabs
 
 fn is_pale(color: TestColor) -> Bool { color.r > 150 and color.g > 150 and color.b > 130 }
 fn is_crimson(color: TestColor) -> Bool { color.r > color.g + 40 and color.b > color.g }
+fn is_blue(color: TestColor) -> Bool { color.b > color.r + 60 }
 fn is_brown(color: TestColor) -> Bool { color.r > color.g + 20 and color.g > color.b + 20 }
 
 test "rennet leaves the dropper, and stains the milk under it" {
@@ -29,4 +30,18 @@ test "the spoon is drawn at the pointer" {
   playing.point_at(tab, 40.0, -8.0)
   look_after(tab, 1s)
   expect is_brown(color_at(tab, 40.0, -8.0)) and not is_brown(color_at(tab, 30.0, -8.0))
+}
+
+test "a batch is made by hand" {
+  set_time_limit(10m)
+  tab = playing.open()
+  playing.drip_across(tab)
+  playing.stir(tab)
+  playing.point_at(tab, 69.0, 20.0)
+  look_after(tab, 25s)
+
+  // A line down the pot crosses strands of the web, the whey between them, and the blue chain.
+  down_the_web = playing.colors_along(tab, (30.0, 0.0), (30.0, 33.0), 100)
+  expect down_the_web.count(is_pale) > 20 and down_the_web.count(color => color.b < 130) > 20
+  expect 1 <= down_the_web.count(is_blue) < 15
 }

@@ -65,3 +65,19 @@ pub fn stir(tab: BrowserTab) {
     ),
   )
 }
+
+// The colors at evenly spaced places along a line.
+pub fn colors_along(
+  tab: BrowserTab,
+  from: (F64, F64),
+  to: (F64, F64),
+  count: Int,
+) -> List<TestColor> {
+  var colors = List<TestColor>()
+  for k in 0..count {
+    along = F64(k) / F64(count - 1)
+    colors.push(color_at(tab, from.0 + (to.0 - from.0) * along, from.1 + (to.1 - from.1) * along))
+  }
+
+  colors
+}

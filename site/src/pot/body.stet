@@ -11,7 +11,8 @@ const gravity: F32 = 12
 const drag: F32 = 0.1
 
 // A body's speed is how far it has come from where it `was` a tick ago. So moving `at` to settle a
-// collision or a bond changes its speed too.
+// collision or a bond changes its speed too. The current carries both places alike, so that it
+// gives no momentum, which would fling every body out of the eddies.
 pub data Body { at: Vec2, was: Vec2 }
 
 pub fn Body.resting(at: Vec2) -> Body { Body { at, was: at } }
@@ -34,12 +35,13 @@ pub fn jitter(edit rng: Rng) -> Vec2 {
 // In the air it falls.
 pub fn Body.drift(edit self, flow: Flow, own_velocity: Vec2) {
   last_move = @at - @was
-  @was = @at
-  if @at.y < 0.3 {
-    @at += last_move * 0.97 + vec2(0, gravity * tick_seconds * tick_seconds)
-  } else {
-    @at += last_move.mix((flow.velocity_at(@at) + own_velocity) * tick_seconds, drag)
-  }
+  @was = if @at.y < 0 { @at } else { flow.carry(@at) }
+  @at = @was
+    + if @at.y < 0.3 {
+      last_move * 0.97 + vec2(0, gravity * tick_seconds * tick_seconds)
+    } else {
+      last_move.mix(own_velocity * tick_seconds, drag)
+    }
 }
 
 // How far `one` has to move, away from `other`, to be at least `gap` from it.

@@ -41,6 +41,12 @@ fn locate(at: Vec2) -> (Int, F32, F32) {
 
 pub fn Flow.velocity_at(self, at: Vec2) -> Vec2 { interpolate(@velocities, at) }
 
+// Where the current takes something in one tick.
+pub fn Flow.carry(self, at: Vec2) -> Vec2 {
+  halfway = at + @velocity_at(at) * (tick_seconds / 2)
+  at + @velocity_at(halfway) * tick_seconds
+}
+
 // Blends the velocities at the four nodes around a place. A shader calls this too.
 pub fn interpolate(velocities: [Vec2], at: Vec2) -> Vec2 {
   (node, across, down) = locate(at)

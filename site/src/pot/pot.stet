@@ -2,15 +2,18 @@
 import random { Rng }
 import shading { Vec2 }
 import ../rules/ledger { Ledger }
+import ../rules/web { Web }
 import ./bins { Bins }
 import ./body { Body }
 import ./fat { Bead }
 import ./flow { Flow }
+import ./knitting
 import ./rennet { Rennet }
 import ./specks { Speck }
 import ./time
 import ./vessel
 
+const spoon_radius: F32 = 3
 const fastest_stir: F32 = 35
 
 // A speck or a bead has the same number here as in its ledger.
@@ -19,6 +22,7 @@ pub type Pot {
   pub readonly beads: List<Bead>,
   pub readonly protein: Ledger,
   pub readonly fat: Ledger,
+  pub readonly web: Web,
   pub readonly flow: Flow = Flow(),
   pub readonly rennet: Rennet = Rennet(),
   pub readonly tick: Int = 0,
@@ -36,28 +40,53 @@ pub fn Pot.new(seed: Int) -> Pot {
     beads,
     protein: Ledger(List.filled(specks.count, specks.weight)),
     fat: Ledger(fat_weights),
+    web: Web(specks.count),
     rng,
   }
 }
 
 pub fn Pot.drip(edit self, hand: Vec2) { @rennet.drip(hand) }
 
-// Moves the spoon through the milk for one tick.
+// Moves the spoon for one tick. Milk flows round it, but curd is shoved along.
 pub fn Pot.stir(edit self, at: Vec2, velocity: Vec2) {
   if not vessel.is_in_milk(at) { return }
-  @flow.push(at, velocity * (fastest_stir / max(velocity.length(), fastest_stir)))
+  limited = velocity * (fastest_stir / max(velocity.length(), fastest_stir))
+  @flow.push(at, limited)
+  for edit speck in @specks {
+    if (speck.body.at - at).length() < spoon_radius {
+      speck.body.at += limited * (time.tick_seconds * 0.15 * speck.curdled)
+    }
+  }
 }
 
 // Moves everything on by one tick.
 pub fn Pot.step(edit self) {
   @tick += 1
-  @flow.step(time.seconds(@tick), 0)
+  @flow.step(time.seconds(@tick), @curd_share())
   @rennet.step(edit @flow, edit @rng)
   @drift()
   nearby = Bins(@specks.map(speck => speck.body.at))
   @rennet.touch(edit @specks, nearby)
-  for edit speck in @specks { speck.ripen() }
+  for index, edit speck in @specks { speck.ripen(@protein.is_in_curd(index)) }
   @settle(nearby)
+
+  // The slower jobs take turns, so that no tick is much longer than the rest.
+  match @tick % 6 {
+    0 => knitting.knit(edit @web, @specks, nearby, @tick, edit @rng)
+    2 => @web.test_the_set()
+    4 => @weigh()
+    else => {}
+  }
+}
+
+// How much of the protein is in the curd, from 0 to 1.
+pub fn Pot.curd_share(self) -> F32 { F32(@protein.in_curd) / F32(@protein.in_milk) }
+
+// Brings the ledgers up to date with the web.
+fn Pot.weigh(edit self) {
+  for speck, is_curd in knitting.find_curd(@web) {
+    @protein.put(speck, if is_curd { :curd } else { :whey })
+  }
 }
 
 fn Pot.drift(edit self) {
@@ -66,6 +95,7 @@ fn Pot.drift(edit self) {
 }
 
 fn Pot.settle(edit self, nearby: Bins) {
+  knitting.pull(edit @web, edit @specks, @tick)
   specks.jostle(edit @specks, nearby)
   fat.jostle(edit @beads)
   for edit bead in @beads {
@@ -74,4 +104,5 @@ fn Pot.settle(edit self, nearby: Bins) {
   }
 
   for edit speck in @specks { speck.body.at = vessel.confine(speck.body.at, specks.radius) }
+  knitting.cling(edit @web, edit @specks)
 }

@@ -39,3 +39,37 @@ test "stirring brings the rennet to more specks" {
   expect stirred.specks.count(speck => speck.has_met_rennet) * 2
     > still.specks.count(speck => speck.has_met_rennet) * 3
 }
+
+// A pot that has had all its rennet stirred in, at the moment that it's declared set.
+fn just_set(seed: Int = 1) -> Pot {
+  var pot = Pot(seed)
+  for k in 0..12 { pot.drip(vec2(3 + F32(k) * 5.5, -6)) }
+  stir_for(edit pot, 6)
+  while not pot.web.is_set() and pot.tick < 3600 { pot.step() }
+  pot
+}
+
+test "a stirred pot sets, by a chain whose ends really touch the walls" {
+  pot = just_set(each(1, 2, 3))
+  chain = (pot.web.span else panic("it never set")).map(speck => pot.specks[speck].body.at)
+  expect 8 < time.seconds(pot.tick) < 30
+  expect chain[0].x > vessel.width - 1 and chain[chain.size - 1].x < 1
+  for k in 1..chain.size { expect (chain[k] - chain[k - 1]).length() < 4 }
+}
+
+test "the web takes up nearly all the protein, and never bonds a pair twice" {
+  var pot = just_set()
+  run_for(edit pot, 25)
+  expect pot.web.is_set() and pot.protein.in_curd > 3000
+  expect Set.of(pot.web.bonds.map(bond => (bond.a, bond.b))).size == pot.web.bonds.size
+  expect pot.web.bonds.all(
+    bond => pot.specks[bond.a].has_met_rennet and pot.specks[bond.b].has_met_rennet
+  )
+}
+
+test "stirring a young web tears it" {
+  var pot = just_set()
+  before = copy pot.web.bonds
+  stir_for(edit pot, 3)
+  expect before.count(bond => not pot.web.bonds.has(bond)) > 20
+}

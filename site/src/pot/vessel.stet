@@ -1,6 +1,7 @@
 // The shape of the pot, seen from the side. x runs from the left wall, and y down from the surface
 // of the milk. One unit is about the distance between two specks.
 import shading { Vec2, clamp, vec2 }
+import ../rules/crossing { Coordinate }
 
 pub const width: F32 = 66
 pub const depth: F32 = 33
@@ -26,3 +27,10 @@ pub fn confine(at: Vec2, radius: F32, floor_y: F32 = depth) -> Vec2 {
 }
 
 pub fn is_in_milk(at: Vec2) -> Bool { at.y > 0 and distance(at) < 0 }
+
+// The rules measure in whole thousandths of a unit.
+pub fn to_fine(length: F32) -> Coordinate {
+  (length * 1000).to_int_clamped(-crossing.max_coordinate, crossing.max_coordinate)
+}
+
+pub fn from_fine(length: Int) -> F32 { F32(length) / 1000 }

@@ -3,8 +3,8 @@
 
 pub type Wall = left | right
 
-// `born` is the tick at which the two specks joined.
-pub data Bond { a: Size, b: Size, born: Int = 0 }
+// `born` is the tick at which the two specks joined, and `length` is how far apart they were.
+pub data Bond { a: Size, b: Size, born: Int = 0, length: Int = 0 }
 
 pub spec fn are_bonded(bonds: [Bond], one: Int, other: Int) -> Bool {
   any bond in bonds {

@@ -1,31 +1,32 @@
 // Draws the liquid. It's as cloudy as the loose specks in it make it.
 import gpu
 import graphics { Frame, Texture }
-import shading {
-  Quad, Rgb, Rgba, Vec2, exp, noise, rgb, rgba, saturate, sin, smoothstep, transparent, vec2,
-}
+import shading { Quad, Rgb, Rgba, Vec2, exp, noise, rgb, rgba, saturate, sin, smoothstep, vec2 }
 import ../pot/specks { Speck }
 import ../pot/vessel
 import ./camera { View }
 import ./copper
+import ./shapes
 
 const cloud_reach: F32 = 3.4
 
-// A smooth hill that's 1 in the middle, and 0 from `reach` on.
-fn hill(offset: Vec2, reach: F32) -> F32 {
-  saturate(1 - offset.length_squared() / (reach * reach)).powi(2)
-}
-
-// A map of the picture, whose red is how many loose specks are near each pixel.
-pub fn map_specks(edit frame: Frame, protein: gpu.Buffer<Speck>, view: View) -> Texture {
+// A map of the picture, whose red is how cloudy the liquid is. That goes by the loose specks near
+// each pixel, and by `looseness`, which is the share of all the specks that are loose.
+pub fn map_specks(
+  edit frame: Frame,
+  protein: gpu.Buffer<Speck>,
+  looseness: F32,
+  view: View,
+) -> Texture {
   (width, height) = (max(frame.width / 4, 1), max(frame.height / 4, 1))
-  frame.render_to_texture(width, height, transparent, (edit pass) => {
+  frame.render_to_texture(width, height, rgba(looseness * looseness * 3, 0, 0, 0), (edit pass) => {
     pass.camera = view.camera
     pass.draw_quads(
       protein,
       :sum,
       speck => Quad.square(speck.body.at, cloud_reach),
-      (pixel, speck) => rgba(hill(pixel.position_2d() - speck.body.at, cloud_reach), 0, 0, 0),
+      (pixel, speck) => rgba((1 - speck.curdled) * (0.12 + looseness * 0.8), 0, 0, 0)
+        * shapes.hill(pixel.position_2d() - speck.body.at, cloud_reach),
     )
   })
 }
@@ -41,7 +42,7 @@ pub fn paint(behind: Rgb, at: Vec2, nearby: Rgba, swirl: Rgba, view: View) -> Rg
     .mix(rgb(0.36, 0.46, 0.6), saturate(at.y / vessel.depth * 0.6 + 0.2 + swirl.b * 0.9))
   liquid = whey(at, view.seconds)
     .mix(milk, 1 - exp(nearby.r * -0.4))
-    .mix(rgb(0.85, 0.1, 0.3), (1 - exp(-swirl.r)) * (0.15 + 0.75 * saturate(nearby.r / 5)))
+    .mix(rgb(0.85, 0.1, 0.3), (1 - exp(-swirl.r)) * saturate(nearby.r / 5) * 0.9)
   shade = 0.6 + 0.4 * smoothstep(0.5, -3, vessel.distance(at))
   behind.mix(liquid * shade + rgb(0.4, 0.4, 0.3) * smoothstep(0.35, 0, down), wet)
 }
@@ -51,5 +52,5 @@ fn whey(at: Vec2, seconds: F32) -> Rgb {
   slant = at.x - at.y * 0.45
   beams = noise(vec2(slant * 0.22, seconds * 0.25)) * noise(vec2(slant * 0.6, seconds * 0.4 + 7))
   light = exp(at.y * -0.06) * (0.75 + beams * 0.9)
-  rgb(0.025, 0.04, 0.012) + rgb(0.2, 0.2, 0.035) * light + copper.far_wall(at) * 0.06
+  rgb(0.03, 0.055, 0.018) + rgb(0.32, 0.27, 0.035) * light + copper.far_wall(at) * 0.06
 }

@@ -7,6 +7,7 @@ import ../dairy { Dairy }
 import ../pot/time
 import ./camera { View }
 import ./copper
+import ./curd
 import ./milk
 import ./room
 import ./solids
@@ -24,19 +25,25 @@ pub fn draw(canvas: HTMLCanvasElement, dairy: Dairy, shown: Camera2d, elapsed: F
   }
 
   protein = gpu.Buffer.of(pot.specks)
-  speck_map = milk.map_specks(edit frame, protein, view)
+  looseness = 1 - pot.specks.sum(speck => speck.curdled) / F32(pot.specks.size)
+  speck_map = milk.map_specks(edit frame, protein, looseness, view)
+  curd_map = curd.map_body(edit frame, protein, view)
   swirl_map = swirls.advance(edit frame, pot, view.seconds, elapsed)
   frame.render_to_screen(black, (edit pass) => {
     pass.camera = shown
     pass.fill(pixel => {
       at = pixel.position_2d()
       empty_pot = copper.paint(room.color_at(at, view), at, view)
-      milk.paint(empty_pot, at, speck_map.sample(pixel.uv), swirls.read(swirl_map, at), view)
+      liquid =
+        milk.paint(empty_pot, at, speck_map.sample(pixel.uv), swirls.read(swirl_map, at), view)
+      curd.paint(liquid, pixel.uv, curd_map, view)
     })
 
     tools.draw_rennet(edit pass, pot.rennet, view)
+    curd.draw_web(edit pass, pot, view)
     solids.draw_specks(edit pass, protein, view)
     solids.draw_fat(edit pass, pot.beads, view)
+    curd.draw_span(edit pass, pot, view)
     tools.draw(edit pass, dairy.hand, pot.rennet, view)
   })
 }

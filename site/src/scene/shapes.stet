@@ -23,3 +23,8 @@ pub fn ellipse(at: Vec2, center: Vec2, radii: Vec2) -> F32 {
 pub fn ball_light(offset: Vec2) -> F32 {
   saturate(Vec3.of(offset, sqrt(saturate(1 - offset.length_squared()))).dot(toward_lamp))
 }
+
+// A smooth hill that's 1 in the middle, and 0 from `reach` on.
+pub fn hill(offset: Vec2, reach: F32) -> F32 {
+  saturate(1 - offset.length_squared() / (reach * reach)).powi(2)
+}

@@ -21,9 +21,10 @@ pub fn draw_specks(edit pass: RenderPass, protein: gpu.Buffer<Speck>, view: View
 // A speck blushes when it meets rennet, and grows burrs as it turns sticky.
 fn speck_color(at: Vec2, speck: Speck, view: View) -> Rgba {
   offset = at - speck.body.at
-  blush = smoothstep(0, 0.12, speck.stickiness)
+  blush = smoothstep(0, 0.12, speck.stickiness) * (1 - speck.curdled)
   burrs = cos(offset.y.atan2(offset.x) * 5 + speck.body.at.x * 3) * 0.07 + 0.06
-  color = white.mix(rgb(1, 0.36, 0.36), blush) * (0.75 + shapes.ball_light(offset * 3) * 0.35)
+  color = white.mix(rgb(1, 0.95, 0.8), speck.curdled).mix(rgb(1, 0.36, 0.36), blush)
+    * (0.85 + shapes.ball_light(offset * 3) * 0.25)
   color.with_alpha(view.cover(offset.length() - 0.23 - burrs * blush))
 }
 
