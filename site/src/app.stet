@@ -22,6 +22,7 @@ view Page() {
       <div class="tools" role="group" aria-label="Tools">
         <ToolButton tool={:dropper}><Icon name={icons.pipette}/>"Drip"</ToolButton>
         <ToolButton tool={:spoon}><Icon name={icons.tornado}/>"Stir"</ToolButton>
+        <ToolButton tool={:knife}><Icon name={icons.slice}/>"Cut"</ToolButton>
       </div>
     </section>
   </main>

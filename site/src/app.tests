@@ -6,6 +6,8 @@ with test_tabs
 fn is_pale(color: TestColor) -> Bool { color.r > 150 and color.g > 150 and color.b > 130 }
 fn is_crimson(color: TestColor) -> Bool { color.r > color.g + 40 and color.b > color.g }
 fn is_blue(color: TestColor) -> Bool { color.b > color.r + 60 }
+fn is_whey(color: TestColor) -> Bool { color.g > color.r - 20 and color.g > color.b + 25 }
+fn is_steel(color: TestColor) -> Bool { color.r > 100 and color.r <= color.b < color.r + 40 }
 fn is_brown(color: TestColor) -> Bool { color.r > color.g + 20 and color.g > color.b + 20 }
 
 test "rennet leaves the dropper, and stains the milk under it" {
@@ -44,4 +46,10 @@ test "a batch is made by hand" {
   down_the_web = playing.colors_along(tab, (30.0, 0.0), (30.0, 33.0), 100)
   expect down_the_web.count(is_pale) > 20 and down_the_web.count(color => color.b < 130) > 20
   expect 1 <= down_the_web.count(is_blue) < 15
+
+  playing.dice(tab)
+  look_after(tab, 16s)
+  expect playing.colors_along(tab, (5.0, 3.0), (61.0, 3.0), 20).count(is_whey) > 15
+  expect playing.colors_along(tab, (5.0, 28.0), (61.0, 28.0), 20).count(is_pale) > 6
+  expect is_steel(color_at(tab, 70.7, 2.0))
 }

@@ -28,3 +28,21 @@ test "the spoon only stirs while it's pressed" {
 
   expect (dairy.pot.flow.velocity_at(vec2(29, 16)).x > 5) == is_pressed
 }
+
+test "a slow knife parts the web, and one that isn't pressed leaves it whole" {
+  var dairy = Dairy(1)
+  for k in 0..12 { dairy.perform(:press(vec2(3 + F32(k) * 5.5, 0))) }
+  dairy.perform(:pick_up(:knife))
+  run_for(edit dairy, 1500)
+  for is_pressed in [false, true] {
+    expect dairy.pot.web.is_set()
+    if is_pressed { dairy.perform(:press(vec2(30, -3))) }
+    for k in 0..190 {
+      dairy.perform(:move_to(vec2(30, F32(k) / 5 - 3)))
+      dairy.step()
+    }
+  }
+
+  run_for(edit dairy, 120)
+  expect not dairy.pot.web.is_set()
+}

@@ -81,3 +81,10 @@ pub fn colors_along(
 
   colors
 }
+
+// Cuts the curd into eight blocks, and takes the knife away.
+pub fn dice(tab: BrowserTab) {
+  tab.click("Cut")
+  for x in [16.5, 33.0, 49.5] { drag(tab, [(x, -5.0), (x, 35.0)]) }
+  drag(tab, [(-2.0, 16.0), (70.0, 16.0)])
+}

@@ -1,19 +1,16 @@
 // How sticky specks join into a web, and how the web holds together.
-import graph { UnionFind }
 import random { Rng }
 import shading { mix, saturate }
 import ../rules/chain { Bond, Wall }
 import ../rules/web { Web }
 import ./bins { Bins }
+import ./pieces { Pieces }
 import ./specks { Speck }
 import ./time
 import ./vessel
 
 const reach: F32 = 1.8
 const seconds_to_firm: F32 = 18
-
-// A clump of fewer specks than this would slip through the sieve, so it counts as whey.
-const smallest_curd = 12
 
 // From 0 for a new bond to 1 for one that's as strong as it will get.
 pub fn firmness(bond: Bond, tick: Int) -> F32 {
@@ -28,11 +25,16 @@ pub fn knit(edit web: Web, protein: [Speck], nearby: Bins, tick: Int, edit rng: 
     partners[bond.b].push(bond.a)
   }
 
+  var pieces = Pieces(web.bonds, protein)
   nearby.each_pair(reach, (a, b) => {
     length = (protein[a].body.at - protein[b].body.at).length()
     chance = (protein[a].stickiness * protein[b].stickiness).powi(2) * (1.15 - length / reach) * 0.2
     if chance <= 0 or not rng.chance(F64(chance)) { return }
-    if partners[a].has(b) or not has_room(partners[a], partners[b]) { return }
+    if partners[a].has(b) or not can_join(protein[a], partners[a], protein[b], partners[b]) {
+      return
+    }
+
+    if not pieces.merge(a, b) { return }
     web.join(Bond { a, b, born: tick, length: vessel.to_fine(length) })
     partners[a].push(b)
     partners[b].push(a)
@@ -40,8 +42,12 @@ pub fn knit(edit web: Web, protein: [Speck], nearby: Bins, tick: Int, edit rng: 
 }
 
 // The web is an open lace, because specks take few partners and shun their partners' partners.
-fn has_room(of_one: [Size], of_other: [Size]) -> Bool {
-  of_one.size + of_other.size <= 5 and not of_one.any(partner => of_other.has(partner))
+// Near a cut they take only those, so a piece closes up and the cut stays open.
+fn can_join(one: Speck, of_one: [Size], other: Speck, of_other: [Size]) -> Bool {
+  share_a_partner = of_one.any(partner => of_other.has(partner))
+  partner_count = of_one.size + of_other.size
+  if min(one.exposure, other.exposure) < 0.4 { return partner_count <= 5 and not share_a_partner }
+  partner_count <= 9 and share_a_partner and not (one.is_on_cut() and other.is_on_cut())
 }
 
 // Each bond draws its specks toward the length that it wants, or tears if it's stretched too far.
@@ -49,9 +55,10 @@ pub fn pull(edit web: Web, edit protein: List<Speck>, tick: Int) {
   var torn = List<Bond>()
   for bond in web.bonds {
     span = protein[bond.b].body.at - protein[bond.a].body.at
-    (length, firm) = (max(span.length(), 0.001), firmness(bond, tick))
-    wanted = mix(vessel.from_fine(bond.length), 1, firm * 0.15)
-    if length > wanted + mix(0.9, 2.2, firm) { torn.push(bond) }
+    tightness = min(protein[bond.a].tightness, protein[bond.b].tightness)
+    (length, firm) = (max(span.length(), 0.001), max(firmness(bond, tick), tightness))
+    wanted = mix(vessel.from_fine(bond.length), specks.radius * 1.7, max(firm * 0.08, tightness))
+    if length > wanted + mix(0.9, 2.2, firm) + tightness * 2 { torn.push(bond) }
     tug = span * ((length - wanted) / length * mix(0.06, 0.3, firm))
     protein[bond.a].body.at += tug
     protein[bond.b].body.at -= tug
@@ -61,13 +68,13 @@ pub fn pull(edit web: Web, edit protein: List<Speck>, tick: Int) {
 }
 
 fn wall_touched_by(speck: Speck) -> Wall? {
-  if speck.stickiness < 0.5 { return none }
+  if speck.stickiness < 0.5 or speck.tightness > 0.1 { return none }
   if speck.body.at.x < specks.radius * 2 { return Wall.left }
   if speck.body.at.x > vessel.width - specks.radius * 2 { return Wall.right }
   none
 }
 
-// A sticky speck that touches a side of the pot clings to it, until it's pulled off.
+// A sticky speck that touches a side of the pot clings to it, until it's pulled off or tightens.
 pub fn cling(edit web: Web, edit protein: List<Speck>) {
   for index, edit speck in protein {
     wall = wall_touched_by(speck)
@@ -78,12 +85,11 @@ pub fn cling(edit web: Web, edit protein: List<Speck>) {
   }
 }
 
-// Whether each speck is part of a piece that's large enough to be curd.
-pub fn find_curd(web: Web) -> List<Bool> {
-  var joined = UnionFind()
-  for bond in web.bonds { _ = joined.union(bond.a, bond.b) }
-  pieces = joined.labels(web.walls.size)
-  var sizes = List.filled(pieces.size, 0)
-  for piece in pieces { sizes[piece] += 1 }
-  pieces.map(piece => sizes[piece] >= smallest_curd)
+// Whey leaves by the cut faces, so a speck is less exposed for each bond between it and one.
+pub fn spread_exposure(web: Web, edit protein: List<Speck>) {
+  for bond in web.bonds {
+    (a, b) = (protein[bond.a].exposure, protein[bond.b].exposure)
+    protein[bond.a].exposure = max(a, b * 0.93)
+    protein[bond.b].exposure = max(b, a * 0.93)
+  }
 }

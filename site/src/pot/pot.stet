@@ -1,13 +1,16 @@
 // One batch of milk, and all that happens to it.
 import random { Rng }
 import shading { Vec2 }
+import ../rules/crossing { Segment }
 import ../rules/ledger { Ledger }
 import ../rules/web { Web }
 import ./bins { Bins }
 import ./body { Body }
+import ./droplets { Droplet }
 import ./fat { Bead }
 import ./flow { Flow }
 import ./knitting
+import ./pieces { Pieces }
 import ./rennet { Rennet }
 import ./specks { Speck }
 import ./time
@@ -25,6 +28,7 @@ pub type Pot {
   pub readonly web: Web,
   pub readonly flow: Flow = Flow(),
   pub readonly rennet: Rennet = Rennet(),
+  pub readonly droplets: List<Droplet> = [],
   pub readonly tick: Int = 0,
   rng: Rng,
 }
@@ -59,6 +63,15 @@ pub fn Pot.stir(edit self, at: Vec2, velocity: Vec2) {
   }
 }
 
+// Draws the knife in a straight line.
+pub fn Pot.cut(edit self, from: Vec2, to: Vec2) {
+  stroke = Segment { from: vessel.to_point(from), to: vessel.to_point(to) }
+  for bond in @web.cut(stroke, @specks.map(speck => vessel.to_point(speck.body.at))) {
+    @specks[bond.a].exposure = 1
+    @specks[bond.b].exposure = 1
+  }
+}
+
 // Moves everything on by one tick.
 pub fn Pot.step(edit self) {
   @tick += 1
@@ -72,7 +85,11 @@ pub fn Pot.step(edit self) {
 
   // The slower jobs take turns, so that no tick is much longer than the rest.
   match @tick % 6 {
-    0 => knitting.knit(edit @web, @specks, nearby, @tick, edit @rng)
+    0 => {
+      knitting.spread_exposure(@web, edit @specks)
+      knitting.knit(edit @web, @specks, nearby, @tick, edit @rng)
+    }
+    1 => droplets.weep(edit @droplets, @specks, nearby, edit @rng)
     2 => @web.test_the_set()
     4 => @weigh()
     else => {}
@@ -84,12 +101,14 @@ pub fn Pot.curd_share(self) -> F32 { F32(@protein.in_curd) / F32(@protein.in_mil
 
 // Brings the ledgers up to date with the web.
 fn Pot.weigh(edit self) {
-  for speck, is_curd in knitting.find_curd(@web) {
+  Pieces(@web.bonds, @specks).label(edit @specks)
+  for speck, is_curd in pieces.find_curd(@specks) {
     @protein.put(speck, if is_curd { :curd } else { :whey })
   }
 }
 
 fn Pot.drift(edit self) {
+  droplets.step(edit @droplets, @flow)
   for edit speck in @specks { speck.drift(@flow, edit @rng) }
   for edit bead in @beads { bead.drift(@flow, edit @rng) }
 }

@@ -73,3 +73,35 @@ test "stirring a young web tears it" {
   stir_for(edit pot, 3)
   expect before.count(bond => not pot.web.bonds.has(bond)) > 20
 }
+
+// Cuts the curd into eight blocks.
+fn dice(edit pot: Pot) {
+  for k in 1..4 { pot.cut(vec2(F32(k) * 16.5, -5), vec2(F32(k) * 16.5, 40)) }
+  pot.cut(vec2(-5, 16), vec2(70, 16))
+}
+
+test "a cut from top to bottom breaks the bonds across it, and no others" {
+  var pot = just_set()
+  kept = pot.web.bonds.filter(
+    bond => (pot.specks[bond.a].body.at.x < 20) == (pot.specks[bond.b].body.at.x < 20)
+  )
+  expect kept.size < pot.web.bonds.size
+
+  pot.cut(vec2(20, -5), vec2(20, 40))
+  expect pot.web.bonds == kept and not pot.web.is_set()
+}
+
+test "cut pieces weep, shrink and sink, and don't join up again" {
+  var pot = just_set()
+  run_for(edit pot, 15)
+  expect pot.droplets.is_empty() and pot.specks.all(speck => speck.tightness == 0)
+
+  dice(edit pot)
+  run_for(edit pot, 2)
+  expect pot.droplets.size > 50
+
+  run_for(edit pot, 16)
+  curd = pot.specks.filter(speck => speck.curdled > 0.5)
+  expect curd.count(speck => speck.body.at.y < 6) < 20
+  expect Set.of(curd.map(speck => speck.piece)).size >= 8 and not pot.web.is_set()
+}

@@ -1,7 +1,7 @@
 // The shape of the pot, seen from the side. x runs from the left wall, and y down from the surface
 // of the milk. One unit is about the distance between two specks.
 import shading { Vec2, clamp, vec2 }
-import ../rules/crossing { Coordinate }
+import ../rules/crossing { Coordinate, Point }
 
 pub const width: F32 = 66
 pub const depth: F32 = 33
@@ -34,3 +34,5 @@ pub fn to_fine(length: F32) -> Coordinate {
 }
 
 pub fn from_fine(length: Int) -> F32 { F32(length) / 1000 }
+
+pub fn to_point(at: Vec2) -> Point { Point { x: to_fine(at.x), y: to_fine(at.y) } }

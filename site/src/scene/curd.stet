@@ -14,9 +14,10 @@ import ./shapes
 const body_reach: F32 = 1.7
 
 // `age` runs from 0 to 1. For a bond it's the firmness, and for a chain it's how far along it is.
-data Strand { from: Vec2, to: Vec2, age: F32 }
+data Strand { from: Vec2, to: Vec2, age: F32, tightness: F32 = 0 }
 
-// A map of the picture, whose red is how thick the curd is.
+// A map of the picture, whose red is how thick the curd is, and whose green is that times its
+// tightness.
 pub fn map_body(edit frame: Frame, protein: gpu.Buffer<Speck>, view: View) -> Texture {
   (width, height) = (max(frame.width / 2, 1), max(frame.height / 2, 1))
   frame.render_to_texture(width, height, transparent, (edit pass) => {
@@ -25,13 +26,17 @@ pub fn map_body(edit frame: Frame, protein: gpu.Buffer<Speck>, view: View) -> Te
       protein,
       :sum,
       speck => Quad.square(speck.body.at, body_reach),
-      (pixel, speck) => rgba(1, 0, 0, 0)
-        * (shapes.hill(pixel.position_2d() - speck.body.at, body_reach) * speck.curdled),
+      (pixel, speck) => {
+        reach = body_reach - speck.tightness * 0.75
+        rgba(1, speck.tightness, 0, 0)
+          * (shapes.hill(pixel.position_2d() - speck.body.at, reach) * speck.curdled)
+      },
     )
   })
 }
 
-// Paints the curd's body over the color that's behind it, as a wet jelly.
+// Paints the curd's body over the color that's behind it, as a wet jelly that turns solid as it
+// tightens.
 pub fn paint(behind: Rgb, uv: Vec2, map: Texture, view: View) -> Rgb {
   here = map.sample(uv)
   if here.r < 0.01 { return behind }
@@ -44,11 +49,12 @@ pub fn paint(behind: Rgb, uv: Vec2, map: Texture, view: View) -> Rgb {
   light = saturate(vec3(slope.x, slope.y, 0.4).normalize_or_zero().dot(shapes.toward_lamp))
   ivory =
     rgb(0.62, 0.34, 0.08).mix(rgb(1.1, 0.98, 0.7), light) + rgb(0.3, 0.3, 0.35) * light.powi(24)
-  behind.mix(
-    ivory,
-    smoothstep(0.05, 0.7, here.r) * 0.17
-      * view.cover(vessel.distance(camera.place_at(view.camera, uv))),
+  opacity = mix(
+    smoothstep(0.05, 0.7, here.r) * 0.09,
+    smoothstep(0.2, 0.4, here.r),
+    smoothstep(0, 0.7, here.g / here.r),
   )
+  behind.mix(ivory, opacity * view.cover(vessel.distance(camera.place_at(view.camera, uv))))
 }
 
 // Thick curd levels off, so that a piece is only rounded at its edges.
@@ -59,6 +65,7 @@ pub fn draw_web(edit pass: RenderPass, pot: Pot, view: View) {
     from: pot.specks[bond.a].body.at,
     to: pot.specks[bond.b].body.at,
     age: knitting.firmness(bond, pot.tick),
+    tightness: pot.specks[bond.a].tightness,
   })
 
   pass.draw_quads(
@@ -72,11 +79,14 @@ pub fn draw_web(edit pass: RenderPass, pot: Pot, view: View) {
 // A bond flashes as it forms and thickens as it firms, and it's thinnest in the middle.
 fn bond_color(at: Vec2, strand: Strand, view: View) -> Rgba {
   from_end = min((at - strand.from).length(), (at - strand.to).length())
-  flash = smoothstep(0.04, 0, strand.age)
+  flash = smoothstep(0.04, 0, strand.age) * smoothstep(0.01, 0, strand.tightness)
   radius = mix(0.04, 0.11, strand.age) + smoothstep(0.55, 0, from_end) * 0.13 + flash * 0.07
   rgb(1, 0.93, 0.76)
     .mix(rgb(1, 0.25, 0.35), flash)
-    .with_alpha(view.cover(shapes.rod(at, strand.from, strand.to, radius)))
+    .with_alpha(
+      view.cover(shapes.rod(at, strand.from, strand.to, radius))
+        * (1 - smoothstep(0.1, 0.7, strand.tightness) * 0.85)
+    )
 }
 
 // Lights the chain that reaches from wall to wall, with pulses that run along it.

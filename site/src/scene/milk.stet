@@ -1,7 +1,8 @@
 // Draws the liquid. It's as cloudy as the loose specks in it make it.
 import gpu
-import graphics { Frame, Texture }
+import graphics { Frame, RenderPass, Texture }
 import shading { Quad, Rgb, Rgba, Vec2, exp, noise, rgb, rgba, saturate, sin, smoothstep, vec2 }
+import ../pot/droplets { Droplet }
 import ../pot/specks { Speck }
 import ../pot/vessel
 import ./camera { View }
@@ -51,6 +52,24 @@ pub fn paint(behind: Rgb, at: Vec2, nearby: Rgba, swirl: Rgba, view: View) -> Rg
 fn whey(at: Vec2, seconds: F32) -> Rgb {
   slant = at.x - at.y * 0.45
   beams = noise(vec2(slant * 0.22, seconds * 0.25)) * noise(vec2(slant * 0.6, seconds * 0.4 + 7))
-  light = exp(at.y * -0.06) * (0.75 + beams * 0.9)
-  rgb(0.03, 0.055, 0.018) + rgb(0.32, 0.27, 0.035) * light + copper.far_wall(at) * 0.06
+  light = exp(at.y * -0.055) * (0.75 + beams * 0.9)
+  rgb(0.004, 0.04, 0.03)
+    + rgb(0.1, 0.22, 0.04) * light
+    + rgb(0.3, 0.13, 0.02) * (light * light)
+    + copper.far_wall(at) * 0.03
+}
+
+pub fn draw_droplets(edit pass: RenderPass, droplets: [Droplet], view: View) {
+  pass.draw_quads(
+    gpu.Buffer.of(droplets),
+    :alpha,
+    droplet => Quad.square(droplet.body.at, 0.9),
+    (pixel, droplet) => {
+      tail = droplet.body.at.mix(droplet.body.was, 4)
+      outline = shapes.rod(pixel.position_2d(), droplet.body.at, tail, 0.2)
+      rgb(0.62, 0.72, 0.16)
+        .mix(rgb(0.95, 1, 0.6), smoothstep(-0.15, 0, outline))
+        .with_alpha(view.cover(outline) * smoothstep(1, 0.4, droplet.age) * 0.8)
+    },
+  )
 }

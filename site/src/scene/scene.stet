@@ -39,10 +39,11 @@ pub fn draw(canvas: HTMLCanvasElement, dairy: Dairy, shown: Camera2d, elapsed: F
       curd.paint(liquid, pixel.uv, curd_map, view)
     })
 
-    tools.draw_rennet(edit pass, pot.rennet, view)
+    tools.draw_rennet(edit pass, pot.rennet, looseness, view)
     curd.draw_web(edit pass, pot, view)
     solids.draw_specks(edit pass, protein, view)
     solids.draw_fat(edit pass, pot.beads, view)
+    milk.draw_droplets(edit pass, pot.droplets, view)
     curd.draw_span(edit pass, pot, view)
     tools.draw(edit pass, dairy.hand, pot.rennet, view)
   })

@@ -25,7 +25,9 @@ fn speck_color(at: Vec2, speck: Speck, view: View) -> Rgba {
   burrs = cos(offset.y.atan2(offset.x) * 5 + speck.body.at.x * 3) * 0.07 + 0.06
   color = white.mix(rgb(1, 0.95, 0.8), speck.curdled).mix(rgb(1, 0.36, 0.36), blush)
     * (0.85 + shapes.ball_light(offset * 3) * 0.25)
-  color.with_alpha(view.cover(offset.length() - 0.23 - burrs * blush))
+  color.with_alpha(
+    view.cover(offset.length() - 0.23 - burrs * blush) * (1 - speck.tightness * speck.curdled * 0.9)
+  )
 }
 
 pub fn draw_fat(edit pass: RenderPass, beads: [Bead], view: View) {

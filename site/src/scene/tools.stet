@@ -1,8 +1,8 @@
 // Draws the tool in the hand. Each is described standing upright, with its working end at (0, 0).
 import gpu
 import graphics { RenderPass }
-import shading { Quad, Rgba, Vec2, abs, clamp, direction, noise, rgb, smoothstep, vec2, white }
-import ../hand { Hand }
+import shading { Quad, Rgba, Vec2, abs, clamp, direction, noise, rgb, sin, smoothstep, vec2, white }
+import ../hand { Hand, Stroke }
 import ../pot/rennet { Rennet }
 import ./camera { View }
 import ./shapes
@@ -24,7 +24,16 @@ fn Pose.local(self, at: Vec2) -> Vec2 { (at - @tip).rotate(vec2(@turn.x, -@turn.
 
 pub fn draw(edit pass: RenderPass, hand: Hand, agent: Rennet, view: View) {
   lean = clamp(hand.velocity.x * 0.004, -0.2, 0.2)
+  draw_strokes(edit pass, hand.strokes, view)
   match hand.tool {
+    :knife => {
+      pass.draw_quads(
+        gpu.Buffer.of([Pose { tip: hand.at, turn: direction(0.12 - lean) }]),
+        :alpha,
+        pose => pose.quad(),
+        (pixel, pose) => knife(pose.local(pixel.position_2d()), view),
+      )
+    }
     :dropper => {
       fullness = F32(agent.drops_left) / F32(rennet.drops_per_batch)
       squeeze: F32 = if hand.is_pressed { 0.4 } else { 0 }
@@ -78,13 +87,41 @@ fn spoon(at: Vec2, view: View) -> Rgba {
   (wood * light).with_alpha(view.cover(min(bowl, handle)))
 }
 
-pub fn draw_rennet(edit pass: RenderPass, agent: Rennet, view: View) {
+fn knife(at: Vec2, view: View) -> Rgba {
+  breadth = 2.4 * (1 - smoothstep(-9, 9, at.y) * 2)
+  blade = max(max(at.x, -at.x - breadth), abs(at.y + 11) - 11)
+  edge = smoothstep(0.6, 0.45, at.x + breadth)
+  steel =
+    rgb(0.36, 0.42, 0.5) * (0.85 + sin(at.y * 0.45 + at.x * 0.8) * 0.35) + white * (edge * 0.45)
+
+  handle = shapes.box(at, vec2(-0.95, -26.5), vec2(1.05, 4.7), 0.7)
+  rivet = vec2(at.x + 0.95, abs(at.y + 26.5) - 2.4).length() - 0.28
+  wood = (rgb(0.16, 0.04, 0.02) * (0.3 - at.x * 0.6)).mix(rgb(0.9, 0.65, 0.25), view.cover(rivet))
+  steel.mix(wood, view.cover(handle - view.pixel)).with_alpha(view.cover(min(blade, handle)))
+}
+
+// The knife leaves a bright line, which soon closes.
+fn draw_strokes(edit pass: RenderPass, strokes: [Stroke], view: View) {
+  pass.draw_quads(
+    gpu.Buffer.of(strokes),
+    :alpha,
+    stroke => Quad.stroke(stroke.from, stroke.to, 0.5),
+    (pixel, stroke) => {
+      outline =
+        shapes.rod(pixel.position_2d(), stroke.from, stroke.to, stroke.freshness() * 0.35 - 0.05)
+      rgb(0.8, 0.95, 1).with_alpha(view.cover(outline))
+    },
+  )
+}
+
+// The motes fade from sight as they run out of loose specks to work on.
+pub fn draw_rennet(edit pass: RenderPass, agent: Rennet, looseness: F32, view: View) {
   pass.draw_quads(
     gpu.Buffer.of(agent.motes),
     :alpha,
     mote => Quad.square(mote.at, 0.4),
     (pixel, mote) => rennet_color.with_alpha(
-      view.cover((pixel.position_2d() - mote.at).length() - 0.14)
+      view.cover((pixel.position_2d() - mote.at).length() - 0.14) * min(0.1 + looseness * 2, 1)
     ),
   )
   pass.draw_quads(
