@@ -1,35 +1,97 @@
-// Beads of fat.
+// Beads of fat, and how the web traps them and loses them.
 import random { Rng }
+import shading { mix, saturate, smoothstep, vec2 }
+import ../rules/ledger { Ledger }
 import ./bins { Bins }
 import ./body { Body }
 import ./flow { Flow }
 import ./specks { Speck }
-
-pub const count = 240
-
-const largest_radius: F32 = 0.75
-
-pub data Bead { body: Body, radius: F32 }
+import ./time { tick_seconds }
 
 // In tenths of a gram. Beads come in three sizes, and together they weigh 360 g.
-pub fn weight_of(bead: Int) -> u8 { u8([8, 12, 12, 28][bead % 4]) }
+pub const weights: List<u8> = List.filled_by(240, bead => u8([8, 12, 12, 28][bead % 4]))
+
+const largest_radius: F32 = 0.75
+const seconds_to_grip: F32 = 22
+
+// A trapped bead is held beside one speck of the curd, with a `grip` that grows from 0 to 1. One
+// that has been squeezed out is never caught again.
+pub type Hold = adrift | trapped(speck: Size, grip: F32) | escaped
+
+// `slipperiness` is the grip that it takes to keep this bead in tight curd.
+pub data Bead { body: Body, radius: F32, slipperiness: F32, hold: Hold = :adrift }
 
 pub fn Bead.new(weight: u8, edit rng: Rng) -> Bead {
-  Bead { body: Body.anywhere(edit rng), radius: F32(weight).sqrt() * 0.14 }
+  Bead {
+    body: Body.anywhere(edit rng),
+    radius: F32(weight).sqrt() * 0.14,
+    slipperiness: mix(0.05, 0.95, F32(rng.float())),
+  }
 }
 
-pub fn Bead.drift(edit self, flow: Flow, edit rng: Rng) {
-  @body.drift(flow, body.jitter(edit rng) * 2)
+pub fn Bead.is_trapped(self) -> Bool { @hold is :trapped(_, _) }
+
+// Fat floats, but it makes little way until the milk clears. `clearness` runs from 0 to 1.
+pub fn Bead.drift(edit self, flow: Flow, clearness: F32, edit rng: Rng) {
+  rise: F32 = match @hold {
+    :adrift => clearness * clearness
+    :trapped(_, _) => 0
+    :escaped => @radius * 6
+  }
+
+  @body.drift(flow, body.jitter(edit rng) * 2 - vec2(0, rise))
 }
 
-// A bead shoulders specks aside, so the web has to grow around it.
+// Lets the web catch the bead, grip it harder or lose it, for one tick.
+pub fn Bead.update_hold(edit self, protein: [Speck], ledger: Ledger, nearby: Bins) {
+  @hold = match @hold {
+    :adrift => @caught(protein, ledger, nearby)
+    :trapped(speck, _) if not ledger.is_in_curd(speck) => :adrift
+    :trapped(speck, grip) if grip < squeeze(protein[speck]) * @slipperiness => :escaped
+    :trapped(speck, grip) => :trapped(speck, firmer(grip, protein[speck]))
+    :escaped => :escaped
+  }
+}
+
+// It takes three specks of curd to fence a bead in.
+fn Bead.caught(self, protein: [Speck], ledger: Ledger, nearby: Bins) -> Hold {
+  var fence = List<Size>()
+  nearby.each_near(@body.at, @radius + 1, speck => if ledger.is_in_curd(speck) {
+    fence.push(speck)
+  })
+
+  if fence.size < 3 { return :adrift }
+  fence.sort_by(speck => (protein[speck].body.at - @body.at).length())
+  :trapped(fence[0], 0)
+}
+
+// A grip only grows in curd that hasn't been cut, which is why it pays to wait.
+fn firmer(grip: F32, holder: Speck) -> F32 {
+  min(grip + saturate(1 - holder.exposure * 2) * tick_seconds / seconds_to_grip, 1)
+}
+
+// Tightening curd presses on its fat. At a cut face, even a full grip may not be enough.
+fn squeeze(holder: Speck) -> F32 {
+  smoothstep(0, 0.5, holder.tightness) * if holder.is_on_cut() { 1.4 } else { 1 }
+}
+
+// A bead shoulders specks aside, so the web has to grow around it. One that has escaped slips
+// through the gaps.
 pub fn Bead.shoulder(edit self, edit protein: List<Speck>, nearby: Bins) {
+  if @hold is :escaped { return }
   (at, gap) = (@body.at, @radius + specks.radius * 0.5)
   nearby.each_near(at, gap, speck => {
     push = body.overlap(at, protein[speck].body.at, gap)
     @body.at += push * 0.15
     protein[speck].body.at -= push * 0.15
   })
+}
+
+// Keeps a trapped bead beside the speck that holds it.
+pub fn Bead.follow_holder(edit self, protein: [Speck]) {
+  :trapped(speck, _) = @hold else return
+  toward = protein[speck].body.at - @body.at
+  @body.at += toward.normalize_or_zero() * (max(toward.length() - @radius - 0.5, 0) * 0.2)
 }
 
 // Pushes apart the beads that overlap.

@@ -35,15 +35,14 @@ pub type Pot {
 
 pub fn Pot.new(seed: Int) -> Pot {
   var rng = random.new(seed)
-  fat_weights = List.filled_by(fat.count, bead => fat.weight_of(bead))
   var scattered = List<Speck>(), beads = List<Bead>()
   for _ in 0..specks.count { scattered.push(Speck { body: Body.anywhere(edit rng) }) }
-  for weight in fat_weights { beads.push(Bead(weight, edit rng)) }
+  for weight in fat.weights { beads.push(Bead(weight, edit rng)) }
   Pot {
     specks: scattered,
     beads,
     protein: Ledger(List.filled(specks.count, specks.weight)),
-    fat: Ledger(fat_weights),
+    fat: Ledger(fat.weights),
     web: Web(specks.count),
     rng,
   }
@@ -81,6 +80,7 @@ pub fn Pot.step(edit self) {
   nearby = Bins(@specks.map(speck => speck.body.at))
   @rennet.touch(edit @specks, nearby)
   for index, edit speck in @specks { speck.ripen(@protein.is_in_curd(index)) }
+  for edit bead in @beads { bead.update_hold(@specks, @protein, nearby) }
   @settle(nearby)
 
   // The slower jobs take turns, so that no tick is much longer than the rest.
@@ -99,18 +99,28 @@ pub fn Pot.step(edit self) {
 // How much of the protein is in the curd, from 0 to 1.
 pub fn Pot.curd_share(self) -> F32 { F32(@protein.in_curd) / F32(@protein.in_milk) }
 
+// How well the web grips the fat, from 0 to 1.
+pub fn Pot.firmness(self) -> F32 {
+  @beads.sum(bead => if bead.hold is :trapped(_, grip) { grip } else { 0 }) / F32(@beads.size)
+}
+
 // Brings the ledgers up to date with the web.
 fn Pot.weigh(edit self) {
   Pieces(@web.bonds, @specks).label(edit @specks)
   for speck, is_curd in pieces.find_curd(@specks) {
     @protein.put(speck, if is_curd { :curd } else { :whey })
   }
+
+  for index, bead in @beads {
+    @fat.put(index, if bead.is_trapped() { :curd } else { :whey })
+  }
 }
 
 fn Pot.drift(edit self) {
   droplets.step(edit @droplets, @flow)
   for edit speck in @specks { speck.drift(@flow, edit @rng) }
-  for edit bead in @beads { bead.drift(@flow, edit @rng) }
+  clearness = @curd_share()
+  for edit bead in @beads { bead.drift(@flow, clearness, edit @rng) }
 }
 
 fn Pot.settle(edit self, nearby: Bins) {
@@ -119,6 +129,7 @@ fn Pot.settle(edit self, nearby: Bins) {
   fat.jostle(edit @beads)
   for edit bead in @beads {
     bead.shoulder(edit @specks, nearby)
+    bead.follow_holder(@specks)
     bead.body.at = vessel.confine(bead.body.at, bead.radius)
   }
 

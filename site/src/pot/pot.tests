@@ -105,3 +105,26 @@ test "cut pieces weep, shrink and sink, and don't join up again" {
   expect curd.count(speck => speck.body.at.y < 6) < 20
   expect Set.of(curd.map(speck => speck.piece)).size >= 8 and not pot.web.is_set()
 }
+
+test "a firm web keeps its fat when it's cut, and a young one lets it float away" {
+  set_time_limit(2m)
+  var hasty = just_set(each(1, 2))
+  var patient = copy hasty
+  run_for(edit patient, 28)
+  expect hasty.firmness() < 0.3 and patient.firmness() > 0.85
+
+  dice(edit hasty)
+  dice(edit patient)
+  run_for(edit hasty, 20)
+  run_for(edit patient, 20)
+  expect hasty.fat.in_curd < 1200 and patient.fat.in_curd > 2900
+  expect hasty.beads.count(bead => not bead.is_trapped() and bead.body.at.y < 5) > 120
+
+  // Each bead that's counted in the curd is really there.
+  for index, bead in patient.beads {
+    if not patient.fat.is_in_curd(index) { continue }
+    expect patient.specks.any(
+      speck => speck.curdled > 0.5 and (speck.body.at - bead.body.at).length() < 2
+    )
+  }
+}
