@@ -23,6 +23,9 @@ view Page() {
         <ToolButton tool={:dropper}><Icon name={icons.pipette}/>"Drip"</ToolButton>
         <ToolButton tool={:spoon}><Icon name={icons.tornado}/>"Stir"</ToolButton>
         <ToolButton tool={:knife}><Icon name={icons.slice}/>"Cut"</ToolButton>
+        <button on.click={session.perform(:lift)}>
+          <Icon name={icons.arrow_up_from_line}/>"Lift"
+        </button>
       </div>
     </section>
   </main>

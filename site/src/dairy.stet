@@ -4,7 +4,7 @@ import ./hand { Hand, Tool }
 import ./pot/pot { Pot }
 
 // All that anyone can do in the dairy.
-pub type Act = pick_up(Tool) | move_to(Vec2) | press(Vec2) | release
+pub type Act = pick_up(Tool) | move_to(Vec2) | press(Vec2) | release | lift
 
 pub type Dairy { pub readonly pot: Pot, pub readonly hand: Hand = Hand() }
 
@@ -16,6 +16,7 @@ pub fn Dairy.perform(edit self, act: Act) {
     :move_to(at) => @hand.move_to(at)
     :press(at) => @hand.press(at, edit @pot)
     :release => @hand.release()
+    :lift => @pot.lift()
   }
 }
 

@@ -1,6 +1,6 @@
 // Droplets of whey that the curd squeezes out. They're only water, so the ledgers leave them out.
 import random { Rng }
-import shading { Vec2 }
+import shading { Vec2, vec2 }
 import ./bins { Bins }
 import ./body { Body }
 import ./flow { Flow }
@@ -35,9 +35,18 @@ pub fn weep(edit droplets: List<Droplet>, protein: [Speck], nearby: Bins, edit r
 pub fn step(edit droplets: List<Droplet>, flow: Flow) {
   for edit droplet in droplets {
     droplet.age += tick_seconds / lifetime
-    droplet.body.drift(flow, droplet.heading * (1.6 * (1 - droplet.age)) + shading.vec2(0, -0.7))
-    droplet.body.at = vessel.confine(droplet.body.at, 0.2)
+    droplet.body.drift(flow, droplet.heading * (1.6 * (1 - droplet.age)) + vec2(0, -0.7))
+    droplet.body.at = vessel.pot.confine(droplet.body.at, 0.2)
   }
 
   droplets.retain(droplet => droplet.age < 1)
+}
+
+// Curd drips once it's out of the pot. `wetness` runs from 0 to 1.
+pub fn drain(edit droplets: List<Droplet>, protein: [Speck], wetness: F32, edit rng: Rng) {
+  for speck in protein {
+    if speck.is_lifted() and rng.chance(F64(wetness * (1.2 - speck.tightness)) * 0.04) {
+      droplets.push(Droplet { body: Body.resting(speck.body.at), heading: Vec2.zero() })
+    }
+  }
 }

@@ -31,6 +31,10 @@ pub fn Bead.new(weight: u8, edit rng: Rng) -> Bead {
 
 pub fn Bead.is_trapped(self) -> Bool { @hold is :trapped(_, _) }
 
+pub fn Bead.grip(self) -> F32 {
+  if @hold is :trapped(_, grip) { grip } else { 0 }
+}
+
 // Fat floats, but it makes little way until the milk clears. `clearness` runs from 0 to 1.
 pub fn Bead.drift(edit self, flow: Flow, clearness: F32, edit rng: Rng) {
   rise: F32 = match @hold {
@@ -42,14 +46,13 @@ pub fn Bead.drift(edit self, flow: Flow, clearness: F32, edit rng: Rng) {
   @body.drift(flow, body.jitter(edit rng) * 2 - vec2(0, rise))
 }
 
-// Lets the web catch the bead, grip it harder or lose it, for one tick.
+// Lets the web catch the bead, or lose it.
 pub fn Bead.update_hold(edit self, protein: [Speck], ledger: Ledger, nearby: Bins) {
   @hold = match @hold {
     :adrift => @caught(protein, ledger, nearby)
     :trapped(speck, _) if not ledger.is_in_curd(speck) => :adrift
     :trapped(speck, grip) if grip < squeeze(protein[speck]) * @slipperiness => :escaped
-    :trapped(speck, grip) => :trapped(speck, firmer(grip, protein[speck]))
-    :escaped => :escaped
+    else => @hold
   }
 }
 
@@ -66,19 +69,23 @@ fn Bead.caught(self, protein: [Speck], ledger: Ledger, nearby: Bins) -> Hold {
 }
 
 // A grip only grows in curd that hasn't been cut, which is why it pays to wait.
-fn firmer(grip: F32, holder: Speck) -> F32 {
-  min(grip + saturate(1 - holder.exposure * 2) * tick_seconds / seconds_to_grip, 1)
+pub fn Bead.firm_grip(edit self, protein: [Speck]) {
+  :trapped(speck, grip) = @hold else return
+  gain = saturate(1 - protein[speck].exposure * 2) * tick_seconds / seconds_to_grip
+  @hold = :trapped(speck, min(grip + gain, 1))
 }
 
-// Tightening curd presses on its fat. At a cut face, even a full grip may not be enough.
+// Tightening curd presses on its fat, and does so sooner in the sieve. At a cut face, even a full
+// grip may not be enough.
 fn squeeze(holder: Speck) -> F32 {
-  smoothstep(0, 0.5, holder.tightness) * if holder.is_on_cut() { 1.4 } else { 1 }
+  pressure = smoothstep(0, if holder.is_lifted() { 0.1 } else { 0.5 }, holder.tightness)
+  pressure * if holder.is_on_cut() { 1.4 } else { 1 }
 }
 
 // A bead shoulders specks aside, so the web has to grow around it. One that has escaped slips
-// through the gaps.
+// through the gaps, and so does a loose one as the curd is lifted.
 pub fn Bead.shoulder(edit self, edit protein: List<Speck>, nearby: Bins) {
-  if @hold is :escaped { return }
+  if @hold is :escaped or (@hold is :adrift and @body.at.y < 0) { return }
   (at, gap) = (@body.at, @radius + specks.radius * 0.5)
   nearby.each_near(at, gap, speck => {
     push = body.overlap(at, protein[speck].body.at, gap)
@@ -94,9 +101,10 @@ pub fn Bead.follow_holder(edit self, protein: [Speck]) {
   @body.at += toward.normalize_or_zero() * (max(toward.length() - @radius - 0.5, 0) * 0.2)
 }
 
-// Pushes apart the beads that overlap.
+// Pushes apart the beads that overlap, except that a trapped bead never blocks a free one's way.
 pub fn jostle(edit beads: List<Bead>) {
   Bins(beads.map(bead => bead.body.at)).each_pair(largest_radius * 2, (one, other) => {
+    if beads[one].is_trapped() != beads[other].is_trapped() { return }
     gap = beads[one].radius + beads[other].radius
     push = body.overlap(beads[one].body.at, beads[other].body.at, gap) * 0.2
     beads[one].body.at += push

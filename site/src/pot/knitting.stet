@@ -50,8 +50,9 @@ fn can_join(one: Speck, of_one: [Size], other: Speck, of_other: [Size]) -> Bool 
   partner_count <= 9 and share_a_partner and not (one.is_on_cut() and other.is_on_cut())
 }
 
-// Each bond draws its specks toward the length that it wants, or tears if it's stretched too far.
-pub fn pull(edit web: Web, edit protein: List<Speck>, tick: Int) {
+// Each bond draws its specks toward the length that it wants. Returns those that are stretched too
+// far.
+pub fn pull(web: Web, edit protein: List<Speck>, tick: Int) -> List<Bond> {
   var torn = List<Bond>()
   for bond in web.bonds {
     span = protein[bond.b].body.at - protein[bond.a].body.at
@@ -64,7 +65,7 @@ pub fn pull(edit web: Web, edit protein: List<Speck>, tick: Int) {
     protein[bond.b].body.at -= tug
   }
 
-  web.tear(torn)
+  torn
 }
 
 fn wall_touched_by(speck: Speck) -> Wall? {

@@ -12,6 +12,7 @@ import ./flow { Flow }
 import ./knitting
 import ./pieces { Pieces }
 import ./rennet { Rennet }
+import ./sieve { Sieve }
 import ./specks { Speck }
 import ./time
 import ./vessel
@@ -29,6 +30,7 @@ pub type Pot {
   pub readonly flow: Flow = Flow(),
   pub readonly rennet: Rennet = Rennet(),
   pub readonly droplets: List<Droplet> = [],
+  pub readonly sieve: Sieve = Sieve(),
   pub readonly tick: Int = 0,
   rng: Rng,
 }
@@ -64,6 +66,7 @@ pub fn Pot.stir(edit self, at: Vec2, velocity: Vec2) {
 
 // Draws the knife in a straight line.
 pub fn Pot.cut(edit self, from: Vec2, to: Vec2) {
+  if @sieve.is_in_use() { return }
   stroke = Segment { from: vessel.to_point(from), to: vessel.to_point(to) }
   for bond in @web.cut(stroke, @specks.map(speck => vessel.to_point(speck.body.at))) {
     @specks[bond.a].exposure = 1
@@ -71,68 +74,96 @@ pub fn Pot.cut(edit self, from: Vec2, to: Vec2) {
   }
 }
 
-// Moves everything on by one tick.
-pub fn Pot.step(edit self) {
-  @tick += 1
-  @flow.step(time.seconds(@tick), @curd_share())
-  @rennet.step(edit @flow, edit @rng)
-  @drift()
-  nearby = Bins(@specks.map(speck => speck.body.at))
-  @rennet.touch(edit @specks, nearby)
-  for index, edit speck in @specks { speck.ripen(@protein.is_in_curd(index)) }
-  for edit bead in @beads { bead.update_hold(@specks, @protein, nearby) }
-  @settle(nearby)
-
-  // The slower jobs take turns, so that no tick is much longer than the rest.
-  match @tick % 6 {
-    0 => {
-      knitting.spread_exposure(@web, edit @specks)
-      knitting.knit(edit @web, @specks, nearby, @tick, edit @rng)
-    }
-    1 => droplets.weep(edit @droplets, @specks, nearby, edit @rng)
-    2 => @web.test_the_set()
-    4 => @weigh()
-    else => {}
-  }
+// Sends the sieve in. From then on no bond forms or breaks.
+pub fn Pot.lift(edit self) {
+  @sieve.start()
+  @web.leave_the_walls()
 }
 
 // How much of the protein is in the curd, from 0 to 1.
 pub fn Pot.curd_share(self) -> F32 { F32(@protein.in_curd) / F32(@protein.in_milk) }
 
 // How well the web grips the fat, from 0 to 1.
-pub fn Pot.firmness(self) -> F32 {
-  @beads.sum(bead => if bead.hold is :trapped(_, grip) { grip } else { 0 }) / F32(@beads.size)
-}
+pub fn Pot.firmness(self) -> F32 { @beads.sum(bead => bead.grip()) / F32(@beads.size) }
 
-// Brings the ledgers up to date with the web.
-fn Pot.weigh(edit self) {
-  Pieces(@web.bonds, @specks).label(edit @specks)
-  for speck, is_curd in pieces.find_curd(@specks) {
-    @protein.put(speck, if is_curd { :curd } else { :whey })
+// Moves everything on by one tick.
+pub fn Pot.step(edit self) {
+  @tick += 1
+  @sieve.step()
+  @drift()
+  nearby = Bins(@specks.map(speck => speck.body.at))
+  overstretched = knitting.pull(@web, edit @specks, @tick)
+  @collide(nearby)
+  if not @sieve.is_in_use() {
+    @web.tear(overstretched)
+    @knit(nearby)
   }
 
-  for index, bead in @beads {
-    @fat.put(index, if bead.is_trapped() { :curd } else { :whey })
-  }
+  if not @sieve.has_drained() { @ripen(nearby) }
+  if @is_turn(0) { @shed_whey(nearby) }
 }
+
+// The slower jobs take turns, so that no tick is much longer than the rest.
+fn Pot.is_turn(self, turn: Int) -> Bool { @tick % 6 == turn }
 
 fn Pot.drift(edit self) {
+  // Uncut curd chokes the currents, and they come back as it shrinks.
+  thickness = @specks.sum(speck => speck.curdled * (1 - speck.tightness)) / F32(@specks.size)
+  @flow.step(time.seconds(@tick), thickness)
+  @rennet.step(edit @flow, edit @rng)
   droplets.step(edit @droplets, @flow)
   for edit speck in @specks { speck.drift(@flow, edit @rng) }
   clearness = @curd_share()
   for edit bead in @beads { bead.drift(@flow, clearness, edit @rng) }
 }
 
-fn Pot.settle(edit self, nearby: Bins) {
-  knitting.pull(edit @web, edit @specks, @tick)
+// The sieve holds just what the ledgers count as curd, and the rest passes through it.
+fn Pot.collide(edit self, nearby: Bins) {
   specks.jostle(edit @specks, nearby)
   fat.jostle(edit @beads)
-  for edit bead in @beads {
+  under_curd = @sieve.support()
+  for index, edit bead in @beads {
     bead.shoulder(edit @specks, nearby)
     bead.follow_holder(@specks)
-    bead.body.at = vessel.confine(bead.body.at, bead.radius)
+    bowl = if @fat.is_in_curd(index) { under_curd } else { vessel.pot }
+    bead.body.at = bowl.confine(bead.body.at, bead.radius)
   }
 
-  for edit speck in @specks { speck.body.at = vessel.confine(speck.body.at, specks.radius) }
+  for index, edit speck in @specks {
+    bowl = if @protein.is_in_curd(index) { under_curd } else { vessel.pot }
+    speck.body.at = bowl.confine(speck.body.at, specks.radius)
+  }
+}
+
+fn Pot.knit(edit self, nearby: Bins) {
   knitting.cling(edit @web, edit @specks)
+  for edit bead in @beads { bead.firm_grip(@specks) }
+  if @is_turn(1) { knitting.knit(edit @web, @specks, nearby, @tick, edit @rng) }
+  if @is_turn(2) { @web.test_the_set() }
+}
+
+fn Pot.ripen(edit self, nearby: Bins) {
+  if @is_turn(3) { knitting.spread_exposure(@web, edit @specks) }
+  if @is_turn(4) { @weigh_protein() }
+  @rennet.touch(edit @specks, nearby)
+  for index, edit speck in @specks { speck.ripen(@protein.is_in_curd(index)) }
+  for index, edit bead in @beads {
+    bead.update_hold(@specks, @protein, nearby)
+    @fat.put(index, if bead.is_trapped() { :curd } else { :whey })
+  }
+}
+
+fn Pot.weigh_protein(edit self) {
+  Pieces(@web.bonds, @specks).label(edit @specks)
+  for speck, is_curd in pieces.find_curd(@specks) {
+    @protein.put(speck, if is_curd { :curd } else { :whey })
+  }
+}
+
+fn Pot.shed_whey(edit self, nearby: Bins) {
+  if @sieve.is_in_use() {
+    droplets.drain(edit @droplets, @specks, @sieve.wetness(), edit @rng)
+  } else {
+    droplets.weep(edit @droplets, @specks, nearby, edit @rng)
+  }
 }

@@ -9,7 +9,7 @@ test "milk that's left alone drifts, and stays milk" {
   start = pot.specks[0].body.at
   run_for(edit pot, 10)
   expect (pot.specks[0].body.at - start).length() > 1
-  expect pot.specks.all(speck => vessel.distance(speck.body.at) < 0 and speck.body.at.y > -1)
+  expect pot.specks.all(speck => vessel.pot.distance(speck.body.at) < 0 and speck.body.at.y > -1)
   expect (pot.protein.in_whey, pot.fat.in_whey) == (3300, 3600)
 }
 
@@ -127,4 +127,37 @@ test "a firm web keeps its fat when it's cut, and a young one lets it float away
       speck => speck.curdled > 0.5 and (speck.body.at - bead.body.at).length() < 2
     )
   }
+}
+
+// What's really above the pot, by weight of protein and of fat.
+fn lifted_out(pot: Pot) -> (Int, Int) {
+  var fat_out = 0
+  for index, bead in pot.beads {
+    if bead.body.at.y < -6.5 { fat_out += fat.weights[index] }
+  }
+
+  (pot.specks.count(speck => speck.body.at.y < -6.5) * 2, fat_out)
+}
+
+test "the sieve lifts out just what the ledgers count as curd, and then the yield is final" {
+  set_time_limit(3m)
+  var pot = just_set()
+  run_for(edit pot, 8)
+  if each(true, false) { dice(edit pot) }
+  pot.lift()
+  while not pot.sieve.has_drained() { pot.step() }
+  weighed = (pot.protein.in_curd, pot.fat.in_curd)
+  expect weighed.0 > 2500 and 500 < weighed.1 < 3000
+
+  pot.cut(vec2(30, -40), vec2(30, 40))
+  stir_for(edit pot, 6)
+  expect (pot.protein.in_curd, pot.fat.in_curd) == weighed
+  expect lifted_out(pot) == weighed
+}
+
+test "plain milk runs straight through the sieve" {
+  var pot = Pot(1)
+  pot.lift()
+  run_for(edit pot, 12)
+  expect pot.sieve.has_drained() and lifted_out(pot) == (0, 0)
 }

@@ -55,7 +55,7 @@ pub fn Rennet.step(edit self, edit flow: Flow, edit rng: Rng) {
     // A quick current is full of eddies that are too small for the grid, and they scatter motes.
     restlessness = 14 + min(flow.velocity_at(mote.at).length(), 12) * 2.5
     mote.drift(flow, body.jitter(edit rng) * restlessness)
-    mote.at = vessel.confine(mote.at, 0.2)
+    mote.at = vessel.pot.confine(mote.at, 0.2)
   }
 }
 

@@ -1,10 +1,11 @@
 // Specks of protein, and how they drift and jostle.
 import random { Rng }
-import shading { mix, smoothstep, vec2 }
+import shading { Vec2, mix, smoothstep, vec2 }
 import ./bins { Bins }
 import ./body { Body }
 import ./flow { Flow }
 import ./time { tick_seconds }
+import ./vessel
 
 pub const count = 1650
 pub const radius: F32 = 0.32
@@ -28,6 +29,8 @@ pub data Speck {
 
 pub fn Speck.is_on_cut(self) -> Bool { @exposure == 1 }
 
+pub fn Speck.is_lifted(self) -> Bool { @body.at.y < vessel.rim_y }
+
 // Curd trembles less than loose specks do, and sinks as it tightens.
 pub fn Speck.drift(edit self, flow: Flow, edit rng: Rng) {
   @body.drift(
@@ -38,26 +41,37 @@ pub fn Speck.drift(edit self, flow: Flow, edit rng: Rng) {
 
 pub fn Speck.ripen(edit self, is_in_curd: Bool) {
   @curdled = mix(@curdled, if is_in_curd { 1 } else { 0 }, tick_seconds * 0.6)
+
+  // Out of the pot, even uncut curd is pressed a little by its own weight.
+  if @is_lifted() { @exposure = max(@exposure, 0.35) }
   @tightness = mix(@tightness, @exposure, tick_seconds * 0.13)
   if @has_met_rennet {
     @stickiness = min(@stickiness + tick_seconds / seconds_to_turn_sticky, 1)
   }
 }
 
-// Pushes apart the specks that overlap, and more gently, those that crowd each other. Cut pieces
-// grow a skin, which keeps them out of one another.
+// Pushes apart the specks that overlap, and more gently, those that crowd each other.
 pub fn jostle(edit specks: List<Speck>, nearby: Bins) {
   nearby.each_pair(elbow_room, (one, other) => {
-    (here, there) = (specks[one].body.at, specks[other].body.at)
-    skin: F32 = if specks[one].piece == specks[other].piece {
-      0
-    } else {
-      smoothstep(0, 0.4, min(specks[one].tightness, specks[other].tightness))
-    }
-
-    push = body.overlap(here, there, radius * 2) * 0.2
-      + body.overlap(here, there, elbow_room) * mix(0.0025, 0.2, skin)
+    push = specks[one].push_from(specks[other])
     specks[one].body.at += push
     specks[other].body.at -= push
   })
+}
+
+fn Speck.push_from(self, other: Speck) -> Vec2 {
+  (here, there) = (@body.at, other.body.at)
+
+  // Loose specks wash through curd that's leaving the pot, and don't ride out on top of it.
+  if here.y < 0 and (@curdled > 0.5) != (other.curdled > 0.5) { return Vec2.zero() }
+
+  // Cut pieces grow a skin, which keeps them out of one another.
+  skin: F32 = if @piece == other.piece {
+    0
+  } else {
+    smoothstep(0, 0.4, min(@tightness, other.tightness))
+  }
+
+  body.overlap(here, there, radius * 2) * 0.2
+    + body.overlap(here, there, elbow_room) * mix(0.0025, 0.2, skin)
 }

@@ -6,27 +6,30 @@ import ../rules/crossing { Coordinate, Point }
 pub const width: F32 = 66
 pub const depth: F32 = 33
 pub const rim_y: F32 = -3.5
-pub const corner_radius: F32 = 8
+
+// A shape as wide as the pot, with rounded corners at the bottom and walls that go up without end.
+pub data Bowl { floor_y: F32, corner_radius: F32 }
+
+pub const pot = Bowl { floor_y: depth, corner_radius: 8 }
 
 // The nearest point that's at least a corner's radius from the walls and the floor.
-fn nearest_in_core(at: Vec2, floor_y: F32) -> Vec2 {
-  vec2(clamp(at.x, corner_radius, width - corner_radius), min(at.y, floor_y - corner_radius))
+fn Bowl.nearest_in_core(self, at: Vec2) -> Vec2 {
+  vec2(clamp(at.x, @corner_radius, width - @corner_radius), min(at.y, @floor_y - @corner_radius))
 }
 
-// The distance to the walls or the floor, which is negative inside. The walls go up without end.
-pub fn distance(at: Vec2, floor_y: F32 = depth) -> F32 {
-  (at - nearest_in_core(at, floor_y)).length() - corner_radius
+// The distance to the walls or the floor, which is negative inside.
+pub fn Bowl.distance(self, at: Vec2) -> F32 {
+  (at - @nearest_in_core(at)).length() - @corner_radius
 }
 
 // The nearest place inside for a ball of this radius.
-pub fn confine(at: Vec2, radius: F32, floor_y: F32 = depth) -> Vec2 {
-  core = nearest_in_core(at, floor_y)
-  room = corner_radius - radius
+pub fn Bowl.confine(self, at: Vec2, radius: F32) -> Vec2 {
+  (core, room) = (@nearest_in_core(at), @corner_radius - radius)
   if (at - core).length_squared() <= room * room { return at }
   core + (at - core).normalize_or_zero() * room
 }
 
-pub fn is_in_milk(at: Vec2) -> Bool { at.y > 0 and distance(at) < 0 }
+pub fn is_in_milk(at: Vec2) -> Bool { at.y > 0 and pot.distance(at) < 0 }
 
 // The rules measure in whole thousandths of a unit.
 pub fn to_fine(length: F32) -> Coordinate {

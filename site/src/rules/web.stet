@@ -45,6 +45,12 @@ pub fn Web.cling(edit self, speck: Size, wall: Wall?) {
   if @span is not none { @span = chain.find(@bonds, @walls) }
 }
 
+pub fn Web.leave_the_walls(edit self) {
+  claim @bonds == old @bonds and not @is_set()
+
+  (@walls, @span) = (List.filled(@walls.size, none), none)
+}
+
 // Breaks bonds that have been stretched too far.
 pub fn Web.tear(edit self, torn: [Bond]) {
   if torn.is_empty() { return }

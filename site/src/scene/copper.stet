@@ -20,7 +20,7 @@ pub fn far_wall(at: Vec2) -> Rgb {
 
 // Paints the empty pot over the color that's behind it.
 pub fn paint(behind: Rgb, at: Vec2, view: View) -> Rgb {
-  outward = vessel.distance(at)
+  outward = vessel.pot.distance(at)
   below_rim = view.cover(vessel.rim_y - at.y)
   sawn_edge =
     metal(sin(outward / thickness * 2.6 + 0.3) * (0.55 + 0.2 * sin(at.x * 0.13 - at.y * 0.2)))

@@ -54,7 +54,7 @@ pub fn paint(behind: Rgb, uv: Vec2, map: Texture, view: View) -> Rgb {
     smoothstep(0.2, 0.4, here.r),
     smoothstep(0, 0.7, here.g / here.r),
   )
-  behind.mix(ivory, opacity * view.cover(vessel.distance(camera.place_at(view.camera, uv))))
+  behind.mix(ivory, opacity * view.cover(vessel.pot.distance(camera.place_at(view.camera, uv))))
 }
 
 // Thick curd levels off, so that a piece is only rounded at its edges.

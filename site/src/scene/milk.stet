@@ -36,7 +36,7 @@ pub fn map_specks(
 // of the specks and the swirls.
 pub fn paint(behind: Rgb, at: Vec2, nearby: Rgba, swirl: Rgba, view: View) -> Rgb {
   down = at.y + 0.2 + sin(at.x * 0.5 + view.seconds * 1.3) * sin(at.x * 0.21 - view.seconds) * 0.14
-  wet = view.cover(max(-down, vessel.distance(at)))
+  wet = view.cover(max(-down, vessel.pot.distance(at)))
   if wet == 0 { return behind }
 
   milk = rgb(0.74, 0.74, 0.7)
@@ -44,7 +44,7 @@ pub fn paint(behind: Rgb, at: Vec2, nearby: Rgba, swirl: Rgba, view: View) -> Rg
   liquid = whey(at, view.seconds)
     .mix(milk, 1 - exp(nearby.r * -0.4))
     .mix(rgb(0.85, 0.1, 0.3), (1 - exp(-swirl.r)) * saturate(nearby.r / 5) * 0.9)
-  shade = 0.6 + 0.4 * smoothstep(0.5, -3, vessel.distance(at))
+  shade = 0.6 + 0.4 * smoothstep(0.5, -3, vessel.pot.distance(at))
   behind.mix(liquid * shade + rgb(0.4, 0.4, 0.3) * smoothstep(0.35, 0, down), wet)
 }
 

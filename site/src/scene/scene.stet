@@ -8,6 +8,7 @@ import ../pot/time
 import ./camera { View }
 import ./copper
 import ./curd
+import ./mesh
 import ./milk
 import ./room
 import ./solids
@@ -29,6 +30,7 @@ pub fn draw(canvas: HTMLCanvasElement, dairy: Dairy, shown: Camera2d, elapsed: F
   speck_map = milk.map_specks(edit frame, protein, looseness, view)
   curd_map = curd.map_body(edit frame, protein, view)
   swirl_map = swirls.advance(edit frame, pot, view.seconds, elapsed)
+  (has_sieve, sieve) = (pot.sieve.is_in_use(), pot.sieve.shape())
   frame.render_to_screen(black, (edit pass) => {
     pass.camera = shown
     pass.fill(pixel => {
@@ -36,7 +38,12 @@ pub fn draw(canvas: HTMLCanvasElement, dairy: Dairy, shown: Camera2d, elapsed: F
       empty_pot = copper.paint(room.color_at(at, view), at, view)
       liquid =
         milk.paint(empty_pot, at, speck_map.sample(pixel.uv), swirls.read(swirl_map, at), view)
-      curd.paint(liquid, pixel.uv, curd_map, view)
+      curd.paint(
+        if has_sieve { mesh.paint(liquid, at, sieve, view) } else { liquid },
+        pixel.uv,
+        curd_map,
+        view,
+      )
     })
 
     tools.draw_rennet(edit pass, pot.rennet, looseness, view)
