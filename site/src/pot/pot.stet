@@ -34,6 +34,9 @@ pub type Pot {
   pub readonly tick: Int = 0,
   rng: Rng,
 }
+  // Whatever is done to the pot, the curd and the whey hold 330 g of protein and 360 g of fat.
+  claim @protein.in_curd + @protein.in_whey == 3300
+  claim @fat.in_curd + @fat.in_whey == 3600
 
 pub fn Pot.new(seed: Int) -> Pot {
   var rng = random.new(seed)

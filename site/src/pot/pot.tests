@@ -1,8 +1,5 @@
 import shading { vec2 }
-
-fn run_for(edit pot: Pot, seconds: Int) {
-  for _ in 0..seconds * time.ticks_per_second { pot.step() }
-}
+import ./making { dice, just_set, run_for, stir_for }
 
 test "milk that's left alone drifts, and stays milk" {
   var pot = Pot(1)
@@ -11,15 +8,6 @@ test "milk that's left alone drifts, and stays milk" {
   expect (pot.specks[0].body.at - start).length() > 1
   expect pot.specks.all(speck => vessel.pot.distance(speck.body.at) < 0 and speck.body.at.y > -1)
   expect (pot.protein.in_whey, pot.fat.in_whey) == (3300, 3600)
-}
-
-// Sweeps the spoon round the pot, once in about three seconds.
-fn stir_for(edit pot: Pot, seconds: Int) {
-  for tick in 0..seconds * time.ticks_per_second {
-    around = shading.direction(time.seconds(tick) * 2)
-    pot.stir(vec2(33, 15) + around * vec2(22, 10), around.perpendicular() * vec2(44, 20))
-    pot.step()
-  }
 }
 
 test "only specks that meet the rennet turn sticky" {
@@ -38,15 +26,6 @@ test "stirring brings the rennet to more specks" {
   stir_for(edit stirred, 5)
   expect stirred.specks.count(speck => speck.has_met_rennet) * 2
     > still.specks.count(speck => speck.has_met_rennet) * 3
-}
-
-// A pot that has had all its rennet stirred in, at the moment that it's declared set.
-fn just_set(seed: Int = 1) -> Pot {
-  var pot = Pot(seed)
-  for k in 0..12 { pot.drip(vec2(3 + F32(k) * 5.5, -6)) }
-  stir_for(edit pot, 6)
-  while not pot.web.is_set() and pot.tick < 3600 { pot.step() }
-  pot
 }
 
 test "a stirred pot sets, by a chain whose ends really touch the walls" {
@@ -72,12 +51,6 @@ test "stirring a young web tears it" {
   before = copy pot.web.bonds
   stir_for(edit pot, 3)
   expect before.count(bond => not pot.web.bonds.has(bond)) > 20
-}
-
-// Cuts the curd into eight blocks.
-fn dice(edit pot: Pot) {
-  for k in 1..4 { pot.cut(vec2(F32(k) * 16.5, -5), vec2(F32(k) * 16.5, 40)) }
-  pot.cut(vec2(-5, 16), vec2(70, 16))
 }
 
 test "a cut from top to bottom breaks the bonds across it, and no others" {

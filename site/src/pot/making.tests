@@ -1,0 +1,32 @@
+// Helpers for tests that make a batch.
+import shading { vec2 }
+import ./pot { Pot }
+import ./time
+
+pub fn run_for(edit pot: Pot, seconds: Int) {
+  for _ in 0..seconds * time.ticks_per_second { pot.step() }
+}
+
+// Sweeps the spoon round the pot, once in about three seconds.
+pub fn stir_for(edit pot: Pot, seconds: Int) {
+  for tick in 0..seconds * time.ticks_per_second {
+    around = shading.direction(time.seconds(tick) * 2)
+    pot.stir(vec2(33, 15) + around * vec2(22, 10), around.perpendicular() * vec2(44, 20))
+    pot.step()
+  }
+}
+
+// A pot that has had all its rennet stirred in, at the moment that it's declared set.
+pub fn just_set(seed: Int = 1) -> Pot {
+  var pot = Pot(seed)
+  for k in 0..12 { pot.drip(vec2(3 + F32(k) * 5.5, -6)) }
+  stir_for(edit pot, 6)
+  while not pot.web.is_set() and pot.tick < 3600 { pot.step() }
+  pot
+}
+
+// Cuts the curd into eight blocks.
+pub fn dice(edit pot: Pot) {
+  for k in 1..4 { pot.cut(vec2(F32(k) * 16.5, -5), vec2(F32(k) * 16.5, 40)) }
+  pot.cut(vec2(-5, 16), vec2(70, 16))
+}

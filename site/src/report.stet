@@ -1,0 +1,69 @@
+// What the page says about the pot.
+import ./cheese { Cheese }
+import ./pot/pot { Pot }
+import ./rules/chain
+import ./rules/ledger { Ledger }
+
+pub table Stage | title: Str {
+  milk          | "Warm milk"
+  sticky        | "Turning sticky"
+  knitting      | "Knitting"
+  soft_set      | "Set, but soft"
+  firm_set      | "Set and firm"
+  cut           | "Cut and weeping"
+  lifting       | "Lifting"
+  weighed       | "Weighed"
+}
+
+// In tenths of a gram.
+pub data Split { curd: Int, whey: Int, milk: Int }
+
+// `firmness` is a percentage.
+pub data Report {
+  stage: Stage,
+  protein: Split,
+  fat: Split,
+  drops_left: Int,
+  firmness: Int,
+  cheese: Cheese,
+}
+
+// A nick that exposes fewer specks than this doesn't count as cutting the curd.
+const smallest_cut = 20
+
+pub fn stage_of(pot: Pot) -> Stage {
+  if pot.sieve.has_drained() { return :weighed }
+  if pot.sieve.is_in_use() { return :lifting }
+  if pot.web.is_set() {
+    return if pot.firmness() < 0.8 { :soft_set } else { :firm_set }
+  }
+
+  if pot.specks.count(speck => speck.is_on_cut()) >= smallest_cut { return :cut }
+  if pot.curd_share() > 0.1 { return :knitting }
+  if pot.rennet.motes.is_empty() { :milk } else { :sticky }
+}
+
+fn split_of(ledger: Ledger) -> Split {
+  Split { curd: ledger.in_curd, whey: ledger.in_whey, milk: ledger.in_milk }
+}
+
+pub fn Report.new(pot: Pot) -> Report {
+  // The figures for the curd and the whey add up to the 330 g and 360 g that the milk began with.
+  claim result.protein.curd + result.protein.whey == 3300 and result.protein.milk == 3300
+  claim result.fat.curd + result.fat.whey == 3600 and result.fat.milk == 3600
+  claim result.protein.curd == pot.protein.in_curd and result.fat.curd == pot.fat.in_curd
+
+  // The pot is never called set unless a chain of bonds reaches from wall to wall.
+  claim if result.stage is :soft_set | :firm_set {
+    pot.web.span is some(specks) and chain.spans(specks, pot.web.bonds, pot.web.walls)
+  }
+
+  Report {
+    stage: stage_of(pot),
+    protein: split_of(pot.protein),
+    fat: split_of(pot.fat),
+    drops_left: pot.rennet.drops_left,
+    firmness: (pot.firmness() * 100).to_int_clamped(0, 100),
+    cheese: cheese.weigh(pot),
+  }
+}
