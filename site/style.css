@@ -4,9 +4,9 @@
 :root { --radius: 10px; --font-heading: "Iowan Old Style", Palatino, Georgia, serif; }
 html, body { margin: 0; background: #17120e; }
 
-main { display: grid; height: 100dvh; }
+main { display: grid; grid-template: minmax(0, 1fr) / minmax(0, 1fr) min(21.5rem, 42%); height: 100dvh; }
 
-.dairy { position: relative; min-width: 0; }
+.dairy { position: relative; container-type: inline-size; }
 .dairy canvas { position: absolute; width: 100%; height: 100%; touch-action: none; cursor: crosshair; }
 .dairy .alert { position: absolute; inset: 40% 2rem auto; }
 
@@ -25,3 +25,48 @@ main { display: grid; height: 100dvh; }
 .tools button { min-height: 2.6rem; border: 0; background: none; box-shadow: none; }
 .tools button:hover:enabled { background: #ffffff18; }
 .tools button[aria-pressed="true"]:enabled { background: #f2b441; color: #241705; }
+
+.notebook {
+  display: flex;
+  flex-direction: column;
+  gap: 1.1rem;
+  padding: 1.25rem 1.4rem;
+  overflow-y: auto;
+  color: #f4ead6;
+  background: linear-gradient(#251c14, #17120e);
+  border-left: 1px solid #46341f;
+  font-variant-numeric: tabular-nums;
+}
+.notebook > * { flex: none; }
+.notebook :is(h1, h2, p, dl, dd) { margin: 0; }
+.notebook h1 { font-size: 1.9rem; font-weight: 500; font-style: italic; }
+
+.stage { min-height: 8.2rem; padding: 0.8rem 1rem; border-radius: var(--radius); color: #3a2a14; background: #f6ecd4; }
+.stage h2 { margin-bottom: 0.25rem; font-size: 1.3rem; color: inherit; }
+.stage:has(.yield) { background: #f2b441; transition: background 0.6s; }
+
+.protein { --solid: #fff3d6; }
+.fat { --solid: #ffbe2e; }
+.ends { display: flex; justify-content: space-between; align-items: baseline; }
+.ends span, .gauges dt { font-size: 0.82rem; color: #c9b99c; }
+.bar { height: 0.8rem; margin: 0.25rem 0; overflow: hidden; border-radius: 1rem; background: #55703c; }
+.bar div { height: 100%; background: var(--solid); transition: width 0.2s linear; }
+
+.gauges { display: flex; justify-content: space-between; }
+.gauges dd { font: 1.5rem var(--font-heading); }
+
+.batches table { font-size: 0.82rem; }
+.batches :is(th, td) { padding-inline: 0.3rem; white-space: nowrap; }
+
+/* In a tall window, the notebook goes under the pot. */
+@media (max-aspect-ratio: 1) {
+  main { grid-template: min(62dvh, 112vw) minmax(0, 1fr) / minmax(0, 1fr); }
+  .notebook { gap: 0.7rem; padding: 0.8rem 1rem; border-left: 0; }
+  .notebook h1 { order: 1; }
+  .stage { min-height: 6.4rem; }
+}
+
+@container (max-width: 520px) {
+  .tools { bottom: 0.4rem; gap: 0; }
+  .tools button { flex-direction: column; gap: 0; padding: 0.2rem 0.8rem; font-size: 0.75rem; }
+}

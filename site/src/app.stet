@@ -1,8 +1,11 @@
-// The page: the dairy, and the tools under it.
+// The page: the dairy, the tools under it, and the notebook beside it.
 import browser
 import icons { Icon }
 import ./hand { Tool }
+import ./notebook
 import ./session
+
+live is_lifted = session.latest?.stage is some(:lifting | :weighed)
 
 view Page() {
   <main class="dark">
@@ -23,11 +26,17 @@ view Page() {
         <ToolButton tool={:dropper}><Icon name={icons.pipette}/>"Drip"</ToolButton>
         <ToolButton tool={:spoon}><Icon name={icons.tornado}/>"Stir"</ToolButton>
         <ToolButton tool={:knife}><Icon name={icons.slice}/>"Cut"</ToolButton>
-        <button on.click={session.perform(:lift)}>
+        <button disabled={@is_lifted} on.click={session.perform(:lift)}>
           <Icon name={icons.arrow_up_from_line}/>"Lift"
         </button>
+        <button on.click={session.perform(:pour)}><Icon name={icons.milk}/>"Fresh milk"</button>
       </div>
     </section>
+    <aside class="notebook">
+      <h1>"Curds and Whey"</h1>
+      if session.latest is some(now) { <notebook.Progress now={now}/> }
+      if not session.made.is_empty() { <notebook.Batches made={session.made}/> }
+    </aside>
   </main>
 }
 

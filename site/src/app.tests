@@ -1,4 +1,4 @@
-import test_tabs { TestColor, wait }
+import test_tabs { TestColor, css, wait }
 import ./playing { color_at, look_after }
 
 with test_tabs
@@ -52,4 +52,27 @@ test "a batch is made by hand" {
   expect playing.colors_along(tab, (5.0, 3.0), (61.0, 3.0), 20).count(is_whey) > 15
   expect playing.colors_along(tab, (5.0, 28.0), (61.0, 28.0), 20).count(is_pale) > 6
   expect is_steel(color_at(tab, 70.7, 2.0))
+}
+
+test "the notebook follows a pot of plain milk through the sieve, even with no GPU" {
+  set_time_limit(5m)
+  tab = test_tabs.open_tab("/")
+  tab.set_frame_rate(15)
+  wait(1s)
+  expect tab.is_visible("This page needs WebGPU to show the pot.")
+  expect tab.texts(css("h2")) == ["Warm milk"]
+  expect tab.texts(css(".protein span")) == ["330.0 g in the milk", "Curd 0.0 g", "Whey 330.0 g"]
+  expect tab.texts(css(".fat span")) == ["360.0 g in the milk", "Curd 0.0 g", "Whey 360.0 g"]
+  expect tab.texts(css("dd")) == ["12", "0%", "–"]
+
+  tab.click("Lift")
+  wait(1s)
+  expect tab.texts(css("h2")) == ["Lifting"] and tab.is_disabled("Lift")
+  wait(11s)
+  expect tab.texts(css("h2")) == ["Crumbs, 0 g"]
+  expect tab.texts(css("td")) == ["1", "Crumbs", "0 g", "0%"]
+
+  tab.click("Fresh milk")
+  wait(1s)
+  expect tab.texts(css("h2")) == ["Warm milk"] and not tab.is_disabled("Lift")
 }

@@ -46,3 +46,22 @@ test "a slow knife parts the web, and one that isn't pressed leaves it whole" {
   run_for(edit dairy, 120)
   expect not dairy.pot.web.is_set()
 }
+
+test "a batch is recorded once, when it has drained, and fresh milk starts another" {
+  set_time_limit(2m)
+  var dairy = Dairy(1)
+  dairy.perform(:pour)
+  dairy.perform(:press(vec2(30, 10)))
+  dairy.perform(:pick_up(:knife))
+  dairy.perform(:lift)
+  run_for(edit dairy, 600)
+  expect dairy.made.is_empty()
+
+  dairy.perform(:lift)
+  run_for(edit dairy, 200)
+  expect dairy.made.size == 1
+
+  dairy.perform(:pour)
+  expect dairy.made.size == 1 and dairy.hand.tool == :dropper
+  expect dairy.pot.rennet.drops_left == 12 and not dairy.pot.sieve.is_in_use()
+}

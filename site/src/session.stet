@@ -3,14 +3,21 @@ import browser
 import gpu
 import graphics
 import shading { Vec2, vec2 }
+import ./cheese { Cheese }
 import ./dairy { Act, Dairy }
 import ./hand { Tool }
 import ./pot/time
+import ./report { Report }
 import ./scene/camera
 import ./scene/scene
 
+// Figures that changed at every frame would be too quick to read.
+const ticks_between_reports = 10
+
 pub var has_gpu: Bool? = none
 pub var tool = Tool.dropper
+pub var latest: Report? = none
+pub var made: List<Cheese> = []
 
 var screen: HTMLCanvasElement? = none
 var shown = camera.frame(1)
@@ -56,8 +63,14 @@ task play {
     for act in replace(edit @waiting_acts, []) { dairy.perform(act) }
     for _ in 0..ticks { dairy.step() }
     @tool = dairy.hand.tool
+    if dairy.pot.tick % ticks_between_reports < ticks { publish(dairy) }
     if @has_gpu == true and ticks > 0 { draw(dairy, ticks) }
   }
+}
+
+fn publish(dairy: Dairy) {
+  @latest = Report(dairy.pot)
+  if @made.size != dairy.made.size { @made = dairy.made }
 }
 
 fn draw(dairy: Dairy, ticks_passed: Int) {

@@ -1,0 +1,90 @@
+// The cheesemaker's notebook: what's happening in the pot, and how her batches have turned out.
+import fields
+import extra/data_table
+import ./cheese { Cheese }
+import ./report { Report, Split }
+
+fn advice(now: Report) -> Text {
+  match now.stage {
+    :milk => "Specks of protein drift among beads of fat. Press over the pot to drip in rennet."
+    :sticky => "Specks blush as they meet the rennet. Stir now, so that it reaches them all."
+    :knitting => "Sticky specks are joining up, but no web spans the pot yet. Let it rest."
+    :soft_set => "The blue chain runs from wall to wall. Cut now, though, and fat will slip out."
+    :firm_set => "The web has a good grip on the fat. Draw the knife right through it a few times."
+    :cut => "The pieces tighten and squeeze out whey. Lift them when they're dry enough."
+    :lifting => "The sieve holds the curd. Loose specks and free fat stay in the pot."
+    :weighed => now.cheese.kind.remark
+  }
+}
+
+pub view Progress(now: Report) {
+  <section class="stage" role="status">
+    if now.stage == :weighed {
+      <h2 class="yield">"{now.cheese.kind.title}, {now.cheese.grams.with_commas()} g"</h2>
+    } else {
+      <h2>{now.stage.title}</h2>
+    }
+    <p>{advice(now)}</p>
+  </section>
+  <Balance name="Protein" split={now.protein} class="protein"/>
+  <Balance name="Fat" split={now.fat} class="fat"/>
+  <dl class="gauges">
+    <div><dt>"Drops left"</dt><dd>"{now.drops_left}"</dd></div>
+    <div><dt>"Grip on fat"</dt><dd>"{now.firmness}%"</dd></div>
+    <div>
+      <dt>"Moisture"</dt>
+      <dd>
+        if now.protein.curd == 0 { "–" } else { "{now.cheese.moisture}%" }
+      </dd>
+    </div>
+  </dl>
+}
+
+fn grams(tenths: Int) -> Text { "{tenths / 10}.{tenths % 10} g" }
+
+// One bar is all that the milk held. Its bright part is in the curd, and the rest is in the whey.
+view Balance(name: Str, split: Split, ...div) {
+  <div ...>
+    <p class="ends"><strong>{name}</strong><span>"{grams(split.milk)} in the milk"</span></p>
+    <div class="bar"><div style.width="{F64(split.curd) * 100.0 / F64(split.milk)}%"></div></div>
+    <p class="ends">
+      <span>"Curd {grams(split.curd)}"</span><span>"Whey {grams(split.whey)}"</span>
+    </p>
+  </div>
+}
+
+data Batch { number: Int, cheese: Text, grams: Int, fat_kept: Int }
+Batch is fields.Fields
+
+pub view Batches(made: List<Cheese>) {
+  live batches = List.filled_by(made.size, k => Batch {
+    number: k + 1,
+    cheese: made[k].kind.title,
+    grams: made[k].grams,
+    fat_kept: made[k].fat_kept,
+  })
+
+  live columns = [
+    data_table.column("number", "No."),
+    data_table.column("cheese", "Cheese", sortable: false),
+    data_table.column("grams", "Yield", numeric: true),
+    data_table.column("fat_kept", "Fat kept", numeric: true),
+  ]
+  live table = data_table.table(
+    @batches,
+    batch => "{batch.number}",
+    @columns,
+    default_sort: "-number",
+    is_paged: false,
+  )
+
+  <data_table.Table table={@table} label="Batches" cards={false} class="batches">
+    view cell(batch, field) {
+      match field {
+        "grams" => "{batch.grams.with_commas()} g"
+        "fat_kept" => "{batch.fat_kept}%"
+        else => "{@table.cell_text(batch, field)}"
+      }
+    }
+  </data_table.Table>
+}
