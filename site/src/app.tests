@@ -8,6 +8,7 @@ fn is_crimson(color: TestColor) -> Bool { color.r > color.g + 40 and color.b > c
 fn is_blue(color: TestColor) -> Bool { color.b > color.r + 60 }
 fn is_whey(color: TestColor) -> Bool { color.g > color.r - 20 and color.g > color.b + 25 }
 fn is_steel(color: TestColor) -> Bool { color.r > 100 and color.r <= color.b < color.r + 40 }
+fn is_gold(color: TestColor) -> Bool { color.r > 230 and color.g > 160 and color.b < color.r - 90 }
 fn is_brown(color: TestColor) -> Bool { color.r > color.g + 20 and color.g > color.b + 20 }
 
 test "rennet leaves the dropper, and stains the milk under it" {
@@ -52,6 +53,17 @@ test "a batch is made by hand" {
   expect playing.colors_along(tab, (5.0, 3.0), (61.0, 3.0), 20).count(is_whey) > 15
   expect playing.colors_along(tab, (5.0, 28.0), (61.0, 28.0), 20).count(is_pale) > 6
   expect is_steel(color_at(tab, 70.7, 2.0))
+
+  tab.click("Lift")
+  look_after(tab, 12s)
+  expect is_steel(color_at(tab, 10.0, -22.1))
+  expect playing.colors_along(tab, (12.0, -10.0), (54.0, -10.0), 20).count(is_pale) > 10
+  expect playing.colors_along(tab, (5.0, 28.0), (61.0, 28.0), 20).count(is_pale) < 3
+
+  tab.click("Fresh milk")
+  look_after(tab, 300ms)
+  expect is_gold(color_at(tab, 15.5, -15.0)) and not is_gold(color_at(tab, 36.0, -15.0))
+  expect color_at(tab, 22.5, -14.0).r > color_at(tab, 32.5, -14.0).r + 40  // This is the mouse.
 }
 
 test "the notebook follows a pot of plain milk through the sieve, even with no GPU" {

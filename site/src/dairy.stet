@@ -27,6 +27,11 @@ pub fn Dairy.perform(edit self, act: Act) {
   }
 }
 
+// A cheese stays in the sieve until fresh milk is poured.
+pub fn Dairy.on_shelf(self) -> [Cheese] {
+  if @pot.sieve.has_drained() { @made[..@made.size - 1] } else { @made[..] }
+}
+
 fn Dairy.pour(edit self) {
   @seed += 1
   (@pot, @hand) = (Pot(@seed), Hand())

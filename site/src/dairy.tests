@@ -59,9 +59,9 @@ test "a batch is recorded once, when it has drained, and fresh milk starts anoth
 
   dairy.perform(:lift)
   run_for(edit dairy, 200)
-  expect dairy.made.size == 1
+  expect dairy.made.size == 1 and dairy.on_shelf().is_empty()
 
   dairy.perform(:pour)
-  expect dairy.made.size == 1 and dairy.hand.tool == :dropper
+  expect dairy.on_shelf().size == 1 and dairy.hand.tool == :dropper
   expect dairy.pot.rennet.drops_left == 12 and not dairy.pot.sieve.is_in_use()
 }

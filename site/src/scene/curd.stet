@@ -35,11 +35,14 @@ pub fn map_body(edit frame: Frame, protein: gpu.Buffer<Speck>, view: View) -> Te
   })
 }
 
-// Paints the curd's body over the color that's behind it, as a wet jelly that turns solid as it
-// tightens.
-pub fn paint(behind: Rgb, uv: Vec2, map: Texture, view: View) -> Rgb {
+pub fn draw_body(edit pass: RenderPass, map: Texture, view: View) {
+  pass.fill_with_alpha(:alpha, pixel => body_color(pixel.uv, map, view))
+}
+
+// The body is a wet jelly, which turns solid as it tightens.
+fn body_color(uv: Vec2, map: Texture, view: View) -> Rgba {
   here = map.sample(uv)
-  if here.r < 0.01 { return behind }
+  if here.r < 0.01 { return transparent }
 
   step = vec2(0.25, 0.25) / view.camera.size
   slope = vec2(
@@ -54,7 +57,7 @@ pub fn paint(behind: Rgb, uv: Vec2, map: Texture, view: View) -> Rgb {
     smoothstep(0.2, 0.4, here.r),
     smoothstep(0, 0.7, here.g / here.r),
   )
-  behind.mix(ivory, opacity * view.cover(vessel.pot.distance(camera.place_at(view.camera, uv))))
+  ivory.with_alpha(opacity * view.cover(vessel.pot.distance(camera.place_at(view.camera, uv))))
 }
 
 // Thick curd levels off, so that a piece is only rounded at its edges.

@@ -11,6 +11,7 @@ import ./curd
 import ./mesh
 import ./milk
 import ./room
+import ./shelf
 import ./solids
 import ./swirls
 import ./tools
@@ -30,27 +31,22 @@ pub fn draw(canvas: HTMLCanvasElement, dairy: Dairy, shown: Camera2d, elapsed: F
   speck_map = milk.map_specks(edit frame, protein, looseness, view)
   curd_map = curd.map_body(edit frame, protein, view)
   swirl_map = swirls.advance(edit frame, pot, view.seconds, elapsed)
-  (has_sieve, sieve) = (pot.sieve.is_in_use(), pot.sieve.shape())
   frame.render_to_screen(black, (edit pass) => {
     pass.camera = shown
     pass.fill(pixel => {
       at = pixel.position_2d()
       empty_pot = copper.paint(room.color_at(at, view), at, view)
-      liquid =
-        milk.paint(empty_pot, at, speck_map.sample(pixel.uv), swirls.read(swirl_map, at), view)
-      curd.paint(
-        if has_sieve { mesh.paint(liquid, at, sieve, view) } else { liquid },
-        pixel.uv,
-        curd_map,
-        view,
-      )
+      milk.paint(empty_pot, at, speck_map.sample(pixel.uv), swirls.read(swirl_map, at), view)
     })
 
+    shelf.draw(edit pass, dairy.on_shelf(), view)
+    if pot.sieve.is_in_use() { mesh.draw(edit pass, pot.sieve.shape(), view) }
     tools.draw_rennet(edit pass, pot.rennet, looseness, view)
+    milk.draw_droplets(edit pass, pot.droplets, view)
+    curd.draw_body(edit pass, curd_map, view)
     curd.draw_web(edit pass, pot, view)
     solids.draw_specks(edit pass, protein, view)
     solids.draw_fat(edit pass, pot.beads, view)
-    milk.draw_droplets(edit pass, pot.droplets, view)
     curd.draw_span(edit pass, pot, view)
     tools.draw(edit pass, dairy.hand, pot.rennet, view)
   })
