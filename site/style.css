@@ -55,6 +55,10 @@ main { display: grid; grid-template: minmax(0, 1fr) / minmax(0, 1fr) min(21.5rem
 .gauges { display: flex; justify-content: space-between; }
 .gauges dd { font: 1.5rem var(--font-heading); }
 
+.thought { margin: 0; padding-left: 0.8rem; border-left: 2px solid #f2b441; }
+.thought q { font: italic 1.05rem/1.35 var(--font-heading); }
+.thought figcaption { margin-top: 0.3rem; font-size: 0.82rem; color: #c9b99c; }
+
 .batches table { font-size: 0.82rem; }
 .batches :is(th, td) { padding-inline: 0.3rem; white-space: nowrap; }
 
@@ -68,5 +72,5 @@ main { display: grid; grid-template: minmax(0, 1fr) / minmax(0, 1fr) min(21.5rem
 
 @container (max-width: 520px) {
   .tools { bottom: 0.4rem; gap: 0; }
-  .tools button { flex-direction: column; gap: 0; padding: 0.2rem 0.8rem; font-size: 0.75rem; }
+  .tools button { flex-direction: column; gap: 0; padding: 0.2rem 0.65rem; font-size: 0.75rem; }
 }

@@ -30,11 +30,22 @@ view Page() {
           <Icon name={icons.arrow_up_from_line}/>"Lift"
         </button>
         <button on.click={session.perform(:pour)}><Icon name={icons.milk}/>"Fresh milk"</button>
+        <button aria-pressed={session.recipe is not none} on.click={session.perform(:watch)}>
+          <Icon name={icons.eye}/>"Watch"
+        </button>
       </div>
     </section>
     <aside class="notebook">
       <h1>"Curds and Whey"</h1>
       if session.latest is some(now) { <notebook.Progress now={now}/> }
+      if session.recipe is some(recipe) {
+        <figure class="thought">
+          <q>{recipe.thought}</q>
+          <figcaption>
+            "The cheesemaker is at work. Touch the pot or pick a tool to take over."
+          </figcaption>
+        </figure>
+      }
       if not session.made.is_empty() { <notebook.Batches made={session.made}/> }
     </aside>
   </main>

@@ -1,29 +1,41 @@
 // The whole world: a pot, a hand that works on it, and the cheeses that have been made.
-import shading { Vec2 }
 import ./cheese { Cheese }
-import ./hand { Hand, Tool }
+import ./hand { Act, Hand }
+import ./maker { Maker }
 import ./pot/pot { Pot }
 
-// All that anyone can do in the dairy.
-pub type Act = pick_up(Tool) | move_to(Vec2) | press(Vec2) | release | lift | pour
-
+// `maker` is none while a visitor has the tools.
 pub type Dairy {
   pub readonly pot: Pot,
   pub readonly hand: Hand = Hand(),
   pub readonly made: List<Cheese> = [],
+  pub readonly maker: Maker? = none,
   seed: Int,
 }
 
 pub fn Dairy.new(seed: Int) -> Dairy { Dairy { pot: Pot(seed), seed } }
 
+// A visitor's act. Any deliberate one takes the tools from the cheesemaker.
 pub fn Dairy.perform(edit self, act: Act) {
+  if @maker is not none {
+    if act is :move_to(_) | :release { return }
+    @maker = none
+    @hand.release()
+    if act == :watch { return }
+  }
+
+  @carry_out(act)
+}
+
+fn Dairy.carry_out(edit self, act: Act) {
   match act {
     :pick_up(tool) => @hand.pick_up(tool)
     :move_to(at) => @hand.move_to(at)
     :press(at) => @hand.press(at, edit @pot)
     :release => @hand.release()
     :lift => @pot.lift()
-    :pour => @pour()
+    :pour => @pour(is_for_maker: @maker is not none)
+    :watch => @pour(is_for_maker: true)
   }
 }
 
@@ -32,12 +44,14 @@ pub fn Dairy.on_shelf(self) -> [Cheese] {
   if @pot.sieve.has_drained() { @made[..@made.size - 1] } else { @made[..] }
 }
 
-fn Dairy.pour(edit self) {
+fn Dairy.pour(edit self, is_for_maker: Bool) {
   @seed += 1
   (@pot, @hand) = (Pot(@seed), Hand())
+  @maker = if is_for_maker { Maker(@made.size) } else { none }
 }
 
 pub fn Dairy.step(edit self) {
+  if edit @maker is some(her) and her.step(@pot, @hand.at) is some(act) { @carry_out(act) }
   @hand.step(edit @pot)
   was_weighed = @pot.sieve.has_drained()
   @pot.step()

@@ -65,3 +65,37 @@ test "a batch is recorded once, when it has drained, and fresh milk starts anoth
   expect dairy.on_shelf().size == 1 and dairy.hand.tool == :dropper
   expect dairy.pot.rennet.drops_left == 12 and not dairy.pot.sieve.is_in_use()
 }
+
+test "left to herself, the cheesemaker makes a different cheese with each recipe" {
+  set_time_limit(5m)
+  (batches, wanted) = each((0, "gouda"), (1, "lean"), (2, "alpine"), (3, "brie"), (4, "fresh"))
+  var dairy = Dairy(batches)
+  dairy.made = List.filled(batches, cheese.weigh(dairy.pot))
+  dairy.perform(:watch)
+  while dairy.on_shelf().size == batches { dairy.step() }
+  expect dairy.made[batches].kind.name == wanted
+  expect dairy.pot.tick == 1 and dairy.maker?.recipe == maker.Recipe.all[(batches + 1) % 5]
+}
+
+test "a visitor's pointer doesn't disturb her, but a press takes over" {
+  var dairy = Dairy(1)
+  dairy.perform(:watch)
+  run_for(edit dairy, 120)
+  dairy.perform(:move_to(vec2(50, 20)))
+  expect dairy.maker is not none and dairy.hand.at.y == -7
+
+  dairy.perform(:press(vec2(50, 20)))
+  dairy.perform(:release)
+  drops_left = dairy.pot.rennet.drops_left
+  run_for(edit dairy, 120)
+  expect dairy.maker is none and dairy.pot.rennet.drops_left == drops_left
+}
+
+test "she lets go of the dropper if she's stopped while she's squeezing it" {
+  var dairy = Dairy(1)
+  dairy.perform(:watch)
+  run_for(edit dairy, 120)
+  expect dairy.hand.is_pressed
+  dairy.perform(each(Act.watch, Act.lift))
+  expect dairy.maker is none and not dairy.hand.is_pressed
+}

@@ -5,6 +5,9 @@ import ./pot/time { tick_seconds }
 
 pub type Tool = dropper | spoon | knife
 
+// All that anyone can do in the dairy. `watch` gives the cheesemaker the tools, or takes them back.
+pub type Act = pick_up(Tool) | move_to(Vec2) | press(Vec2) | release | lift | pour | watch
+
 const ticks_between_drops = 24
 const ticks_to_fade = 50
 

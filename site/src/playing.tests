@@ -1,7 +1,7 @@
 // Helpers for tests that play the page. Their places are in the pot's units.
 import test_tabs { BrowserTab, TestColor, css, open_blank_tab, wait }
 
-// Drawing is slow in software, so it's off until a test looks.
+// Opens the page and takes the tools. Drawing is slow in software, so it's off until a test looks.
 pub fn open(width: Int = 860, height: Int = 540) -> BrowserTab {
   tab = open_blank_tab()
   tab.add_gpu()
@@ -9,6 +9,7 @@ pub fn open(width: Int = 860, height: Int = 540) -> BrowserTab {
   tab.set_frame_rate(15)
   tab.visit("/")
   tab.set_gpu_drawing(false)
+  tab.click("Fresh milk")
   wait(200ms)
   tab
 }

@@ -4,8 +4,9 @@ import gpu
 import graphics
 import shading { Vec2, vec2 }
 import ./cheese { Cheese }
-import ./dairy { Act, Dairy }
-import ./hand { Tool }
+import ./dairy { Dairy }
+import ./hand { Act, Tool }
+import ./maker { Recipe }
 import ./pot/time
 import ./report { Report }
 import ./scene/camera
@@ -16,12 +17,13 @@ const ticks_between_reports = 10
 
 pub var has_gpu: Bool? = none
 pub var tool = Tool.dropper
+pub var recipe: Recipe? = none
 pub var latest: Report? = none
 pub var made: List<Cheese> = []
 
 var screen: HTMLCanvasElement? = none
 var shown = camera.frame(1)
-var waiting_acts: List<Act> = []
+var waiting_acts: List<Act> = [:watch]
 
 pub fn draw_on(canvas: HTMLCanvasElement) { @screen = canvas }
 
@@ -62,7 +64,7 @@ task play {
 
     for act in replace(edit @waiting_acts, []) { dairy.perform(act) }
     for _ in 0..ticks { dairy.step() }
-    @tool = dairy.hand.tool
+    (@tool, @recipe) = (dairy.hand.tool, dairy.maker?.recipe)
     if dairy.pot.tick % ticks_between_reports < ticks { publish(dairy) }
     if @has_gpu == true and ticks > 0 { draw(dairy, ticks) }
   }
