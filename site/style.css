@@ -41,8 +41,8 @@ main { display: grid; grid-template: minmax(0, 1fr) / minmax(0, 1fr) min(21.5rem
 .notebook :is(h1, h2, p, dl, dd) { margin: 0; }
 .notebook h1 { font-size: 1.9rem; font-weight: 500; font-style: italic; }
 
-.stage { min-height: 8.2rem; padding: 0.8rem 1rem; border-radius: var(--radius); color: #3a2a14; background: #f6ecd4; }
-.stage h2 { margin-bottom: 0.25rem; font-size: 1.3rem; color: inherit; }
+.stage { min-height: 7.2rem; padding: 0.8rem 1rem; border-radius: var(--radius); color: #3a2a14; background: #f6ecd4; }
+.stage h2 { margin-bottom: 0.25rem; font: 600 1.4rem var(--font-heading); color: inherit; }
 .stage:has(.yield) { background: #f2b441; transition: background 0.6s; }
 
 .protein { --solid: #fff3d6; }
@@ -59,6 +59,7 @@ main { display: grid; grid-template: minmax(0, 1fr) / minmax(0, 1fr) min(21.5rem
 .thought q { font: italic 1.05rem/1.35 var(--font-heading); }
 .thought figcaption { margin-top: 0.3rem; font-size: 0.82rem; color: #c9b99c; }
 
+.batches { max-height: 18rem; }
 .batches table { font-size: 0.82rem; }
 .batches :is(th, td) { padding-inline: 0.3rem; white-space: nowrap; }
 

@@ -65,10 +65,10 @@ pub view Batches(made: List<Cheese>) {
   })
 
   live columns = [
-    data_table.column("number", "No."),
-    data_table.column("cheese", "Cheese", sortable: false),
-    data_table.column("grams", "Yield", numeric: true),
-    data_table.column("fat_kept", "Fat kept", numeric: true),
+    data_table.column("number", "No.", width: 48),
+    data_table.column("cheese", "Cheese", sortable: false, width: 100),
+    data_table.column("grams", "Yield", width: 70, numeric: true),
+    data_table.column("fat_kept", "Fat kept", width: 80, numeric: true),
   ]
   live table = data_table.table(
     @batches,

@@ -44,6 +44,8 @@ pub fn Body.drift(edit self, flow: Flow, own_velocity: Vec2) {
     }
 }
 
+pub fn Body.carry_by(edit self, offset: Vec2) { (@at, @was) = (@at + offset, @was + offset) }
+
 // How far `one` has to move, away from `other`, to be at least `gap` from it.
 pub fn overlap(one: Vec2, other: Vec2, gap: F32) -> Vec2 {
   distance = max((one - other).length(), 0.001)

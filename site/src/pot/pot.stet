@@ -1,6 +1,6 @@
 // One batch of milk, and all that happens to it.
 import random { Rng }
-import shading { Vec2 }
+import shading { Vec2, vec2 }
 import ../rules/crossing { Segment }
 import ../rules/ledger { Ledger }
 import ../rules/web { Web }
@@ -72,8 +72,8 @@ pub fn Pot.cut(edit self, from: Vec2, to: Vec2) {
   if @sieve.is_in_use() { return }
   stroke = Segment { from: vessel.to_point(from), to: vessel.to_point(to) }
   for bond in @web.cut(stroke, @specks.map(speck => vessel.to_point(speck.body.at))) {
-    @specks[bond.a].exposure = 1
-    @specks[bond.b].exposure = 1
+    @specks[bond.a].lay_bare()
+    @specks[bond.b].lay_bare()
   }
 }
 
@@ -92,7 +92,7 @@ pub fn Pot.firmness(self) -> F32 { @beads.sum(bead => bead.grip()) / F32(@beads.
 // Moves everything on by one tick.
 pub fn Pot.step(edit self) {
   @tick += 1
-  @sieve.step()
+  @raise_sieve()
   @drift()
   nearby = Bins(@specks.map(speck => speck.body.at))
   overstretched = knitting.pull(@web, edit @specks, @tick)
@@ -108,6 +108,22 @@ pub fn Pot.step(edit self) {
 
 // The slower jobs take turns, so that no tick is much longer than the rest.
 fn Pot.is_turn(self, turn: Int) -> Bool { @tick % 6 == turn }
+
+// The whey among the curd mostly rises with it. Otherwise its drag would flatten the pieces.
+fn Pot.raise_sieve(edit self) {
+  before = @sieve.support().floor_y
+  @sieve.step()
+  rise = vec2(0, (@sieve.support().floor_y - before) * 0.8)
+  if rise.y == 0 { return }
+
+  for index, edit speck in @specks {
+    if @protein.is_in_curd(index) { speck.body.carry_by(rise) }
+  }
+
+  for edit bead in @beads {
+    if bead.is_trapped() { bead.body.carry_by(rise) }
+  }
+}
 
 fn Pot.drift(edit self) {
   // Uncut curd chokes the currents, and they come back as it shrinks.

@@ -27,6 +27,9 @@ pub data Speck {
   piece: u32 = 0,       // Specks that are joined by bonds have the same number here.
 }
 
+// A cut face flinches at once, so that the knife leaves a line that can be seen.
+pub fn Speck.lay_bare(edit self) { (@exposure, @tightness) = (1, max(@tightness, 0.35)) }
+
 pub fn Speck.is_on_cut(self) -> Bool { @exposure == 1 }
 
 pub fn Speck.is_lifted(self) -> Bool { @body.at.y < vessel.rim_y }

@@ -53,7 +53,7 @@ fn body_color(uv: Vec2, map: Texture, view: View) -> Rgba {
   ivory =
     rgb(0.62, 0.34, 0.08).mix(rgb(1.1, 0.98, 0.7), light) + rgb(0.3, 0.3, 0.35) * light.powi(24)
   opacity = mix(
-    smoothstep(0.05, 0.7, here.r) * 0.09,
+    smoothstep(0.05, 0.7, here.r) * 0.035,
     smoothstep(0.2, 0.4, here.r),
     smoothstep(0, 0.7, here.g / here.r),
   )
@@ -83,7 +83,7 @@ pub fn draw_web(edit pass: RenderPass, pot: Pot, view: View) {
 fn bond_color(at: Vec2, strand: Strand, view: View) -> Rgba {
   from_end = min((at - strand.from).length(), (at - strand.to).length())
   flash = smoothstep(0.04, 0, strand.age) * smoothstep(0.01, 0, strand.tightness)
-  radius = mix(0.04, 0.11, strand.age) + smoothstep(0.55, 0, from_end) * 0.13 + flash * 0.07
+  radius = mix(0.035, 0.085, strand.age) + smoothstep(0.55, 0, from_end) * 0.13 + flash * 0.07
   rgb(1, 0.93, 0.76)
     .mix(rgb(1, 0.25, 0.35), flash)
     .with_alpha(

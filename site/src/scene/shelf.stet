@@ -3,7 +3,8 @@
 import gpu
 import graphics { RenderPass }
 import shading {
-  Quad, Rgb, Rgba, Vec2, abs, fract, noise, rgb, saturate, sin, smoothstep, sqrt, vec2,
+  Quad, Rgb, Rgba, Vec2, abs, black, clamp, floor, fract, noise, rgb, saturate, sin, smoothstep,
+  sqrt, vec2,
 }
 import ../cheese { Cheese, Kind }
 import ./camera { View }
@@ -28,8 +29,8 @@ fn place(index: Int) -> Vec2 { vec2(14 + F32(index) * 10.2, shelf_y) }
 
 // A heavier cheese is larger, and a richer one is yellower.
 fn wheel_of(made: Cheese, base: Vec2) -> Wheel {
-  area = F32(made.grams) / 140
-  half_width = min(sqrt(area) * 1.4, 4.8)
+  area = F32(made.grams) / 115
+  half_width = min(sqrt(area) * 1.35, 4.8)
   richness = F32(made.fat_kept) / 100 * saturate(F32(85 - made.moisture) / 45)
   Wheel {
     base,
@@ -75,8 +76,11 @@ fn Wheel.color_at(self, at: Vec2, view: View) -> Rgba {
   light = shapes.ball_light(vec2(across * 0.9, (at.y / @half_size.y + 1) * 0.6))
   outside = @rind * (0.25 + light * 0.75 + noise(at * 3) * 0.12)
 
-  hole = smoothstep(0, 0.04, noise(at * 1.3 + @base) - 1.05 + @holes * 0.35)
-  inside = @paste.mix(@paste * rgb(0.6, 0.45, 0.25), hole) * (0.7 + 0.3 * view.cover(0.5 - at.x))
+  lattice = at.rotate(vec2(0.75, 0.4))
+  hole = view.cover(
+    (lattice.map(fract) - 0.5).length() - noise(lattice.map(floor) + @base) * @holes * 0.45
+  )
+  inside = @paste.mix(@paste * rgb(0.6, 0.45, 0.25), hole) * (0.8 + 0.2 * view.cover(0.5 - at.x))
   is_cut_away = view.cover(max(outline + 0.3, abs(at.x - 0.5) - @half_size.x * 0.5))
   outside.mix(inside, is_cut_away).with_alpha(view.cover(outline))
 }
@@ -87,7 +91,7 @@ fn jug(at: Vec2, view: View) -> Rgba {
   belly = max(abs(at.x) - half_width - spout, abs(at.y + 3.7) - 3.7)
   handle = abs(shapes.ellipse(at, vec2(-2, -4.4), vec2(1.7, 2))) - 0.26
   stripes = view.cover(max(abs(at.y + 2.6) - 1.5, abs(fract(at.y) - 0.4) - 0.25))
-  light = shapes.ball_light(vec2(shading.clamp(at.x / half_width, -1, 1) * 0.9, -0.3))
+  light = shapes.ball_light(vec2(clamp(at.x / half_width, -1, 1) * 0.9, -0.3))
   (
     rgb(0.85, 0.8, 0.68).mix(rgb(0.05, 0.16, 0.45), stripes * view.cover(belly))
       * (0.2 + light * 0.85)
@@ -108,6 +112,6 @@ fn mouse(at: Vec2, view: View) -> Rgba {
     * (0.4 + shapes.ball_light((at + vec2(0.3, 0.8)) / vec2(3.5, 2.8)) * 0.7)
   fur
     .mix(rgb(0.8, 0.38, 0.36), view.cover(bare))
-    .mix(shading.black, view.cover((at - nose.mix(vec2(-1, -1.8), 0.5)).length() - 0.14))
+    .mix(black, view.cover((at - nose.mix(vec2(-1, -1.8), 0.5)).length() - 0.14))
     .with_alpha(view.cover(min(min(body, ear), bare)))
 }

@@ -15,13 +15,14 @@ pub fn read(map: Texture, at: Vec2) -> Rgba { map.sample(at / size) }
 // `elapsed` is the seconds since the last frame.
 pub fn advance(edit frame: Frame, pot: Pot, seconds: F32, elapsed: F32) -> Texture {
   velocities = gpu.Buffer.of(pot.flow.velocities)
+  stain_kept: F32 = if pot.rennet.motes.is_empty() { 0 } else { exp(elapsed * -0.9) }
   frame.render_to_persistent_texture(0, 528, 264, (edit pass, before) => {
     pass.camera = Camera2d { top_left: Vec2.zero(), size }
     pass.fill_with_alpha(:replace, pixel => {
       at = pixel.position_2d()
       carried = read(before, at - flow.interpolate(velocities.items(), at) * elapsed)
       cream = smoothstep(0.35, 0.65, noise(at * 0.3 + vec2(seconds * 0.05, 0))) - 0.5
-      rgba(carried.r * exp(elapsed * -0.9), 0, mix(carried.b, cream, elapsed * 0.4), 1)
+      rgba(carried.r * stain_kept, 0, mix(carried.b, cream, elapsed * 0.4), 1)
     })
 
     pass.draw_quads(
