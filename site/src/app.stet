@@ -1,58 +1,113 @@
 // The page: the dairy, the tools under it, and the notebook beside it.
 import browser
 import icons { Icon }
-import ./hand { Tool }
+import widgets/shortcuts { Command }
+import widgets/tooltips { Tooltips }
+import ./hand { Act }
 import ./notebook
 import ./session
+
+const drip = Command {
+  id: Act.pick_up(:dropper),
+  label: "Press over the pot to drip rennet",
+  keys: "d",
+}
+
+const stir = Command { id: Act.pick_up(:spoon), label: "Drag the spoon through the pot", keys: "s" }
+const cut = Command { id: Act.pick_up(:knife), label: "Drag the knife through the curd", keys: "c" }
+const lift = Command { id: Act.lift, label: "Sieve out the curd, and weigh it", keys: "l" }
+const pour = Command { id: Act.pour, label: "Empty the pot, and begin again", keys: "f" }
+const watch = Command { id: Act.watch, label: "Watch the cheesemaker make a new batch", keys: "w" }
 
 live is_lifted = session.latest?.stage is some(:lifting | :weighed)
 
 view Page() {
-  <main class="dark">
+  var listener = shortcuts.Listener()
+
+  <main
+    class="dark"
+    on.keydown={
+      if @listener.press(event, [drip, stir, cut, lift, pour, watch]) is some(act) {
+        session.perform(act)
+      }
+    }
+  >
     <section class="dairy">
-      <canvas
-        role="img"
-        aria-label="A copper pot of milk, cut open to show its specks of protein and beads of fat."
-        on.mount={session.draw_on(element)}
-        on.pointerdown={if event.button == 0 { session.perform(:press(session.place_of(event))) }}
-        on.pointermove={session.perform(:move_to(session.place_of(event)))}
-        on.pointerup={session.perform(:release)}
-        on.pointercancel={session.perform(:release)}
-      ></canvas>
+      <Picture/>
       if session.has_gpu == false {
         <p class="alert">"This page needs WebGPU to show the pot."</p>
       }
-      <div class="tools" role="group" aria-label="Tools">
-        <ToolButton tool={:dropper}><Icon name={icons.pipette}/>"Drip"</ToolButton>
-        <ToolButton tool={:spoon}><Icon name={icons.tornado}/>"Stir"</ToolButton>
-        <ToolButton tool={:knife}><Icon name={icons.slice}/>"Cut"</ToolButton>
-        <button disabled={@is_lifted} on.click={session.perform(:lift)}>
-          <Icon name={icons.arrow_up_from_line}/>"Lift"
-        </button>
-        <button on.click={session.perform(:pour)}><Icon name={icons.milk}/>"Fresh milk"</button>
-        <button aria-pressed={session.recipe is not none} on.click={session.perform(:watch)}>
-          <Icon name={icons.eye}/>"Watch"
-        </button>
-      </div>
+      <Toolbar/>
     </section>
     <aside class="notebook">
       <h1>"Curds and Whey"</h1>
       if session.latest is some(now) { <notebook.Progress now={now}/> }
-      if session.recipe is some(recipe) {
-        <figure class="thought">
-          <q>{recipe.thought}</q>
-          <figcaption>
-            "The cheesemaker is at work. Touch the pot or pick a tool to take over."
-          </figcaption>
-        </figure>
-      }
+      if session.recipe is some(recipe) { <notebook.Thought recipe={recipe}/> }
       if not session.made.is_empty() { <notebook.Batches made={session.made}/> }
     </aside>
+    <Tooltips/>
   </main>
 }
 
-view ToolButton(tool: Tool, children: view()) {
-  <button aria-pressed={session.tool == tool} on.click={session.perform(:pick_up(tool))}>
+view Picture() {
+  // Only one finger has the tool at a time, or the knife would leap from one to the other.
+  var pressing: Int? = none
+
+  fn press(event: PointerEvent) {
+    if event.button != 0 { return }
+    @pressing = event.id
+    session.perform(:press(session.place_of(event)))
+  }
+
+  fn follow(event: PointerEvent) {
+    if (@pressing else event.id) == event.id { session.perform(:move_to(session.place_of(event))) }
+  }
+
+  fn release(event: PointerEvent) {
+    if @pressing != event.id { return }
+    @pressing = none
+    session.perform(:release)
+  }
+
+  <canvas
+    role="img"
+    aria-label="A copper pot of milk, cut open to show its specks of protein and beads of fat."
+    on.mount={session.draw_on(element)}
+    on.pointerdown={press(event)}
+    on.pointermove={follow(event)}
+    on.pointerup={release(event)}
+    on.pointercancel={release(event)}
+  ></canvas>
+}
+
+view Toolbar() {
+  <div class="tools" role="group" aria-label="Tools">
+    <Control command={drip} aria-pressed={session.tool == :dropper}>
+      <Icon name={icons.pipette}/>"Drip"
+    </Control>
+    <Control command={stir} aria-pressed={session.tool == :spoon}>
+      <Icon name={icons.tornado}/>"Stir"
+    </Control>
+    <Control command={cut} aria-pressed={session.tool == :knife}>
+      <Icon name={icons.slice}/>"Cut"
+    </Control>
+    <Control command={lift} disabled={@is_lifted}>
+      <Icon name={icons.arrow_up_from_line}/>"Lift"
+    </Control>
+    <Control command={pour}><Icon name={icons.milk}/>"Fresh milk"</Control>
+    <Control command={watch} aria-pressed={session.recipe is not none}>
+      <Icon name={icons.eye}/>"Watch"
+    </Control>
+  </div>
+}
+
+view Control(command: Command<Act>, children: view(), ...button) {
+  <button
+    data-tip={command.label}
+    data-tip-keys={command.keys.upper_ascii()}
+    on.click={session.perform(command.id)}
+    ...
+  >
     children()
   </button>
 }

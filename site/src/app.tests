@@ -88,3 +88,17 @@ test "the notebook follows a pot of plain milk through the sieve, even with no G
   wait(1s)
   expect tab.texts(css("h2")) == ["Warm milk"] and not tab.is_disabled("Lift")
 }
+
+test "the cheesemaker starts by herself, and a key takes the tools from her" {
+  set_time_limit(5m)
+  tab = test_tabs.open_tab("/")
+  tab.set_frame_rate(15)
+  wait(3s)
+  expect tab.texts(css("h2")) == ["Turning sticky"]
+  expect tab.texts(css("q")) == ["I'll let it grow firm, and then cut it into blocks."]
+  expect tab.texts(css("[aria-pressed=true]")) == ["Drip", "Watch"]
+
+  tab.press("c")
+  wait(200ms)
+  expect tab.count(css("q")) == 0 and tab.texts(css("[aria-pressed=true]")) == ["Cut"]
+}

@@ -9,7 +9,7 @@ import ./pot/vessel
 // She cuts into `columns` and `rows` once the pot is set and this firm, and lifts after `rest`
 // seconds.
 pub table Recipe | firmness: F32 | columns: Int | rows: Int | rest: F32 | thought: Str {
-  patient        | 0.9           | 4            | 2         | 9         | "I'll let it grow firm, and then cut it into blocks."
+  patient        | 0.9           | 4            | 2         | 7         | "I'll let it grow firm, and then cut it into blocks."
   hasty          | 0.25          | 4            | 2         | 10        | "Why wait? I'll cut this one soon after it sets."
   fine           | 0.95          | 7            | 3         | 20        | "Patience again, and this time the smallest pieces I can."
   coarse         | 0.9           | 3            | 1         | 6         | "What if I cut it only twice?"

@@ -2,6 +2,7 @@
 import fields
 import extra/data_table
 import ./cheese { Cheese }
+import ./maker { Recipe }
 import ./report { Report, Split }
 
 fn advice(now: Report) -> Text {
@@ -87,4 +88,13 @@ pub view Batches(made: List<Cheese>) {
       }
     }
   </data_table.Table>
+}
+
+pub view Thought(recipe: Recipe) {
+  <figure class="thought">
+    <q>{recipe.thought}</q>
+    <figcaption>
+      "The cheesemaker is at work. Touch the pot or pick a tool to take over."
+    </figcaption>
+  </figure>
 }
