@@ -1,10 +1,17 @@
-import test_tabs { TestColor, css, wait }
-import ./playing { color_at, look_after }
+import test_tabs { BrowserTab, TestColor, css, wait }
+import ./playing { color_at, colors_along, look_after }
 
 with test_tabs
 
 fn is_pale(color: TestColor) -> Bool { color.r > 150 and color.g > 150 and color.b > 130 }
 fn is_crimson(color: TestColor) -> Bool { color.r > color.g + 40 and color.b > color.g }
+fn is_white(color: TestColor) -> Bool { color.r > 235 and color.g > 235 and color.b > 235 }
+fn is_curd(color: TestColor) -> Bool { color.r > 210 and color.g > 150 }
+
+fn is_lime(color: TestColor) -> Bool {
+  color.g > 140 and color.g > color.r and color.g > color.b + 25
+}
+
 fn is_blue(color: TestColor) -> Bool { color.b > color.r + 60 }
 fn is_whey(color: TestColor) -> Bool { color.g > color.r - 20 and color.g > color.b + 25 }
 fn is_steel(color: TestColor) -> Bool { color.r > 100 and color.r <= color.b < color.r + 40 }
@@ -35,35 +42,88 @@ test "the spoon is drawn at the pointer" {
   expect is_brown(color_at(tab, 40.0, -8.0)) and not is_brown(color_at(tab, 30.0, -8.0))
 }
 
+test "the room, the pot and the milk are drawn, and again after the GPU has been lost" {
+  set_time_limit(5m)
+  tab = playing.open()
+  for _ in 0..2 {
+    look_after(tab, 4s)
+    across = colors_along(tab, (1.0, 20.0), (65.0, 20.0), 150)
+    expect across.count(is_pale) > 100
+    expect 3 < across.count(is_gold) < 40 and 5 < across.count(is_white) < 60
+    expect is_brown(color_at(tab, -0.6, 15.0)) and is_brown(color_at(tab, 66.6, 15.0))
+    expect is_brown(color_at(tab, 40.0, -12.4)) and is_pale(color_at(tab, 4.0, -19.0))
+    tab.lose_gpu(missing_for: 1s)
+  }
+}
+
 test "a batch is made by hand" {
-  set_time_limit(10m)
+  set_time_limit(15m)
   tab = playing.open()
   playing.drip_across(tab)
   playing.stir(tab)
   playing.point_at(tab, 69.0, 20.0)
-  look_after(tab, 25s)
-
-  // A line down the pot crosses strands of the web, the whey between them, and the blue chain.
-  down_the_web = playing.colors_along(tab, (30.0, 0.0), (30.0, 33.0), 100)
-  expect down_the_web.count(is_pale) > 20 and down_the_web.count(color => color.b < 130) > 20
-  expect 1 <= down_the_web.count(is_blue) < 15
+  look_after(tab, 30s)
+  expect_a_firm_web(tab)
 
   playing.dice(tab)
   look_after(tab, 16s)
-  expect playing.colors_along(tab, (5.0, 3.0), (61.0, 3.0), 20).count(is_whey) > 15
-  expect playing.colors_along(tab, (5.0, 28.0), (61.0, 28.0), 20).count(is_pale) > 6
-  expect is_steel(color_at(tab, 70.7, 2.0))
+  expect_sunken_pieces(tab)
 
   tab.click("Lift")
-  look_after(tab, 12s)
-  expect is_steel(color_at(tab, 10.0, -22.1))
-  expect playing.colors_along(tab, (12.0, -10.0), (54.0, -10.0), 20).count(is_pale) > 10
-  expect playing.colors_along(tab, (5.0, 28.0), (61.0, 28.0), 20).count(is_pale) < 3
+  look_after(tab, 8s)
+  expect colors_along(tab, (12.0, -5.5), (54.0, -5.5), 120).count(is_lime) > 1
+  look_after(tab, 4s)
+  expect_a_full_sieve(tab)
 
+  // The cheese goes on the shelf, and the mouse sits beside it.
   tab.click("Fresh milk")
   look_after(tab, 300ms)
   expect is_gold(color_at(tab, 15.5, -15.0)) and not is_gold(color_at(tab, 36.0, -15.0))
-  expect color_at(tab, 22.5, -14.0).r > color_at(tab, 32.5, -14.0).r + 40  // This is the mouse.
+  expect color_at(tab, 23.0, -14.0).r > color_at(tab, 33.0, -14.0).r + 40
+}
+
+// The grams in the curd and in the whey, as the notebook shows them.
+fn shown_split(tab: BrowserTab, figures: Str) -> (F64, F64) {
+  [_, curd, whey] = tab.texts(figures) else panic("there should be three figures")
+  (grams_after("Curd ", curd) else panic("{curd}"), grams_after("Whey ", whey) else panic("{whey}"))
+}
+
+fn grams_after(label: Str, text: Str) -> F64? {
+  (try (try text.strip_prefix(label)).strip_suffix(" g")).replace(",", "").to_float()
+}
+
+// A line down the pot crosses strands of the web, the whey between them, and the blue chain.
+fn expect_a_firm_web(tab: BrowserTab) {
+  down = colors_along(tab, (30.0, 0.0), (30.0, 33.0), 100)
+  expect down.count(is_pale) > 30 and down.count(is_whey) > 20
+  expect 1 <= down.count(is_blue) < 15
+  expect tab.texts(css("h2")) == ["Set and firm"]
+  expect tab.texts(css("dd"))[0] == "0" and tab.texts(css("dd"))[2] is "78%" | "79%"
+}
+
+fn expect_sunken_pieces(tab: BrowserTab) {
+  expect colors_along(tab, (5.0, 3.0), (61.0, 3.0), 20).count(is_whey) > 15
+  expect colors_along(tab, (5.0, 28.0), (61.0, 28.0), 20).count(is_curd) > 8
+  expect colors_along(tab, (1.0, 0.2), (65.0, 0.2), 65).count(is_gold) > 2
+  expect is_steel(color_at(tab, 70.7, 2.0))
+  expect tab.texts(css("h2")) == ["Cut and weeping"]
+}
+
+fn expect_a_full_sieve(tab: BrowserTab) {
+  expect is_steel(color_at(tab, 10.0, -22.1))
+  expect colors_along(tab, (12.0, -10.0), (54.0, -10.0), 20).count(is_curd) > 14
+  expect colors_along(tab, (5.0, 28.0), (61.0, 28.0), 20).count(is_pale) < 3
+
+  (protein, fat) = (shown_split(tab, css(".protein span")), shown_split(tab, css(".fat span")))
+  expect (protein.0 + protein.1 - 330.0).abs() < 0.01 and protein.0 > 300.0
+  expect (fat.0 + fat.1 - 360.0).abs() < 0.01 and 290.0 < fat.0 < 355.0
+  filled = tab.bounding_box(css(".fat .bar div")).width / tab.bounding_box(css(".fat .bar")).width
+  expect (filled - fat.0 / 360.0).abs() < 0.01
+
+  [_, cheese, grams, fat_kept] = tab.texts(css("td")) else panic("there should be one batch")
+  expect tab.texts(css("h2")) == ["{cheese}, {grams}"]
+  expect 950.0 < (grams_after("", grams) else 0.0) < 1200.0
+  expect fat_kept == "{(fat.0 / 3.6 + 0.001).floor().to_fixed(0)}%"
 }
 
 test "the notebook follows a pot of plain milk through the sieve, even with no GPU" {
@@ -101,4 +161,12 @@ test "the cheesemaker starts by herself, and a key takes the tools from her" {
   tab.press("c")
   wait(200ms)
   expect tab.count(css("q")) == 0 and tab.texts(css("[aria-pressed=true]")) == ["Cut"]
+}
+
+test "on a phone, the tools fit and the notebook goes under the pot" {
+  set_time_limit(5m)
+  tab = playing.open(width: 360, height: 740)
+  (tools, canvas) = (tab.bounding_box(css(".tools")), tab.bounding_box(css("canvas")))
+  expect tools.x >= 0.0 and tools.x + tools.width <= 360.0 and canvas.width == 360.0
+  expect tab.bounding_box(css(".stage")).y > canvas.height
 }
