@@ -17,3 +17,18 @@ test "the bins find what looking at every point does" (
 
   expect found.sorted() == wanted
 }
+
+test "each close pair is visited once" (places: List<(i8, i8)>, tenths: u8) {
+  (points, reach) = (places.map(((x, y)) => place(x, y)), F32(tenths) / 10)
+  var found = List<(Size, Size)>(), wanted = List<(Size, Size)>()
+  Bins(points).each_pair(reach, (one, other) => found.push((one, other)))
+  for one in 0..points.size {
+    for other in one + 1..points.size {
+      if (points[one] - points[other]).length_squared() < reach * reach {
+        wanted.push((one, other))
+      }
+    }
+  }
+
+  expect found.sorted() == wanted
+}

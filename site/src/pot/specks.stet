@@ -75,6 +75,8 @@ fn Speck.push_from(self, other: Speck) -> Vec2 {
     smoothstep(0, 0.4, min(@tightness, other.tightness))
   }
 
-  body.overlap(here, there, radius * 2) * 0.2
-    + body.overlap(here, there, elbow_room) * mix(0.0025, 0.2, skin)
+  distance = max((here - there).length(), 0.001)
+  push =
+    max(radius * 2 - distance, 0) * 0.2 + max(elbow_room - distance, 0) * mix(0.0025, 0.2, skin)
+  (here - there) * (push / distance)
 }
