@@ -1,3 +1,4 @@
+import random
 import shading { vec2 }
 
 fn run_for(edit dairy: Dairy, ticks: Int) {
@@ -98,4 +99,39 @@ test "she lets go of the dropper if she's stopped while she's squeezing it" {
   expect dairy.hand.is_pressed
   dairy.perform(each(Act.watch, Act.lift))
   expect dairy.maker is none and not dairy.hand.is_pressed
+}
+
+// Something that a careless visitor might do, in the pot or well outside it.
+fn random_act(edit rng: random.Rng) -> Act {
+  at = vec2(F32(rng.between(-15, 80)), F32(rng.between(-20, 50)))
+  match rng.below(12) {
+    0 => :pick_up(hand.Tool.all[rng.below(3)])
+    1..=3 => :press(at)
+    4 => :release
+    else => :move_to(at)
+  }
+}
+
+fn expect_sound(pot: Pot) {
+  places = pot.specks.map(speck => speck.body.at) + pot.beads.map(bead => bead.body.at)
+  expect places.all(at => 0 < at.x < 66 and -45 < at.y < 33)
+  if pot.web.span is some(chain) {
+    expect places[chain[0]].x > 65 and places[chain[chain.size - 1]].x < 1
+  }
+}
+
+test "after rough handling, the sieve still holds just what's counted as curd" {
+  set_time_limit(5m)
+  seed = each(1, 2, 3)
+  var dairy = Dairy(seed), rng = random.new(seed)
+  for turn in 0..400 {
+    dairy.perform(if turn == 260 { :lift } else { random_act(edit rng) })
+    run_for(edit dairy, 7)
+    expect_sound(dairy.pot)
+  }
+
+  pot = dairy.pot
+  expect pot.protein.in_curd > 0 and dairy.made == [cheese.weigh(pot)]
+  for k, speck in pot.specks { expect (speck.body.at.y < -6.5) == pot.protein.is_in_curd(k) }
+  for k, bead in pot.beads { expect (bead.body.at.y < -6.5) == pot.fat.is_in_curd(k) }
 }

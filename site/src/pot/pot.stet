@@ -1,7 +1,7 @@
 // One batch of milk, and all that happens to it.
 import random { Rng }
 import shading { Vec2, vec2 }
-import ../rules/crossing { Segment }
+import ../rules/crossing { Point, Segment }
 import ../rules/ledger { Ledger }
 import ../rules/web { Web }
 import ./bins { Bins }
@@ -67,11 +67,21 @@ pub fn Pot.stir(edit self, at: Vec2, velocity: Vec2) {
   }
 }
 
+fn Pot.points(self) -> List<Point> { @specks.map(speck => vessel.to_point(speck.body.at)) }
+
 // Draws the knife in a straight line.
 pub fn Pot.cut(edit self, from: Vec2, to: Vec2) {
+  spec path = Segment { from: vessel.to_point(from), to: vessel.to_point(to) }
+  claim @web.bonds
+    == if @sieve.is_in_use() {
+      old @web.bonds
+    } else {
+      (old @web.bonds).filter(bond => not web.is_crossed(bond, path, old @points()))
+    }
+
   if @sieve.is_in_use() { return }
   stroke = Segment { from: vessel.to_point(from), to: vessel.to_point(to) }
-  for bond in @web.cut(stroke, @specks.map(speck => vessel.to_point(speck.body.at))) {
+  for bond in @web.cut(stroke, @points()) {
     @specks[bond.a].lay_bare()
     @specks[bond.b].lay_bare()
   }
