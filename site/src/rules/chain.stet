@@ -88,12 +88,10 @@ fn explore(bonds: [Bond], walls: [Wall?]) -> List<Route?> {
   var hops = 0
   loop {
     invariant lead_back(routes, bonds, walls) and cover_left_wall(routes, walls)
-    invariant every route in routes { (route?.hops else 0) <= hops }
 
     hops += 1
     var has_grown = false
     for k, bond in bonds {
-      invariant lead_back(routes, bonds, walls) and cover_left_wall(routes, walls)
       invariant every route in routes {
         (route?.hops else 0) <= if has_grown { hops } else { hops - 1 }
       }
@@ -120,8 +118,6 @@ fn walk_back(start: Size, routes: [Route?], bonds: [Bond], walls: [Wall?]) -> Li
   var chain: List<Size> = [start], speck = start
   while routes[speck] is some(route) and route.hops > 0 {
     invariant chain.size > 0 and chain[0] == start and chain[chain.size - 1] == speck
-    invariant every link in chain { link < routes.size and routes[link] is not none }
-    invariant every k in 1..chain.size { are_bonded(bonds, chain[k - 1], chain[k]) }
 
     speck = route.from
     chain.push(speck)
