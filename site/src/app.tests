@@ -27,7 +27,9 @@ test "rennet leaves the dropper, and stains the milk under it" {
   expect not is_crimson(color_at(tab, 50.0, 5.0))
 
   playing.drag(tab, [(50.0, -6.0)])
-  look_after(tab, 600ms)
+  look_after(tab, 0s)
+  expect colors_along(tab, (50.0, -5.5), (50.0, -3.0), 8).any(is_crimson)
+  look_after(tab, 460ms)
   wait(300ms)
   expect [3.0, 5.0, 7.0].any(y => is_crimson(color_at(tab, 50.0, y)))
   expect [3.0, 5.0, 7.0].any(y => is_pale(color_at(tab, 16.0, y)))
@@ -40,6 +42,17 @@ test "the spoon is drawn at the pointer" {
   playing.point_at(tab, 40.0, -8.0)
   look_after(tab, 1s)
   expect is_brown(color_at(tab, 40.0, -8.0)) and not is_brown(color_at(tab, 30.0, -8.0))
+}
+
+test "the knife leaves a line where it went, which then fades" {
+  set_time_limit(5m)
+  tab = playing.open()
+  tab.click("Cut")
+  playing.drag(tab, [(20.0, -7.0), (50.0, -7.0)])
+  look_after(tab, 0s)
+  expect is_pale(color_at(tab, 35.0, -7.0))
+  look_after(tab, 1s)
+  expect not is_pale(color_at(tab, 35.0, -7.0))
 }
 
 test "the room, the pot and the milk are drawn, and again after the GPU has been lost" {

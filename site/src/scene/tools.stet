@@ -7,7 +7,7 @@ import ../pot/rennet { Rennet }
 import ./camera { View }
 import ./shapes
 
-pub const rennet_color = rgb(0.75, 0.03, 0.22)
+const rennet_color = rgb(0.75, 0.03, 0.22)
 
 // `turn` is the direction of the tool's own x axis.
 data Pose { tip: Vec2, turn: Vec2 }
@@ -22,37 +22,33 @@ fn Pose.quad(self) -> Quad {
 
 fn Pose.local(self, at: Vec2) -> Vec2 { (at - @tip).rotate(vec2(@turn.x, -@turn.y)) }
 
-pub fn draw(edit pass: RenderPass, hand: Hand, agent: Rennet, view: View) {
+// A tool leans as it moves.
+fn pose_of(hand: Hand) -> Pose {
   lean = clamp(hand.velocity.x * 0.004, -0.2, 0.2)
-  draw_strokes(edit pass, hand.strokes, view)
   match hand.tool {
-    :knife => {
-      pass.draw_quads(
-        gpu.Buffer.of([Pose { tip: hand.at, turn: direction(0.12 - lean) }]),
-        :alpha,
-        pose => pose.quad(),
-        (pixel, pose) => knife(pose.local(pixel.position_2d()), view),
-      )
-    }
-    :dropper => {
-      fullness = F32(agent.drops_left) / F32(rennet.drops_per_batch)
-      squeeze: F32 = if hand.is_pressed { 0.4 } else { 0 }
-      pass.draw_quads(
-        gpu.Buffer.of([Pose { tip: rennet.dropper_tip(hand.at), turn: direction(0.25 + lean) }]),
-        :alpha,
-        pose => pose.quad(),
-        (pixel, pose) => dropper(pose.local(pixel.position_2d()), fullness, squeeze, view),
-      )
-    }
-    :spoon => {
-      pass.draw_quads(
-        gpu.Buffer.of([Pose { tip: hand.at, turn: direction(0.3 + lean) }]),
-        :alpha,
-        pose => pose.quad(),
-        (pixel, pose) => spoon(pose.local(pixel.position_2d()), view),
-      )
-    }
+    :dropper => Pose { tip: rennet.dropper_tip(hand.at), turn: direction(0.25 + lean) }
+    :spoon => Pose { tip: hand.at, turn: direction(0.3 + lean) }
+    :knife => Pose { tip: hand.at, turn: direction(0.12 - lean) }
   }
+}
+
+pub fn draw(edit pass: RenderPass, hand: Hand, agent: Rennet, view: View) {
+  draw_strokes(edit pass, hand.strokes, view)
+  (tool, fullness) = (hand.tool, F32(agent.drops_left) / F32(rennet.drops_per_batch))
+  squeeze: F32 = if hand.is_pressed { 0.4 } else { 0 }
+  pass.draw_quads(
+    gpu.Buffer.of([pose_of(hand)]),
+    :alpha,
+    pose => pose.quad(),
+    (pixel, pose) => {
+      at = pose.local(pixel.position_2d())
+      match tool {
+        :dropper => dropper(at, fullness, squeeze, view)
+        :spoon => spoon(at, view)
+        :knife => knife(at, view)
+      }
+    },
+  )
 }
 
 fn dropper(at: Vec2, fullness: F32, squeeze: F32, view: View) -> Rgba {
