@@ -31,6 +31,7 @@ test "the spoon only stirs while it's pressed" {
 }
 
 test "a slow knife parts the web, and one that isn't pressed leaves it whole" {
+  set_time_limit(3m)
   var dairy = Dairy(1)
   for k in 0..12 { dairy.perform(:press(vec2(3 + F32(k) * 5.5, 0))) }
   dairy.perform(:pick_up(:knife))

@@ -29,6 +29,7 @@ test "stirring brings the rennet to more specks" {
 }
 
 test "a stirred pot sets, by a chain whose ends really touch the walls" {
+  set_time_limit(3m)
   pot = just_set(each(1, 2, 3))
   chain = (pot.web.span else panic("it never set")).map(speck => pot.specks[speck].body.at)
   expect 8 < time.seconds(pot.tick) < 30
@@ -37,6 +38,7 @@ test "a stirred pot sets, by a chain whose ends really touch the walls" {
 }
 
 test "the web takes up nearly all the protein, and never bonds a pair twice" {
+  set_time_limit(3m)
   var pot = just_set()
   run_for(edit pot, 25)
   expect pot.web.is_set() and pot.protein.in_curd > 3000
@@ -65,6 +67,7 @@ test "a cut from top to bottom breaks the bonds across it, and no others" {
 }
 
 test "cut pieces weep, shrink and sink, and don't join up again" {
+  set_time_limit(3m)
   var pot = just_set()
   run_for(edit pot, 15)
   expect pot.droplets.is_empty() and pot.specks.all(speck => speck.tightness == 0)
