@@ -19,7 +19,7 @@ stet test --thorough    # runs the tests, some of them in Chromium
 
 **Protein and fat add up.** It's proved that, whatever is done to a pot, its curd and whey together hold 330 g of protein and 360 g of fat. Each figure is the weight of the specks or beads that are counted there, and those are the figures that the notebook is given. Which side a speck or a bead is counted on is only tested: a piece of twelve or more specks is curd, as is the fat that it holds, and the sieve lifts out just those. The water in the curd is an estimate, and is outside this rule.
 
-**The pot is set only when one web reaches from wall to wall.** It's proved that the pot is only reported as set while an unbroken chain of bonds joins a speck that clings to one wall with a speck that clings to the other, and that a search finds such a chain if there is one. The search runs ten times a second, so the news may come that much late. It's only tested that a clinging speck really touches its wall, and that a stirred pot does set.
+**The pot is set only when one web reaches from wall to wall.** It's proved that the pot is only reported as set while an unbroken chain of bonds joins a speck that clings to one wall with a speck that clings to the other, and that a search finds such a chain if there is one. The search runs ten times a second and the notebook is rewritten six times a second, so its words can be a moment behind the pot. It's only tested that a clinging speck really touches its wall, and that a stirred pot does set.
 
 **The knife breaks only the bonds that it crosses.** It's proved that a stroke removes exactly the bonds that it crosses, or none once the sieve is in. Two segments that count as crossing are proved to have a point in common, and two that meet at an angle, away from their ends, are proved to count. Places are first rounded, to about a thousandth of the gap between two specks. That step, and turning the pointer's moves into strokes, are only tested.
 

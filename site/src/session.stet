@@ -53,6 +53,7 @@ task find_gpu {
 
 task play {
   var dairy = Dairy(Random.below(1_000_000))
+  publish(dairy)
   var last_frame = await Window.next_frame(), ticks_due = 0.25
   loop {
     now = await Window.next_frame()
