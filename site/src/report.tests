@@ -1,5 +1,6 @@
 import shading { vec2 }
 import ./pot/making
+import ./visiting { Visit }
 
 // Runs the pot until it reaches a stage, and notes each stage that it goes through.
 fn run_until(edit pot: Pot, goal: Stage, edit stages: List<Stage>) {
@@ -23,4 +24,87 @@ test "a batch goes through every stage in order" {
   pot.lift()
   run_until(edit pot, :weighed, edit stages)
   expect stages == Stage.all
+}
+
+const up_to_firm: List<Text> = [
+  "Warm milk", "Turning sticky", "Knitting", "Set, but soft", "Set and firm",
+]
+
+fn firmly_set(seed: Int) -> Visit {
+  var visit = Visit(seed)
+  visit.stir(6)
+  visit.wait_for("Set and firm")
+  visit
+}
+
+fn stir_until_the_chain_goes_out(edit visit: Visit) {
+  for _ in 0..10 {
+    if visit.dairy.pot.web.is_set() { visit.stir(2) }
+  }
+
+  expect not visit.dairy.pot.web.is_set()
+}
+
+test "a pot that's stirred too long to set is broken curd, which can be lifted or cut" {
+  set_time_limit(5m)
+  var visit = Visit(9)
+  visit.stir(25, pace: 1)
+  visit.rest(60)
+  unset: List<Text> = ["Warm milk", "Turning sticky", "Knitting", "Broken curd"]
+  expect visit.headings == unset
+
+  var lifted = copy visit
+  lifted.perform(:lift)
+  lifted.rest(12)
+  expect lifted.headings == unset + ["Lifting", "Weighed"]
+  expect lifted.dairy.made.map(made => made.grams) == [2410]
+
+  for x in [16.5, 33, 49.5] { visit.cut(vec2(F32(x), -5), vec2(F32(x), 40)) }
+  visit.cut(vec2(-5, 16), vec2(70, 16))
+  expect visit.headings == unset + ["Cut and weeping"]
+}
+
+test "a set pot that's stirred apart is broken curd, even if the knife has been through the air" {
+  set_time_limit(5m)
+  var visit = firmly_set(1)
+  if each(false, true) { visit.cut(vec2(5, -6), vec2(60, -6)) }
+  stir_until_the_chain_goes_out(edit visit)
+  expect visit.heading() == "Broken curd"
+  expect visit.headings[..5] == up_to_firm and not visit.headings[5..].has("Knitting")
+}
+
+test "a nicked pot is called set until its chain goes out, and then cut" {
+  set_time_limit(5m)
+  var visit = firmly_set(8)
+  visit.cut(vec2(33, -4), vec2(33, 6.6))
+  visit.rest(5)
+  expect visit.heading() == "Set and firm"
+
+  visit.rest(30)
+  expect 0 < visit.dairy.pot.specks.count(speck => speck.is_on_cut()) < smallest_cut
+  expect visit.headings == up_to_firm + ["Cut and weeping"]
+}
+
+test "broken curd is called set if a web spans the pot after all" {
+  set_time_limit(5m)
+  var visit = Visit(4)
+  visit.stir(25)
+  visit.wait_for("Set and firm")
+  expect visit.headings[3..] == ["Set, but soft", "Broken curd", "Set, but soft", "Set and firm"]
+}
+
+test "fresh milk and the cheesemaker's batch remember nothing of the last one" {
+  set_time_limit(5m)
+  var visit = firmly_set(1)
+  stir_until_the_chain_goes_out(edit visit)
+  var watched = copy visit
+  visit.perform(:pour)
+  visit.drip_across()
+  visit.stir(5)
+  visit.wait_for("Set and firm")
+  expect visit.headings == up_to_firm
+
+  watched.perform(:watch)
+  watched.wait_for("Set and firm")
+  expect watched.headings == up_to_firm
 }
