@@ -20,7 +20,12 @@ import ./vessel
 const spoon_radius: F32 = 3
 const fastest_stir: F32 = 35
 
-// A speck or a bead has the same number here as in its ledger.
+// A pot is past knitting once this much of its protein has been in the curd for this long.
+const curdled_percent = 95
+const ticks_to_knit = 10 * time.ticks_per_second
+
+// A speck or a bead has the same number here as in its ledger. `curdled_since` is the tick since
+// which nearly all of the protein has stayed in the curd.
 pub type Pot {
   pub readonly specks: List<Speck>,
   pub readonly beads: List<Bead>,
@@ -32,13 +37,22 @@ pub type Pot {
   pub readonly droplets: List<Droplet> = [],
   pub readonly sieve: Sieve = Sieve(),
   pub readonly tick: Int = 0,
+  pub readonly has_been_set: Bool = false,
+  pub readonly has_been_cut: Bool = false,
+  pub readonly curdled_since: Int? = none,
   rng: Rng,
 }
   // Whatever is done to the pot, the curd and the whey hold 330 g of protein and 360 g of fat.
   claim @protein.in_curd + @protein.in_whey == 3300
   claim @fat.in_curd + @fat.in_whey == 3600
+  // No set goes unnoticed, however brief.
+  claim if @web.is_set() { @has_been_set }
+  // The clock runs just while the curd holds at least 95% of the protein, which is 313.5 g.
+  claim (@curdled_since is not none) == (@protein.in_curd >= 3135)
 
 pub fn Pot.new(seed: Int) -> Pot {
+  claim not result.has_been_set and not result.has_been_cut and result.curdled_since is none
+
   var rng = random.new(seed)
   var scattered = List<Speck>(), beads = List<Bead>()
   for _ in 0..specks.count { scattered.push(Speck { body: Body.anywhere(edit rng) }) }
@@ -79,9 +93,13 @@ pub fn Pot.cut(edit self, from: Vec2, to: Vec2) {
       (old @web.bonds).filter(bond => not web.is_crossed(bond, path, old @points()))
     }
 
+  claim @has_been_cut == (old @has_been_cut or @web.bonds.size < old @web.bonds.size)
+
   if @sieve.is_in_use() { return }
   stroke = Segment { from: vessel.to_point(from), to: vessel.to_point(to) }
-  for bond in @web.cut(stroke, @points()) {
+  broken = @web.cut(stroke, @points())
+  if not broken.is_empty() { @has_been_cut = true }
+  for bond in broken {
     @specks[bond.a].lay_bare()
     @specks[bond.b].lay_bare()
   }
@@ -99,8 +117,17 @@ pub fn Pot.curd_share(self) -> F32 { F32(@protein.in_curd) / F32(@protein.in_mil
 // How well the web grips the fat, from 0 to 1.
 pub fn Pot.firmness(self) -> F32 { @beads.sum(bead => bead.grip()) / F32(@beads.size) }
 
+// Whether it's too late to promise a set, though one may still come.
+pub fn Pot.is_past_knitting(self) -> Bool {
+  @has_been_set or (@curdled_since is some(since) and @tick - since >= ticks_to_knit)
+}
+
 // Moves everything on by one tick.
 pub fn Pot.step(edit self) {
+  claim @tick == old @tick + 1 and @has_been_cut == old @has_been_cut
+  claim @has_been_set == (old @has_been_set or @web.is_set())
+  claim if @curdled_since is some(since) { since == ((old @curdled_since) else @tick) }
+
   @tick += 1
   @raise_sieve()
   @drift()
@@ -169,6 +196,7 @@ fn Pot.knit(edit self, nearby: Bins) {
   for edit bead in @beads { bead.firm_grip(@specks) }
   if @is_turn(1) { knitting.knit(edit @web, @specks, nearby, @tick, edit @rng) }
   if @is_turn(2) { @web.test_the_set() }
+  if @web.is_set() { @has_been_set = true }
 }
 
 fn Pot.ripen(edit self, nearby: Bins) {
@@ -187,6 +215,9 @@ fn Pot.weigh_protein(edit self) {
   for speck, is_curd in pieces.find_curd(@specks) {
     @protein.put(speck, if is_curd { :curd } else { :whey })
   }
+
+  is_curdled = @protein.in_curd * 100 >= @protein.in_milk * curdled_percent
+  @curdled_since = if is_curdled { @curdled_since else @tick } else { none }
 }
 
 fn Pot.shed_whey(edit self, nearby: Bins) {
