@@ -58,6 +58,10 @@ pub fn Report.new(pot: Pot) -> Report {
     pot.web.span is some(specks) and chain.spans(specks, pot.web.bonds, pot.web.walls)
   }
 
+  // Nobody is told to wait for a pot that has been set, or has been curdled for ten seconds.
+  spec is_past = pot.has_been_set or (pot.curdled_since is some(since) and pot.tick - since >= 600)
+  claim if is_past { result.stage is not :sticky | :knitting }
+
   Report {
     stage: stage_of(pot),
     protein: split_of(pot.protein),

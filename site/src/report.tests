@@ -1,3 +1,4 @@
+import random
 import shading { vec2 }
 import ./pot/making
 import ./visiting { Visit }
@@ -107,4 +108,22 @@ test "fresh milk and the cheesemaker's batch remember nothing of the last one" {
   watched.perform(:watch)
   watched.wait_for("Set and firm")
   expect watched.headings == up_to_firm
+}
+
+// Her first stir may be too short or too long, and most of her strokes are only nicks.
+test "however a pot is handled, the notebook says what has become of it" {
+  set_time_limit(5m)
+  seed = each(1..=6)
+  var visit = Visit(seed), rng = random.new(seed)
+  visit.stir(rng.between(2, 16), pace: F32(rng.between(1, 4)))
+  while visit.dairy.pot.tick < 3000 {
+    from = vec2(F32(rng.between(0, 66)), F32(rng.between(-8, 30)))
+    match rng.below(4) {
+      0 => visit.cut(from, from + vec2(F32(rng.between(-3, 3)), F32(rng.between(0, 6))))
+      1 => visit.stir(rng.between(1, 8), pace: F32(rng.between(1, 4)))
+      else => visit.rest(rng.between(1, 6))
+    }
+  }
+
+  expect visit.dairy.pot.is_past_knitting()
 }

@@ -1,12 +1,18 @@
-// Helpers for tests in which a visitor works at the dairy, and reads the notebook at every tick.
+// Helpers for tests in which a visitor works at the dairy, and checks the notebook at every tick.
 import shading { Vec2, sin, vec2 }
 import ./dairy { Dairy }
 import ./hand { Act }
 import ./pot/time
 import ./report
 
-// `headings` has each thing that the notebook has said of this batch, in order.
-pub data Visit { dairy: Dairy, headings: List<Text> = [] }
+// `headings` has each thing that the notebook has said of this batch, in order. The rest is her own
+// record of it: whether she has seen the blue chain, and the protein in the curd at each tick.
+pub data Visit {
+  dairy: Dairy,
+  headings: List<Text> = [],
+  has_seen_chain: Bool = false,
+  curd_weights: List<Int> = [],
+}
 
 // She begins with fresh milk, and spreads twelve drops across it.
 pub fn Visit.new(seed: Int) -> Visit {
@@ -20,6 +26,26 @@ pub fn Visit.heading(self) -> Str { report.stage_of(@dairy.pot).title }
 fn Visit.step(edit self) {
   @dairy.step()
   if @headings.last() != @heading() { @headings.push(@heading()) }
+  if @dairy.pot.web.span is not none { @has_seen_chain = true }
+  @curd_weights.push(@dairy.pot.protein.in_curd)
+  expect @fair_headings().has(@heading())
+}
+
+// What the notebook may say now. This goes by what she has seen, and not by the pot's own memory.
+fn Visit.fair_headings(self) -> List<Text> {
+  pot = @dairy.pot
+  if pot.sieve.is_in_use() { return ["Lifting", "Weighed"] }
+  if pot.web.span is not none { return ["Set, but soft", "Set and firm"] }
+
+  // Ten seconds lie between the first and the last of 601 ticks.
+  ticks = @curd_weights.size
+  has_stayed_curdled = ticks >= 601 and @curd_weights[ticks - 601..].all(curd => curd >= 3135)
+  laid_bare = pot.specks.count(speck => speck.is_on_cut())
+  if @has_seen_chain or has_stayed_curdled {
+    return if laid_bare > 0 { ["Cut and weeping"] } else { ["Broken curd"] }
+  }
+
+  if laid_bare >= 20 { ["Cut and weeping"] } else { ["Warm milk", "Turning sticky", "Knitting"] }
 }
 
 pub fn Visit.perform(edit self, act: Act) {
