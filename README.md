@@ -21,9 +21,13 @@ stet test --thorough    # runs the tests, some of them in Chromium
 
 **The pot is set only when one web reaches from wall to wall.** It's proved that the pot is only reported as set while an unbroken chain of bonds joins a speck that clings to one wall with a speck that clings to the other, and that a search finds such a chain if there is one. The search runs ten times a second and the notebook is rewritten six times a second, so its words can be a moment behind the pot. It's only tested that a clinging speck really touches its wall, and that a stirred pot does set.
 
+**The notebook doesn't tell you to wait for a pot that's past knitting.** Nobody can tell for sure whether a pot will set, so the rule is a simple one. A pot is past knitting if it has been set at any time in this batch, however briefly, or if at least 95% of its protein has been in the curd for the last ten seconds. The notebook never says "Knitting" or "Turning sticky" of such a pot. It says "Cut and weeping" if the knife has broken a bond in this batch, and otherwise "Broken curd", which you can cut or lift as it is. If a web does span the pot later, it's called set. Fresh milk and Watch begin with none of this remembered.
+
+It's proved that a new pot remembers nothing, that each tick and each stroke keep its record of those three facts right, and that the stage that's reported follows from them as above, until the sieve goes in. It's only tested that the other tools leave that record alone, that Fresh milk and Watch bring a new pot, and that the page shows the stage's words.
+
 **The knife breaks only the bonds that it crosses.** It's proved that a stroke removes exactly the bonds that it crosses, or none once the sieve is in. Two segments that count as crossing are proved to have a point in common, and two that meet at an angle, away from their ends, are proved to count. Places are first rounded, to about a thousandth of the gap between two specks. That step, and turning the pointer's moves into strokes, are only tested.
 
-The proofs are about calls that return, so they don't rule out a panic. Everything else is only tested, or only looked at. Tests cover the currents, the spread of rennet, tearing, tightening, the loss of fat from an early cut, each recipe, and a batch that's handled at random. Page tests make a batch by hand on a software GPU, look for each kind of thing in the picture, and read the notebook. It hasn't been run on a real GPU.
+The proofs are about calls that return, so they don't rule out a panic. Everything else is only tested, or only looked at. Tests cover the currents, the spread of rennet, tearing, tightening, the loss of fat from an early cut, each recipe, and batches that are handled at random. Page tests make a batch by hand on a software GPU, stir another apart, look for each kind of thing in the picture, and read the notebook. It hasn't been run on a real GPU.
 
 ## The code
 

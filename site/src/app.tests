@@ -95,6 +95,25 @@ test "a batch is made by hand" {
   expect color_at(tab, 23.0, -14.0).r > color_at(tab, 33.0, -14.0).r + 40
 }
 
+test "the notebook explains a set pot that's been stirred apart, and forgets it with fresh milk" {
+  set_time_limit(10m)
+  tab = playing.open()
+  playing.drip_across(tab)
+  playing.stir(tab)
+  wait(30s)
+  expect tab.texts(css("h2")) == ["Set and firm"]
+
+  for _ in 0..2 { playing.stir(tab) }
+  expect tab.texts(css("h2")) == ["Broken curd"] and not tab.is_disabled("Lift")
+  expect tab.texts(css(".stage p")) == [
+    "The web is in pieces and may never set. You can cut it, or lift it as it is. Stirring too long does this.",
+  ]
+
+  tab.click("Fresh milk")
+  wait(200ms)
+  expect tab.texts(css("h2")) == ["Warm milk"]
+}
+
 // The grams in the curd and in the whey, as the notebook shows them.
 fn shown_split(tab: BrowserTab, figures: Str) -> (F64, F64) {
   [_, curd, whey] = tab.texts(figures) else panic("there should be three figures")

@@ -10,6 +10,7 @@ pub table Stage | title: Str {
   knitting      | "Knitting"
   soft_set      | "Set, but soft"
   firm_set      | "Set and firm"
+  broken        | "Broken curd"
   cut           | "Cut and weeping"
   lifting       | "Lifting"
   weighed       | "Weighed"
@@ -28,7 +29,7 @@ pub data Report {
   cheese: Cheese,
 }
 
-// A nick that exposes fewer specks than this doesn't count as cutting the curd.
+// While a pot may still be knitting, a nick that exposes fewer specks than this isn't called a cut.
 const smallest_cut = 20
 
 pub fn stage_of(pot: Pot) -> Stage {
@@ -36,6 +37,10 @@ pub fn stage_of(pot: Pot) -> Stage {
   if pot.sieve.is_in_use() { return :lifting }
   if pot.web.is_set() {
     return if pot.firmness() < 0.8 { :soft_set } else { :firm_set }
+  }
+
+  if pot.is_past_knitting() {
+    return if pot.has_been_cut { :cut } else { :broken }
   }
 
   if pot.specks.count(speck => speck.is_on_cut()) >= smallest_cut { return :cut }
@@ -61,6 +66,11 @@ pub fn Report.new(pot: Pot) -> Report {
   // Nobody is told to wait for a pot that has been set, or has been curdled for ten seconds.
   spec is_past = pot.has_been_set or (pot.curdled_since is some(since) and pot.tick - since >= 600)
   claim if is_past { result.stage is not :sticky | :knitting }
+
+  // Such a pot is called cut or broken while it's neither set nor in the sieve. No other is broken.
+  spec is_in_pieces = is_past and not pot.web.is_set() and not pot.sieve.is_in_use()
+  claim if is_in_pieces and pot.has_been_cut { result.stage == :cut }
+  claim (result.stage == :broken) == (is_in_pieces and not pot.has_been_cut)
 
   Report {
     stage: stage_of(pot),

@@ -13,7 +13,7 @@ fn run_until(edit pot: Pot, goal: Stage, edit stages: List<Stage>) {
   }
 }
 
-test "a batch goes through every stage in order" {
+test "a good batch goes through every stage in order, and is never broken" {
   set_time_limit(3m)
   var pot = Pot(1), stages = List<Stage>()
   for k in 0..12 { pot.drip(vec2(3 + F32(k) * 5.5, -6)) }
@@ -24,7 +24,7 @@ test "a batch goes through every stage in order" {
   run_until(edit pot, :cut, edit stages)
   pot.lift()
   run_until(edit pot, :weighed, edit stages)
-  expect stages == Stage.all
+  expect stages == Stage.all.filter(stage => stage != :broken)
 }
 
 const up_to_firm: List<Text> = [
