@@ -181,6 +181,20 @@ test "the notebook follows a pot of plain milk through the sieve, even with no G
   expect tab.texts(css("h2")) == ["Warm milk"] and not tab.is_disabled("Lift")
 }
 
+test "the notebook names a new stage at once, whichever tick it begins at" {
+  set_time_limit(5m)
+  tab = test_tabs.open_tab("/")
+  tab.set_frame_rate(60)
+  for ticks in 0..10 {
+    tab.click("Fresh milk")
+    wait(50ms + 17ms * ticks)
+    expect tab.texts(css("h2")) == ["Warm milk"]
+    tab.click("Lift")
+    wait(34ms)
+    expect tab.texts(css("h2")) == ["Lifting"]
+  }
+}
+
 test "the cheesemaker starts by herself, and a key takes the tools from her" {
   set_time_limit(5m)
   tab = test_tabs.open_tab("/")
