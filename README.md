@@ -19,7 +19,7 @@ stet test --thorough    # runs the tests, some of them in Chromium
 
 **Protein and fat add up.** It's proved that, whatever is done to a pot, its curd and whey together hold 330 g of protein and 360 g of fat. Each figure is the weight of the specks or beads that are counted there, and those are the figures that the notebook is given. Which side a speck or a bead is counted on is only tested: a piece of twelve or more specks is curd, as is the fat that it holds, and the sieve lifts out just those. The water in the curd is an estimate, and is outside this rule.
 
-**The pot is set only when one web reaches from wall to wall.** It's proved that the pot is only reported as set while an unbroken chain of bonds joins a speck that clings to one wall with a speck that clings to the other, and that a search finds such a chain if there is one. The search runs ten times a second and the notebook is rewritten six times a second, so its words can be a moment behind the pot. It's only tested that a clinging speck really touches its wall, and that a stirred pot does set.
+**The pot is set only when one web reaches from wall to wall.** It's proved that the pot is only reported as set while an unbroken chain of bonds joins a speck that clings to one wall with a speck that clings to the other, and that a search finds such a chain if there is one. The search runs ten times a second, so a new set can be reported a moment late. It's only tested that the notebook names a new stage at once, that a clinging speck really touches its wall, and that a stirred pot does set.
 
 **The notebook doesn't tell you to wait for a pot that's past knitting.** Nobody can tell for sure whether a pot will set, so the rule is a simple one. A pot is past knitting if it has been set at any time in this batch, however briefly, or if at least 95% of its protein has been in the curd for the last ten seconds. The notebook never says "Knitting" or "Turning sticky" of such a pot. It says "Cut and weeping" if the knife has broken a bond in this batch, and otherwise "Broken curd", which you can cut or lift as it is. If a web does span the pot later, it's called set. Fresh milk and Watch begin with none of this remembered.
 
