@@ -63,6 +63,9 @@ pub fn Report.new(pot: Pot) -> Report {
     pot.web.span is some(specks) and chain.spans(specks, pot.web.bonds, pot.web.walls)
   }
 
+  // A pot that's set is called set, whatever has happened to it before.
+  claim if pot.web.is_set() and not pot.sieve.is_in_use() { result.stage is :soft_set | :firm_set }
+
   // Nobody is told to wait for a pot that has been set, or has been curdled for ten seconds.
   spec is_past = pot.has_been_set or (pot.curdled_since is some(since) and pot.tick - since >= 600)
   claim if is_past { result.stage is not :sticky | :knitting }

@@ -94,6 +94,7 @@ pub fn Pot.cut(edit self, from: Vec2, to: Vec2) {
     }
 
   claim @has_been_cut == (old @has_been_cut or @web.bonds.size < old @web.bonds.size)
+  claim @has_been_set == old @has_been_set and @curdled_since == old @curdled_since
 
   if @sieve.is_in_use() { return }
   stroke = Segment { from: vessel.to_point(from), to: vessel.to_point(to) }
