@@ -17,6 +17,15 @@ pub fn Dairy.new(seed: Int) -> Dairy { Dairy { pot: Pot(seed), seed } }
 
 // A visitor's act. Any deliberate one takes the tools from the cheesemaker.
 pub fn Dairy.perform(edit self, act: Act) {
+  // Fresh milk and Watch bring a new pot, except that Watch only stops her if she's at work.
+  spec brings_milk = act is :pour or (act is :watch and old @maker is none)
+  claim if brings_milk { @pot.is_fresh() }
+
+  // No other act changes a bond, or what the pot remembers. The knife cuts as the ticks go by.
+  claim if not brings_milk {
+    @pot.web.bonds == old @pot.web.bonds and @pot.record() == old @pot.record()
+  }
+
   if @maker is not none {
     if act is :move_to(_) | :release { return }
     @maker = none

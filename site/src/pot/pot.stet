@@ -49,9 +49,34 @@ pub type Pot {
   claim if @web.is_set() { @has_been_set }
   // The clock runs just while the curd holds at least 95% of the protein, which is 313.5 g.
   claim (@curdled_since is not none) == (@protein.in_curd >= 3135)
+  // Only a tick or the knife changes the bonds, or what the pot remembers.
+  claim every pub method except [step, cut] {
+    @web.bonds == old @web.bonds and @record() == old @record()
+  }
+
+// What the pot remembers of this batch, and the tick by which its time in curd is measured.
+pub spec data Record { has_been_set: Bool, has_been_cut: Bool, curdled_since: Int?, tick: Int }
+
+pub spec fn Pot.record(self) -> Record {
+  Record {
+    has_been_set: @has_been_set,
+    has_been_cut: @has_been_cut,
+    curdled_since: @curdled_since,
+    tick: @tick,
+  }
+}
+
+// No bond has formed, the sieve is out, and nothing is remembered.
+pub spec fn Pot.is_fresh(self) -> Bool {
+  @web.bonds.is_empty()
+    and not @sieve.is_in_use()
+    and not @has_been_set
+    and not @has_been_cut
+    and @curdled_since is none
+}
 
 pub fn Pot.new(seed: Int) -> Pot {
-  claim not result.has_been_set and not result.has_been_cut and result.curdled_since is none
+  claim result.is_fresh() and result.tick == 0
 
   var rng = random.new(seed)
   var scattered = List<Speck>(), beads = List<Bead>()
@@ -94,7 +119,7 @@ pub fn Pot.cut(edit self, from: Vec2, to: Vec2) {
     }
 
   claim @has_been_cut == (old @has_been_cut or @web.bonds.size < old @web.bonds.size)
-  claim @has_been_set == old @has_been_set and @curdled_since == old @curdled_since
+  claim @record() == Record { ..old @record(), has_been_cut: @has_been_cut }
 
   if @sieve.is_in_use() { return }
   stroke = Segment { from: vessel.to_point(from), to: vessel.to_point(to) }
