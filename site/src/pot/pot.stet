@@ -45,6 +45,13 @@ pub type Pot {
   // Whatever is done to the pot, the curd and the whey hold 330 g of protein and 360 g of fat.
   claim @protein.in_curd + @protein.in_whey == 3300
   claim @fat.in_curd + @fat.in_whey == 3600
+  // Each speck and each bead that's drawn is in its ledger once, and never changes its weight.
+  claim @specks.size == 1650 and @protein.portions.size == 1650 and @web.walls.size == 1650
+  claim @beads.size == 240 and @fat.portions.size == 240
+  claim every portion in @protein.portions { portion.weight == 2 }
+  claim every index, portion in @fat.portions { portion.weight == fat.weights[index] }
+  // The fat that's counted in the curd is just the fat that's trapped.
+  claim every index, bead in @beads { (@fat.portions[index].place == :curd) == bead.is_trapped() }
   // No set goes unnoticed, however brief.
   claim if @web.is_set() { @has_been_set }
   // The clock runs just while the curd holds at least 95% of the protein, which is 313.5 g.
@@ -53,6 +60,8 @@ pub type Pot {
   claim every pub method except [step, cut] {
     @web.bonds == old @web.bonds and @record() == old @record()
   }
+  // Only a tick moves anything between the curd and the whey.
+  claim every pub method except [step] { @protein == old @protein and @fat == old @fat }
 
 // What the pot remembers of this batch, and the tick by which its time in curd is measured.
 pub spec data Record { has_been_set: Bool, has_been_cut: Bool, curdled_since: Int?, tick: Int }
@@ -153,6 +162,9 @@ pub fn Pot.step(edit self) {
   claim @tick == old @tick + 1 and @has_been_cut == old @has_been_cut
   claim @has_been_set == (old @has_been_set or @web.is_set())
   claim if @curdled_since is some(since) { since == ((old @curdled_since) else @tick) }
+
+  // Once the sieve has drained, the yield is final.
+  claim if @sieve.has_drained() { @protein == old @protein and @fat == old @fat }
 
   @tick += 1
   @raise_sieve()
