@@ -26,6 +26,10 @@ pub fn Dairy.perform(edit self, act: Act) {
     @pot.web.bonds == old @pot.web.bonds and @pot.record() == old @pot.record()
   }
 
+  claim if not brings_milk {
+    @pot.sieve.is_in_use() == (act is :lift or old @pot.sieve.is_in_use())
+  }
+
   if @maker is not none {
     if act is :move_to(_) | :release { return }
     @maker = none

@@ -62,6 +62,12 @@ pub type Pot {
   }
   // Only a tick moves anything between the curd and the whey.
   claim every pub method except [step] { @protein == old @protein and @fat == old @fat }
+  // Once the sieve is in, it stays in, and no bond forms or breaks.
+  claim every pub method {
+    if old @sieve.is_in_use() { @sieve.is_in_use() and @web.bonds == old @web.bonds }
+  }
+  // Nothing but lifting sends it in.
+  claim every pub method except [lift] { @sieve.is_in_use() == old @sieve.is_in_use() }
 
 // What the pot remembers of this batch, and the tick by which its time in curd is measured.
 pub spec data Record { has_been_set: Bool, has_been_cut: Bool, curdled_since: Int?, tick: Int }
@@ -142,6 +148,8 @@ pub fn Pot.cut(edit self, from: Vec2, to: Vec2) {
 
 // Sends the sieve in. From then on no bond forms or breaks.
 pub fn Pot.lift(edit self) {
+  claim @sieve.is_in_use()
+
   @sieve.start()
   @web.leave_the_walls()
 }
