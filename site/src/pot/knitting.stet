@@ -17,8 +17,18 @@ pub fn firmness(bond: Bond, tick: Int) -> F32 {
   saturate(time.seconds(tick - bond.born) / seconds_to_firm)
 }
 
+// A bond joined two specks that were close, and did so by this tick.
+pub spec fn is_sound(bond: Bond, tick: Int) -> Bool {
+  0 <= bond.length <= 2100 and bond.born <= tick
+}
+
 // Gives each two sticky specks that are near each other a chance to join.
 pub fn knit(edit web: Web, protein: [Speck], nearby: Bins, tick: Int, edit rng: Rng) {
+  claim web.walls == old web.walls and every bond in old web.bonds { web.bonds.has(bond) }
+  claim every bond in web.bonds {
+    (old web.bonds).has(bond) or (bond.born == tick and is_sound(bond, tick))
+  }
+
   var partners = List.filled(protein.size, List<Size>())
   for bond in web.bonds {
     partners[bond.a].push(bond.b)
@@ -27,9 +37,13 @@ pub fn knit(edit web: Web, protein: [Speck], nearby: Bins, tick: Int, edit rng: 
 
   var pieces = Pieces(web.bonds, protein)
   nearby.each_pair(reach, (a, b) => {
+    invariant every bond in web.bonds {
+      (old web.bonds).has(bond) or (bond.born == tick and is_sound(bond, tick))
+    }
+
     length = (protein[a].body.at - protein[b].body.at).length()
-    chance = (protein[a].stickiness * protein[b].stickiness).powi(2) * (1.15 - length / reach) * 0.2
-    if chance <= 0 or not rng.chance(F64(chance)) { return }
+    chance = chance_to_join(protein[a], protein[b], length)
+    if chance == 0 or not rng.chance(F64(chance)) { return }
     if partners[a].has(b) or not can_join(protein[a], partners[a], protein[b], partners[b]) {
       return
     }
@@ -41,6 +55,16 @@ pub fn knit(edit web: Web, protein: [Speck], nearby: Bins, tick: Int, edit rng: 
   })
 }
 
+fn chance_to_join(one: Speck, other: Speck, length: F32) -> F32 {
+  // Specks can only join if both are sticky, and they're close.
+  claim if result != 0 {
+    one.stickiness != 0 and other.stickiness != 0 and length < 2.09
+  }
+
+  chance = (one.stickiness * other.stickiness).powi(2) * (1.15 - length / reach) * 0.2
+  if chance > 0 { chance } else { 0 }
+}
+
 // The web is an open lace, because specks take few partners and shun their partners' partners.
 // Near a cut they take only those, so a piece closes up and the cut stays open.
 fn can_join(one: Speck, of_one: [Size], other: Speck, of_other: [Size]) -> Bool {
@@ -50,22 +74,40 @@ fn can_join(one: Speck, of_one: [Size], other: Speck, of_other: [Size]) -> Bool 
   partner_count <= 9 and share_a_partner and not (one.is_on_cut() and other.is_on_cut())
 }
 
-// Each bond draws its specks toward the length that it wants. Returns those that are stretched too
-// far.
+// Gives each bond a tug, and returns those that were overstretched.
 pub fn pull(web: Web, edit protein: List<Speck>, tick: Int) -> List<Bond> {
+  proved require protein.size == web.walls.size and specks.are_in_range(protein)
+  proved require every bond in web.bonds { is_sound(bond, tick) }
+  claim protein.size == old protein.size and specks.are_in_range(protein)
+  claim every bond in result { tug(bond) returned true }
+  claim every bond in web.bonds { result.has(bond) or tug(bond) returned false }
+
   var torn = List<Bond>()
   for bond in web.bonds {
-    span = protein[bond.b].body.at - protein[bond.a].body.at
-    tightness = min(protein[bond.a].tightness, protein[bond.b].tightness)
-    (length, firm) = (max(span.length(), 0.001), max(firmness(bond, tick), tightness))
-    wanted = mix(vessel.from_fine(bond.length), specks.radius * 1.7, max(firm * 0.08, tightness))
-    if length > wanted + mix(0.9, 2.2, firm) + tightness * 2 { torn.push(bond) }
-    tug = span * ((length - wanted) / length * mix(0.06, 0.3, firm))
-    protein[bond.a].body.at += tug
-    protein[bond.b].body.at -= tug
+    if tug(bond, edit protein, tick) { torn.push(bond) }
   }
 
   torn
+}
+
+// Draws a bond's specks toward the length that it wants. Returns whether it was overstretched.
+fn tug(bond: Bond, edit protein: List<Speck>, tick: Int) -> Bool {
+  proved require bond.a < protein.size and bond.b < protein.size and is_sound(bond, tick)
+  proved require protein[bond.a].is_in_range() and protein[bond.b].is_in_range()
+
+  // No bond tears unless it's much longer than it was when it formed, and none stretches for ever.
+  spec apart = (old protein[bond.b].body.at - old protein[bond.a].body.at).length()
+  claim if result { apart > F32(bond.length) / 1000 + 0.85 }
+  claim if apart > F32(bond.length) / 1000 + 5 { result }
+
+  span = protein[bond.b].body.at - protein[bond.a].body.at
+  tightness = min(protein[bond.a].tightness, protein[bond.b].tightness)
+  (length, firm) = (max(span.length(), 0.001), max(firmness(bond, tick), tightness))
+  wanted = mix(vessel.from_fine(bond.length), specks.radius * 1.7, max(firm * 0.08, tightness))
+  shift = span * ((length - wanted) / length * mix(0.06, 0.3, firm))
+  protein[bond.a].body.at += shift
+  protein[bond.b].body.at -= shift
+  length > wanted + mix(0.9, 2.2, firm) + tightness * 2
 }
 
 fn wall_touched_by(speck: Speck) -> Wall? {
@@ -88,6 +130,8 @@ pub fn cling(edit web: Web, edit protein: List<Speck>) {
 
 // Whey leaves by the cut faces, so a speck is less exposed for each bond between it and one.
 pub fn spread_exposure(web: Web, edit protein: List<Speck>) {
+  claim if specks.are_in_range(old protein) { specks.are_in_range(protein) }
+
   for bond in web.bonds {
     (a, b) = (protein[bond.a].exposure, protein[bond.b].exposure)
     protein[bond.a].exposure = max(a, b * 0.93)

@@ -52,6 +52,9 @@ pub type Pot {
   claim every index, portion in @fat.portions { portion.weight == fat.weights[index] }
   // The fat that's counted in the curd is just the fat that's trapped.
   claim every index, bead in @beads { (@fat.portions[index].place == :curd) == bead.is_trapped() }
+  // What's claimed of tearing relies on these.
+  claim specks.are_in_range(@specks)
+  claim every bond in @web.bonds { knitting.is_sound(bond, @tick) }
   // No set goes unnoticed, however brief.
   claim if @web.is_set() { @has_been_set }
   // The clock runs just while the curd holds at least 95% of the protein, which is 313.5 g.
@@ -170,6 +173,16 @@ pub fn Pot.step(edit self) {
   claim @tick == old @tick + 1 and @has_been_cut == old @has_been_cut
   claim @has_been_set == (old @has_been_set or @web.is_set())
   claim if @curdled_since is some(since) { since == ((old @curdled_since) else @tick) }
+
+  // A tick only breaks a bond that it finds overstretched.
+  claim every bond in old @web.bonds { @web.bonds.has(bond) or knitting.tug(bond) returned true }
+
+  // Until the sieve is in, it only keeps a bond that it finds isn't.
+  claim if not @sieve.is_in_use() {
+    every bond in old @web.bonds {
+      not @web.bonds.has(bond) or knitting.tug(bond) returned false
+    }
+  }
 
   // Once the sieve has drained, the yield is final.
   claim if @sieve.has_drained() { @protein == old @protein and @fat == old @fat }

@@ -1,4 +1,5 @@
 import shading { vec2 }
+import ../rules/chain { Bond }
 import ./making { dice, just_set, run_for, stir_for }
 
 test "milk that's left alone drifts, and stays milk" {
@@ -53,6 +54,31 @@ test "stirring a young web tears it" {
   before = copy pot.web.bonds
   stir_for(edit pot, 3)
   expect before.count(bond => not pot.web.bonds.has(bond)) > 20
+}
+
+// How much longer a bond is drawn than it was when it formed.
+fn stretch_of(bond: Bond, pot: Pot) -> F32 {
+  (pot.specks[bond.a].body.at - pot.specks[bond.b].body.at).length() - F32(bond.length) / 1000
+}
+
+// The proof measures a bond partway through a tick, when the spoon and its neighbors have pulled it
+// farther. This measures it as it's drawn.
+test "in a young web or a firm one, only a bond that's seen to be stretched tears" {
+  set_time_limit(3m)
+  var pot = just_set(), torn = 0
+  run_for(edit pot, each(0, 20))
+  for tick in 0..240 {
+    before = copy pot
+    pot.stir(vec2(5 + F32(tick % 120) / 2, 16), vec2(30, 0))
+    pot.step()
+    kept = Set.of(pot.web.bonds)
+    lost = before.web.bonds.filter(bond => not kept.has(bond))
+    expect lost.all(bond => stretch_of(bond, before) > 0.2)
+    expect pot.web.bonds.all(bond => stretch_of(bond, pot) < 2.5)
+    torn += lost.size
+  }
+
+  expect torn > 10
 }
 
 test "a cut from top to bottom breaks the bonds across it, and no others" {

@@ -27,6 +27,15 @@ pub data Speck {
   piece: u32 = 0,       // Specks that are joined by bonds have the same number here.
 }
 
+// How far a bond may stretch depends on these. The tightness is allowed a little for rounding.
+pub spec fn Speck.is_in_range(self) -> Bool {
+  0 <= @exposure <= 1 and -0.001 <= @tightness <= 1.001
+}
+
+pub spec fn are_in_range(specks: [Speck]) -> Bool {
+  every speck in specks { speck.is_in_range() }
+}
+
 // A cut face flinches at once, so that the knife leaves a line that can be seen.
 pub fn Speck.lay_bare(edit self) { (@exposure, @tightness) = (1, max(@tightness, 0.35)) }
 
@@ -43,6 +52,9 @@ pub fn Speck.drift(edit self, flow: Flow, edit rng: Rng) {
 }
 
 pub fn Speck.ripen(edit self, is_in_curd: Bool) {
+  claim if old @is_in_range() { @is_in_range() }
+  claim identical(@body, old @body)
+
   @curdled = mix(@curdled, if is_in_curd { 1 } else { 0 }, tick_seconds * 0.6)
 
   // Out of the pot, even uncut curd is pressed a little by its own weight.

@@ -53,6 +53,8 @@ pub fn Web.leave_the_walls(edit self) {
 
 // Breaks bonds that have been stretched too far.
 pub fn Web.tear(edit self, torn: [Bond]) {
+  claim @bonds == (old @bonds).filter(bond => not torn.has(bond)) and @walls == old @walls
+
   if torn.is_empty() { return }
   @bonds.retain(bond => not torn.has(bond))
   if @span is not none { @span = chain.find(@bonds, @walls) }
