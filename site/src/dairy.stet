@@ -12,6 +12,8 @@ pub type Dairy {
   pub readonly maker: Maker? = none,
   seed: Int,
 }
+  // Whenever the pot can be drawn, each speck that clings to a wall is touching it.
+  claim @pot.has_true_marks()
 
 pub fn Dairy.new(seed: Int) -> Dairy { Dairy { pot: Pot(seed), seed } }
 

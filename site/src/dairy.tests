@@ -1,5 +1,6 @@
 import random
 import shading { vec2 }
+import ./pot/vessel
 
 fn run_for(edit dairy: Dairy, ticks: Int) {
   for _ in 0..ticks { dairy.step() }
@@ -118,6 +119,12 @@ fn expect_sound(pot: Pot) {
   expect places.all(at => 0 < at.x < 66 and -45 < at.y < 33)
   if pot.web.span is some(chain) {
     expect places[chain[0]].x > 65 and places[chain[chain.size - 1]].x < 1
+  }
+
+  // The proof goes by x alone, but the pot has a rim, and corners that curve in.
+  for k, wall in pot.web.walls {
+    if wall is none { continue }
+    expect -0.33 < vessel.pot.distance(places[k]) < 0.1 and places[k].y > vessel.rim_y
   }
 }
 

@@ -1,5 +1,6 @@
 // What the page says about the pot.
 import ./cheese { Cheese }
+import ./pot/knitting
 import ./pot/pot { Pot }
 import ./rules/chain
 import ./rules/ledger { Ledger }
@@ -53,14 +54,20 @@ fn split_of(ledger: Ledger) -> Split {
 }
 
 pub fn Report.new(pot: Pot) -> Report {
+  proved require pot.has_true_marks()
+
   // The figures for the curd and the whey add up to the 330 g and 360 g that the milk began with.
   claim result.protein.curd + result.protein.whey == 3300 and result.protein.milk == 3300
   claim result.fat.curd + result.fat.whey == 3600 and result.fat.milk == 3600
   claim result.protein.curd == pot.protein.in_curd and result.fat.curd == pot.fat.in_curd
 
-  // The pot is never called set unless a chain of bonds reaches from wall to wall.
+  // The pot is never called set unless a chain of bonds reaches from wall to wall, and the specks
+  // at its ends are touching those walls.
   claim if result.stage is :soft_set | :firm_set {
-    pot.web.span is some(specks) and chain.spans(specks, pot.web.bonds, pot.web.walls)
+    pot.web.span is some(specks)
+      and chain.spans(specks, pot.web.bonds, pot.web.walls)
+      and knitting.touches(pot.specks[specks[0]], :right)
+      and knitting.touches(pot.specks[specks[specks.size - 1]], :left)
   }
 
   // A pot that's set is called set, whatever has happened to it before.

@@ -117,8 +117,36 @@ fn wall_touched_by(speck: Speck) -> Wall? {
   none
 }
 
+// The speck's center is one radius from that wall. The left wall is at 0, and the right is at 66.
+pub spec fn touches(speck: Speck, wall: Wall) -> Bool {
+  speck.body.at.x == match wall {
+    :left => specks.radius
+    :right => 66 - specks.radius
+  }
+}
+
+// Each speck that's marked as clinging to a wall really touches it.
+pub spec fn are_true_marks(walls: [Wall?], protein: [Speck]) -> Bool {
+  walls.size == protein.size and every index, mark in walls {
+    if mark is some(wall) { touches(protein[index], wall) }
+  }
+}
+
 // A sticky speck that touches a side of the pot clings to it, until it's pulled off or tightens.
 pub fn cling(edit web: Web, edit protein: List<Speck>) {
+  proved require protein.size == web.walls.size
+  claim are_true_marks(web.walls, protein) and web.bonds == old web.bonds
+  claim protein.size == old protein.size and (old web.is_set() or not web.is_set())
+  claim if specks.are_in_range(old protein) { specks.are_in_range(protein) }
+
+  // No speck is snatched to a wall from afar, and none that's sticky and slack is passed over.
+  claim every index, speck in old protein {
+    (x, can_cling) = (speck.body.at.x, speck.stickiness >= 0.5 and speck.tightness <= 0.1)
+    (if web.walls[index] == Wall.left { x < 0.65 })
+      and (if web.walls[index] == Wall.right { x > 65.35 })
+      and (if can_cling and (x < 0.63 or x > 65.37) { web.walls[index] is not none })
+  }
+
   for index, edit speck in protein {
     wall = wall_touched_by(speck)
     web.cling(index, wall)

@@ -63,6 +63,15 @@ pub type Pot {
   claim every pub method except [step, cut] {
     @web.bonds == old @web.bonds and @record() == old @record()
   }
+  // Nothing clings to a wall once the sieve is in.
+  claim if @sieve.is_in_use() {
+    every wall in @web.walls { wall is none }
+  }
+  // Only a tick or the spoon moves a speck.
+  claim every pub method except [step, stir] {
+    (every index, speck in @specks { identical(speck.body, (old @specks)[index].body) })
+      and if old @has_true_marks() { @has_true_marks() }
+  }
   // Only a tick moves anything between the curd and the whey.
   claim every pub method except [step] { @protein == old @protein and @fat == old @fat }
   // Once the sieve is in, it stays in, and no bond forms or breaks.
@@ -84,6 +93,9 @@ pub spec fn Pot.record(self) -> Record {
   }
 }
 
+// The spoon may shove a clinging speck off its wall, but the next tick makes this true again.
+pub spec fn Pot.has_true_marks(self) -> Bool { knitting.are_true_marks(@web.walls, @specks) }
+
 // No bond has formed, the sieve is out, and nothing is remembered.
 pub spec fn Pot.is_fresh(self) -> Bool {
   @web.bonds.is_empty()
@@ -94,7 +106,7 @@ pub spec fn Pot.is_fresh(self) -> Bool {
 }
 
 pub fn Pot.new(seed: Int) -> Pot {
-  claim result.is_fresh() and result.tick == 0
+  claim result.is_fresh() and result.tick == 0 and result.has_true_marks()
 
   var rng = random.new(seed)
   var scattered = List<Speck>(), beads = List<Bead>()
@@ -174,6 +186,8 @@ pub fn Pot.step(edit self) {
   claim @has_been_set == (old @has_been_set or @web.is_set())
   claim if @curdled_since is some(since) { since == ((old @curdled_since) else @tick) }
 
+  claim @has_true_marks()
+
   // A tick only breaks a bond that it finds overstretched.
   claim every bond in old @web.bonds { @web.bonds.has(bond) or knitting.tug(bond) returned true }
 
@@ -251,6 +265,8 @@ fn Pot.collide(edit self, nearby: Bins) {
 }
 
 fn Pot.knit(edit self, nearby: Bins) {
+  proved require not @sieve.is_in_use()
+
   knitting.cling(edit @web, edit @specks)
   for edit bead in @beads { bead.firm_grip(@specks) }
   if @is_turn(1) { knitting.knit(edit @web, @specks, nearby, @tick, edit @rng) }

@@ -38,7 +38,8 @@ pub fn Web.join(edit self, bond: Bond) {
 // Sticks a speck to a wall, or with none, lets it go.
 pub fn Web.cling(edit self, speck: Size, wall: Wall?) {
   require speck < @walls.size
-  claim @walls[speck] == wall and @bonds == old @bonds
+  claim @walls[speck] == wall and @bonds == old @bonds and @walls.size == old @walls.size
+  claim every other, mark in old @walls { other == speck or @walls[other] == mark }
 
   if @walls[speck] == wall { return }
   @walls[speck] = wall
@@ -47,6 +48,7 @@ pub fn Web.cling(edit self, speck: Size, wall: Wall?) {
 
 pub fn Web.leave_the_walls(edit self) {
   claim @bonds == old @bonds and not @is_set()
+  claim @walls.size == old @walls.size and every wall in @walls { wall is none }
 
   (@walls, @span) = (List.filled(@walls.size, none), none)
 }
