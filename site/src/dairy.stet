@@ -66,6 +66,15 @@ fn Dairy.pour(edit self, is_for_maker: Bool) {
 }
 
 pub fn Dairy.step(edit self) {
+  // The pot moves on by one tick, unless the cheesemaker pours fresh milk.
+  claim if @seed == old @seed {
+    @pot.tick == old @pot.tick + 1
+  } else {
+    old @maker is not none and @pot.tick == 1
+  }
+
+  claim if @pot.is_search_tick() { @pot.web.is_set() == @pot.web.is_spanned() }
+
   if edit @maker is some(her) and her.step(@pot, @hand.at) is some(act) { @carry_out(act) }
   @hand.step(edit @pot)
   was_weighed = @pot.sieve.has_drained()

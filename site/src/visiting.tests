@@ -1,17 +1,21 @@
 // Helpers for tests in which a visitor works at the dairy, and checks the notebook at every tick.
+import graph { UnionFind }
 import shading { Vec2, sin, vec2 }
 import ./dairy { Dairy }
 import ./hand { Act }
+import ./pot/pot { Pot }
 import ./pot/time
 import ./report
 
 // `headings` has each thing that the notebook has said of this batch, in order. The rest is her own
 // record of it: whether she has seen the blue chain, and the protein in the curd at each tick.
+// `ticks_unnoticed` is how long a web has spanned the pot without being called set.
 pub data Visit {
   dairy: Dairy,
   headings: List<Text> = [],
   has_seen_chain: Bool = false,
   curd_weights: List<Int> = [],
+  ticks_unnoticed: Int = 0,
 }
 
 // She begins with fresh milk, and spreads twelve drops across it.
@@ -29,6 +33,24 @@ fn Visit.step(edit self) {
   if @dairy.pot.web.span is not none { @has_seen_chain = true }
   @curd_weights.push(@dairy.pot.protein.in_curd)
   expect @fair_headings().has(@heading())
+
+  (is_spanned, is_called_set) = (is_wall_to_wall(@dairy.pot), @heading().starts_with("Set"))
+  @ticks_unnoticed = if is_spanned and not is_called_set { @ticks_unnoticed + 1 } else { 0 }
+  expect (is_spanned or not is_called_set) and @ticks_unnoticed < 6
+}
+
+// Whether one web is stuck to both walls. This shares nothing with the pot's own search.
+fn is_wall_to_wall(pot: Pot) -> Bool {
+  var joined = UnionFind()
+  for bond in pot.web.bonds { _ = joined.union(bond.a, bond.b) }
+  (left, right) = (pot.specks.size, pot.specks.size + 1)
+  for index, speck in pot.specks {
+    if pot.web.walls[index] is none { continue }
+    if speck.body.at.x < 0.33 { _ = joined.union(index, left) }
+    if speck.body.at.x > 65.67 { _ = joined.union(index, right) }
+  }
+
+  joined.find(left) == joined.find(right)
 }
 
 // What the notebook may say now. This goes by what she has seen, and not by the pot's own memory.

@@ -52,6 +52,7 @@ pub type Pot {
   claim every index, portion in @fat.portions { portion.weight == fat.weights[index] }
   // The fat that's counted in the curd is just the fat that's trapped.
   claim every index, bead in @beads { (@fat.portions[index].place == :curd) == bead.is_trapped() }
+  claim @tick >= 0
   // What's claimed of tearing relies on these.
   claim specks.are_in_range(@specks)
   claim every bond in @web.bonds { knitting.is_sound(bond, @tick) }
@@ -95,6 +96,8 @@ pub spec fn Pot.record(self) -> Record {
 
 // The spoon may shove a clinging speck off its wall, but the next tick makes this true again.
 pub spec fn Pot.has_true_marks(self) -> Bool { knitting.are_true_marks(@web.walls, @specks) }
+
+pub spec fn Pot.is_search_tick(self) -> Bool { @tick % (time.ticks_per_second / 10) == 2 }
 
 // No bond has formed, the sieve is out, and nothing is remembered.
 pub spec fn Pot.is_fresh(self) -> Bool {
@@ -187,6 +190,9 @@ pub fn Pot.step(edit self) {
   claim if @curdled_since is some(since) { since == ((old @curdled_since) else @tick) }
 
   claim @has_true_marks()
+
+  // Ten times a second, any web that spans the pot is declared set.
+  claim if @is_search_tick() { @web.is_set() == @web.is_spanned() }
 
   // A tick only breaks a bond that it finds overstretched.
   claim every bond in old @web.bonds { @web.bonds.has(bond) or knitting.tug(bond) returned true }

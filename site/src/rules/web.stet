@@ -11,6 +11,13 @@ pub type Web {
 }
   claim every bond in @bonds { bond.a < @walls.size and bond.b < @walls.size }
   claim if @span is some(specks) { chain.spans(specks, @bonds, @walls) }
+  // A set is only withdrawn when no chain is left, and only a search declares one.
+  claim every pub method except [test_the_set] { @is_set() == (old @is_set() and @is_spanned()) }
+
+// Some chain reaches from wall to wall, whether or not it has been found yet.
+pub spec fn Web.is_spanned(self) -> Bool {
+  any specks: List<Size> { chain.spans(specks, @bonds, @walls) }
+}
 
 pub fn Web.new(speck_count: Size) -> Web {
   claim result.walls.size == speck_count and result.bonds.is_empty() and not result.is_set()
@@ -22,7 +29,7 @@ pub fn Web.is_set(self) -> Bool { @span is not none }
 
 // Declares the pot set if, and only if, a chain of bonds reaches from wall to wall.
 pub fn Web.test_the_set(edit self) {
-  claim @is_set() == any specks: List<Size> { chain.spans(specks, @bonds, @walls) }
+  claim @is_set() == @is_spanned()
   claim @bonds == old @bonds and @walls == old @walls
 
   @span = chain.find(@bonds, @walls)
