@@ -1,7 +1,8 @@
 // The whole world: a pot, a hand that works on it, and the cheeses that have been made.
 import ./cheese { Cheese }
-import ./hand { Act, Hand }
+import ./hand { Act, Hand, Stroke }
 import ./maker { Maker }
+import ./pot/knitting
 import ./pot/pot { Pot }
 
 // `maker` is none while a visitor has the tools.
@@ -30,6 +31,29 @@ pub fn Dairy.perform(edit self, act: Act) {
 
   claim if not brings_milk {
     @pot.sieve.is_in_use() == (act is :lift or old @pot.sieve.is_in_use())
+  }
+
+  // A stroke is made just when the visitor moves a knife that she's pressing. It runs from where
+  // her hand was to where it is now, so that a drag's strokes join up.
+  claim if brings_milk {
+    @hand.strokes.is_empty()
+  } else if act is :move_to(to) and old @maker is none and old @hand.is_cutting() {
+    identical(@hand.strokes, old @hand.strokes + [Stroke { from: old @hand.at, to }])
+  } else {
+    identical(@hand.strokes, old @hand.strokes)
+  }
+
+  // The hand goes where she presses or moves, and stays pressed until she lets go or changes tools.
+  claim match act {
+    :press(at) => identical(@hand.at, at) and @hand.is_pressed and @hand.tool == old @hand.tool
+    :move_to(at) => @maker is not none
+      or (identical(@hand.at, at)
+        and @hand.is_pressed == old @hand.is_pressed
+        and @hand.tool == old @hand.tool)
+    :release => @maker is not none or not @hand.is_pressed
+    :pick_up(tool) => @hand.tool == tool and not @hand.is_pressed
+    :lift => identical(@hand.at, old @hand.at)
+    :pour | :watch => not @hand.is_pressed
   }
 
   if @maker is not none {
@@ -74,6 +98,22 @@ pub fn Dairy.step(edit self) {
   }
 
   claim if @pot.is_search_tick() { @pot.web.is_set() == @pot.web.is_spanned() }
+
+  // Whoever has the tools, a bond only goes if the knife crosses it or it's overstretched.
+  claim if @seed == old @seed {
+    every bond in old @pot.web.bonds {
+      @pot.web.bonds.has(bond)
+        or hand.has_just_cut(@hand.strokes, bond, old @pot.points())
+        or knitting.tug(bond) returned true
+    }
+  }
+
+  // None that it crosses is left, until the sieve is in.
+  claim if @seed == old @seed and not @pot.sieve.is_in_use() {
+    every bond in old @pot.web.bonds {
+      not (@pot.web.bonds.has(bond) and hand.has_just_cut(@hand.strokes, bond, old @pot.points()))
+    }
+  }
 
   if edit @maker is some(her) and her.step(@pot, @hand.at) is some(act) { @carry_out(act) }
   @hand.step(edit @pot)

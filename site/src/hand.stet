@@ -1,7 +1,9 @@
 // The cheesemaker's hand, and what the tool in it does to the pot.
 import shading { Vec2, vec2 }
-import ./pot/pot { Pot }
+import ./pot/pot { Pot, is_in_path }
 import ./pot/time { tick_seconds }
+import ./rules/chain { Bond }
+import ./rules/crossing { Point }
 
 pub type Tool = dropper | spoon | knife
 
@@ -20,6 +22,35 @@ pub data Stroke { from: Vec2, to: Vec2, age: u8 = 0 }
 
 pub fn Stroke.freshness(self) -> F32 { 1 - F32(@age) / ticks_to_fade }
 
+// At the next tick, the tip cuts along each new stroke, and the heel along each that's five ticks
+// old.
+pub spec fn will_cut(strokes: [Stroke], bond: Bond, specks: [Point]) -> Bool {
+  any stroke in strokes {
+    stroke.age is 0 | 5 and is_in_path(bond, stroke.from, stroke.to, specks)
+  }
+}
+
+// The same, of the tick that has just been taken.
+pub spec fn has_just_cut(strokes: [Stroke], bond: Bond, specks: [Point]) -> Bool {
+  any stroke in strokes {
+    stroke.age is 1 | 6 and is_in_path(bond, stroke.from, stroke.to, specks)
+  }
+}
+
+// `left` has the pot's bonds, less those that these strokes cut. They cut none in the sieve.
+pub spec fn is_cut_along(strokes: [Stroke], pot: Pot, left: [Bond]) -> Bool {
+  (every bond in left { pot.web.bonds.has(bond) }) and every bond in pot.web.bonds {
+    left.has(bond) == (pot.sieve.is_in_use() or not will_cut(strokes, bond, pot.points()))
+  }
+}
+
+// Each stroke stays where it was made, and grows a tick older until it has faded.
+pub spec fn aged(strokes: [Stroke]) -> [Stroke] {
+  strokes
+    .map(stroke => Stroke { ..stroke, age: stroke.age +% 1 })
+    .filter(stroke => stroke.age < ticks_to_fade)
+}
+
 // `velocity` is smoothed, since a pointer's moves don't come evenly.
 pub type Hand {
   pub readonly tool: Tool = :dropper,
@@ -30,12 +61,19 @@ pub type Hand {
   ticks_pressed: Int = 0,
   at_last_tick: Vec2,
 }
+  // Only a move makes a stroke, so a press somewhere new cuts nothing on its way there.
+  claim every pub method except [move_to, step] { identical(@strokes, old @strokes) }
 
 pub fn Hand.new() -> Hand { Hand { at: vec2(20, -8), at_last_tick: vec2(20, -8) } }
+
+pub spec fn Hand.is_cutting(self) -> Bool { @is_pressed and @tool == :knife }
 
 pub fn Hand.pick_up(edit self, tool: Tool) { (@tool, @is_pressed) = (tool, false) }
 
 pub fn Hand.move_to(edit self, at: Vec2) {
+  spec added = if old @is_cutting() { [Stroke { from: old @at, to: at }] } else { [] }
+  claim identical(@strokes, old @strokes + added) and identical(@at, at)
+
   if @is_pressed and @tool == :knife { @strokes.push(Stroke { from: @at, to: at }) }
   @at = at
 }
@@ -49,6 +87,12 @@ pub fn Hand.press(edit self, at: Vec2, edit pot: Pot) {
 pub fn Hand.release(edit self) { @is_pressed = false }
 
 pub fn Hand.step(edit self, edit pot: Pot) {
+  claim pot.tick == old pot.tick and pot.sieve.is_in_use() == old pot.sieve.is_in_use()
+
+  // Until the sieve is in, the bonds that break are just those that the tip or the heel crosses.
+  claim is_cut_along(old @strokes, old pot, pot.web.bonds)
+  claim identical(@strokes, aged(old @strokes))
+
   @velocity = @velocity.mix((@at - @at_last_tick) / tick_seconds, 0.25)
   @at_last_tick = @at
   @follow_through(edit pot)
@@ -63,10 +107,17 @@ pub fn Hand.step(edit self, edit pot: Pot) {
 }
 
 fn Hand.follow_through(edit self, edit pot: Pot) {
-  for edit stroke in @strokes {
+  claim is_cut_along(old @strokes, old pot, pot.web.bonds)
+  claim identical(@strokes, aged(old @strokes))
+
+  for done, stroke in @strokes {
+    invariant pot.points() == old pot.points()
+      and pot.sieve.is_in_use() == old pot.sieve.is_in_use()
+    invariant is_cut_along(@strokes[..done], old pot, pot.web.bonds)
+
     if stroke.age == 0 or stroke.age == ticks_to_heel { pot.cut(stroke.from, stroke.to) }
-    stroke.age += 1
   }
 
+  @strokes = @strokes.map(stroke => Stroke { ..stroke, age: stroke.age + 1 })
   @strokes.retain(stroke => stroke.age < ticks_to_fade)
 }

@@ -1,6 +1,7 @@
 // One batch of milk, and all that happens to it.
 import random { Rng }
 import shading { Vec2, vec2 }
+import ../rules/chain { Bond }
 import ../rules/crossing { Point, Segment }
 import ../rules/ledger { Ledger }
 import ../rules/web { Web }
@@ -139,7 +140,14 @@ pub fn Pot.stir(edit self, at: Vec2, velocity: Vec2) {
   }
 }
 
-fn Pot.points(self) -> List<Point> { @specks.map(speck => vessel.to_point(speck.body.at)) }
+pub fn Pot.points(self) -> List<Point> { @specks.map(speck => vessel.to_point(speck.body.at)) }
+
+// Whether the line from one place to another crosses a bond, while the specks are at these points.
+pub spec fn is_in_path(bond: Bond, from: Vec2, to: Vec2, points: [Point]) -> Bool {
+  opaque
+  path = Segment { from: vessel.to_point(from), to: vessel.to_point(to) }
+  bond.a < points.size and bond.b < points.size and web.is_crossed(bond, path, points)
+}
 
 // Draws the knife in a straight line.
 pub fn Pot.cut(edit self, from: Vec2, to: Vec2) {
@@ -151,8 +159,15 @@ pub fn Pot.cut(edit self, from: Vec2, to: Vec2) {
       (old @web.bonds).filter(bond => not web.is_crossed(bond, path, old @points()))
     }
 
+  // The same, bond by bond, which is how the hand's proofs use it.
+  claim every bond in @web.bonds { (old @web.bonds).has(bond) }
+  claim every bond in old @web.bonds {
+    @web.bonds.has(bond) == (@sieve.is_in_use() or not is_in_path(bond, from, to, old @points()))
+  }
+
   claim @has_been_cut == (old @has_been_cut or @web.bonds.size < old @web.bonds.size)
   claim @record() == Record { ..old @record(), has_been_cut: @has_been_cut }
+  claim @points() == old @points()
 
   if @sieve.is_in_use() { return }
   stroke = Segment { from: vessel.to_point(from), to: vessel.to_point(to) }
@@ -203,6 +218,9 @@ pub fn Pot.step(edit self) {
       not @web.bonds.has(bond) or knitting.tug(bond) returned false
     }
   }
+
+  // No bond comes back once it has gone, though its specks may join afresh.
+  claim every bond in @web.bonds { (old @web.bonds).has(bond) or bond.born == @tick }
 
   // Once the sieve has drained, the yield is final.
   claim if @sieve.has_drained() { @protein == old @protein and @fat == old @fat }
