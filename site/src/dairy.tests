@@ -1,5 +1,7 @@
 import random
 import shading { vec2 }
+import ./dragging { Drag }
+import ./pot/making
 import ./pot/vessel
 
 fn run_for(edit dairy: Dairy, ticks: Int) {
@@ -48,6 +50,46 @@ test "a slow knife parts the web, and one that isn't pressed leaves it whole" {
 
   run_for(edit dairy, 120)
   expect not dairy.pot.web.is_set()
+}
+
+// The pointer wanders in and out of the pot, at any speed, and with up to three moves in a tick.
+test "a drag breaks the bonds that its tip or its heel crosses, and no others" {
+  set_time_limit(5m)
+  (seed, seconds_set) = each((1, 0), (2, 5), (3, 20))
+  var dairy = Dairy { pot: making.just_set(seed), seed }, rng = random.new(seed)
+  run_for(edit dairy, seconds_set * 60)
+  var drag = Drag(dairy)
+  for _ in 0..12 {
+    var at = vec2(F32(rng.between(-5, 70)), F32(rng.between(-5, 38)))
+    (pace, heading) = ([0.05, 0.3, 1.5, 6][rng.below(4)], F32(rng.float()) * 6.3)
+    if rng.below(4) > 0 { drag.press(at) }
+    for tick in 0..20 {
+      for _ in 0..rng.below(4) {
+        at += shading.direction(heading + F32(tick) * 0.15) * F32(pace)
+        drag.move_to(at)
+      }
+
+      drag.step()
+    }
+
+    if rng.below(4) > 0 { drag.release() }
+  }
+
+  for _ in 0..60 { drag.step() }
+  expect drag.by_tip > 30
+}
+
+// A web at rest seldom gives the heel anything to cut.
+test "the heel cuts what a current carries across a stroke, even after the knife is let go" {
+  set_time_limit(3m)
+  var pot = making.just_set()
+  making.stir_for(edit pot, 1)
+  var drag = Drag(Dairy { pot, seed: 1 })
+  drag.press(vec2(-2, 16))
+  for at in [vec2(68, 16), vec2(33, -2), vec2(33, 35)] { drag.move_to(at) }
+  drag.release()
+  for _ in 0..60 { drag.step() }
+  expect drag.by_tip > 30 and drag.by_heel > 3
 }
 
 test "a batch is recorded once, when it has drained, and fresh milk starts another" {

@@ -1,0 +1,93 @@
+// Helpers for tests that set the bonds that a drag breaks beside the path that it took. The geometry
+// is in floats, and shares nothing with the knife's own.
+import shading { Vec2 }
+import ./dairy { Dairy }
+import ./pot/pot { Pot }
+import ./rules/chain { Bond }
+
+// Places are rounded to a thousandth, so a line that passes this close to an end may go either way.
+const doubt: F32 = 0.005
+
+data Line { from: Vec2, to: Vec2 }
+
+fn Line.distance_to(self, at: Vec2) -> F32 {
+  span = @to - @from
+  along = (at - @from).dot(span) / max(span.length_squared(), 1e-9)
+  (@from + span * along.clamp(0, 1) - at).length()
+}
+
+type Meeting = clear | grazed | crossed
+
+fn Line.meets(self, other: Line) -> Meeting {
+  gap = min(
+    min(@distance_to(other.from), @distance_to(other.to)),
+    min(other.distance_to(@from), other.distance_to(@to)),
+  )
+  if gap < doubt { return :grazed }
+
+  (mine, theirs, between) = (@to - @from, other.to - other.from, other.from - @from)
+  (along_mine, along_theirs) =
+    (between.cross(theirs) / mine.cross(theirs), between.cross(mine) / mine.cross(theirs))
+  if 0 < along_mine < 1 and 0 < along_theirs < 1 { :crossed } else { :clear }
+}
+
+fn line_of(bond: Bond, pot: Pot) -> Line {
+  Line { from: pot.specks[bond.a].body.at, to: pot.specks[bond.b].body.at }
+}
+
+// `path` has each line that the pressed knife has moved along, with the pot's tick at the time.
+// `by_tip` and `by_heel` count the bonds that each was first to cross.
+pub type Drag {
+  pub readonly dairy: Dairy,
+  pub readonly by_tip: Int = 0,
+  pub readonly by_heel: Int = 0,
+  pressed_at: Vec2? = none,
+  path: List<(Int, Line)> = [],
+}
+
+pub fn Drag.new(take dairy: Dairy) -> Drag {
+  dairy.perform(:pick_up(:knife))
+  Drag { dairy }
+}
+
+pub fn Drag.press(edit self, at: Vec2) {
+  @dairy.perform(:press(at))
+  @pressed_at = at
+}
+
+pub fn Drag.move_to(edit self, to: Vec2) {
+  @dairy.perform(:move_to(to))
+  from = @pressed_at else return
+  @path.push((@dairy.pot.tick, Line { from, to }))
+  @pressed_at = to
+}
+
+pub fn Drag.release(edit self) {
+  @dairy.perform(:release)
+  @pressed_at = none
+}
+
+fn Drag.lines_drawn(self, ticks_ago: Int) -> List<Line> {
+  @path.filter(((tick, _)) => tick == @dairy.pot.tick - ticks_ago).map(((_, line)) => line)
+}
+
+// Takes one tick, and checks what became of every bond.
+pub fn Drag.step(edit self) {
+  (tip, heel) = (@lines_drawn(0), @lines_drawn(5))
+  before = copy @dairy.pot
+  @dairy.step()
+  kept = Set.of(@dairy.pot.web.bonds)
+  for bond in before.web.bonds {
+    line = line_of(bond, before)
+    if tip.any(stroke => stroke.meets(line) == :crossed) {
+      expect not kept.has(bond)
+      @by_tip += 1
+    } else if heel.any(stroke => stroke.meets(line) == :crossed) {
+      expect not kept.has(bond)
+      @by_heel += 1
+    } else if not kept.has(bond) and (tip + heel).all(stroke => stroke.meets(line) == :clear) {
+      // The knife didn't touch it, so it can only have torn.
+      expect (line.to - line.from).length() > F32(bond.length) / 1000 + 0.2
+    }
+  }
+}
