@@ -55,6 +55,49 @@ test "the knife leaves a line where it went, which then fades" {
   expect not is_pale(color_at(tab, 35.0, -7.0))
 }
 
+// Which of these places, in the air over the pot, the knife has just been drawn through.
+fn freshly_cut(tab: BrowserTab, places: [F64]) -> List<F64> {
+  look_after(tab, 0s)
+  found = places.filter(x => is_pale(color_at(tab, x, -7.0)))
+  tab.set_gpu_drawing(false)
+  wait(1s)
+  found
+}
+
+test "a second finger takes the knife, which never leaps between the two" {
+  set_time_limit(5m)
+  tab = playing.open()
+  tab.click("Cut")
+  playing.finger_down(tab, 1, 4.0, -7.0)
+  playing.finger_move(tab, 1, 14.0, -7.0)
+  playing.finger_down(tab, 2, 62.0, -7.0)
+  playing.finger_move(tab, 1, 24.0, -7.0)
+  playing.finger_move(tab, 2, 52.0, -7.0)
+  expect freshly_cut(tab, [9.0, 19.0, 35.0, 57.0]) == [9.0, 57.0]
+
+  // The second goes on cutting when the first is lifted, and the first doesn't when the second is.
+  (lifted, left) = each((1, 2), (2, 1))
+  tab.finger_up(finger: lifted)
+  playing.finger_move(tab, left, 38.0, -7.0)
+  cut: List<F64> = if left == 2 { [45.0] } else { [] }
+  expect freshly_cut(tab, [30.0, 45.0]) == cut
+}
+
+test "a touch that's interrupted lets go of the knife" {
+  set_time_limit(5m)
+  tab = playing.open()
+  tab.click("Cut")
+  playing.finger_down(tab, 1, 4.0, -7.0)
+  playing.finger_move(tab, 1, 14.0, -7.0)
+  tab.cancel_touch()
+  playing.point_at(tab, 50.0, -7.0)
+  expect freshly_cut(tab, [9.0, 30.0]) == [9.0]
+
+  // The knife has followed the mouse.
+  look_after(tab, 0s)
+  expect is_steel(color_at(tab, 50.5, -18.0))
+}
+
 test "the room, the pot and the milk are drawn, and again after the GPU has been lost" {
   set_time_limit(5m)
   tab = playing.open()

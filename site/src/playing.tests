@@ -39,6 +39,16 @@ pub fn point_at(tab: BrowserTab, x: F64, y: F64) {
   tab.point_at(css("canvas"), column, row)
 }
 
+pub fn finger_down(tab: BrowserTab, finger: Int, x: F64, y: F64) {
+  (column, row) = pixel_of(tab, x, y)
+  tab.finger_down(css("canvas"), column, row, finger: finger)
+}
+
+pub fn finger_move(tab: BrowserTab, finger: Int, x: F64, y: F64) {
+  (column, row) = pixel_of(tab, x, y)
+  tab.finger_move(css("canvas"), column, row, finger: finger)
+}
+
 // Presses at the first place, moves through the rest with a pause at each, and lets go.
 pub fn drag(tab: BrowserTab, places: [(F64, F64)], pause: Duration = 70ms) {
   tab.set_gpu_drawing(false)
