@@ -5,6 +5,7 @@ import widgets/shortcuts { Command }
 import widgets/tooltips { Tooltips }
 import ./hand { Act }
 import ./notebook
+import ./pointers { Pointers, Touch }
 import ./session
 
 const drip = Command {
@@ -50,33 +51,20 @@ view Page() {
 }
 
 view Picture() {
-  // Only one finger has the tool at a time, or the knife would leap from one to the other.
-  var pressing: Int? = none
+  var pointers = Pointers()
 
-  fn press(event: PointerEvent) {
-    if event.button != 0 { return }
-    @pressing = event.id
-    session.perform(:press(session.place_of(event)))
-  }
-
-  fn follow(event: PointerEvent) {
-    if (@pressing else event.id) == event.id { session.perform(:move_to(session.place_of(event))) }
-  }
-
-  fn release(event: PointerEvent) {
-    if @pressing != event.id { return }
-    @pressing = none
-    session.perform(:release)
+  fn hear(event: PointerEvent, touch: Touch) {
+    if @pointers.hear(event.id, touch) is some(act) { session.perform(act) }
   }
 
   <canvas
     role="img"
     aria-label="A copper pot of milk, cut open to show its specks of protein and beads of fat."
     on.mount={session.draw_on(element)}
-    on.pointerdown={press(event)}
-    on.pointermove={follow(event)}
-    on.pointerup={release(event)}
-    on.pointercancel={release(event)}
+    on.pointerdown={if event.button == 0 { hear(event, :down(session.place_of(event))) }}
+    on.pointermove={hear(event, :moved(session.place_of(event)))}
+    on.pointerup={hear(event, :up)}
+    on.pointercancel={hear(event, :up)}
   ></canvas>
 }
 

@@ -1,5 +1,5 @@
-// Helpers for tests that set the bonds that a drag breaks beside the path that it took. The geometry
-// is in floats, and shares nothing with the knife's own.
+// Helpers for tests that set the bonds that a drag breaks beside the path that it took. The
+// geometry is in floats, and shares nothing with the knife's own.
 import shading { Vec2 }
 import ./dairy { Dairy }
 import ./pot/pot { Pot }

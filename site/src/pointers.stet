@@ -1,0 +1,41 @@
+// Turns what the mouse and the fingers do into acts. Only one of them has the tool at a time, or
+// the knife would leap from one to the other.
+import shading { Vec2 }
+import ./hand { Act }
+
+pub type Touch = down(Vec2) | moved(Vec2) | up
+
+// `pressing` is the id of the pointer that has the tool.
+pub type Pointers { pressing: Int? = none }
+
+pub fn Pointers.new() -> Pointers { Pointers {} }
+
+// What the hand should do, if anything, when the pointer with this id does something.
+pub fn Pointers.hear(edit self, id: Int, touch: Touch) -> Act? {
+  // While one pointer has the tool, no other can move it or let it go.
+  spec is_ignored = touch is not :down(_) and old @pressing is some(holder) and holder != id
+  claim if is_ignored { result is none and @pressing == old @pressing }
+
+  // The tool goes to the last pointer that came down, by a press, and is its own until it's lifted.
+  claim if not is_ignored {
+    match touch {
+      :down(at) => identical(result, some(Act.press(at))) and @pressing == id
+      :moved(at) => identical(result, some(Act.move_to(at))) and @pressing == old @pressing
+      :up => @pressing is none
+        and if old @pressing is none { result is none } else { result == Act.release }
+    }
+  }
+
+  match touch {
+    :down(at) => {
+      @pressing = id
+      Act.press(at)
+    }
+    :moved(at) if (@pressing else id) == id => Act.move_to(at)
+    :up if @pressing == id => {
+      @pressing = none
+      Act.release
+    }
+    else => none
+  }
+}
