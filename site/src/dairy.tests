@@ -92,6 +92,16 @@ test "the heel cuts what a current carries across a stroke, even after the knife
   expect drag.by_tip > 30 and drag.by_heel > 3
 }
 
+// A drag goes on outside the canvas, and a window can be very small beside the screen.
+test "a flick that ends far outside the pot cuts along its own line" {
+  set_time_limit(3m)
+  var drag = Drag(Dairy { pot: making.just_set(), seed: 1 })
+  drag.press(vec2(2, 3))
+  drag.move_to(vec2(4000, 1500))
+  drag.step()
+  expect drag.by_tip > 20
+}
+
 test "a batch is recorded once, when it has drained, and fresh milk starts another" {
   set_time_limit(2m)
   var dairy = Dairy(1)

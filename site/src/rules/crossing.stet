@@ -1,6 +1,8 @@
 // Whether a stroke of the knife crosses a bond. Places are whole numbers, so the answer is exact.
 
-pub const max_coordinate = 1_000_000
+// This is over a hundred times the picture's width, since a drag can go on far outside it. The
+// products below still fit the 53 bits in which JavaScript is quick.
+pub const max_coordinate = 10_000_000
 
 pub type Coordinate = Int where -max_coordinate <= it <= max_coordinate
 pub data Point { x: Coordinate, y: Coordinate }
