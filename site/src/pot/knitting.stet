@@ -49,7 +49,11 @@ pub fn knit(edit web: Web, protein: [Speck], nearby: Bins, tick: Int, edit rng: 
     }
 
     if not pieces.merge(a, b) { return }
-    web.join(Bond { a, b, born: tick, length: vessel.to_fine(length) })
+    joined = Bond { a, b, born: tick, length: vessel.to_fine(length) }
+
+    // The invariant's proof is slow to find without this.
+    prove is_sound(joined, tick)
+    web.join(joined)
     partners[a].push(b)
     partners[b].push(a)
   })

@@ -140,13 +140,21 @@ pub fn Pot.stir(edit self, at: Vec2, velocity: Vec2) {
   }
 }
 
-pub fn Pot.points(self) -> List<Point> { @specks.map(speck => vessel.to_point(speck.body.at)) }
+pub fn Pot.points(self) -> List<Point> {
+  // The knife meets each speck where it's drawn.
+  claim result.size == @specks.size
+    and every index, speck in @specks { result[index] == vessel.to_point(speck.body.at) }
+
+  @specks.map(speck => vessel.to_point(speck.body.at))
+}
 
 // Whether the line from one place to another crosses a bond, while the specks are at these points.
 pub spec fn is_in_path(bond: Bond, from: Vec2, to: Vec2, points: [Point]) -> Bool {
   opaque
   path = Segment { from: vessel.to_point(from), to: vessel.to_point(to) }
-  bond.a < points.size and bond.b < points.size and web.is_crossed(bond, path, points)
+  bond.a < points.size
+    and bond.b < points.size
+    and crossing.crosses(path, Segment { from: points[bond.a], to: points[bond.b] })
 }
 
 // Draws the knife in a straight line.
@@ -174,6 +182,8 @@ pub fn Pot.cut(edit self, from: Vec2, to: Vec2) {
   broken = @web.cut(stroke, @points())
   if not broken.is_empty() { @has_been_cut = true }
   for bond in broken {
+    invariant every index, speck in @specks { identical(speck.body, (old @specks)[index].body) }
+
     @specks[bond.a].lay_bare()
     @specks[bond.b].lay_bare()
   }

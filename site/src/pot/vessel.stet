@@ -31,11 +31,22 @@ pub fn Bowl.confine(self, at: Vec2, radius: F32) -> Vec2 {
 
 pub fn is_in_milk(at: Vec2) -> Bool { at.y > 0 and pot.distance(at) < 0 }
 
+// `fine` is in thousandths of a unit, and is within two of `length`, unless that's absurdly far.
+pub spec fn is_close(fine: Coordinate, length: F32) -> Bool {
+  if length.abs() <= 10_000 { (F64(fine) - F64(length) * 1000).abs() < 2 }
+}
+
 // The rules measure in whole thousandths of a unit.
 pub fn to_fine(length: F32) -> Coordinate {
+  claim is_close(result, length)
+
   (length * 1000).to_int_clamped(-crossing.max_coordinate, crossing.max_coordinate)
 }
 
 pub fn from_fine(length: Int) -> F32 { F32(length) / 1000 }
 
-pub fn to_point(at: Vec2) -> Point { Point { x: to_fine(at.x), y: to_fine(at.y) } }
+pub fn to_point(at: Vec2) -> Point {
+  claim is_close(result.x, at.x) and is_close(result.y, at.y)
+
+  Point { x: to_fine(at.x), y: to_fine(at.y) }
+}

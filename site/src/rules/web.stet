@@ -78,7 +78,7 @@ pub fn Web.cut(edit self, stroke: Segment, specks: [Point]) -> List<Bond> {
   require specks.size == @walls.size
   claim @bonds == (old @bonds).filter(bond => not is_crossed(bond, stroke, specks))
   claim result == (old @bonds).filter(bond => is_crossed(bond, stroke, specks))
-  claim @walls == old @walls
+  claim @bonds.size + result.size == old @bonds.size and @walls == old @walls
 
   broken = @bonds.filter(bond => is_crossed(bond, stroke, specks))
   @bonds.retain(bond => not is_crossed(bond, stroke, specks))
