@@ -113,6 +113,8 @@ fn Hand.follow_through(edit self, edit pot: Pot) {
   for done, stroke in @strokes {
     invariant pot.points() == old pot.points()
       and pot.sieve.is_in_use() == old pot.sieve.is_in_use()
+
+    // A stroke moves no speck, so it doesn't matter which is cut along first.
     invariant is_cut_along(@strokes[..done], old pot, pot.web.bonds)
 
     if stroke.age == 0 or stroke.age == ticks_to_heel { pot.cut(stroke.from, stroke.to) }

@@ -53,21 +53,21 @@ pub type Pot {
   claim every index, portion in @fat.portions { portion.weight == fat.weights[index] }
   // The fat that's counted in the curd is just the fat that's trapped.
   claim every index, bead in @beads { (@fat.portions[index].place == :curd) == bead.is_trapped() }
-  claim @tick >= 0
-  // What's claimed of tearing relies on these.
-  claim specks.are_in_range(@specks)
-  claim every bond in @web.bonds { knitting.is_sound(bond, @tick) }
   // No set goes unnoticed, however brief.
   claim if @web.is_set() { @has_been_set }
   // The clock runs just while the curd holds at least 95% of the protein, which is 313.5 g.
   claim (@curdled_since is not none) == (@protein.in_curd >= 3135)
-  // Only a tick or the knife changes the bonds, or what the pot remembers.
-  claim every pub method except [step, cut] {
-    @web.bonds == old @web.bonds and @record() == old @record()
-  }
   // Nothing clings to a wall once the sieve is in.
   claim if @sieve.is_in_use() {
     every wall in @web.walls { wall is none }
+  }
+  // What's claimed of tearing and of the search relies on these.
+  claim specks.are_in_range(@specks)
+  claim every bond in @web.bonds { knitting.is_sound(bond, @tick) }
+  claim @tick >= 0
+  // Only a tick or the knife changes the bonds, or what the pot remembers.
+  claim every pub method except [step, cut] {
+    @web.bonds == old @web.bonds and @record() == old @record()
   }
   // Only a tick or the spoon moves a speck.
   claim every pub method except [step, stir] {
@@ -98,6 +98,7 @@ pub spec fn Pot.record(self) -> Record {
 // The spoon may shove a clinging speck off its wall, but the next tick makes this true again.
 pub spec fn Pot.has_true_marks(self) -> Bool { knitting.are_true_marks(@web.walls, @specks) }
 
+// One tick in each tenth of a second is the search's turn.
 pub spec fn Pot.is_search_tick(self) -> Bool { @tick % (time.ticks_per_second / 10) == 2 }
 
 // No bond has formed, the sieve is out, and nothing is remembered.
@@ -182,8 +183,6 @@ pub fn Pot.cut(edit self, from: Vec2, to: Vec2) {
   broken = @web.cut(stroke, @points())
   if not broken.is_empty() { @has_been_cut = true }
   for bond in broken {
-    invariant every index, speck in @specks { identical(speck.body, (old @specks)[index].body) }
-
     @specks[bond.a].lay_bare()
     @specks[bond.b].lay_bare()
   }
@@ -214,6 +213,7 @@ pub fn Pot.step(edit self) {
   claim @has_been_set == (old @has_been_set or @web.is_set())
   claim if @curdled_since is some(since) { since == ((old @curdled_since) else @tick) }
 
+  // Whatever the spoon has done, each speck that's left clinging is touching its wall.
   claim @has_true_marks()
 
   // Ten times a second, any web that spans the pot is declared set.
@@ -300,6 +300,10 @@ fn Pot.collide(edit self, nearby: Bins) {
 
 fn Pot.knit(edit self, nearby: Bins) {
   proved require not @sieve.is_in_use()
+  claim @has_been_set == (old @has_been_set or @web.is_set())
+  claim @has_true_marks() and if @is_search_tick() { @web.is_set() == @web.is_spanned() }
+  claim every bond in old @web.bonds { @web.bonds.has(bond) }
+  claim every bond in @web.bonds { (old @web.bonds).has(bond) or bond.born == @tick }
 
   knitting.cling(edit @web, edit @specks)
   for edit bead in @beads { bead.firm_grip(@specks) }
@@ -309,6 +313,9 @@ fn Pot.knit(edit self, nearby: Bins) {
 }
 
 fn Pot.ripen(edit self, nearby: Bins) {
+  claim if @curdled_since is some(since) { since == ((old @curdled_since) else @tick) }
+  claim if old @has_true_marks() { @has_true_marks() }
+
   if @is_turn(3) { knitting.spread_exposure(@web, edit @specks) }
   if @is_turn(4) { @weigh_protein() }
   @rennet.touch(edit @specks, nearby)
