@@ -49,6 +49,45 @@ test "the web takes up nearly all the protein, and never bonds a pair twice" {
   )
 }
 
+// The specks that are in pieces of twelve or more, found by following the bonds out from each.
+fn in_large_pieces(pot: Pot) -> List<Bool> {
+  var partners = List.filled(pot.specks.size, List<Size>())
+  for bond in pot.web.bonds {
+    partners[bond.a].push(bond.b)
+    partners[bond.b].push(bond.a)
+  }
+
+  List.filled_by(pot.specks.size, speck => {
+    var piece: List<Size> = [speck], next = 0
+    while next < piece.size < 12 {
+      for partner in partners[piece[next]] {
+        if not piece.has(partner) { piece.push(partner) }
+      }
+
+      next += 1
+    }
+
+    piece.size >= 12
+  })
+}
+
+test "within a tenth of a second, the curd's protein is that of the large pieces" {
+  set_time_limit(3m)
+  var pot = just_set()
+  match each("rested", "stirred", "diced") {
+    "stirred" => stir_for(edit pot, 3)
+    "diced" => for x in 1..33 { pot.cut(vec2(F32(x) * 2, -5), vec2(F32(x) * 2, 40)) }
+    else => run_for(edit pot, 3)
+  }
+
+  // The sieve holds the bonds as they are, while the ledger catches up.
+  pot.lift()
+  for _ in 0..6 { pot.step() }
+  wanted = in_large_pieces(pot)
+  expect pot.protein.portions.map(portion => portion.place == :curd) == wanted
+  expect wanted.has(true) and wanted.has(false)
+}
+
 test "stirring a young web tears it" {
   var pot = just_set()
   before = copy pot.web.bonds
