@@ -17,25 +17,41 @@ stet test --thorough    # runs the tests, some of them in Chromium
 
 ## The rules that it keeps
 
-**Protein and fat add up.** It's proved that, whatever is done to a pot, its curd and whey together hold 330 g of protein and 360 g of fat. Each figure is the weight of the specks or beads that are counted there, and those are the figures that the notebook is given. Which side a speck or a bead is counted on is only tested: a piece of twelve or more specks is curd, as is the fat that it holds, and the sieve lifts out just those. The water in the curd is an estimate, and is outside this rule.
+Lengths here are in units of about the gap between two specks, and the pot is 66 wide. Times are the pot's own, which has 60 ticks to a second, and slows down if the page gets fewer than 15 frames.
 
-**The pot is set only when one web reaches from wall to wall.** It's proved that the pot is only reported as set while an unbroken chain of bonds joins a speck that clings to one wall with a speck that clings to the other, and that a search finds such a chain if there is one. The search runs ten times a second, so a new set can be reported a moment late. It's only tested that the notebook names a new stage at once, that a clinging speck really touches its wall, and that a stirred pot does set.
+**Protein and fat add up.** It's proved that, whatever is done to a pot, its curd and whey together hold 330 g of protein and 360 g of fat. Each speck and bead is counted once, at a weight that never changes, and those are the figures that the notebook is given. It's also proved that the curd's fat is just the beads that are trapped, and that nothing changes sides once the sieve has drained. It's only tested that a piece of twelve or more specks is curd, that a trapped bead is really in the curd, that the sieve lifts out just those, and that the page shows the figures. The water in the curd is an estimate, and is outside this rule.
+
+**The pot is set only when one web reaches from wall to wall.** It's proved that the pot is only reported as set while an unbroken chain of bonds joins a speck that touches one wall with a speck that touches the other, at the places that are given to the picture. It's also proved that every sixth tick searches for a chain between specks that cling to the walls, and finds one if there is one. So such a web is called set within a tenth of a second, though one that comes and goes between two searches is missed. A set is only withdrawn when no such chain is left, and the sieve takes the web off the walls.
+
+The proof of touching goes by how far across the pot a speck is. It's only tested that a clinging speck is under the rim and not sunk in a corner, that a stirred pot does set, and that the notebook names a new stage at once.
 
 **The notebook doesn't tell you to wait for a pot that's past knitting.** Nobody can tell for sure whether a pot will set, so the rule is a simple one. A pot is past knitting if it has been set at any time in this batch, however briefly, or if at least 95% of its protein has been in the curd for the last ten seconds. The notebook never says "Knitting" or "Turning sticky" of such a pot. It says "Cut and weeping" if the knife has broken a bond in this batch, and otherwise "Broken curd", which you can cut or lift as it is. If a web does span the pot later, it's called set. Fresh milk and Watch begin with none of this remembered.
 
-It's proved that a new pot remembers nothing, that each tick and each stroke keep its record of those three facts right, and that the stage that's reported follows from them as above, until the sieve goes in. It's only tested that the other tools leave that record alone, that Fresh milk and Watch bring a new pot, and that the page shows the stage's words.
+It's proved that Fresh milk and Watch bring a pot that remembers nothing, that each tick and each stroke keep its record of those three facts right, that dripping, stirring and lifting leave the record alone, and that the stage that's reported follows from it as above, until the sieve goes in. It's only tested that the page shows the stage's words.
 
-**The knife breaks only the bonds that it crosses.** It's proved that a stroke removes exactly the bonds that it crosses, or none once the sieve is in. Two segments that count as crossing are proved to have a point in common, and two that meet at an angle, away from their ends, are proved to count. Places are first rounded, to about a thousandth of the gap between two specks. That step, and turning the pointer's moves into strokes, are only tested.
+**The knife breaks only the bonds that it crosses.** Each move of a pressed knife is a straight stroke. The tip cuts along it at the next tick, and the heel cuts along it again five ticks later, to catch what has drifted round the tip. With several fingers on the pot, the last to come down has the tool, until it's lifted.
 
-The proofs are about calls that return, so they don't rule out a panic. Everything else is only tested, or only looked at. Tests cover the currents, the spread of rennet, tearing, tightening, the loss of fat from an early cut, each recipe, and batches that are handled at random. Page tests make a batch by hand on a software GPU, stir another apart, look for each kind of thing in the picture, and read the notebook. It hasn't been run on a real GPU.
+It's proved that:
+
+- only the finger that has the tool can move it or let it go.
+- each move of a pressed knife makes one stroke, from where the hand was to where it is, and nothing else makes any. So the knife cuts nothing on its way to a new press.
+- the tip and the heel break exactly the bonds that they cross, or none once the sieve is in.
+- two segments that count as crossing have a point in common, and two that meet at an angle, away from their ends, do count.
+- places are rounded for this by less than two thousandths of a unit. That holds out to 10,000 units, beyond which a stroke would be bent.
+
+It's only tested that the page passes each pointer's events on, at the place in the pot that's under it. Tests also set the bonds that whole drags break beside their paths, and put two fingers on the page.
+
+**Otherwise a bond only breaks if it's overstretched.** It's proved that in each tick, whoever has the tools, a bond only goes if the knife crosses it or it tears. It never tears unless it's at least 0.85 longer than when it formed, and until the sieve is in, it always does if it's more than 5 longer. That's its length as it's pulled, partway through the tick, and it's only tested that it also looks stretched as it's drawn. It's proved that no bond forms or breaks once the sieve is in, and that the sieve stays in until there's fresh milk.
+
+The proofs are about calls that return, so they don't rule out a panic. They stop at the values that are given to the page and the GPU, and no rule is left to a check at run time. Everything else is only tested, or only looked at. Tests cover the currents, the spread of rennet, which specks join, tightening, the loss of fat from an early cut, each recipe, and batches that are handled at random. Page tests make a batch by hand on a software GPU, stir another apart, look for each kind of thing in the picture, and read the notebook. It hasn't been run on a real GPU or a real touch screen.
 
 ## The code
 
 It's all in site/src. The world moves on the CPU, and the GPU draws it, with no images or meshes.
 
 - rules/ has the ledger, the web, the search and the knife's geometry, in whole numbers, with their proofs.
-- pot/ has the motion. Start with pot.stet.
+- pot/ has the motion. Start with pot.stet, whose claims hold of every pot.
 - scene/ has the shaders. Start with scene.stet.
-- dairy.stet joins the pot to the hand and the cheesemaker, session.stet runs it, and app.stet and notebook.stet are the page.
+- dairy.stet joins the pot to the hand and the cheesemaker, and session.stet runs it. pointers.stet chooses among fingers, and app.stet and notebook.stet are the page.
 
 The page uses Stet's look, icons, tooltips, shortcuts and data table. It leaves out dialogs and toasts, which might have announced the set and the yield, because they'd cover the pot or the notebook just when there's most to see.
