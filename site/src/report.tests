@@ -86,6 +86,19 @@ test "a nicked pot is called set until its chain goes out, and then cut" {
   expect visit.headings == up_to_firm + ["Cut and weeping"]
 }
 
+test "a firm pot is no longer set once the knife has been drawn slowly right through it" {
+  set_time_limit(5m)
+  var visit = Visit(0)
+  visit.stir(5, pace: 2)
+  visit.wait_for("Set, but soft")
+  visit.rest(20)
+  expect visit.heading() == "Set and firm"
+
+  visit.cut(vec2(30, -4), vec2(30, 36), ticks: 240)
+  visit.rest(1)
+  expect visit.heading() == "Cut and weeping"
+}
+
 test "broken curd is called set if a web spans the pot after all" {
   set_time_limit(5m)
   var visit = Visit(4)

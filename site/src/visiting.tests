@@ -104,12 +104,12 @@ pub fn Visit.stir(edit self, seconds: Int, pace: F32 = 3) {
   @perform(:release)
 }
 
-// Draws the knife in a straight line, in half a second.
-pub fn Visit.cut(edit self, from: Vec2, to: Vec2) {
+// Draws the knife in a straight line, which takes half a second unless she's given more ticks.
+pub fn Visit.cut(edit self, from: Vec2, to: Vec2, ticks: Int = 30) {
   @perform(:pick_up(:knife))
   @perform(:press(from))
-  for tick in 1..=30 {
-    @perform(:move_to(from + (to - from) * F32(tick) / 30))
+  for tick in 1..=ticks {
+    @perform(:move_to(from + (to - from) * F32(tick) / F32(ticks)))
     @step()
   }
 
