@@ -1,3 +1,4 @@
+import graph { UnionFind }
 import random
 import shading { vec2 }
 import ./dragging { Drag }
@@ -52,6 +53,43 @@ test "a slow knife parts the web, and one that isn't pressed leaves it whole" {
   expect not dairy.pot.web.is_set()
 }
 
+// Whether bonds that had formed by this tick still join the left quarter of the pot to the right.
+fn is_still_joined(pot: Pot, tick: Int) -> Bool {
+  var joined = UnionFind()
+  for bond in pot.web.bonds {
+    if bond.born <= tick { _ = joined.union(bond.a, bond.b) }
+  }
+
+  (left, right) = (pot.specks.size, pot.specks.size + 1)
+  for index, speck in pot.specks {
+    if speck.body.at.x < 16.5 { _ = joined.union(index, left) }
+    if speck.body.at.x > 49.5 { _ = joined.union(index, right) }
+  }
+
+  joined.find(left) == joined.find(right)
+}
+
+// The hand wavers, and stops now and then. Sticky specks may join afresh behind it.
+test "at any pace, a knife that's drawn right through leaves no strand of the web that it found" {
+  set_time_limit(5m)
+  (seed, seconds_set) = each((1, 0), (2, 5), (3, 20), (4, 20))
+  var uncut = Dairy { pot: making.just_set(seed), seed }, rng = random.new(seed)
+  run_for(edit uncut, seconds_set * 60)
+  expect is_still_joined(uncut.pot, uncut.pot.tick)
+  for pace in [0.15, 0.3, 0.6, 3] {
+    var dairy = copy uncut, at = vec2(F32(rng.between(28, 38)), -6)
+    dairy.perform(:pick_up(:knife))
+    dairy.perform(:press(at))
+    while at.y < 36 {
+      at += vec2(F32(rng.float()) - 0.5, F32(rng.float()) * 2) * F32(pace)
+      dairy.perform(:move_to(at))
+      run_for(edit dairy, if rng.below(20) == 0 { 20 } else { 1 })
+    }
+
+    expect not is_still_joined(dairy.pot, uncut.pot.tick)
+  }
+}
+
 // The pointer wanders in and out of the pot, at any speed, and with up to three moves in a tick.
 test "a drag breaks the bonds that its tip or its heel crosses, and no others" {
   set_time_limit(5m)
@@ -90,6 +128,22 @@ test "the heel cuts what a current carries across a stroke, even after the knife
   drag.release()
   for _ in 0..60 { drag.step() }
   expect drag.by_tip > 30 and drag.by_heel > 3
+}
+
+test "a knife that's held still cuts what drifts over its tip, until it's let go" {
+  set_time_limit(3m)
+  var pot = making.just_set(), by_drift = 0
+  making.stir_for(edit pot, 1)
+  for k in 0..12 {
+    var drag = Drag(Dairy { pot, seed: 1 })
+    drag.press(vec2(5 + F32(k) * 5, 6 + F32(k % 3) * 10))
+    for _ in 0..30 { drag.step() }
+    drag.release()
+    for _ in 0..15 { drag.step() }
+    by_drift += drag.by_drift
+  }
+
+  expect by_drift > 3
 }
 
 // A drag goes on outside the canvas, and a window can be very small beside the screen.

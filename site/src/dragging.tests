@@ -31,16 +31,32 @@ fn Line.meets(self, other: Line) -> Meeting {
   if 0 < along_mine < 1 and 0 < along_theirs < 1 { :crossed } else { :clear }
 }
 
+// Whether this line goes over a place as it moves to where it is `later`. If it does, the ground
+// that it has covered goes once round that place.
+fn Line.goes_over(self, at: Vec2, later: Line) -> Meeting {
+  corners = [@from, @to, later.to, later.from]
+  var turn: F32 = 0
+  for k, from in corners {
+    to = corners[(k + 1) % 4]
+    if Line { from, to }.distance_to(at) < doubt { return :grazed }
+    turn += (from - at).cross(to - at).atan2((from - at).dot(to - at))
+  }
+
+  if turn.abs() > 3 { :crossed } else { :clear }
+}
+
 fn line_of(bond: Bond, pot: Pot) -> Line {
   Line { from: pot.specks[bond.a].body.at, to: pot.specks[bond.b].body.at }
 }
 
 // `path` has each line that the pressed knife has moved along, with the pot's tick at the time.
-// `by_tip` and `by_heel` count the bonds that each was first to cross.
+// `by_tip` and `by_heel` count the bonds that each was first to cross, and `by_drift` those that
+// went over the tip by their own motion.
 pub type Drag {
   pub readonly dairy: Dairy,
   pub readonly by_tip: Int = 0,
   pub readonly by_heel: Int = 0,
+  pub readonly by_drift: Int = 0,
   pressed_at: Vec2? = none,
   path: List<(Int, Line)> = [],
 }
@@ -79,13 +95,17 @@ pub fn Drag.step(edit self) {
   kept = Set.of(@dairy.pot.web.bonds)
   for bond in before.web.bonds {
     line = line_of(bond, before)
+    drift = @pressed_at.map(at => line.goes_over(at, line_of(bond, @dairy.pot))) else :clear
     if tip.any(stroke => stroke.meets(line) == :crossed) {
       expect not kept.has(bond)
       @by_tip += 1
     } else if heel.any(stroke => stroke.meets(line) == :crossed) {
       expect not kept.has(bond)
       @by_heel += 1
-    } else if not kept.has(bond) and (tip + heel).all(stroke => stroke.meets(line) == :clear) {
+    } else if drift == :crossed {
+      expect not kept.has(bond)
+      @by_drift += 1
+    } else if not kept.has(bond) and drift == :clear and (tip + heel).all(stroke => stroke.meets(line) == :clear) {
       // The knife didn't touch it, so it can only have torn.
       expect (line.to - line.from).length() > F32(bond.length) / 1000 + 0.2
     }
