@@ -29,17 +29,18 @@ The proof of touching goes by how far across the pot a speck is. It's only teste
 
 It's proved that Fresh milk and Watch bring a pot that remembers nothing, that each tick and each stroke keep its record of those three facts right, that dripping, stirring and lifting leave the record alone, and that the stage that's reported follows from it as above, until the sieve goes in. It's only tested that the page shows the stage's words.
 
-**The knife breaks only the bonds that it crosses.** Each move of a pressed knife is a straight stroke. The tip cuts along it at the next tick, and the heel cuts along it again five ticks later, to catch what has drifted round the tip. With several fingers on the pot, the last to come down has the tool, until it's lifted.
+**The knife breaks only the bonds that it crosses.** Each move of a pressed knife is a straight stroke. The tip cuts along it at the next tick, and the heel cuts along it again five ticks later, even if the knife has been let go, to catch what has drifted or knitted across it. While the knife is pressed, its tip also cuts any bond that drifts over it. With several fingers on the pot, the last to come down has the tool, until it's lifted.
 
 It's proved that:
 
 - only the finger that has the tool can move it or let it go.
 - each move of a pressed knife makes one stroke, from where the hand was to where it is, and nothing else makes any. So the knife cuts nothing on its way to a new press.
-- the tip and the heel break exactly the bonds that they cross, or none once the sieve is in.
+- the knife breaks exactly the bonds that a stroke crosses or that drift over its pressed tip, or none once the sieve is in.
 - two segments that count as crossing have a point in common, and two that meet at an angle, away from their ends, do count.
+- a bond only counts as drifting over the tip if it has moved, and the tip is inside the box round its old and new places.
 - places are rounded for this by less than two thousandths of a unit. That holds out to 10,000 units, beyond which a stroke would be bent.
 
-It's only tested that the page passes each pointer's events on, at the place in the pot that's under it. Tests also set the bonds that whole drags break beside their paths, and put two fingers on the page.
+It's only tested that the page passes each pointer's events on, at the place in the pot that's under it, and that the bonds which count as drifting over the tip are just those that do. Tests also draw the knife right through at several paces, which leaves no strand of the web that it found. Sticky specks can still join afresh across a cut before it's finished. Other tests set the bonds that whole drags break beside their paths, and put two fingers on the page.
 
 **Otherwise a bond only breaks if it's overstretched.** It's proved that in each tick, whoever has the tools, a bond only goes if the knife crosses it or it tears. It never tears unless it's at least 0.85 longer than when it formed, and until the sieve is in, it always does if it's more than 5 longer. That's its length as it's pulled, partway through the tick, and it's only tested that it also looks stretched as it's drawn. It's proved that no bond forms or breaks once the sieve is in, and that the sieve stays in until there's fresh milk.
 

@@ -103,7 +103,7 @@ pub fn Dairy.step(edit self) {
   claim if @seed == old @seed {
     every bond in old @pot.web.bonds {
       @pot.web.bonds.has(bond)
-        or hand.has_just_cut(@hand.strokes, bond, old @pot.points())
+        or @hand.has_crossed(bond, old @pot.points(), @pot.points())
         or knitting.tug(bond) returned true
     }
   }
@@ -111,13 +111,14 @@ pub fn Dairy.step(edit self) {
   // None that it crosses is left, until the sieve is in.
   claim if @seed == old @seed and not @pot.sieve.is_in_use() {
     every bond in old @pot.web.bonds {
-      not (@pot.web.bonds.has(bond) and hand.has_just_cut(@hand.strokes, bond, old @pot.points()))
+      not (@pot.web.bonds.has(bond) and @hand.has_crossed(bond, old @pot.points(), @pot.points()))
     }
   }
 
   if edit @maker is some(her) and her.step(@pot, @hand.at) is some(act) { @carry_out(act) }
+  (was_weighed, before) = (@pot.sieve.has_drained(), @pot.points())
   @hand.step(edit @pot)
-  was_weighed = @pot.sieve.has_drained()
   @pot.step()
+  @hand.meet_drift(edit @pot, before)
   if @pot.sieve.has_drained() and not was_weighed { @made.push(cheese.weigh(@pot)) }
 }

@@ -105,7 +105,9 @@ pub fn Drag.step(edit self) {
     } else if drift == :crossed {
       expect not kept.has(bond)
       @by_drift += 1
-    } else if not kept.has(bond) and drift == :clear and (tip + heel).all(stroke => stroke.meets(line) == :clear) {
+    } else if not kept.has(bond)
+        and drift == :clear
+        and (tip + heel).all(stroke => stroke.meets(line) == :clear) {
       // The knife didn't touch it, so it can only have torn.
       expect (line.to - line.from).length() > F32(bond.length) / 1000 + 0.2
     }

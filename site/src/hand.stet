@@ -1,6 +1,6 @@
 // The cheesemaker's hand, and what the tool in it does to the pot.
 import shading { Vec2, vec2 }
-import ./pot/pot { Pot, is_in_path }
+import ./pot/pot { Pot, drifts_over, is_in_path }
 import ./pot/time { tick_seconds }
 import ./rules/chain { Bond }
 import ./rules/crossing { Point }
@@ -14,7 +14,7 @@ const ticks_between_drops = 24
 const ticks_to_fade = 50
 
 // The blade's heel follows its tip along a stroke, and cuts any bond that has drifted round the
-// tip.
+// tip or formed behind it.
 const ticks_to_heel = 5
 
 // One straight move of the knife.
@@ -31,7 +31,7 @@ pub spec fn will_cut(strokes: [Stroke], bond: Bond, specks: [Point]) -> Bool {
 }
 
 // The same, of the tick that has just been taken.
-pub spec fn has_just_cut(strokes: [Stroke], bond: Bond, specks: [Point]) -> Bool {
+spec fn has_just_cut(strokes: [Stroke], bond: Bond, specks: [Point]) -> Bool {
   any stroke in strokes {
     stroke.age is 1 | 6 and is_in_path(bond, stroke.from, stroke.to, specks)
   }
@@ -67,6 +67,12 @@ pub type Hand {
 pub fn Hand.new() -> Hand { Hand { at: vec2(20, -8), at_last_tick: vec2(20, -8) } }
 
 pub spec fn Hand.is_cutting(self) -> Bool { @is_pressed and @tool == :knife }
+
+// In the tick that took the specks from `before` to `after`, the knife went through this bond, or
+// the bond went over its tip.
+pub spec fn Hand.has_crossed(self, bond: Bond, before: [Point], after: [Point]) -> Bool {
+  has_just_cut(@strokes, bond, before) or (@is_cutting() and drifts_over(bond, @at, before, after))
+}
 
 pub fn Hand.pick_up(edit self, tool: Tool) { (@tool, @is_pressed) = (tool, false) }
 
@@ -104,6 +110,23 @@ pub fn Hand.step(edit self, edit pot: Pot) {
     :spoon => pot.stir(@at, @velocity)
     :knife => {}
   }
+}
+
+// The specks have just moved on from these points, and may have carried bonds over the knife's tip.
+pub fn Hand.meet_drift(self, edit pot: Pot, before: [Point]) {
+  proved require before.size == pot.specks.size
+  claim pot.tick == old pot.tick and pot.points() == old pot.points()
+  claim pot.web.is_set() == (old pot.web.is_set() and pot.web.is_spanned())
+  claim if pot.web.is_spanned() { old pot.web.is_spanned() }
+  claim every bond in pot.web.bonds { (old pot.web.bonds).has(bond) }
+  claim every bond in old pot.web.bonds {
+    pot.web.bonds.has(bond)
+      == (pot.sieve.is_in_use()
+        or bond.born == pot.tick
+        or not (@is_cutting() and drifts_over(bond, @at, before, pot.points())))
+  }
+
+  if @is_pressed and @tool == :knife { pot.cut_passing(@at, before) }
 }
 
 fn Hand.follow_through(edit self, edit pot: Pot) {

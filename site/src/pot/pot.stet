@@ -66,7 +66,7 @@ pub type Pot {
   claim every bond in @web.bonds { knitting.is_sound(bond, @tick) }
   claim @tick >= 0
   // Only a tick or the knife changes the bonds, or what the pot remembers.
-  claim every pub method except [step, cut] {
+  claim every pub method except [step, cut, cut_passing] {
     @web.bonds == old @web.bonds and @record() == old @record()
   }
   // Only a tick or the spoon moves a speck.
@@ -180,7 +180,55 @@ pub fn Pot.cut(edit self, from: Vec2, to: Vec2) {
 
   if @sieve.is_in_use() { return }
   stroke = Segment { from: vessel.to_point(from), to: vessel.to_point(to) }
-  broken = @web.cut(stroke, @points())
+  @lay_bare(@web.cut(stroke, @points()))
+}
+
+// Whether a bond goes over a place, as the specks move from one set of points to the next.
+pub spec fn drifts_over(bond: Bond, at: Vec2, before: [Point], after: [Point]) -> Bool {
+  opaque
+  bond.a < min(before.size, after.size)
+    and bond.b < min(before.size, after.size)
+    and crossing.passes_over(
+      vessel.to_point(at),
+      Segment { from: before[bond.a], to: before[bond.b] },
+      Segment { from: after[bond.a], to: after[bond.b] },
+    )
+}
+
+// The knife's tip has been held here for the last tick, which began with the specks at these
+// points. It cuts each bond that has gone over it, but not one that has only just formed.
+pub fn Pot.cut_passing(edit self, tip: Vec2, before: [Point]) {
+  proved require before.size == @specks.size
+  claim every bond in @web.bonds { (old @web.bonds).has(bond) }
+  claim every bond in old @web.bonds {
+    @web.bonds.has(bond)
+      == (@sieve.is_in_use()
+        or bond.born == @tick
+        or not drifts_over(bond, tip, before, old @points()))
+  }
+
+  claim @has_been_cut == (old @has_been_cut or @web.bonds.size < old @web.bonds.size)
+  claim @record() == Record { ..old @record(), has_been_cut: @has_been_cut }
+  claim @points() == old @points()
+  claim @web.is_set() == (old @web.is_set() and @web.is_spanned())
+  claim if @web.is_spanned() { old @web.is_spanned() }
+
+  if @sieve.is_in_use() { return }
+  (point, after) = (vessel.to_point(tip), @points())
+  broken = @web.bonds.filter(
+    bond => bond.born < @tick
+      and crossing.passes_over(
+        point,
+        Segment { from: before[bond.a], to: before[bond.b] },
+        Segment { from: after[bond.a], to: after[bond.b] },
+      )
+  )
+  @web.tear(broken)
+  @lay_bare(broken)
+}
+
+// The bonds that the knife has broken leave cut faces.
+fn Pot.lay_bare(edit self, broken: [Bond]) {
   if not broken.is_empty() { @has_been_cut = true }
   for bond in broken {
     @specks[bond.a].lay_bare()

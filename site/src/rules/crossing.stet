@@ -1,4 +1,4 @@
-// Whether a stroke of the knife crosses a bond. Places are whole numbers, so the answer is exact.
+// Whether the knife and a bond cross. Places are whole numbers, so the answer is exact.
 
 // This is over a hundred times the picture's width, since a drag can go on far outside it. The
 // products below still fit the 53 bits in which JavaScript is quick.
@@ -21,6 +21,30 @@ fn Segment.separates(self, other: Segment) -> Bool {
 
 pub fn crosses(first: Segment, second: Segment) -> Bool {
   first.separates(second) and second.separates(first)
+}
+
+// Whether a line that runs to the right from this point would cross the segment.
+fn Segment.is_right_of(self, point: Point) -> Bool {
+  (@from.y > point.y) != (@to.y > point.y) and (@side_of(point) > 0) == (@to.y > @from.y)
+}
+
+// Whether a segment goes over a point as it moves. The point is then inside the outline of the
+// ground that it covers, so an odd number of that outline's four sides are to its right.
+pub fn passes_over(point: Point, before: Segment, after: Segment) -> Bool {
+  // It has to move, and it can't be at a distance: its ends have been on every side of the point.
+  spec ends = [before.from, before.to, after.from, after.to]
+  claim if result {
+    before != after
+      and ends.any(end => end.x <= point.x)
+      and ends.any(end => end.x >= point.x)
+      and ends.any(end => end.y <= point.y)
+      and ends.any(end => end.y >= point.y)
+  }
+
+  first_track = Segment { from: before.from, to: after.from }
+  last_track = Segment { from: before.to, to: after.to }
+  (before.is_right_of(point) != after.is_right_of(point))
+    != (first_track.is_right_of(point) != last_track.is_right_of(point))
 }
 
 // A fraction of the way along a segment.

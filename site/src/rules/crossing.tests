@@ -29,3 +29,17 @@ test "the longest segments don't overflow" {
   far = max_coordinate
   expect crosses(segment(-far, -far, far, far), segment(-far, far, far, -far))
 }
+
+test "a bond passes over the points that it sweeps, as it slides or turns, and no others" {
+  at = Point { x: 5, y: 2 }
+  expect passes_over(at, bond, segment(1, 4, 11, 4)) and passes_over(at, segment(1, 4, 11, 4), bond)
+  expect passes_over(at, bond, segment(0, 0, 0, 10))
+  expect not passes_over(at, bond, segment(0, 1, 10, 1))
+  expect not passes_over(at, bond, segment(20, 4, 30, 4))
+  expect not passes_over(at, bond, segment(-20, 4, -10, 4))
+}
+
+test "a bond that pauses exactly on the tip passes over it once" {
+  (at, paused) = (Point { x: 5, y: 2 }, segment(0, 2, 10, 2))
+  expect passes_over(at, bond, paused) != passes_over(at, paused, segment(0, 4, 10, 4))
+}

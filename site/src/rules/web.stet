@@ -60,7 +60,7 @@ pub fn Web.leave_the_walls(edit self) {
   (@walls, @span) = (List.filled(@walls.size, none), none)
 }
 
-// Breaks bonds that have been stretched too far.
+// Breaks these bonds.
 pub fn Web.tear(edit self, torn: [Bond]) {
   claim @bonds == (old @bonds).filter(bond => not torn.has(bond)) and @walls == old @walls
 
