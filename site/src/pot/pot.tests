@@ -196,6 +196,18 @@ test "the sieve lifts out just what the ledgers count as curd, and then the yiel
   expect lifted_out(pot) == weighed
 }
 
+test "the loose protein of a half-curdled pot stays behind when the curd is lifted" {
+  set_time_limit(3m)
+  var pot = Pot(2)
+  for k in 0..3 { pot.drip(vec2(3 + F32(k) * 5.5, -6)) }
+  stir_for(edit pot, 4)
+  run_for(edit pot, 28)
+  pot.lift()
+  run_for(edit pot, 12)
+  expect pot.protein.in_curd > 1000 and pot.protein.in_whey > 1000
+  expect lifted_out(pot) == (pot.protein.in_curd, pot.fat.in_curd)
+}
+
 test "plain milk runs straight through the sieve" {
   var pot = Pot(1)
   pot.lift()
