@@ -1,3 +1,4 @@
+import random
 import shading { vec2 }
 import ../rules/chain { Bond }
 import ./making { dice, just_set, run_for, stir_for }
@@ -206,6 +207,23 @@ test "the loose protein of a half-curdled pot stays behind when the curd is lift
   run_for(edit pot, 12)
   expect pot.protein.in_curd > 1000 and pot.protein.in_whey > 1000
   expect lifted_out(pot) == (pot.protein.in_curd, pot.fat.in_curd)
+}
+
+// Few drops leave much loose protein, a long wait traps much fat, and a cut sets some of it free.
+test "whatever the pot holds, each speck and bead ends up in the sieve just if it's counted there" {
+  set_time_limit(5m)
+  seed = each(1..=8)
+  var pot = Pot(seed), rng = random.new(seed)
+  for _ in 0..seed + 1 { pot.drip(vec2(F32(rng.between(0, 66)), -6)) }
+  stir_for(edit pot, rng.between(2, 8))
+  run_for(edit pot, rng.between(10, 30))
+  if rng.below(2) == 0 { dice(edit pot) }
+  run_for(edit pot, rng.between(0, 5))
+  pot.lift()
+  while not pot.sieve.has_drained() { pot.step() }
+  expect pot.protein.in_curd > 0
+  for k, speck in pot.specks { expect (speck.body.at.y < -6.5) == pot.protein.is_in_curd(k) }
+  for k, bead in pot.beads { expect (bead.body.at.y < -6.5) == pot.fat.is_in_curd(k) }
 }
 
 test "plain milk runs straight through the sieve" {
