@@ -83,11 +83,13 @@ fn squeeze(holder: Speck) -> F32 {
 }
 
 // A bead shoulders specks aside, so the web has to grow around it. One that has escaped slips
-// through the gaps, and so does a loose one as the curd is lifted.
+// through the gaps, and so does a loose one as the curd is lifted. Loose specks then slip past the
+// trapped beads too, or they'd ride out of the pot on them.
 pub fn Bead.shoulder(edit self, edit protein: List<Speck>, nearby: Bins) {
   if @hold is :escaped or (@hold is :adrift and @body.at.y < 0) { return }
   (at, gap) = (@body.at, @radius + specks.radius * 0.5)
   nearby.each_near(at, gap, speck => {
+    if protein[speck].is_lifted() and protein[speck].is_loose() { return }
     push = body.overlap(at, protein[speck].body.at, gap)
     @body.at += push * 0.15
     protein[speck].body.at -= push * 0.15

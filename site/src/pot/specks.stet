@@ -41,6 +41,8 @@ pub fn Speck.lay_bare(edit self) { (@exposure, @tightness) = (1, max(@tightness,
 
 pub fn Speck.is_on_cut(self) -> Bool { @exposure == 1 }
 
+pub fn Speck.is_loose(self) -> Bool { @curdled <= 0.5 }
+
 pub fn Speck.is_lifted(self) -> Bool { @body.at.y < vessel.rim_y }
 
 // Curd trembles less than loose specks do, and sinks as it tightens.
@@ -78,7 +80,7 @@ fn Speck.push_from(self, other: Speck) -> Vec2 {
   (here, there) = (@body.at, other.body.at)
 
   // Loose specks wash through curd that's leaving the pot, and don't ride out on top of it.
-  if here.y < 0 and (@curdled > 0.5) != (other.curdled > 0.5) { return Vec2.zero() }
+  if here.y < 0 and @is_loose() != other.is_loose() { return Vec2.zero() }
 
   // Cut pieces grow a skin, which keeps them out of one another.
   skin: F32 = if @piece == other.piece {
