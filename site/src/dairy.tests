@@ -249,3 +249,22 @@ test "after rough handling, the sieve still holds just what's counted as curd" {
   for k, speck in pot.specks { expect (speck.body.at.y < -6.5) == pot.protein.is_in_curd(k) }
   for k, bead in pot.beads { expect (bead.body.at.y < -6.5) == pot.fat.is_in_curd(k) }
 }
+
+test "curd that's scooped up a wall doesn't cling to the air over the rim" {
+  set_time_limit(3m)
+  (seed, x) = each((1, 1.5), (2, 64.5), (4, 64.5))
+  var dairy = Dairy { pot: making.just_set(seed), seed }, highest: F32 = 0
+  run_for(edit dairy, 300)
+  dairy.perform(:pick_up(:spoon))
+  for _ in 0..16 {
+    dairy.perform(:press(vec2(F32(x), 25)))
+    for tick in 0..40 {
+      dairy.perform(:move_to(vec2(F32(x), 25 - F32(tick) * 0.65)))
+      dairy.step()
+      expect_sound(dairy.pot)
+      for speck in dairy.pot.specks { highest = min(highest, speck.body.at.y) }
+    }
+  }
+
+  expect highest < vessel.rim_y
+}
