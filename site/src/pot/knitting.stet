@@ -121,12 +121,14 @@ fn wall_touched_by(speck: Speck) -> Wall? {
   none
 }
 
-// The speck's center is one radius from that wall. The left wall is at 0, and the right is at 66.
+// The speck's center is one radius from that wall, and no higher than the rim. The left wall is at
+// 0, and the right is at 66.
 pub spec fn touches(speck: Speck, wall: Wall) -> Bool {
-  speck.body.at.x == match wall {
-    :left => specks.radius
-    :right => 66 - specks.radius
-  }
+  speck.body.at.y >= vessel.rim_y
+    and speck.body.at.x == match wall {
+      :left => specks.radius
+      :right => 66 - specks.radius
+    }
 }
 
 // Each speck that's marked as clinging to a wall really touches it.
