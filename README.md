@@ -21,9 +21,9 @@ Lengths here are in units of about the gap between two specks, and the pot is 66
 
 **Protein and fat add up.** It's proved that, whatever is done to a pot, its curd and whey together hold 330 g of protein and 360 g of fat. Each speck and bead is counted once, at a weight that never changes, and those are the figures that the notebook is given. It's also proved that the curd's fat is just the beads that are trapped, and that nothing changes sides once the sieve has drained. It's only tested that a piece of twelve or more specks is curd, that a trapped bead is really in the curd, that the sieve lifts out just those, and that the page shows the figures. The water in the curd is an estimate, and is outside this rule.
 
-**The pot is set only when one web reaches from wall to wall.** It's proved that the pot is only reported as set while an unbroken chain of bonds joins a speck that touches one wall with a speck that touches the other, at the places that are given to the picture. It's also proved that every sixth tick searches for a chain between specks that cling to the walls, and finds one if there is one. So such a web is called set within a tenth of a second, though one that comes and goes between two searches is missed. A set is only withdrawn when no such chain is left, and the sieve takes the web off the walls.
+**The pot is set only when one web reaches from wall to wall.** It's proved that the pot is only reported as set while an unbroken chain of bonds joins a speck that touches one wall with a speck that touches the other, both under the rim, at the places that are given to the picture. It's also proved that every sixth tick searches for a chain between specks that cling to the walls, and finds one if there is one. So such a web is called set within a tenth of a second, though one that comes and goes between two searches is missed. A set is only withdrawn when no such chain is left, and the sieve takes the web off the walls.
 
-The proof of touching goes by how far across the pot a speck is. It's only tested that a clinging speck is under the rim and not sunk in a corner, that a stirred pot does set, and that the notebook names a new stage at once.
+The proof of touching takes the walls to be straight. It's only tested that a clinging speck isn't sunk in a rounded corner, that a stirred pot does set, and that the notebook names a new stage at once.
 
 **The notebook doesn't tell you to wait for a pot that's past knitting.** Nobody can tell for sure whether a pot will set, so the rule is a simple one. A pot is past knitting if it has been set at any time in this batch, however briefly, or if at least 95% of its protein has been in the curd for the last ten seconds. The notebook never says "Knitting" or "Turning sticky" of such a pot. It says "Cut and weeping" if the knife has broken a bond in this batch, and otherwise "Broken curd", which you can cut or lift as it is. If a web does span the pot later, it's called set. Fresh milk and Watch begin with none of this remembered.
 

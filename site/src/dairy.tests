@@ -227,7 +227,7 @@ fn expect_sound(pot: Pot) {
     expect places[chain[0]].x > 65 and places[chain[chain.size - 1]].x < 1
   }
 
-  // The proof goes by x alone, but the pot has a rim, and corners that curve in.
+  // The proof takes the walls to be straight, but the pot has corners that curve in.
   for k, wall in pot.web.walls {
     if wall is none { continue }
     expect -0.33 < vessel.pot.distance(places[k]) < 0.1 and places[k].y > vessel.rim_y

@@ -138,27 +138,32 @@ pub spec fn are_true_marks(walls: [Wall?], protein: [Speck]) -> Bool {
   }
 }
 
-// A sticky speck that touches a side of the pot clings to it, until it's pulled off or tightens.
+// A sticky speck that touches a side of the pot clings to it, until it's pulled off, is pushed over
+// the rim, or tightens.
 pub fn cling(edit web: Web, edit protein: List<Speck>) {
   proved require protein.size == web.walls.size
   claim are_true_marks(web.walls, protein) and web.bonds == old web.bonds
   claim protein.size == old protein.size and (old web.is_set() or not web.is_set())
   claim if specks.are_in_range(old protein) { specks.are_in_range(protein) }
 
-  // No speck is snatched to a wall from afar, and none that's sticky and slack is passed over.
+  // No speck is snatched to a wall from afar, and none in the pot that's sticky and slack is passed
+  // over. The rim is at -3.5, and a little is allowed for rounding.
   claim every index, speck in old protein {
-    (x, can_cling) = (speck.body.at.x, speck.stickiness >= 0.5 and speck.tightness <= 0.1)
+    is_in_pot = -3.49 < speck.body.at.y < 40 and -3.49 < speck.body.was.y < 40
+    (x, can_cling) =
+      (speck.body.at.x, is_in_pot and speck.stickiness >= 0.5 and speck.tightness <= 0.1)
     (if web.walls[index] == Wall.left { x < 0.65 })
       and (if web.walls[index] == Wall.right { x > 65.35 })
       and (if can_cling and (x < 0.63 or x > 65.37) { web.walls[index] is not none })
   }
 
   for index, edit speck in protein {
-    wall = wall_touched_by(speck)
+    held_y = mix(speck.body.at.y, speck.body.was.y, 0.95)
+    wall = if held_y >= vessel.rim_y { wall_touched_by(speck) } else { none }
     web.cling(index, wall)
     if wall is none { continue }
     speck.body.at.x = if wall == Wall.left { specks.radius } else { vessel.width - specks.radius }
-    speck.body.at.y = mix(speck.body.at.y, speck.body.was.y, 0.95)
+    speck.body.at.y = held_y
   }
 }
 
