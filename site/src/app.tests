@@ -252,6 +252,18 @@ test "the cheesemaker starts by herself, and a key takes the tools from her" {
   expect tab.count(css("q")) == 0 and tab.texts(css("[aria-pressed=true]")) == ["Cut"]
 }
 
+test "a tool goes on working while its key is held down" {
+  set_time_limit(5m)
+  tab = playing.open()
+  tab.key_down("d")
+  playing.point_at(tab, 20.0, -6.0)
+  tab.pointer_down()
+  wait(100ms)
+  tab.key_repeat("d")
+  wait(5s)
+  expect tab.texts(css("dd"))[0] == "0"
+}
+
 test "on a phone, the tools fit and the notebook goes under the pot" {
   set_time_limit(5m)
   tab = playing.open(width: 360, height: 740)
