@@ -264,6 +264,31 @@ test "a tool goes on working while its key is held down" {
   expect tab.texts(css("dd"))[0] == "0"
 }
 
+test "each key acts when it goes down, and not again as it repeats" {
+  set_time_limit(5m)
+  (key, other_tool) =
+    each(("d", "Cut"), ("s", "Cut"), ("c", "Stir"), ("l", "Cut"), ("f", "Cut"), ("w", "Cut"))
+  tab = test_tabs.open_tab("/")
+  tab.set_frame_rate(15)
+  begin_again_with(tab, other_tool)
+  state = css("[aria-pressed=true], h2")
+  untouched = tab.texts(state)
+  tab.key_down(key)
+  wait(200ms)
+  expect tab.texts(state) != untouched
+
+  begin_again_with(tab, other_tool)
+  tab.key_repeat(key)
+  wait(200ms)
+  expect tab.texts(state) == untouched
+}
+
+fn begin_again_with(tab: BrowserTab, tool: Str) {
+  tab.click("Fresh milk")
+  tab.click(tool)
+  wait(200ms)
+}
+
 test "on a phone, the tools fit and the notebook goes under the pot" {
   set_time_limit(5m)
   tab = playing.open(width: 360, height: 740)
