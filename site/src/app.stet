@@ -28,9 +28,10 @@ view Page() {
   <main
     class="dark"
     on.keydown={
-      if @listener.press(event, [drip, stir, cut, lift, pour, watch]) is some(act) {
-        session.perform(act)
-      }
+      act = @listener.press(event, [drip, stir, cut, lift, pour, watch]) else return
+
+      // A key that's held repeats, and picking a tool up again would let go of it.
+      if not event.repeat { session.perform(act) }
     }
   >
     <section class="dairy">
