@@ -7,13 +7,22 @@ A beginning cheesemaker works through five recipes, a minute or so each, until y
 - **Drip** (D) rennet in, and **stir** (S). Specks that meet it turn sticky, and join into a web that traps the fat. When the web reaches from wall to wall the pot is set, and a chain that spans it lights up blue. Stirring after that tears it.
 - **Cut** (C) when you think it's firm. The pieces tighten, weep whey and sink. Cut early, and the fat slips out and floats to the top.
 - **Lift** (L) the curd with the sieve to see your yield. When you cut, how finely, and how long you waited decide which of five cheeses it is.
-- **Fresh milk** (F) begins again, and a cheese that has been weighed goes on the shelf. **Watch** (W) gives her the tools and a fresh pot.
+- **Fresh milk** (F) begins again, and a cheese that has been weighed goes on the shelf. **Watch** (W) gives her the tools and a fresh pot, or stops her if she's at work.
 
 ```
 stet run                # serves it at http://127.0.0.1:8080
 stet prove --thorough   # proves the claims
 stet test --thorough    # runs the tests, some of them in Chromium
 ```
+
+## Open questions
+
+1. **Should the knife have a heel?** The spec says that the knife breaks only bonds that it crosses. The heel, described below, breaks about one bond in a hundred that the tip never met, and may do so just after the knife is let go. Without it the rule would hold to the letter, but cuts would heal about three times as often.
+2. **Should a cut be able to heal?** Sticky specks can join across a cut before it's finished. So about one cut in ten that takes four seconds or more leaves the pot set, as a quicker one sometimes does in a young web. The alternative is that no bond forms near a pressed knife, which would change the yields a little.
+3. **Should the notebook give up on more pots?** A young web with a shallow nick can stay "Set, but soft" for minutes, as its grip stops short of 80%. A pot with one or two drops can still say "Knitting" and "Let it rest" after three minutes. It could tell her to cut the first, and to add rennet to the second.
+4. **Should a batch be harder to lose?** Fresh milk and Watch empty the pot without asking, even while the sieve is draining, and F and W are beside the tools' keys. A reload clears the shelf and the list of batches. They could ask first, and the list could be saved.
+5. **Should the first finger keep the tool?** The last to come down takes it, so a stray palm ends a cut, or spends a drop.
+6. **Should the tools work without a pointer?** The keys pick a tool, but can't drip, stir or cut with it, so a keyboard alone can't make a cheese. The arrows could move the hand, and the space bar press it.
 
 ## The rules that it keeps
 
@@ -40,7 +49,7 @@ It's proved that:
 - a bond only counts as drifting over the tip if it has moved, and the tip is inside the box round its old and new places.
 - places are rounded for this by less than two thousandths of a unit. That holds out to 10,000 units, beyond which a stroke would be bent.
 
-It's only tested that the page passes each pointer's events on, at the place in the pot that's under it, and that the bonds which count as drifting over the tip are just those that do. Tests also draw the knife right through at several paces, which leaves no strand of the web that it found. Sticky specks can still join afresh across a cut before it's finished. Other tests set the bonds that whole drags break beside their paths, and put two fingers on the page.
+It's only tested that the page passes each pointer's events on, at the place in the pot that's under it, and that the bonds which count as drifting over the tip are just those that do. Tests also check that a knife drawn right through, at any of four paces, leaves no strand of the web that it found. They set the bonds that whole drags break beside their paths, and put two fingers on the page.
 
 **Otherwise a bond only breaks if it's overstretched.** It's proved that in each tick, whoever has the tools, a bond only goes if the knife crosses it or it tears. It never tears unless it's at least 0.85 longer than when it formed, and until the sieve is in, it always does if it's more than 5 longer. That's its length as it's pulled, partway through the tick, and it's only tested that it also looks stretched as it's drawn. It's proved that no bond forms or breaks once the sieve is in, and that the sieve stays in until there's fresh milk.
 
