@@ -99,6 +99,20 @@ test "a firm pot is no longer set once the knife has been drawn slowly right thr
   expect visit.heading() == "Cut and weeping"
 }
 
+test "a young web doesn't heal behind a slow knife" {
+  set_time_limit(5m)
+  (seed, pace, x, seconds) = each((11, 3, 33, 10), (3, 1, 15, 5))
+  var visit = Visit(seed)
+  visit.stir(6, pace: F32(pace))
+  visit.wait_for("Set, but soft")
+  visit.rest(2)
+  visit.cut(vec2(F32(x), -5), vec2(F32(x), 35), ticks: seconds * 60)
+  expect visit.heading() == "Cut and weeping"
+
+  visit.rest(5)
+  expect visit.heading() == "Cut and weeping"
+}
+
 test "broken curd is called set if a web spans the pot after all" {
   set_time_limit(5m)
   var visit = Visit(4)
