@@ -53,13 +53,10 @@ test "a slow knife parts the web, and one that isn't pressed leaves it whole" {
   expect not dairy.pot.web.is_set()
 }
 
-// Whether bonds that had formed by this tick still join the left quarter of the pot to the right.
-fn is_still_joined(pot: Pot, tick: Int) -> Bool {
+// Whether bonds join the left quarter of the pot to the right.
+fn is_joined(pot: Pot) -> Bool {
   var joined = UnionFind()
-  for bond in pot.web.bonds {
-    if bond.born <= tick { _ = joined.union(bond.a, bond.b) }
-  }
-
+  for bond in pot.web.bonds { _ = joined.union(bond.a, bond.b) }
   (left, right) = (pot.specks.size, pot.specks.size + 1)
   for index, speck in pot.specks {
     if speck.body.at.x < 16.5 { _ = joined.union(index, left) }
@@ -69,13 +66,13 @@ fn is_still_joined(pot: Pot, tick: Int) -> Bool {
   joined.find(left) == joined.find(right)
 }
 
-// The hand wavers, and stops now and then. Sticky specks may join afresh behind it.
-test "at any pace, a knife that's drawn right through leaves no strand of the web that it found" {
+// The hand wavers, and stops now and then.
+test "at any pace, a knife that's drawn right through leaves no strand across its cut" {
   set_time_limit(5m)
   (seed, seconds_set) = each((1, 0), (2, 5), (3, 20), (4, 20))
   var uncut = Dairy { pot: making.just_set(seed), seed }, rng = random.new(seed)
   run_for(edit uncut, seconds_set * 60)
-  expect is_still_joined(uncut.pot, uncut.pot.tick)
+  expect is_joined(uncut.pot)
   for pace in [0.15, 0.3, 0.6, 3] {
     var dairy = copy uncut, at = vec2(F32(rng.between(28, 38)), -6)
     dairy.perform(:pick_up(:knife))
@@ -86,7 +83,7 @@ test "at any pace, a knife that's drawn right through leaves no strand of the we
       run_for(edit dairy, if rng.below(20) == 0 { 20 } else { 1 })
     }
 
-    expect not is_still_joined(dairy.pot, uncut.pot.tick)
+    expect not is_joined(dairy.pot)
   }
 }
 
@@ -115,6 +112,25 @@ test "a drag breaks the bonds that its tip or its heel crosses, and no others" {
 
   for _ in 0..60 { drag.step() }
   expect drag.by_tip > 30
+}
+
+// The pot is still knitting, or has just set. The knife begins in it or over it, and loops about.
+test "specks go on joining during a long drag, but never across the cut" {
+  set_time_limit(5m)
+  (seed, seconds, depth) = each((1, 2, -5), (2, 3, 12), (3, 5, 25), (4, 7, -5))
+  var rng = random.new(seed), pot = making.stirred(seed)
+  making.run_for(edit pot, seconds)
+  var drag = Drag(Dairy { pot, seed }), heading: F32 = 1.6
+  var at = vec2(F32(rng.between(20, 46)), F32(depth))
+  drag.press(at)
+  for _ in 0..360 {
+    heading += F32(rng.float()) * 0.2 - 0.085
+    at += shading.direction(heading) * F32(rng.float()) * 0.4
+    drag.move_to(at)
+    drag.step()
+  }
+
+  expect drag.formed > 100
 }
 
 // A web at rest seldom gives the heel anything to cut.

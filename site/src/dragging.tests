@@ -49,15 +49,45 @@ fn line_of(bond: Bond, pot: Pot) -> Line {
   Line { from: pot.specks[bond.a].body.at, to: pot.specks[bond.b].body.at }
 }
 
+fn places_in(pot: Pot) -> List<Vec2> { pot.specks.map(speck => speck.body.at) }
+
+// Where the pressed tip and the specks were at some moment.
+data Snapshot { tip: Vec2, specks: List<Vec2> }
+
+fn Snapshot.line_of(self, bond: Bond) -> Line {
+  Line { from: @specks[bond.a], to: @specks[bond.b] }
+}
+
+// Whether the tip has gone between a bond's specks in these moments, and hasn't come back between
+// them. From each moment to the next, either the tip moves or the specks do.
+fn lies_across(bond: Bond, moments: [Snapshot]) -> Meeting {
+  var passes = 0
+  for k in 1..moments.size {
+    (earlier, later) = (moments[k - 1], moments[k])
+    meeting = if earlier.tip == later.tip {
+      earlier.line_of(bond).goes_over(later.tip, later.line_of(bond))
+    } else {
+      Line { from: earlier.tip, to: later.tip }.meets(later.line_of(bond))
+    }
+
+    if meeting == :grazed { return :grazed }
+    if meeting == :crossed { passes += 1 }
+  }
+
+  if passes % 2 == 1 { :crossed } else { :clear }
+}
+
 // `path` has each line that the pressed knife has moved along, with the pot's tick at the time.
 // `by_tip` and `by_heel` count the bonds that each was first to cross, and `by_drift` those that
-// went over the tip by their own motion.
+// went over the tip by their own motion. `formed` counts those that formed while it was pressed.
 pub type Drag {
   pub readonly dairy: Dairy,
   pub readonly by_tip: Int = 0,
   pub readonly by_heel: Int = 0,
   pub readonly by_drift: Int = 0,
+  pub readonly formed: Int = 0,
   pressed_at: Vec2? = none,
+  since_press: List<Snapshot> = [],
   path: List<(Int, Line)> = [],
 }
 
@@ -69,6 +99,7 @@ pub fn Drag.new(take dairy: Dairy) -> Drag {
 pub fn Drag.press(edit self, at: Vec2) {
   @dairy.perform(:press(at))
   @pressed_at = at
+  @since_press = [Snapshot { tip: at, specks: places_in(@dairy.pot) }]
 }
 
 pub fn Drag.move_to(edit self, to: Vec2) {
@@ -76,6 +107,7 @@ pub fn Drag.move_to(edit self, to: Vec2) {
   from = @pressed_at else return
   @path.push((@dairy.pot.tick, Line { from, to }))
   @pressed_at = to
+  @since_press.push(Snapshot { tip: to, specks: places_in(@dairy.pot) })
 }
 
 pub fn Drag.release(edit self) {
@@ -111,5 +143,12 @@ pub fn Drag.step(edit self) {
       // The knife didn't touch it, so it can only have torn.
       expect (line.to - line.from).length() > F32(bond.length) / 1000 + 0.2
     }
+  }
+
+  held_at = @pressed_at else return
+  @since_press.push(Snapshot { tip: held_at, specks: places_in(@dairy.pot) })
+  for bond in @dairy.pot.web.bonds.filter(bond => bond.born == @dairy.pot.tick) {
+    expect lies_across(bond, @since_press) != :crossed
+    @formed += 1
   }
 }

@@ -113,6 +113,24 @@ test "a young web doesn't heal behind a slow knife" {
   expect visit.heading() == "Cut and weeping"
 }
 
+test "wherever and however slowly a set pot is cut right through, it stays cut" {
+  set_time_limit(10m)
+  (seed, seconds_set) = each((0, 2), (2, 2), (8, 2), (5, 20))
+  var uncut = Visit(seed)
+  uncut.stir(6)
+  uncut.wait_for("Set, but soft")
+  uncut.rest(seconds_set)
+  for x in [15, 24, 33, 42, 51] {
+    for ticks in [42, 300, 600] {
+      var visit = copy uncut
+      visit.cut(vec2(F32(x), -5), vec2(F32(x), 35), ticks: ticks)
+      visit.headings = [visit.heading()]
+      visit.rest(5)
+      expect visit.headings == ["Cut and weeping"]
+    }
+  }
+}
+
 test "broken curd is called set if a web spans the pot after all" {
   set_time_limit(5m)
   var visit = Visit(4)

@@ -16,11 +16,17 @@ pub fn stir_for(edit pot: Pot, seconds: Int) {
   }
 }
 
-// A pot that has had all its rennet stirred in, at the moment that it's declared set.
-pub fn just_set(seed: Int = 1) -> Pot {
+// A pot that has just had all its rennet stirred in.
+pub fn stirred(seed: Int) -> Pot {
   var pot = Pot(seed)
   for k in 0..12 { pot.drip(vec2(3 + F32(k) * 5.5, -6)) }
   stir_for(edit pot, 6)
+  pot
+}
+
+// The same, at the moment that it's declared set.
+pub fn just_set(seed: Int = 1) -> Pot {
+  var pot = stirred(seed)
   while not pot.web.is_set() and pot.tick < 3600 { pot.step() }
   pot
 }
