@@ -18,11 +18,10 @@ stet test --thorough    # runs the tests, some of them in Chromium
 ## Open questions
 
 1. **Should the knife have a heel?** The spec says that the knife breaks only bonds that it crosses. The heel, described below, breaks about one bond in a hundred that the tip never met, and may do so just after the knife is let go. Without it the rule would hold to the letter, but cuts would heal about three times as often.
-2. **Should a cut be able to heal?** Sticky specks can join across a cut before it's finished. So about one cut in ten that takes four seconds or more leaves the pot set, as a quicker one sometimes does in a young web. The alternative is that no bond forms near a pressed knife, which would change the yields a little.
-3. **Should the notebook give up on more pots?** A young web with a shallow nick can stay "Set, but soft" for minutes, as its grip stops short of 80%. A pot with one or two drops can still say "Knitting" and "Let it rest" after three minutes. It could tell her to cut the first, and to add rennet to the second.
-4. **Should a batch be harder to lose?** Fresh milk and Watch empty the pot without asking, even while the sieve is draining, and F and W are beside the tools' keys. A reload clears the shelf and the list of batches. They could ask first, and the list could be saved.
-5. **Should the first finger keep the tool?** The last to come down takes it, so a stray palm ends a cut, or spends a drop.
-6. **Should the tools work without a pointer?** The keys pick a tool, but can't drip, stir or cut with it, so a keyboard alone can't make a cheese. The arrows could move the hand, and the space bar press it.
+2. **Should the notebook give up on more pots?** A young web with a shallow nick can stay "Set, but soft" for minutes, as its grip stops short of 80%. A pot with one or two drops can still say "Knitting" and "Let it rest" after three minutes. It could tell her to cut the first, and to add rennet to the second.
+3. **Should a batch be harder to lose?** Fresh milk and Watch empty the pot without asking, even while the sieve is draining, and F and W are beside the tools' keys. A reload clears the shelf and the list of batches. They could ask first, and the list could be saved.
+4. **Should the first finger keep the tool?** The last to come down takes it, so a stray palm ends a cut, or spends a drop.
+5. **Should the tools work without a pointer?** The keys pick a tool, but can't drip, stir or cut with it, so a keyboard alone can't make a cheese. The arrows could move the hand, and the space bar press it.
 
 ## The rules that it keeps
 
@@ -51,7 +50,11 @@ It's proved that:
 
 It's only tested that the page passes each pointer's events on, at the place in the pot that's under it, and that the bonds which count as drifting over the tip are just those that do. Tests also check that a knife drawn right through, at any of four paces, leaves no strand of the web that it found. They set the bonds that whole drags break beside their paths, and put two fingers on the page.
 
-**Otherwise a bond only breaks if it's overstretched.** It's proved that in each tick, whoever has the tools, a bond only goes if the knife crosses it or it tears. It never tears unless it's at least 0.85 longer than when it formed, and until the sieve is in, it always does if it's more than 5 longer. That's its length as it's pulled, partway through the tick, and it's only tested that it also looks stretched as it's drawn. It's proved that no bond forms or breaks once the sieve is in, and that the sieve stays in until there's fresh milk.
+**A cut stays cut.** While the knife is pressed, two specks can't join if its tip has gone between them, and hasn't come back between them. That holds however far they've drifted since, and all other specks go on joining. So one drag from above the rim to below the floor leaves the pot not set. Once the knife is let go, two pieces that both have cut faces never join, but an unfinished cut may still knit up.
+
+It's proved that no bond forms across the cut that's being made, and that the knife's record of that cut begins empty at each press and is dropped when it's let go. It's also proved that the record changes for two specks just when the tip crosses the line between them or that line drifts over the tip, apart from a stroke that's exactly in line with a speck, or that begins or ends exactly in line with the two. It's only tested that other specks go on joining, and that a pot which is cut right through, in up to ten seconds, isn't set then or five seconds later.
+
+**Apart from the knife, a bond only breaks if it's overstretched.** It's proved that in each tick, whoever has the tools, a bond only goes if the knife crosses it or it tears. It never tears unless it's at least 0.85 longer than when it formed, and until the sieve is in, it always does if it's more than 5 longer. That's its length as it's pulled, partway through the tick, and it's only tested that it also looks stretched as it's drawn. It's proved that no bond forms or breaks once the sieve is in, and that the sieve stays in until there's fresh milk.
 
 The proofs are about calls that return, so they don't rule out a panic. They stop at the values that are given to the page and the GPU, and no rule is left to a check at run time. Everything else is only tested, or only looked at. Tests cover the currents, the spread of rennet, which specks join, tightening, the loss of fat from an early cut, each recipe, and batches that are handled at random. Page tests make a batch by hand on a software GPU, stir another apart, look for each kind of thing in the picture, and read the notebook. It hasn't been run on a real GPU or a real touch screen.
 
@@ -59,7 +62,7 @@ The proofs are about calls that return, so they don't rule out a panic. They sto
 
 It's all in site/src. The world moves on the CPU, and the GPU draws it, with no images or meshes.
 
-- rules/ has the ledger, the web, the search and the knife's geometry, in whole numbers, with their proofs.
+- rules/ has the ledger, the web, the search, the knife's geometry and its wake, in whole numbers, with their proofs.
 - pot/ has the motion. Start with pot.stet, whose claims hold of every pot.
 - scene/ has the shaders. Start with scene.stet.
 - dairy.stet joins the pot to the hand and the cheesemaker, and session.stet runs it. pointers.stet chooses among fingers, and app.stet and notebook.stet are the page.

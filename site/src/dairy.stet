@@ -15,6 +15,8 @@ pub type Dairy {
 }
   // Whenever the pot can be drawn, each speck that clings to a wall is touching it.
   claim @pot.has_true_marks()
+  // The cut that's being made keeps up with the specks.
+  claim if @hand.wake is some(cut) { cut.specks == @pot.points() }
 
 pub fn Dairy.new(seed: Int) -> Dairy { Dairy { pot: Pot(seed), seed } }
 
@@ -115,10 +117,15 @@ pub fn Dairy.step(edit self) {
     }
   }
 
+  // No bond forms across the cut while it's being made.
+  claim every bond in @pot.web.bonds {
+    if bond.born == @pot.tick { not knitting.is_across(bond, @hand.wake, @pot.points()) }
+  }
+
   if edit @maker is some(her) and her.step(@pot, @hand.at) is some(act) { @carry_out(act) }
   (was_weighed, before) = (@pot.sieve.has_drained(), @pot.points())
   @hand.step(edit @pot)
-  @pot.step()
+  @pot.step(cut: @hand.wake)
   @hand.meet_drift(edit @pot, before)
   if @pot.sieve.has_drained() and not was_weighed { @made.push(cheese.weigh(@pot)) }
 }

@@ -4,6 +4,7 @@ import shading { vec2 }
 import ./dragging { Drag }
 import ./pot/making
 import ./pot/vessel
+import ./report
 
 fn run_for(edit dairy: Dairy, ticks: Int) {
   for _ in 0..ticks { dairy.step() }
@@ -131,6 +132,24 @@ test "specks go on joining during a long drag, but never across the cut" {
   }
 
   expect drag.formed > 100
+}
+
+test "a knife that's held near the left wall doesn't hinder the knitting in the right half" {
+  set_time_limit(3m)
+  var dairy = Dairy { pot: making.stirred(1), seed: 1 }
+  while report.stage_of(dairy.pot) != :knitting { dairy.step() }
+  var untouched = copy dairy
+  dairy.perform(:pick_up(:knife))
+  dairy.perform(:press(vec2(3, 1)))
+  formed = formed_on_the_right(edit dairy)
+  expect formed > 100 and formed * 10 > formed_on_the_right(edit untouched) * 9
+}
+
+// Lets two seconds pass, and counts the new bonds in the right half of the pot.
+fn formed_on_the_right(edit dairy: Dairy) -> Int {
+  began = dairy.pot.tick
+  run_for(edit dairy, 120)
+  dairy.pot.web.bonds.count(bond => bond.born > began and dairy.pot.specks[bond.a].body.at.x > 33)
 }
 
 // A web at rest seldom gives the heel anything to cut.

@@ -1,9 +1,12 @@
 // The cheesemaker's hand, and what the tool in it does to the pot.
 import shading { Vec2, vec2 }
+import ./pot/knitting { is_across }
 import ./pot/pot { Pot, drifts_over, is_in_path }
 import ./pot/time { tick_seconds }
+import ./pot/vessel
 import ./rules/chain { Bond }
 import ./rules/crossing { Point }
+import ./rules/wake { Wake }
 
 pub type Tool = dropper | spoon | knife
 
@@ -51,16 +54,24 @@ pub spec fn aged(strokes: [Stroke]) -> [Stroke] {
     .filter(stroke => stroke.age < ticks_to_fade)
 }
 
-// `velocity` is smoothed, since a pointer's moves don't come evenly.
+// `velocity` is smoothed, since a pointer's moves don't come evenly. `wake` is the cut that's being
+// made.
 pub type Hand {
   pub readonly tool: Tool = :dropper,
   pub readonly at: Vec2,
   pub readonly velocity: Vec2 = Vec2.zero(),
   pub readonly is_pressed: Bool = false,
   pub readonly strokes: List<Stroke> = [],
+  pub readonly wake: Wake? = none,
   ticks_pressed: Int = 0,
   at_last_tick: Vec2,
 }
+  // The wake lasts for just as long as the knife is pressed, and ends at its tip.
+  claim if @wake is some(cut) {
+    @is_cutting() and cut.tip == vessel.to_point(@at)
+  } else {
+    not @is_cutting()
+  }
   // Only a move makes a stroke, so a press somewhere new cuts nothing on its way there.
   claim every pub method except [move_to, step] { identical(@strokes, old @strokes) }
 
@@ -74,23 +85,25 @@ pub spec fn Hand.has_crossed(self, bond: Bond, before: [Point], after: [Point]) 
   has_just_cut(@strokes, bond, before) or (@is_cutting() and drifts_over(bond, @at, before, after))
 }
 
-pub fn Hand.pick_up(edit self, tool: Tool) { (@tool, @is_pressed) = (tool, false) }
+pub fn Hand.pick_up(edit self, tool: Tool) { (@tool, @is_pressed, @wake) = (tool, false, none) }
 
 pub fn Hand.move_to(edit self, at: Vec2) {
   spec added = if old @is_cutting() { [Stroke { from: old @at, to: at }] } else { [] }
   claim identical(@strokes, old @strokes + added) and identical(@at, at)
 
   if @is_pressed and @tool == :knife { @strokes.push(Stroke { from: @at, to: at }) }
+  if edit @wake is some(cut) { cut.move_tip(vessel.to_point(at)) }
   @at = at
 }
 
 // A finger that lands somewhere new hasn't swept through the pot on its way there.
 pub fn Hand.press(edit self, at: Vec2, edit pot: Pot) {
-  self = Hand { tool: @tool, strokes: @strokes, at, at_last_tick: at, is_pressed: true }
+  cut = if @tool == :knife { some(Wake(vessel.to_point(at), pot.points())) } else { none }
+  self = Hand { tool: @tool, strokes: @strokes, at, at_last_tick: at, is_pressed: true, wake: cut }
   if @tool == :dropper { pot.drip(at) }
 }
 
-pub fn Hand.release(edit self) { @is_pressed = false }
+pub fn Hand.release(edit self) { (@is_pressed, @wake) = (false, none) }
 
 pub fn Hand.step(edit self, edit pot: Pot) {
   claim pot.tick == old pot.tick and pot.sieve.is_in_use() == old pot.sieve.is_in_use()
@@ -113,7 +126,7 @@ pub fn Hand.step(edit self, edit pot: Pot) {
 }
 
 // The specks have just moved on from these points, and may have carried bonds over the knife's tip.
-pub fn Hand.meet_drift(self, edit pot: Pot, before: [Point]) {
+pub fn Hand.meet_drift(edit self, edit pot: Pot, before: [Point]) {
   proved require before.size == pot.specks.size
   claim pot.tick == old pot.tick and pot.points() == old pot.points()
   claim pot.web.is_set() == (old pot.web.is_set() and pot.web.is_spanned())
@@ -126,7 +139,12 @@ pub fn Hand.meet_drift(self, edit pot: Pot, before: [Point]) {
         or not (@is_cutting() and drifts_over(bond, @at, before, pot.points())))
   }
 
+  claim every bond in pot.web.bonds {
+    is_across(bond, @wake, pot.points()) == is_across(bond, old @wake, pot.points())
+  }
+
   if @is_pressed and @tool == :knife { pot.cut_passing(@at, before) }
+  if edit @wake is some(cut) { cut.move_specks(pot.points()) }
 }
 
 fn Hand.follow_through(edit self, edit pot: Pot) {

@@ -2,6 +2,8 @@
 import random { Rng }
 import shading { mix, saturate }
 import ../rules/chain { Bond, Wall }
+import ../rules/crossing { Point }
+import ../rules/wake { Wake }
 import ../rules/web { Web }
 import ./bins { Bins }
 import ./pieces { Pieces }
@@ -22,11 +24,30 @@ pub spec fn is_sound(bond: Bond, tick: Int) -> Bool {
   0 <= bond.length <= 2100 and bond.born <= tick
 }
 
-// Gives each two sticky specks that are near each other a chance to join.
-pub fn knit(edit web: Web, protein: [Speck], nearby: Bins, tick: Int, edit rng: Rng) {
+// Whether a bond lies across the cut that's being made, while the specks are at these points.
+pub spec fn is_across(bond: Bond, cut: Wake?, points: [Point]) -> Bool {
+  opaque
+  cut is some(made)
+    and made.has_ends_of(bond)
+    and max(bond.a, bond.b) < points.size
+    and made.parts(bond, points)
+}
+
+// Gives each two sticky specks that are near each other a chance to join, unless the knife has gone
+// between them and is still pressed.
+pub fn knit(
+  edit web: Web,
+  protein: [Speck],
+  points: [Point],
+  nearby: Bins,
+  cut: Wake?,
+  tick: Int,
+  edit rng: Rng,
+) {
   claim web.walls == old web.walls and every bond in old web.bonds { web.bonds.has(bond) }
   claim every bond in web.bonds {
-    (old web.bonds).has(bond) or (bond.born == tick and is_sound(bond, tick))
+    (old web.bonds).has(bond)
+      or (bond.born == tick and is_sound(bond, tick) and not is_across(bond, cut, points))
   }
 
   var partners = List.filled(protein.size, List<Size>())
@@ -38,7 +59,8 @@ pub fn knit(edit web: Web, protein: [Speck], nearby: Bins, tick: Int, edit rng: 
   var pieces = Pieces(web.bonds, protein)
   nearby.each_pair(reach, (a, b) => {
     invariant every bond in web.bonds {
-      (old web.bonds).has(bond) or (bond.born == tick and is_sound(bond, tick))
+      (old web.bonds).has(bond)
+        or (bond.born == tick and is_sound(bond, tick) and not is_across(bond, cut, points))
     }
 
     length = (protein[a].body.at - protein[b].body.at).length()
@@ -48,8 +70,9 @@ pub fn knit(edit web: Web, protein: [Speck], nearby: Bins, tick: Int, edit rng: 
       return
     }
 
-    if not pieces.merge(a, b) { return }
     joined = Bond { a, b, born: tick, length: vessel.to_fine(length) }
+    if cut is some(made) and made.parts(joined, points) { return }
+    if not pieces.merge(a, b) { return }
 
     // The invariant's proof is slow to find without this.
     prove is_sound(joined, tick)

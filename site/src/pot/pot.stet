@@ -4,6 +4,7 @@ import shading { Vec2, vec2 }
 import ../rules/chain { Bond }
 import ../rules/crossing { Point, Segment }
 import ../rules/ledger { Ledger }
+import ../rules/wake { Wake }
 import ../rules/web { Web }
 import ./bins { Bins }
 import ./body { Body }
@@ -255,8 +256,8 @@ pub fn Pot.is_past_knitting(self) -> Bool {
   @has_been_set or (@curdled_since is some(since) and @tick - since >= ticks_to_knit)
 }
 
-// Moves everything on by one tick.
-pub fn Pot.step(edit self) {
+// Moves everything on by one tick. `cut` is the one that the knife is making, if it's pressed.
+pub fn Pot.step(edit self, cut: Wake? = none) {
   claim @tick == old @tick + 1 and @has_been_cut == old @has_been_cut
   claim @has_been_set == (old @has_been_set or @web.is_set())
   claim if @curdled_since is some(since) { since == ((old @curdled_since) else @tick) }
@@ -280,6 +281,11 @@ pub fn Pot.step(edit self) {
   // No bond comes back once it has gone, though its specks may join afresh.
   claim every bond in @web.bonds { (old @web.bonds).has(bond) or bond.born == @tick }
 
+  // None forms across the cut.
+  claim every bond in @web.bonds {
+    (old @web.bonds).has(bond) or not knitting.is_across(bond, cut, @points())
+  }
+
   // Once the sieve has drained, the yield is final.
   claim if @sieve.has_drained() { @protein == old @protein and @fat == old @fat }
 
@@ -291,7 +297,7 @@ pub fn Pot.step(edit self) {
   @collide(nearby)
   if not @sieve.is_in_use() {
     @web.tear(overstretched)
-    @knit(nearby)
+    @knit(nearby, cut)
   }
 
   if not @sieve.has_drained() { @ripen(nearby) }
@@ -346,16 +352,22 @@ fn Pot.collide(edit self, nearby: Bins) {
   }
 }
 
-fn Pot.knit(edit self, nearby: Bins) {
+fn Pot.knit(edit self, nearby: Bins, cut: Wake?) {
   proved require not @sieve.is_in_use()
   claim @has_been_set == (old @has_been_set or @web.is_set())
   claim @has_true_marks() and if @is_search_tick() { @web.is_set() == @web.is_spanned() }
   claim every bond in old @web.bonds { @web.bonds.has(bond) }
-  claim every bond in @web.bonds { (old @web.bonds).has(bond) or bond.born == @tick }
+  claim every bond in @web.bonds {
+    (old @web.bonds).has(bond)
+      or (bond.born == @tick and not knitting.is_across(bond, cut, @points()))
+  }
 
   knitting.cling(edit @web, edit @specks)
   for edit bead in @beads { bead.firm_grip(@specks) }
-  if @is_turn(1) { knitting.knit(edit @web, @specks, nearby, @tick, edit @rng) }
+  if @is_turn(1) {
+    knitting.knit(edit @web, @specks, @points(), nearby, cut, @tick, edit @rng)
+  }
+
   if @is_turn(2) { @web.test_the_set() }
   if @web.is_set() { @has_been_set = true }
 }
@@ -363,6 +375,7 @@ fn Pot.knit(edit self, nearby: Bins) {
 fn Pot.ripen(edit self, nearby: Bins) {
   claim if @curdled_since is some(since) { since == ((old @curdled_since) else @tick) }
   claim if old @has_true_marks() { @has_true_marks() }
+  claim @points() == old @points()
 
   if @is_turn(3) { knitting.spread_exposure(@web, edit @specks) }
   if @is_turn(4) { @weigh_protein() }

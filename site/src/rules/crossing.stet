@@ -23,9 +23,22 @@ pub fn crosses(first: Segment, second: Segment) -> Bool {
   first.separates(second) and second.separates(first)
 }
 
+// An end of one segment is exactly in line with the other.
+pub spec fn is_tie(first: Segment, second: Segment) -> Bool {
+  first.side_of(second.from) == 0
+    or first.side_of(second.to) == 0
+    or second.side_of(first.from) == 0
+    or second.side_of(first.to) == 0
+}
+
 // Whether a line that runs to the right from this point would cross the segment.
-fn Segment.is_right_of(self, point: Point) -> Bool {
+pub fn Segment.is_right_of(self, point: Point) -> Bool {
   (@from.y > point.y) != (@to.y > point.y) and (@side_of(point) > 0) == (@to.y > @from.y)
+}
+
+// Whether such a line would sweep over this point, as its start moved along the segment.
+pub fn Segment.is_left_of(self, point: Point) -> Bool {
+  (@from.y < point.y) != (@to.y < point.y) and (@side_of(point) > 0) == (@to.y < @from.y)
 }
 
 // Whether a segment goes over a point as it moves. The point is then inside the outline of the
