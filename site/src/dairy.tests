@@ -152,6 +152,22 @@ fn formed_on_the_right(edit dairy: Dairy) -> Int {
   dairy.pot.web.bonds.count(bond => bond.born > began and dairy.pot.specks[bond.a].body.at.x > 33)
 }
 
+test "a flick through a moving web makes no cut face after its own tick" {
+  set_time_limit(3m)
+  seed = each(1..=4)
+  var pot = making.just_set(seed)
+  making.stir_for(edit pot, 1)
+  var dairy = Dairy { pot, seed }
+  dairy.perform(:pick_up(:knife))
+  dairy.perform(:press(vec2(-2, 16)))
+  for at in [vec2(68, 16), vec2(33, -2), vec2(33, 35)] { dairy.perform(:move_to(at)) }
+  dairy.perform(:release)
+  dairy.step()
+  faces = dairy.pot.specks.count(speck => speck.is_on_cut())
+  run_for(edit dairy, 60)
+  expect faces > 60 and dairy.pot.specks.count(speck => speck.is_on_cut()) == faces
+}
+
 // A web at rest seldom gives the heel anything to cut.
 test "the heel cuts what a current carries across a stroke, even after the knife is let go" {
   set_time_limit(3m)
