@@ -110,6 +110,16 @@ pub fn Dairy.step(edit self) {
     }
   }
 
+  // A tick leaves no move waiting to be cut. After that, a knife that's been let go breaks nothing.
+  claim every stroke in @hand.strokes { stroke.age > 0 }
+  claim if old @maker is none
+      and not old @hand.is_cutting()
+      and (every stroke in old @hand.strokes { stroke.age > 0 }) {
+    every bond in old @pot.web.bonds {
+      @pot.web.bonds.has(bond) or knitting.tug(bond) returned true
+    }
+  }
+
   // None that it crosses is left, until the sieve is in.
   claim if @seed == old @seed and not @pot.sieve.is_in_use() {
     every bond in old @pot.web.bonds {

@@ -77,18 +77,17 @@ fn lies_across(bond: Bond, moments: [Snapshot]) -> Meeting {
   if passes % 2 == 1 { :crossed } else { :clear }
 }
 
-// `path` has each line that the pressed knife has moved along, with the pot's tick at the time.
-// `by_tip` and `by_heel` count the bonds that each was first to cross, and `by_drift` those that
-// went over the tip by their own motion. `formed` counts those that formed while it was pressed.
+// `path` has each line that the pressed knife has moved along since the last tick. `by_tip` counts
+// the bonds that it has crossed, `by_drift` those that went over the tip by their own motion, and
+// `formed` those that formed while it was pressed.
 pub type Drag {
   pub readonly dairy: Dairy,
   pub readonly by_tip: Int = 0,
-  pub readonly by_heel: Int = 0,
   pub readonly by_drift: Int = 0,
   pub readonly formed: Int = 0,
   pressed_at: Vec2? = none,
   since_press: List<Snapshot> = [],
-  path: List<(Int, Line)> = [],
+  path: List<Line> = [],
 }
 
 pub fn Drag.new(take dairy: Dairy) -> Drag {
@@ -105,7 +104,7 @@ pub fn Drag.press(edit self, at: Vec2) {
 pub fn Drag.move_to(edit self, to: Vec2) {
   @dairy.perform(:move_to(to))
   from = @pressed_at else return
-  @path.push((@dairy.pot.tick, Line { from, to }))
+  @path.push(Line { from, to })
   @pressed_at = to
   @since_press.push(Snapshot { tip: to, specks: places_in(@dairy.pot) })
 }
@@ -115,40 +114,44 @@ pub fn Drag.release(edit self) {
   @pressed_at = none
 }
 
-fn Drag.lines_drawn(self, ticks_ago: Int) -> List<Line> {
-  @path.filter(((tick, _)) => tick == @dairy.pot.tick - ticks_ago).map(((_, line)) => line)
-}
-
 // Takes one tick, and checks what became of every bond.
 pub fn Drag.step(edit self) {
-  (tip, heel) = (@lines_drawn(0), @lines_drawn(5))
   before = copy @dairy.pot
   @dairy.step()
-  kept = Set.of(@dairy.pot.web.bonds)
-  for bond in before.web.bonds {
-    line = line_of(bond, before)
-    drift = @pressed_at.map(at => line.goes_over(at, line_of(bond, @dairy.pot))) else :clear
-    if tip.any(stroke => stroke.meets(line) == :crossed) {
-      expect not kept.has(bond)
-      @by_tip += 1
-    } else if heel.any(stroke => stroke.meets(line) == :crossed) {
-      expect not kept.has(bond)
-      @by_heel += 1
-    } else if drift == :crossed {
-      expect not kept.has(bond)
-      @by_drift += 1
-    } else if not kept.has(bond)
-        and drift == :clear
-        and (tip + heel).all(stroke => stroke.meets(line) == :clear) {
-      // The knife didn't touch it, so it can only have torn.
-      expect (line.to - line.from).length() > F32(bond.length) / 1000 + 0.2
-    }
-  }
-
+  @check_breaks(before)
+  @path.clear()
   held_at = @pressed_at else return
   @since_press.push(Snapshot { tip: held_at, specks: places_in(@dairy.pot) })
   for bond in @dairy.pot.web.bonds.filter(bond => bond.born == @dairy.pot.tick) {
     expect lies_across(bond, @since_press) != :crossed
     @formed += 1
+  }
+}
+
+fn Drag.check_breaks(edit self, before: Pot) {
+  kept = Set.of(@dairy.pot.web.bonds)
+  var met = Set<Int>()
+  for bond in before.web.bonds {
+    line = line_of(bond, before)
+    drift = @pressed_at.map(at => line.goes_over(at, line_of(bond, @dairy.pot))) else :clear
+    if drift == :clear and @path.all(stroke => stroke.meets(line) == :clear) {
+      // The knife didn't touch it, so it can only have torn.
+      expect kept.has(bond) or (line.to - line.from).length() > F32(bond.length) / 1000 + 0.2
+      continue
+    }
+
+    for speck in [bond.a, bond.b] { met.add(speck) }
+    if @path.any(stroke => stroke.meets(line) == :crossed) {
+      expect not kept.has(bond)
+      @by_tip += 1
+    } else if drift == :crossed {
+      expect not kept.has(bond)
+      @by_drift += 1
+    }
+  }
+
+  // A tear leaves no cut face, so this tells a stretched bond that tore from one that was cut.
+  for k, speck in @dairy.pot.specks {
+    expect speck.is_on_cut() == before.specks[k].is_on_cut() or met.has(k)
   }
 }

@@ -25,18 +25,17 @@ pub data Stroke { from: Vec2, to: Vec2, age: u8 = 0 }
 
 pub fn Stroke.freshness(self) -> F32 { 1 - F32(@age) / ticks_to_fade }
 
-// At the next tick, the tip cuts along each new stroke, and the heel along each that's five ticks
-// old.
+// At the next tick, the tip cuts along each new stroke. The older ones are only kept to be drawn.
 pub spec fn will_cut(strokes: [Stroke], bond: Bond, specks: [Point]) -> Bool {
   any stroke in strokes {
-    stroke.age is 0 | 5 and is_in_path(bond, stroke.from, stroke.to, specks)
+    stroke.age == 0 and is_in_path(bond, stroke.from, stroke.to, specks)
   }
 }
 
 // The same, of the tick that has just been taken.
 spec fn has_just_cut(strokes: [Stroke], bond: Bond, specks: [Point]) -> Bool {
   any stroke in strokes {
-    stroke.age is 1 | 6 and is_in_path(bond, stroke.from, stroke.to, specks)
+    stroke.age == 1 and is_in_path(bond, stroke.from, stroke.to, specks)
   }
 }
 
@@ -108,7 +107,7 @@ pub fn Hand.release(edit self) { (@is_pressed, @wake) = (false, none) }
 pub fn Hand.step(edit self, edit pot: Pot) {
   claim pot.tick == old pot.tick and pot.sieve.is_in_use() == old pot.sieve.is_in_use()
 
-  // Until the sieve is in, the bonds that break are just those that the tip or the heel crosses.
+  // Until the sieve is in, the bonds that break are just those that the tip crosses.
   claim is_cut_along(old @strokes, old pot, pot.web.bonds)
   claim identical(@strokes, aged(old @strokes))
 
