@@ -17,11 +17,10 @@ stet test --thorough    # runs the tests, some of them in Chromium
 
 ## Open questions
 
-1. **Should the knife have a heel?** The spec says that the knife breaks only bonds that it crosses. The heel, described below, breaks about one bond in a hundred that the tip never met, and may do so just after the knife is let go. Without it the rule would hold to the letter, but cuts would heal about three times as often.
-2. **Should the notebook give up on more pots?** A young web with a shallow nick can stay "Set, but soft" for minutes, as its grip stops short of 80%. A pot with one or two drops can still say "Knitting" and "Let it rest" after three minutes. It could tell her to cut the first, and to add rennet to the second.
-3. **Should a batch be harder to lose?** Fresh milk and Watch empty the pot without asking, even while the sieve is draining, and F and W are beside the tools' keys. A reload clears the shelf and the list of batches. They could ask first, and the list could be saved.
-4. **Should the first finger keep the tool?** The last to come down takes it, so a stray palm ends a cut, or spends a drop.
-5. **Should the tools work without a pointer?** The keys pick a tool, but can't drip, stir or cut with it, so a keyboard alone can't make a cheese. The arrows could move the hand, and the space bar press it.
+1. **Should the notebook give up on more pots?** A young web with a shallow nick can stay "Set, but soft" for minutes, as its grip stops short of 80%. A pot with one or two drops can still say "Knitting" and "Let it rest" after three minutes. It could tell her to cut the first, and to add rennet to the second.
+2. **Should a batch be harder to lose?** Fresh milk and Watch empty the pot without asking, even while the sieve is draining, and F and W are beside the tools' keys. A reload clears the shelf and the list of batches. They could ask first, and the list could be saved.
+3. **Should the first finger keep the tool?** The last to come down takes it, so a stray palm ends a cut, or spends a drop.
+4. **Should the tools work without a pointer?** The keys pick a tool, but can't drip, stir or cut with it, so a keyboard alone can't make a cheese. The arrows could move the hand, and the space bar press it.
 
 ## The rules that it keeps
 
@@ -37,18 +36,19 @@ The proof of touching takes the walls to be straight. It's only tested that a cl
 
 It's proved that Fresh milk and Watch bring a pot that remembers nothing, that each tick and each stroke keep its record of those three facts right, that dripping, stirring and lifting leave the record alone, and that the stage that's reported follows from it as above, until the sieve goes in. It's only tested that the page shows the stage's words.
 
-**The knife breaks only the bonds that it crosses.** Each move of a pressed knife is a straight stroke. The tip cuts along it at the next tick, and the heel cuts along it again five ticks later, even if the knife has been let go, to catch what has drifted or knitted across it. While the knife is pressed, its tip also cuts any bond that drifts over it. With several fingers on the pot, the last to come down has the tool, until it's lifted.
+**The knife breaks only the bonds that it crosses.** Each move of a pressed knife is a straight stroke. The tip cuts along it once, at the next tick, even if the knife has been let go by then. While the knife is pressed, its tip also cuts any bond that drifts over it. With several fingers on the pot, the last to come down has the tool, until it's lifted.
 
 It's proved that:
 
 - only the finger that has the tool can move it or let it go.
 - each move of a pressed knife makes one stroke, from where the hand was to where it is, and nothing else makes any. So the knife cuts nothing on its way to a new press.
 - the knife breaks exactly the bonds that a stroke crosses or that drift over its pressed tip, or none once the sieve is in.
+- once that tick has passed, a knife that's been let go breaks nothing.
 - two segments that count as crossing have a point in common, and two that meet at an angle, away from their ends, do count.
 - a bond only counts as drifting over the tip if it has moved, and the tip is inside the box round its old and new places.
 - places are rounded for this by less than two thousandths of a unit. That holds out to 10,000 units, beyond which a stroke would be bent.
 
-It's only tested that the page passes each pointer's events on, at the place in the pot that's under it, and that the bonds which count as drifting over the tip are just those that do. Tests also check that a knife drawn right through, at any of four paces, leaves no strand of the web that it found. They set the bonds that whole drags break beside their paths, and put two fingers on the page.
+It's only tested that the page passes each pointer's events on, at the place in the pot that's under it, and that the bonds which count as drifting over the tip are just those that do. Tests also check that a knife drawn right through, at any of four paces, leaves no strand across its cut. They set the bonds that whole drags break beside their paths, and put two fingers on the page.
 
 **A cut stays cut.** While the knife is pressed, two specks can't join if its tip has gone between them, and hasn't come back between them. That holds however far they've drifted since, and all other specks go on joining. So one drag from above the rim to below the floor leaves the pot not set. Once the knife is let go, two pieces that both have cut faces never join, but an unfinished cut may still knit up.
 

@@ -16,10 +16,6 @@ pub type Act = pick_up(Tool) | move_to(Vec2) | press(Vec2) | release | lift | po
 const ticks_between_drops = 24
 const ticks_to_fade = 50
 
-// The blade's heel follows its tip along a stroke, and cuts any bond that has drifted round the
-// tip or formed behind it.
-const ticks_to_heel = 5
-
 // One straight move of the knife.
 pub data Stroke { from: Vec2, to: Vec2, age: u8 = 0 }
 
@@ -71,6 +67,7 @@ pub type Hand {
   } else {
     not @is_cutting()
   }
+  claim every stroke in @strokes { stroke.age < ticks_to_fade }
   // Only a move makes a stroke, so a press somewhere new cuts nothing on its way there.
   claim every pub method except [move_to, step] { identical(@strokes, old @strokes) }
 
@@ -109,7 +106,7 @@ pub fn Hand.step(edit self, edit pot: Pot) {
 
   // Until the sieve is in, the bonds that break are just those that the tip crosses.
   claim is_cut_along(old @strokes, old pot, pot.web.bonds)
-  claim identical(@strokes, aged(old @strokes))
+  claim identical(@strokes, aged(old @strokes)) and every stroke in @strokes { stroke.age > 0 }
 
   @velocity = @velocity.mix((@at - @at_last_tick) / tick_seconds, 0.25)
   @at_last_tick = @at
@@ -157,7 +154,7 @@ fn Hand.follow_through(edit self, edit pot: Pot) {
     // A stroke moves no speck, so it doesn't matter which is cut along first.
     invariant is_cut_along(@strokes[..done], old pot, pot.web.bonds)
 
-    if stroke.age == 0 or stroke.age == ticks_to_heel { pot.cut(stroke.from, stroke.to) }
+    if stroke.age == 0 { pot.cut(stroke.from, stroke.to) }
   }
 
   @strokes = @strokes.map(stroke => Stroke { ..stroke, age: stroke.age + 1 })
