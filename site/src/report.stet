@@ -11,6 +11,7 @@ pub table Stage | title: Str {
   knitting      | "Knitting"
   soft_set      | "Set, but soft"
   firm_set      | "Set and firm"
+  partly_cut    | "Set, and partly cut"
   broken        | "Broken curd"
   cut           | "Cut and weeping"
   lifting       | "Lifting"
@@ -63,7 +64,8 @@ pub fn Report.new(pot: Pot) -> Report {
 
   // The pot is never called set unless a chain of bonds reaches from wall to wall, and the specks
   // at its ends are touching those walls.
-  claim if result.stage is :soft_set | :firm_set {
+  spec is_called_set = result.stage is :soft_set | :firm_set | :partly_cut
+  claim if is_called_set {
     pot.web.span is some(specks)
       and chain.spans(specks, pot.web.bonds, pot.web.walls)
       and knitting.touches(pot.specks[specks[0]], :right)
@@ -71,7 +73,10 @@ pub fn Report.new(pot: Pot) -> Report {
   }
 
   // A pot that's set is called set, whatever has happened to it before.
-  claim if pot.web.is_set() and not pot.sieve.is_in_use() { result.stage is :soft_set | :firm_set }
+  claim if pot.web.is_set() and not pot.sieve.is_in_use() { is_called_set }
+
+  // It's called partly cut just if the knife has broken a bond in this batch, whatever its grip.
+  claim (result.stage == :partly_cut) == (is_called_set and pot.has_been_cut)
 
   // Nobody is told to wait for a pot that has been set, or has been curdled for ten seconds.
   spec is_past = pot.has_been_set or (pot.curdled_since is some(since) and pot.tick - since >= 600)

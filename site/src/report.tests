@@ -20,6 +20,8 @@ test "a good batch goes through every stage in order, and is never broken" {
   run_until(edit pot, :sticky, edit stages)
   making.stir_for(edit pot, 5)
   run_until(edit pot, :firm_set, edit stages)
+  pot.cut(vec2(33, -5), vec2(33, 8))
+  run_until(edit pot, :partly_cut, edit stages)
   making.dice(edit pot)
   run_until(edit pot, :cut, edit stages)
   pot.lift()
@@ -79,11 +81,11 @@ test "a nicked pot is called set until its chain goes out, and then cut" {
   var visit = firmly_set(8)
   visit.cut(vec2(33, -4), vec2(33, 6.6))
   visit.rest(5)
-  expect visit.heading() == "Set and firm"
+  expect visit.heading() == "Set, and partly cut"
 
   visit.rest(30)
   expect 0 < visit.dairy.pot.specks.count(speck => speck.is_on_cut()) < smallest_cut
-  expect visit.headings == up_to_firm + ["Cut and weeping"]
+  expect visit.headings == up_to_firm + ["Set, and partly cut", "Cut and weeping"]
 }
 
 test "a firm pot is no longer set once the knife has been drawn slowly right through it" {

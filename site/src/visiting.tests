@@ -57,12 +57,14 @@ fn is_wall_to_wall(pot: Pot) -> Bool {
 fn Visit.fair_headings(self) -> List<Text> {
   pot = @dairy.pot
   if pot.sieve.is_in_use() { return ["Lifting", "Weighed"] }
-  if pot.web.span is not none { return ["Set, but soft", "Set and firm"] }
+  laid_bare = pot.specks.count(speck => speck.is_on_cut())
+  if pot.web.span is not none {
+    return if laid_bare > 0 { ["Set, and partly cut"] } else { ["Set, but soft", "Set and firm"] }
+  }
 
   // Ten seconds lie between the first and the last of 601 ticks.
   ticks = @curd_weights.size
   has_stayed_curdled = ticks >= 601 and @curd_weights[ticks - 601..].all(curd => curd >= 3135)
-  laid_bare = pot.specks.count(speck => speck.is_on_cut())
   if @has_seen_chain or has_stayed_curdled {
     return if laid_bare > 0 { ["Cut and weeping"] } else { ["Broken curd"] }
   }
