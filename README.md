@@ -17,7 +17,7 @@ stet test --thorough    # runs the tests, some of them in Chromium
 
 ## Open questions
 
-1. **Should the notebook give up on more pots?** A young web with a shallow nick can stay "Set, but soft" for minutes, as its grip stops short of 80%. A pot with one or two drops can still say "Knitting" and "Let it rest" after three minutes. It could tell her to cut the first, and to add rennet to the second.
+1. **Should the notebook give up on more pots?** A pot with one or two drops can still say "Knitting" and "Let it rest" after three minutes. It could tell her to add rennet.
 2. **Should a batch be harder to lose?** Fresh milk and Watch empty the pot without asking, even while the sieve is draining, and F and W are beside the tools' keys. A reload clears the shelf and the list of batches. They could ask first, and the list could be saved.
 3. **Should the first finger keep the tool?** The last to come down takes it, so a stray palm ends a cut, or spends a drop.
 4. **Should the tools work without a pointer?** The keys pick a tool, but can't drip, stir or cut with it, so a keyboard alone can't make a cheese. The arrows could move the hand, and the space bar press it.
@@ -28,13 +28,15 @@ Lengths here are in units of about the gap between two specks, and the pot is 66
 
 **Protein and fat add up.** It's proved that, whatever is done to a pot, its curd and whey together hold 330 g of protein and 360 g of fat. Each speck and bead is counted once, at a weight that never changes, and those are the figures that the notebook is given. It's also proved that the curd's fat is just the beads that are trapped, and that nothing changes sides once the sieve has drained. It's only tested that a piece of twelve or more specks is curd, that a trapped bead is really in the curd, that the sieve lifts out just those, and that the page shows the figures. The water in the curd is an estimate, and is outside this rule.
 
-**The pot is set only when one web reaches from wall to wall.** It's proved that the pot is only reported as set while an unbroken chain of bonds joins a speck that touches one wall with a speck that touches the other, both under the rim, at the places that are given to the picture. It's also proved that every sixth tick searches for a chain between specks that cling to the walls, and finds one if there is one. So such a web is called set within a tenth of a second, though one that comes and goes between two searches is missed. A set is only withdrawn when no such chain is left, and the sieve takes the web off the walls.
+**The pot is set only when one web reaches from wall to wall.** It's proved that the pot is only reported as set, under any of its three headings, while an unbroken chain of bonds joins a speck that touches one wall with a speck that touches the other, both under the rim, at the places that are given to the picture. It's also proved that every sixth tick searches for a chain between specks that cling to the walls, and finds one if there is one. So such a web is called set within a tenth of a second, though one that comes and goes between two searches is missed. A set is only withdrawn when no such chain is left, and the sieve takes the web off the walls.
 
 The proof of touching takes the walls to be straight. It's only tested that a clinging speck isn't sunk in a rounded corner, that a stirred pot does set, and that the notebook names a new stage at once.
 
 **The notebook doesn't tell you to wait for a pot that's past knitting.** Nobody can tell for sure whether a pot will set, so the rule is a simple one. A pot is past knitting if it has been set at any time in this batch, however briefly, or if at least 95% of its protein has been in the curd for the last ten seconds. The notebook never says "Knitting" or "Turning sticky" of such a pot. It says "Cut and weeping" if the knife has broken a bond in this batch, and otherwise "Broken curd", which you can cut or lift as it is. If a web does span the pot later, it's called set. Fresh milk and Watch begin with none of this remembered.
 
 It's proved that Fresh milk and Watch bring a pot that remembers nothing, that each tick and each stroke keep its record of those three facts right, that dripping, stirring and lifting leave the record alone, and that the stage that's reported follows from it as above, until the sieve goes in. It's only tested that the page shows the stage's words.
+
+**Nor does it tell you to wait for a nicked pot to grow firm.** A set pot is "Set, and partly cut" if the knife has broken a bond in this batch, whatever its grip, and you're told to draw the knife right through. It's proved that just those pots get that stage.
 
 **The knife breaks only the bonds that it crosses.** Each move of a pressed knife is a straight stroke. The tip cuts along it once, at the next tick, even if the knife has been let go by then. While the knife is pressed, its tip also cuts any bond that drifts over it. With several fingers on the pot, the last to come down has the tool, until it's lifted.
 

@@ -38,6 +38,7 @@ pub fn stage_of(pot: Pot) -> Stage {
   if pot.sieve.has_drained() { return :weighed }
   if pot.sieve.is_in_use() { return :lifting }
   if pot.web.is_set() {
+    if pot.has_been_cut { return :partly_cut }
     return if pot.firmness() < 0.8 { :soft_set } else { :firm_set }
   }
 
