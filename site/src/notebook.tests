@@ -1,4 +1,5 @@
 import shading { vec2 }
+import ./dairy { Dairy }
 import ./visiting { Visit }
 
 // The heading, and the advice under it.
@@ -25,4 +26,39 @@ test "a nicked pot is partly cut, however long it's left, until it's cut right t
 
   visit.cut(vec2(33, -5), vec2(33, 35))
   expect visit.heading() == "Cut and weeping"
+}
+
+const slow_to_set = "It's slow to set. Drip in more rennet."
+const let_it_rest = "Sticky specks are joining up, but no web spans the pot yet. Let it rest."
+
+fn drip_once(edit visit: Visit) {
+  visit.perform(:press(vec2(33, -6)))
+  visit.perform(:release)
+}
+
+test "forty seconds after a single drop, she's told to add more" {
+  set_time_limit(3m)
+  var visit = Visit { dairy: Dairy(1) }
+  drip_once(edit visit)
+  visit.rest(39)
+  expect reading(visit) == ("Knitting", let_it_rest)
+
+  visit.rest(2)
+  expect reading(visit) == ("Knitting", slow_to_set)
+
+  drip_once(edit visit)
+  expect reading(visit) == ("Knitting", let_it_rest)
+}
+
+test "fresh milk that's left for a minute isn't slow to set, whatever the last batch had" {
+  set_time_limit(3m)
+  var visit = Visit { dairy: Dairy(1) }
+  drip_once(edit visit)
+  visit.perform(:pour)
+  visit.rest(60)
+  expect reading(visit)
+    == (
+      "Warm milk",
+      "Specks of protein drift among beads of fat. Press over the pot to drip in rennet.",
+    )
 }
