@@ -17,10 +17,9 @@ stet test --thorough    # runs the tests, some of them in Chromium
 
 ## Open questions
 
-1. **Should the notebook give up on more pots?** A pot with one or two drops can still say "Knitting" and "Let it rest" after three minutes. It could tell her to add rennet.
-2. **Should a batch be harder to lose?** Fresh milk and Watch empty the pot without asking, even while the sieve is draining, and F and W are beside the tools' keys. A reload clears the shelf and the list of batches. They could ask first, and the list could be saved.
-3. **Should the first finger keep the tool?** The last to come down takes it, so a stray palm ends a cut, or spends a drop.
-4. **Should the tools work without a pointer?** The keys pick a tool, but can't drip, stir or cut with it, so a keyboard alone can't make a cheese. The arrows could move the hand, and the space bar press it.
+1. **Should a batch be harder to lose?** Fresh milk and Watch empty the pot without asking, even while the sieve is draining, and F and W are beside the tools' keys. A reload clears the shelf and the list of batches. They could ask first, and the list could be saved.
+2. **Should the first finger keep the tool?** The last to come down takes it, so a stray palm ends a cut, or spends a drop.
+3. **Should the tools work without a pointer?** The keys pick a tool, but can't drip, stir or cut with it, so a keyboard alone can't make a cheese. The arrows could move the hand, and the space bar press it.
 
 ## The rules that it keeps
 
@@ -36,7 +35,9 @@ The proof of touching takes the walls to be straight. It's only tested that a cl
 
 It's proved that Fresh milk and Watch bring a pot that remembers nothing, that each tick and each stroke keep its record of those three facts right, that dripping, stirring and lifting leave the record alone, and that the stage that's reported follows from it as above, until the sieve goes in. It's only tested that the page shows the stage's words.
 
-**Nor does it tell you to wait for a nicked pot to grow firm.** A set pot is "Set, and partly cut" if the knife has broken a bond in this batch, whatever its grip, and you're told to draw the knife right through. It's proved that just those pots get that stage.
+**Nor does it have you wait for a pot that's nicked, or short of rennet.** A set pot is "Set, and partly cut" if the knife has broken a bond in this batch, whatever its grip, and you're told to draw the knife right through. While a pot is "Turning sticky" or "Knitting", drops are left, and the latest was forty seconds ago or more, the advice is "It's slow to set. Drip in more rennet."
+
+It's proved that just those pots are reported as partly cut or slow to set, and that the time of the latest drop is set by each drop and by nothing else. The words on the page are only tested.
 
 **The knife breaks only the bonds that it crosses.** Each move of a pressed knife is a straight stroke. The tip cuts along it once, at the next tick, even if the knife has been let go by then. While the knife is pressed, its tip also cuts any bond that drifts over it. With several fingers on the pot, the last to come down has the tool, until it's lifted.
 

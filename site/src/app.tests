@@ -121,6 +121,13 @@ test "a batch is made by hand" {
   look_after(tab, 30s)
   expect_a_firm_web(tab)
 
+  tab.click("Cut")
+  playing.drag(tab, [(33.0, -5.0), (33.0, 3.0)])
+  expect tab.texts(css(".stage > *")) == [
+    "Set, and partly cut",
+    "It's weeping already, and won't grow much firmer. Draw the knife right through.",
+  ]
+
   playing.dice(tab)
   look_after(tab, 16s)
   expect_sunken_pieces(tab)
@@ -155,6 +162,19 @@ test "the notebook explains a set pot that's been stirred apart, and forgets it 
   tab.click("Fresh milk")
   wait(200ms)
   expect tab.texts(css("h2")) == ["Warm milk"]
+}
+
+test "the notebook asks for more rennet forty seconds after a single drop, until it gets some" {
+  set_time_limit(10m)
+  tab = playing.open()
+  playing.drag(tab, [(33.0, -6.0)])
+  wait(39s)
+  let_it_rest = "Sticky specks are joining up, but no web spans the pot yet. Let it rest."
+  expect tab.texts(css(".stage > *")) == ["Knitting", let_it_rest]
+  wait(2s)
+  expect tab.texts(css(".stage > *")) == ["Knitting", "It's slow to set. Drip in more rennet."]
+  playing.drag(tab, [(10.0, -6.0)], pause: 250ms)
+  expect tab.texts(css(".stage > *")) == ["Knitting", let_it_rest]
 }
 
 // The grams in the curd and in the whey, as the notebook shows them.

@@ -6,6 +6,7 @@ import ./maker { Recipe }
 import ./report { Report, Split }
 
 fn advice(now: Report) -> Text {
+  if now.is_slow_to_set { return "It's slow to set. Drip in more rennet." }
   match now.stage {
     :milk => "Specks of protein drift among beads of fat. Press over the pot to drip in rennet."
     :sticky => "Specks blush as they meet the rennet. Stir now, so that it reaches them all."

@@ -2,6 +2,7 @@
 import ./cheese { Cheese }
 import ./pot/knitting
 import ./pot/pot { Pot }
+import ./pot/time
 import ./rules/chain
 import ./rules/ledger { Ledger }
 
@@ -24,6 +25,7 @@ pub data Split { curd: Int, whey: Int, milk: Int }
 // `firmness` is a percentage.
 pub data Report {
   stage: Stage,
+  is_slow_to_set: Bool,
   protein: Split,
   fat: Split,
   drops_left: Int,
@@ -33,6 +35,9 @@ pub data Report {
 
 // While a pot may still be knitting, a nick that exposes fewer specks than this isn't called a cut.
 const smallest_cut = 20
+
+// A pot that's still knitting this long after its latest drop wants more rennet.
+const ticks_to_stall = 40 * time.ticks_per_second
 
 pub fn stage_of(pot: Pot) -> Stage {
   if pot.sieve.has_drained() { return :weighed }
@@ -88,8 +93,19 @@ pub fn Report.new(pot: Pot) -> Report {
   claim if is_in_pieces and pot.has_been_cut { result.stage == :cut }
   claim (result.stage == :broken) == (is_in_pieces and not pot.has_been_cut)
 
+  // She's told to add rennet just if she'd otherwise be told to wait, she has some left, and her
+  // latest drop was at least forty seconds ago.
+  claim result.is_slow_to_set
+    == (result.stage is :sticky | :knitting
+      and result.drops_left > 0
+      and pot.dripped_at is some(then)
+      and pot.tick - then >= 2400)
+
+  stage = stage_of(pot)
+  has_waited = pot.dripped_at is some(latest) and pot.tick - latest >= ticks_to_stall
   Report {
-    stage: stage_of(pot),
+    stage,
+    is_slow_to_set: stage is :sticky | :knitting and pot.rennet.drops_left > 0 and has_waited,
     protein: split_of(pot.protein),
     fat: split_of(pot.fat),
     drops_left: pot.rennet.drops_left,

@@ -27,7 +27,7 @@ const curdled_percent = 95
 const ticks_to_knit = 10 * time.ticks_per_second
 
 // A speck or a bead has the same number here as in its ledger. `curdled_since` is the tick since
-// which nearly all of the protein has stayed in the curd.
+// which nearly all of the protein has stayed in the curd, and `dripped_at` is the latest drop's.
 pub type Pot {
   pub readonly specks: List<Speck>,
   pub readonly beads: List<Bead>,
@@ -42,6 +42,7 @@ pub type Pot {
   pub readonly has_been_set: Bool = false,
   pub readonly has_been_cut: Bool = false,
   pub readonly curdled_since: Int? = none,
+  pub readonly dripped_at: Int? = none,
   rng: Rng,
 }
   // Whatever is done to the pot, the curd and the whey hold 330 g of protein and 360 g of fat.
@@ -69,6 +70,10 @@ pub type Pot {
   // Only a tick or the knife changes the bonds, or what the pot remembers.
   claim every pub method except [step, cut, cut_passing] {
     @web.bonds == old @web.bonds and @record() == old @record()
+  }
+  // Only the dropper spends rennet, or changes the time of the latest drop.
+  claim every pub method except [drip] {
+    @rennet.drops_left == old @rennet.drops_left and @dripped_at == old @dripped_at
   }
   // Only a tick or the spoon moves a speck.
   claim every pub method except [step, stir] {
@@ -109,6 +114,7 @@ pub spec fn Pot.is_fresh(self) -> Bool {
     and not @has_been_set
     and not @has_been_cut
     and @curdled_since is none
+    and @dripped_at is none
 }
 
 pub fn Pot.new(seed: Int) -> Pot {
@@ -128,7 +134,12 @@ pub fn Pot.new(seed: Int) -> Pot {
   }
 }
 
-pub fn Pot.drip(edit self, hand: Vec2) { @rennet.drip(hand) }
+pub fn Pot.drip(edit self, hand: Vec2) {
+  claim @dripped_at == if @rennet.drops_left < old @rennet.drops_left { some(@tick) } else { old @dripped_at }
+
+  if @rennet.drops_left > 0 { @dripped_at = @tick }
+  @rennet.drip(hand)
+}
 
 // Moves the spoon for one tick. Milk flows round it, but curd is shoved along.
 pub fn Pot.stir(edit self, at: Vec2, velocity: Vec2) {
