@@ -39,3 +39,64 @@ test "whatever three fingers do, each stroke is one move of one that's down" (
 
   expect dairy.hand.strokes.all(stroke => moves.has(stroke))
 }
+
+// A dairy that's worked by pointers, as the page's is.
+data Screen { dairy: Dairy, pointers: Pointers = Pointers() }
+
+fn Screen.hear(edit self, finger: Finger, touch: Touch, ticks: Int = 1) {
+  if @pointers.hear(Int(finger), touch) is some(act) { @dairy.perform(act) }
+  for _ in 0..ticks { @dairy.step() }
+}
+
+fn set_pot_and_knife() -> Screen {
+  var dairy = Dairy(1)
+  for k in 0..12 { dairy.perform(:press(vec2(3 + F32(k) * 5.5, -6))) }
+  dairy.perform(:pick_up(:knife))
+  for _ in 0..1500 { dairy.step() }
+  expect dairy.pot.web.is_set()
+  Screen { dairy }
+}
+
+test "a palm that comes and goes during a cut changes nothing" {
+  set_time_limit(3m)
+  var alone = set_pot_and_knife()
+  alone.hear(:index, :down(vec2(20, -5)))
+  alone.hear(:index, :moved(vec2(20, 10)))
+  var palmed = copy alone
+  for touch in [Touch.down(vec2(50, 10)), :moved(vec2(45, 25)), :up] {
+    palmed.hear(:thumb, touch)
+    alone.dairy.step()
+  }
+
+  for touch in [Touch.moved(vec2(20, 35)), :up] {
+    alone.hear(:index, touch)
+    palmed.hear(:index, touch)
+  }
+
+  is_the_same = palmed.dairy.pot.web.bonds == alone.dairy.pot.web.bonds
+  expect is_the_same and not palmed.dairy.pot.web.is_set()
+}
+
+test "a second finger spends no drop until it comes down afresh" {
+  var screen = Screen { dairy: Dairy(1) }
+  screen.hear(:index, :down(vec2(20, -6)))
+  screen.hear(:thumb, :down(vec2(50, -6)))
+  expect screen.dairy.pot.rennet.drops_left == 11
+
+  screen.hear(:index, :up)
+  screen.hear(:thumb, :moved(vec2(40, -6)), ticks: 60)
+  screen.hear(:thumb, :up)
+  expect screen.dairy.pot.rennet.drops_left == 11
+
+  screen.hear(:thumb, :down(vec2(40, -6)))
+  expect screen.dairy.pot.rennet.drops_left == 10
+}
+
+test "a pointer that comes down twice cuts nothing between the two places" {
+  set_time_limit(3m)
+  var screen = set_pot_and_knife()
+  screen.hear(:index, :down(vec2(5, 16)))
+  screen.hear(:index, :down(vec2(61, 16)), ticks: 10)
+  expect screen.dairy.hand.is_pressed and screen.dairy.hand.at == vec2(61, 16)
+  expect not screen.dairy.pot.specks.any(speck => speck.is_on_cut() and 8 < speck.body.at.x < 58)
+}
