@@ -64,7 +64,7 @@ fn freshly_cut(tab: BrowserTab, places: [F64]) -> List<F64> {
   found
 }
 
-test "a second finger takes the knife, which never leaps between the two" {
+test "the first finger keeps the knife, and a second never cuts" {
   set_time_limit(5m)
   tab = playing.open()
   tab.click("Cut")
@@ -73,13 +73,13 @@ test "a second finger takes the knife, which never leaps between the two" {
   playing.finger_down(tab, 2, 62.0, -7.0)
   playing.finger_move(tab, 1, 24.0, -7.0)
   playing.finger_move(tab, 2, 52.0, -7.0)
-  expect freshly_cut(tab, [9.0, 19.0, 35.0, 57.0]) == [9.0, 57.0]
+  expect freshly_cut(tab, [9.0, 19.0, 35.0, 57.0]) == [9.0, 19.0]
 
-  // The second goes on cutting when the first is lifted, and the first doesn't when the second is.
+  // The first goes on cutting when the second is lifted, and the second doesn't when the first is.
   (lifted, left) = each((1, 2), (2, 1))
   tab.finger_up(finger: lifted)
   playing.finger_move(tab, left, 38.0, -7.0)
-  cut: List<F64> = if left == 2 { [45.0] } else { [] }
+  cut: List<F64> = if left == 1 { [30.0] } else { [] }
   expect freshly_cut(tab, [30.0, 45.0]) == cut
 }
 

@@ -12,11 +12,12 @@ pub fn Pointers.new() -> Pointers { Pointers {} }
 
 // What the hand should do, if anything, when the pointer with this id does something.
 pub fn Pointers.hear(edit self, id: Int, touch: Touch) -> Act? {
-  // While one pointer has the tool, no other can move it or let it go.
-  spec is_ignored = touch is not :down(_) and old @pressing is some(holder) and holder != id
+  // While one pointer has the tool, no other can take it, move it or let it go.
+  spec is_ignored = old @pressing is some(holder) and holder != id
   claim if is_ignored { result is none and @pressing == old @pressing }
 
-  // The tool goes to the last pointer that came down, by a press, and is its own until it's lifted.
+  // A pointer gets the tool only by a press, and keeps it until it's lifted. If it comes down again
+  // meanwhile, that's another press.
   claim if not is_ignored {
     match touch {
       :down(at) => identical(result, some(Act.press(at))) and @pressing == id

@@ -1,6 +1,6 @@
 import shading { vec2 }
 import ./dairy { Dairy }
-import ./hand { Stroke }
+import ./hand { Stroke, Tool }
 
 type Finger = thumb | index | middle
 type Gesture = land(Finger) | slide(Finger) | raise(Finger) | pick_up_knife | watch
@@ -99,4 +99,35 @@ test "a pointer that comes down twice cuts nothing between the two places" {
   screen.hear(:index, :down(vec2(61, 16)), ticks: 10)
   expect screen.dairy.hand.is_pressed and screen.dairy.hand.at == vec2(61, 16)
   expect not screen.dairy.pot.specks.any(speck => speck.is_on_cut() and 8 < speck.body.at.x < 58)
+}
+
+type Motion = lands | slides | rises
+
+// Each finger's touch goes to one dairy. The other is spared those of a finger that came down while
+// another had the tool.
+test "whatever three fingers do, one that comes down late might as well not be there" (
+  touches: List<(Finger, Motion)>,
+  tool: Tool,
+) {
+  var crowded = Screen { dairy: Dairy(1) }, holder: Finger? = none
+  crowded.dairy.perform(:pick_up(tool))
+  var spared = copy crowded.dairy
+  for k, (finger, motion) in touches {
+    at = vec2(F32(k), 10)
+    (touch, act): (Touch, Act) = match motion {
+      :lands => (:down(at), :press(at))
+      :slides => (:moved(at), :move_to(at))
+      :rises => (:up, :release)
+    }
+
+    crowded.hear(finger, touch, ticks: 0)
+    if holder is none and motion == :lands { holder = finger }
+    if holder == finger { spared.perform(act) }
+    if holder == finger and motion == :rises { holder = none }
+
+    (hand, rennet) = (crowded.dairy.hand, crowded.dairy.pot.rennet)
+    expect hand.strokes == spared.hand.strokes and rennet.drops == spared.pot.rennet.drops
+    expect hand.is_pressed == (holder is not none)
+    if hand.is_pressed { expect hand.at == spared.hand.at }
+  }
 }
