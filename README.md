@@ -18,8 +18,7 @@ stet test --thorough    # runs the tests, some of them in Chromium
 ## Open questions
 
 1. **Should a batch be harder to lose?** Fresh milk and Watch empty the pot without asking, even while the sieve is draining, and F and W are beside the tools' keys. A reload clears the shelf and the list of batches. They could ask first, and the list could be saved.
-2. **Should the first finger keep the tool?** The last to come down takes it, so a stray palm ends a cut, or spends a drop.
-3. **Should the tools work without a pointer?** The keys pick a tool, but can't drip, stir or cut with it, so a keyboard alone can't make a cheese. The arrows could move the hand, and the space bar press it.
+2. **Should the tools work without a pointer?** The keys pick a tool, but can't drip, stir or cut with it, so a keyboard alone can't make a cheese. The arrows could move the hand, and the space bar press it.
 
 ## The rules that it keeps
 
@@ -39,11 +38,11 @@ It's proved that Fresh milk and Watch bring a pot that remembers nothing, that e
 
 It's proved that just those pots are reported as partly cut or slow to set, and that the time of the latest drop is set by each drop and by nothing else. The words on the page are only tested.
 
-**The knife breaks only the bonds that it crosses.** Each move of a pressed knife is a straight stroke. The tip cuts along it once, at the next tick, even if the knife has been let go by then. While the knife is pressed, its tip also cuts any bond that drifts over it. With several fingers on the pot, the last to come down has the tool, until it's lifted.
+**The knife breaks only the bonds that it crosses.** Each move of a pressed knife is a straight stroke. The tip cuts along it once, at the next tick, even if the knife has been let go by then. While the knife is pressed, its tip also cuts any bond that drifts over it. The first pointer to come down keeps the tool until it's lifted or canceled, and one that comes down meanwhile doesn't drip, stir or cut until it comes down afresh.
 
 It's proved that:
 
-- only the finger that has the tool can move it or let it go.
+- while one pointer has the tool, no other can take it, move it or let it go.
 - each move of a pressed knife makes one stroke, from where the hand was to where it is, and nothing else makes any. So the knife cuts nothing on its way to a new press.
 - the knife breaks exactly the bonds that a stroke crosses or that drift over its pressed tip, or none once the sieve is in.
 - once that tick has passed, a knife that's been let go breaks nothing.

@@ -1,5 +1,5 @@
-// Turns what the mouse and the fingers do into acts. Only one of them has the tool at a time, or
-// the knife would leap from one to the other.
+// Turns what the mouse and the fingers do into acts. The first to come down keeps the tool, so
+// that a stray palm does no harm.
 import shading { Vec2 }
 import ./hand { Act }
 
@@ -27,16 +27,13 @@ pub fn Pointers.hear(edit self, id: Int, touch: Touch) -> Act? {
     }
   }
 
+  if @pressing is some(holder) and holder != id { return none }
   match touch {
     :down(at) => {
       @pressing = id
       Act.press(at)
     }
-    :moved(at) if (@pressing else id) == id => Act.move_to(at)
-    :up if @pressing == id => {
-      @pressing = none
-      Act.release
-    }
-    else => none
+    :moved(at) => Act.move_to(at)
+    :up => @pressing.take().map(_ => Act.release)
   }
 }
