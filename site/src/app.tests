@@ -83,6 +83,17 @@ test "the first finger keeps the knife, and a second never cuts" {
   expect freshly_cut(tab, [30.0, 45.0]) == cut
 }
 
+test "a palm on a button doesn't take the tool from the mouse" {
+  set_time_limit(5m)
+  tab = playing.open()
+  playing.point_at(tab, 20.0, -6.0)
+  tab.pointer_down()
+  wait(100ms)
+  tab.tap("Cut")
+  wait(5s)
+  expect tab.texts(css("dd"))[0] == "0"
+}
+
 test "a touch that's interrupted lets go of the knife" {
   set_time_limit(5m)
   tab = playing.open()
