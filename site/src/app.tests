@@ -94,6 +94,25 @@ test "a palm on a button doesn't take the tool from the mouse" {
   expect tab.texts(css("dd"))[0] == "0"
 }
 
+test "no button heeds the mouse while a finger has the tool, though the keyboard still works one" {
+  set_time_limit(5m)
+  tab = playing.open()
+  playing.finger_down(tab, 1, 20.0, -6.0)
+  for button in ["Drip", "Stir", "Cut", "Lift", "Fresh milk", "Watch"] { tab.click(button) }
+  wait(5s)
+  state = css("[aria-pressed=true], h2")
+  expect tab.texts(css("dd"))[0] == "0" and tab.texts(state) == ["Drip", "Turning sticky"]
+
+  tab.press_in("Stir", "enter")
+  wait(200ms)
+  expect tab.texts(state)[0] == "Stir"
+
+  tab.finger_up()
+  tab.click("Cut")
+  wait(200ms)
+  expect tab.texts(state)[0] == "Cut"
+}
+
 test "a touch that's interrupted lets go of the knife" {
   set_time_limit(5m)
   tab = playing.open()
