@@ -20,6 +20,8 @@ const lift = Command { id: Act.lift, label: "Sieve out the curd, and weigh it", 
 const pour = Command { id: Act.pour, label: "Empty the pot, and begin again", keys: "f" }
 const watch = Command { id: Act.watch, label: "Watch the cheesemaker make a new batch", keys: "w" }
 
+var pointers = Pointers()
+
 live is_lifted = session.latest?.stage is some(:lifting | :weighed)
 
 view Page() {
@@ -52,8 +54,6 @@ view Page() {
 }
 
 view Picture() {
-  var pointers = Pointers()
-
   fn hear(event: PointerEvent, touch: Touch) {
     if @pointers.hear(event.id, touch) is some(act) { session.perform(act) }
   }
@@ -94,7 +94,12 @@ view Control(command: Command<Act>, children: view(), ...button) {
   <button
     data-tip={command.label}
     data-tip-keys={command.keys.upper_ascii()}
-    on.click={session.perform(command.id)}
+    on.click={
+      // A button would let go of the tool. A key's click has no count, and is never a stray palm.
+      if event.click_count == 0 or not @pointers.is_kept_from(event.id) {
+        session.perform(command.id)
+      }
+    }
     ...
   >
     children()

@@ -10,6 +10,9 @@ pub type Pointers { pressing: Int? = none }
 
 pub fn Pointers.new() -> Pointers { Pointers {} }
 
+// Whether another pointer than the one with this id has the tool.
+pub fn Pointers.is_kept_from(self, id: Int) -> Bool { @pressing is some(holder) and holder != id }
+
 // What the hand should do, if anything, when the pointer with this id does something.
 pub fn Pointers.hear(edit self, id: Int, touch: Touch) -> Act? {
   // While one pointer has the tool, no other can take it, move it or let it go.
@@ -27,7 +30,7 @@ pub fn Pointers.hear(edit self, id: Int, touch: Touch) -> Act? {
     }
   }
 
-  if @pressing is some(holder) and holder != id { return none }
+  if @is_kept_from(id) { return none }
   match touch {
     :down(at) => {
       @pressing = id
