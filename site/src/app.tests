@@ -128,6 +128,22 @@ test "a touch that's interrupted lets go of the knife" {
   expect is_steel(color_at(tab, 50.5, -18.0))
 }
 
+// A context menu can swallow a release, so the page hears a press and then moves with no button.
+test "a mouse whose release was lost does nothing on its way to its next press" {
+  set_time_limit(5m)
+  tab = playing.open()
+  tab.fire_event(css("canvas"), "pointerdown")
+  wait(100ms)
+  tab.fire_event(css("canvas"), "pointermove")
+  wait(2s)
+  expect tab.texts(css("dd"))[0] == "11"
+
+  // Nor does it keep the tool from a finger.
+  playing.finger_down(tab, 1, 20.0, -6.0)
+  wait(250ms)
+  expect tab.texts(css("dd"))[0] == "10"
+}
+
 test "the room, the pot and the milk are drawn, and again after the GPU has been lost" {
   set_time_limit(5m)
   tab = playing.open()
