@@ -38,7 +38,7 @@ It's proved that Fresh milk and Watch bring a pot that remembers nothing, that e
 
 It's proved that just those pots are reported as partly cut or slow to set, and that the time of the latest drop is set by each drop and by nothing else. The words on the page are only tested.
 
-**The knife breaks only the bonds that it crosses.** Each move of a pressed knife is a straight stroke. The tip cuts along it once, at the next tick, even if the knife has been let go by then. While the knife is pressed, its tip also cuts any bond that drifts over it. The first pointer to come down keeps the tool until it's lifted or canceled, and one that comes down meanwhile doesn't drip, stir or cut until it comes down afresh. The buttons ignore other pointers meanwhile too, but not the keyboard.
+**The knife breaks only the bonds that it crosses.** Each move of a pressed knife is a straight stroke. The tip cuts along it once, at the next tick, even if the knife has been let go by then. While the knife is pressed, its tip also cuts any bond that drifts over it. The first pointer to come down keeps the tool until it's lifted or canceled, and one that comes down meanwhile doesn't drip, stir or cut until it comes down afresh. The buttons ignore other pointers meanwhile too, but not the keyboard. If a release is lost, the pointer's next press is a new one, and a move with no button down lets go.
 
 It's proved that:
 
@@ -50,7 +50,7 @@ It's proved that:
 - a bond only counts as drifting over the tip if it has moved, and the tip is inside the box round its old and new places.
 - places are rounded for this by less than two thousandths of a unit. That holds out to 10,000 units, beyond which a stroke would be bent.
 
-It's only tested that the page passes each pointer's events on, at the place in the pot that's under it, that the buttons ignore a second pointer, and that the bonds which count as drifting over the tip are just those that do. Tests also check that a knife drawn right through, at any of four paces, leaves no strand across its cut. They set the bonds that whole drags break beside their paths, and put two fingers on the page.
+It's only tested that the page passes each pointer's events on, at the place in the pot that's under it, that it notices a lost release, that the buttons ignore a second pointer, and that the bonds which count as drifting over the tip are just those that do. Tests also check that a knife drawn right through, at any of four paces, leaves no strand across its cut. They set the bonds that whole drags break beside their paths, and put two fingers on the page.
 
 **A cut stays cut.** While the knife is pressed, two specks can't join if its tip has gone between them, and hasn't come back between them. That holds however far they've drifted since, and all other specks go on joining. So one drag from above the rim to below the floor leaves the pot not set. Once the knife is let go, two pieces that both have cut faces never join, but an unfinished cut may still knit up.
 

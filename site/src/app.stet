@@ -63,7 +63,11 @@ view Picture() {
     aria-label="A copper pot of milk, cut open to show its specks of protein and beads of fat."
     on.mount={session.draw_on(element)}
     on.pointerdown={if event.button == 0 { hear(event, :down(session.place_of(event))) }}
-    on.pointermove={hear(event, :moved(session.place_of(event)))}
+    on.pointermove={
+      // A release can be lost, as to a context menu, and then only the next move shows it.
+      if browser.event_of(event.handle)?.as<MouseEvent>()?.buttons == 0 { hear(event, :up) }
+      hear(event, :moved(session.place_of(event)))
+    }
     on.pointerup={hear(event, :up)}
     on.pointercancel={hear(event, :up)}
   ></canvas>
