@@ -135,7 +135,11 @@ pub fn Pot.new(seed: Int) -> Pot {
 }
 
 pub fn Pot.drip(edit self, hand: Vec2) {
-  claim @dripped_at == if @rennet.drops_left < old @rennet.drops_left { some(@tick) } else { old @dripped_at }
+  claim if @rennet.drops_left < old @rennet.drops_left {
+    @dripped_at == @tick
+  } else {
+    @dripped_at == old @dripped_at
+  }
 
   if @rennet.drops_left > 0 { @dripped_at = @tick }
   @rennet.drip(hand)
