@@ -15,10 +15,11 @@ stet prove --thorough   # proves the claims
 stet test --thorough    # runs the tests, some of them in Chromium
 ```
 
-## Open questions
+## Limits
 
-1. **Should a batch be harder to lose?** Fresh milk and Watch empty the pot without asking, even while the sieve is draining, and F and W are beside the tools' keys. A reload clears the shelf and the list of batches. They could ask first, and the list could be saved.
-2. **Should the tools work without a pointer?** The keys pick a tool, but can't drip, stir or cut with it, so a keyboard alone can't make a cheese. The arrows could move the hand, and the space bar press it.
+- Fresh milk and Watch empty the pot without asking first.
+- A reload clears the shelf and the list of batches.
+- The tools need a pointer. The keys pick one, but can't drip, stir or cut with it.
 
 ## The rules that it keeps
 
@@ -45,16 +46,16 @@ It's proved that:
 - while one pointer has the tool, no other on the pot can take it, move it or let it go.
 - each move of a pressed knife makes one stroke, from where the hand was to where it is, and nothing else makes any. So the knife cuts nothing on its way to a new press.
 - the knife breaks exactly the bonds that a stroke crosses or that drift over its pressed tip, or none once the sieve is in.
-- once that tick has passed, a knife that's been let go breaks nothing.
+- a knife that's been let go breaks nothing after the tick that cuts its last move.
 - two segments that count as crossing have a point in common, and two that meet at an angle, away from their ends, do count.
 - a bond only counts as drifting over the tip if it has moved, and the tip is inside the box round its old and new places.
 - places are rounded for this by less than two thousandths of a unit. That holds out to 10,000 units, beyond which a stroke would be bent.
 
 It's only tested that the page passes each pointer's events on, at the place in the pot that's under it, that it notices a lost release, that the buttons ignore a second pointer, and that the bonds which count as drifting over the tip are just those that do. Tests also check that a knife drawn right through, at any of four paces, leaves no strand across its cut. They set the bonds that whole drags break beside their paths, and put two fingers on the page.
 
-**A cut stays cut.** While the knife is pressed, two specks can't join if its tip has gone between them, and hasn't come back between them. That holds however far they've drifted since, and all other specks go on joining. So one drag from above the rim to below the floor leaves the pot not set. Once the knife is let go, two pieces that both have cut faces never join, but an unfinished cut may still knit up.
+**A cut stays cut.** While the knife is pressed, two specks can't join if its tip has gone between them and hasn't come back between them, however far they've drifted since. Other specks go on joining. So one drag from above the rim to below the floor leaves the pot not set, and two pieces that both have cut faces don't join again. A cut that's let go halfway may still knit up. One within about three units of a wall at most shaves the web off it, and if the web clings there again, the pot is called set.
 
-It's proved that no bond forms across the cut that's being made, and that the knife's record of that cut begins empty at each press and is dropped when it's let go. It's also proved that the record changes for two specks just when the tip crosses the line between them or that line drifts over the tip, apart from a stroke that's exactly in line with a speck, or that begins or ends exactly in line with the two. It's only tested that other specks go on joining, and that a pot which is cut right through, in up to ten seconds, isn't set then or five seconds later.
+The knife keeps a record of which specks it has parted. It's proved that no bond forms between two that the record says are parted, and that there's a record just while the knife is pressed. It's also proved that a new record parts nothing, and that a move of the tip or of the specks changes it for just those pairs whose line meets the tip, unless an end of the stroke or of the line is exactly in line with the other. It's only tested that the hand gives the record every move since the press, that other specks go on joining, and that a pot which is cut right through, in up to ten seconds, isn't set then or five seconds later.
 
 **Apart from the knife, a bond only breaks if it's overstretched.** It's proved that in each tick, whoever has the tools, a bond only goes if the knife crosses it or it tears. It never tears unless it's at least 0.85 longer than when it formed, and until the sieve is in, it always does if it's more than 5 longer. That's its length as it's pulled, partway through the tick, and it's only tested that it also looks stretched as it's drawn. It's proved that no bond forms or breaks once the sieve is in, and that the sieve stays in until there's fresh milk.
 
