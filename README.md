@@ -2,11 +2,12 @@
 
 A pot of milk, cut open so that you can see its specks of protein and golden beads of fat. It's written in Stet, and drawn in the browser by WebGPU.
 
-A beginning cheesemaker works through five recipes, a minute or so each, until you touch the pot or pick a tool.
+A beginning cheesemaker works through six recipes, a minute or so each, until you touch the pot, pick a tool or turn the dial. In the sixth she cooks the curd.
 
 - **Drip** (D) rennet in, and **stir** (S). Specks that meet it turn sticky, and join into a web that traps the fat. When the web reaches from wall to wall the pot is set, and a chain that spans it lights up blue. Stirring after that tears it.
 - **Cut** (C) when you think it's firm. The pieces tighten, weep whey and sink. Cut early, and the fat slips out and floats to the top.
-- **Lift** (L) the curd with the sieve to see your yield. When you cut, how finely, and how long you waited decide which of five cheeses it is.
+- **Heat** (+ and -) sets the dial, from 20 to 60 °C. Warm milk sets sooner, cool milk can't knit, and scalding kills rennet. Cooking dries cut curd, but too much heat costs fat.
+- **Lift** (L) the curd with the sieve to see your yield. When you cut, how finely, how hot it got and how long you waited decide which of five cheeses it is.
 - **Fresh milk** (F) begins again, and a cheese that has been weighed goes on the shelf. **Watch** (W) gives her the tools and a fresh pot, or stops her if she's at work.
 
 ```
@@ -58,6 +59,21 @@ It's only tested that the page passes each pointer's events on, at the place in 
 The knife keeps a record of which specks it has parted. It's proved that no bond forms between two that the record says are parted, and that there's a record just while the knife is pressed. It's also proved that a new record parts nothing, and that a move of the tip or of the specks changes it for just those pairs whose line meets the tip, unless an end of the stroke or of the line is exactly in line with the other. It's only tested that the hand gives the record every move since the press, that other specks go on joining, and that a pot which is cut right through, in up to ten seconds, isn't set then or five seconds later.
 
 **Apart from the knife, a bond only breaks if it's overstretched.** It's proved that in each tick, whoever has the tools, a bond only goes if the knife crosses it or it tears. It never tears unless it's at least 0.85 longer than when it formed, and until the sieve is in, it always does if it's more than 5 longer. That's its length as it's pulled, partway through the tick, and it's only tested that it also looks stretched as it's drawn. It's proved that no bond forms or breaks once the sieve is in, and that the sieve stays in until there's fresh milk.
+
+**The pot follows the dial.** It stays from 20 to 60 °C, and moves only toward the dial, warming a degree a second or cooling half a degree. Every rule about heat goes by the notebook's figure, which is rounded down. Fresh milk and Watch bring both to 32, and a batch that's left there turns out as it did before there was a dial. Turning the dial takes over from the cheesemaker, but leaves a visitor's tool alone. While a pointer has the tool, no other can take hold of the dial, though the keyboard still works it. Once the sieve is in, the dial does nothing, the temperature holds, and the curd drains as it would at 32.
+
+**Dead rennet never works again.** At 50 or more, all the rennet in the milk dies, and so does the whole of any drop that lands. Specks keep their stickiness and go on joining, but get no stickier until live rennet from a later drop meets them. A drop that's still in the air is alive.
+
+**Heat changes the curd.** Specks turn sticky faster in warmer milk, up to 49. Below 25 no bond forms, and old ones stay. Above 32, cut curd tightens faster and farther in, and it doesn't swell again as it cools. Heat doesn't dry uncut curd. Above 40, the grip on fat falls instead of growing, and the fat slips out as it always does, when the curd tightens or is lifted.
+
+**The notebook warns of the heat.** Milk that has had no live rennet is "Warm milk", or "Cool milk" below 25, or "Hot milk" from 50. The first of these that applies replaces the advice, even "It's slow to set":
+
+1. Milk, sticky or knitting, at 50 or more: it's hot enough to kill rennet.
+2. Those stages, below 25: it's too cool to knit.
+3. Those stages, when drops were given and all have died: the heat killed the rennet, and you're told to drip in more if there's any left.
+4. "Set, but soft" or "Set and firm", above 40: the heat is loosening the fat.
+
+A Lean tomme is blamed on the heat if its pot went above 40, and the list of batches gives each one's highest temperature.
 
 The proofs are about calls that return, so they don't rule out a panic. They stop at the values that are given to the page and the GPU, and no rule is left to a check at run time. Everything else is only tested, or only looked at. Tests cover the currents, the spread of rennet, which specks join, tightening, the loss of fat from an early cut, each recipe, and batches that are handled at random. Page tests make a batch by hand on a software GPU, stir another apart, look for each kind of thing in the picture, and read the notebook. It hasn't been run on a real GPU or a real touch screen.
 
