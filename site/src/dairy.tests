@@ -318,3 +318,25 @@ test "curd that's scooped up a wall doesn't cling to the air over the rim" {
 
   expect highest < vessel.rim_y
 }
+
+// The slightest change to a speck's path soon moves all of them, and so changes this sum.
+fn fingerprint(pot: Pot) -> Int { pot.points().sum(point => Int(point.x) * 3 + Int(point.y)) }
+
+// These figures were taken before the pot had a dial.
+test "a batch that's left at 32 turns out as it always has, down to where each speck lies" {
+  set_time_limit(5m)
+  (batches, grams, fat_kept, moisture, print) = each(
+    (0, 1086, 94, 38, 145003355),
+    (1, 856, 36, 46, 149607245),
+    (2, 965, 92, 31, 142158466),
+    (3, 1358, 96, 50, 144547014),
+    (4, 2397, 90, 72, 143307083),
+  )
+  var dairy = Dairy(batches)
+  dairy.made = List.filled(batches, cheese.weigh(dairy.pot))
+  dairy.perform(:watch)
+  while dairy.made.size == batches { dairy.step() }
+  made = dairy.made[batches]
+  expect (made.grams, made.fat_kept, made.moisture) == (grams, fat_kept, moisture)
+  expect fingerprint(dairy.pot) == print
+}
