@@ -2,6 +2,7 @@
 import ./cheese { Cheese }
 import ./hand { Act, Hand, Stroke }
 import ./maker { Maker }
+import ./pot/heat
 import ./pot/knitting
 import ./pot/pot { Pot }
 
@@ -54,10 +55,27 @@ pub fn Dairy.perform(edit self, act: Act) {
         and @hand.tool == old @hand.tool)
     :release => @maker is not none or not @hand.is_pressed
     :pick_up(tool) => @hand.tool == tool and not @hand.is_pressed
+    :turn_dial(_) | :warmer | :cooler => old @maker is not none or identical(@hand, old @hand)
     :lift => identical(@hand.at, old @hand.at)
     :pour | :watch => not @hand.is_pressed
   }
 
+  // Turning the dial takes over from the cheesemaker, until the sieve is in. Then it does nothing.
+  spec is_disabled = act.turns_dial() and old @pot.sieve.is_in_use()
+  claim if is_disabled { identical(self, old self) } else if act.turns_dial() { @maker is none }
+
+  // The dial goes where it's turned, short of its ends, and no act moves the temperature at once.
+  claim if not brings_milk and not is_disabled {
+    @pot.heat.steps == old @pot.heat.steps
+      and @pot.heat.dial == match act {
+        :turn_dial(to) => to
+        :warmer => min(old @pot.heat.dial + 1, 60)
+        :cooler => max(old @pot.heat.dial - 1, 20)
+        else => old @pot.heat.dial
+      }
+  }
+
+  if act.turns_dial() and @pot.sieve.is_in_use() { return }
   if @maker is not none {
     if act is :move_to(_) | :release { return }
     @maker = none
@@ -74,6 +92,9 @@ fn Dairy.carry_out(edit self, act: Act) {
     :move_to(at) => @hand.move_to(at)
     :press(at) => @hand.press(at, edit @pot)
     :release => @hand.release()
+    :turn_dial(to) => @pot.turn_dial(to)
+    :warmer => @pot.turn_dial(min(@pot.heat.dial + 1, heat.highest))
+    :cooler => @pot.turn_dial(max(@pot.heat.dial - 1, heat.lowest))
     :lift => @pot.lift()
     :pour => @pour(is_for_maker: @maker is not none)
     :watch => @pour(is_for_maker: true)

@@ -340,3 +340,57 @@ test "a batch that's left at 32 turns out as it always has, down to where each s
   expect (made.grams, made.fat_kept, made.moisture) == (grams, fat_kept, moisture)
   expect fingerprint(dairy.pot) == print
 }
+
+test "the dial stops at its ends, and fresh milk or Watch brings it and the pot back to 32" {
+  var dairy = Dairy(1)
+  for act in [Act.turn_dial(21), :cooler, :cooler] { dairy.perform(act) }
+  expect dairy.pot.heat.dial == 20
+
+  for act in [Act.turn_dial(59), :warmer, :warmer] { dairy.perform(act) }
+  run_for(edit dairy, 120)
+  expect (dairy.pot.heat.dial, dairy.pot.heat.degrees()) == (60, 34)
+
+  dairy.perform(each(Act.pour, Act.watch))
+  expect (dairy.pot.heat.dial, dairy.pot.heat.degrees(), dairy.pot.heat.hottest) == (32, 32, 32)
+}
+
+test "a cut goes on to the floor while the dial is turned" {
+  set_time_limit(3m)
+  var dairy = Dairy { pot: making.just_set(), seed: 1 }
+  dairy.perform(:pick_up(:knife))
+  dairy.perform(:press(vec2(33, -5)))
+  for y in -4..=35 {
+    if 12 < y < 18 { dairy.perform(:warmer) }
+    dairy.perform(:move_to(vec2(33, F32(y))))
+    dairy.step()
+  }
+
+  expect dairy.pot.heat.dial == 37 and dairy.hand.is_pressed and not is_joined(dairy.pot)
+}
+
+test "turning the dial stops the cheesemaker, and leaves her pot as it is" {
+  var dairy = Dairy(1)
+  dairy.perform(:watch)
+  run_for(edit dairy, 120)
+  hers = copy dairy.pot
+  dairy.perform(each(Act.warmer, Act.turn_dial(33)))
+  expect dairy.maker is none and not dairy.hand.is_pressed and dairy.pot.heat.dial == 33
+  expect dairy.pot.tick == 120 and fingerprint(dairy.pot) == fingerprint(hers)
+  expect dairy.pot.rennet.drops_left == hers.rennet.drops_left
+}
+
+test "once the sieve is in, the temperature holds, and the dial doesn't even stop the cheesemaker" {
+  set_time_limit(2m)
+  var dairy = Dairy(1)
+  dairy.perform(:turn_dial(55))
+  run_for(edit dairy, 12 * 60)
+  dairy.perform(:lift)
+  dairy.maker = Maker(0)
+  for act in [Act.warmer, :cooler, :turn_dial(20)] {
+    dairy.perform(act)
+    run_for(edit dairy, 60)
+    expect (dairy.pot.heat.dial, dairy.pot.heat.degrees(), dairy.pot.heat.hottest) == (55, 44, 44)
+  }
+
+  expect dairy.maker is not none
+}

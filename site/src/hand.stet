@@ -1,5 +1,6 @@
 // The cheesemaker's hand, and what the tool in it does to the pot.
 import shading { Vec2, vec2 }
+import ./pot/heat { Degrees }
 import ./pot/knitting { is_across }
 import ./pot/pot { Pot, drifts_over, is_in_path }
 import ./pot/time { tick_seconds }
@@ -11,7 +12,20 @@ import ./rules/wake { Wake }
 pub type Tool = dropper | spoon | knife
 
 // All that anyone can do in the dairy. `watch` gives the cheesemaker the tools, or takes them back.
-pub type Act = pick_up(Tool) | move_to(Vec2) | press(Vec2) | release | lift | pour | watch
+// `warmer` and `cooler` turn the dial by one degree.
+pub type Act =
+  | pick_up(Tool)
+  | move_to(Vec2)
+  | press(Vec2)
+  | release
+  | turn_dial(Degrees)
+  | warmer
+  | cooler
+  | lift
+  | pour
+  | watch
+
+pub fn Act.turns_dial(self) -> Bool { self is :turn_dial(_) | :warmer | :cooler }
 
 const ticks_between_drops = 24
 const ticks_to_fade = 50

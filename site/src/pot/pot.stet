@@ -11,6 +11,7 @@ import ./body { Body }
 import ./droplets { Droplet }
 import ./fat { Bead }
 import ./flow { Flow }
+import ./heat { Degrees, Heat }
 import ./knitting
 import ./pieces { Pieces }
 import ./rennet { Rennet }
@@ -35,6 +36,7 @@ pub type Pot {
   pub readonly fat: Ledger,
   pub readonly web: Web,
   pub readonly flow: Flow = Flow(),
+  pub readonly heat: Heat = Heat(),
   pub readonly rennet: Rennet = Rennet(),
   pub readonly droplets: List<Droplet> = [],
   pub readonly sieve: Sieve = Sieve(),
@@ -86,7 +88,10 @@ pub type Pot {
   claim every pub method {
     if old @sieve.is_in_use() { @sieve.is_in_use() and @web.bonds == old @web.bonds }
   }
-  // Nothing but lifting sends it in.
+  // Only a tick or the dial changes the heat, and neither does once the sieve is in.
+  claim every pub method except [step, turn_dial] { @heat == old @heat }
+  claim every pub method { if old @sieve.is_in_use() { @heat == old @heat } }
+  // Nothing but lifting sends the sieve in.
   claim every pub method except [lift] { @sieve.is_in_use() == old @sieve.is_in_use() }
 
 // What the pot remembers of this batch, and the tick by which its time in curd is measured.
@@ -107,7 +112,7 @@ pub spec fn Pot.has_true_marks(self) -> Bool { knitting.are_true_marks(@web.wall
 // One tick in each tenth of a second is the search's turn.
 pub spec fn Pot.is_search_tick(self) -> Bool { @tick % (time.ticks_per_second / 10) == 2 }
 
-// No bond has formed, the sieve is out, and nothing is remembered.
+// No bond has formed, the sieve is out, nothing is remembered, and the dial and the pot are at 32.
 pub spec fn Pot.is_fresh(self) -> Bool {
   @web.bonds.is_empty()
     and not @sieve.is_in_use()
@@ -115,6 +120,7 @@ pub spec fn Pot.is_fresh(self) -> Bool {
     and not @has_been_cut
     and @curdled_since is none
     and @dripped_at is none
+    and (@heat.dial, @heat.steps, @heat.hottest) == (32, 32 * 120, 32)
 }
 
 pub fn Pot.new(seed: Int) -> Pot {
@@ -143,6 +149,13 @@ pub fn Pot.drip(edit self, hand: Vec2) {
 
   if @rennet.drops_left > 0 { @dripped_at = @tick }
   @rennet.drip(hand)
+}
+
+pub fn Pot.turn_dial(edit self, to: Degrees) {
+  claim @heat.dial == if @sieve.is_in_use() { old @heat.dial } else { to }
+  claim @heat.steps == old @heat.steps and @heat.hottest == old @heat.hottest
+
+  if not @sieve.is_in_use() { @heat.turn_dial(to) }
 }
 
 // Moves the spoon for one tick. Milk flows round it, but curd is shoved along.
@@ -277,6 +290,9 @@ pub fn Pot.step(edit self, cut: Wake? = none) {
   claim @has_been_set == (old @has_been_set or @web.is_set())
   claim if @curdled_since is some(since) { since == ((old @curdled_since) else @tick) }
 
+  // Until the sieve is in, the temperature follows the dial.
+  claim if not @sieve.is_in_use() { @heat.follows(old @heat) }
+
   // Whatever the spoon has done, each speck that's left clinging is touching its wall.
   claim @has_true_marks()
 
@@ -305,6 +321,7 @@ pub fn Pot.step(edit self, cut: Wake? = none) {
   claim if @sieve.has_drained() { @protein == old @protein and @fat == old @fat }
 
   @tick += 1
+  if not @sieve.is_in_use() { @heat.step() }
   @raise_sieve()
   @drift()
   nearby = Bins(@specks.map(speck => speck.body.at))
