@@ -32,6 +32,11 @@ pub fn Heat.degrees(self) -> Degrees {
   @steps / steps_per_degree
 }
 
+pub fn Heat.is_too_cool_to_knit(self) -> Bool { @degrees() < 25 }
+
+// How many times as fast specks turn sticky as they do at 32.
+pub fn Heat.rennet_pace(self) -> F32 { (F32(@degrees()) / usual).powi(4) }
+
 pub fn Heat.trend(self) -> Trend {
   wanted = @dial * steps_per_degree
   if @steps < wanted { :warming } else if @steps > wanted { :cooling } else { :holding }

@@ -1,5 +1,6 @@
 // Helpers for tests that make a batch.
 import shading { vec2 }
+import ./heat { Degrees }
 import ./pot { Pot }
 import ./time
 
@@ -16,9 +17,16 @@ pub fn stir_for(edit pot: Pot, seconds: Int) {
   }
 }
 
+// Turns the dial, and waits until the pot has come to it.
+pub fn bring_to(edit pot: Pot, degrees: Degrees) {
+  pot.turn_dial(degrees)
+  while pot.heat.trend() != :holding { pot.step() }
+}
+
 // A pot that has just had all its rennet stirred in.
-pub fn stirred(seed: Int) -> Pot {
+pub fn stirred(seed: Int, degrees: Degrees = 32) -> Pot {
   var pot = Pot(seed)
+  bring_to(edit pot, degrees)
   for k in 0..12 { pot.drip(vec2(3 + F32(k) * 5.5, -6)) }
   stir_for(edit pot, 6)
   pot

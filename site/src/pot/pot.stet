@@ -312,6 +312,9 @@ pub fn Pot.step(edit self, cut: Wake? = none) {
   // No bond comes back once it has gone, though its specks may join afresh.
   claim every bond in @web.bonds { (old @web.bonds).has(bond) or bond.born == @tick }
 
+  // None forms below 25.
+  claim if @heat.degrees() < 25 { every bond in @web.bonds { (old @web.bonds).has(bond) } }
+
   // None forms across the cut.
   claim every bond in @web.bonds {
     (old @web.bonds).has(bond) or not knitting.is_across(bond, cut, @points())
@@ -389,6 +392,7 @@ fn Pot.knit(edit self, nearby: Bins, cut: Wake?) {
   claim @has_been_set == (old @has_been_set or @web.is_set())
   claim @has_true_marks() and if @is_search_tick() { @web.is_set() == @web.is_spanned() }
   claim every bond in old @web.bonds { @web.bonds.has(bond) }
+  claim if @heat.degrees() < 25 { @web.bonds == old @web.bonds }
   claim every bond in @web.bonds {
     (old @web.bonds).has(bond)
       or (bond.born == @tick and not knitting.is_across(bond, cut, @points()))
@@ -396,7 +400,7 @@ fn Pot.knit(edit self, nearby: Bins, cut: Wake?) {
 
   knitting.cling(edit @web, edit @specks)
   for edit bead in @beads { bead.firm_grip(@specks) }
-  if @is_turn(1) {
+  if @is_turn(1) and not @heat.is_too_cool_to_knit() {
     knitting.knit(edit @web, @specks, @points(), nearby, cut, @tick, edit @rng)
   }
 
@@ -412,7 +416,8 @@ fn Pot.ripen(edit self, nearby: Bins) {
   if @is_turn(3) { knitting.spread_exposure(@web, edit @specks) }
   if @is_turn(4) { @weigh_protein() }
   @rennet.touch(edit @specks, nearby)
-  for index, edit speck in @specks { speck.ripen(@protein.is_in_curd(index)) }
+  rennet_pace = @heat.rennet_pace()
+  for index, edit speck in @specks { speck.ripen(@protein.is_in_curd(index), rennet_pace) }
   for index, edit bead in @beads {
     bead.update_hold(@specks, @protein, nearby)
     @fat.put(index, if bead.is_trapped() { :curd } else { :whey })

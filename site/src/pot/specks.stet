@@ -53,7 +53,7 @@ pub fn Speck.drift(edit self, flow: Flow, edit rng: Rng) {
   )
 }
 
-pub fn Speck.ripen(edit self, is_in_curd: Bool) {
+pub fn Speck.ripen(edit self, is_in_curd: Bool, rennet_pace: F32) {
   claim if old @is_in_range() { @is_in_range() }
   claim identical(@body, old @body)
 
@@ -63,7 +63,7 @@ pub fn Speck.ripen(edit self, is_in_curd: Bool) {
   if @is_lifted() { @exposure = max(@exposure, 0.35) }
   @tightness = mix(@tightness, @exposure, tick_seconds * 0.13)
   if @has_met_rennet {
-    @stickiness = min(@stickiness + tick_seconds / seconds_to_turn_sticky, 1)
+    @stickiness = min(@stickiness + tick_seconds / seconds_to_turn_sticky * rennet_pace, 1)
   }
 }
 
