@@ -53,7 +53,7 @@ pub fn stage_of(pot: Pot) -> Stage {
 
   if pot.specks.count(speck => speck.is_on_cut()) >= smallest_cut { return :cut }
   if pot.curd_share() > 0.1 { return :knitting }
-  if pot.rennet.motes.is_empty() { :milk } else { :sticky }
+  if pot.rennet.has_had_live_motes { :sticky } else { :milk }
 }
 
 fn split_of(ledger: Ledger) -> Split {

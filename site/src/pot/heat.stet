@@ -33,6 +33,7 @@ pub fn Heat.degrees(self) -> Degrees {
 }
 
 pub fn Heat.is_too_cool_to_knit(self) -> Bool { @degrees() < 25 }
+pub fn Heat.kills_rennet(self) -> Bool { @degrees() >= 50 }
 
 // How many times as fast specks turn sticky as they do at 32.
 pub fn Heat.rennet_pace(self) -> F32 { (F32(@degrees()) / usual).powi(4) }

@@ -77,6 +77,11 @@ pub type Pot {
   claim every pub method except [drip] {
     @rennet.drops_left == old @rennet.drops_left and @dripped_at == old @dripped_at
   }
+  // Only a tick makes a speck stickier, or lets rennet into the milk.
+  claim every pub method except [step] {
+    specks.are_as_sticky(@specks, old @specks) and identical(@rennet.motes, old @rennet.motes)
+  }
+  claim every pub method except [step, drip] { identical(@rennet, old @rennet) }
   // Only a tick or the spoon moves a speck.
   claim every pub method except [step, stir] {
     (every index, speck in @specks { identical(speck.body, (old @specks)[index].body) })
@@ -108,6 +113,11 @@ pub spec fn Pot.record(self) -> Record {
 
 // The spoon may shove a clinging speck off its wall, but the next tick makes this true again.
 pub spec fn Pot.has_true_marks(self) -> Bool { knitting.are_true_marks(@web.walls, @specks) }
+
+// The milk has no live rennet, and none is still at work on a speck.
+pub spec fn Pot.is_inert(self) -> Bool {
+  @rennet.motes.is_empty() and every speck in @specks { not speck.has_met_rennet }
+}
 
 // One tick in each tenth of a second is the search's turn.
 pub spec fn Pot.is_search_tick(self) -> Bool { @tick % (time.ticks_per_second / 10) == 2 }
@@ -320,6 +330,20 @@ pub fn Pot.step(edit self, cut: Wake? = none) {
     (old @web.bonds).has(bond) or not knitting.is_across(bond, cut, @points())
   }
 
+  // At 50 the pot is inert, and the only live drops are in the air. It stays inert till one lands.
+  claim if @heat.degrees() >= 50 and not @sieve.has_drained() {
+    @is_inert() and every drop in @rennet.drops { drop.is_dead or drop.at.y < 0 }
+  }
+
+  claim if old @is_inert() and not old @rennet.is_alive() { @is_inert() and not @rennet.is_alive() }
+
+  // A speck's stickiness only changes below 50, and only if live rennet has met it.
+  claim every index, speck in @specks {
+    before = (old @specks)[index]
+    (identical(speck.stickiness, before.stickiness) or (speck.has_met_rennet and @heat.degrees() < 50))
+      and if speck.has_met_rennet { before.has_met_rennet or not @rennet.motes.is_empty() }
+  }
+
   // Once the sieve has drained, the yield is final.
   claim if @sieve.has_drained() { @protein == old @protein and @fat == old @fat }
 
@@ -362,7 +386,7 @@ fn Pot.drift(edit self) {
   // Uncut curd chokes the currents, and they come back as it shrinks.
   thickness = @specks.sum(speck => speck.curdled * (1 - speck.tightness)) / F32(@specks.size)
   @flow.step(time.seconds(@tick), thickness)
-  @rennet.step(edit @flow, edit @rng)
+  @rennet.step(edit @flow, @heat.kills_rennet(), edit @rng)
   droplets.step(edit @droplets, @flow)
   for edit speck in @specks { speck.drift(@flow, edit @rng) }
   clearness = @curd_share()
@@ -415,6 +439,10 @@ fn Pot.ripen(edit self, nearby: Bins) {
 
   if @is_turn(3) { knitting.spread_exposure(@web, edit @specks) }
   if @is_turn(4) { @weigh_protein() }
+  if @heat.kills_rennet() {
+    for edit speck in @specks { speck.has_met_rennet = false }
+  }
+
   @rennet.touch(edit @specks, nearby)
   rennet_pace = @heat.rennet_pace()
   for index, edit speck in @specks { speck.ripen(@protein.is_in_curd(index), rennet_pace) }

@@ -16,7 +16,7 @@ pub const weight: u8 = 2
 const elbow_room: F32 = 1.4
 const seconds_to_turn_sticky: F32 = 13
 
-// The F32s all run from 0 to 1.
+// The F32s all run from 0 to 1. `has_met_rennet` goes back to false if that rennet is killed.
 pub data Speck {
   body: Body,
   has_met_rennet: Bool = false,
@@ -34,6 +34,14 @@ pub spec fn Speck.is_in_range(self) -> Bool {
 
 pub spec fn are_in_range(specks: [Speck]) -> Bool {
   every speck in specks { speck.is_in_range() }
+}
+
+// Rennet has done nothing to any speck since `before`.
+pub spec fn are_as_sticky(specks: [Speck], before: [Speck]) -> Bool {
+  specks.size == before.size and every index, speck in specks {
+    identical(speck.stickiness, before[index].stickiness)
+      and speck.has_met_rennet == before[index].has_met_rennet
+  }
 }
 
 // A cut face flinches at once, so that the knife leaves a line that can be seen.
