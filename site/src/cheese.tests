@@ -1,3 +1,4 @@
+import ./pot/heat { Degrees }
 import ./pot/making
 
 expect kind_of(49, 90, 40) == :crumbs
@@ -21,4 +22,39 @@ test "uncut curd weighs its solids and 7.85 times its protein in whey, and cutti
   making.dice(edit pot)
   making.run_for(edit pot, 15)
   expect wet.moisture > 75 and weigh(pot).moisture < 60 and weigh(pot).grams < wet.grams / 2
+}
+
+fn cooked(take pot: Pot, dial: Degrees, seconds: Int) -> Cheese {
+  pot.turn_dial(dial)
+  making.run_for(edit pot, seconds)
+  pot.lift()
+  making.run_for(edit pot, 12)
+  weigh(pot)
+}
+
+test "cooking dries cut curd, and above 40 it costs fat" {
+  set_time_limit(10m)
+  var pot = making.firm(each(1, 2, 3))
+  making.cut_three_times(edit pot)
+  (at_32, at_40) = (cooked(pot, 32, 40), cooked(pot, 40, 40))
+  (at_48, at_60) = (cooked(pot, 48, 40), cooked(pot, 60, 120))
+  expect at_32.kind == :gouda and 40 <= at_32.moisture <= 42
+  expect at_40.moisture <= at_32.moisture - 2 and at_40.fat_kept >= 88
+  expect at_48.kind == :alpine and 70 <= at_48.fat_kept < at_40.fat_kept
+  expect at_48.moisture < at_40.moisture
+  expect at_60.kind == :lean
+}
+
+test "heat loosens an uncut pot's grip but doesn't dry it, and the grip grows again as it cools" {
+  set_time_limit(5m)
+  var pot = making.firm(each(1, 2))
+  (moisture, grip) = (weigh(pot).moisture, pot.firmness())
+  pot.turn_dial(48)
+  making.run_for(edit pot, 40)
+  loosened = pot.firmness()
+  expect pot.web.is_set() and (weigh(pot).moisture - moisture).abs() <= 1
+  expect loosened < grip - 0.05 and pot.specks.all(speck => speck.tightness == 0)
+
+  making.bring_to(edit pot, 32)
+  expect pot.firmness() > loosened + 0.05
 }

@@ -14,6 +14,9 @@ pub const weights: List<u8> = List.filled_by(240, bead => u8([8, 12, 12, 28][bea
 const largest_radius: F32 = 0.75
 const seconds_to_grip: F32 = 22
 
+// The grip that's lost in a second, for each degree of overheat.
+const loosening: F32 = 0.0006
+
 // A trapped bead is held beside one speck of the curd, with a `grip` that grows from 0 to 1. One
 // that has been squeezed out is never caught again.
 pub type Hold = adrift | trapped(speck: Size, grip: F32) | escaped
@@ -68,9 +71,15 @@ fn Bead.caught(self, protein: [Speck], ledger: Ledger, nearby: Bins) -> Hold {
   :trapped(fence[0], 0)
 }
 
-// A grip only grows in curd that hasn't been cut, which is why it pays to wait.
-pub fn Bead.firm_grip(edit self, protein: [Speck]) {
+// A grip only grows in curd that hasn't been cut, which is why it pays to wait. In a pot that's too
+// hot it falls, cut or not.
+pub fn Bead.update_grip(edit self, protein: [Speck], overheat: Int) {
   :trapped(speck, grip) = @hold else return
+  if overheat > 0 {
+    @hold = :trapped(speck, max(grip - F32(overheat) * loosening * tick_seconds, 0))
+    return
+  }
+
   gain = saturate(1 - protein[speck].exposure * 2) * tick_seconds / seconds_to_grip
   @hold = :trapped(speck, min(grip + gain, 1))
 }

@@ -11,6 +11,9 @@ pub type Degrees = Int where lowest <= it <= highest
 // The temperature moves in steps, two to a tick as it warms and one as it cools.
 const steps_per_degree = 2 * time.ticks_per_second
 
+// By how many degrees this is too hot for the web to keep its grip on the fat.
+pub fn overheat(degrees: Degrees) -> Int { max(degrees - 40, 0) }
+
 pub type Trend = warming | holding | cooling
 
 // `hottest` is the highest that `degrees` has been.
@@ -37,6 +40,13 @@ pub fn Heat.kills_rennet(self) -> Bool { @degrees() >= 50 }
 
 // How many times as fast specks turn sticky as they do at 32.
 pub fn Heat.rennet_pace(self) -> F32 { (F32(@degrees()) / usual).powi(4) }
+
+// How hard cut curd is cooked, from 0 at 32 or less to 1 at the highest heat.
+pub fn Heat.cooking(self) -> F32 {
+  claim 0 <= result <= 1 and (result > 0) == (@degrees() > 32)
+
+  F32(max(@degrees() - usual, 0)) / (highest - usual)
+}
 
 pub fn Heat.trend(self) -> Trend {
   wanted = @dial * steps_per_degree

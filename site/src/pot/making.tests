@@ -39,8 +39,19 @@ pub fn just_set(seed: Int = 1) -> Pot {
   pot
 }
 
+// The same, twenty-five seconds later.
+pub fn firm(seed: Int) -> Pot {
+  var pot = just_set(seed)
+  run_for(edit pot, 25)
+  pot
+}
+
+pub fn cut_three_times(edit pot: Pot) {
+  for k in 1..4 { pot.cut(vec2(F32(k) * 16.5, -5), vec2(F32(k) * 16.5, 40)) }
+}
+
 // Cuts the curd into eight blocks.
 pub fn dice(edit pot: Pot) {
-  for k in 1..4 { pot.cut(vec2(F32(k) * 16.5, -5), vec2(F32(k) * 16.5, 40)) }
+  cut_three_times(edit pot)
   pot.cut(vec2(-5, 16), vec2(70, 16))
 }

@@ -95,7 +95,9 @@ pub type Pot {
   }
   // Only a tick or the dial changes the heat, and neither does once the sieve is in.
   claim every pub method except [step, turn_dial] { @heat == old @heat }
-  claim every pub method { if old @sieve.is_in_use() { @heat == old @heat } }
+  claim every pub method {
+    if old @sieve.is_in_use() { @heat == old @heat }
+  }
   // Nothing but lifting sends the sieve in.
   claim every pub method except [lift] { @sieve.is_in_use() == old @sieve.is_in_use() }
 
@@ -323,7 +325,9 @@ pub fn Pot.step(edit self, cut: Wake? = none) {
   claim every bond in @web.bonds { (old @web.bonds).has(bond) or bond.born == @tick }
 
   // None forms below 25.
-  claim if @heat.degrees() < 25 { every bond in @web.bonds { (old @web.bonds).has(bond) } }
+  claim if @heat.degrees() < 25 {
+    every bond in @web.bonds { (old @web.bonds).has(bond) }
+  }
 
   // None forms across the cut.
   claim every bond in @web.bonds {
@@ -340,7 +344,8 @@ pub fn Pot.step(edit self, cut: Wake? = none) {
   // A speck's stickiness only changes below 50, and only if live rennet has met it.
   claim every index, speck in @specks {
     before = (old @specks)[index]
-    (identical(speck.stickiness, before.stickiness) or (speck.has_met_rennet and @heat.degrees() < 50))
+    (identical(speck.stickiness, before.stickiness)
+        or (speck.has_met_rennet and @heat.degrees() < 50))
       and if speck.has_met_rennet { before.has_met_rennet or not @rennet.motes.is_empty() }
   }
 
@@ -423,7 +428,8 @@ fn Pot.knit(edit self, nearby: Bins, cut: Wake?) {
   }
 
   knitting.cling(edit @web, edit @specks)
-  for edit bead in @beads { bead.firm_grip(@specks) }
+  overheat = heat.overheat(@heat.degrees())
+  for edit bead in @beads { bead.update_grip(@specks, overheat) }
   if @is_turn(1) and not @heat.is_too_cool_to_knit() {
     knitting.knit(edit @web, @specks, @points(), nearby, cut, @tick, edit @rng)
   }
@@ -444,12 +450,22 @@ fn Pot.ripen(edit self, nearby: Bins) {
   }
 
   @rennet.touch(edit @specks, nearby)
-  rennet_pace = @heat.rennet_pace()
-  for index, edit speck in @specks { speck.ripen(@protein.is_in_curd(index), rennet_pace) }
+  (rennet_pace, cooking) = (@heat.rennet_pace(), @cooking())
+  for index, edit speck in @specks {
+    speck.ripen(@protein.is_in_curd(index), rennet_pace, cooking)
+  }
+
   for index, edit bead in @beads {
     bead.update_hold(@specks, @protein, nearby)
     @fat.put(index, if bead.is_trapped() { :curd } else { :whey })
   }
+}
+
+fn Pot.cooking(self) -> F32 {
+  // Heat doesn't dry uncut curd, or curd that's draining.
+  claim (result != 0) == (@heat.degrees() > 32 and @has_been_cut and not @sieve.is_in_use())
+
+  if @has_been_cut and not @sieve.is_in_use() { @heat.cooking() } else { 0 }
 }
 
 fn Pot.weigh_protein(edit self) {

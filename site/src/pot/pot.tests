@@ -1,7 +1,7 @@
 import random
 import shading { vec2 }
 import ../rules/chain { Bond }
-import ./making { dice, just_set, run_for, stir_for }
+import ./making { bring_to, dice, just_set, run_for, stir_for }
 
 test "milk that's left alone drifts, and stays milk" {
   var pot = Pot(1)
@@ -231,4 +231,62 @@ test "plain milk runs straight through the sieve" {
   pot.lift()
   run_for(edit pot, 12)
   expect pot.sieve.has_drained() and lifted_out(pot) == (0, 0)
+}
+
+// The same pot, as if it had been at this heat all along.
+fn heated(take pot: Pot, degrees: Degrees) -> Pot {
+  pot.heat = Heat()
+  pot.heat.turn_dial(degrees)
+  while pot.heat.trend() != :holding { pot.heat.step() }
+  pot
+}
+
+fn tightness_of(pot: Pot) -> List<F32> { pot.specks.map(speck => speck.tightness) }
+
+test "cut curd tightens faster at its faces and farther in, the more so the hotter it is above 32" {
+  set_time_limit(3m)
+  var cut = making.firm(1), faces = List<F32>(), depths = List<F32>()
+  making.cut_three_times(edit cut)
+  for degrees in [26, 32, 33, 40, 50, 60] {
+    var pot = heated(cut, degrees)
+    run_for(edit pot, 5)
+    faces.push(pot.specks.filter(speck => speck.is_on_cut()).sum(speck => speck.tightness))
+
+    // At 32, no speck ever gets tighter than it's exposed.
+    run_for(edit pot, 15)
+    depths.push(pot.specks.sum(speck => max(speck.tightness - speck.exposure, 0)))
+  }
+
+  expect faces[0] == faces[1] and [2, 3, 4, 5].all(k => faces[k] > faces[k - 1])
+  expect depths[..2] == [0, 0] and 0 < depths[3] < depths[4] < depths[5]
+}
+
+test "the grip grows up to 40, and above that it falls, faster the hotter" {
+  set_time_limit(3m)
+  var young = just_set(), gains = List<F32>()
+  run_for(edit young, 15)
+  for degrees in [32, 40, 41, 50, 60] {
+    var pot = heated(young, degrees)
+    run_for(edit pot, 3)
+    gains.push(pot.firmness() - young.firmness())
+  }
+
+  expect gains[0] > 0.1 and (gains[1] - gains[0]).abs() < 0.01
+  expect 0 > gains[2] > gains[3] > gains[4]
+}
+
+test "cooked curd drains just as it would at 32, and doesn't swell again" {
+  set_time_limit(3m)
+  var hot = making.firm(1)
+  making.cut_three_times(edit hot)
+  bring_to(edit hot, each(48, 60))
+  cooked = tightness_of(hot)
+  var mild = heated(hot, 32)
+  hot.lift()
+  mild.lift()
+  run_for(edit hot, 12)
+  run_for(edit mild, 12)
+  is_the_same = tightness_of(hot) == tightness_of(mild) and hot.fat == mild.fat
+  expect is_the_same and lifted_out(hot) == (hot.protein.in_curd, hot.fat.in_curd)
+  for index, speck in hot.specks { expect speck.tightness >= cooked[index] }
 }

@@ -23,7 +23,7 @@ pub data Speck {
   stickiness: F32 = 0,  // This rises once the speck has met rennet.
   curdled: F32 = 0,     // This rises while it's part of the curd.
   exposure: F32 = 0,    // This is 1 on a face that the knife has made, and less farther in.
-  tightness: F32 = 0,   // This rises to meet the exposure.
+  tightness: F32 = 0,   // This rises to meet the exposure, or beyond it if it's cooked.
   piece: u32 = 0,       // Specks that are joined by bonds have the same number here.
 }
 
@@ -61,15 +61,19 @@ pub fn Speck.drift(edit self, flow: Flow, edit rng: Rng) {
   )
 }
 
-pub fn Speck.ripen(edit self, is_in_curd: Bool, rennet_pace: F32) {
-  claim if old @is_in_range() { @is_in_range() }
+// `cooking` runs from 0 to 1.
+pub fn Speck.ripen(edit self, is_in_curd: Bool, rennet_pace: F32, cooking: F32) {
+  claim if old @is_in_range() and 0 <= cooking <= 1 { @is_in_range() }
   claim identical(@body, old @body)
 
   @curdled = mix(@curdled, if is_in_curd { 1 } else { 0 }, tick_seconds * 0.6)
 
   // Out of the pot, even uncut curd is pressed a little by its own weight.
   if @is_lifted() { @exposure = max(@exposure, 0.35) }
-  @tightness = mix(@tightness, @exposure, tick_seconds * 0.13)
+
+  // Cooking tightens curd faster, and deeper behind a cut face. It doesn't swell again as it cools.
+  wanted = min(@exposure * (1 + cooking * 0.6), 1)
+  @tightness = max(@tightness, mix(@tightness, wanted, tick_seconds * 0.13 * (1 + cooking)))
   if @has_met_rennet {
     @stickiness = min(@stickiness + tick_seconds / seconds_to_turn_sticky * rennet_pace, 1)
   }
