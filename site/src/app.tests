@@ -276,7 +276,7 @@ test "the notebook follows a pot of plain milk through the sieve, even with no G
   expect tab.texts(css("h2")) == ["Warm milk"]
   expect tab.texts(css(".protein span")) == ["330.0 g in the milk", "Curd 0.0 g", "Whey 330.0 g"]
   expect tab.texts(css(".fat span")) == ["360.0 g in the milk", "Curd 0.0 g", "Whey 360.0 g"]
-  expect tab.texts(css("dd")) == ["12", "0%", "–"]
+  expect tab.texts(css("dd")) == ["12", "0%", "–", "32 °C"]
 
   tab.click("Lift")
   wait(1s)

@@ -3,19 +3,29 @@ import fields
 import extra/data_table
 import ./cheese { Cheese }
 import ./maker { Recipe }
-import ./report { Report, Split }
+import ./report { Report, Split, Warning }
+
+table words_for(warning: Warning, has_drops: Bool) -> Str {
+  :too_hot     | _     => "It's hot enough to kill rennet. Turn down the heat."
+  :too_cool    | _     => "It's too cool to knit. Turn up the heat."
+  :dead_rennet | true  => "The heat killed the rennet. Drip in more."
+  :dead_rennet | false => "The heat killed the rennet, so it may never set."
+  :loosening   | _     => "The heat is loosening the fat. Turn it down."
+}
 
 fn advice(now: Report) -> Text {
+  if now.warning is some(warning) { return words_for(warning, now.drops_left > 0) }
   if now.is_slow_to_set { return "It's slow to set. Drip in more rennet." }
   match now.stage {
-    :milk => "Specks of protein drift among beads of fat. Press over the pot to drip in rennet."
+    :cool_milk | :milk | :hot_milk =>
+      "Specks of protein drift among beads of fat. Press over the pot to drip in rennet."
     :sticky => "Specks blush as they meet the rennet. Stir now, so that it reaches them all."
     :knitting => "Sticky specks are joining up, but no web spans the pot yet. Let it rest."
     :soft_set => "The blue chain runs from wall to wall. Cut now, though, and fat will slip out."
     :firm_set => "The web has a good grip on the fat. Draw the knife right through it a few times."
     :partly_cut => "It's weeping already, and won't grow much firmer. Draw the knife right through."
     :broken => "The web is in pieces and may never set. You can cut it, or lift it as it is. Stirring too long does this."
-    :cut => "The pieces tighten and squeeze out whey. Lift them when they're dry enough."
+    :cut => "The pieces tighten and squeeze out whey. Cook them gently to get more out, and lift them when they're dry enough."
     :lifting => "The sieve holds the curd. Loose specks and free fat stay in the pot."
     :weighed => now.cheese.kind.remark
   }
@@ -41,6 +51,7 @@ pub view Progress(now: Report) {
         if now.protein.curd == 0 { "–" } else { "{now.cheese.moisture}%" }
       </dd>
     </div>
+    <div><dt>"Temperature"</dt><dd>"{now.degrees} °C"</dd></div>
   </dl>
 }
 

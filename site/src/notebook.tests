@@ -1,6 +1,7 @@
 import random
 import shading { vec2 }
 import ./dairy { Dairy }
+import ./pot/heat { Degrees }
 import ./pot/time
 import ./visiting { Visit }
 
@@ -86,4 +87,107 @@ test "at every tick, she's told to add rennet just if the pot has stalled and sh
       and now.stage.title is "Turning sticky" | "Knitting"
     expect (advice(now) == slow_to_set) == (has_stalled and drops_left > 0)
   }
+}
+
+const too_hot = "It's hot enough to kill rennet. Turn down the heat."
+const too_cool = "It's too cool to knit. Turn up the heat."
+const drip_more = "The heat killed the rennet. Drip in more."
+const may_never_set = "The heat killed the rennet, so it may never set."
+const loosening = "The heat is loosening the fat. Turn it down."
+
+fn milk_at(degrees: Degrees) -> Visit {
+  var visit = Visit { dairy: Dairy(1) }
+  visit.bring_to(degrees)
+  visit
+}
+
+test "plain milk is cool below 25, and hot from 50" {
+  set_time_limit(3m)
+  expect reading(milk_at(24)) == ("Cool milk", too_cool)
+  expect reading(milk_at(25)) == reading(milk_at(32))
+    and reading(milk_at(49)) == reading(milk_at(32))
+  expect reading(milk_at(50)) == ("Hot milk", too_hot)
+}
+
+test "a dosed pot is too cool to knit at 20, and sets once it's warmed" {
+  set_time_limit(5m)
+  var visit = milk_at(20)
+  visit.drip_across()
+  visit.stir(6)
+  visit.rest(60)
+  expect reading(visit) == ("Turning sticky", too_cool)
+
+  visit.perform(:turn_dial(32))
+  visit.rest(4)
+  expect reading(visit) == ("Turning sticky", too_cool) and visit.dairy.pot.web.bonds.is_empty()
+
+  visit.rest(36)
+  expect visit.heading().starts_with("Set")
+}
+
+test "milk whose six drops were killed is still milk, and the other six set it" {
+  set_time_limit(5m)
+  var visit = milk_at(50)
+  visit.drip_across(drops: 6)
+  visit.stir(6)
+  expect reading(visit) == ("Hot milk", too_hot)
+
+  visit.bring_to(32)
+  visit.rest(60)
+  expect reading(visit) == ("Warm milk", drip_more)
+
+  // The new drops count from the moment that they leave the dropper.
+  visit.drip_across(drops: 6)
+  expect reading(visit) == reading(milk_at(32))
+  visit.stir(6)
+  expect reading(visit).1.starts_with("Specks blush") or reading(visit).1 == let_it_rest
+  visit.wait_for("Set, but soft")
+}
+
+test "milk whose twelve drops were killed may never set, and yields nothing" {
+  set_time_limit(5m)
+  var visit = milk_at(50)
+  visit.drip_across()
+  visit.stir(6)
+  visit.bring_to(32)
+  expect reading(visit) == ("Warm milk", may_never_set)
+
+  visit.perform(:lift)
+  visit.rest(12)
+  expect visit.dairy.made.map(made => (made.kind.title, made.grams)) == [("Crumbs", 0)]
+}
+
+test "a warning of the heat comes before a slow set, and a pot that's too cool before dead rennet" {
+  set_time_limit(5m)
+  var visit = Visit { dairy: Dairy(1) }
+  drip_once(edit visit)
+  visit.rest(41)
+  expect reading(visit) == ("Knitting", slow_to_set)
+
+  for (degrees, wanted) in [(50, too_hot), (49, drip_more), (25, drip_more), (24, too_cool)] {
+    visit.bring_to(degrees)
+    expect reading(visit) == ("Knitting", wanted)
+  }
+}
+
+test "above 40 a set pot is told to turn the heat down, until it's cut" {
+  set_time_limit(5m)
+  var visit = Visit(1)
+  visit.stir(6)
+  visit.wait_for("Set and firm")
+  visit.bring_to(40)
+  expect reading(visit).1.starts_with("The web has a good grip")
+
+  visit.bring_to(41)
+  expect reading(visit) == ("Set and firm", loosening)
+
+  visit.bring_to(60)
+  visit.rest(10)
+  expect reading(visit) == ("Set, but soft", loosening)
+
+  visit.cut(vec2(33, -5), vec2(33, 3))
+  expect reading(visit) == partly_cut
+
+  visit.cut(vec2(33, -5), vec2(33, 35))
+  expect visit.heading() == "Cut and weeping" and reading(visit).1.contains("Cook them")
 }

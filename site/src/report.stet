@@ -1,5 +1,6 @@
 // What the page says about the pot.
 import ./cheese { Cheese }
+import ./pot/heat { Degrees }
 import ./pot/knitting
 import ./pot/pot { Pot }
 import ./pot/time
@@ -7,7 +8,9 @@ import ./rules/chain
 import ./rules/ledger { Ledger }
 
 pub table Stage | title: Str {
+  cool_milk     | "Cool milk"
   milk          | "Warm milk"
+  hot_milk      | "Hot milk"
   sticky        | "Turning sticky"
   knitting      | "Knitting"
   soft_set      | "Set, but soft"
@@ -19,17 +22,22 @@ pub table Stage | title: Str {
   weighed       | "Weighed"
 }
 
+// What the heat is doing wrong, or has done.
+pub type Warning = too_hot | too_cool | dead_rennet | loosening
+
 // In tenths of a gram.
 pub data Split { curd: Int, whey: Int, milk: Int }
 
 // `firmness` is a percentage.
 pub data Report {
   stage: Stage,
+  warning: Warning?,
   is_slow_to_set: Bool,
   protein: Split,
   fat: Split,
   drops_left: Int,
   firmness: Int,
+  degrees: Degrees,
   cheese: Cheese,
 }
 
@@ -53,7 +61,17 @@ pub fn stage_of(pot: Pot) -> Stage {
 
   if pot.specks.count(speck => speck.is_on_cut()) >= smallest_cut { return :cut }
   if pot.curd_share() > 0.1 { return :knitting }
-  if pot.rennet.has_had_live_motes { :sticky } else { :milk }
+  if pot.rennet.has_had_live_motes { return :sticky }
+  if pot.heat.kills_rennet() { return :hot_milk }
+  if pot.heat.is_too_cool_to_knit() { :cool_milk } else { :milk }
+}
+
+fn warning_of(pot: Pot, stage: Stage) -> Warning? {
+  if stage is :soft_set | :firm_set and heat.overheat(pot.heat.degrees()) > 0 { return :loosening }
+  if stage is not :cool_milk | :milk | :hot_milk | :sticky | :knitting { return none }
+  if pot.heat.kills_rennet() { return :too_hot }
+  if pot.heat.is_too_cool_to_knit() { return :too_cool }
+  if pot.dripped_at is not none and not pot.rennet.is_alive() { :dead_rennet } else { none }
 }
 
 fn split_of(ledger: Ledger) -> Split {
@@ -93,7 +111,7 @@ pub fn Report.new(pot: Pot) -> Report {
   claim if is_in_pieces and pot.has_been_cut { result.stage == :cut }
   claim (result.stage == :broken) == (is_in_pieces and not pot.has_been_cut)
 
-  // She's told to add rennet just if she'd otherwise be told to wait, she has some left, and her
+  // It's slow to set just if she'd otherwise be told to wait, she has some left, and her
   // latest drop was at least forty seconds ago.
   claim result.is_slow_to_set
     == (result.stage is :sticky | :knitting
@@ -101,15 +119,37 @@ pub fn Report.new(pot: Pot) -> Report {
       and pot.dripped_at is some(then)
       and pot.tick - then >= 2400)
 
+  // The temperature is rounded down, and milk that has had no live rennet is headed by that figure.
+  claim result.degrees == pot.heat.steps / 120
+  spec is_milk = result.stage is :cool_milk | :milk | :hot_milk
+  claim if is_milk { not pot.rennet.has_had_live_motes }
+  claim if result.stage == :sticky { pot.rennet.has_had_live_motes }
+  claim (result.stage == :cool_milk) == (is_milk and result.degrees < 25)
+  claim (result.stage == :hot_milk) == (is_milk and result.degrees >= 50)
+
+  // She's warned of the heat in just these cases.
+  spec is_waiting = is_milk or result.stage is :sticky | :knitting
+  spec have_all_died = pot.dripped_at is not none
+    and pot.rennet.motes.is_empty()
+    and every drop in pot.rennet.drops { drop.is_dead }
+  claim (result.warning == Warning.too_hot) == (is_waiting and result.degrees >= 50)
+  claim (result.warning == Warning.too_cool) == (is_waiting and result.degrees < 25)
+  claim (result.warning == Warning.dead_rennet)
+    == (is_waiting and 25 <= result.degrees < 50 and have_all_died)
+  claim (result.warning == Warning.loosening)
+    == (result.stage is :soft_set | :firm_set and result.degrees > 40)
+
   stage = stage_of(pot)
   has_waited = pot.dripped_at is some(latest) and pot.tick - latest >= ticks_to_stall
   Report {
     stage,
+    warning: warning_of(pot, stage),
     is_slow_to_set: stage is :sticky | :knitting and pot.rennet.drops_left > 0 and has_waited,
     protein: split_of(pot.protein),
     fat: split_of(pot.fat),
     drops_left: pot.rennet.drops_left,
     firmness: (pot.firmness() * 100).to_int_clamped(0, 100),
+    degrees: pot.heat.degrees(),
     cheese: cheese.weigh(pot),
   }
 }

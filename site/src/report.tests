@@ -26,7 +26,7 @@ test "a good batch goes through every stage in order, and is never broken" {
   run_until(edit pot, :cut, edit stages)
   pot.lift()
   run_until(edit pot, :weighed, edit stages)
-  expect stages == Stage.all.filter(stage => stage != :broken)
+  expect stages == Stage.all.filter(stage => stage is not :cool_milk | :hot_milk | :broken)
 }
 
 const up_to_firm: List<Text> = [

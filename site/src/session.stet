@@ -12,7 +12,8 @@ import ./report { Report }
 import ./scene/camera
 import ./scene/scene
 
-// Figures that changed at every frame would be too quick to read, but a new stage can't wait.
+// Figures that changed at every frame would be too quick to read, but a new stage or temperature
+// can't wait.
 const ticks_between_reports = 10
 
 pub var has_gpu: Bool? = none
@@ -66,8 +67,8 @@ task play {
     for act in replace(edit @waiting_acts, []) { dairy.perform(act) }
     for _ in 0..ticks { dairy.step() }
     (@tool, @recipe) = (dairy.hand.tool, dairy.maker?.recipe)
-    is_new_stage = @latest?.stage != report.stage_of(dairy.pot)
-    if is_new_stage or dairy.pot.tick % ticks_between_reports < ticks { publish(dairy) }
+    is_news = @latest?.stage != report.stage_of(dairy.pot) or @latest?.degrees != dairy.pot.heat.degrees()
+    if is_news or dairy.pot.tick % ticks_between_reports < ticks { publish(dairy) }
     if @has_gpu == true and ticks > 0 { draw(dairy, ticks) }
   }
 }

@@ -3,17 +3,19 @@ import graph { UnionFind }
 import shading { Vec2, sin, vec2 }
 import ./dairy { Dairy }
 import ./hand { Act }
+import ./pot/heat { Degrees }
 import ./pot/pot { Pot }
 import ./pot/time
 import ./report
 
 // `headings` has each thing that the notebook has said of this batch, in order. The rest is her own
-// record of it: whether she has seen the blue chain, and the protein in the curd at each tick.
-// `ticks_unnoticed` is how long a web has spanned the pot without being called set.
+// record of it: whether she has seen the blue chain or live rennet, and the protein in the curd at
+// each tick. `ticks_unnoticed` is how long a web has spanned the pot without being called set.
 pub data Visit {
   dairy: Dairy,
   headings: List<Text> = [],
   has_seen_chain: Bool = false,
+  has_seen_live_rennet: Bool = false,
   curd_weights: List<Int> = [],
   ticks_unnoticed: Int = 0,
 }
@@ -31,6 +33,7 @@ fn Visit.step(edit self) {
   @dairy.step()
   if @headings.last() != @heading() { @headings.push(@heading()) }
   if @dairy.pot.web.span is not none { @has_seen_chain = true }
+  if not @dairy.pot.rennet.motes.is_empty() { @has_seen_live_rennet = true }
   @curd_weights.push(@dairy.pot.protein.in_curd)
   expect @fair_headings().has(@heading())
 
@@ -69,7 +72,13 @@ fn Visit.fair_headings(self) -> List<Text> {
     return if laid_bare > 0 { ["Cut and weeping"] } else { ["Broken curd"] }
   }
 
-  if laid_bare >= 20 { ["Cut and weeping"] } else { ["Warm milk", "Turning sticky", "Knitting"] }
+  if laid_bare >= 20 { return ["Cut and weeping"] }
+  if @has_seen_live_rennet { return ["Turning sticky", "Knitting"] }
+  match pot.heat.degrees() {
+    20..=24 => ["Cool milk"]
+    25..=49 => ["Warm milk"]
+    else => ["Hot milk"]
+  }
 }
 
 pub fn Visit.perform(edit self, act: Act) {
@@ -87,9 +96,15 @@ pub fn Visit.wait_for(edit self, heading: Str) {
   expect @heading() == heading
 }
 
-pub fn Visit.drip_across(edit self) {
+// Turns the dial, and waits until the pot has come to it.
+pub fn Visit.bring_to(edit self, degrees: Degrees) {
+  @perform(:turn_dial(degrees))
+  while @dairy.pot.heat.trend() != :holding { @step() }
+}
+
+pub fn Visit.drip_across(edit self, drops: Int = 12) {
   @perform(:pick_up(:dropper))
-  for k in 0..12 { @perform(:press(vec2(3 + F32(k) * 5.5, -6))) }
+  for k in 0..drops { @perform(:press(vec2(3 + F32(k) * 66 / F32(drops), -6))) }
   @perform(:release)
 }
 
