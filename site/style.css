@@ -4,7 +4,7 @@
 :root { --radius: 10px; --font-heading: "Iowan Old Style", Palatino, Georgia, serif; }
 html, body { margin: 0; background: #17120e; }
 
-main { display: grid; grid-template: minmax(0, 1fr) / minmax(0, 1fr) min(21.5rem, 42%); height: 100dvh; }
+main { display: grid; grid-template: minmax(0, 1fr) / minmax(0, 1fr) min(22.5rem, 42%); height: 100dvh; }
 
 .dairy { position: relative; container-type: inline-size; }
 .dairy canvas { position: absolute; width: 100%; height: 100%; touch-action: none; cursor: crosshair; }
@@ -52,16 +52,16 @@ main { display: grid; grid-template: minmax(0, 1fr) / minmax(0, 1fr) min(21.5rem
 .bar { height: 0.8rem; margin: 0.25rem 0; overflow: hidden; border-radius: 1rem; background: #55703c; }
 .bar div { height: 100%; background: var(--solid); transition: width 0.2s linear; }
 
-.gauges { display: flex; justify-content: space-between; }
+.gauges { display: flex; flex-wrap: wrap; justify-content: space-between; gap: 0.3rem 0.5rem; }
 .gauges dd { font: 1.5rem var(--font-heading); }
 
 .thought { margin: 0; padding-left: 0.8rem; border-left: 2px solid #f2b441; }
 .thought q { font: italic 1.05rem/1.35 var(--font-heading); }
 .thought figcaption { margin-top: 0.3rem; font-size: 0.82rem; color: #c9b99c; }
 
-.batches { max-height: 18rem; }
-.batches table { font-size: 0.82rem; }
-.batches :is(th, td) { padding-inline: 0.3rem; white-space: nowrap; }
+/* Five columns need some of the notebook's margins. */
+.batches { max-height: 18rem; margin-inline: -0.9rem; padding-inline: 0.2rem; }
+.batches :is(th, td) { padding-inline: 0.2rem; font-size: 0.76rem; white-space: nowrap; }
 
 /* In a tall window, the notebook goes under the pot. */
 @media (max-aspect-ratio: 1) {

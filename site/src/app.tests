@@ -261,8 +261,9 @@ fn expect_a_full_sieve(tab: BrowserTab) {
   filled = tab.bounding_box(css(".fat .bar div")).width / tab.bounding_box(css(".fat .bar")).width
   expect (filled - fat.0 / 360.0).abs() < 0.01
 
-  [_, cheese, grams, fat_kept] = tab.texts(css("td")) else panic("there should be one batch")
-  expect tab.texts(css("h2")) == ["{cheese}, {grams}"]
+  [_, cheese, grams, fat_kept, hottest] =
+    tab.texts(css("td")) else panic("there should be one batch")
+  expect tab.texts(css("h2")) == ["{cheese}, {grams}"] and hottest == "32 °C"
   expect 950.0 < (grams_after("", grams) else 0.0) < 1200.0
   expect fat_kept == "{(fat.0 / 3.6 + 0.001).floor().to_fixed(0)}%"
 }
@@ -283,7 +284,11 @@ test "the notebook follows a pot of plain milk through the sieve, even with no G
   expect tab.texts(css("h2")) == ["Lifting"] and tab.is_disabled("Lift")
   wait(11s)
   expect tab.texts(css("h2")) == ["Crumbs, 0 g"]
-  expect tab.texts(css("td")) == ["1", "Crumbs", "0 g", "0%"]
+  expect tab.texts(css("td")) == ["1", "Crumbs", "0 g", "0%", "32 °C"]
+  for width in [1280, 360] {
+    tab.resize(width, 800)
+    expect not tab.overflows_horizontally(css(".batches, .notebook"))
+  }
 
   tab.click("Fresh milk")
   wait(1s)

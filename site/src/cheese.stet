@@ -1,4 +1,5 @@
 // What a batch of curd weighs, and which cheese it makes.
+import ./pot/heat { Degrees }
 import ./pot/pot { Pot }
 import ./pot/specks { Speck }
 import ./rules/ledger { Ledger }
@@ -13,7 +14,22 @@ pub table Kind | title: Str      | remark: Str {
 }
 
 // `kept` figures are percentages of what the milk held, and `moisture` is one of the whole weight.
-pub data Cheese { kind: Kind, grams: Int, protein_kept: Int, fat_kept: Int, moisture: Int }
+pub data Cheese {
+  kind: Kind,
+  grams: Int,
+  protein_kept: Int,
+  fat_kept: Int,
+  moisture: Int,
+  hottest: Degrees,
+}
+
+pub fn Cheese.remark(self) -> Str {
+  if @kind == :lean and heat.overheat(@hottest) > 0 {
+    return "Heat loosened its fat. Let it grow firm, and cook it gently."
+  }
+
+  @kind.remark
+}
 
 table kind_of(protein_kept: Int, fat_kept: Int, moisture: Int) -> Kind {
   0..=49 | _      | _       => :crumbs
@@ -52,5 +68,6 @@ pub fn weigh(pot: Pot) -> Cheese {
     protein_kept,
     fat_kept,
     moisture,
+    hottest: pot.heat.hottest,
   }
 }

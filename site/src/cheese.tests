@@ -7,9 +7,19 @@ expect kind_of(50, 54, 40) == :lean
 expect [36, 37, 47, 48, 64, 65].map(moisture => kind_of(90, 55, moisture))
   == [:alpine, :gouda, :gouda, :brie, :brie, :fresh]
 
+fn remark_on(kind: Kind, hottest: Degrees) -> Text {
+  Cheese { kind, grams: 900, protein_kept: 99, fat_kept: 50, moisture: 40, hottest }.remark()
+}
+
+test remark_on {
+  :lean, 40   => "The web was too young to keep its fat. Let it grow firm first."
+  :lean, 41   => "Heat loosened its fat. Let it grow firm, and cook it gently."
+  :alpine, 60 => "Small, tight pieces make a hard cheese that will keep all winter."
+}
+
 test "plain milk yields nothing" {
   expect weigh(Pot(1))
-    == Cheese { kind: :crumbs, grams: 0, protein_kept: 0, fat_kept: 0, moisture: 0 }
+    == Cheese { kind: :crumbs, grams: 0, protein_kept: 0, fat_kept: 0, moisture: 0, hottest: 32 }
 }
 
 test "uncut curd weighs its solids and 7.85 times its protein in whey, and cutting dries it" {
@@ -42,7 +52,8 @@ test "cooking dries cut curd, and above 40 it costs fat" {
   expect at_40.moisture <= at_32.moisture - 2 and at_40.fat_kept >= 88
   expect at_48.kind == :alpine and 70 <= at_48.fat_kept < at_40.fat_kept
   expect at_48.moisture < at_40.moisture
-  expect at_60.kind == :lean
+  expect at_60.kind == :lean and at_60.remark().starts_with("Heat loosened")
+  expect [at_32, at_40, at_48, at_60].map(made => made.hottest) == [32, 40, 48, 60]
 }
 
 test "heat loosens an uncut pot's grip but doesn't dry it, and the grip grows again as it cools" {

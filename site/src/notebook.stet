@@ -27,7 +27,7 @@ fn advice(now: Report) -> Text {
     :broken => "The web is in pieces and may never set. You can cut it, or lift it as it is. Stirring too long does this."
     :cut => "The pieces tighten and squeeze out whey. Cook them gently to get more out, and lift them when they're dry enough."
     :lifting => "The sieve holds the curd. Loose specks and free fat stay in the pot."
-    :weighed => now.cheese.kind.remark
+    :weighed => now.cheese.remark()
   }
 }
 
@@ -68,7 +68,7 @@ view Balance(name: Str, split: Split, ...div) {
   </div>
 }
 
-data Batch { number: Int, cheese: Text, grams: Int, fat_kept: Int }
+data Batch { number: Int, cheese: Text, grams: Int, fat_kept: Int, hottest: Int }
 Batch is fields.Fields
 
 pub view Batches(made: List<Cheese>) {
@@ -77,13 +77,15 @@ pub view Batches(made: List<Cheese>) {
     cheese: made[k].kind.title,
     grams: made[k].grams,
     fat_kept: made[k].fat_kept,
+    hottest: made[k].hottest,
   })
 
   live columns = [
     data_table.column("number", "No.", width: 48),
-    data_table.column("cheese", "Cheese", sortable: false, width: 100),
-    data_table.column("grams", "Yield", width: 70, numeric: true),
-    data_table.column("fat_kept", "Fat kept", width: 80, numeric: true),
+    data_table.column("cheese", "Cheese", sortable: false, width: 86),
+    data_table.column("grams", "Yield", width: 54, numeric: true),
+    data_table.column("fat_kept", "Fat kept", width: 72, numeric: true),
+    data_table.column("hottest", "Hottest", width: 68, numeric: true),
   ]
   live table = data_table.table(
     @batches,
@@ -98,6 +100,7 @@ pub view Batches(made: List<Cheese>) {
       match field {
         "grams" => "{batch.grams.with_commas()} g"
         "fat_kept" => "{batch.fat_kept}%"
+        "hottest" => "{batch.hottest} °C"
         else => "{@table.cell_text(batch, field)}"
       }
     }
