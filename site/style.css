@@ -26,6 +26,12 @@ main { display: grid; grid-template: minmax(0, 1fr) / minmax(0, 1fr) min(22.5rem
 .tools button:hover:enabled { background: #ffffff18; }
 .tools button[aria-pressed="true"]:enabled { background: #f2b441; color: #241705; }
 
+.dial { display: flex; align-items: center; gap: 0.5rem; padding-inline: 0.7rem; font-weight: 500; white-space: nowrap; font-variant-numeric: tabular-nums; }
+.dial span { display: flex; align-items: center; gap: 0.3rem; }
+.dial input { flex: 1; width: 8rem; min-width: 0; height: 2rem; min-height: 0; margin: 0; touch-action: none; }
+.dial:has(:disabled) span { opacity: 0.5; }
+.dial.out-of-reach input { pointer-events: none; }
+
 .notebook {
   display: flex;
   flex-direction: column;
@@ -71,7 +77,15 @@ main { display: grid; grid-template: minmax(0, 1fr) / minmax(0, 1fr) min(22.5rem
   .stage { min-height: 6.4rem; }
 }
 
+/* The dial takes a row of its own. The top 88.6% of the picture, down to the burner, stays clear. */
+@container (max-width: 50rem) {
+  .dairy canvas { height: min(100%, (100% - 6.2rem) / 0.886); }
+  .tools { display: grid; grid-template-columns: repeat(6, auto); row-gap: 0; }
+  .dial { grid-column: 1 / -1; }
+}
+
 @container (max-width: 520px) {
   .tools { bottom: 0.4rem; gap: 0; }
   .tools button { flex-direction: column; gap: 0; padding: 0.2rem 0.65rem; font-size: 0.75rem; }
+  .dial { font-size: 0.75rem; }
 }

@@ -6,6 +6,7 @@ import widgets/tooltips { Tooltips }
 import ./hand { Act }
 import ./notebook
 import ./pointers { Pointers, Touch }
+import ./pot/heat
 import ./session
 
 const drip = Command {
@@ -19,6 +20,8 @@ const cut = Command { id: Act.pick_up(:knife), label: "Drag the knife through th
 const lift = Command { id: Act.lift, label: "Sieve out the curd, and weigh it", keys: "l" }
 const pour = Command { id: Act.pour, label: "Empty the pot, and begin again", keys: "f" }
 const watch = Command { id: Act.watch, label: "Watch the cheesemaker make a new batch", keys: "w" }
+const warmer = Command { id: Act.warmer, label: "Turn the heat up", keys: "plus" }
+const cooler = Command { id: Act.cooler, label: "Turn the heat down", keys: "-" }
 
 var pointers = Pointers()
 
@@ -30,10 +33,10 @@ view Page() {
   <main
     class="dark"
     on.keydown={
-      act = @listener.press(event, [drip, stir, cut, lift, pour, watch]) else return
+      act = @listener.press(event, [drip, stir, cut, lift, pour, watch, warmer, cooler]) else return
 
       // A key that's held repeats, and picking a tool up again would let go of it.
-      if not event.repeat { session.perform(act) }
+      if not event.repeat or act.turns_dial() { session.perform(act) }
     }
   >
     <section class="dairy">
@@ -91,6 +94,27 @@ view Toolbar() {
     <Control command={watch} aria-pressed={session.recipe is not none}>
       <Icon name={icons.eye}/>"Watch"
     </Control>
+    <Dial/>
+  </div>
+}
+
+// The browser moves a slider by itself, so no pointer may reach this one while the tool is held.
+view Dial() {
+  <div class="dial" class.out-of-reach={@pointers.is_tool_held()}>
+    <span aria-hidden="true"><Icon name={icons.flame}/>"Heat"</span>
+    <input
+      type="range"
+      aria-label="Heat"
+      aria-valuetext="{session.dial} °C"
+      data-tip="Warm the pot, or let it cool"
+      data-tip-keys="+ -"
+      min={heat.lowest}
+      max={heat.highest}
+      value={session.dial}
+      disabled={@is_lifted}
+      on.input={session.turn_dial(value)}
+    />
+    <span aria-hidden="true">"{session.dial} °C"</span>
   </div>
 }
 

@@ -367,3 +367,137 @@ test "on a phone, the tools fit and the notebook goes under the pot" {
   expect tools.x >= 0.0 and tools.x + tools.width <= 360.0 and canvas.width == 360.0
   expect tab.bounding_box(css(".stage")).y > canvas.height
 }
+
+test "on a phone, upright or on its side, the dial is on the screen and clear of the pot and flame" {
+  set_time_limit(5m)
+  (width, height) = each((360, 740), (320, 568), (740, 360), (932, 430))
+  tab = playing.open(width: width, height: height)
+  (dial, tools) = (tab.bounding_box("Heat"), tab.bounding_box(css(".tools")))
+  expect dial.x >= 0.0 and dial.x + dial.width <= F64(width) and dial.width > 100.0
+  expect dial.y + dial.height <= F64(height) and tools.y >= playing.pixel_of(tab, 33.0, 37.5).1
+}
+
+// With no GPU it's quicker. At 15 frames a second, the pot's clock would fall a little behind.
+fn open_to_read() -> BrowserTab {
+  tab = test_tabs.open_tab("/")
+  tab.set_frame_rate(20)
+  tab.click("Fresh milk")
+  wait(200ms)
+  tab
+}
+
+// The dial, and the pot's temperature.
+fn heat_of(tab: BrowserTab) -> (Text, Text) { (tab.value("Heat"), tab.texts(css("dd"))[3]) }
+
+test "the pot follows the dial up and down, and fresh milk brings both back to 32" {
+  set_time_limit(10m)
+  tab = open_to_read()
+  expect heat_of(tab) == ("32", "32 °C")
+  tab.type("Heat", "50")
+  wait(10.2s)
+  expect heat_of(tab) == ("50", "42 °C") and tab.texts(css("h2")) == ["Warm milk"]
+  expect tab.texts(css(".dial span")) == ["Heat", "50 °C"]
+  wait(8s)
+  expect heat_of(tab) == ("50", "50 °C")
+  expect tab.texts(css(".stage > *"))
+    == ["Hot milk", "It's hot enough to kill rennet. Turn down the heat."]
+
+  tab.type("Heat", "20")
+  wait(9.9s)
+  expect heat_of(tab) == ("20", "45 °C")
+  wait(50s)
+  tab.press("-")
+  wait(2s)
+  expect heat_of(tab) == ("20", "20 °C") and tab.texts(css("h2")) == ["Cool milk"]
+
+  tab.click("Fresh milk")
+  wait(100ms)
+  expect heat_of(tab) == ("32", "32 °C")
+}
+
+test "+ and - turn the dial by a degree, repeat, and take over from the cheesemaker" {
+  set_time_limit(5m)
+  tab = test_tabs.open_tab("/")
+  tab.set_frame_rate(15)
+  wait(3s)
+  expect tab.count(css("q")) == 1
+  tab.key_down("+")
+  wait(200ms)
+  expect tab.value("Heat") == "33" and tab.count(css("q")) == 0
+  expect tab.texts(css("h2")) == ["Turning sticky"]
+
+  for _ in 0..4 { tab.key_repeat("+") }
+  tab.key_up("+")
+  wait(200ms)
+  expect tab.value("Heat") == "37"
+
+  // The slider's own keys work too, and having the focus doesn't swallow the others.
+  tab.press_in("Heat", "left")
+  wait(200ms)
+  tab.key_down("-")
+  tab.key_repeat("-")
+  wait(200ms)
+  expect tab.value("Heat") == "34"
+}
+
+test "a cut goes on while + is held, and a second finger on the dial does nothing" {
+  set_time_limit(5m)
+  tab = playing.open()
+  tab.click("Cut")
+  playing.finger_down(tab, 1, 4.0, -7.0)
+  playing.finger_move(tab, 1, 14.0, -7.0)
+  tab.key_down("+")
+  tab.key_repeat("+")
+  tab.key_up("+")
+  tab.finger_down(css(".dial"), 100.0, 16.0, finger: 2)
+  tab.finger_move(css(".dial"), 200.0, 16.0, finger: 2)
+  playing.finger_move(tab, 1, 34.0, -7.0)
+  expect freshly_cut(tab, [9.0, 24.0, 45.0]) == [9.0, 24.0] and tab.value("Heat") == "34"
+
+  // Nor does it once the first is lifted, until it comes down afresh.
+  tab.finger_up(finger: 1)
+  tab.finger_move(css(".dial"), 100.0, 16.0, finger: 2)
+  tab.finger_up(finger: 2)
+  wait(200ms)
+  expect tab.value("Heat") == "34"
+
+  tab.finger_down(css(".dial"), 100.0, 16.0, finger: 2)
+  tab.finger_move(css(".dial"), 400.0, 16.0, finger: 2)
+  wait(200ms)
+  expect tab.value("Heat") == "60"
+}
+
+test "the dial ignores the mouse while a finger has the tool, and a finger while the mouse has it" {
+  set_time_limit(5m)
+  tab = playing.open()
+  if each(true, false) {
+    playing.finger_down(tab, 1, 20.0, -6.0)
+    tab.point_at(css(".dial"), 200.0, 16.0)
+    tab.pointer_down()
+    tab.pointer_up()
+  } else {
+    playing.point_at(tab, 20.0, -6.0)
+    tab.pointer_down()
+    tab.tap(css(".dial"))
+  }
+
+  wait(5s)
+  expect tab.value("Heat") == "32" and tab.texts(css("dd"))[0] == "0"
+}
+
+test "a pot that's lifted as it warms holds its heat, and the dial is disabled until fresh milk" {
+  set_time_limit(5m)
+  tab = open_to_read()
+  tab.type("Heat", "55")
+  wait(12.4s)
+  tab.press_in("Heat", "l")
+  wait(200ms)
+  tab.press("+")
+  wait(12s)
+  expect tab.is_disabled("Heat") and heat_of(tab) == ("55", "44 °C")
+  expect tab.texts(css("td")) == ["1", "Crumbs", "0 g", "0%", "44 °C"]
+
+  tab.press("f")
+  wait(200ms)
+  expect tab.is_enabled("Heat") and heat_of(tab) == ("32", "32 °C")
+}

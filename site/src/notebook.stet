@@ -111,7 +111,7 @@ pub view Thought(recipe: Recipe) {
   <figure class="thought">
     <q>{recipe.thought}</q>
     <figcaption>
-      "The cheesemaker is at work. Touch the pot or pick a tool to take over."
+      "The cheesemaker is at work. Touch the pot, pick a tool or turn the dial to take over."
     </figcaption>
   </figure>
 }

@@ -10,6 +10,8 @@ pub type Pointers { pressing: Int? = none }
 
 pub fn Pointers.new() -> Pointers { Pointers {} }
 
+pub fn Pointers.is_tool_held(self) -> Bool { @pressing is not none }
+
 // Whether another pointer than the one with this id has the tool.
 pub fn Pointers.is_kept_from(self, id: Int) -> Bool { @pressing is some(holder) and holder != id }
 

@@ -7,6 +7,7 @@ import ./cheese { Cheese }
 import ./dairy { Dairy }
 import ./hand { Act, Tool }
 import ./maker { Recipe }
+import ./pot/heat { Degrees }
 import ./pot/time
 import ./report { Report }
 import ./scene/camera
@@ -18,6 +19,7 @@ const ticks_between_reports = 10
 
 pub var has_gpu: Bool? = none
 pub var tool = Tool.dropper
+pub var dial: Degrees = heat.usual
 pub var recipe: Recipe? = none
 pub var latest: Report? = none
 pub var made: List<Cheese> = []
@@ -30,6 +32,12 @@ pub fn draw_on(canvas: HTMLCanvasElement) { @screen = canvas }
 
 // The act is performed at the next frame.
 pub fn perform(act: Act) { @waiting_acts.push(act) }
+
+// `dial` can't wait for the next frame, or the slider would be put back under the pointer.
+pub fn turn_dial(to: Degrees) {
+  @dial = to
+  perform(:turn_dial(to))
+}
 
 // The place in the dairy that's under a pointer on the canvas.
 pub fn place_of(event: PointerEvent) -> Vec2 {
@@ -66,7 +74,7 @@ task play {
 
     for act in replace(edit @waiting_acts, []) { dairy.perform(act) }
     for _ in 0..ticks { dairy.step() }
-    (@tool, @recipe) = (dairy.hand.tool, dairy.maker?.recipe)
+    (@tool, @dial, @recipe) = (dairy.hand.tool, dairy.pot.heat.dial, dairy.maker?.recipe)
     is_news = @latest?.stage != report.stage_of(dairy.pot) or @latest?.degrees != dairy.pot.heat.degrees()
     if is_news or dairy.pot.tick % ticks_between_reports < ticks { publish(dairy) }
     if @has_gpu == true and ticks > 0 { draw(dairy, ticks) }
