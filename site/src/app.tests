@@ -501,3 +501,65 @@ test "a pot that's lifted as it warms holds its heat, and the dial is disabled u
   wait(200ms)
   expect tab.is_enabled("Heat") and heat_of(tab) == ("32", "32 °C")
 }
+
+fn is_flame(color: TestColor) -> Bool { color.b > 200 }
+fn is_red(color: TestColor) -> Bool { color.r > 200 and color.g < 100 }
+fn is_dark_gray(color: TestColor) -> Bool { color.r < 140 and (color.r - color.b).abs() < 15 }
+
+// How many of the twenty jets reach up to this depth.
+fn jets_at(tab: BrowserTab, y: F64) -> Int {
+  colors_along(tab, (14.0, y), (52.0, y), 20).count(is_flame)
+}
+
+// Whether the thermometer's column is just short of, and just past, the mark for these degrees.
+fn column_near(tab: BrowserTab, degrees: F64) -> List<Bool> {
+  [degrees - 2.0, degrees + 2.0].map(
+    mark => is_red(color_at(tab, 62.5, 8.0 - (mark - 20.0) * 0.35))
+  )
+}
+
+// The wall over the pot is a dark blue, so it has little red unless there's steam in front of it.
+fn steamy_places(tab: BrowserTab) -> Int {
+  colors_along(tab, (30.0, -5.5), (58.0, -5.5), 20).count(color => color.r > 70)
+}
+
+test "the flame, the thermometer and the steam show the heat" {
+  set_time_limit(10m)
+  tab = playing.open()
+  look_after(tab, 0s)
+  expect (jets_at(tab, 37.0), jets_at(tab, 34.8), steamy_places(tab)) == (20, 0, 0)
+  expect column_near(tab, 32.0) == [true, false]
+
+  tab.type("Heat", "40")
+  look_after(tab, 1s)
+  expect jets_at(tab, 34.8) > 10
+  look_after(tab, 8s)
+  expect (jets_at(tab, 37.0), jets_at(tab, 34.8), steamy_places(tab)) == (20, 0, 0)
+  expect column_near(tab, 40.0) == [true, false]
+
+  tab.type("Heat", "42")
+  look_after(tab, 3s)
+  expect steamy_places(tab) > 3
+
+  tab.type("Heat", "20")
+  look_after(tab, 0s)
+  expect jets_at(tab, 37.0) == 0
+
+  // The sieve holds the temperature, wherever the dial is.
+  tab.click("Lift")
+  look_after(tab, 0s)
+  expect (jets_at(tab, 37.0), jets_at(tab, 34.8)) == (20, 0)
+}
+
+test "dead rennet is gray, and doesn't stain the milk" {
+  set_time_limit(10m)
+  tab = playing.open()
+  tab.type("Heat", "50")
+  look_after(tab, 19s)
+  expect not colors_along(tab, (50.0, 1.0), (50.0, 7.0), 30).any(is_dark_gray)
+
+  playing.drag(tab, [(50.0, -6.0)])
+  look_after(tab, 700ms)
+  down = colors_along(tab, (50.0, 1.0), (50.0, 7.0), 30)
+  expect down.any(is_dark_gray) and not down.any(is_crimson)
+}

@@ -75,7 +75,8 @@ task play {
     for act in replace(edit @waiting_acts, []) { dairy.perform(act) }
     for _ in 0..ticks { dairy.step() }
     (@tool, @dial, @recipe) = (dairy.hand.tool, dairy.pot.heat.dial, dairy.maker?.recipe)
-    is_news = @latest?.stage != report.stage_of(dairy.pot) or @latest?.degrees != dairy.pot.heat.degrees()
+    is_news =
+      @latest?.stage != report.stage_of(dairy.pot) or @latest?.degrees != dairy.pot.heat.degrees()
     if is_news or dairy.pot.tick % ticks_between_reports < ticks { publish(dairy) }
     if @has_gpu == true and ticks > 0 { draw(dairy, ticks) }
   }

@@ -11,7 +11,7 @@ import ./body { Body }
 import ./droplets { Droplet }
 import ./fat { Bead }
 import ./flow { Flow }
-import ./heat { Degrees, Heat }
+import ./heat { Degrees, Heat, Trend }
 import ./knitting
 import ./pieces { Pieces }
 import ./rennet { Rennet }
@@ -287,6 +287,11 @@ pub fn Pot.lift(edit self) {
 
 // How much of the protein is in the curd, from 0 to 1.
 pub fn Pot.curd_share(self) -> F32 { F32(@protein.in_curd) / F32(@protein.in_milk) }
+
+// Which way the temperature is going.
+pub fn Pot.trend(self) -> Trend {
+  if @sieve.is_in_use() { :holding } else { @heat.trend() }
+}
 
 // How well the web grips the fat, from 0 to 1.
 pub fn Pot.firmness(self) -> F32 { @beads.sum(bead => bead.grip()) / F32(@beads.size) }

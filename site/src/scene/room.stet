@@ -1,5 +1,6 @@
 // Draws the dairy behind the pot: a tiled wall, a shelf, and a stove on a bench.
 import shading { Rgb, Vec2, abs, cos, exp, floor, fract, noise, rgb, sin, smoothstep, vec2 }
+import ../pot/heat { Trend }
 import ../pot/vessel
 import ./camera { View }
 import ./shapes
@@ -9,20 +10,27 @@ const bench_y: F32 = 38.5
 const middle = vessel.width / 2
 const tile_size: F32 = 7.5
 
-pub fn color_at(at: Vec2, view: View) -> Rgb {
+// How high the burner is turned.
+pub table flame_for(trend: Trend) -> F32 {
+  :cooling => 0
+  :holding => 1
+  :warming => 2
+}
+
+pub fn color_at(at: Vec2, flame: F32, view: View) -> Rgb {
   shelf = shapes.box(at, vec2(middle, shelf_y + 0.6), vec2(34, 0.6), 0.2)
   furnished = (tiles(at) * wall_shadows(at))
     .mix(wood(at) * 0.45, view.cover(brackets(at)))
     .mix(wood(at) * (1 + smoothstep(0.35, 0, at.y - shelf_y)), view.cover(shelf))
     .mix(bench(at), view.cover(bench_y - at.y))
     .mix(rgb(0.012, 0.012, 0.015), view.cover(trivet(at)))
-  furnished * lamplight(at) + flames(at, view.seconds)
+  furnished * lamplight(at, flame)
 }
 
-fn lamplight(at: Vec2) -> Rgb {
+fn lamplight(at: Vec2, flame: F32) -> Rgb {
   lamp = exp(-(at - vec2(12, -16)).length_squared() / 2600)
   stove = exp(-((at - vec2(middle, 37)) / vec2(30, 5)).length_squared())
-  rgb(0.2, 0.26, 0.34) + rgb(1.5, 1.15, 0.75) * lamp + rgb(0.7, 0.6, 0.7) * stove
+  rgb(0.2, 0.26, 0.34) + rgb(1.5, 1.15, 0.75) * lamp + rgb(0.7, 0.6, 0.7) * (stove * flame)
 }
 
 // Glazed tiles, each a little different, with a flower painted where four of them meet.
@@ -71,11 +79,16 @@ fn trivet(at: Vec2) -> F32 {
   min(foot, shapes.box(local, vec2(0, bench_y - 0.4), vec2(21, 0.6), 0.4))
 }
 
-fn flames(at: Vec2, seconds: F32) -> Rgb {
+// The light that the flames add. Tall ones lick the pot's copper, but stop short of the milk.
+pub fn flames(at: Vec2, height: F32, seconds: F32) -> Rgb {
   jet = floor((at.x - middle) / 2)
-  if abs(jet + 0.5) > 10 or abs(at.y - 36) > 1.5 { return rgb(0, 0, 0) }
-  up = (37.5 - at.y) / (1.7 + noise(vec2(jet * 3, seconds * 5)) * 1.2)
+  if height == 0 or abs(jet + 0.5) > 10 or at.y > 37.5 or at.y < vessel.depth {
+    return rgb(0, 0, 0)
+  }
+
+  up = (37.5 - at.y) / ((1.7 + noise(vec2(jet * 3, seconds * 5)) * 1.2) * height)
   across = fract((at.x - middle) / 2) - 0.5 + sin(seconds * 6 + jet * 2) * up * 0.05
-  flame = smoothstep(0.08, -0.12, abs(across) - 0.3 * cos(min(up, 1.5) * 2.1 - 0.5))
+  flame =
+    smoothstep(0.08, -0.12, abs(across) - (0.2 + height * 0.1) * cos(min(up, 1.5) * 2.1 - 0.5))
   rgb(0.08, 0.3, 1).mix(rgb(1, 0.45, 0.12), smoothstep(0.45, 1, up)) * flame
 }

@@ -13,7 +13,9 @@ import ./milk
 import ./room
 import ./shelf
 import ./solids
+import ./steam
 import ./swirls
+import ./thermometer
 import ./tools
 
 // `elapsed` is the seconds since the last frame.
@@ -31,11 +33,13 @@ pub fn draw(canvas: HTMLCanvasElement, dairy: Dairy, shown: Camera2d, elapsed: F
   speck_map = milk.map_specks(edit frame, protein, looseness, view)
   curd_map = curd.map_body(edit frame, protein, view)
   swirl_map = swirls.advance(edit frame, pot, view.seconds, elapsed)
+  flame = room.flame_for(pot.trend())
   frame.render_to_screen(black, (edit pass) => {
     pass.camera = shown
     pass.fill(pixel => {
       at = pixel.position_2d()
-      empty_pot = copper.paint(room.color_at(at, view), at, view)
+      empty_pot = copper.paint(room.color_at(at, flame, view), at, view)
+        + room.flames(at, flame, view.seconds)
       milk.paint(empty_pot, at, speck_map.sample(pixel.uv), swirls.read(swirl_map, at), view)
     })
 
@@ -48,6 +52,8 @@ pub fn draw(canvas: HTMLCanvasElement, dairy: Dairy, shown: Camera2d, elapsed: F
     solids.draw_specks(edit pass, protein, view)
     solids.draw_fat(edit pass, pot.beads, view)
     curd.draw_span(edit pass, pot, view)
+    steam.draw(edit pass, pot.heat, view)
+    thermometer.draw(edit pass, pot.heat, view)
     tools.draw(edit pass, dairy.hand, pot.rennet, view)
   })
 }

@@ -15,7 +15,7 @@ pub fn read(map: Texture, at: Vec2) -> Rgba { map.sample(at / size) }
 // `elapsed` is the seconds since the last frame.
 pub fn advance(edit frame: Frame, pot: Pot, seconds: F32, elapsed: F32) -> Texture {
   velocities = gpu.Buffer.of(pot.flow.velocities)
-  stain_kept: F32 = if pot.rennet.motes.is_empty() { 0 } else { exp(elapsed * -0.9) }
+  stain_kept: F32 = if pot.rennet.has_had_live_motes { exp(elapsed * -0.9) } else { 0 }
   frame.render_to_persistent_texture(0, 528, 264, (edit pass, before) => {
     pass.camera = Camera2d { top_left: Vec2.zero(), size }
     pass.fill_with_alpha(:replace, pixel => {

@@ -8,6 +8,7 @@ import ./camera { View }
 import ./shapes
 
 const rennet_color = rgb(0.75, 0.03, 0.22)
+const dead_color = rgb(0.09, 0.085, 0.08)
 
 // `turn` is the direction of the tool's own x axis.
 data Pose { tip: Vec2, turn: Vec2 }
@@ -110,25 +111,38 @@ fn draw_strokes(edit pass: RenderPass, strokes: [Stroke], view: View) {
   )
 }
 
-// The motes fade from sight as they run out of loose specks to work on.
+// The motes fade from sight as they run out of loose specks to work on. Dead ones are gray
+// crosses.
 pub fn draw_rennet(edit pass: RenderPass, agent: Rennet, looseness: F32, view: View) {
+  opacity = min(0.1 + looseness * 2, 1)
+  pass.draw_quads(
+    gpu.Buffer.of(agent.dead_motes),
+    :alpha,
+    mote => Quad.square(mote.at, 0.6),
+    (pixel, mote) => dead_color.with_alpha(
+      view.cover(
+        shapes.rod((pixel.position_2d() - mote.at).abs(), Vec2.zero(), vec2(0.24, 0.24), 0.08)
+      ) * opacity
+    ),
+  )
   pass.draw_quads(
     gpu.Buffer.of(agent.motes),
     :alpha,
     mote => Quad.square(mote.at, 0.4),
     (pixel, mote) => rennet_color.with_alpha(
-      view.cover((pixel.position_2d() - mote.at).length() - 0.14) * min(0.1 + looseness * 2, 1)
+      view.cover((pixel.position_2d() - mote.at).length() - 0.14) * opacity
     ),
   )
   pass.draw_quads(
-    gpu.Buffer.of(agent.drops.map(drop => drop.at)),
+    gpu.Buffer.of(agent.drops),
     :alpha,
-    at => Quad.square(at, 1.5),
-    (pixel, at) => drop_color(pixel.position_2d() - at, view),
+    drop => Quad.square(drop.at, 1.5),
+    (pixel, drop) => drop_color(pixel.position_2d() - drop.at, drop.is_dead, view),
   )
 }
 
-fn drop_color(at: Vec2, view: View) -> Rgba {
+fn drop_color(at: Vec2, is_dead: Bool, view: View) -> Rgba {
   outline = shapes.rod(at, Vec2.zero(), vec2(0, -1.3), 0.6 * smoothstep(-1.5, 0.1, at.y))
-  rennet_color.mix(white, shapes.ball_light(at * 2).powi(12) * 0.8).with_alpha(view.cover(outline))
+  color = if is_dead { dead_color } else { rennet_color }
+  color.mix(white, shapes.ball_light(at * 2).powi(12) * 0.8).with_alpha(view.cover(outline))
 }
