@@ -225,15 +225,30 @@ test "a batch is recorded once, when it has drained, and fresh milk starts anoth
   expect dairy.pot.rennet.drops_left == 12 and not dairy.pot.sieve.is_in_use()
 }
 
-test "left to herself, the cheesemaker makes a different cheese with each recipe" {
+test "left to herself, the cheesemaker makes a different cheese with each of her first five recipes" {
   set_time_limit(5m)
   (batches, wanted) = each((0, "gouda"), (1, "lean"), (2, "alpine"), (3, "brie"), (4, "fresh"))
   var dairy = Dairy(batches)
   dairy.made = List.filled(batches, cheese.weigh(dairy.pot))
   dairy.perform(:watch)
   while dairy.on_shelf().size == batches { dairy.step() }
-  expect dairy.made[batches].kind.name == wanted
-  expect dairy.pot.tick == 1 and dairy.maker?.recipe == maker.Recipe.all[(batches + 1) % 5]
+  expect dairy.made[batches].kind.name == wanted and dairy.made[batches].hottest == 32
+  expect dairy.pot.tick == 1 and dairy.maker?.recipe == maker.Recipe.all[batches + 1]
+}
+
+test "for her sixth batch she cuts three times and cooks an Alpine, and her seventh begins at 32" {
+  set_time_limit(5m)
+  var dairy = Dairy(each(1, 2, 3)), cuts = 0
+  dairy.made = List.filled(5, cheese.weigh(dairy.pot))
+  dairy.perform(:watch)
+  while dairy.on_shelf().size == 5 {
+    was_cutting = dairy.hand.wake is not none
+    dairy.step()
+    if dairy.hand.wake is not none and not was_cutting { cuts += 1 }
+  }
+
+  expect cuts == 3 and dairy.made[5].kind == :alpine and dairy.made[5].hottest > 40
+  expect dairy.maker?.recipe == maker.Recipe.patient and dairy.pot.heat == heat.Heat()
 }
 
 test "a visitor's pointer doesn't disturb her, but a press takes over" {

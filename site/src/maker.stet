@@ -2,18 +2,20 @@
 // powers that a visitor lacks, since all that she does is an Act.
 import shading { Vec2, sin, smoothstep, vec2 }
 import ./hand { Act }
+import ./pot/heat { Degrees }
 import ./pot/pot { Pot }
 import ./pot/time
 import ./pot/vessel
 
-// She cuts into `columns` and `rows` once the pot is set and this firm, and lifts after `rest`
-// seconds.
-pub table Recipe | firmness: F32 | columns: Int | rows: Int | rest: F32 | thought: Str {
-  patient        | 0.9           | 4            | 2         | 7         | "I'll let it grow firm, and then cut it into blocks."
-  hasty          | 0.25          | 4            | 2         | 10        | "Why wait? I'll cut this one soon after it sets."
-  fine           | 0.95          | 7            | 3         | 20        | "Patience again, and this time the smallest pieces I can."
-  coarse         | 0.9           | 3            | 1         | 6         | "What if I cut it only twice?"
-  uncut          | 0.9           | 1            | 1         | 0         | "And what if I don't cut it at all?"
+// She cuts into `columns` and `rows` once the pot is set and this firm, turns the dial if she
+// means to cook it, and lifts after `rest` seconds.
+pub table Recipe | firmness: F32 | columns: Int | rows: Int | rest: F32 | cook_at: Degrees? | thought: Str {
+  patient        | 0.9           | 4            | 2         | 7         | none              | "I'll let it grow firm, and then cut it into blocks."
+  hasty          | 0.25          | 4            | 2         | 10        | none              | "Why wait? I'll cut this one soon after it sets."
+  fine           | 0.95          | 7            | 3         | 20        | none              | "Patience again, and this time the smallest pieces I can."
+  coarse         | 0.9           | 3            | 1         | 6         | none              | "What if I cut it only twice?"
+  uncut          | 0.9           | 1            | 1         | 0         | none              | "And what if I don't cut it at all?"
+  cooked         | 0.95          | 4            | 1         | 36        | 46                | "Only three cuts this time. I'll turn up the flame, and cook it dry."
 }
 
 // Times are in seconds.
@@ -66,7 +68,9 @@ fn tasks_for(recipe: Recipe) -> List<Task> {
   tasks += stroke(vec2(5, -7), vec2(vessel.width - 5, -7), 4.5) + stirring(5, 2)
   tasks.push(:wait_for_set(recipe.firmness))
   if recipe.columns > 1 {
-    tasks += cutting(recipe) + [:pause(recipe.rest * 0.6)] + stirring(recipe.rest * 0.4, 0.7)
+    tasks += cutting(recipe)
+    if recipe.cook_at is some(degrees) { tasks.push(:act(:turn_dial(degrees))) }
+    tasks += [:pause(recipe.rest * 0.6)] + stirring(recipe.rest * 0.4, 0.7)
   }
 
   tasks + [:act(:lift), :pause(17), :act(:pour)]
