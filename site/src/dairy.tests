@@ -409,3 +409,44 @@ test "once the sieve is in, the temperature holds, and the dial doesn't even sto
 
   expect dairy.maker is not none
 }
+
+// The rules of heat, from one tick to the next.
+fn expect_lawful_heat(before: Pot, after: Pot) {
+  degrees = after.heat.degrees()
+  if degrees < 25 { expect after.web.bonds.all(bond => bond.born < after.tick) }
+  for k, speck in after.specks {
+    was = before.specks[k]
+    expect speck.stickiness >= was.stickiness and speck.tightness >= was.tightness
+    if speck.stickiness > was.stickiness {
+      expect degrees < 50 and not after.rennet.motes.is_empty()
+    }
+
+    // The specks are binned before the tick's bonds and collisions shift them.
+    if speck.has_met_rennet and not was.has_met_rennet {
+      expect after.rennet.motes.any(mote => (mote.at - speck.body.at).length() < 3)
+    }
+  }
+}
+
+// The dial swings between its ends, so that the pot is chilled or scalded partway through.
+test "after rough handling at any heat, the rules have held and the sieve has just the curd" {
+  set_time_limit(10m)
+  (seed, dials) = each((1, [20, 60, 40]), (2, [60, 20, 45]), (3, [45, 60, 60]), (4, [36, 20, 20]))
+  var dairy = Dairy(seed), rng = random.new(seed)
+  for turn in 0..640 {
+    if turn is 0 | 170 | 340 { dairy.perform(:turn_dial(dials[turn / 170])) }
+    dairy.perform(if turn == 510 { :lift } else { random_act(edit rng) })
+    for _ in 0..7 {
+      before = copy dairy.pot
+      dairy.step()
+      expect_lawful_heat(before, dairy.pot)
+    }
+
+    expect_sound(dairy.pot)
+  }
+
+  pot = dairy.pot
+  expect pot.protein.in_curd > 0 and dairy.made == [cheese.weigh(pot)]
+  for k, speck in pot.specks { expect (speck.body.at.y < -6.5) == pot.protein.is_in_curd(k) }
+  for k, bead in pot.beads { expect (bead.body.at.y < -6.5) == pot.fat.is_in_curd(k) }
+}

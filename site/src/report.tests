@@ -2,6 +2,7 @@ import random
 import shading { vec2 }
 import ./pot/making
 import ./visiting { Visit }
+import ./dairy
 
 // Runs the pot until it reaches a stage, and notes each stage that it goes through.
 fn run_until(edit pot: Pot, goal: Stage, edit stages: List<Stage>) {
@@ -130,6 +131,25 @@ test "wherever and however slowly a set pot is cut right through, it stays cut" 
       visit.rest(5)
       expect visit.headings == ["Cut and weeping"]
     }
+  }
+}
+
+test "a pot that's cut right through stays cut, whether it's chilled, warm or scalding" {
+  set_time_limit(10m)
+  (seed, dosed_at, dial) = each((1, 26, 20), (2, 40, 40), (3, 49, 49), (4, 45, 60))
+  var uncut = Visit { dairy: dairy.Dairy(seed) }
+  uncut.bring_to(dosed_at)
+  uncut.drip_across()
+  uncut.stir(6)
+  uncut.wait_for("Set, but soft")
+  uncut.perform(:turn_dial(dial))
+  uncut.rest(2)
+  for (x, ticks) in [(15, 42), (33, 300), (51, 600)] {
+    var visit = copy uncut
+    visit.cut(vec2(F32(x), -5), vec2(F32(x), 35), ticks: ticks)
+    visit.headings = [visit.heading()]
+    visit.rest(5)
+    expect visit.headings == ["Cut and weeping"]
   }
 }
 
