@@ -9,13 +9,14 @@ import ./pot/vessel
 
 // She cuts into `columns` and `rows` once the pot is set and this firm, turns the dial if she
 // means to cook it, and lifts after `rest` seconds.
-pub table Recipe | firmness: F32 | columns: Int | rows: Int | rest: F32 | cook_at: Degrees? | thought: Str {
-  patient        | 0.9           | 4            | 2         | 7         | none              | "I'll let it grow firm, and then cut it into blocks."
-  hasty          | 0.25          | 4            | 2         | 10        | none              | "Why wait? I'll cut this one soon after it sets."
-  fine           | 0.95          | 7            | 3         | 20        | none              | "Patience again, and this time the smallest pieces I can."
-  coarse         | 0.9           | 3            | 1         | 6         | none              | "What if I cut it only twice?"
-  uncut          | 0.9           | 1            | 1         | 0         | none              | "And what if I don't cut it at all?"
-  cooked         | 0.95          | 4            | 1         | 36        | 46                | "Only three cuts this time. I'll turn up the flame, and cook it dry."
+pub table Recipe | firmness: F32 | columns: Int | rows: Int | rest: F32 | cook_at: Degrees?
+    | thought: Str {
+  patient | 0.9  | 4 | 2 | 7  | none | "I'll let it grow firm, and then cut it into blocks."
+  hasty   | 0.25 | 4 | 2 | 10 | none | "Why wait? I'll cut this one soon after it sets."
+  fine    | 0.95 | 7 | 3 | 20 | none | "Patience again, and this time the smallest pieces I can."
+  coarse  | 0.9  | 3 | 1 | 6  | none | "What if I cut it only twice?"
+  uncut   | 0.9  | 1 | 1 | 0  | none | "And what if I don't cut it at all?"
+  cooked  | 0.95 | 4 | 1 | 36 | 46   | "Only three cuts this time. I'll turn up the flame, and cook it dry."
 }
 
 // Times are in seconds.

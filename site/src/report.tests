@@ -1,8 +1,8 @@
 import random
 import shading { vec2 }
+import ./dairy { Dairy }
 import ./pot/making
 import ./visiting { Visit }
-import ./dairy
 
 // Runs the pot until it reaches a stage, and notes each stage that it goes through.
 fn run_until(edit pot: Pot, goal: Stage, edit stages: List<Stage>) {
@@ -137,7 +137,7 @@ test "wherever and however slowly a set pot is cut right through, it stays cut" 
 test "a pot that's cut right through stays cut, whether it's chilled, warm or scalding" {
   set_time_limit(10m)
   (seed, dosed_at, dial) = each((1, 26, 20), (2, 40, 40), (3, 49, 49), (4, 45, 60))
-  var uncut = Visit { dairy: dairy.Dairy(seed) }
+  var uncut = Visit { dairy: Dairy(seed) }
   uncut.bring_to(dosed_at)
   uncut.drip_across()
   uncut.stir(6)

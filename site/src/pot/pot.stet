@@ -339,19 +339,18 @@ pub fn Pot.step(edit self, cut: Wake? = none) {
     (old @web.bonds).has(bond) or not knitting.is_across(bond, cut, @points())
   }
 
-  // At 50 the pot is inert, and the only live drops are in the air. It stays inert till one lands.
-  claim if @heat.degrees() >= 50 and not @sieve.has_drained() {
-    @is_inert() and every drop in @rennet.drops { drop.is_dead or drop.at.y < 0 }
+  // At 50 the pot is inert, and it stays inert until a live drop lands.
+  claim if @heat.degrees() >= 50 {
+    @rennet.is_scalded() and if not @sieve.has_drained() { @is_inert() }
   }
 
-  claim if old @is_inert() and not old @rennet.is_alive() { @is_inert() and not @rennet.is_alive() }
+  claim if not old @rennet.is_alive() { not @rennet.is_alive() }
+  claim if old @is_inert() and @rennet.motes.is_empty() { @is_inert() }
+  claim specks.are_only_renneted(@specks, old @specks, not @rennet.motes.is_empty())
 
-  // A speck's stickiness only changes below 50, and only if live rennet has met it.
-  claim every index, speck in @specks {
-    before = (old @specks)[index]
-    (identical(speck.stickiness, before.stickiness)
-        or (speck.has_met_rennet and @heat.degrees() < 50))
-      and if speck.has_met_rennet { before.has_met_rennet or not @rennet.motes.is_empty() }
+  // So no speck's stickiness changes at 50 or more, or in a pot that's left inert.
+  claim if @heat.degrees() >= 50 or @is_inert() {
+    every index, speck in @specks { identical(speck.stickiness, (old @specks)[index].stickiness) }
   }
 
   // Once the sieve has drained, the yield is final.
@@ -393,6 +392,10 @@ fn Pot.raise_sieve(edit self) {
 }
 
 fn Pot.drift(edit self) {
+  claim specks.are_as_sticky(@specks, old @specks)
+  claim if @heat.degrees() >= 50 { @rennet.is_scalded() }
+  claim if not old @rennet.is_alive() { not @rennet.is_alive() }
+
   // Uncut curd chokes the currents, and they come back as it shrinks.
   thickness = @specks.sum(speck => speck.curdled * (1 - speck.tightness)) / F32(@specks.size)
   @flow.step(time.seconds(@tick), thickness)
@@ -405,6 +408,8 @@ fn Pot.drift(edit self) {
 
 // The sieve holds just what the ledgers count as curd, and the rest passes through it.
 fn Pot.collide(edit self, nearby: Bins) {
+  claim specks.are_as_sticky(@specks, old @specks)
+
   specks.jostle(edit @specks, nearby)
   fat.jostle(edit @beads)
   under_curd = @sieve.support()
@@ -427,6 +432,7 @@ fn Pot.knit(edit self, nearby: Bins, cut: Wake?) {
   claim @has_true_marks() and if @is_search_tick() { @web.is_set() == @web.is_spanned() }
   claim every bond in old @web.bonds { @web.bonds.has(bond) }
   claim if @heat.degrees() < 25 { @web.bonds == old @web.bonds }
+  claim specks.are_as_sticky(@specks, old @specks)
   claim every bond in @web.bonds {
     (old @web.bonds).has(bond)
       or (bond.born == @tick and not knitting.is_across(bond, cut, @points()))
@@ -447,6 +453,8 @@ fn Pot.ripen(edit self, nearby: Bins) {
   claim if @curdled_since is some(since) { since == ((old @curdled_since) else @tick) }
   claim if old @has_true_marks() { @has_true_marks() }
   claim @points() == old @points()
+  claim if @heat.degrees() >= 50 and @rennet.motes.is_empty() { @is_inert() }
+  claim specks.are_only_renneted(@specks, old @specks, not @rennet.motes.is_empty())
 
   if @is_turn(3) { knitting.spread_exposure(@web, edit @specks) }
   if @is_turn(4) { @weigh_protein() }

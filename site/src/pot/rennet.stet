@@ -46,11 +46,13 @@ pub fn Rennet.is_alive(self) -> Bool {
   not @motes.is_empty() or @drops.any(drop => not drop.is_dead)
 }
 
+// Nothing is alive but the drops that are still in the air.
+pub spec fn Rennet.is_scalded(self) -> Bool {
+  @motes.is_empty() and every drop in @drops { drop.is_dead or drop.at.y < 0 }
+}
+
 pub fn Rennet.step(edit self, edit flow: Flow, is_scalding: Bool, edit rng: Rng) {
-  // Scalding milk leaves nothing alive but the drops that are still in the air.
-  claim if is_scalding {
-    @motes.is_empty() and every drop in @drops { drop.is_dead or drop.at.y < 0 }
-  }
+  claim if is_scalding { @is_scalded() }
 
   // Nothing comes back to life.
   claim if not old @is_alive() { not @is_alive() }

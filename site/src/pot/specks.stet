@@ -44,6 +44,18 @@ pub spec fn are_as_sticky(specks: [Speck], before: [Speck]) -> Bool {
   }
 }
 
+// Since `before`, only a speck that has met rennet has got stickier, and none has newly met it
+// unless there were live motes.
+pub spec fn are_only_renneted(specks: [Speck], before: [Speck], has_live_motes: Bool) -> Bool {
+  specks.size == before.size and every index, speck in specks {
+    if speck.has_met_rennet {
+      before[index].has_met_rennet or has_live_motes
+    } else {
+      identical(speck.stickiness, before[index].stickiness)
+    }
+  }
+}
+
 // A cut face flinches at once, so that the knife leaves a line that can be seen.
 pub fn Speck.lay_bare(edit self) { (@exposure, @tightness) = (1, max(@tightness, 0.35)) }
 
