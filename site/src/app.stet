@@ -100,14 +100,18 @@ view Toolbar() {
 
 // The browser moves a slider by itself, so no pointer may reach this one while the tool is held.
 view Dial() {
-  <div class="dial" class.out-of-reach={@pointers.is_tool_held()}>
+  <div
+    class="dial"
+    class.out-of-reach={@pointers.is_tool_held()}
+    data-tip="Warm or cool the pot"
+    data-tip-keys="+ -"
+    data-tip-side="right"
+  >
     <span aria-hidden="true"><Icon name={icons.flame}/>"Heat"</span>
     <input
       type="range"
       aria-label="Heat"
       aria-valuetext="{session.dial} °C"
-      data-tip="Warm the pot, or let it cool"
-      data-tip-keys="+ -"
       min={heat.lowest}
       max={heat.highest}
       value={session.dial}

@@ -485,6 +485,25 @@ test "the dial ignores the mouse while a finger has the tool, and a finger while
   expect tab.value("Heat") == "32" and tab.texts(css("dd"))[0] == "0"
 }
 
+test "a cut that ends over the dial doesn't turn it, and the mouse can then drag it" {
+  set_time_limit(5m)
+  tab = open_to_read()
+  tab.click("Cut")
+  (dial, canvas) = (tab.bounding_box("Heat"), tab.bounding_box(css("canvas")))
+  playing.point_at(tab, 50.0, -5.0)
+  tab.pointer_down()
+  tab.point_at(css("canvas"), dial.x + 20.0 - canvas.x, dial.y + 16.0 - canvas.y)
+  tab.pointer_up()
+  wait(200ms)
+  expect tab.value("Heat") == "32"
+
+  tab.point_at("Heat", 20.0, 16.0)
+  tab.pointer_down()
+  tab.point_at("Heat", dial.width + 50.0, 16.0)
+  wait(200ms)
+  expect tab.value("Heat") == "60" and tab.texts(css("[aria-pressed=true]")) == ["Cut"]
+}
+
 test "a pot that's lifted as it warms holds its heat, and the dial is disabled until fresh milk" {
   set_time_limit(5m)
   tab = open_to_read()
