@@ -6,7 +6,7 @@ A beginning cheesemaker works through six recipes, a minute or so each, until yo
 
 - **Drip** (D) rennet in, and **stir** (S). Specks that meet it turn sticky, and join into a web that traps the fat. When the web reaches from wall to wall the pot is set, and a chain that spans it lights up blue. Stirring after that tears it.
 - **Cut** (C) when you think it's firm. The pieces tighten, weep whey and sink. Cut early, and the fat slips out and floats to the top.
-- **Heat** (+ and -) sets the dial, from 20 to 60 °C. Warm milk sets sooner, cool milk can't knit, and scalding kills rennet. Cooking dries cut curd, but too much heat costs fat.
+- **Heat** (+ and -) is the dial, from 20 to 60 °C. The flame is tall while the pot warms and out while it cools, and there's steam above 40. Warm milk sets sooner, cool milk can't knit, and scalding kills rennet, which turns gray. Cooking dries cut curd, but too much heat costs fat.
 - **Lift** (L) the curd with the sieve to see your yield. When you cut, how finely, how hot it got and how long you waited decide which of five cheeses it is.
 - **Fresh milk** (F) begins again, and a cheese that has been weighed goes on the shelf. **Watch** (W) gives her the tools and a fresh pot, or stops her if she's at work.
 
@@ -36,7 +36,7 @@ The proof of touching takes the walls to be straight. It's only tested that a cl
 
 It's proved that Fresh milk and Watch bring a pot that remembers nothing, that each tick and each stroke keep its record of those three facts right, that dripping, stirring and lifting leave the record alone, and that the stage that's reported follows from it as above, until the sieve goes in. It's only tested that the page shows the stage's words.
 
-**Nor does it have you wait for a pot that's nicked, or short of rennet.** A set pot is "Set, and partly cut" if the knife has broken a bond in this batch, whatever its grip, and you're told to draw the knife right through. While a pot is "Turning sticky" or "Knitting", drops are left, and the latest was forty seconds ago or more, the advice is "It's slow to set. Drip in more rennet."
+**Nor does it have you wait for a pot that's nicked, or short of rennet.** A set pot is "Set, and partly cut" if the knife has broken a bond in this batch, whatever its grip, and you're told to draw the knife right through. While a pot is "Turning sticky" or "Knitting", drops are left, and the latest was forty seconds ago or more, the advice is "It's slow to set. Drip in more rennet.", unless there's a warning of the heat, as below.
 
 It's proved that just those pots are reported as partly cut or slow to set, and that the time of the latest drop is set by each drop and by nothing else. The words on the page are only tested.
 
@@ -62,9 +62,15 @@ The knife keeps a record of which specks it has parted. It's proved that no bond
 
 **The pot follows the dial.** It stays from 20 to 60 °C, and moves only toward the dial, warming a degree a second or cooling half a degree. Every rule about heat goes by the notebook's figure, which is rounded down. Fresh milk and Watch bring both to 32, and a batch that's left there turns out as it did before there was a dial. Turning the dial takes over from the cheesemaker, but leaves a visitor's tool alone. While a pointer has the tool, no other can take hold of the dial, though the keyboard still works it. Once the sieve is in, the dial does nothing, the temperature holds, and the curd drains as it would at 32.
 
+It's proved that the pot keeps to that range and those rates, that only a tick moves it, that it never passes the dial, and that the notebook is given its figure rounded down. It's also proved that fresh milk is at 32, that a turn of the dial stops the cheesemaker and leaves a visitor's hand just as it was, and that neither the dial nor the temperature changes once the sieve is in. The slider, its keys, its ignoring a second pointer, and the draining are only tested. So is a batch at 32: a test holds the first five recipes to their old yields, and to the old places of their specks.
+
 **Dead rennet never works again.** At 50 or more, all the rennet in the milk dies, and so does the whole of any drop that lands. Specks keep their stickiness and go on joining, but get no stickier until live rennet from a later drop meets them. A drop that's still in the air is alive.
 
-**Heat changes the curd.** Specks turn sticky faster in warmer milk, up to 49. Below 25 no bond forms, and old ones stay. Above 32, cut curd tightens faster and farther in, and it doesn't swell again as it cools. Heat doesn't dry uncut curd. Above 40, the grip on fat falls instead of growing, and the fat slips out as it always does, when the curd tightens or is lifted.
+It's proved that at 50 or more no speck gets stickier, the milk has no live rennet, and the specks forget the rennet that they've met. It's also proved that none gets stickier after that until there's live rennet in the milk, and that there's none until there's another live drop. It's only tested that dead rennet stays dead beside a later drop, that such a drop only works on the specks that it meets, and that it does work.
+
+**Heat changes the curd.** Specks turn sticky faster in warmer milk, up to 49. Below 25 no bond forms, and old ones stay. Above 32, cut curd tightens faster and farther in, and it doesn't swell again as it cools. Heat doesn't dry uncut curd. Above 40, the grip on fat falls instead of growing, and the fat slips out as it always does, when the curd tightens or is lifted. So an uncut pot that has lost its grip keeps its fat until then.
+
+It's proved that no bond forms below 25. The rest is only tested.
 
 **The notebook warns of the heat.** Milk that has had no live rennet is "Warm milk", or "Cool milk" below 25, or "Hot milk" from 50. The first of these that applies replaces the advice, even "It's slow to set":
 
@@ -75,15 +81,17 @@ The knife keeps a record of which specks it has parted. It's proved that no bond
 
 A Lean tomme is blamed on the heat if its pot went above 40, and the list of batches gives each one's highest temperature.
 
-The proofs are about calls that return, so they don't rule out a panic. They stop at the values that are given to the page and the GPU, and no rule is left to a check at run time. Everything else is only tested, or only looked at. Tests cover the currents, the spread of rennet, which specks join, tightening, the loss of fat from an early cut, each recipe, and batches that are handled at random. Page tests make a batch by hand on a software GPU, stir another apart, look for each kind of thing in the picture, and read the notebook. It hasn't been run on a real GPU or a real touch screen.
+It's proved that those four warnings are reported in just those cases, and that milk is called cool or hot at just those temperatures. It's only tested that the page shows their words in place of the advice, and what it says of a weighed cheese's heat.
+
+The proofs are about calls that return, so they don't rule out a panic. They stop at the values that are given to the page and the GPU, and no rule is left to a check at run time. Everything else is only tested, or only looked at. Tests cover the currents, the spread of rennet, which specks join, tightening, the loss of fat from an early cut, each recipe, and batches that are handled at random, at 32 and at other heats. Page tests make a batch by hand on a software GPU, stir another apart, heat and chill a third, look for each kind of thing in the picture, and read the notebook. It hasn't been run on a real GPU or a real touch screen.
 
 ## The code
 
 It's all in site/src. The world moves on the CPU, and the GPU draws it, with no images or meshes.
 
 - rules/ has the ledger, the web, the search, the knife's geometry and its wake, in whole numbers, with their proofs.
-- pot/ has the motion. Start with pot.stet, whose claims hold of every pot.
+- pot/ has the motion and the heat. Start with pot.stet, whose claims hold of every pot.
 - scene/ has the shaders. Start with scene.stet.
 - dairy.stet joins the pot to the hand and the cheesemaker, and session.stet runs it. pointers.stet chooses among fingers, and app.stet and notebook.stet are the page.
 
-The page uses Stet's look, icons, tooltips, shortcuts and data table. It leaves out dialogs and toasts, which might have announced the set and the yield, because they'd cover the pot or the notebook just when there's most to see.
+The page uses Stet's look, icons, tooltips, shortcuts and data table. The dial is the browser's own slider, since Stet's has two thumbs. The page leaves out dialogs and toasts, which might have announced the set and the yield, because they'd cover the pot or the notebook just when there's most to see.
