@@ -440,6 +440,87 @@ test "+ and - turn the dial by a degree, repeat, and take over from the cheesema
   expect tab.value("Heat") == "34"
 }
 
+// What the dial reads after each of these keys.
+fn dial_after_each(tab: BrowserTab, keys: [Str]) -> List<Text> {
+  var readings = List<Text>()
+  for key in keys {
+    tab.press(key)
+    wait(200ms)
+    readings.push(tab.value("Heat"))
+  }
+
+  readings
+}
+
+test "+ turns the dial up a degree, whether or not it took Shift to type it" {
+  set_time_limit(5m)
+  tab = open_to_read()
+  expect dial_after_each(tab, ["shift++", "+", "-", "-"]) == ["33", "34", "33", "32"]
+}
+
+test "a shifted + repeats while it's held, and stops at 60, wherever the focus is" {
+  set_time_limit(5m)
+  tab = open_to_read()
+  tab.focus(each("Fresh milk", "Heat"))
+  tab.key_down("shift")
+  tab.key_down("+")
+  for (repeats, reading) in [(4, "37"), (30, "60")] {
+    for _ in 0..repeats { tab.key_repeat("+") }
+    wait(200ms)
+    expect tab.value("Heat") == reading
+  }
+}
+
+test "a shifted + takes over from the cheesemaker, and keeps her pot" {
+  set_time_limit(5m)
+  tab = open_to_read()
+  tab.click("Watch")
+  wait(3s)
+  expect tab.count(css("q")) == 1
+  expect dial_after_each(tab, ["shift++"]) == ["33"]
+  expect tab.count(css("q")) == 0 and tab.texts(css("h2")) == ["Turning sticky"]
+}
+
+test "a cut goes on to the floor, though a shifted + is typed halfway down" {
+  set_time_limit(10m)
+  tab = playing.open()
+  playing.drip_across(tab)
+  playing.stir(tab)
+  wait(30s)
+  tab.click("Cut")
+  playing.point_at(tab, 33.0, -5.0)
+  tab.pointer_down()
+  playing.point_at(tab, 33.0, 16.0)
+  tab.key_down("shift")
+  expect dial_after_each(tab, ["+", "+"]) == ["33", "34"]
+  tab.key_up("shift")
+  expect tab.texts(css("h2")) == ["Set, and partly cut"]
+
+  playing.point_at(tab, 33.0, 35.0)
+  tab.pointer_up()
+  wait(200ms)
+  expect tab.texts(css("h2")) == ["Cut and weeping"]
+}
+
+test "no key turns the dial from the lift until there's fresh milk" {
+  set_time_limit(5m)
+  tab = open_to_read()
+  tab.type("Heat", "40")
+  tab.click("Lift")
+  expect dial_after_each(tab, ["shift++", "+", "-"]) == ["40", "40", "40"]
+  tab.click("Fresh milk")
+  expect dial_after_each(tab, ["shift++"]) == ["33"]
+}
+
+test "Shift, =, and the keys that zoom the browser leave the dial alone" {
+  set_time_limit(5m)
+  tab = open_to_read()
+  expect dial_after_each(tab, ["shift", "="]) == ["32", "32"]
+  for held in ["ctrl", "meta"] {
+    expect dial_after_each(tab, ["{held}++", "{held}+shift++", "{held}+-"]) == ["32", "32", "32"]
+  }
+}
+
 test "a cut goes on while + is held, and a second finger on the dial does nothing" {
   set_time_limit(5m)
   tab = playing.open()
