@@ -360,6 +360,41 @@ fn begin_again_with(tab: BrowserTab, tool: Str) {
   wait(200ms)
 }
 
+// A letter names its key. Any other character takes Shift on some keyboards, and not on others.
+fn ways_to_type(key: Str) -> List<Text> {
+  if key[0] is 'A'..='Z' { [key.lower_ascii()] } else { [key, "shift+{key}"] }
+}
+
+// What the page shows after these steps, from fresh milk with this tool in hand.
+fn outcome(tab: BrowserTab, tool: Str, steps: fn()) -> List<Text> {
+  begin_again_with(tab, tool)
+  steps()
+  wait(200ms)
+  tab.texts(css("[aria-pressed=true], h2, .dial span"))
+}
+
+test "each key that a tooltip offers does its control's job, however it's typed" {
+  set_time_limit(5m)
+  tab = open_to_read()
+  tool = each("Drip", "Cut")
+  expect tab.count(css("[data-tip-keys]")) == tab.count(css(".tools > *"))
+  for place in 1..=tab.count(css(".tools > *")) {
+    control = css(".tools > :nth-child({place})")
+    offered = tab.attribute(control, "data-tip-keys") else panic("each control has a key")
+    for key in offered.words() {
+      by_hand = outcome(tab, tool, () => match key {
+        "+" => tab.type("Heat", "33")
+        "-" => tab.type("Heat", "31")
+        else => tab.click(control)
+      })
+
+      for typed in ways_to_type(key) {
+        expect (typed, outcome(tab, tool, () => tab.press(typed))) == (typed, by_hand)
+      }
+    }
+  }
+}
+
 test "on a phone, the tools fit and the notebook goes under the pot" {
   set_time_limit(5m)
   tab = playing.open(width: 360, height: 740)
