@@ -362,7 +362,7 @@ fn begin_again_with(tab: BrowserTab, tool: Str) {
 
 // A letter names its key. Any other character takes Shift on some keyboards, and not on others.
 fn ways_to_type(key: Str) -> List<Text> {
-  if key[0] is 'A'..='Z' { [key.lower_ascii()] } else { [key, "shift+{key}"] }
+  if key[0] is 'A'..='Z' { [key.lower_ascii()] } else { [key, "shift {key}"] }
 }
 
 // What the page shows after these steps, from fresh milk with this tool in hand.
@@ -389,7 +389,7 @@ test "each key that a tooltip offers does its control's job, however it's typed"
       })
 
       for typed in ways_to_type(key) {
-        expect (typed, outcome(tab, tool, () => tab.press(typed))) == (typed, by_hand)
+        expect (typed, outcome(tab, tool, () => playing.strike(tab, typed))) == (typed, by_hand)
       }
     }
   }
@@ -479,7 +479,7 @@ test "+ and - turn the dial by a degree, repeat, and take over from the cheesema
 fn dial_after_each(tab: BrowserTab, keys: [Str]) -> List<Text> {
   var readings = List<Text>()
   for key in keys {
-    tab.press(key)
+    playing.strike(tab, key)
     wait(200ms)
     readings.push(tab.value("Heat"))
   }
@@ -490,7 +490,7 @@ fn dial_after_each(tab: BrowserTab, keys: [Str]) -> List<Text> {
 test "+ turns the dial up a degree, whether or not it took Shift to type it" {
   set_time_limit(5m)
   tab = open_to_read()
-  expect dial_after_each(tab, ["shift++", "+", "-", "-"]) == ["33", "34", "33", "32"]
+  expect dial_after_each(tab, ["shift +", "+", "-", "-"]) == ["33", "34", "33", "32"]
 }
 
 test "a shifted + repeats while it's held, and stops at 60, wherever the focus is" {
@@ -512,7 +512,7 @@ test "a shifted + takes over from the cheesemaker, and keeps her pot" {
   tab.click("Watch")
   wait(3s)
   expect tab.count(css("q")) == 1
-  expect dial_after_each(tab, ["shift++"]) == ["33"]
+  expect dial_after_each(tab, ["shift +"]) == ["33"]
   expect tab.count(css("q")) == 0 and tab.texts(css("h2")) == ["Turning sticky"]
 }
 
@@ -542,9 +542,9 @@ test "no key turns the dial from the lift until there's fresh milk" {
   tab = open_to_read()
   tab.type("Heat", "40")
   tab.click("Lift")
-  expect dial_after_each(tab, ["shift++", "+", "-"]) == ["40", "40", "40"]
+  expect dial_after_each(tab, ["shift +", "+", "-"]) == ["40", "40", "40"]
   tab.click("Fresh milk")
-  expect dial_after_each(tab, ["shift++"]) == ["33"]
+  expect dial_after_each(tab, ["shift +"]) == ["33"]
 }
 
 test "Shift, =, and the keys that zoom the browser leave the dial alone" {
@@ -552,7 +552,7 @@ test "Shift, =, and the keys that zoom the browser leave the dial alone" {
   tab = open_to_read()
   expect dial_after_each(tab, ["shift", "="]) == ["32", "32"]
   for held in ["ctrl", "meta"] {
-    expect dial_after_each(tab, ["{held}++", "{held}+shift++", "{held}+-"]) == ["32", "32", "32"]
+    expect dial_after_each(tab, ["{held} +", "{held} shift +", "{held} -"]) == ["32", "32", "32"]
   }
 }
 

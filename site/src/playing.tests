@@ -49,6 +49,14 @@ pub fn finger_move(tab: BrowserTab, finger: Int, x: F64, y: F64) {
   tab.finger_move(css("canvas"), column, row, finger: finger)
 }
 
+// Holds down these keys, such as "shift +", and lets go. The page hears just those, whereas
+// `tab.press` has an American keyboard, on which + always comes with Shift and - never does.
+pub fn strike(tab: BrowserTab, keys: Str) {
+  held = keys.words().list()
+  for key in held { tab.key_down(key) }
+  for key in held.reversed() { tab.key_up(key) }
+}
+
 // Presses at the first place, moves through the rest with a pause at each, and lets go.
 pub fn drag(tab: BrowserTab, places: [(F64, F64)], pause: Duration = 70ms) {
   tab.set_gpu_drawing(false)
