@@ -10,6 +10,8 @@ A beginning cheesemaker works through six recipes, a minute or so each, until yo
 - **Lift** (L) the curd with the sieve to see your yield. When you cut, how finely, how hot it got and how long you waited decide which of five cheeses it is.
 - **Fresh milk** (F) begins again, and a cheese that has been weighed goes on the shelf. **Watch** (W) gives her the tools and a fresh pot, or stops her if she's at work.
 
+A letter's key is pressed without Shift. + and - work whether or not it takes Shift to type them, and repeat while they're held. With Ctrl or ⌘ they're left to the browser, which zooms by them.
+
 ```
 stet run                # serves it at http://127.0.0.1:8080
 stet prove --thorough   # proves the claims

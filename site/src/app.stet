@@ -23,6 +23,11 @@ const watch = Command { id: Act.watch, label: "Watch the cheesemaker make a new 
 const warmer = Command { id: Act.warmer, label: "Turn the heat up", keys: "plus" }
 const cooler = Command { id: Act.cooler, label: "Turn the heat down", keys: "-" }
 
+// Most keyboards need Shift for +. Shortcuts ignore it for other signs, but not for "plus".
+const shifted_warmer = Command { ..warmer, keys: "shift+plus" }
+
+const commands = [drip, stir, cut, lift, pour, watch, warmer, shifted_warmer, cooler]
+
 var pointers = Pointers()
 
 live is_lifted = session.latest?.stage is some(:lifting | :weighed)
@@ -33,7 +38,7 @@ view Page() {
   <main
     class="dark"
     on.keydown={
-      act = @listener.press(event, [drip, stir, cut, lift, pour, watch, warmer, cooler]) else return
+      act = @listener.press(event, commands) else return
 
       // A key that's held repeats, and picking a tool up again would let go of it.
       if not event.repeat or act.turns_dial() { session.perform(act) }
