@@ -23,6 +23,8 @@ stet test --thorough    # runs the tests, some of them in Chromium
 - Fresh milk and Watch empty the pot without asking first.
 - A reload clears the shelf and the list of batches.
 - The tools need a pointer. The keys pick one, but can't drip, stir or cut with it.
+- Two fingers on the dial itself are left to the browser.
+- After a mouse's release is lost, the dial waits for the mouse to move over the picture.
 
 ## The rules that it keeps
 
