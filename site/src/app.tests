@@ -412,6 +412,30 @@ test "on a phone, upright or on its side, the dial is on the screen and clear of
   expect dial.y + dial.height <= F64(height) and tools.y >= playing.pixel_of(tab, 33.0, 37.5).1
 }
 
+// The table is in shadow toward the corners, and darker still between its planks.
+fn is_wood(color: TestColor) -> Bool { color.r > color.g > color.b and color.r > color.b + 10 }
+
+test "where the dial takes a second row, the wood reaches the foot of the tools" {
+  set_time_limit(10m)
+  (width, height) = each((1000, 640), (390, 760), (760, 360))
+  tab = playing.open(width: width, height: height)
+  look_after(tab, 0s)
+  (tools, canvas) = (tab.bounding_box(css(".tools")), tab.bounding_box(css("canvas")))
+  expect canvas.y + canvas.height >= tools.y + tools.height
+  for x in [tools.x - 10.0, tools.x + tools.width + 10.0] {
+    for step in 0..=10 {
+      expect is_wood(tab.color_at(css("canvas"), x, tools.y + tools.height * F64(step) / 10.0))
+    }
+  }
+
+  // The pot and its flame are in sight, and the knife cuts where it's pressed.
+  expect is_brown(color_at(tab, -0.6, 15.0)) and is_brown(color_at(tab, 66.6, 15.0))
+  expect jets_at(tab, 37.0) == 20 and playing.pixel_of(tab, 33.0, 37.5).1 <= tools.y
+  tab.click("Cut")
+  playing.drag(tab, [(20.0, -7.0), (40.0, -7.0)])
+  expect freshly_cut(tab, [18.0, 22.0, 38.0, 44.0]) == [22.0, 38.0]
+}
+
 // With no GPU it's quicker. At 15 frames a second, the pot's clock would fall a little behind.
 fn open_to_read() -> BrowserTab {
   tab = test_tabs.open_tab("/")
