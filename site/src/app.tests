@@ -436,6 +436,20 @@ test "where the dial takes a second row, the wood reaches the foot of the tools"
   expect freshly_cut(tab, [18.0, 22.0, 38.0, 44.0]) == [22.0, 38.0]
 }
 
+test "in a window of any shape, the picture fills all that the notebook leaves" {
+  set_time_limit(5m)
+  tab = open_to_read()
+  for width in 320..=1920 by 100 {
+    for height in 320..=1120 by 100 {
+      tab.resize(width, height)
+      notebook = tab.bounding_box(css(".notebook"))
+      left = if notebook.x > 0.0 { (notebook.x, F64(height)) } else { (F64(width), notebook.y) }
+      expect tab.bounding_box(css("canvas"))
+        == test_tabs.BoundingBox { x: 0.0, y: 0.0, width: left.0, height: left.1 }
+    }
+  }
+}
+
 // With no GPU it's quicker. At 15 frames a second, the pot's clock would fall a little behind.
 fn open_to_read() -> BrowserTab {
   tab = test_tabs.open_tab("/")
