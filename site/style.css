@@ -7,6 +7,7 @@ html, body { margin: 0; background: #17120e; }
 main { display: grid; grid-template: minmax(0, 1fr) / minmax(0, 1fr) min(22.5rem, 42%); height: 100dvh; }
 
 .dairy { position: relative; container-type: inline-size; }
+.pot-frame { position: absolute; width: 100%; height: 100%; }
 .dairy canvas { position: absolute; width: 100%; height: 100%; touch-action: none; cursor: crosshair; }
 .dairy .alert { position: absolute; inset: 40% 2rem auto; }
 
@@ -77,9 +78,9 @@ main { display: grid; grid-template: minmax(0, 1fr) / minmax(0, 1fr) min(22.5rem
   .stage { min-height: 6.4rem; }
 }
 
-/* The dial takes a row of its own. The top 88.6% of the picture, down to the burner, stays clear. */
+/* The dial takes a row of its own. The top 88.6% of the pot's frame, down to the burner, stays clear. */
 @container (max-width: 50rem) {
-  .dairy canvas { height: min(100%, (100% - 6.2rem) / 0.886); }
+  .pot-frame { height: min(100%, (100% - 6.2rem) / 0.886); }
   .tools { display: grid; grid-template-columns: repeat(6, auto); row-gap: 0; }
   .dial { grid-column: 1 / -1; }
 }

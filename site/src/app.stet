@@ -66,6 +66,7 @@ view Picture() {
     if @pointers.hear(event.id, touch) is some(act) { session.perform(act) }
   }
 
+  <div class="pot-frame" on.mount={session.frame_pot_in(element)}></div>
   <canvas
     role="img"
     aria-label="A copper pot of milk, cut open to show its specks of protein and beads of fat."

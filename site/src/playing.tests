@@ -24,9 +24,9 @@ pub fn look_after(tab: BrowserTab, time: Duration) {
 
 // This is worked out apart from the camera's code, so that it checks where things are drawn.
 pub fn pixel_of(tab: BrowserTab, x: F64, y: F64) -> (F64, F64) {
-  canvas = tab.bounding_box(css("canvas"))
-  scale = min(canvas.height / 70.0, canvas.width / 76.0)
-  (canvas.width / 2.0 + (x - 33.0) * scale, canvas.height / 2.0 + (y - 11.0) * scale)
+  frame = tab.bounding_box(css(".pot-frame"))
+  scale = min(frame.height / 70.0, frame.width / 76.0)
+  (frame.width / 2.0 + (x - 33.0) * scale, frame.height / 2.0 + (y - 11.0) * scale)
 }
 
 pub fn color_at(tab: BrowserTab, x: F64, y: F64) -> TestColor {

@@ -25,10 +25,14 @@ pub var latest: Report? = none
 pub var made: List<Cheese> = []
 
 var screen: HTMLCanvasElement? = none
-var shown = camera.frame(1)
+var pot_frame: HTMLDivElement? = none
+var shown = camera.frame(1, 1)
 var waiting_acts: List<Act> = [:watch]
 
 pub fn draw_on(canvas: HTMLCanvasElement) { @screen = canvas }
+
+// The pot is drawn to fit this box, which is the top of the canvas or all of it.
+pub fn frame_pot_in(box: HTMLDivElement) { @pot_frame = box }
 
 // The act is performed at the next frame.
 pub fn perform(act: Act) { @waiting_acts.push(act) }
@@ -89,7 +93,9 @@ fn publish(dairy: Dairy) {
 
 fn draw(dairy: Dairy, ticks_passed: Int) {
   canvas = @screen else return
+  box = @pot_frame else return
   graphics.resize_to_display(canvas)
-  @shown = camera.frame(F32(canvas.width) / F32(max(canvas.height, 1)))
+  share = F32(max(box.client_height, 1)) / F32(max(canvas.client_height, 1))
+  @shown = camera.frame(F32(canvas.width) / F32(max(canvas.height, 1)), share)
   scene.draw(canvas, dairy, @shown, time.seconds(ticks_passed))
 }
