@@ -295,6 +295,25 @@ test "the notebook follows a pot of plain milk through the sieve, even with no G
   expect tab.texts(css("h2")) == ["Warm milk"] and not tab.is_disabled("Lift")
 }
 
+test "after six watched batches, each number stands apart from its cheese, and the table fits" {
+  set_time_limit(20m)
+  tab = test_tabs.open_tab("/")
+  tab.resize(1200, 720)
+  tab.set_frame_rate(15)
+  wait(430s)
+  expect tab.texts(css("td:nth-child(2)"))
+    == ["Alpine", "Fromage frais", "Brie", "Alpine", "Lean tomme", "Gouda"]
+
+  for (width, height) in [(1200, 720), (390, 760)] {
+    tab.resize(width, height)
+    expect tab.count(css("th")) == 5
+    expect not tab.overflows_horizontally(css(".notebook, .batches, td"))
+    for row in tab.bounding_boxes(css("td > span")).chunks(5) {
+      expect row[1].x - (row[0].x + row[0].width) >= 14.0 and row[1].height == row[0].height
+    }
+  }
+}
+
 test "the notebook names a new stage at once, whichever tick it begins at" {
   set_time_limit(5m)
   tab = test_tabs.open_tab("/")

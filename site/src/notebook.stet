@@ -97,12 +97,14 @@ pub view Batches(made: List<Cheese>) {
 
   <data_table.Table table={@table} label="Batches" cards={false} class="batches">
     view cell(batch, field) {
-      match field {
-        "grams" => "{batch.grams.with_commas()} g"
-        "fat_kept" => "{batch.fat_kept}%"
-        "hottest" => "{batch.hottest} °C"
-        else => "{@table.cell_text(batch, field)}"
-      }
+      <span>
+        match field {
+          "grams" => "{batch.grams.with_commas()} g"
+          "fat_kept" => "{batch.fat_kept}%"
+          "hottest" => "{batch.hottest} °C"
+          else => "{@table.cell_text(batch, field)}"
+        }
+      </span>
     }
   </data_table.Table>
 }
