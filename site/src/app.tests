@@ -295,7 +295,7 @@ test "the notebook follows a pot of plain milk through the sieve, even with no G
   expect tab.texts(css("h2")) == ["Warm milk"] and not tab.is_disabled("Lift")
 }
 
-test "after six watched batches, each number stands apart from its cheese, and the table fits" {
+test "after six watched batches, the table fits, and its columns stand clearly apart" {
   set_time_limit(20m)
   tab = test_tabs.open_tab("/")
   tab.resize(1200, 720)
@@ -304,12 +304,18 @@ test "after six watched batches, each number stands apart from its cheese, and t
   expect tab.texts(css("td:nth-child(2)"))
     == ["Alpine", "Fromage frais", "Brie", "Alpine", "Lean tomme", "Gouda"]
 
-  for (width, height) in [(1200, 720), (390, 760)] {
+  // The test's browser hides scroll bars. At 822, the notebook is as narrow as one would leave it.
+  for (width, height) in [(1200, 720), (822, 720), (390, 760), (360, 740)] {
     tab.resize(width, height)
     expect tab.count(css("th")) == 5
-    expect not tab.overflows_horizontally(css(".notebook, .batches, td"))
-    for row in tab.bounding_boxes(css("td > span")).chunks(5) {
-      expect row[1].x - (row[0].x + row[0].width) >= 14.0 and row[1].height == row[0].height
+    expect not tab.overflows_horizontally(css(".notebook, .batches, th span, td"))
+    words = tab.bounding_boxes(css("td > span"))
+    expect words.all(cell => cell.height == words[0].height)
+    for row in tab.bounding_boxes(css("th span, td > span")).chunks(5) {
+      for k in 1..5 {
+        (before, cell) = (row[k - 1], row[k])
+        expect cell.x - (before.x + before.width) >= 14.0
+      }
     }
   }
 }
