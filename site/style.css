@@ -66,9 +66,13 @@ main { display: grid; grid-template: minmax(0, 1fr) / minmax(0, 1fr) min(22.5rem
 .thought q { font: italic 1.05rem/1.35 var(--font-heading); }
 .thought figcaption { margin-top: 0.3rem; font-size: 0.82rem; color: #c9b99c; }
 
-/* Five columns need some of the notebook's margins. */
-.batches { max-height: 18rem; margin-inline: -0.9rem; padding-inline: 0.2rem; }
+/* Five columns, and a scroll bar beside them, need most of the notebook's margins. */
+.batches { max-height: 18rem; margin-inline: -1.2rem; padding-inline: 0.2rem; }
 .batches :is(th, td) { padding-inline: 0.2rem; font-size: 0.76rem; white-space: nowrap; }
+
+/* A batch's number keeps to the left, away from its cheese's name. */
+.batches :is(th, td):first-child { text-align: start; }
+.batches th:first-child button { flex-direction: row; }
 
 /* In a tall window, the notebook goes under the pot. */
 @media (max-aspect-ratio: 1) {
@@ -76,6 +80,7 @@ main { display: grid; grid-template: minmax(0, 1fr) / minmax(0, 1fr) min(22.5rem
   .notebook { gap: 0.7rem; padding: 0.8rem 1rem; border-left: 0; }
   .notebook h1 { order: 1; }
   .stage { min-height: 6.4rem; }
+  .batches { margin-inline: -0.9rem; }
 }
 
 /* The dial takes a row of its own. The top 88.6% of the pot's frame, down to the burner, stays clear. */

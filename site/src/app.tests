@@ -300,7 +300,7 @@ test "after six watched batches, the table fits, and its columns stand clearly a
   tab = test_tabs.open_tab("/")
   tab.resize(1200, 720)
   tab.set_frame_rate(15)
-  wait(430s)
+  wait(450s)
   expect tab.texts(css("td:nth-child(2)"))
     == ["Alpine", "Fromage frais", "Brie", "Alpine", "Lean tomme", "Gouda"]
 
