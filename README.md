@@ -87,7 +87,7 @@ A Lean tomme is blamed on the heat if its pot went above 40, and the list of bat
 
 It's proved that those four warnings are reported in just those cases, and that milk is called cool or hot at just those temperatures. It's only tested that the page shows their words in place of the advice, and what it says of a weighed cheese's heat.
 
-The proofs are about calls that return, so they don't rule out a panic. They stop at the values that are given to the page and the GPU, and no rule is left to a check at run time. Everything else is only tested, or only looked at. Tests cover the currents, the spread of rennet, which specks join, tightening, the loss of fat from an early cut, each recipe, and batches that are handled at random, at 32 and at other heats. Page tests make a batch by hand on a software GPU, stir another apart, heat and chill a third, look for each kind of thing in the picture, and read the notebook. It hasn't been run on a real GPU or a real touch screen.
+The proofs are about calls that return, so they don't rule out a panic. They stop at the values that are given to the page and the GPU, and no rule is left to a check at run time. Everything else is only tested, or only looked at. Tests cover the currents, the spread of rennet, which specks join, tightening, the loss of fat from an early cut, each recipe, and batches that are handled at random, at 32 and at other heats. Page tests make a batch by hand on a software GPU, stir another apart, heat and chill a third, look for each kind of thing in the picture, and read the notebook. They also type each key that a tooltip offers, and measure the picture and the table of batches in windows of many sizes. It hasn't been run on a real GPU or a real touch screen.
 
 ## The code
 
