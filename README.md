@@ -10,6 +10,8 @@ A beginning cheesemaker works through six recipes, a minute or so each, until yo
 - **Lift** (L) the curd with the sieve to see your yield. When you cut, how finely, how hot it got and how long you waited decide which of five cheeses it is.
 - **Fresh milk** (F) begins again, and a cheese that has been weighed goes on the shelf. **Watch** (W) gives her the tools and a fresh pot, or stops her if she's at work.
 
+The notebook leaves each heading up for at least two seconds, so that you can read it, unless you lift, begin again, or the web stops spanning the pot.
+
 A letter's key is pressed without Shift. + and - work whether or not it takes Shift to type them, and repeat while they're held. With Ctrl or ⌘ they're left to the browser, which zooms by them.
 
 ```
@@ -17,6 +19,11 @@ stet run                # serves it at http://127.0.0.1:8080
 stet prove --thorough   # proves the claims
 stet test --thorough    # runs the tests, some of them in Chromium
 ```
+
+## Open questions
+
+- **Should a set's heading stay up after its web has broken?** It doesn't, since SPEC.md says that the pot is declared set only when one web reaches from wall to wall. So a set that's stirred apart can still be headed so for a single frame, though the "Broken curd" after it gets its two seconds. The cheesemaker's "Set, and partly cut" lasts under half a second, as it did before.
+- **May "Knitting" stay up over a pot that has just set?** It does, for what's left of its two seconds, since news of a new set may come late. That's the one exception to the rule that it's never said of a pot that's past knitting.
 
 ## Limits
 
@@ -86,6 +93,14 @@ It's proved that no bond forms below 25. The rest is only tested.
 A Lean tomme is blamed on the heat if its pot went above 40, and the list of batches gives each one's highest temperature.
 
 It's proved that those four warnings are reported in just those cases, and that milk is called cool or hot at just those temperatures. It's only tested that the page shows their words in place of the advice, and what it says of a weighed cheese's heat.
+
+**A heading stays up for two seconds.** The rules above say which heading and advice fit the pot. Once a heading appears, it's left up for at least two seconds. Then the one that fits at that moment is shown, and any that came and went meanwhile are skipped. If that's the same heading, it doesn't start another two seconds. So a heading that no longer fits is gone within two seconds, and news of the heat, the rennet, a nick or a new set may be that late. While a heading fits, its advice changes at once, and while it's only being left up, it keeps the advice that it last had. The figures, the bars, the buttons and the picture never wait for it.
+
+In three cases the heading that fits appears at once, and starts its own two seconds:
+
+- There's a lift or a new pot, whether it's a visitor's or the cheesemaker's.
+- The heading calls the pot set, and no web spans it any more.
+- The heading is "Turning sticky" or "Knitting", and the pot is past knitting and isn't set.
 
 The proofs are about calls that return, so they don't rule out a panic. They stop at the values that are given to the page and the GPU, and no rule is left to a check at run time. Everything else is only tested, or only looked at. Tests cover the currents, the spread of rennet, which specks join, tightening, the loss of fat from an early cut, each recipe, and batches that are handled at random, at 32 and at other heats. Page tests make a batch by hand on a software GPU, stir another apart, heat and chill a third, look for each kind of thing in the picture, and read the notebook. They also type each key that a tooltip offers, and measure the picture and the table of batches in windows of many sizes. It hasn't been run on a real GPU or a real touch screen.
 
