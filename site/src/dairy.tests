@@ -356,6 +356,28 @@ test "a batch that's left at 32 turns out as it always has, down to where each s
   expect fingerprint(dairy.pot) == print
 }
 
+// These figures were taken before a heading was ever left up.
+test "her six recipes are lifted at the same ticks as ever, and give the same rows" {
+  set_time_limit(10m)
+  var dairy = Dairy(1), lifted_at = List<Int>()
+  dairy.perform(:watch)
+  while dairy.made.size < 6 {
+    was_lifted = dairy.pot.sieve.is_in_use()
+    dairy.step()
+    if dairy.pot.sieve.is_in_use() and not was_lifted { lifted_at.push(dairy.pot.tick) }
+  }
+
+  expect lifted_at == [2976, 2295, 4252, 2785, 2155, 4820]
+  expect dairy.made.map(made => (made.kind.title, made.grams, made.fat_kept, made.hottest)) == [
+    ("Gouda", 1081, 94, 32),
+    ("Lean tomme", 816, 26, 32),
+    ("Alpine", 948, 87, 32),
+    ("Brie", 1359, 94, 32),
+    ("Fromage frais", 2399, 92, 32),
+    ("Alpine", 984, 89, 46),
+  ]
+}
+
 test "the dial stops at its ends, and fresh milk or Watch brings it and the pot back to 32" {
   var dairy = Dairy(1)
   for act in [Act.turn_dial(21), :cooler, :cooler] { dairy.perform(act) }
