@@ -6,13 +6,13 @@ import ./pot/heat
 import ./pot/knitting
 import ./pot/pot { Pot }
 
-// `maker` is none while a visitor has the tools.
+// `maker` is none while a visitor has the tools. Each new pot has the next `seed`.
 pub type Dairy {
   pub readonly pot: Pot,
   pub readonly hand: Hand = Hand(),
   pub readonly made: List<Cheese> = [],
   pub readonly maker: Maker? = none,
-  seed: Int,
+  pub readonly seed: Int,
 }
   // Whenever the pot can be drawn, each speck that clings to a wall is touching it.
   claim @pot.has_true_marks()

@@ -1,0 +1,120 @@
+import shading { vec2 }
+import ./hand { Act }
+
+// Someone who reads the notebook at every frame. `seen` has each heading, and the tick of the frame
+// at which it appeared.
+data Reader { dairy: Dairy, heading: Heading, seen: List<(Text, Int)> = [] }
+
+fn Reader.new(dairy: Dairy) -> Reader { Reader { dairy, heading: Heading(dairy) } }
+
+fn Reader.title(self) -> Str { @heading.report.stage.title }
+
+fn Reader.frame(edit self, ticks: Int = 1) {
+  before = @heading.report.stage
+  for _ in 0..ticks { @dairy.step() }
+  @heading.follow(@dairy)
+  if @heading.report.stage != before { @seen.push((@title(), @dairy.pot.tick)) }
+}
+
+fn Reader.read_until(edit self, tick: Int) {
+  while @dairy.pot.tick < tick { @frame() }
+}
+
+// The drop lands 29 ticks later.
+fn Reader.drip(edit self) {
+  @dairy.perform(:press(vec2(33, -6)))
+  @dairy.perform(:release)
+}
+
+fn Reader.has_seen(self, headings: [(Str, Int)]) -> Bool {
+  @seen == headings.map(((title, tick)) => ("{title}", tick))
+}
+
+test "a heading stays for 120 ticks, and after that the next one doesn't wait" {
+  (dripped_at, shown_at) = each((0, 120), (90, 120), (91, 120), (92, 121), (180, 209))
+  var reader = Reader(Dairy(1))
+  reader.read_until(dripped_at)
+  reader.drip()
+  reader.read_until(240)
+  expect reader.has_seen([("Turning sticky", shown_at)])
+}
+
+// "Hot milk" appears at tick 1080.
+fn reader_of_hot_milk() -> Reader {
+  var reader = Reader(Dairy(1))
+  reader.dairy.perform(:turn_dial(50))
+  reader.read_until(1080)
+  reader
+}
+
+test "a heading that's only left up keeps its advice, and those that come and go are skipped" {
+  set_time_limit(2m)
+  var reader = reader_of_hot_milk()
+  reader.dairy.perform(:turn_dial(32))
+  reader.drip()
+  reader.read_until(1199)
+  expect reader.heading.report.warning == report.Warning.too_hot
+
+  reader.frame()
+  expect reader.has_seen([("Hot milk", 1080), ("Turning sticky", 1200)])
+  expect reader.heading.report.warning is none
+}
+
+test "a heading that fits again doesn't start another two seconds" {
+  set_time_limit(2m)
+  var reader = reader_of_hot_milk()
+  for (tick, degrees) in [(1110, 32), (1140, 50), (1210, 32)] {
+    reader.read_until(tick)
+    reader.dairy.perform(:turn_dial(degrees))
+  }
+
+  reader.read_until(1400)
+  expect reader.has_seen([("Hot milk", 1080), ("Warm milk", 1211)])
+}
+
+test "new advice comes at once, and doesn't restart the two seconds" {
+  set_time_limit(2m)
+  var reader = reader_of_hot_milk()
+  reader.drip()
+  reader.read_until(1200)
+  reader.dairy.perform(:turn_dial(49))
+  reader.read_until(1300)
+  expect reader.heading.report.warning == report.Warning.dead_rennet
+
+  reader.drip()
+  reader.frame()
+  expect reader.heading.report.warning is none
+
+  reader.read_until(1400)
+  expect reader.has_seen([("Hot milk", 1080), ("Warm milk", 1201), ("Turning sticky", 1329)])
+}
+
+test "a lift and a new pot never wait, even in a frame that has no tick" {
+  var reader = Reader(Dairy(1))
+  for act in [Act.lift, each(Act.pour, Act.watch), :lift] {
+    reader.dairy.perform(act)
+    reader.frame(ticks: 0)
+  }
+
+  expect reader.has_seen([("Lifting", 0), ("Warm milk", 0), ("Lifting", 0)])
+}
+
+test "a new pot starts its own two seconds, though its heading is the same as the last one's" {
+  var reader = Reader(Dairy(1))
+  reader.read_until(each(1, 60, 200))
+  reader.dairy.perform(:pour)
+  reader.drip()
+  reader.frame(ticks: 4)
+  reader.read_until(200)
+  expect reader.has_seen([("Turning sticky", 124)])
+}
+
+test "stopping the cheesemaker brings no new pot, so her heading stays" {
+  var reader = Reader(Dairy(1))
+  reader.dairy.perform(:watch)
+  reader.frame(ticks: 0)
+  reader.read_until(118)
+  reader.dairy.perform(:watch)
+  reader.read_until(200)
+  expect reader.has_seen([("Turning sticky", 120)])
+}
