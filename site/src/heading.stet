@@ -1,7 +1,8 @@
 // Leaves each of the notebook's headings up for long enough to read.
 import ./dairy { Dairy }
+import ./pot/pot { Pot }
 import ./pot/time
-import ./report { Report }
+import ./report { Report, Stage }
 
 const ticks_to_read = 2 * time.ticks_per_second
 
@@ -20,7 +21,18 @@ pub fn Heading.follow(edit self, dairy: Dairy) {
     self = fitting
   } else if fitting.report.stage == @report.stage {
     @report = fitting.report
-  } else if fitting.since - @since >= ticks_to_read or dairy.pot.sieve.is_in_use() {
+  } else if fitting.since - @since >= ticks_to_read or not may_linger(@report.stage, dairy.pot) {
     self = fitting
+  }
+}
+
+// Whether a heading that no longer fits may be left up. News of a new set can wait, but the pot is
+// never called set without a web, and nobody is told to wait for one that's in pieces.
+fn may_linger(stage: Stage, pot: Pot) -> Bool {
+  if pot.sieve.is_in_use() { return false }
+  match stage {
+    :soft_set | :firm_set | :partly_cut => pot.web.is_set()
+    :sticky | :knitting => pot.web.is_set() or not pot.is_past_knitting()
+    else => true
   }
 }

@@ -1,5 +1,6 @@
-import shading { vec2 }
+import shading { Vec2, sin, vec2 }
 import ./hand { Act }
+import ./visiting { Visit }
 
 // Someone who reads the notebook at every frame. `seen` has each heading, and the tick of the frame
 // at which it appeared.
@@ -117,4 +118,83 @@ test "stopping the cheesemaker brings no new pot, so her heading stays" {
   reader.dairy.perform(:watch)
   reader.read_until(200)
   expect reader.has_seen([("Turning sticky", 120)])
+}
+
+// One flick of the knife, down the middle to this depth.
+fn Reader.cut_to(edit self, depth: F32) {
+  for act in [Act.pick_up(:knife), :press(vec2(33, -5)), :move_to(vec2(33, depth)), :release] {
+    @dairy.perform(act)
+  }
+}
+
+fn Reader.read_until_set(edit self) {
+  while not @dairy.pot.web.is_set() and @dairy.pot.tick < 6000 { @frame() }
+}
+
+test "a nick waits its turn, but a set's heading goes as soon as its web does" {
+  set_time_limit(3m)
+  var visit = Visit(1)
+  visit.stir(6)
+  var reader = Reader(visit.dairy)
+  reader.read_until_set()
+  set_at = reader.dairy.pot.tick
+  reader.seen.clear()
+  reader.read_until(set_at + 60)
+  reader.cut_to(3)
+  reader.read_until(set_at + 130)
+  reader.cut_to(35)
+  reader.read_until(set_at + 300)
+  expect reader.has_seen([("Set, and partly cut", set_at + 120), ("Cut and weeping", set_at + 131)])
+}
+
+// Its specks are all sticky by the time that it's warm enough to knit, so it sets very quickly.
+test "Knitting is left up over a new set, but goes as soon as that set is lost" {
+  set_time_limit(3m)
+  var visit = Visit { dairy: Dairy(1) }
+  visit.bring_to(24)
+  visit.drip_across()
+  visit.stir(6)
+  var reader = Reader(visit.dairy)
+  reader.read_until(4920)
+  reader.dairy.perform(:turn_dial(32))
+  reader.read_until_set()
+  [(_, knitting_at)] = copy reader.seen else panic("there should be one new heading")
+  set_at = reader.dairy.pot.tick
+  expect reader.title() == "Knitting" and set_at < knitting_at + 119
+
+  var left_alone = copy reader
+  left_alone.read_until(knitting_at + 200)
+  expect left_alone.has_seen([("Knitting", knitting_at), ("Set, but soft", knitting_at + 120)])
+
+  reader.cut_to(35)
+  reader.frame()
+  expect reader.has_seen([("Knitting", knitting_at), ("Cut and weeping", set_at + 1)])
+}
+
+fn figure_of_eight(tick: Int) -> Vec2 {
+  angle = F32(tick) / 20
+  vec2(33 + sin(angle) * 27, 16 + sin(angle * 2) * 12)
+}
+
+// The heading that fits this pot changes seven times from tick 800 to tick 914.
+test "while a set comes and goes, Broken curd gets its two seconds each time" {
+  set_time_limit(3m)
+  var visit = Visit(5)
+  visit.perform(:pick_up(:spoon))
+  visit.perform(:press(figure_of_eight(0)))
+  var reader = Reader(visit.dairy)
+  for tick in 0..1400 {
+    reader.dairy.perform(:move_to(figure_of_eight(tick)))
+    reader.frame()
+  }
+
+  expect reader.has_seen([
+    ("Turning sticky", 120),
+    ("Knitting", 592),
+    ("Set, but soft", 800),
+    ("Broken curd", 818),
+    ("Set, but soft", 938),
+    ("Broken curd", 1130),
+    ("Set, but soft", 1358),
+  ])
 }
