@@ -53,6 +53,7 @@ view Page() {
     </section>
     <aside class="notebook">
       <h1>"Curds and Whey"</h1>
+      if session.headline is some(fitted) { <notebook.Headline now={fitted}/> }
       if session.latest is some(now) { <notebook.Progress now={now}/> }
       if session.recipe is some(recipe) { <notebook.Thought recipe={recipe}/> }
       if not session.made.is_empty() { <notebook.Batches made={session.made}/> }

@@ -334,6 +334,135 @@ test "the notebook names a new stage at once, whichever tick it begins at" {
   }
 }
 
+const warm_milk: List<Text> = [
+  "Warm milk",
+  "Specks of protein drift among beads of fat. Press over the pot to drip in rennet.",
+]
+
+const turning_sticky: List<Text> = [
+  "Turning sticky",
+  "Specks blush as they meet the rennet. Stir now, so that it reaches them all.",
+]
+
+const hot_milk: List<Text> = ["Hot milk", "It's hot enough to kill rennet. Turn down the heat."]
+
+// The heading, and the advice under it.
+fn headline(tab: BrowserTab) -> List<Text> { tab.texts(css(".stage > *")) }
+
+fn drip_once(tab: BrowserTab) {
+  playing.point_at(tab, 33.0, -6.0)
+  tab.pointer_down()
+  tab.pointer_up()
+}
+
+// Reads the notebook after each of `open_to_read`'s frames, which are 50ms apart.
+fn expect_to_stay(tab: BrowserTab, words: List<Text>, time: Duration) {
+  for _ in 0..time.ms() / 50 {
+    wait(50ms)
+    expect headline(tab) == words
+  }
+}
+
+fn wait_for(tab: BrowserTab, words: List<Text>) {
+  for _ in 0..20 {
+    if headline(tab) == words { return }
+    wait(50ms)
+  }
+
+  expect headline(tab) == words
+}
+
+test "a drop in milk that has stood for three seconds is news as soon as it lands" {
+  set_time_limit(5m)
+  tab = open_to_read()
+  wait(2.8s)
+  drip_once(tab)
+  expect_to_stay(tab, warm_milk, 400ms)
+  wait(150ms)
+  expect headline(tab) == turning_sticky
+}
+
+test "a drop in milk that's just been poured waits for Warm milk to be read, but its figure doesn't" {
+  set_time_limit(5m)
+  tab = open_to_read()
+  tab.click("Fresh milk")
+  drip_once(tab)
+  expect_to_stay(tab, warm_milk, 1.5s)
+  expect tab.texts(css("dd"))[0] == "11"
+  expect_to_stay(tab, warm_milk, 450ms)
+  wait(150ms)
+  expect_to_stay(tab, turning_sticky, 500ms)
+}
+
+// Turns the dial to 50, and then to 32 half a second after "Hot milk" has appeared.
+fn open_to_scald() -> BrowserTab {
+  tab = open_to_read()
+  tab.type("Heat", "50")
+  wait(17.8s)
+  expect headline(tab) == warm_milk
+  wait_for(tab, hot_milk)
+  wait(500ms)
+  tab.type("Heat", "32")
+  tab
+}
+
+test "Hot milk and its advice stay for two seconds, though the temperature falls at once" {
+  set_time_limit(5m)
+  tab = open_to_scald()
+  wait(50ms)
+  expect heat_of(tab) == ("32", "49 °C")
+  expect_to_stay(tab, hot_milk, 1.4s)
+  wait(50ms)
+  expect_to_stay(tab, warm_milk, 500ms)
+}
+
+test "Hot milk that's hot again in time stays up, and later goes at once" {
+  set_time_limit(5m)
+  tab = open_to_scald()
+  expect_to_stay(tab, hot_milk, 500ms)
+  tab.type("Heat", "50")
+  expect_to_stay(tab, hot_milk, 300ms)
+  expect heat_of(tab) == ("50", "50 °C")
+  expect_to_stay(tab, hot_milk, 1.7s)
+  tab.type("Heat", "32")
+  wait(50ms)
+  expect headline(tab) == warm_milk
+}
+
+test "Hot milk goes straight to Turning sticky, if a drop has landed alive meanwhile" {
+  set_time_limit(5m)
+  tab = open_to_scald()
+  drip_once(tab)
+  expect_to_stay(tab, hot_milk, 1.45s)
+  expect_to_stay(tab, turning_sticky, 500ms)
+}
+
+test "a heading that has only just appeared gets a warning of the heat at once" {
+  set_time_limit(5m)
+  tab = open_to_read()
+  tab.type("Heat", "49")
+  wait(18s)
+  drip_once(tab)
+  wait_for(tab, turning_sticky)
+  tab.type("Heat", "50")
+  expect_to_stay(tab, turning_sticky, 950ms)
+  wait(50ms)
+  expect heat_of(tab) == ("50", "50 °C") and headline(tab) == [turning_sticky[0], hot_milk[1]]
+}
+
+test "Lifting and a new pot's Warm milk appear at once" {
+  set_time_limit(5m)
+  tab = open_to_read()
+  wait(300ms)
+  tab.click("Lift")
+  wait(50ms)
+  expect tab.texts(css("h2")) == ["Lifting"] and tab.is_disabled("Lift")
+  wait(450ms)
+  tab.click(each("Fresh milk", "Watch"))
+  wait(50ms)
+  expect headline(tab) == warm_milk and tab.is_enabled("Lift")
+}
+
 test "the cheesemaker starts by herself, and a key takes the tools from her" {
   set_time_limit(5m)
   tab = test_tabs.open_tab("/")

@@ -31,7 +31,7 @@ fn advice(now: Report) -> Text {
   }
 }
 
-pub view Progress(now: Report) {
+pub view Headline(now: Report) {
   <section class="stage" role="status">
     if now.stage == :weighed {
       <h2 class="yield">"{now.cheese.kind.title}, {now.cheese.grams.with_commas()} g"</h2>
@@ -40,6 +40,9 @@ pub view Progress(now: Report) {
     }
     <p>{advice(now)}</p>
   </section>
+}
+
+pub view Progress(now: Report) {
   <Balance name="Protein" split={now.protein} class="protein"/>
   <Balance name="Fat" split={now.fat} class="fat"/>
   <dl class="gauges">

@@ -6,6 +6,7 @@ import shading { Vec2, vec2 }
 import ./cheese { Cheese }
 import ./dairy { Dairy }
 import ./hand { Act, Tool }
+import ./heading { Heading }
 import ./maker { Recipe }
 import ./pot/heat { Degrees }
 import ./pot/time
@@ -23,6 +24,9 @@ pub var dial: Degrees = heat.usual
 pub var recipe: Recipe? = none
 pub var latest: Report? = none
 pub var made: List<Cheese> = []
+
+// The report that the notebook's heading and advice come from, which may be older than `latest`.
+pub var headline: Report? = none
 
 var screen: HTMLCanvasElement? = none
 var pot_frame: HTMLDivElement? = none
@@ -66,6 +70,8 @@ task find_gpu {
 
 task play {
   var dairy = Dairy(Random.below(1_000_000))
+  var heading = Heading(dairy)
+  @headline = heading.report
   publish(dairy)
   var last_frame = await Window.next_frame(), ticks_due = 0.25
   loop {
@@ -79,6 +85,8 @@ task play {
     for act in replace(edit @waiting_acts, []) { dairy.perform(act) }
     for _ in 0..ticks { dairy.step() }
     (@tool, @dial, @recipe) = (dairy.hand.tool, dairy.pot.heat.dial, dairy.maker?.recipe)
+    heading.follow(dairy)
+    @headline = heading.report
     is_news =
       @latest?.stage != report.stage_of(dairy.pot) or @latest?.degrees != dairy.pot.heat.degrees()
     if is_news or dairy.pot.tick % ticks_between_reports < ticks { publish(dairy) }
