@@ -1,3 +1,4 @@
+import random
 import shading { Vec2, sin, vec2 }
 import ./hand { Act }
 import ./visiting { Visit }
@@ -197,4 +198,77 @@ test "while a set comes and goes, Broken curd gets its two seconds each time" {
     ("Broken curd", 1130),
     ("Set, but soft", 1358),
   ])
+}
+
+test "the cheesemaker's lift doesn't wait, and her new pot starts its own two seconds" {
+  set_time_limit(5m)
+  var reader = Reader(Dairy(1))
+  reader.dairy.perform(:watch)
+  reader.read_until(2900)
+
+  // It's as if "Cut and weeping" had only just appeared.
+  reader = Reader(reader.dairy)
+  while reader.dairy.on_shelf().is_empty() { reader.frame() }
+  reader.read_until(200)
+  expect reader.has_seen([
+    ("Lifting", 2976),
+    ("Weighed", 3665),
+    ("Warm milk", 1),
+    ("Turning sticky", 121),
+  ])
+}
+
+// The ticket's rule and the two that outrank it, by the headings' words and a clock of its own.
+data Model { shown: Report, ticks_left: Int = 120 }
+
+fn Model.frame(edit self, fitting: Report, ticks: Int, is_new_pot: Bool) {
+  (up, fits) = ("{@shown.stage.title}", fitting.stage.title)
+  @ticks_left -= ticks
+  is_set_lost = up.starts_with("Set") and not fits.starts_with("Set")
+  is_in_pieces = up is "Turning sticky" | "Knitting" and fits is "Broken curd" | "Cut and weeping"
+  is_due = @ticks_left <= 0 or fits == "Lifting" or is_set_lost or is_in_pieces
+  if is_new_pot or (fits != up and is_due) {
+    self = Model { shown: fitting }
+  } else if fits == up {
+    @shown = fitting
+  }
+}
+
+// The dial hovers where the milk's heading changes. Then she drips, and stirs all the while. Last
+// of all, she keeps lifting and pouring.
+fn fidget(tick: Int, degrees: Int, edit rng: random.Rng) -> List<Act> {
+  match tick {
+    0..=1499 => if rng.below(8) == 0 { [:turn_dial(degrees - rng.below(2))] } else { [] }
+    1500..=1559 => [:turn_dial(40), :press(vec2(F32(rng.between(2, 64)), -6))]
+    1560..=1569 => [:pick_up(:spoon), :press(figure_of_eight(tick))]
+    1570..=2999 => [:move_to(figure_of_eight(tick))]
+    else => if rng.below(25) == 0 {
+      [[Act.lift, :pour, :press(vec2(33, -6))][rng.below(3)]]
+    } else {
+      []
+    }
+  }
+}
+
+test "at uneven frames, the heading and its advice are those of a plain model" {
+  set_time_limit(5m)
+  (seed, degrees) = each((1, 50), (2, 25), (3, 50), (4, 25))
+  var reader = Reader(Dairy(seed)), rng = random.new(seed)
+  var model = Model { shown: Report(reader.dairy.pot) }, elapsed = 0, frames_left_up = 0
+  while elapsed < 4200 {
+    (acts, ticks) = (fidget(elapsed, degrees, edit rng), rng.below(5))
+    for act in acts { reader.dairy.perform(act) }
+    reader.frame(ticks: ticks)
+    elapsed += ticks
+
+    fitting = Report(reader.dairy.pot)
+    model.frame(fitting, ticks, acts.has(:pour))
+    expect reader.heading.report == model.shown
+    if model.shown.stage != fitting.stage { frames_left_up += 1 }
+  }
+
+  expect frames_left_up > 50
+  for title in ["Set, but soft", "Broken curd", "Lifting"] {
+    expect reader.seen.any(((seen, _)) => seen == title)
+  }
 }
