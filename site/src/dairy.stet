@@ -26,6 +26,7 @@ pub fn Dairy.perform(edit self, act: Act) {
   // Fresh milk and Watch bring a new pot, except that Watch only stops her if she's at work.
   spec brings_milk = act is :pour or (act is :watch and old @maker is none)
   claim if brings_milk { @pot.is_fresh() }
+  claim (@seed != old @seed) == brings_milk and @seed >= old @seed
 
   // No other act changes a bond, or what the pot remembers. The knife cuts as the ticks go by.
   claim if not brings_milk {

@@ -1,8 +1,10 @@
 // Leaves each of the notebook's headings up for long enough to read.
 import ./dairy { Dairy }
+import ./pot/knitting
 import ./pot/pot { Pot }
 import ./pot/time
 import ./report { Report, Stage }
+import ./rules/chain
 
 const ticks_to_read = 2 * time.ticks_per_second
 
@@ -16,6 +18,38 @@ pub fn Heading.new(dairy: Dairy) -> Heading {
 
 // This is for each frame, and not each tick, so that the two seconds begin when a heading is seen.
 pub fn Heading.follow(edit self, dairy: Dairy) {
+  spec pot = dairy.pot
+  spec now = Report(pot)
+  spec was = old @report.stage
+  spec is_past = pot.has_been_set or (pot.curdled_since is some(then) and pot.tick - then >= 600)
+
+  // Another heading appears just when the two seconds are over, or there's a reason not to wait.
+  spec cannot_wait = pot.sieve.is_in_use()
+    or (was is :soft_set | :firm_set | :partly_cut and not pot.web.is_set())
+    or (was is :sticky | :knitting and is_past and not pot.web.is_set())
+  spec appears =
+    dairy.seed != old @seed or (now.stage != was and (pot.tick - old @since >= 120 or cannot_wait))
+
+  // Only that starts the two seconds. A heading that's just left up keeps its advice.
+  claim @seed == dairy.seed and @since == if appears { pot.tick } else { old @since }
+  claim @report == if appears or now.stage == was { now } else { old @report }
+
+  // What's shown is out of date only within two seconds of its appearing, and in its own pot.
+  claim @report == now or (pot.tick - @since < 120 and dairy.seed == old @seed)
+
+  // The pot is never headed as set unless a chain of bonds reaches from wall to wall just now.
+  claim if @report.stage is :soft_set | :firm_set | :partly_cut {
+    pot.web.span is some(specks)
+      and chain.spans(specks, pot.web.bonds, pot.web.walls)
+      and knitting.touches(pot.specks[specks[0]], :right)
+      and knitting.touches(pot.specks[specks[specks.size - 1]], :left)
+  }
+
+  // Nobody is told to wait for a pot that's past knitting, unless it's set and the news is late.
+  claim if is_past and @report.stage is :sticky | :knitting {
+    pot.web.is_set() and pot.tick - @since < 120
+  }
+
   fitting = Heading(dairy)
   if fitting.seed != @seed {
     self = fitting
