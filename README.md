@@ -39,11 +39,11 @@ Lengths here are in units of about the gap between two specks, and the pot is 66
 
 **Protein and fat add up.** It's proved that, whatever is done to a pot, its curd and whey together hold 330 g of protein and 360 g of fat. Each speck and bead is counted once, at a weight that never changes, and those are the figures that the notebook is given. It's also proved that the curd's fat is just the beads that are trapped, and that nothing changes sides once the sieve has drained. It's only tested that a piece of twelve or more specks is curd, that a trapped bead is really in the curd, that the sieve lifts out just those, and that the page shows the figures. The water in the curd is an estimate, and is outside this rule.
 
-**The pot is set only when one web reaches from wall to wall.** It's proved that the pot is only reported as set, under any of its three headings, while an unbroken chain of bonds joins a speck that touches one wall with a speck that touches the other, both under the rim, at the places that are given to the picture. It's also proved that every sixth tick searches for a chain between specks that cling to the walls, and finds one if there is one. So such a web is called set within a tenth of a second, though one that comes and goes between two searches is missed. A set is only withdrawn when no such chain is left, and the sieve takes the web off the walls.
+**The pot is set only when one web reaches from wall to wall.** It's proved that the pot is only reported as set, under any of its three headings, while an unbroken chain of bonds joins a speck that touches one wall with a speck that touches the other, both under the rim, at the places that are given to the picture. It's also proved that every sixth tick searches for a chain between specks that cling to the walls, and finds one if there is one. So such a web is found and lit within a tenth of a second, though one that comes and goes between two searches is missed. Its heading may wait up to two seconds for the last one to be read. A set is only withdrawn when no such chain is left, and the sieve takes the web off the walls.
 
-The proof of touching takes the walls to be straight. It's only tested that a clinging speck isn't sunk in a rounded corner, that a stirred pot does set, and that the notebook names a new stage at once.
+The proof of touching takes the walls to be straight. It's only tested that a clinging speck isn't sunk in a rounded corner, that a stirred pot does set, and that the page lights the chain and shows the heading.
 
-**The notebook doesn't tell you to wait for a pot that's past knitting.** Nobody can tell for sure whether a pot will set, so the rule is a simple one. A pot is past knitting if it has been set at any time in this batch, however briefly, or if at least 95% of its protein has been in the curd for the last ten seconds. The notebook never says "Knitting" or "Turning sticky" of such a pot. It says "Cut and weeping" if the knife has broken a bond in this batch, and otherwise "Broken curd", which you can cut or lift as it is. If a web does span the pot later, it's called set. Fresh milk and Watch begin with none of this remembered.
+**The notebook doesn't tell you to wait for a pot that's past knitting.** Nobody can tell for sure whether a pot will set, so the rule is a simple one. A pot is past knitting if it has been set at any time in this batch, however briefly, or if at least 95% of its protein has been in the curd for the last ten seconds. The notebook never says "Knitting" or "Turning sticky" of such a pot, except while that heading is being left up and the pot is set. It says "Cut and weeping" if the knife has broken a bond in this batch, and otherwise "Broken curd", which you can cut or lift as it is. If a web does span the pot later, it's called set. Fresh milk and Watch begin with none of this remembered.
 
 It's proved that Fresh milk and Watch bring a pot that remembers nothing, that each tick and each stroke keep its record of those three facts right, that dripping, stirring and lifting leave the record alone, and that the stage that's reported follows from it as above, until the sieve goes in. It's only tested that the page shows the stage's words.
 
@@ -94,13 +94,15 @@ A Lean tomme is blamed on the heat if its pot went above 40, and the list of bat
 
 It's proved that those four warnings are reported in just those cases, and that milk is called cool or hot at just those temperatures. It's only tested that the page shows their words in place of the advice, and what it says of a weighed cheese's heat.
 
-**A heading stays up for two seconds.** The rules above say which heading and advice fit the pot. Once a heading appears, it's left up for at least two seconds. Then the one that fits at that moment is shown, and any that came and went meanwhile are skipped. If that's the same heading, it doesn't start another two seconds. So a heading that no longer fits is gone within two seconds, and news of the heat, the rennet, a nick or a new set may be that late. While a heading fits, its advice changes at once, and while it's only being left up, it keeps the advice that it last had. The figures, the bars, the buttons and the picture never wait for it.
+**A heading stays up for two seconds.** The rules above say which heading and advice are reported, as those that fit the pot. Once a heading appears, it's left up for at least two seconds. Then the one that fits at that moment is shown, and any that came and went meanwhile are skipped. If that's the same heading, it doesn't start another two seconds. So a heading that no longer fits is gone within two seconds, and news of the heat, the rennet, a nick or a new set may be that late. While a heading fits, its advice changes at once, and while it's only being left up, it keeps the advice that it last had. The figures, the bars, the buttons and the picture never wait for it.
 
 In three cases the heading that fits appears at once, and starts its own two seconds:
 
 - There's a lift or a new pot, whether it's a visitor's or the cheesemaker's.
 - The heading calls the pot set, and no web spans it any more.
 - The heading is "Turning sticky" or "Knitting", and the pot is past knitting and isn't set.
+
+It's proved that, each time the heading is brought up to date, it changes in just those cases or once its two seconds are over, that nothing else restarts them, and that it keeps or changes the report behind its advice as above. It's also proved that a heading which is left up is less than two seconds old and belongs to this pot, never calls it set without a chain from wall to wall, and never says "Knitting" or "Turning sticky" of a pot that's past knitting and isn't set. It's only tested that the page does this at every frame and shows the words, and that the figures and buttons don't wait.
 
 The proofs are about calls that return, so they don't rule out a panic. They stop at the values that are given to the page and the GPU, and no rule is left to a check at run time. Everything else is only tested, or only looked at. Tests cover the currents, the spread of rennet, which specks join, tightening, the loss of fat from an early cut, each recipe, and batches that are handled at random, at 32 and at other heats. Page tests make a batch by hand on a software GPU, stir another apart, heat and chill a third, look for each kind of thing in the picture, and read the notebook. They also type each key that a tooltip offers, and measure the picture and the table of batches in windows of many sizes. It hasn't been run on a real GPU or a real touch screen.
 
@@ -111,6 +113,6 @@ It's all in site/src. The world moves on the CPU, and the GPU draws it, with no 
 - rules/ has the ledger, the web, the search, the knife's geometry and its wake, in whole numbers, with their proofs.
 - pot/ has the motion and the heat. Start with pot.stet, whose claims hold of every pot.
 - scene/ has the shaders. Start with scene.stet.
-- dairy.stet joins the pot to the hand and the cheesemaker, and session.stet runs it. pointers.stet chooses among fingers, and app.stet and notebook.stet are the page.
+- dairy.stet joins the pot to the hand and the cheesemaker, and session.stet runs it. pointers.stet chooses among fingers, heading.stet leaves each heading up, and app.stet and notebook.stet are the page.
 
 The page uses Stet's look, icons, tooltips, shortcuts and data table. The dial is the browser's own slider, since Stet's has two thumbs. The page leaves out dialogs and toasts, which might have announced the set and the yield, because they'd cover the pot or the notebook just when there's most to see.

@@ -320,7 +320,7 @@ test "after six watched batches, the table fits, and its columns stand clearly a
   }
 }
 
-test "the notebook names a new stage at once, whichever tick it begins at" {
+test "the notebook names a lift at once, whichever tick it begins at" {
   set_time_limit(5m)
   tab = test_tabs.open_tab("/")
   tab.set_frame_rate(60)
