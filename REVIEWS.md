@@ -53,3 +53,29 @@ The first five follow README.md's rules and limits, but could mislead a visitor 
 - **The page:** keys while the focus is on a control that has been disabled, Caps Lock, the dial just before Fresh milk, Watch twice, a release outside the picture, a hidden tab, 144 frames a second, sorting the table, random steps and small windows.
 
 Not tried: a real GPU or touch screen, or any browser but Chromium.
+
+## 2027-01-08, again, at 4ac5a5a
+
+No new bug. This review looked where the one above didn't. The code hasn't changed, so its two bugs stand.
+
+Whoever fixes them should also try the spoon, which makes an uncut pot tighten in seconds. Ten seconds of wide circles, at two seconds a turn, took about 200 g from nine of ten firm pots. At 42, it cost seven of ten soft pots 10–17% of their fat. That may be fair for a pot that's been stirred, so it isn't counted as a bug.
+
+### For the owner to decide
+
+- **Rennet that all goes in at one side gets the wrong advice, twice.** Click Fresh milk, hold the dropper for five seconds a sixth of the way across, and don't stir. The notebook says "Let it rest" for minutes: seven of eight pots set between 2:44 and 4:10, and one hadn't by 5:00. A five-second stir at 1:00 set the same pots between 1:23 and 2:40. Lifted at 1:00, each was a Lean tomme, whose remark is "The web was too young to keep its fat". But the web kept most of what it held (159 of 177 g, on the page), and nearly half the protein had never curdled.
+- **"Set, but soft" still flashes by in most pots that are stirred for long.** This is README.md's first open question. With twelve drops and fifteen seconds of stirring, it lasted under two seconds in 20 of 30 pots, and under half a second in 14. The heading that could be read was "Broken curd", with "may never set. You can cut it, or lift it as it is", yet all 20 were headed as set again within four seconds. None of 180 pots that were stirred for eight seconds or less did this.
+- **Where the dial takes a second row, a button's tooltip covers it and can swallow a drag.** At 1024 by 768, rest the mouse on Cut for a second, move briskly down to where the thumb was, and drag. The dial stays at 32. A second drag works, as does the first after a slow move or a click on Cut. It's the same at 1150 by 720 and 768 by 1024.
+- **In a high-contrast theme, both bars vanish** (`forced-colors: active`). Their figures remain.
+- **The tool stays pressed until the mouse's last button is up.** Press the dropper, press the right button too, and let go of the left: it dripped on, and had spent six drops after two seconds.
+- **A finger that's already on the dial goes on turning it** while another has the tool, though README.md says that the dial ignores other pointers then. It did no harm.
+
+### What else was tried, and held
+
+- **Cuts, for longer:** 24 pots that were cut from top to bottom weren't set again in ninety seconds. Nor, in a minute, were 24 that had set with much of their milk uncurdled, even with more rennet after the cut. Twelve that were cut from side to side lost their set in about three seconds or less.
+- **Cut curd:** stirred hard for thirty seconds, left for five minutes, and hung in the sieve for five more. Its yield didn't change once it was weighed.
+- **Heat before the set:** pots dosed at 25, 40, 45 and 49, one held at 20 for a minute and then warmed, and rennet that was killed partway through its work.
+- **The cheesemaker:** 72 more batches, in which each recipe always made the same kind of cheese.
+- **The page:** scrolling a table of 30 batches and one of 105, an uncut curd in the sieve, and a GPU that's lost twice in one batch.
+- **The built site, in real time, with Chromium's own input and no GPU:** drags on to the notebook and the tools, drags with text selected, Lift while the dial is held, the dial's right arrow and End keys, and a palm on Lift or the dial.
+
+Not tried: a real GPU or touch screen, a screen reader, or any browser but Chromium.
