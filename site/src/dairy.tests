@@ -5,6 +5,7 @@ import ./dragging { Drag }
 import ./pot/making
 import ./pot/vessel
 import ./report
+import ./visiting
 
 fn run_for(edit dairy: Dairy, ticks: Int) {
   for _ in 0..ticks { dairy.step() }
@@ -471,4 +472,51 @@ test "after rough handling at any heat, the rules have held and the sieve has ju
   expect pot.protein.in_curd > 0 and dairy.made == [cheese.weigh(pot)]
   for k, speck in pot.specks { expect (speck.body.at.y < -6.5) == pot.protein.is_in_curd(k) }
   for k, bead in pot.beads { expect (bead.body.at.y < -6.5) == pot.fat.is_in_curd(k) }
+}
+
+// How high the curd stands between these distances from the left wall. Higher is less.
+fn top_of_curd(pot: Pot, from: F32, to: F32) -> F32 {
+  var top = vessel.depth
+  for k, speck in pot.specks {
+    at = speck.body.at
+    if pot.protein.is_in_curd(k) and from <= at.x <= to { top = min(top, at.y) }
+  }
+
+  top
+}
+
+test "a firm pot that's left for ten minutes stays in the milk, set and just as moist" {
+  set_time_limit(15m)
+  var dairy = visiting.stirred_until("Set and firm", each(1, 2)).dairy
+  start = copy dairy.pot
+  for _ in 0..10 * 60 * 60 {
+    fat = dairy.pot.fat.in_curd
+    dairy.step()
+    now = report.Report(dairy.pot)
+    expect now.stage.title == "Set and firm" and now.cheese.moisture >= 78 and now.fat.curd >= fat
+    expect top_of_curd(dairy.pot, 0, 66) > vessel.rim_y
+  }
+
+  // The web trembles, by less than a speck's radius.
+  expect top_of_curd(dairy.pot, 0, 2) > top_of_curd(start, 0, 2) - 0.3
+  expect top_of_curd(dairy.pot, 64, 66) > top_of_curd(start, 64, 66) - 0.3
+}
+
+test "an uncut pot that's left at 60 loses only its grip, and turning the heat down saves it" {
+  set_time_limit(15m)
+  var visit = visiting.stirred_until("Set and firm", each(3, 4))
+  fat = visit.dairy.pot.fat.in_curd
+  visit.perform(:turn_dial(60))
+  visit.rest(5 * 60)
+  now = report.Report(visit.dairy.pot)
+  expect now.fat.curd >= fat
+  expect (now.stage.title, now.firmness) == ("Set, but soft", 0)
+
+  visit.perform(:turn_dial(32))
+  visit.wait_for_grip(95)
+  visit.cut_three_times()
+  visit.rest(20)
+  visit.perform(:lift)
+  visit.wait_for("Weighed")
+  expect visit.dairy.made[0].fat_kept > 80
 }

@@ -27,6 +27,14 @@ pub fn Visit.new(seed: Int) -> Visit {
   visit
 }
 
+// The same, stirred for five seconds, at the moment that this heading first fits.
+pub fn stirred_until(heading: Str, seed: Int) -> Visit {
+  var visit = Visit(seed)
+  visit.stir(5)
+  visit.wait_for(heading)
+  visit
+}
+
 pub fn Visit.heading(self) -> Str { report.stage_of(@dairy.pot).title }
 
 fn Visit.step(edit self) {
@@ -96,6 +104,12 @@ pub fn Visit.wait_for(edit self, heading: Str) {
   expect @heading() == heading
 }
 
+pub fn Visit.wait_for_grip(edit self, percent: Int) {
+  deadline = @dairy.pot.tick + 120 * time.ticks_per_second
+  while report.Report(@dairy.pot).firmness < percent and @dairy.pot.tick < deadline { @step() }
+  expect report.Report(@dairy.pot).firmness >= percent
+}
+
 // Turns the dial, and waits until the pot has come to it.
 pub fn Visit.bring_to(edit self, degrees: Degrees) {
   @perform(:turn_dial(degrees))
@@ -131,4 +145,8 @@ pub fn Visit.cut(edit self, from: Vec2, to: Vec2, ticks: Int = 30) {
   }
 
   @perform(:release)
+}
+
+pub fn Visit.cut_three_times(edit self) {
+  for k in 1..4 { @cut(vec2(F32(k) * 16.5, -5), vec2(F32(k) * 16.5, 35)) }
 }
