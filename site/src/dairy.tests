@@ -520,3 +520,26 @@ test "an uncut pot that's left at 60 loses only its grip, and turning the heat d
   visit.wait_for("Weighed")
   expect visit.dairy.made[0].fat_kept > 80
 }
+
+// The milk, the rennet, the stir and the heat all vary, and the dial is turned again at each
+// minute.
+test "however a pot got firm, and at any heat, it stays set, in the milk and with all it holds" {
+  set_time_limit(15m)
+  seed = each(11..=16)
+  var visit = visiting.Visit { dairy: Dairy(seed) }, rng = random.new(seed)
+  visit.bring_to(rng.between(28, 40))
+  visit.drip_across(drops: rng.between(6, 12))
+  visit.stir(rng.between(2, 12), pace: F32(rng.between(1, 3)))
+  visit.wait_for("Set and firm")
+
+  // The surface is at 0, and the curd's topmost specks bob about in it.
+  var dairy = visit.dairy
+  highest = min(top_of_curd(dairy.pot, 0, 66), 0) - 0.5
+  for tick in 0..3 * 60 * 60 {
+    if tick % 3600 == 0 { dairy.perform(:turn_dial(rng.between(20, 60))) }
+    (fat, grams) = (dairy.pot.fat.in_curd, cheese.weigh(dairy.pot).grams)
+    dairy.step()
+    expect dairy.pot.web.is_set() and top_of_curd(dairy.pot, 0, 66) > highest
+    expect dairy.pot.fat.in_curd >= fat and cheese.weigh(dairy.pot).grams >= grams
+  }
+}

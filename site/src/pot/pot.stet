@@ -313,6 +313,14 @@ pub fn Pot.step(edit self, cut: Wake? = none) {
   // Whatever the spoon has done, each speck that's left clinging is touching its wall.
   claim @has_true_marks()
 
+  // In a gentle current it's no higher or lower than it was, so the web can't creep along a wall.
+  claim every index, speck in old @specks {
+    is_gentle = @flow.velocity_at(speck.body.at).length() < 0.5
+    if is_gentle and (old @web.walls)[index] is not none and @web.walls[index] is not none {
+      identical(@specks[index].body.at.y, speck.body.at.y)
+    }
+  }
+
   // Ten times a second, any web that spans the pot is declared set.
   claim if @is_search_tick() { @web.is_set() == @web.is_spanned() }
 
