@@ -53,6 +53,10 @@ Touching isn't enough for a set, though. The chain's ends have to cling to the w
 
 The proof takes the walls to be straight. It's only tested that a clinging speck isn't sunk in a rounded corner, and that a stirred pot does set.
 
+**A firm, uncut pot can be left alone, at any heat.** It stays set, in the milk and just as moist, and keeps its fat. A speck that clings to a wall only slides along it in a current of half a unit a second or more, which in a firm pot takes a spoon.
+
+It's proved that a tick leaves a clinging speck at the same height in any slower current. It's only tested that the flame's currents are that slow, and that a pot which is left for up to ten minutes stays as it was.
+
 **The notebook doesn't tell you to wait for a pot that's past knitting.** Nobody can tell for sure whether a pot will set, so the rule is a simple one. A pot is past knitting if it has been set at any time in this batch, however briefly, or if at least 95% of its protein has been in the curd for the last ten seconds. While such a pot isn't set, the notebook never says "Knitting" or "Turning sticky". It says "Cut and weeping" if the knife has broken a bond in this batch, and otherwise "Broken curd", which you can cut or lift as it is. If a web does span the pot later, it's called set. Fresh milk and Watch begin with none of this remembered.
 
 It's proved that the pot remembers those facts rightly, and that its heading follows from them like this until the sieve goes in.
@@ -87,7 +91,7 @@ The stretch is measured partway through a tick, from the length that was noted w
 
 **The pot follows the dial.** It stays from 20 to 60 °C, and moves only toward the dial, warming a degree a second or cooling half a degree. Every rule about heat goes by the notebook's figure, which is rounded down. Fresh milk and Watch bring the pot and the dial to 32. Turning the dial takes over from the cheesemaker, but leaves a visitor's tool alone. Once the sieve is in, the dial does nothing, the temperature holds, and the curd drains as it would at 32.
 
-It's proved that the pot keeps to that range and those rates, never passes the dial, and starts at 32, and that the notebook's figure is rounded down. It's also proved that a turn of the dial stops the cheesemaker and leaves a visitor's hand as it was, and that neither the dial nor the temperature changes once the sieve is in. The draining is only tested. A test also holds the first five recipes, which stay at 32, to the yields and the specks' places that they had before there was a dial.
+It's proved that the pot keeps to that range and those rates, never passes the dial, and starts at 32, and that the notebook's figure is rounded down. It's also proved that a turn of the dial stops the cheesemaker and leaves a visitor's hand as it was, and that neither the dial nor the temperature changes once the sieve is in. The draining is only tested. A test also pins the yields and the specks' places of the first five recipes, which stay at 32.
 
 **Dead rennet never works again.** At 50 or more, all the rennet in the milk dies, and so does the whole of any drop that lands. Specks keep their stickiness and go on joining, but get no stickier until live rennet from a later drop meets them. A drop that's still in the air is alive.
 

@@ -177,10 +177,11 @@ fn figure_of_eight(tick: Int) -> Vec2 {
   vec2(33 + sin(angle) * 27, 16 + sin(angle * 2) * 12)
 }
 
-// The heading that fits this pot changes seven times from tick 800 to tick 914.
+// The heading that fits this pot changes five times from tick 824 to tick 944, and four times
+// from 1234 to 1310.
 test "while a set comes and goes, Broken curd gets its two seconds each time" {
   set_time_limit(3m)
-  var visit = Visit(5)
+  var visit = Visit(3)
   visit.perform(:pick_up(:spoon))
   visit.perform(:press(figure_of_eight(0)))
   var reader = Reader(visit.dairy)
@@ -191,12 +192,12 @@ test "while a set comes and goes, Broken curd gets its two seconds each time" {
 
   expect reader.has_seen([
     ("Turning sticky", 120),
-    ("Knitting", 592),
-    ("Set, but soft", 800),
-    ("Broken curd", 818),
-    ("Set, but soft", 938),
-    ("Broken curd", 1130),
-    ("Set, but soft", 1358),
+    ("Knitting", 586),
+    ("Set, but soft", 824),
+    ("Broken curd", 888),
+    ("Set, but soft", 1008),
+    ("Broken curd", 1234),
+    ("Set, but soft", 1354),
   ])
 }
 
@@ -211,8 +212,8 @@ test "the cheesemaker's lift doesn't wait, and her new pot starts its own two se
   while reader.dairy.on_shelf().is_empty() { reader.frame() }
   reader.read_until(200)
   expect reader.has_seen([
-    ("Lifting", 2976),
-    ("Weighed", 3665),
+    ("Lifting", 2986),
+    ("Weighed", 3675),
     ("Warm milk", 1),
     ("Turning sticky", 121),
   ])

@@ -49,7 +49,7 @@ fn Screen.hear(edit self, finger: Finger, touch: Touch, ticks: Int = 1) {
 }
 
 fn set_pot_and_knife() -> Screen {
-  var dairy = Dairy(1)
+  var dairy = Dairy(2)
   for k in 0..12 { dairy.perform(:press(vec2(3 + F32(k) * 5.5, -6))) }
   dairy.perform(:pick_up(:knife))
   for _ in 0..1500 { dairy.step() }

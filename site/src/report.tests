@@ -51,7 +51,7 @@ fn stir_until_the_chain_goes_out(edit visit: Visit) {
 
 test "a pot that's stirred too long to set is broken curd, which can be lifted or cut" {
   set_time_limit(5m)
-  var visit = Visit(9)
+  var visit = Visit(27)
   visit.stir(25, pace: 1)
   visit.rest(60)
   unset: List<Text> = ["Warm milk", "Turning sticky", "Knitting", "Broken curd"]
@@ -61,7 +61,7 @@ test "a pot that's stirred too long to set is broken curd, which can be lifted o
   lifted.perform(:lift)
   lifted.rest(12)
   expect lifted.headings == unset + ["Lifting", "Weighed"]
-  expect lifted.dairy.made.map(made => made.grams) == [2410]
+  expect lifted.dairy.made.map(made => made.grams) == [2377]
 
   for x in [16.5, 33, 49.5] { visit.cut(vec2(F32(x), -5), vec2(F32(x), 40)) }
   visit.cut(vec2(-5, 16), vec2(70, 16))
@@ -79,7 +79,7 @@ test "a set pot that's stirred apart is broken curd, even if the knife has been 
 
 test "a nicked pot is called set until its chain goes out, and then cut" {
   set_time_limit(5m)
-  var visit = firmly_set(8)
+  var visit = firmly_set(11)
   visit.cut(vec2(33, -4), vec2(33, 6.6))
   visit.rest(5)
   expect visit.heading() == "Set, and partly cut"
@@ -155,7 +155,7 @@ test "a pot that's cut right through stays cut, whether it's chilled, warm or sc
 
 test "broken curd is called set if a web spans the pot after all" {
   set_time_limit(5m)
-  var visit = Visit(4)
+  var visit = Visit(55)
   visit.stir(25)
   visit.wait_for("Set and firm")
   expect visit.headings[3..] == ["Set, but soft", "Broken curd", "Set, but soft", "Set and firm"]

@@ -1,11 +1,12 @@
 // How sticky specks join into a web, and how the web holds together.
 import random { Rng }
-import shading { mix, saturate }
+import shading { Vec2, mix, saturate }
 import ../rules/chain { Bond, Wall }
 import ../rules/crossing { Point }
 import ../rules/wake { Wake }
 import ../rules/web { Web }
 import ./bins { Bins }
+import ./flow { Flow }
 import ./pieces { Pieces }
 import ./specks { Speck }
 import ./time
@@ -13,6 +14,10 @@ import ./vessel
 
 const reach: F32 = 1.8
 const seconds_to_firm: F32 = 18
+
+// In units a second. It takes a current this fast to drag a clinging speck along its wall. The
+// spoon's are faster, but in a firm pot the flame's are under half of it.
+const dragging_speed: F32 = 0.5
 
 // From 0 for a new bond to 1 for one that's as strong as it will get.
 pub fn firmness(bond: Bond, tick: Int) -> F32 {
@@ -161,18 +166,36 @@ pub spec fn are_true_marks(walls: [Wall?], protein: [Speck]) -> Bool {
   }
 }
 
+// Each speck that clung before and still does is as high as it was, if the current there is gentle.
+pub spec fn have_held_fast(
+  protein: [Speck],
+  walls: [Wall?],
+  before: [Vec2],
+  walls_before: [Wall?],
+  flow: Flow,
+) -> Bool {
+  every index, at in before {
+    is_gentle = flow.velocity_at(at).length() < 0.5
+    if is_gentle and walls_before[index] is not none and walls[index] is not none {
+      identical(protein[index].body.at.y, at.y)
+    }
+  }
+}
+
 // A sticky speck that touches a side of the pot clings to it, until it's pulled off, is pushed over
-// the rim, or tightens.
-pub fn cling(edit web: Web, edit protein: List<Speck>) {
-  proved require protein.size == web.walls.size
+// the rim, or tightens. `before` has the specks' places at the start of the tick.
+pub fn cling(edit web: Web, edit protein: List<Speck>, before: [Vec2], flow: Flow) {
+  proved require protein.size == web.walls.size == before.size
   claim are_true_marks(web.walls, protein) and web.bonds == old web.bonds
   claim protein.size == old protein.size and (old web.is_set() or not web.is_set())
   claim if specks.are_in_range(old protein) { specks.are_in_range(protein) }
+  claim have_held_fast(protein, web.walls, before, old web.walls, flow)
 
   // No speck is snatched to a wall from afar, and none in the pot that's sticky and slack is passed
   // over. The rim is at -3.5, and a little is allowed for rounding.
   claim every index, speck in old protein {
-    is_in_pot = -3.49 < speck.body.at.y < 40 and -3.49 < speck.body.was.y < 40
+    is_in_pot =
+      -3.49 < speck.body.at.y < 40 and -3.49 < speck.body.was.y < 40 and -3.49 < before[index].y
     (x, can_cling) =
       (speck.body.at.x, is_in_pot and speck.stickiness >= 0.5 and speck.tightness <= 0.1)
     (if web.walls[index] == Wall.left { x < 0.65 })
@@ -181,7 +204,9 @@ pub fn cling(edit web: Web, edit protein: List<Speck>) {
   }
 
   for index, edit speck in protein {
-    held_y = mix(speck.body.at.y, speck.body.was.y, 0.95)
+    holds_fast =
+      web.walls[index] is not none and flow.velocity_at(before[index]).length() < dragging_speed
+    held_y = if holds_fast { before[index].y } else { mix(speck.body.at.y, speck.body.was.y, 0.95) }
     wall = if held_y >= vessel.rim_y { wall_touched_by(speck) } else { none }
     web.cling(index, wall)
     if wall is none { continue }

@@ -314,12 +314,8 @@ pub fn Pot.step(edit self, cut: Wake? = none) {
   claim @has_true_marks()
 
   // In a gentle current it's no higher or lower than it was, so the web can't creep along a wall.
-  claim every index, speck in old @specks {
-    is_gentle = @flow.velocity_at(speck.body.at).length() < 0.5
-    if is_gentle and (old @web.walls)[index] is not none and @web.walls[index] is not none {
-      identical(@specks[index].body.at.y, speck.body.at.y)
-    }
-  }
+  spec places = (old @specks).map(speck => speck.body.at)
+  claim knitting.have_held_fast(@specks, @web.walls, places, old @web.walls, @flow)
 
   // Ten times a second, any web that spans the pot is declared set.
   claim if @is_search_tick() { @web.is_set() == @web.is_spanned() }
@@ -364,6 +360,7 @@ pub fn Pot.step(edit self, cut: Wake? = none) {
   // Once the sieve has drained, the yield is final.
   claim if @sieve.has_drained() { @protein == old @protein and @fat == old @fat }
 
+  before = @specks.map(speck => speck.body.at)
   @tick += 1
   if not @sieve.is_in_use() { @heat.step() }
   @raise_sieve()
@@ -373,7 +370,7 @@ pub fn Pot.step(edit self, cut: Wake? = none) {
   @collide(nearby)
   if not @sieve.is_in_use() {
     @web.tear(overstretched)
-    @knit(nearby, cut)
+    @knit(before, nearby, cut)
   }
 
   if not @sieve.has_drained() { @ripen(nearby) }
@@ -434,10 +431,12 @@ fn Pot.collide(edit self, nearby: Bins) {
   }
 }
 
-fn Pot.knit(edit self, nearby: Bins, cut: Wake?) {
-  proved require not @sieve.is_in_use()
+// `before` has the specks' places at the start of the tick.
+fn Pot.knit(edit self, before: [Vec2], nearby: Bins, cut: Wake?) {
+  proved require not @sieve.is_in_use() and before.size == @specks.size
   claim @has_been_set == (old @has_been_set or @web.is_set())
   claim @has_true_marks() and if @is_search_tick() { @web.is_set() == @web.is_spanned() }
+  claim knitting.have_held_fast(@specks, @web.walls, before, old @web.walls, @flow)
   claim every bond in old @web.bonds { @web.bonds.has(bond) }
   claim if @heat.degrees() < 25 { @web.bonds == old @web.bonds }
   claim specks.are_as_sticky(@specks, old @specks)
@@ -446,7 +445,7 @@ fn Pot.knit(edit self, nearby: Bins, cut: Wake?) {
       or (bond.born == @tick and not knitting.is_across(bond, cut, @points()))
   }
 
-  knitting.cling(edit @web, edit @specks)
+  knitting.cling(edit @web, edit @specks, before, @flow)
   overheat = heat.overheat(@heat.degrees())
   for edit bead in @beads { bead.update_grip(@specks, overheat) }
   if @is_turn(1) and not @heat.is_too_cool_to_knit() {
@@ -461,6 +460,7 @@ fn Pot.ripen(edit self, nearby: Bins) {
   claim if @curdled_since is some(since) { since == ((old @curdled_since) else @tick) }
   claim if old @has_true_marks() { @has_true_marks() }
   claim @points() == old @points()
+  claim every index, speck in @specks { identical(speck.body, (old @specks)[index].body) }
   claim if @heat.degrees() >= 50 and @rennet.motes.is_empty() { @is_inert() }
   claim specks.are_only_renneted(@specks, old @specks, not @rennet.motes.is_empty())
 
