@@ -543,3 +543,21 @@ test "however a pot got firm, and at any heat, it stays set, in the milk and wit
     expect dairy.pot.fat.in_curd >= fat and cheese.weigh(dairy.pot).grams >= grams
   }
 }
+
+test "the spoon doesn't tighten a firm pot that's uncut" {
+  set_time_limit(5m)
+  var visit = visiting.stirred_until("Set and firm", each(1..=4))
+  visit.circle(10)
+  visit.rest(20)
+  expect visit.dairy.pot.specks.count(speck => speck.tightness > 0) == 0
+}
+
+test "the spoon doesn't squeeze the fat out of an uncut pot that has lost its grip" {
+  set_time_limit(5m)
+  var visit = visiting.stirred_until("Set and firm", each(5, 6))
+  visit.perform(:turn_dial(60))
+  visit.rest(90)
+  visit.circle(10)
+  visit.rest(20)
+  expect visit.dairy.pot.beads.count(bead => bead.hold == :escaped) == 0
+}

@@ -135,6 +135,18 @@ pub fn Visit.stir(edit self, seconds: Int, pace: F32 = 3) {
   @perform(:release)
 }
 
+// Moves the spoon in wide circles, at two seconds a turn.
+pub fn Visit.circle(edit self, seconds: Int) {
+  @perform(:pick_up(:spoon))
+  @perform(:press(vec2(61, 16)))
+  for tick in 0..seconds * time.ticks_per_second {
+    @perform(:move_to(vec2(33, 16) + shading.direction(time.seconds(tick) * 3.1416) * vec2(28, 13)))
+    @step()
+  }
+
+  @perform(:release)
+}
+
 // Draws the knife in a straight line, which takes half a second unless she's given more ticks.
 pub fn Visit.cut(edit self, from: Vec2, to: Vec2, ticks: Int = 30) {
   @perform(:pick_up(:knife))
