@@ -65,6 +65,11 @@ pub type Pot {
   claim if @sieve.is_in_use() {
     every wall in @web.walls { wall is none }
   }
+  // Until the knife has broken a bond or the sieve is in, nothing tightens or is squeezed out.
+  claim if not @has_been_cut and not @sieve.is_in_use() {
+    (every speck in @specks { speck.exposure == 0 and speck.tightness == 0 })
+      and every bead in @beads { bead.hold is not :escaped }
+  }
   // What's claimed of tearing and of the search relies on these.
   claim specks.are_in_range(@specks)
   claim every bond in @web.bonds { knitting.is_sound(bond, @tick) }
