@@ -99,7 +99,11 @@ It's proved that at 50 or more the milk has no live rennet and no speck gets sti
 
 **Heat changes the curd.** Specks turn sticky faster in warmer milk, up to 49. Below 25 no bond forms, and old ones stay. Above 32, cut curd tightens faster and farther in, and it doesn't swell again as it cools. Heat doesn't dry uncut curd. Above 40, the grip on fat falls instead of growing, and the fat slips out as it always does, when the curd tightens or is lifted. So an uncut pot that has lost its grip keeps its fat until then.
 
-It's proved that no bond forms below 25. The rest is only tested, and the last rule fails in a pot that's left for a few minutes (see REVIEWS.md).
+It's proved that no bond forms below 25, and the rule below covers uncut curd. The rest is only tested.
+
+**Curd never tightens or dries until the knife has broken a bond or the sieve is in.** The spoon may tear it, and a piece of under twelve specks then goes back to the whey with any fat that it held.
+
+It's proved that until then no speck tightens and no bead is squeezed out, whatever the tools and the dial do. It's only tested that the moisture figure follows from how tight the specks are.
 
 **The notebook warns of the heat.** Milk that has had no live rennet is "Warm milk", or "Cool milk" below 25, or "Hot milk" from 50. The first of these warnings that applies replaces the advice:
 

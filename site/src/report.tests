@@ -61,7 +61,7 @@ test "a pot that's stirred too long to set is broken curd, which can be lifted o
   lifted.perform(:lift)
   lifted.rest(12)
   expect lifted.headings == unset + ["Lifting", "Weighed"]
-  expect lifted.dairy.made.map(made => made.grams) == [2377]
+  expect lifted.dairy.made.map(made => made.grams) == [2423]
 
   for x in [16.5, 33, 49.5] { visit.cut(vec2(F32(x), -5), vec2(F32(x), 40)) }
   visit.cut(vec2(-5, 16), vec2(70, 16))

@@ -4,6 +4,7 @@ import shading { Vec2, vec2 }
 import ./bins { Bins }
 import ./body { Body }
 import ./flow { Flow }
+import ./sieve { Sieve }
 import ./specks { Speck }
 import ./time { tick_seconds }
 import ./vessel
@@ -42,10 +43,11 @@ pub fn step(edit droplets: List<Droplet>, flow: Flow) {
   droplets.retain(droplet => droplet.age < 1)
 }
 
-// Curd drips once it's out of the pot. `wetness` runs from 0 to 1.
-pub fn drain(edit droplets: List<Droplet>, protein: [Speck], wetness: F32, edit rng: Rng) {
+// Curd drips once it's out of the pot.
+pub fn drain(edit droplets: List<Droplet>, protein: [Speck], sieve: Sieve, edit rng: Rng) {
+  wetness = sieve.wetness()
   for speck in protein {
-    if speck.is_lifted() and rng.chance(F64(wetness * (1.2 - speck.tightness)) * 0.04) {
+    if speck.is_lifted(sieve) and rng.chance(F64(wetness * (1.2 - speck.tightness)) * 0.04) {
       droplets.push(Droplet { body: Body.resting(speck.body.at), heading: Vec2.zero() })
     }
   }

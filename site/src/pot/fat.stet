@@ -5,6 +5,7 @@ import ../rules/ledger { Ledger }
 import ./bins { Bins }
 import ./body { Body }
 import ./flow { Flow }
+import ./sieve { Sieve }
 import ./specks { Speck }
 import ./time { tick_seconds }
 
@@ -50,11 +51,18 @@ pub fn Bead.drift(edit self, flow: Flow, clearness: F32, edit rng: Rng) {
 }
 
 // Lets the web catch the bead, or lose it.
-pub fn Bead.update_hold(edit self, protein: [Speck], ledger: Ledger, nearby: Bins) {
+pub fn Bead.update_hold(edit self, protein: [Speck], ledger: Ledger, nearby: Bins, sieve: Sieve) {
+  claim if 0 <= old @grip() <= 1 { 0 <= @grip() <= 1 }
+
+  // Slack curd lets no bead escape, even one on which it has no grip.
+  claim if old @grip() >= 0 and (every speck in protein { speck.is_slack() }) {
+    (@hold is :escaped) == (old @hold is :escaped)
+  }
+
   @hold = match @hold {
     :adrift => @caught(protein, ledger, nearby)
     :trapped(speck, _) if not ledger.is_in_curd(speck) => :adrift
-    :trapped(speck, grip) if grip < squeeze(protein[speck]) * @slipperiness => :escaped
+    :trapped(speck, grip) if grip < squeeze(protein[speck], sieve) * @slipperiness => :escaped
     else => @hold
   }
 }
@@ -74,6 +82,8 @@ fn Bead.caught(self, protein: [Speck], ledger: Ledger, nearby: Bins) -> Hold {
 // A grip only grows in curd that hasn't been cut, which is why it pays to wait. In a pot that's too
 // hot it falls, cut or not.
 pub fn Bead.update_grip(edit self, protein: [Speck], overheat: Int) {
+  claim if 0 <= old @grip() <= 1 and overheat <= 20 { 0 <= @grip() <= 1 }
+
   :trapped(speck, grip) = @hold else return
   if overheat > 0 {
     @hold = :trapped(speck, max(grip - F32(overheat) * loosening * tick_seconds, 0))
@@ -86,19 +96,19 @@ pub fn Bead.update_grip(edit self, protein: [Speck], overheat: Int) {
 
 // Tightening curd presses on its fat, and does so sooner in the sieve. At a cut face, even a full
 // grip may not be enough.
-fn squeeze(holder: Speck) -> F32 {
-  pressure = smoothstep(0, if holder.is_lifted() { 0.1 } else { 0.5 }, holder.tightness)
+fn squeeze(holder: Speck, sieve: Sieve) -> F32 {
+  pressure = smoothstep(0, if holder.is_lifted(sieve) { 0.1 } else { 0.5 }, holder.tightness)
   pressure * if holder.is_on_cut() { 1.4 } else { 1 }
 }
 
 // A bead shoulders specks aside, so the web has to grow around it. One that has escaped slips
 // through the gaps, and so does a loose one as the curd is lifted. Loose specks then slip past the
 // trapped beads too, or they'd ride out of the pot on them.
-pub fn Bead.shoulder(edit self, edit protein: List<Speck>, nearby: Bins) {
+pub fn Bead.shoulder(edit self, edit protein: List<Speck>, nearby: Bins, sieve: Sieve) {
   if @hold is :escaped or (@hold is :adrift and @body.at.y < 0) { return }
   (at, gap) = (@body.at, @radius + specks.radius * 0.5)
   nearby.each_near(at, gap, speck => {
-    if protein[speck].is_lifted() and protein[speck].is_loose() { return }
+    if protein[speck].is_lifted(sieve) and protein[speck].is_loose() { return }
     push = body.overlap(at, protein[speck].body.at, gap)
     @body.at += push * 0.15
     protein[speck].body.at -= push * 0.15

@@ -218,6 +218,9 @@ pub fn cling(edit web: Web, edit protein: List<Speck>, before: [Vec2], flow: Flo
 // Whey leaves by the cut faces, so a speck is less exposed for each bond between it and one.
 pub fn spread_exposure(web: Web, edit protein: List<Speck>) {
   claim if specks.are_in_range(old protein) { specks.are_in_range(protein) }
+  claim if (every speck in old protein { speck.is_slack() }) {
+    every speck in protein { speck.is_slack() }
+  }
 
   for bond in web.bonds {
     (a, b) = (protein[bond.a].exposure, protein[bond.b].exposure)

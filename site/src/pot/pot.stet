@@ -67,13 +67,15 @@ pub type Pot {
   }
   // Until the knife has broken a bond or the sieve is in, nothing tightens or is squeezed out.
   claim if not @has_been_cut and not @sieve.is_in_use() {
-    (every speck in @specks { speck.exposure == 0 and speck.tightness == 0 })
+    (every speck in @specks { speck.is_slack() })
       and every bead in @beads { bead.hold is not :escaped }
   }
   // What's claimed of tearing and of the search relies on these.
   claim specks.are_in_range(@specks)
   claim every bond in @web.bonds { knitting.is_sound(bond, @tick) }
   claim @tick >= 0
+  // What's claimed of slack curd relies on this.
+  claim every bead in @beads { 0 <= bead.grip() <= 1 }
   // Only a tick or the knife changes the bonds, or what the pot remembers.
   claim every pub method except [step, cut, cut_passing] {
     @web.bonds == old @web.bonds and @record() == old @record()
@@ -424,7 +426,7 @@ fn Pot.collide(edit self, nearby: Bins) {
   fat.jostle(edit @beads)
   under_curd = @sieve.support()
   for index, edit bead in @beads {
-    bead.shoulder(edit @specks, nearby)
+    bead.shoulder(edit @specks, nearby, @sieve)
     bead.follow_holder(@specks)
     bowl = if @fat.is_in_curd(index) { under_curd } else { vessel.pot }
     bead.body.at = bowl.confine(bead.body.at, bead.radius)
@@ -478,11 +480,11 @@ fn Pot.ripen(edit self, nearby: Bins) {
   @rennet.touch(edit @specks, nearby)
   (rennet_pace, cooking) = (@heat.rennet_pace(), @cooking())
   for index, edit speck in @specks {
-    speck.ripen(@protein.is_in_curd(index), rennet_pace, cooking)
+    speck.ripen(@protein.is_in_curd(index), @sieve, rennet_pace, cooking)
   }
 
   for index, edit bead in @beads {
-    bead.update_hold(@specks, @protein, nearby)
+    bead.update_hold(@specks, @protein, nearby, @sieve)
     @fat.put(index, if bead.is_trapped() { :curd } else { :whey })
   }
 }
@@ -506,7 +508,7 @@ fn Pot.weigh_protein(edit self) {
 
 fn Pot.shed_whey(edit self, nearby: Bins) {
   if @sieve.is_in_use() {
-    droplets.drain(edit @droplets, @specks, @sieve.wetness(), edit @rng)
+    droplets.drain(edit @droplets, @specks, @sieve, edit @rng)
   } else {
     droplets.weep(edit @droplets, @specks, nearby, edit @rng)
   }

@@ -4,6 +4,7 @@ import shading { Vec2, mix, smoothstep, vec2 }
 import ./bins { Bins }
 import ./body { Body }
 import ./flow { Flow }
+import ./sieve { Sieve }
 import ./time { tick_seconds }
 import ./vessel
 
@@ -36,6 +37,9 @@ pub spec fn are_in_range(specks: [Speck]) -> Bool {
   every speck in specks { speck.is_in_range() }
 }
 
+// It hasn't tightened at all, and isn't about to.
+pub spec fn Speck.is_slack(self) -> Bool { @exposure == 0 and @tightness == 0 }
+
 // Rennet has done nothing to any speck since `before`.
 pub spec fn are_as_sticky(specks: [Speck], before: [Speck]) -> Bool {
   specks.size == before.size and every index, speck in specks {
@@ -63,7 +67,10 @@ pub fn Speck.is_on_cut(self) -> Bool { @exposure == 1 }
 
 pub fn Speck.is_loose(self) -> Bool { @curdled <= 0.5 }
 
-pub fn Speck.is_lifted(self) -> Bool { @body.at.y < vessel.rim_y }
+// The spoon can toss a speck over the rim too, but that doesn't lift it.
+pub fn Speck.is_lifted(self, sieve: Sieve) -> Bool {
+  sieve.is_in_use() and @body.at.y < vessel.rim_y
+}
 
 // Curd trembles less than loose specks do, and sinks as it tightens.
 pub fn Speck.drift(edit self, flow: Flow, edit rng: Rng) {
@@ -74,14 +81,15 @@ pub fn Speck.drift(edit self, flow: Flow, edit rng: Rng) {
 }
 
 // `cooking` runs from 0 to 1.
-pub fn Speck.ripen(edit self, is_in_curd: Bool, rennet_pace: F32, cooking: F32) {
+pub fn Speck.ripen(edit self, is_in_curd: Bool, sieve: Sieve, rennet_pace: F32, cooking: F32) {
   claim if old @is_in_range() and 0 <= cooking <= 1 { @is_in_range() }
+  claim if old @is_slack() and not sieve.is_in_use() and 0 <= cooking <= 1 { @is_slack() }
   claim identical(@body, old @body)
 
   @curdled = mix(@curdled, if is_in_curd { 1 } else { 0 }, tick_seconds * 0.6)
 
-  // Out of the pot, even uncut curd is pressed a little by its own weight.
-  if @is_lifted() { @exposure = max(@exposure, 0.35) }
+  // In the sieve, even uncut curd is pressed a little by its own weight.
+  if @is_lifted(sieve) { @exposure = max(@exposure, 0.35) }
 
   // Cooking tightens curd faster, and deeper behind a cut face. It doesn't swell again as it cools.
   wanted = min(@exposure * (1 + cooking * 0.6), 1)
