@@ -61,9 +61,13 @@ It's proved that a tick leaves a clinging speck at the same height in any slower
 
 It's proved that the pot remembers those facts rightly, and that its heading follows from them like this until the sieve goes in.
 
-**Nor does it have you wait for a set pot that's nicked, or a pot that's short of rennet.** A set pot is "Set, and partly cut" if the knife has broken a bond in this batch, whatever its grip, and you're told to draw the knife right through. A pot that's "Turning sticky" or "Knitting" gets the advice "It's slow to set. Drip in more rennet." if drops are left and the latest was forty seconds ago or more. A warning of the heat comes before that advice.
+**Nor does it have you wait for a pot that's short of rennet.** A pot that's "Turning sticky" or "Knitting" gets the advice "It's slow to set. Drip in more rennet." if drops are left and the latest was forty seconds ago or more.
 
-It's proved that just those pots count as partly cut or slow to set, and that only a new drop restarts the forty seconds.
+It's proved that just those pots count as slow to set, and that only a new drop restarts the forty seconds.
+
+**A nicked pot is only told to wait while it may grow firmer.** A set pot is "Set, and partly cut" if the knife has broken a bond in this batch, whatever its grip. While the grip reads below 80% and the first such bond broke less than thirty seconds ago, you're told to wait a little before you cut on. Otherwise you're told to draw the knife right through.
+
+It's proved that just those pots count as partly cut, or as ones that may grow firmer. It's also proved that a second nick doesn't restart the thirty seconds, and that a new pot begins without them.
 
 **The knife breaks only the bonds that it crosses.** Each move of a pressed knife is a straight stroke. The tip cuts along it once, at the next tick, even if the knife has been let go by then. While the knife is pressed, its tip also cuts any bond that drifts over it.
 
@@ -105,16 +109,17 @@ It's proved that no bond forms below 25, and the rule below covers uncut curd. T
 
 It's proved that until then no speck tightens and no bead is squeezed out, whatever the tools and the dial do. It's only tested that the moisture figure follows from how tight the specks are.
 
-**The notebook warns of the heat.** Milk that has had no live rennet is "Warm milk", or "Cool milk" below 25, or "Hot milk" from 50. The first of these warnings that applies replaces the advice:
+**The notebook warns of the heat.** Milk that has had no live rennet is "Warm milk", or "Cool milk" below 25, or "Hot milk" from 50. The first of these warnings that applies replaces any other advice, in the cheesemaker's pot too:
 
 1. Milk, "Turning sticky" or "Knitting", at 50 or more: it's hot enough to kill rennet.
 2. Those headings, below 25: it's too cool to knit.
 3. Those headings, when drops were given and all have died: the heat killed the rennet, and you're told to drip in more if there's any left.
-4. "Set, but soft" or "Set and firm", above 40: the heat is loosening the fat.
+4. Any of the three "Set" headings or "Broken curd", above 40: the heat is loosening the fat.
+5. "Cut and weeping", above 40: the heat dries the pieces but loosens their fat, so lift them soon or turn it down to 40.
 
 A Lean tomme is blamed on the heat if its pot went above 40, and the list of batches gives each one's highest temperature.
 
-It's proved that those four warnings apply in just those cases, and that a pot which is headed as milk is called cool or hot at just those temperatures. What's said of a weighed cheese's heat is only tested.
+It's proved that those five warnings apply in just those cases, and that a pot which is headed as milk is called cool or hot at just those temperatures. It's also proved that, above 40 and until it's lifted, a pot that's set or past knitting has a warning, unless its heading appeared less than two seconds ago. What's said of a weighed cheese's heat is only tested.
 
 **A heading stays up for two seconds.** The rules above say which heading and advice fit the pot. Once a heading appears, it's left up for at least two seconds. Then the one that fits at that moment is shown, and any that came and went meanwhile are skipped. If that's the same heading, it doesn't start another two seconds. So a heading that no longer fits is gone within two seconds, and news of the heat, the rennet, a nick or a new set may be that late. While a heading fits, its advice changes at once, and while it's only being left up, it keeps the advice that it last had. The figures, the bars, the buttons and the picture never wait for it.
 
