@@ -171,7 +171,7 @@ test "a batch is made by hand" {
   playing.drag(tab, [(33.0, -5.0), (33.0, 3.0)])
   expect tab.texts(css(".stage > *")) == [
     "Set, and partly cut",
-    "It's weeping already, and won't grow much firmer. Draw the knife right through.",
+    "It's weeping already. Draw the knife right through.",
   ]
 
   playing.dice(tab)
@@ -221,6 +221,32 @@ test "the notebook asks for more rennet forty seconds after a single drop, until
   expect tab.texts(css(".stage > *")) == ["Knitting", "It's slow to set. Drip in more rennet."]
   playing.drag(tab, [(10.0, -6.0)], pause: 250ms)
   expect tab.texts(css(".stage > *")) == ["Knitting", let_it_rest]
+}
+
+test "a nicked young pot is told to wait, until the very frame at which its grip reads 80%" {
+  set_time_limit(10m)
+  tab = playing.open()
+  playing.drip_across(tab)
+  playing.stir(tab)
+  tab.click("Cut")
+  while grip_of(tab) < 65 { wait(500ms) }
+  playing.drag(tab, [(33.0, -5.0), (33.0, 3.0)])
+  expect grip_of(tab) < 80
+  for _ in 0..300 {
+    if grip_of(tab) >= 80 { break }
+    expect headline(tab) == [
+      "Set, and partly cut",
+      "It's weeping already, but may still grow firmer. Wait a little before you cut on.",
+    ]
+    wait(67ms)
+  }
+
+  expect headline(tab)
+    == ["Set, and partly cut", "It's weeping already. Draw the knife right through."]
+}
+
+fn grip_of(tab: BrowserTab) -> Int {
+  tab.texts(css("dd"))[1].replace("%", "").to_int() else panic("the grip should be a percentage")
 }
 
 // The grams in the curd and in the whey, as the notebook shows them.

@@ -23,7 +23,9 @@ fn advice(now: Report) -> Text {
     :knitting => "Sticky specks are joining up, but no web spans the pot yet. Let it rest."
     :soft_set => "The blue chain runs from wall to wall. Cut now, though, and fat will slip out."
     :firm_set => "The web has a good grip on the fat. Draw the knife right through it a few times."
-    :partly_cut => "It's weeping already, and won't grow much firmer. Draw the knife right through."
+    :partly_cut if now.may_grow_firmer =>
+      "It's weeping already, but may still grow firmer. Wait a little before you cut on."
+    :partly_cut => "It's weeping already. Draw the knife right through."
     :broken => "The web is in pieces and may never set. You can cut it, or lift it as it is. Stirring too long does this."
     :cut => "The pieces tighten and squeeze out whey. Cook them gently to get more out, and lift them when they're dry enough."
     :lifting => "The sieve holds the curd. Loose specks and free fat stay in the pot."

@@ -1,5 +1,5 @@
 import random
-import shading { vec2 }
+import shading { Vec2, vec2 }
 import ./dairy { Dairy }
 import ./pot/heat { Degrees }
 import ./pot/time
@@ -8,9 +8,12 @@ import ./visiting { Visit }
 // The heading, and the advice under it.
 fn reading(visit: Visit) -> (Text, Text) { (visit.heading(), advice(Report(visit.dairy.pot))) }
 
-const partly_cut: (Text, Text) = (
+const cut_on: (Text, Text) =
+  ("Set, and partly cut", "It's weeping already. Draw the knife right through.")
+
+const wait_a_little: (Text, Text) = (
   "Set, and partly cut",
-  "It's weeping already, and won't grow much firmer. Draw the knife right through.",
+  "It's weeping already, but may still grow firmer. Wait a little before you cut on.",
 )
 
 test "a nicked pot is partly cut, however long it's left, until it's cut right through" {
@@ -22,13 +25,87 @@ test "a nicked pot is partly cut, however long it's left, until it's cut right t
   expect visit.heading() == "Set, but soft"
 
   visit.cut(vec2(33, -5), vec2(33, 3))
-  expect reading(visit) == partly_cut
+  expect reading(visit) == wait_a_little
 
   visit.rest(120)
-  expect reading(visit) == partly_cut
+  expect reading(visit) == cut_on
 
   visit.cut(vec2(33, -5), vec2(33, 35))
   expect visit.heading() == "Cut and weeping"
+}
+
+// One flick of the knife, from above the rim to this place. It takes a tick.
+fn nick(edit visit: Visit, to: Vec2 = vec2(33, 3)) {
+  faces = visit.dairy.pot.specks.count(speck => speck.is_on_cut())
+  visit.cut(vec2(to.x, -5), to, ticks: 1)
+  expect visit.dairy.pot.specks.count(speck => speck.is_on_cut()) > faces
+}
+
+// Each is nicked again after ten seconds. The young ones run out of time, and the last grows firm.
+test "at every tick, a nicked pot is told to wait just until it's firm or thirty seconds are up" {
+  set_time_limit(5m)
+  (seed, seconds_set, ends_firm) = each((1, 2, false), (2, 2, false), (3, 2, false), (4, 15, true))
+  var visit = visiting.stirred_until("Set, but soft", seed)
+  visit.rest(seconds_set)
+  nicked_at = visit.dairy.pot.tick
+  nick(edit visit)
+  var ticks_told_to_wait = 1
+  while visit.dairy.pot.tick < nicked_at + 1900 {
+    if visit.dairy.pot.tick == nicked_at + 600 {
+      nick(edit visit, to: vec2(35, 9))
+    } else {
+      visit.step()
+    }
+
+    is_young = Report(visit.dairy.pot).firmness < 80 and visit.dairy.pot.tick - nicked_at < 1800
+    expect reading(visit) == if is_young { wait_a_little } else { cut_on }
+    if is_young { ticks_told_to_wait += 1 }
+  }
+
+  expect if ends_firm { 60 < ticks_told_to_wait < 1500 } else { ticks_told_to_wait == 1799 }
+}
+
+test "a pot that's nicked when it's firm is told to cut on at once" {
+  set_time_limit(5m)
+  var visit = visiting.stirred_until("Set and firm", each(1, 2, 3))
+  visit.wait_for_grip(95)
+  nick(edit visit)
+  expect reading(visit) == cut_on
+}
+
+// A new pot's ticks begin again at 0, so the last pot's nick would seem to be still to come.
+test "fresh milk has its own thirty seconds" {
+  set_time_limit(5m)
+  var visit = visiting.stirred_until("Set and firm", 1)
+  nick(edit visit)
+  visit.perform(:pour)
+  visit.drip_across()
+  visit.stir(5)
+  visit.wait_for("Set, but soft")
+  nick(edit visit)
+  visit.rest(29)
+  expect reading(visit) == wait_a_little
+
+  visit.rest(1)
+  expect reading(visit) == cut_on and Report(visit.dairy.pot).firmness < 80
+}
+
+test "a young pot that's nicked makes a better cheese for waiting as it's told" {
+  set_time_limit(5m)
+  var hasty = visiting.stirred_until("Set, but soft", each(1, 2))
+  hasty.rest(2)
+  nick(edit hasty)
+  var patient = copy hasty
+  while reading(patient) == wait_a_little { patient.step() }
+  expect (finish(hasty).kind.title, finish(patient).kind.title) == ("Lean tomme", "Gouda")
+}
+
+fn finish(take visit: Visit) -> Cheese {
+  visit.cut_three_times()
+  visit.rest(20)
+  visit.perform(:lift)
+  visit.wait_for("Weighed")
+  visit.dairy.made[0]
 }
 
 const slow_to_set = "It's slow to set. Drip in more rennet."
@@ -186,7 +263,7 @@ test "above 40 a set pot is told to turn the heat down, until it's cut" {
   expect reading(visit) == ("Set, but soft", loosening)
 
   visit.cut(vec2(33, -5), vec2(33, 3))
-  expect reading(visit) == partly_cut
+  expect reading(visit) == wait_a_little
 
   visit.cut(vec2(33, -5), vec2(33, 35))
   expect visit.heading() == "Cut and weeping" and reading(visit).1.contains("Cook them")

@@ -33,6 +33,7 @@ pub data Report {
   stage: Stage,
   warning: Warning?,
   is_slow_to_set: Bool,
+  may_grow_firmer: Bool,
   protein: Split,
   fat: Split,
   drops_left: Int,
@@ -47,16 +48,19 @@ const smallest_cut = 20
 // A pot that's still knitting this long after its latest drop wants more rennet.
 const ticks_to_stall = 40 * time.ticks_per_second
 
+// A nicked pot is worth waiting for until this long after the nick, unless it's firm by then.
+const ticks_to_firm_after_nick = 30 * time.ticks_per_second
+
 pub fn stage_of(pot: Pot) -> Stage {
   if pot.sieve.has_drained() { return :weighed }
   if pot.sieve.is_in_use() { return :lifting }
   if pot.web.is_set() {
-    if pot.has_been_cut { return :partly_cut }
+    if pot.has_been_cut() { return :partly_cut }
     return if pot.firmness() < 0.8 { :soft_set } else { :firm_set }
   }
 
   if pot.is_past_knitting() {
-    return if pot.has_been_cut { :cut } else { :broken }
+    return if pot.has_been_cut() { :cut } else { :broken }
   }
 
   if pot.specks.count(speck => speck.is_on_cut()) >= smallest_cut { return :cut }
@@ -64,6 +68,15 @@ pub fn stage_of(pot: Pot) -> Stage {
   if pot.rennet.has_had_live_motes { return :sticky }
   if pot.heat.kills_rennet() { return :hot_milk }
   if pot.heat.is_too_cool_to_knit() { :cool_milk } else { :milk }
+}
+
+fn firmness_of(pot: Pot) -> Int { (pot.firmness() * 100).to_int_clamped(0, 100) }
+
+pub fn may_grow_firmer(pot: Pot) -> Bool {
+  nicked_at = pot.first_cut_at else return false
+  stage_of(pot) == :partly_cut
+    and firmness_of(pot) < 80
+    and pot.tick - nicked_at < ticks_to_firm_after_nick
 }
 
 fn warning_of(pot: Pot, stage: Stage) -> Warning? {
@@ -100,16 +113,23 @@ pub fn Report.new(pot: Pot) -> Report {
   claim if pot.web.is_set() and not pot.sieve.is_in_use() { is_called_set }
 
   // It's called partly cut just if the knife has broken a bond in this batch, whatever its grip.
-  claim (result.stage == :partly_cut) == (is_called_set and pot.has_been_cut)
+  claim (result.stage == :partly_cut) == (is_called_set and pot.has_been_cut())
 
-  // Nobody is told to wait for a pot that has been set, or has been curdled for ten seconds.
+  // It may grow firmer just while its grip reads below 80%, for thirty seconds from the first nick.
+  claim result.may_grow_firmer
+    == (result.stage == :partly_cut
+      and result.firmness < 80
+      and pot.first_cut_at is some(then)
+      and pot.tick - then < 1800)
+
+  // Nobody is told to wait for the set of a pot that has had one, or been curdled for ten seconds.
   spec is_past = pot.has_been_set or (pot.curdled_since is some(since) and pot.tick - since >= 600)
   claim if is_past { result.stage is not :sticky | :knitting }
 
   // Such a pot is called cut or broken while it's neither set nor in the sieve. No other is broken.
   spec is_in_pieces = is_past and not pot.web.is_set() and not pot.sieve.is_in_use()
-  claim if is_in_pieces and pot.has_been_cut { result.stage == :cut }
-  claim (result.stage == :broken) == (is_in_pieces and not pot.has_been_cut)
+  claim if is_in_pieces and pot.has_been_cut() { result.stage == :cut }
+  claim (result.stage == :broken) == (is_in_pieces and not pot.has_been_cut())
 
   // It's slow to set just if she'd otherwise be told to wait, she has some left, and her
   // latest drop was at least forty seconds ago.
@@ -145,10 +165,11 @@ pub fn Report.new(pot: Pot) -> Report {
     stage,
     warning: warning_of(pot, stage),
     is_slow_to_set: stage is :sticky | :knitting and pot.rennet.drops_left > 0 and has_waited,
+    may_grow_firmer: may_grow_firmer(pot),
     protein: split_of(pot.protein),
     fat: split_of(pot.fat),
     drops_left: pot.rennet.drops_left,
-    firmness: (pot.firmness() * 100).to_int_clamped(0, 100),
+    firmness: firmness_of(pot),
     degrees: pot.heat.degrees(),
     cheese: cheese.weigh(pot),
   }

@@ -15,7 +15,7 @@ import ./scene/camera
 import ./scene/scene
 
 // Figures that changed at every frame would be too quick to read, but a new stage or temperature
-// can't wait.
+// can't wait. Nor can a grip that changes the advice.
 const ticks_between_reports = 10
 
 pub var has_gpu: Bool? = none
@@ -87,8 +87,9 @@ task play {
     (@tool, @dial, @recipe) = (dairy.hand.tool, dairy.pot.heat.dial, dairy.maker?.recipe)
     heading.follow(dairy)
     @headline = heading.report
-    is_news =
-      @latest?.stage != report.stage_of(dairy.pot) or @latest?.degrees != dairy.pot.heat.degrees()
+    is_news = @latest?.stage != report.stage_of(dairy.pot)
+      or @latest?.degrees != dairy.pot.heat.degrees()
+      or @latest?.may_grow_firmer != report.may_grow_firmer(dairy.pot)
     if is_news or dairy.pot.tick % ticks_between_reports < ticks { publish(dairy) }
     if @has_gpu == true and ticks > 0 { draw(dairy, ticks) }
   }

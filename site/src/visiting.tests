@@ -37,7 +37,7 @@ pub fn stirred_until(heading: Str, seed: Int) -> Visit {
 
 pub fn Visit.heading(self) -> Str { report.stage_of(@dairy.pot).title }
 
-fn Visit.step(edit self) {
+pub fn Visit.step(edit self) {
   @dairy.step()
   if @headings.last() != @heading() { @headings.push(@heading()) }
   if @dairy.pot.web.span is not none { @has_seen_chain = true }

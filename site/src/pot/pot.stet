@@ -28,7 +28,8 @@ const curdled_percent = 95
 const ticks_to_knit = 10 * time.ticks_per_second
 
 // A speck or a bead has the same number here as in its ledger. `curdled_since` is the tick since
-// which nearly all of the protein has stayed in the curd, and `dripped_at` is the latest drop's.
+// which nearly all of the protein has stayed in the curd, `dripped_at` is the latest drop's, and
+// `first_cut_at` is the one at which the knife first broke a bond.
 pub type Pot {
   pub readonly specks: List<Speck>,
   pub readonly beads: List<Bead>,
@@ -42,7 +43,7 @@ pub type Pot {
   pub readonly sieve: Sieve = Sieve(),
   pub readonly tick: Int = 0,
   pub readonly has_been_set: Bool = false,
-  pub readonly has_been_cut: Bool = false,
+  pub readonly first_cut_at: Int? = none,
   pub readonly curdled_since: Int? = none,
   pub readonly dripped_at: Int? = none,
   rng: Rng,
@@ -66,7 +67,7 @@ pub type Pot {
     every wall in @web.walls { wall is none }
   }
   // Until the knife has broken a bond or the sieve is in, nothing tightens or is squeezed out.
-  claim if not @has_been_cut and not @sieve.is_in_use() {
+  claim if not @has_been_cut() and not @sieve.is_in_use() {
     (every speck in @specks { speck.is_slack() })
       and every bead in @beads { bead.hold is not :escaped }
   }
@@ -109,15 +110,20 @@ pub type Pot {
   claim every pub method except [lift] { @sieve.is_in_use() == old @sieve.is_in_use() }
 
 // What the pot remembers of this batch, and the tick by which its time in curd is measured.
-pub spec data Record { has_been_set: Bool, has_been_cut: Bool, curdled_since: Int?, tick: Int }
+pub spec data Record { has_been_set: Bool, first_cut_at: Int?, curdled_since: Int?, tick: Int }
 
 pub spec fn Pot.record(self) -> Record {
   Record {
     has_been_set: @has_been_set,
-    has_been_cut: @has_been_cut,
+    first_cut_at: @first_cut_at,
     curdled_since: @curdled_since,
     tick: @tick,
   }
+}
+
+// The knife's first broken bond is noted, and nothing else changes.
+pub spec fn Record.after_knife(self, broke_a_bond: Bool) -> Record {
+  if broke_a_bond and @first_cut_at is none { Record { ..self, first_cut_at: @tick } } else { self }
 }
 
 // The spoon may shove a clinging speck off its wall, but the next tick makes this true again.
@@ -136,7 +142,7 @@ pub spec fn Pot.is_fresh(self) -> Bool {
   @web.bonds.is_empty()
     and not @sieve.is_in_use()
     and not @has_been_set
-    and not @has_been_cut
+    and not @has_been_cut()
     and @curdled_since is none
     and @dripped_at is none
     and (@heat.dial, @heat.steps, @heat.hottest) == (32, 32 * 120, 32)
@@ -222,8 +228,7 @@ pub fn Pot.cut(edit self, from: Vec2, to: Vec2) {
     @web.bonds.has(bond) == (@sieve.is_in_use() or not is_in_path(bond, from, to, old @points()))
   }
 
-  claim @has_been_cut == (old @has_been_cut or @web.bonds.size < old @web.bonds.size)
-  claim @record() == Record { ..old @record(), has_been_cut: @has_been_cut }
+  claim @record() == (old @record()).after_knife(@web.bonds.size < old @web.bonds.size)
   claim @points() == old @points()
 
   if @sieve.is_in_use() { return }
@@ -255,8 +260,7 @@ pub fn Pot.cut_passing(edit self, tip: Vec2, before: [Point]) {
         or not drifts_over(bond, tip, before, old @points()))
   }
 
-  claim @has_been_cut == (old @has_been_cut or @web.bonds.size < old @web.bonds.size)
-  claim @record() == Record { ..old @record(), has_been_cut: @has_been_cut }
+  claim @record() == (old @record()).after_knife(@web.bonds.size < old @web.bonds.size)
   claim @points() == old @points()
   claim @web.is_set() == (old @web.is_set() and @web.is_spanned())
   claim if @web.is_spanned() { old @web.is_spanned() }
@@ -272,12 +276,15 @@ pub fn Pot.cut_passing(edit self, tip: Vec2, before: [Point]) {
       )
   )
   @web.tear(broken)
+
+  // The record's proof is slow to find without this.
+  prove broken.is_empty() == (@web.bonds.size == old @web.bonds.size)
   @lay_bare(broken)
 }
 
 // The bonds that the knife has broken leave cut faces.
 fn Pot.lay_bare(edit self, broken: [Bond]) {
-  if not broken.is_empty() { @has_been_cut = true }
+  if not broken.is_empty() { @first_cut_at = @first_cut_at else @tick }
   for bond in broken {
     @specks[bond.a].lay_bare()
     @specks[bond.b].lay_bare()
@@ -303,6 +310,8 @@ pub fn Pot.trend(self) -> Trend {
 // How well the web grips the fat, from 0 to 1.
 pub fn Pot.firmness(self) -> F32 { @beads.sum(bead => bead.grip()) / F32(@beads.size) }
 
+pub fn Pot.has_been_cut(self) -> Bool { @first_cut_at is not none }
+
 // Whether it's too late to promise a set, though one may still come.
 pub fn Pot.is_past_knitting(self) -> Bool {
   @has_been_set or (@curdled_since is some(since) and @tick - since >= ticks_to_knit)
@@ -310,7 +319,7 @@ pub fn Pot.is_past_knitting(self) -> Bool {
 
 // Moves everything on by one tick. `cut` is the one that the knife is making, if it's pressed.
 pub fn Pot.step(edit self, cut: Wake? = none) {
-  claim @tick == old @tick + 1 and @has_been_cut == old @has_been_cut
+  claim @tick == old @tick + 1 and @first_cut_at == old @first_cut_at
   claim @has_been_set == (old @has_been_set or @web.is_set())
   claim if @curdled_since is some(since) { since == ((old @curdled_since) else @tick) }
 
@@ -491,9 +500,9 @@ fn Pot.ripen(edit self, nearby: Bins) {
 
 fn Pot.cooking(self) -> F32 {
   // Heat doesn't dry uncut curd, or curd that's draining.
-  claim (result != 0) == (@heat.degrees() > 32 and @has_been_cut and not @sieve.is_in_use())
+  claim (result != 0) == (@heat.degrees() > 32 and @has_been_cut() and not @sieve.is_in_use())
 
-  if @has_been_cut and not @sieve.is_in_use() { @heat.cooking() } else { 0 }
+  if @has_been_cut() and not @sieve.is_in_use() { @heat.cooking() } else { 0 }
 }
 
 fn Pot.weigh_protein(edit self) {
