@@ -169,10 +169,8 @@ test "a batch is made by hand" {
 
   tab.click("Cut")
   playing.drag(tab, [(33.0, -5.0), (33.0, 3.0)])
-  expect tab.texts(css(".stage > *")) == [
-    "Set, and partly cut",
-    "It's weeping already. Draw the knife right through.",
-  ]
+  expect tab.texts(css(".stage > *"))
+    == ["Set, and partly cut", "It's weeping already. Draw the knife right through."]
 
   playing.dice(tab)
   look_after(tab, 16s)
@@ -326,7 +324,16 @@ test "after six watched batches, the table fits, and its columns stand clearly a
   tab = test_tabs.open_tab("/")
   tab.resize(1200, 720)
   tab.set_frame_rate(15)
-  wait(450s)
+
+  // She's cooking the sixth, and gets the warning that a visitor would.
+  wait(370s)
+  expect test_tabs.becomes_true(40s, () => tab.texts(css("dd"))[3] == "46 °C")
+  expect headline(tab) == [
+    "Cut and weeping",
+    "The heat dries the pieces, but it's loosening their fat. Lift them soon, or turn it down to 40.",
+  ]
+
+  wait(60s)
   expect tab.texts(css("td:nth-child(2)"))
     == ["Alpine", "Fromage frais", "Brie", "Alpine", "Lean tomme", "Gouda"]
 

@@ -50,6 +50,12 @@ pub fn Heading.follow(edit self, dairy: Dairy) {
     pot.web.is_set() and pot.tick - @since < 120
   }
 
+  // Above 40, a set, broken or cut pot only goes unwarned while a heading has its two seconds.
+  spec is_at_risk = pot.web.is_set() or is_past or now.stage == :cut
+  claim if is_at_risk and pot.heat.degrees() > 40 and not pot.sieve.is_in_use() {
+    @report.warning is some(:loosening | :overcooking) or pot.tick - @since < 120
+  }
+
   fitting = Heading(dairy)
   if fitting.seed != @seed {
     self = fitting

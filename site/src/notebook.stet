@@ -11,6 +11,7 @@ table words_for(warning: Warning, has_drops: Bool) -> Str {
   :dead_rennet | true  => "The heat killed the rennet. Drip in more."
   :dead_rennet | false => "The heat killed the rennet, so it may never set."
   :loosening   | _     => "The heat is loosening the fat. Turn it down."
+  :overcooking | _     => "The heat dries the pieces, but it's loosening their fat. Lift them soon, or turn it down to 40."
 }
 
 fn advice(now: Report) -> Text {

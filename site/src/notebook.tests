@@ -172,6 +172,11 @@ const drip_more = "The heat killed the rennet. Drip in more."
 const may_never_set = "The heat killed the rennet, so it may never set."
 const loosening = "The heat is loosening the fat. Turn it down."
 
+const overcooking =
+  "The heat dries the pieces, but it's loosening their fat. Lift them soon, or turn it down to 40."
+
+const cook_gently = "The pieces tighten and squeeze out whey. Cook them gently to get more out, and lift them when they're dry enough."
+
 fn milk_at(degrees: Degrees) -> Visit {
   var visit = Visit { dairy: Dairy(1) }
   visit.bring_to(degrees)
@@ -247,7 +252,7 @@ test "a warning of the heat comes before a slow set, and a pot that's too cool b
   }
 }
 
-test "above 40 a set pot is told to turn the heat down, until it's cut" {
+test "above 40 a set pot is told to turn the heat down, and so is one that's then nicked or cut" {
   set_time_limit(5m)
   var visit = Visit(1)
   visit.stir(6)
@@ -263,8 +268,53 @@ test "above 40 a set pot is told to turn the heat down, until it's cut" {
   expect reading(visit) == ("Set, but soft", loosening)
 
   visit.cut(vec2(33, -5), vec2(33, 3))
-  expect reading(visit) == wait_a_little
+  expect reading(visit) == ("Set, and partly cut", loosening)
 
   visit.cut(vec2(33, -5), vec2(33, 35))
-  expect visit.heading() == "Cut and weeping" and reading(visit).1.contains("Cook them")
+  expect reading(visit) == ("Cut and weeping", overcooking)
+}
+
+// Lets the pot come to this figure, and reads the notebook at the first tick that it shows it.
+fn reading_at(edit visit: Visit, degrees: Degrees) -> (Text, Text) {
+  while visit.dairy.pot.heat.degrees() != degrees { visit.step() }
+  reading(visit)
+}
+
+test "from 41, a nicked young pot is warned of the heat instead of being told to wait" {
+  set_time_limit(5m)
+  var visit = visiting.stirred_until("Set, but soft", each(1, 2, 3))
+  visit.rest(2)
+  nick(edit visit)
+  visit.perform(:turn_dial(45))
+  expect reading_at(edit visit, 40) == wait_a_little
+  expect reading_at(edit visit, 41) == ("Set, and partly cut", loosening)
+}
+
+test "from 41, broken curd is warned of the heat" {
+  set_time_limit(5m)
+  var visit = Visit(27)
+  visit.stir(25, pace: 1)
+  visit.perform(:turn_dial(45))
+  (heading, words) = reading_at(edit visit, 40)
+  expect heading == "Broken curd" and words.starts_with("The web is in pieces")
+  expect reading_at(edit visit, 41) == ("Broken curd", loosening)
+}
+
+test "from 41, cut curd is warned of the heat, until it's back at 40 or it's lifted" {
+  set_time_limit(5m)
+  var visit = visiting.stirred_until("Set and firm", each(1, 2))
+  visit.cut_three_times()
+  visit.perform(:turn_dial(60))
+  expect reading_at(edit visit, 40) == ("Cut and weeping", cook_gently)
+  expect reading_at(edit visit, 41) == ("Cut and weeping", overcooking)
+  expect reading_at(edit visit, 50) == ("Cut and weeping", overcooking)
+
+  var lifted = copy visit
+  lifted.perform(:lift)
+  expect reading(lifted)
+    == ("Lifting", "The sieve holds the curd. Loose specks and free fat stay in the pot.")
+
+  visit.perform(:turn_dial(40))
+  expect reading_at(edit visit, 41) == ("Cut and weeping", overcooking)
+  expect reading_at(edit visit, 40) == ("Cut and weeping", cook_gently)
 }

@@ -23,7 +23,7 @@ pub table Stage | title: Str {
 }
 
 // What the heat is doing wrong, or has done.
-pub type Warning = too_hot | too_cool | dead_rennet | loosening
+pub type Warning = too_hot | too_cool | dead_rennet | loosening | overcooking
 
 // In tenths of a gram.
 pub data Split { curd: Int, whey: Int, milk: Int }
@@ -80,7 +80,11 @@ pub fn may_grow_firmer(pot: Pot) -> Bool {
 }
 
 fn warning_of(pot: Pot, stage: Stage) -> Warning? {
-  if stage is :soft_set | :firm_set and heat.overheat(pot.heat.degrees()) > 0 { return :loosening }
+  if heat.overheat(pot.heat.degrees()) > 0 {
+    if stage is :soft_set | :firm_set | :partly_cut | :broken { return :loosening }
+    if stage == :cut { return :overcooking }
+  }
+
   if stage is not :cool_milk | :milk | :hot_milk | :sticky | :knitting { return none }
   if pot.heat.kills_rennet() { return :too_hot }
   if pot.heat.is_too_cool_to_knit() { return :too_cool }
@@ -157,7 +161,8 @@ pub fn Report.new(pot: Pot) -> Report {
   claim (result.warning == Warning.dead_rennet)
     == (is_waiting and 25 <= result.degrees < 50 and have_all_died)
   claim (result.warning == Warning.loosening)
-    == (result.stage is :soft_set | :firm_set and result.degrees > 40)
+    == ((is_called_set or result.stage == :broken) and result.degrees > 40)
+  claim (result.warning == Warning.overcooking) == (result.stage == :cut and result.degrees > 40)
 
   stage = stage_of(pot)
   has_waited = pot.dripped_at is some(latest) and pot.tick - latest >= ticks_to_stall
