@@ -599,6 +599,34 @@ test "on a phone, upright or on its side, the dial is on the screen and clear of
   expect dial.y + dial.height <= F64(height) and tools.y >= playing.pixel_of(tab, 33.0, 37.5).1
 }
 
+const tooltip = css("[role=tooltip]")
+const buttons: List<Text> = ["Drip", "Stir", "Cut", "Lift", "Fresh milk", "Watch"]
+
+test "after the mouse has rested on a button, the dial turns at the first drag" {
+  set_time_limit(5m)
+  (width, height) = each((1024, 768), (1150, 720), (768, 1024))
+  tab = open_to_read()
+  tab.resize(width, height)
+  dial = tab.bounding_box("Heat")
+  var covering = List<Text>()
+  for button in buttons {
+    tab.type("Heat", "32")
+    tab.hover(button)
+    wait(1s)
+    if tab.bounding_box(tooltip).overlaps(tab.bounding_box(css(".dial"))) { covering.push(button) }
+
+    // 32 is three tenths of the way along.
+    tab.point_at("Heat", dial.width * 0.3, dial.height / 2.0)
+    tab.pointer_down()
+    tab.point_at("Heat", dial.width + 20.0, dial.height / 2.0)
+    tab.pointer_up()
+    wait(100ms)
+    expect (button, tab.value("Heat")) == (button, "60")
+  }
+
+  expect covering == []
+}
+
 // The table is in shadow toward the corners, and darker still between its planks.
 fn is_wood(color: TestColor) -> Bool { color.r > color.g > color.b and color.r > color.b + 10 }
 
