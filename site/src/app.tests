@@ -627,6 +627,31 @@ test "after the mouse has rested on a button, the dial turns at the first drag" 
   expect covering == []
 }
 
+// The shortest window has no room for a tooltip, unless it covers the dial.
+test "in a window of any shape, no button's tooltip covers the dial or stops a press on the pot" {
+  set_time_limit(10m)
+  tab = open_to_read()
+  for width in [320, 500, 768, 1024, 1200, 1920] {
+    for height in [120, 200, 400, 768, 1120] {
+      tab.resize(width, height)
+      (dial, canvas) = (tab.bounding_box(css(".dial")), tab.bounding_box(css("canvas")))
+      for button in buttons {
+        tab.hover(button)
+        wait(350ms)
+        if height == 120 and not tab.is_visible(tooltip) { continue }
+        tip = tab.bounding_box(tooltip)
+        expect (width, height, button, tip.overlaps(dial)) == (width, height, button, false)
+
+        // This fails if the pointer would hit the tooltip instead.
+        (x, y) = (tip.x + tip.width / 2.0, tip.y + 1.0)
+        if x < canvas.width and y < tab.bounding_box(css(".tools")).y {
+          tab.point_at(css("canvas"), x, y)
+        }
+      }
+    }
+  }
+}
+
 // The table is in shadow toward the corners, and darker still between its planks.
 fn is_wood(color: TestColor) -> Bool { color.r > color.g > color.b and color.r > color.b + 10 }
 
