@@ -12,6 +12,8 @@ A beginning cheesemaker works through six recipes, a minute or so each, until yo
 
 The notebook leaves each heading up for at least two seconds, so that you can read it, unless you lift, begin again, or the web stops spanning the pot.
 
+A button's tooltip opens above it, clear of the dial, and a press goes through it to the pot. In a window too short for that, it isn't shown.
+
 A letter's key is pressed without Shift. + and - work whether or not it takes Shift to type them, and repeat while they're held. With Ctrl or ⌘ they're left to the browser, which zooms by them.
 
 ```
@@ -131,7 +133,7 @@ In three cases the heading that fits appears at once, and starts its own two sec
 
 It's proved that the heading and its advice change in just this way each time they're brought up to date. So a heading that's left up never calls the pot set without a chain from wall to wall, and never tells you to wait for an unset pot that's past knitting. It's only tested that the page brings them up to date at every frame, and that the figures and buttons don't wait.
 
-**Everything else is only tested, or only looked at.** Tests cover the currents, the spread of rennet, which specks join, tightening, the loss of fat from an early cut, each recipe, and batches that are handled at random, at 32 and at other heats. Page tests make a batch by hand on a software GPU, stir another apart, heat and chill a third, put two fingers on the page, look for each kind of thing in the picture, and read the notebook. They also type each key that a tooltip offers, and measure the picture and the table of batches in windows of many sizes. It hasn't been run on a real GPU or a real touch screen.
+**Everything else is only tested, or only looked at.** Tests cover the currents, the spread of rennet, which specks join, tightening, the loss of fat from an early cut, each recipe, and batches that are handled at random, at 32 and at other heats. Page tests make a batch by hand on a software GPU, stir another apart, heat and chill a third, put two fingers on the page, look for each kind of thing in the picture, and read the notebook. They also type each key that a tooltip offers, and measure the picture, the tooltips and the table of batches in windows of many sizes. It hasn't been run on a real GPU or a real touch screen.
 
 ## The code
 

@@ -33,6 +33,10 @@ main { display: grid; grid-template: minmax(0, 1fr) / minmax(0, 1fr) min(22.5rem
 .dial:has(:disabled) span { opacity: 0.5; }
 .dial.out-of-reach input { pointer-events: none; }
 
+/* A button's tooltip lies over the pot, so presses go through it. With no room there, it would flip on to the dial. */
+.floating-panel { pointer-events: none; }
+.floating-panel[data-side="bottom"] { visibility: hidden; }
+
 .notebook {
   display: flex;
   flex-direction: column;

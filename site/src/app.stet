@@ -133,6 +133,7 @@ view Control(command: Command<Act>, children: view(), ...button) {
   <button
     data-tip={command.label}
     data-tip-keys={command.keys.upper_ascii()}
+    data-tip-side="top"
     on.click={
       // A button would let go of the tool. A key's click has no count, and is never a stray palm.
       if event.click_count == 0 or not @pointers.is_kept_from(event.id) {

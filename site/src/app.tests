@@ -630,7 +630,7 @@ test "after the mouse has rested on a button, the dial turns at the first drag" 
 // The shortest window has no room for a tooltip, unless it covers the dial.
 test "in a window of any shape, no button's tooltip covers the dial or stops a press on the pot" {
   set_time_limit(10m)
-  tab = open_to_read()
+  tab = playing.open()
   for width in [320, 500, 768, 1024, 1200, 1920] {
     for height in [120, 200, 400, 768, 1120] {
       tab.resize(width, height)
