@@ -22,18 +22,19 @@ stet prove --thorough   # proves the claims
 stet test --thorough    # runs the tests, some of them in Chromium
 ```
 
-## Open questions
-
-- **Should a set's heading stay up after its web has broken?** It doesn't, since SPEC.md says that the pot is declared set only when one web reaches from wall to wall. So a set that's stirred apart can still be headed so for a single frame, though the "Broken curd" after it gets its two seconds. The cheesemaker's "Set, and partly cut" lasts under half a second, as it did before.
-- **May "Knitting" stay up over a pot that has just set?** It does, for what's left of its two seconds, since news of a new set may come late. That's the one exception to the rule that it's never said of a pot that's past knitting.
-
 ## Limits
 
-- Fresh milk and Watch empty the pot without asking first.
+- Fresh milk and Watch empty the pot without asking first. A cheese that's still draining is lost, and gets no row.
 - A reload clears the shelf and the list of batches.
+- A weighed cheese's remark names only the likeliest cause. Heat gets the blame for a Lean tomme even if the milk had cooled before it curdled. A young web gets it even if half the milk never curdled. A firm pot that's cut very small is Crumbs, and you're told to stir in rennet and wait for the set.
+- Rennet that's all dripped at one side, and not stirred, may take four minutes or more to set the pot. You're told to let it rest, though a stir would be quicker.
+- In a pot that's stirred for long, "Set, but soft" may only flash by. The "Broken curd" that follows says that it may never set, though it often sets again within seconds.
 - The tools need a pointer. The keys pick one, but can't drip, stir or cut with it.
-- Two fingers on the dial itself are left to the browser.
+- A tool stays pressed until the last of the mouse's buttons is up.
+- Two fingers on the dial itself are left to the browser. A finger that's already on the dial goes on turning it while another has the tool.
 - After a mouse's release is lost, the dial waits for the mouse to move over the picture.
+- In a short, wide window, such as 1400 by 400, the tools hide the flame.
+- In a high-contrast theme both bars vanish, though their figures remain.
 
 ## The rules that it keeps
 
@@ -57,7 +58,7 @@ The proof takes the walls to be straight. It's only tested that a clinging speck
 
 **A firm, uncut pot can be left alone, at any heat.** It stays set, in the milk and just as moist, and keeps its fat. A speck that clings to a wall only slides along it in a current of half a unit a second or more, which in a firm pot takes a spoon.
 
-It's proved that a tick leaves a clinging speck at the same height in any slower current. It's only tested that the flame's currents are that slow, and that a pot which is left for up to ten minutes stays as it was.
+It's proved that, in any slower current, a tick leaves a speck that goes on clinging at the same height. It's only tested that the flame's currents are that slow, and that a pot which is left for up to ten minutes stays set, in the milk, and with all its fat.
 
 **The notebook doesn't tell you to wait for a pot that's past knitting.** Nobody can tell for sure whether a pot will set, so the rule is a simple one. A pot is past knitting if it has been set at any time in this batch, however briefly, or if at least 95% of its protein has been in the curd for the last ten seconds. While such a pot isn't set, the notebook never says "Knitting" or "Turning sticky". It says "Cut and weeping" if the knife has broken a bond in this batch, and otherwise "Broken curd", which you can cut or lift as it is. If a web does span the pot later, it's called set. Fresh milk and Watch begin with none of this remembered.
 
@@ -83,7 +84,7 @@ It's proved that:
 
 Less is proved of drifting: the bond must have moved, and the tip must be inside the box round its old and new places. It's only tested that just the right bonds count, and that a knife drawn right through, at any of four paces, leaves no strand across its cut.
 
-**The first pointer to come down keeps the tool** until it's lifted or canceled. One that comes down meanwhile doesn't drip, stir or cut until it comes down afresh. The buttons and the dial ignore other pointers meanwhile too, but not the keyboard. If a release is lost, the pointer's next press is a new one, and a move with no button down lets go.
+**The first pointer to come down keeps the tool** until it's lifted or canceled. One that comes down meanwhile doesn't drip, stir or cut until it comes down afresh. The buttons and the dial ignore other pointers' presses meanwhile too, but not the keyboard. If a release is lost, the pointer's next press is a new one, and a move with no button down lets go.
 
 It's proved that no other pointer on the pot can take the tool, move it or let it go. The buttons, the dial and lost releases are only tested.
 
@@ -121,15 +122,15 @@ It's proved that until then no speck tightens and no bead is squeezed out, whate
 
 A Lean tomme is blamed on the heat if its pot went above 40, and the list of batches gives each one's highest temperature.
 
-It's proved that those five warnings apply in just those cases, and that a pot which is headed as milk is called cool or hot at just those temperatures. It's also proved that, above 40 and until it's lifted, a pot that's set or past knitting has a warning, unless its heading appeared less than two seconds ago. What's said of a weighed cheese's heat is only tested.
+It's proved that those five warnings apply in just those cases, and that a pot which is headed as milk is called cool or hot at just those temperatures. It's also proved that, above 40 and until it's lifted, a pot that's set, broken or called cut has a warning, unless its heading appeared less than two seconds ago. What's said of a weighed cheese's heat is only tested.
 
 **A heading stays up for two seconds.** The rules above say which heading and advice fit the pot. Once a heading appears, it's left up for at least two seconds. Then the one that fits at that moment is shown, and any that came and went meanwhile are skipped. If that's the same heading, it doesn't start another two seconds. So a heading that no longer fits is gone within two seconds, and news of the heat, the rennet, a nick or a new set may be that late. While a heading fits, its advice changes at once, and while it's only being left up, it keeps the advice that it last had. The figures, the bars, the buttons and the picture never wait for it.
 
 In three cases the heading that fits appears at once, and starts its own two seconds:
 
 - There's a lift or a new pot, whether it's a visitor's or the cheesemaker's.
-- The heading calls the pot set, and no web spans it any more.
-- The heading is "Turning sticky" or "Knitting", and the pot is past knitting and isn't set.
+- The heading calls the pot set, and no web spans it any more. So a set that's stirred apart may be headed so for a single frame.
+- The heading is "Turning sticky" or "Knitting", and the pot is past knitting and isn't set. Over a pot that has just set, it stays for the rest of its two seconds.
 
 It's proved that the heading and its advice change in just this way each time they're brought up to date. So a heading that's left up never calls the pot set without a chain from wall to wall, and never tells you to wait for an unset pot that's past knitting. It's only tested that the page brings them up to date at every frame, and that the figures and buttons don't wait.
 
