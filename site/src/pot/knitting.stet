@@ -182,6 +182,19 @@ pub spec fn have_held_fast(
   }
 }
 
+// A speck that's marked is near that wall, and one in the pot that's sticky and slack is marked if
+// it's near one. The rim is at -3.5, and a little is allowed for rounding.
+spec fn is_fairly_marked(speck: Speck, before: Vec2, mark_before: Wall?, mark: Wall?) -> Bool {
+  is_in_pot = -3.49 < speck.body.at.y < 40
+    and -3.49 < speck.body.was.y < 40
+    and (mark_before is none or -3.49 < before.y)
+  (x, can_cling) =
+    (speck.body.at.x, is_in_pot and speck.stickiness >= 0.5 and speck.tightness <= 0.1)
+  (if mark == Wall.left { x < 0.65 })
+    and (if mark == Wall.right { x > 65.35 })
+    and (if can_cling and (x < 0.63 or x > 65.37) { mark is not none })
+}
+
 // A sticky speck that touches a side of the pot clings to it, until it's pulled off, is pushed over
 // the rim, or tightens. `before` has the specks' places at the start of the tick.
 pub fn cling(edit web: Web, edit protein: List<Speck>, before: [Vec2], flow: Flow) {
@@ -191,19 +204,18 @@ pub fn cling(edit web: Web, edit protein: List<Speck>, before: [Vec2], flow: Flo
   claim if specks.are_in_range(old protein) { specks.are_in_range(protein) }
   claim have_held_fast(protein, web.walls, before, old web.walls, flow)
 
-  // No speck is snatched to a wall from afar, and none in the pot that's sticky and slack is passed
-  // over. The rim is at -3.5, and a little is allowed for rounding.
+  // No speck is snatched to a wall from afar, and none that could cling is passed over.
   claim every index, speck in old protein {
-    is_in_pot =
-      -3.49 < speck.body.at.y < 40 and -3.49 < speck.body.was.y < 40 and -3.49 < before[index].y
-    (x, can_cling) =
-      (speck.body.at.x, is_in_pot and speck.stickiness >= 0.5 and speck.tightness <= 0.1)
-    (if web.walls[index] == Wall.left { x < 0.65 })
-      and (if web.walls[index] == Wall.right { x > 65.35 })
-      and (if can_cling and (x < 0.63 or x > 65.37) { web.walls[index] is not none })
+    is_fairly_marked(speck, before[index], (old web.walls)[index], web.walls[index])
   }
 
   for index, edit speck in protein {
+    invariant every done in 0..index {
+      is_fairly_marked((old protein)[done], before[done], (old web.walls)[done], web.walls[done])
+    }
+
+    invariant every next in index..protein.size { web.walls[next] == (old web.walls)[next] }
+
     holds_fast =
       web.walls[index] is not none and flow.velocity_at(before[index]).length() < dragging_speed
     held_y = if holds_fast { before[index].y } else { mix(speck.body.at.y, speck.body.was.y, 0.95) }
