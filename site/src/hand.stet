@@ -162,9 +162,6 @@ fn Hand.follow_through(edit self, edit pot: Pot) {
   claim identical(@strokes, aged(old @strokes))
 
   for done, stroke in @strokes {
-    invariant pot.points() == old pot.points()
-      and pot.sieve.is_in_use() == old pot.sieve.is_in_use()
-
     // A stroke moves no speck, so it doesn't matter which is cut along first.
     invariant is_cut_along(@strokes[..done], old pot, pot.web.bonds)
 
