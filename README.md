@@ -29,6 +29,7 @@ stet test --thorough    # runs the tests, some of them in Chromium
 - A weighed cheese's remark names only the likeliest cause. Heat gets the blame for a Lean tomme even if the milk had cooled before it curdled. A young web gets it even if half the milk never curdled. A firm pot that's cut very small is Crumbs, and you're told to stir in rennet and wait for the set.
 - Rennet that's all dripped at one side, and not stirred, may take four minutes or more to set the pot. You're told to let it rest, though a stir would be quicker.
 - In a pot that's stirred for long, "Set, but soft" may only flash by. The "Broken curd" that follows says that it may never set, though it often sets again within seconds.
+- In a web that the spoon has torn, the flame's current may push a loose flap a little above the milk. The pot stays set, and loses nothing by it.
 - The tools need a pointer. The keys pick one, but can't drip, stir or cut with it.
 - A tool stays pressed until the last of the mouse's buttons is up.
 - Two fingers on the dial itself are left to the browser. A finger that's already on the dial goes on turning it while another has the tool.
