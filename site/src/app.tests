@@ -1,5 +1,6 @@
 import test_tabs { BrowserTab, TestColor, css, wait }
-import ./playing { color_at, colors_along, look_after }
+import ./page_tests/playing { color_at, colors_along, look_after }
+import ./page_tests/reading { batch_cells, buttons_on, gauge, heading, headline, heat_of, thought }
 
 with test_tabs
 
@@ -20,7 +21,7 @@ fn is_brown(color: TestColor) -> Bool { color.r > color.g + 20 and color.g > col
 
 test "rennet leaves the dropper, and stains the milk under it" {
   set_time_limit(5m)
-  tab = playing.open()
+  tab = playing.open_to_look()
   playing.point_at(tab, 50.0, -6.0)
   look_after(tab, 1s)
   expect is_crimson(color_at(tab, 51.2, -10.0))
@@ -37,7 +38,7 @@ test "rennet leaves the dropper, and stains the milk under it" {
 
 test "the spoon is drawn at the pointer" {
   set_time_limit(5m)
-  tab = playing.open()
+  tab = playing.open_to_look()
   tab.click("Stir")
   playing.point_at(tab, 40.0, -8.0)
   look_after(tab, 1s)
@@ -46,7 +47,7 @@ test "the spoon is drawn at the pointer" {
 
 test "the knife leaves a line where it went, which then fades" {
   set_time_limit(5m)
-  tab = playing.open()
+  tab = playing.open_to_look()
   tab.click("Cut")
   playing.drag(tab, [(20.0, -7.0), (50.0, -7.0)])
   look_after(tab, 0s)
@@ -66,7 +67,7 @@ fn freshly_cut(tab: BrowserTab, places: [F64]) -> List<F64> {
 
 test "the first finger keeps the knife, and a second never cuts" {
   set_time_limit(5m)
-  tab = playing.open()
+  tab = playing.open_to_look()
   tab.click("Cut")
   playing.finger_down(tab, 1, 4.0, -7.0)
   playing.finger_move(tab, 1, 14.0, -7.0)
@@ -85,37 +86,37 @@ test "the first finger keeps the knife, and a second never cuts" {
 
 test "a palm on a button doesn't take the tool from the mouse" {
   set_time_limit(5m)
-  tab = playing.open()
+  tab = playing.open_to_look()
   playing.point_at(tab, 20.0, -6.0)
   tab.pointer_down()
   wait(100ms)
   tab.tap("Cut")
   wait(5s)
-  expect tab.texts(css("dd"))[0] == "0"
+  expect gauge(tab, "Drops left") == "0"
 }
 
 test "no button heeds the mouse while a finger has the tool, though the keyboard still works one" {
   set_time_limit(5m)
-  tab = playing.open()
+  tab = playing.open_to_look()
   playing.finger_down(tab, 1, 20.0, -6.0)
-  for button in ["Drip", "Stir", "Cut", "Lift", "Fresh milk", "Watch"] { tab.click(button) }
+  for button in reading.buttons { tab.click(button) }
   wait(5s)
-  state = css("[aria-pressed=true], h2")
-  expect tab.texts(css("dd"))[0] == "0" and tab.texts(state) == ["Drip", "Turning sticky"]
+  expect gauge(tab, "Drops left") == "0"
+  expect buttons_on(tab) == ["Drip"] and heading(tab) == "Turning sticky"
 
   tab.press_in("Stir", "enter")
   wait(200ms)
-  expect tab.texts(state)[0] == "Stir"
+  expect buttons_on(tab) == ["Stir"]
 
   tab.finger_up()
   tab.click("Cut")
   wait(200ms)
-  expect tab.texts(state)[0] == "Cut"
+  expect buttons_on(tab) == ["Cut"]
 }
 
 test "a touch that's interrupted lets go of the knife" {
   set_time_limit(5m)
-  tab = playing.open()
+  tab = playing.open_to_look()
   tab.click("Cut")
   playing.finger_down(tab, 1, 4.0, -7.0)
   playing.finger_move(tab, 1, 14.0, -7.0)
@@ -131,22 +132,22 @@ test "a touch that's interrupted lets go of the knife" {
 // A context menu can swallow a release, so the page hears a press and then moves with no button.
 test "a mouse whose release was lost does nothing on its way to its next press" {
   set_time_limit(5m)
-  tab = playing.open()
+  tab = playing.open_to_look()
   tab.fire_event(css("canvas"), "pointerdown")
   wait(100ms)
   tab.fire_event(css("canvas"), "pointermove")
   wait(2s)
-  expect tab.texts(css("dd"))[0] == "11"
+  expect gauge(tab, "Drops left") == "11"
 
   // Nor does it keep the tool from a finger.
   playing.finger_down(tab, 1, 20.0, -6.0)
   wait(250ms)
-  expect tab.texts(css("dd"))[0] == "10"
+  expect gauge(tab, "Drops left") == "10"
 }
 
 test "the room, the pot and the milk are drawn, and again after the GPU has been lost" {
   set_time_limit(5m)
-  tab = playing.open()
+  tab = playing.open_to_look()
   for _ in 0..2 {
     look_after(tab, 4s)
     across = colors_along(tab, (1.0, 20.0), (65.0, 20.0), 150)
@@ -160,7 +161,7 @@ test "the room, the pot and the milk are drawn, and again after the GPU has been
 
 test "a batch is made by hand" {
   set_time_limit(15m)
-  tab = playing.open()
+  tab = playing.open_to_look()
   playing.drip_across(tab)
   playing.stir(tab)
   playing.point_at(tab, 69.0, 20.0)
@@ -169,7 +170,7 @@ test "a batch is made by hand" {
 
   tab.click("Cut")
   playing.drag(tab, [(33.0, -5.0), (33.0, 3.0)])
-  expect tab.texts(css(".stage > *"))
+  expect headline(tab)
     == ["Set, and partly cut", "It's weeping already. Draw the knife right through."]
 
   playing.dice(tab)
@@ -191,39 +192,39 @@ test "a batch is made by hand" {
 
 test "the notebook explains a set pot that's been stirred apart, and forgets it with fresh milk" {
   set_time_limit(10m)
-  tab = playing.open()
+  tab = playing.open_to_look()
   playing.drip_across(tab)
   playing.stir(tab)
   wait(30s)
-  expect tab.texts(css("h2")) == ["Set and firm"]
+  expect heading(tab) == "Set and firm"
 
   for _ in 0..2 { playing.stir(tab) }
-  expect tab.texts(css("h2")) == ["Broken curd"] and not tab.is_disabled("Lift")
-  expect tab.texts(css(".stage p")) == [
+  expect not tab.is_disabled("Lift")
+  expect headline(tab) == [
+    "Broken curd",
     "The web is in pieces and may never set. You can cut it, or lift it as it is. Stirring too long does this.",
   ]
 
-  tab.click("Fresh milk")
-  wait(200ms)
-  expect tab.texts(css("h2")) == ["Warm milk"]
+  playing.begin_again(tab)
+  expect heading(tab) == "Warm milk"
 }
 
 test "the notebook asks for more rennet forty seconds after a single drop, until it gets some" {
   set_time_limit(10m)
-  tab = playing.open()
+  tab = playing.open_to_look()
   playing.drag(tab, [(33.0, -6.0)])
   wait(39s)
   let_it_rest = "Sticky specks are joining up, but no web spans the pot yet. Let it rest."
-  expect tab.texts(css(".stage > *")) == ["Knitting", let_it_rest]
+  expect headline(tab) == ["Knitting", let_it_rest]
   wait(2s)
-  expect tab.texts(css(".stage > *")) == ["Knitting", "It's slow to set. Drip in more rennet."]
+  expect headline(tab) == ["Knitting", "It's slow to set. Drip in more rennet."]
   playing.drag(tab, [(10.0, -6.0)], pause: 250ms)
-  expect tab.texts(css(".stage > *")) == ["Knitting", let_it_rest]
+  expect headline(tab) == ["Knitting", let_it_rest]
 }
 
 test "a nicked young pot is told to wait, until the very frame at which its grip reads 80%" {
   set_time_limit(10m)
-  tab = playing.open()
+  tab = playing.open_to_look()
   playing.drip_across(tab)
   playing.stir(tab)
   tab.click("Cut")
@@ -244,7 +245,7 @@ test "a nicked young pot is told to wait, until the very frame at which its grip
 }
 
 fn grip_of(tab: BrowserTab) -> Int {
-  tab.texts(css("dd"))[1].replace("%", "").to_int() else panic("the grip should be a percentage")
+  gauge(tab, "Grip on fat").replace("%", "").to_int() else panic("the grip should be a percentage")
 }
 
 // The grams in the curd and in the whey, as the notebook shows them.
@@ -262,8 +263,8 @@ fn expect_a_firm_web(tab: BrowserTab) {
   down = colors_along(tab, (30.0, 0.0), (30.0, 33.0), 100)
   expect down.count(is_pale) > 30 and down.count(is_whey) > 20
   expect 1 <= down.count(is_blue) < 15
-  expect tab.texts(css("h2")) == ["Set and firm"]
-  expect tab.texts(css("dd"))[0] == "0" and tab.texts(css("dd"))[2] is "78%" | "79%"
+  expect heading(tab) == "Set and firm"
+  expect gauge(tab, "Drops left") == "0" and gauge(tab, "Moisture") is "78%" | "79%"
 }
 
 fn expect_sunken_pieces(tab: BrowserTab) {
@@ -271,7 +272,7 @@ fn expect_sunken_pieces(tab: BrowserTab) {
   expect colors_along(tab, (5.0, 28.0), (61.0, 28.0), 20).count(is_curd) > 8
   expect colors_along(tab, (1.0, 0.2), (65.0, 0.2), 65).count(is_gold) > 2
   expect is_steel(color_at(tab, 70.7, 2.0))
-  expect tab.texts(css("h2")) == ["Cut and weeping"]
+  expect heading(tab) == "Cut and weeping"
 }
 
 fn expect_a_full_sieve(tab: BrowserTab) {
@@ -285,30 +286,29 @@ fn expect_a_full_sieve(tab: BrowserTab) {
   filled = tab.bounding_box(css(".fat .bar div")).width / tab.bounding_box(css(".fat .bar")).width
   expect (filled - fat.0 / 360.0).abs() < 0.01
 
-  [_, cheese, grams, fat_kept, hottest] =
-    tab.texts(css("td")) else panic("there should be one batch")
-  expect tab.texts(css("h2")) == ["{cheese}, {grams}"] and hottest == "32 °C"
+  [_, cheese, grams, fat_kept, hottest] = batch_cells(tab) else panic("there should be one batch")
+  expect heading(tab) == "{cheese}, {grams}" and hottest == "32 °C"
   expect 950.0 < (grams_after("", grams) else 0.0) < 1200.0
   expect fat_kept == "{(fat.0 / 3.6 + 0.001).floor().to_fixed(0)}%"
 }
 
 test "the notebook follows a pot of plain milk through the sieve, even with no GPU" {
   set_time_limit(5m)
-  tab = test_tabs.open_tab("/")
-  tab.set_frame_rate(15)
+  tab = playing.open_to_watch()
   wait(1s)
   expect tab.is_visible("This page needs WebGPU to show the pot.")
-  expect tab.texts(css("h2")) == ["Warm milk"]
+  expect heading(tab) == "Warm milk"
   expect tab.texts(css(".protein span")) == ["330.0 g in the milk", "Curd 0.0 g", "Whey 330.0 g"]
   expect tab.texts(css(".fat span")) == ["360.0 g in the milk", "Curd 0.0 g", "Whey 360.0 g"]
-  expect tab.texts(css("dd")) == ["12", "0%", "–", "32 °C"]
+  expect tab.texts(css(".gauges > div"))
+    == ["Drops left 12", "Grip on fat 0%", "Moisture –", "Temperature 32 °C"]
 
   tab.click("Lift")
   wait(1s)
-  expect tab.texts(css("h2")) == ["Lifting"] and tab.is_disabled("Lift")
+  expect heading(tab) == "Lifting" and tab.is_disabled("Lift")
   wait(11s)
-  expect tab.texts(css("h2")) == ["Crumbs, 0 g"]
-  expect tab.texts(css("td")) == ["1", "Crumbs", "0 g", "0%", "32 °C"]
+  expect heading(tab) == "Crumbs, 0 g"
+  expect batch_cells(tab) == ["1", "Crumbs", "0 g", "0%", "32 °C"]
   for width in [1280, 360] {
     tab.resize(width, 800)
     expect not tab.overflows_horizontally(css(".batches, .notebook"))
@@ -316,18 +316,17 @@ test "the notebook follows a pot of plain milk through the sieve, even with no G
 
   tab.click("Fresh milk")
   wait(1s)
-  expect tab.texts(css("h2")) == ["Warm milk"] and not tab.is_disabled("Lift")
+  expect heading(tab) == "Warm milk" and not tab.is_disabled("Lift")
 }
 
 test "after six watched batches, the table fits, and its columns stand clearly apart" {
   set_time_limit(20m)
-  tab = test_tabs.open_tab("/")
+  tab = playing.open_to_watch()
   tab.resize(1200, 720)
-  tab.set_frame_rate(15)
 
   // She's cooking the sixth, and gets the warning that a visitor would.
   wait(370s)
-  expect test_tabs.becomes_true(40s, () => tab.texts(css("dd"))[3] == "46 °C")
+  expect test_tabs.becomes_true(40s, () => gauge(tab, "Temperature") == "46 °C")
   expect headline(tab) == [
     "Cut and weeping",
     "The heat dries the pieces, but it's loosening their fat. Lift them soon, or turn it down to 40.",
@@ -355,15 +354,14 @@ test "after six watched batches, the table fits, and its columns stand clearly a
 
 test "the notebook names a lift at once, whichever tick it begins at" {
   set_time_limit(5m)
-  tab = test_tabs.open_tab("/")
-  tab.set_frame_rate(60)
+  tab = playing.open_to_watch(frames_a_second: 60)
   for ticks in 0..10 {
     tab.click("Fresh milk")
     wait(50ms + 17ms * ticks)
-    expect tab.texts(css("h2")) == ["Warm milk"]
+    expect heading(tab) == "Warm milk"
     tab.click("Lift")
     wait(34ms)
-    expect tab.texts(css("h2")) == ["Lifting"]
+    expect heading(tab) == "Lifting"
   }
 }
 
@@ -378,9 +376,6 @@ const turning_sticky: List<Text> = [
 ]
 
 const hot_milk: List<Text> = ["Hot milk", "It's hot enough to kill rennet. Turn down the heat."]
-
-// The heading, and the advice under it.
-fn headline(tab: BrowserTab) -> List<Text> { tab.texts(css(".stage > *")) }
 
 fn drip_once(tab: BrowserTab) {
   playing.point_at(tab, 33.0, -6.0)
@@ -407,7 +402,7 @@ fn wait_for(tab: BrowserTab, words: List<Text>) {
 
 test "a drop in milk that has stood for three seconds is news as soon as it lands" {
   set_time_limit(5m)
-  tab = open_to_read()
+  tab = playing.open_to_read()
   wait(2.8s)
   drip_once(tab)
   expect_to_stay(tab, warm_milk, 400ms)
@@ -417,11 +412,11 @@ test "a drop in milk that has stood for three seconds is news as soon as it land
 
 test "a drop in milk that's just been poured waits for Warm milk to be read, but its figure doesn't" {
   set_time_limit(5m)
-  tab = open_to_read()
+  tab = playing.open_to_read()
   tab.click("Fresh milk")
   drip_once(tab)
   expect_to_stay(tab, warm_milk, 1.5s)
-  expect tab.texts(css("dd"))[0] == "11"
+  expect gauge(tab, "Drops left") == "11"
   expect_to_stay(tab, warm_milk, 450ms)
   wait(150ms)
   expect_to_stay(tab, turning_sticky, 500ms)
@@ -429,7 +424,7 @@ test "a drop in milk that's just been poured waits for Warm milk to be read, but
 
 // Turns the dial to 50, and then to 32 half a second after "Hot milk" has appeared.
 fn open_to_scald() -> BrowserTab {
-  tab = open_to_read()
+  tab = playing.open_to_read()
   tab.type("Heat", "50")
   wait(17.8s)
   expect headline(tab) == warm_milk
@@ -472,7 +467,7 @@ test "Hot milk goes straight to Turning sticky, if a drop has landed alive meanw
 
 test "a heading that has only just appeared gets a warning of the heat at once" {
   set_time_limit(5m)
-  tab = open_to_read()
+  tab = playing.open_to_read()
   tab.type("Heat", "49")
   wait(18s)
   drip_once(tab)
@@ -485,11 +480,11 @@ test "a heading that has only just appeared gets a warning of the heat at once" 
 
 test "Lifting and a new pot's Warm milk appear at once" {
   set_time_limit(5m)
-  tab = open_to_read()
+  tab = playing.open_to_read()
   wait(300ms)
   tab.click("Lift")
   wait(50ms)
-  expect tab.texts(css("h2")) == ["Lifting"] and tab.is_disabled("Lift")
+  expect heading(tab) == "Lifting" and tab.is_disabled("Lift")
   wait(450ms)
   tab.click(each("Fresh milk", "Watch"))
   wait(50ms)
@@ -498,48 +493,48 @@ test "Lifting and a new pot's Warm milk appear at once" {
 
 test "the cheesemaker starts by herself, and a key takes the tools from her" {
   set_time_limit(5m)
-  tab = test_tabs.open_tab("/")
-  tab.set_frame_rate(15)
+  tab = playing.open_to_watch()
   wait(3s)
-  expect tab.texts(css("h2")) == ["Turning sticky"]
-  expect tab.texts(css("q")) == ["I'll let it grow firm, and then cut it into blocks."]
-  expect tab.texts(css("[aria-pressed=true]")) == ["Drip", "Watch"]
+  expect heading(tab) == "Turning sticky"
+  expect thought(tab) == "I'll let it grow firm, and then cut it into blocks."
+  expect buttons_on(tab) == ["Drip", "Watch"]
 
   tab.press("c")
   wait(200ms)
-  expect tab.count(css("q")) == 0 and tab.texts(css("[aria-pressed=true]")) == ["Cut"]
+  expect thought(tab) is none and buttons_on(tab) == ["Cut"]
 }
 
 test "a tool goes on working while its key is held down" {
   set_time_limit(5m)
-  tab = playing.open()
+  tab = playing.open_to_look()
   tab.key_down("d")
   playing.point_at(tab, 20.0, -6.0)
   tab.pointer_down()
   wait(100ms)
   tab.key_repeat("d")
   wait(5s)
-  expect tab.texts(css("dd"))[0] == "0"
+  expect gauge(tab, "Drops left") == "0"
 }
 
 test "each key acts when it goes down, and not again as it repeats" {
   set_time_limit(5m)
   (key, other_tool) =
     each(("d", "Cut"), ("s", "Cut"), ("c", "Stir"), ("l", "Cut"), ("f", "Cut"), ("w", "Cut"))
-  tab = test_tabs.open_tab("/")
-  tab.set_frame_rate(15)
+  tab = playing.open_to_watch()
   begin_again_with(tab, other_tool)
-  state = css("[aria-pressed=true], h2")
-  untouched = tab.texts(state)
+  untouched = state_of(tab)
   tab.key_down(key)
   wait(200ms)
-  expect tab.texts(state) != untouched
+  expect state_of(tab) != untouched
 
   begin_again_with(tab, other_tool)
   tab.key_repeat(key)
   wait(200ms)
-  expect tab.texts(state) == untouched
+  expect state_of(tab) == untouched
 }
+
+// The buttons that are on, and then the heading.
+fn state_of(tab: BrowserTab) -> List<Text> { buttons_on(tab) + [heading(tab)] }
 
 fn begin_again_with(tab: BrowserTab, tool: Str) {
   tab.click("Fresh milk")
@@ -557,12 +552,12 @@ fn outcome(tab: BrowserTab, tool: Str, steps: fn()) -> List<Text> {
   begin_again_with(tab, tool)
   steps()
   wait(200ms)
-  tab.texts(css("[aria-pressed=true], h2, .dial span"))
+  state_of(tab) + tab.texts(css(".dial span"))
 }
 
 test "each key that a tooltip offers does its control's job, however it's typed" {
   set_time_limit(5m)
-  tab = open_to_read()
+  tab = playing.open_to_read()
   tool = each("Drip", "Cut")
   expect tab.count(css("[data-tip-keys]")) == tab.count(css(".tools > *"))
   for place in 1..=tab.count(css(".tools > *")) {
@@ -584,7 +579,7 @@ test "each key that a tooltip offers does its control's job, however it's typed"
 
 test "on a phone, the tools fit and the notebook goes under the pot" {
   set_time_limit(5m)
-  tab = playing.open(width: 360, height: 740)
+  tab = playing.open_to_look(width: 360, height: 740)
   (tools, canvas) = (tab.bounding_box(css(".tools")), tab.bounding_box(css("canvas")))
   expect tools.x >= 0.0 and tools.x + tools.width <= 360.0 and canvas.width == 360.0
   expect tab.bounding_box(css(".stage")).y > canvas.height
@@ -593,23 +588,22 @@ test "on a phone, the tools fit and the notebook goes under the pot" {
 test "on a phone, upright or on its side, the dial is on the screen and clear of the pot and flame" {
   set_time_limit(5m)
   (width, height) = each((360, 740), (320, 568), (740, 360), (932, 430))
-  tab = playing.open(width: width, height: height)
+  tab = playing.open_to_look(width: width, height: height)
   (dial, tools) = (tab.bounding_box("Heat"), tab.bounding_box(css(".tools")))
   expect dial.x >= 0.0 and dial.x + dial.width <= F64(width) and dial.width > 100.0
   expect dial.y + dial.height <= F64(height) and tools.y >= playing.pixel_of(tab, 33.0, 37.5).1
 }
 
 const tooltip = css("[role=tooltip]")
-const buttons: List<Text> = ["Drip", "Stir", "Cut", "Lift", "Fresh milk", "Watch"]
 
 test "after the mouse has rested on a button, the dial turns at the first drag" {
   set_time_limit(5m)
   (width, height) = each((1024, 768), (1150, 720), (768, 1024))
-  tab = open_to_read()
+  tab = playing.open_to_read()
   tab.resize(width, height)
   dial = tab.bounding_box("Heat")
   var covering = List<Text>()
-  for button in buttons {
+  for button in reading.buttons {
     tab.type("Heat", "32")
     tab.hover(button)
     wait(1s)
@@ -630,12 +624,12 @@ test "after the mouse has rested on a button, the dial turns at the first drag" 
 // The shortest window has no room for a tooltip, unless it covers the dial.
 test "in a window of any shape, no button's tooltip covers the dial or stops a press on the pot" {
   set_time_limit(10m)
-  tab = playing.open()
+  tab = playing.open_to_look()
   for width in [320, 500, 768, 1024, 1200, 1920] {
     for height in [120, 200, 400, 768, 1120] {
       tab.resize(width, height)
       (dial, canvas) = (tab.bounding_box(css(".dial")), tab.bounding_box(css("canvas")))
-      for button in buttons {
+      for button in reading.buttons {
         tab.hover(button)
         wait(350ms)
         if height == 120 and not tab.is_visible(tooltip) { continue }
@@ -658,7 +652,7 @@ fn is_wood(color: TestColor) -> Bool { color.r > color.g > color.b and color.r >
 test "where the dial takes a second row, the wood reaches the foot of the tools" {
   set_time_limit(10m)
   (width, height) = each((1000, 640), (390, 760), (760, 360))
-  tab = playing.open(width: width, height: height)
+  tab = playing.open_to_look(width: width, height: height)
   look_after(tab, 0s)
   (tools, canvas) = (tab.bounding_box(css(".tools")), tab.bounding_box(css("canvas")))
   expect canvas.y + canvas.height >= tools.y + tools.height
@@ -678,7 +672,7 @@ test "where the dial takes a second row, the wood reaches the foot of the tools"
 
 test "in a window of any shape, the picture fills all that the notebook leaves" {
   set_time_limit(5m)
-  tab = open_to_read()
+  tab = playing.open_to_read()
   for width in 320..=1920 by 100 {
     for height in 320..=1120 by 100 {
       tab.resize(width, height)
@@ -690,30 +684,17 @@ test "in a window of any shape, the picture fills all that the notebook leaves" 
   }
 }
 
-// With no GPU it's quicker. At 15 frames a second, the pot's clock would fall a little behind.
-fn open_to_read() -> BrowserTab {
-  tab = test_tabs.open_tab("/")
-  tab.set_frame_rate(20)
-  tab.click("Fresh milk")
-  wait(200ms)
-  tab
-}
-
-// The dial, and the pot's temperature.
-fn heat_of(tab: BrowserTab) -> (Text, Text) { (tab.value("Heat"), tab.texts(css("dd"))[3]) }
-
 test "the pot follows the dial up and down, and fresh milk brings both back to 32" {
   set_time_limit(10m)
-  tab = open_to_read()
+  tab = playing.open_to_read()
   expect heat_of(tab) == ("32", "32 °C")
   tab.type("Heat", "50")
   wait(10.2s)
-  expect heat_of(tab) == ("50", "42 °C") and tab.texts(css("h2")) == ["Warm milk"]
+  expect heat_of(tab) == ("50", "42 °C") and heading(tab) == "Warm milk"
   expect tab.texts(css(".dial span")) == ["Heat", "50 °C"]
   wait(8s)
   expect heat_of(tab) == ("50", "50 °C")
-  expect tab.texts(css(".stage > *"))
-    == ["Hot milk", "It's hot enough to kill rennet. Turn down the heat."]
+  expect headline(tab) == ["Hot milk", "It's hot enough to kill rennet. Turn down the heat."]
 
   tab.type("Heat", "20")
   wait(9.9s)
@@ -721,7 +702,7 @@ test "the pot follows the dial up and down, and fresh milk brings both back to 3
   wait(50s)
   tab.press("-")
   wait(2s)
-  expect heat_of(tab) == ("20", "20 °C") and tab.texts(css("h2")) == ["Cool milk"]
+  expect heat_of(tab) == ("20", "20 °C") and heading(tab) == "Cool milk"
 
   tab.click("Fresh milk")
   wait(100ms)
@@ -730,14 +711,13 @@ test "the pot follows the dial up and down, and fresh milk brings both back to 3
 
 test "+ and - turn the dial by a degree, repeat, and take over from the cheesemaker" {
   set_time_limit(5m)
-  tab = test_tabs.open_tab("/")
-  tab.set_frame_rate(15)
+  tab = playing.open_to_watch()
   wait(3s)
-  expect tab.count(css("q")) == 1
+  expect thought(tab) is not none
   tab.key_down("+")
   wait(200ms)
-  expect tab.value("Heat") == "33" and tab.count(css("q")) == 0
-  expect tab.texts(css("h2")) == ["Turning sticky"]
+  expect tab.value("Heat") == "33" and thought(tab) is none
+  expect heading(tab) == "Turning sticky"
 
   for _ in 0..4 { tab.key_repeat("+") }
   tab.key_up("+")
@@ -767,13 +747,13 @@ fn dial_after_each(tab: BrowserTab, keys: [Str]) -> List<Text> {
 
 test "+ turns the dial up a degree, whether or not it took Shift to type it" {
   set_time_limit(5m)
-  tab = open_to_read()
+  tab = playing.open_to_read()
   expect dial_after_each(tab, ["shift +", "+", "-", "-"]) == ["33", "34", "33", "32"]
 }
 
 test "a shifted + repeats while it's held, and stops at 60, wherever the focus is" {
   set_time_limit(5m)
-  tab = open_to_read()
+  tab = playing.open_to_read()
   tab.focus(each("Fresh milk", "Heat"))
   tab.key_down("shift")
   tab.key_down("+")
@@ -786,17 +766,17 @@ test "a shifted + repeats while it's held, and stops at 60, wherever the focus i
 
 test "a shifted + takes over from the cheesemaker, and keeps her pot" {
   set_time_limit(5m)
-  tab = open_to_read()
+  tab = playing.open_to_read()
   tab.click("Watch")
   wait(3s)
-  expect tab.count(css("q")) == 1
+  expect thought(tab) is not none
   expect dial_after_each(tab, ["shift +"]) == ["33"]
-  expect tab.count(css("q")) == 0 and tab.texts(css("h2")) == ["Turning sticky"]
+  expect thought(tab) is none and heading(tab) == "Turning sticky"
 }
 
 test "a cut goes on to the floor, though a shifted + is typed halfway down" {
   set_time_limit(10m)
-  tab = playing.open()
+  tab = playing.open_to_look()
   playing.drip_across(tab)
   playing.stir(tab)
   wait(30s)
@@ -807,17 +787,17 @@ test "a cut goes on to the floor, though a shifted + is typed halfway down" {
   tab.key_down("shift")
   expect dial_after_each(tab, ["+", "+"]) == ["33", "34"]
   tab.key_up("shift")
-  expect tab.texts(css("h2")) == ["Set, and partly cut"]
+  expect heading(tab) == "Set, and partly cut"
 
   playing.point_at(tab, 33.0, 35.0)
   tab.pointer_up()
   wait(200ms)
-  expect tab.texts(css("h2")) == ["Cut and weeping"]
+  expect heading(tab) == "Cut and weeping"
 }
 
 test "no key turns the dial from the lift until there's fresh milk" {
   set_time_limit(5m)
-  tab = open_to_read()
+  tab = playing.open_to_read()
   tab.type("Heat", "40")
   tab.click("Lift")
   expect dial_after_each(tab, ["shift +", "+", "-"]) == ["40", "40", "40"]
@@ -827,7 +807,7 @@ test "no key turns the dial from the lift until there's fresh milk" {
 
 test "Shift, =, and the keys that zoom the browser leave the dial alone" {
   set_time_limit(5m)
-  tab = open_to_read()
+  tab = playing.open_to_read()
   expect dial_after_each(tab, ["shift", "="]) == ["32", "32"]
   for held in ["ctrl", "meta"] {
     expect dial_after_each(tab, ["{held} +", "{held} shift +", "{held} -"]) == ["32", "32", "32"]
@@ -836,7 +816,7 @@ test "Shift, =, and the keys that zoom the browser leave the dial alone" {
 
 test "a cut goes on while + is held, and a second finger on the dial does nothing" {
   set_time_limit(5m)
-  tab = playing.open()
+  tab = playing.open_to_look()
   tab.click("Cut")
   playing.finger_down(tab, 1, 4.0, -7.0)
   playing.finger_move(tab, 1, 14.0, -7.0)
@@ -863,7 +843,7 @@ test "a cut goes on while + is held, and a second finger on the dial does nothin
 
 test "the dial ignores the mouse while a finger has the tool, and a finger while the mouse has it" {
   set_time_limit(5m)
-  tab = playing.open()
+  tab = playing.open_to_look()
   if each(true, false) {
     playing.finger_down(tab, 1, 20.0, -6.0)
     tab.point_at(css(".dial"), 200.0, 16.0)
@@ -876,12 +856,12 @@ test "the dial ignores the mouse while a finger has the tool, and a finger while
   }
 
   wait(5s)
-  expect tab.value("Heat") == "32" and tab.texts(css("dd"))[0] == "0"
+  expect tab.value("Heat") == "32" and gauge(tab, "Drops left") == "0"
 }
 
 test "a cut that ends over the dial doesn't turn it, and the mouse can then drag it" {
   set_time_limit(5m)
-  tab = open_to_read()
+  tab = playing.open_to_read()
   tab.click("Cut")
   (dial, canvas) = (tab.bounding_box("Heat"), tab.bounding_box(css("canvas")))
   playing.point_at(tab, 50.0, -5.0)
@@ -895,12 +875,12 @@ test "a cut that ends over the dial doesn't turn it, and the mouse can then drag
   tab.pointer_down()
   tab.point_at("Heat", dial.width + 50.0, 16.0)
   wait(200ms)
-  expect tab.value("Heat") == "60" and tab.texts(css("[aria-pressed=true]")) == ["Cut"]
+  expect tab.value("Heat") == "60" and buttons_on(tab) == ["Cut"]
 }
 
 test "a pot that's lifted as it warms holds its heat, and the dial is disabled until fresh milk" {
   set_time_limit(5m)
-  tab = open_to_read()
+  tab = playing.open_to_read()
   tab.type("Heat", "55")
   wait(12.4s)
   tab.press_in("Heat", "l")
@@ -908,7 +888,7 @@ test "a pot that's lifted as it warms holds its heat, and the dial is disabled u
   tab.press("+")
   wait(12s)
   expect tab.is_disabled("Heat") and heat_of(tab) == ("55", "44 °C")
-  expect tab.texts(css("td")) == ["1", "Crumbs", "0 g", "0%", "44 °C"]
+  expect batch_cells(tab) == ["1", "Crumbs", "0 g", "0%", "44 °C"]
 
   tab.press("f")
   wait(200ms)
@@ -938,7 +918,7 @@ fn steamy_places(tab: BrowserTab) -> Int {
 
 test "the flame, the thermometer and the steam show the heat" {
   set_time_limit(10m)
-  tab = playing.open()
+  tab = playing.open_to_look()
   look_after(tab, 0s)
   expect (jets_at(tab, 37.0), jets_at(tab, 34.8), steamy_places(tab)) == (20, 0, 0)
   expect column_near(tab, 32.0) == [true, false]
@@ -966,7 +946,7 @@ test "the flame, the thermometer and the steam show the heat" {
 
 test "dead rennet is gray, and doesn't stain the milk" {
   set_time_limit(10m)
-  tab = playing.open()
+  tab = playing.open_to_look()
   tab.type("Heat", "50")
   look_after(tab, 19s)
   expect not colors_along(tab, (50.0, 1.0), (50.0, 7.0), 30).any(is_dark_gray)

@@ -1,17 +1,36 @@
 // Helpers for tests that play the page. Their places are in the pot's units.
-import test_tabs { BrowserTab, TestColor, css, open_blank_tab, wait }
+import test_tabs { BrowserTab, TestColor, css, open_blank_tab, open_tab, wait }
 
-// Opens the page and takes the tools. Drawing is slow in software, so it's off until a test looks.
-pub fn open(width: Int = 860, height: Int = 540) -> BrowserTab {
+// Opens the page with no GPU, which is quicker, and leaves the cheesemaker at work.
+pub fn open_to_watch(frames_a_second: Int = 15) -> BrowserTab {
+  tab = open_tab("/")
+  tab.set_frame_rate(frames_a_second)
+  tab
+}
+
+// The same, but takes the tools. At 15 frames a second, the pot's clock would fall a little behind.
+pub fn open_to_read() -> BrowserTab {
+  tab = open_to_watch(frames_a_second: 20)
+  begin_again(tab)
+  tab
+}
+
+// Opens the page with a GPU, and takes the tools. Drawing is slow in software, so it's off until a
+// test looks.
+pub fn open_to_look(width: Int = 860, height: Int = 540) -> BrowserTab {
   tab = open_blank_tab()
   tab.add_gpu()
   tab.resize(width, height)
   tab.set_frame_rate(15)
   tab.visit("/")
   tab.set_gpu_drawing(false)
+  begin_again(tab)
+  tab
+}
+
+pub fn begin_again(tab: BrowserTab) {
   tab.click("Fresh milk")
   wait(200ms)
-  tab
 }
 
 // Lets some time pass unseen, and then draws.
