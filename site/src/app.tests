@@ -1,69 +1,12 @@
-import test_tabs { BrowserTab, TestColor, css, wait }
-import ./page_tests/playing { color_at, colors_along, look_after }
+import test_tabs { BrowserTab, css, wait }
+import ./page_tests/looking {
+  color_at, colors_along, freshly_cut, is_blue, is_brown, is_curd, is_gold, is_lime, is_pale,
+  is_steel, is_whey, is_wood, jets_at, look_after,
+}
+import ./page_tests/playing
 import ./page_tests/reading { batch_cells, buttons_on, gauge, heading, headline, heat_of, thought }
 
 with test_tabs
-
-fn is_pale(color: TestColor) -> Bool { color.r > 150 and color.g > 150 and color.b > 130 }
-fn is_crimson(color: TestColor) -> Bool { color.r > color.g + 40 and color.b > color.g }
-fn is_white(color: TestColor) -> Bool { color.r > 235 and color.g > 235 and color.b > 235 }
-fn is_curd(color: TestColor) -> Bool { color.r > 210 and color.g > 150 }
-
-fn is_lime(color: TestColor) -> Bool {
-  color.g > 140 and color.g > color.r and color.g > color.b + 25
-}
-
-fn is_blue(color: TestColor) -> Bool { color.b > color.r + 60 }
-fn is_whey(color: TestColor) -> Bool { color.g > color.r - 20 and color.g > color.b + 25 }
-fn is_steel(color: TestColor) -> Bool { color.r > 100 and color.r <= color.b < color.r + 40 }
-fn is_gold(color: TestColor) -> Bool { color.r > 230 and color.g > 160 and color.b < color.r - 90 }
-fn is_brown(color: TestColor) -> Bool { color.r > color.g + 20 and color.g > color.b + 20 }
-
-test "rennet leaves the dropper, and stains the milk under it" {
-  set_time_limit(5m)
-  tab = playing.open_to_look()
-  playing.point_at(tab, 50.0, -6.0)
-  look_after(tab, 1s)
-  expect is_crimson(color_at(tab, 51.2, -10.0))
-  expect not is_crimson(color_at(tab, 50.0, 5.0))
-
-  playing.drag(tab, [(50.0, -6.0)])
-  look_after(tab, 0s)
-  expect colors_along(tab, (50.0, -5.5), (50.0, -3.0), 8).any(is_crimson)
-  look_after(tab, 460ms)
-  wait(300ms)
-  expect [3.0, 5.0, 7.0].any(y => is_crimson(color_at(tab, 50.0, y)))
-  expect [3.0, 5.0, 7.0].any(y => is_pale(color_at(tab, 16.0, y)))
-}
-
-test "the spoon is drawn at the pointer" {
-  set_time_limit(5m)
-  tab = playing.open_to_look()
-  tab.click("Stir")
-  playing.point_at(tab, 40.0, -8.0)
-  look_after(tab, 1s)
-  expect is_brown(color_at(tab, 40.0, -8.0)) and not is_brown(color_at(tab, 30.0, -8.0))
-}
-
-test "the knife leaves a line where it went, which then fades" {
-  set_time_limit(5m)
-  tab = playing.open_to_look()
-  tab.click("Cut")
-  playing.drag(tab, [(20.0, -7.0), (50.0, -7.0)])
-  look_after(tab, 0s)
-  expect is_pale(color_at(tab, 35.0, -7.0))
-  look_after(tab, 1s)
-  expect not is_pale(color_at(tab, 35.0, -7.0))
-}
-
-// Which of these places, in the air over the pot, the knife has just been drawn through.
-fn freshly_cut(tab: BrowserTab, places: [F64]) -> List<F64> {
-  look_after(tab, 0s)
-  found = places.filter(x => is_pale(color_at(tab, x, -7.0)))
-  tab.set_gpu_drawing(false)
-  wait(1s)
-  found
-}
 
 test "the first finger keeps the knife, and a second never cuts" {
   set_time_limit(5m)
@@ -143,20 +86,6 @@ test "a mouse whose release was lost does nothing on its way to its next press" 
   playing.finger_down(tab, 1, 20.0, -6.0)
   wait(250ms)
   expect gauge(tab, "Drops left") == "10"
-}
-
-test "the room, the pot and the milk are drawn, and again after the GPU has been lost" {
-  set_time_limit(5m)
-  tab = playing.open_to_look()
-  for _ in 0..2 {
-    look_after(tab, 4s)
-    across = colors_along(tab, (1.0, 20.0), (65.0, 20.0), 150)
-    expect across.count(is_pale) > 100
-    expect 3 < across.count(is_gold) < 40 and 5 < across.count(is_white) < 60
-    expect is_brown(color_at(tab, -0.6, 15.0)) and is_brown(color_at(tab, 66.6, 15.0))
-    expect is_brown(color_at(tab, 40.0, -12.4)) and is_pale(color_at(tab, 4.0, -19.0))
-    tab.lose_gpu(missing_for: 1s)
-  }
 }
 
 test "a batch is made by hand" {
@@ -646,9 +575,6 @@ test "in a window of any shape, no button's tooltip covers the dial or stops a p
   }
 }
 
-// The table is in shadow toward the corners, and darker still between its planks.
-fn is_wood(color: TestColor) -> Bool { color.r > color.g > color.b and color.r > color.b + 10 }
-
 test "where the dial takes a second row, the wood reaches the foot of the tools" {
   set_time_limit(10m)
   (width, height) = each((1000, 640), (390, 760), (760, 360))
@@ -893,66 +819,4 @@ test "a pot that's lifted as it warms holds its heat, and the dial is disabled u
   tab.press("f")
   wait(200ms)
   expect tab.is_enabled("Heat") and heat_of(tab) == ("32", "32 °C")
-}
-
-fn is_flame(color: TestColor) -> Bool { color.b > 200 }
-fn is_red(color: TestColor) -> Bool { color.r > 200 and color.g < 100 }
-fn is_dark_gray(color: TestColor) -> Bool { color.r < 140 and (color.r - color.b).abs() < 15 }
-
-// How many of the twenty jets reach up to this depth.
-fn jets_at(tab: BrowserTab, y: F64) -> Int {
-  colors_along(tab, (14.0, y), (52.0, y), 20).count(is_flame)
-}
-
-// Whether the thermometer's column is just short of, and just past, the mark for these degrees.
-fn column_near(tab: BrowserTab, degrees: F64) -> List<Bool> {
-  [degrees - 2.0, degrees + 2.0].map(
-    mark => is_red(color_at(tab, 62.5, 8.0 - (mark - 20.0) * 0.35))
-  )
-}
-
-// The wall over the pot is a dark blue, so it has little red unless there's steam in front of it.
-fn steamy_places(tab: BrowserTab) -> Int {
-  colors_along(tab, (30.0, -5.5), (58.0, -5.5), 20).count(color => color.r > 70)
-}
-
-test "the flame, the thermometer and the steam show the heat" {
-  set_time_limit(10m)
-  tab = playing.open_to_look()
-  look_after(tab, 0s)
-  expect (jets_at(tab, 37.0), jets_at(tab, 34.8), steamy_places(tab)) == (20, 0, 0)
-  expect column_near(tab, 32.0) == [true, false]
-
-  tab.type("Heat", "40")
-  look_after(tab, 1s)
-  expect jets_at(tab, 34.8) > 10
-  look_after(tab, 8s)
-  expect (jets_at(tab, 37.0), jets_at(tab, 34.8), steamy_places(tab)) == (20, 0, 0)
-  expect column_near(tab, 40.0) == [true, false]
-
-  tab.type("Heat", "42")
-  look_after(tab, 3s)
-  expect steamy_places(tab) > 3
-
-  tab.type("Heat", "20")
-  look_after(tab, 0s)
-  expect jets_at(tab, 37.0) == 0
-
-  // The sieve holds the temperature, wherever the dial is.
-  tab.click("Lift")
-  look_after(tab, 0s)
-  expect (jets_at(tab, 37.0), jets_at(tab, 34.8)) == (20, 0)
-}
-
-test "dead rennet is gray, and doesn't stain the milk" {
-  set_time_limit(10m)
-  tab = playing.open_to_look()
-  tab.type("Heat", "50")
-  look_after(tab, 19s)
-  expect not colors_along(tab, (50.0, 1.0), (50.0, 7.0), 30).any(is_dark_gray)
-
-  playing.drag(tab, [(50.0, -6.0)])
-  look_after(tab, 700ms)
-  down = colors_along(tab, (50.0, 1.0), (50.0, 7.0), 30)
-  expect down.any(is_dark_gray) and not down.any(is_crimson)
 }

@@ -1,5 +1,5 @@
 // Helpers for tests that play the page. Their places are in the pot's units.
-import test_tabs { BrowserTab, TestColor, css, open_blank_tab, open_tab, wait }
+import test_tabs { BrowserTab, css, open_blank_tab, open_tab, wait }
 
 // Opens the page with no GPU, which is quicker, and leaves the cheesemaker at work.
 pub fn open_to_watch(frames_a_second: Int = 15) -> BrowserTab {
@@ -33,24 +33,11 @@ pub fn begin_again(tab: BrowserTab) {
   wait(200ms)
 }
 
-// Lets some time pass unseen, and then draws.
-pub fn look_after(tab: BrowserTab, time: Duration) {
-  tab.set_gpu_drawing(false)
-  wait(time)
-  tab.set_gpu_drawing(true)
-  wait(140ms)
-}
-
 // This is worked out apart from the camera's code, so that it checks where things are drawn.
 pub fn pixel_of(tab: BrowserTab, x: F64, y: F64) -> (F64, F64) {
   frame = tab.bounding_box(css(".pot-frame"))
   scale = min(frame.height / 70.0, frame.width / 76.0)
   (frame.width / 2.0 + (x - 33.0) * scale, frame.height / 2.0 + (y - 11.0) * scale)
-}
-
-pub fn color_at(tab: BrowserTab, x: F64, y: F64) -> TestColor {
-  (column, row) = pixel_of(tab, x, y)
-  tab.color_at(css("canvas"), column, row)
 }
 
 pub fn point_at(tab: BrowserTab, x: F64, y: F64) {
@@ -102,22 +89,6 @@ pub fn stir(tab: BrowserTab) {
       k => (33.0 + (F64(k) * 0.16).sin() * 25.0, 16.0 + (F64(k) * 0.32).sin() * 11.0),
     ),
   )
-}
-
-// The colors at evenly spaced places along a line.
-pub fn colors_along(
-  tab: BrowserTab,
-  from: (F64, F64),
-  to: (F64, F64),
-  count: Int,
-) -> List<TestColor> {
-  var colors = List<TestColor>()
-  for k in 0..count {
-    along = F64(k) / F64(count - 1)
-    colors.push(color_at(tab, from.0 + (to.0 - from.0) * along, from.1 + (to.1 - from.1) * along))
-  }
-
-  colors
 }
 
 // Cuts the curd into eight blocks, and takes the knife away.
