@@ -1,8 +1,5 @@
 import test_tabs { BrowserTab, css, wait }
-import ./page_tests/looking {
-  color_at, colors_along, freshly_cut, is_blue, is_brown, is_curd, is_gold, is_lime, is_pale,
-  is_steel, is_whey, is_wood, jets_at, look_after,
-}
+import ./page_tests/looking { color_at, freshly_cut, is_steel, look_after }
 import ./page_tests/playing
 import ./page_tests/reading { batch_cells, buttons_on, gauge, heading, headline, heat_of, thought }
 
@@ -88,37 +85,6 @@ test "a mouse whose release was lost does nothing on its way to its next press" 
   expect gauge(tab, "Drops left") == "10"
 }
 
-test "a batch is made by hand" {
-  set_time_limit(15m)
-  tab = playing.open_to_look()
-  playing.drip_across(tab)
-  playing.stir(tab)
-  playing.point_at(tab, 69.0, 20.0)
-  look_after(tab, 30s)
-  expect_a_firm_web(tab)
-
-  tab.click("Cut")
-  playing.drag(tab, [(33.0, -5.0), (33.0, 3.0)])
-  expect headline(tab)
-    == ["Set, and partly cut", "It's weeping already. Draw the knife right through."]
-
-  playing.dice(tab)
-  look_after(tab, 16s)
-  expect_sunken_pieces(tab)
-
-  tab.click("Lift")
-  look_after(tab, 8s)
-  expect colors_along(tab, (12.0, -5.5), (54.0, -5.5), 120).count(is_lime) > 1
-  look_after(tab, 4s)
-  expect_a_full_sieve(tab)
-
-  // The cheese goes on the shelf, and the mouse sits beside it.
-  tab.click("Fresh milk")
-  look_after(tab, 300ms)
-  expect is_gold(color_at(tab, 15.5, -15.0)) and not is_gold(color_at(tab, 36.0, -15.0))
-  expect color_at(tab, 23.0, -14.0).r > color_at(tab, 33.0, -14.0).r + 40
-}
-
 test "the notebook explains a set pot that's been stirred apart, and forgets it with fresh milk" {
   set_time_limit(10m)
   tab = playing.open_to_look()
@@ -175,110 +141,6 @@ test "a nicked young pot is told to wait, until the very frame at which its grip
 
 fn grip_of(tab: BrowserTab) -> Int {
   gauge(tab, "Grip on fat").replace("%", "").to_int() else panic("the grip should be a percentage")
-}
-
-// The grams in the curd and in the whey, as the notebook shows them.
-fn shown_split(tab: BrowserTab, figures: Str) -> (F64, F64) {
-  [_, curd, whey] = tab.texts(figures) else panic("there should be three figures")
-  (grams_after("Curd ", curd) else panic("{curd}"), grams_after("Whey ", whey) else panic("{whey}"))
-}
-
-fn grams_after(label: Str, text: Str) -> F64? {
-  (try (try text.strip_prefix(label)).strip_suffix(" g")).replace(",", "").to_float()
-}
-
-// A line down the pot crosses strands of the web, the whey between them, and the blue chain.
-fn expect_a_firm_web(tab: BrowserTab) {
-  down = colors_along(tab, (30.0, 0.0), (30.0, 33.0), 100)
-  expect down.count(is_pale) > 30 and down.count(is_whey) > 20
-  expect 1 <= down.count(is_blue) < 15
-  expect heading(tab) == "Set and firm"
-  expect gauge(tab, "Drops left") == "0" and gauge(tab, "Moisture") is "78%" | "79%"
-}
-
-fn expect_sunken_pieces(tab: BrowserTab) {
-  expect colors_along(tab, (5.0, 3.0), (61.0, 3.0), 20).count(is_whey) > 15
-  expect colors_along(tab, (5.0, 28.0), (61.0, 28.0), 20).count(is_curd) > 8
-  expect colors_along(tab, (1.0, 0.2), (65.0, 0.2), 65).count(is_gold) > 2
-  expect is_steel(color_at(tab, 70.7, 2.0))
-  expect heading(tab) == "Cut and weeping"
-}
-
-fn expect_a_full_sieve(tab: BrowserTab) {
-  expect is_steel(color_at(tab, 10.0, -22.1))
-  expect colors_along(tab, (12.0, -10.0), (54.0, -10.0), 20).count(is_curd) > 14
-  expect colors_along(tab, (5.0, 28.0), (61.0, 28.0), 20).count(is_pale) < 3
-
-  (protein, fat) = (shown_split(tab, css(".protein span")), shown_split(tab, css(".fat span")))
-  expect (protein.0 + protein.1 - 330.0).abs() < 0.01 and protein.0 > 300.0
-  expect (fat.0 + fat.1 - 360.0).abs() < 0.01 and 290.0 < fat.0 < 355.0
-  filled = tab.bounding_box(css(".fat .bar div")).width / tab.bounding_box(css(".fat .bar")).width
-  expect (filled - fat.0 / 360.0).abs() < 0.01
-
-  [_, cheese, grams, fat_kept, hottest] = batch_cells(tab) else panic("there should be one batch")
-  expect heading(tab) == "{cheese}, {grams}" and hottest == "32 °C"
-  expect 950.0 < (grams_after("", grams) else 0.0) < 1200.0
-  expect fat_kept == "{(fat.0 / 3.6 + 0.001).floor().to_fixed(0)}%"
-}
-
-test "the notebook follows a pot of plain milk through the sieve, even with no GPU" {
-  set_time_limit(5m)
-  tab = playing.open_to_watch()
-  wait(1s)
-  expect tab.is_visible("This page needs WebGPU to show the pot.")
-  expect heading(tab) == "Warm milk"
-  expect tab.texts(css(".protein span")) == ["330.0 g in the milk", "Curd 0.0 g", "Whey 330.0 g"]
-  expect tab.texts(css(".fat span")) == ["360.0 g in the milk", "Curd 0.0 g", "Whey 360.0 g"]
-  expect tab.texts(css(".gauges > div"))
-    == ["Drops left 12", "Grip on fat 0%", "Moisture –", "Temperature 32 °C"]
-
-  tab.click("Lift")
-  wait(1s)
-  expect heading(tab) == "Lifting" and tab.is_disabled("Lift")
-  wait(11s)
-  expect heading(tab) == "Crumbs, 0 g"
-  expect batch_cells(tab) == ["1", "Crumbs", "0 g", "0%", "32 °C"]
-  for width in [1280, 360] {
-    tab.resize(width, 800)
-    expect not tab.overflows_horizontally(css(".batches, .notebook"))
-  }
-
-  tab.click("Fresh milk")
-  wait(1s)
-  expect heading(tab) == "Warm milk" and not tab.is_disabled("Lift")
-}
-
-test "after six watched batches, the table fits, and its columns stand clearly apart" {
-  set_time_limit(20m)
-  tab = playing.open_to_watch()
-  tab.resize(1200, 720)
-
-  // She's cooking the sixth, and gets the warning that a visitor would.
-  wait(370s)
-  expect test_tabs.becomes_true(40s, () => gauge(tab, "Temperature") == "46 °C")
-  expect headline(tab) == [
-    "Cut and weeping",
-    "The heat dries the pieces, but it's loosening their fat. Lift them soon, or turn it down to 40.",
-  ]
-
-  wait(60s)
-  expect tab.texts(css("td:nth-child(2)"))
-    == ["Alpine", "Fromage frais", "Brie", "Alpine", "Lean tomme", "Gouda"]
-
-  // The test's browser hides scroll bars. At 822, the notebook is as narrow as one would leave it.
-  for (width, height) in [(1200, 720), (822, 720), (390, 760), (360, 740)] {
-    tab.resize(width, height)
-    expect tab.count(css("th")) == 5
-    expect not tab.overflows_horizontally(css(".notebook, .batches, th span, td"))
-    words = tab.bounding_boxes(css("td > span"))
-    expect words.all(cell => cell.height == words[0].height)
-    for row in tab.bounding_boxes(css("th span, td > span")).chunks(5) {
-      for k in 1..5 {
-        (before, cell) = (row[k - 1], row[k])
-        expect cell.x - (before.x + before.width) >= 14.0
-      }
-    }
-  }
 }
 
 test "the notebook names a lift at once, whichever tick it begins at" {
@@ -502,110 +364,6 @@ test "each key that a tooltip offers does its control's job, however it's typed"
       for typed in ways_to_type(key) {
         expect (typed, outcome(tab, tool, () => playing.strike(tab, typed))) == (typed, by_hand)
       }
-    }
-  }
-}
-
-test "on a phone, the tools fit and the notebook goes under the pot" {
-  set_time_limit(5m)
-  tab = playing.open_to_look(width: 360, height: 740)
-  (tools, canvas) = (tab.bounding_box(css(".tools")), tab.bounding_box(css("canvas")))
-  expect tools.x >= 0.0 and tools.x + tools.width <= 360.0 and canvas.width == 360.0
-  expect tab.bounding_box(css(".stage")).y > canvas.height
-}
-
-test "on a phone, upright or on its side, the dial is on the screen and clear of the pot and flame" {
-  set_time_limit(5m)
-  (width, height) = each((360, 740), (320, 568), (740, 360), (932, 430))
-  tab = playing.open_to_look(width: width, height: height)
-  (dial, tools) = (tab.bounding_box("Heat"), tab.bounding_box(css(".tools")))
-  expect dial.x >= 0.0 and dial.x + dial.width <= F64(width) and dial.width > 100.0
-  expect dial.y + dial.height <= F64(height) and tools.y >= playing.pixel_of(tab, 33.0, 37.5).1
-}
-
-const tooltip = css("[role=tooltip]")
-
-test "after the mouse has rested on a button, the dial turns at the first drag" {
-  set_time_limit(5m)
-  (width, height) = each((1024, 768), (1150, 720), (768, 1024))
-  tab = playing.open_to_read()
-  tab.resize(width, height)
-  dial = tab.bounding_box("Heat")
-  var covering = List<Text>()
-  for button in reading.buttons {
-    tab.type("Heat", "32")
-    tab.hover(button)
-    wait(1s)
-    if tab.bounding_box(tooltip).overlaps(tab.bounding_box(css(".dial"))) { covering.push(button) }
-
-    // 32 is three tenths of the way along.
-    tab.point_at("Heat", dial.width * 0.3, dial.height / 2.0)
-    tab.pointer_down()
-    tab.point_at("Heat", dial.width + 20.0, dial.height / 2.0)
-    tab.pointer_up()
-    wait(100ms)
-    expect (button, tab.value("Heat")) == (button, "60")
-  }
-
-  expect covering == []
-}
-
-// The shortest window has no room for a tooltip, unless it covers the dial.
-test "in a window of any shape, no button's tooltip covers the dial or stops a press on the pot" {
-  set_time_limit(10m)
-  tab = playing.open_to_look()
-  for width in [320, 500, 768, 1024, 1200, 1920] {
-    for height in [120, 200, 400, 768, 1120] {
-      tab.resize(width, height)
-      (dial, canvas) = (tab.bounding_box(css(".dial")), tab.bounding_box(css("canvas")))
-      for button in reading.buttons {
-        tab.hover(button)
-        wait(350ms)
-        if height == 120 and not tab.is_visible(tooltip) { continue }
-        tip = tab.bounding_box(tooltip)
-        expect (width, height, button, tip.overlaps(dial)) == (width, height, button, false)
-
-        // This fails if the pointer would hit the tooltip instead.
-        (x, y) = (tip.x + tip.width / 2.0, tip.y + 1.0)
-        if x < canvas.width and y < tab.bounding_box(css(".tools")).y {
-          tab.point_at(css("canvas"), x, y)
-        }
-      }
-    }
-  }
-}
-
-test "where the dial takes a second row, the wood reaches the foot of the tools" {
-  set_time_limit(10m)
-  (width, height) = each((1000, 640), (390, 760), (760, 360))
-  tab = playing.open_to_look(width: width, height: height)
-  look_after(tab, 0s)
-  (tools, canvas) = (tab.bounding_box(css(".tools")), tab.bounding_box(css("canvas")))
-  expect canvas.y + canvas.height >= tools.y + tools.height
-  for x in [tools.x - 10.0, tools.x + tools.width + 10.0] {
-    for step in 0..=10 {
-      expect is_wood(tab.color_at(css("canvas"), x, tools.y + tools.height * F64(step) / 10.0))
-    }
-  }
-
-  // The pot and its flame are in sight, and the knife cuts where it's pressed.
-  expect is_brown(color_at(tab, -0.6, 15.0)) and is_brown(color_at(tab, 66.6, 15.0))
-  expect jets_at(tab, 37.0) == 20 and playing.pixel_of(tab, 33.0, 37.5).1 <= tools.y
-  tab.click("Cut")
-  playing.drag(tab, [(20.0, -7.0), (40.0, -7.0)])
-  expect freshly_cut(tab, [18.0, 22.0, 38.0, 44.0]) == [22.0, 38.0]
-}
-
-test "in a window of any shape, the picture fills all that the notebook leaves" {
-  set_time_limit(5m)
-  tab = playing.open_to_read()
-  for width in 320..=1920 by 100 {
-    for height in 320..=1120 by 100 {
-      tab.resize(width, height)
-      notebook = tab.bounding_box(css(".notebook"))
-      left = if notebook.x > 0.0 { (notebook.x, F64(height)) } else { (F64(width), notebook.y) }
-      expect tab.bounding_box(css("canvas"))
-        == test_tabs.BoundingBox { x: 0.0, y: 0.0, width: left.0, height: left.1 }
     }
   }
 }

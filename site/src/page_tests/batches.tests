@@ -1,0 +1,145 @@
+// Whole batches, and what they leave in the table and on the shelf.
+import test_tabs { BrowserTab, css, wait }
+import ./looking {
+  color_at, colors_along, is_blue, is_curd, is_gold, is_lime, is_pale, is_steel, is_whey,
+  look_after,
+}
+import ./playing
+import ./reading { batch_cells, gauge, heading, headline }
+
+with test_tabs
+
+fn grams_after(label: Str, text: Str) -> F64? {
+  (try (try text.strip_prefix(label)).strip_suffix(" g")).replace(",", "").to_float()
+}
+
+// The grams in the curd and in the whey, as the notebook shows them.
+fn shown_split(tab: BrowserTab, figures: Str) -> (F64, F64) {
+  [_, curd, whey] = tab.texts(figures) else panic("there should be three figures")
+  (grams_after("Curd ", curd) else panic("{curd}"), grams_after("Whey ", whey) else panic("{whey}"))
+}
+
+// A line down the pot crosses strands of the web, the whey between them, and the blue chain.
+fn expect_a_firm_web(tab: BrowserTab) {
+  down = colors_along(tab, (30.0, 0.0), (30.0, 33.0), 100)
+  expect down.count(is_pale) > 30 and down.count(is_whey) > 20
+  expect 1 <= down.count(is_blue) < 15
+  expect heading(tab) == "Set and firm"
+  expect gauge(tab, "Drops left") == "0" and gauge(tab, "Moisture") is "78%" | "79%"
+}
+
+fn expect_sunken_pieces(tab: BrowserTab) {
+  expect colors_along(tab, (5.0, 3.0), (61.0, 3.0), 20).count(is_whey) > 15
+  expect colors_along(tab, (5.0, 28.0), (61.0, 28.0), 20).count(is_curd) > 8
+  expect colors_along(tab, (1.0, 0.2), (65.0, 0.2), 65).count(is_gold) > 2
+  expect is_steel(color_at(tab, 70.7, 2.0))
+  expect heading(tab) == "Cut and weeping"
+}
+
+fn expect_a_full_sieve(tab: BrowserTab) {
+  expect is_steel(color_at(tab, 10.0, -22.1))
+  expect colors_along(tab, (12.0, -10.0), (54.0, -10.0), 20).count(is_curd) > 14
+  expect colors_along(tab, (5.0, 28.0), (61.0, 28.0), 20).count(is_pale) < 3
+
+  (protein, fat) = (shown_split(tab, css(".protein span")), shown_split(tab, css(".fat span")))
+  expect (protein.0 + protein.1 - 330.0).abs() < 0.01 and protein.0 > 300.0
+  expect (fat.0 + fat.1 - 360.0).abs() < 0.01 and 290.0 < fat.0 < 355.0
+  filled = tab.bounding_box(css(".fat .bar div")).width / tab.bounding_box(css(".fat .bar")).width
+  expect (filled - fat.0 / 360.0).abs() < 0.01
+
+  [_, cheese, grams, fat_kept, hottest] = batch_cells(tab) else panic("there should be one batch")
+  expect heading(tab) == "{cheese}, {grams}" and hottest == "32 °C"
+  expect 950.0 < (grams_after("", grams) else 0.0) < 1200.0
+  expect fat_kept == "{(fat.0 / 3.6 + 0.001).floor().to_fixed(0)}%"
+}
+
+test "a batch is made by hand" {
+  set_time_limit(15m)
+  tab = playing.open_to_look()
+  playing.drip_across(tab)
+  playing.stir(tab)
+  playing.point_at(tab, 69.0, 20.0)
+  look_after(tab, 30s)
+  expect_a_firm_web(tab)
+
+  tab.click("Cut")
+  playing.drag(tab, [(33.0, -5.0), (33.0, 3.0)])
+  expect headline(tab)
+    == ["Set, and partly cut", "It's weeping already. Draw the knife right through."]
+
+  playing.dice(tab)
+  look_after(tab, 16s)
+  expect_sunken_pieces(tab)
+
+  tab.click("Lift")
+  look_after(tab, 8s)
+  expect colors_along(tab, (12.0, -5.5), (54.0, -5.5), 120).count(is_lime) > 1
+  look_after(tab, 4s)
+  expect_a_full_sieve(tab)
+
+  // The cheese goes on the shelf, and the mouse sits beside it.
+  tab.click("Fresh milk")
+  look_after(tab, 300ms)
+  expect is_gold(color_at(tab, 15.5, -15.0)) and not is_gold(color_at(tab, 36.0, -15.0))
+  expect color_at(tab, 23.0, -14.0).r > color_at(tab, 33.0, -14.0).r + 40
+}
+
+test "the notebook follows a pot of plain milk through the sieve, even with no GPU" {
+  set_time_limit(5m)
+  tab = playing.open_to_watch()
+  wait(1s)
+  expect tab.is_visible("This page needs WebGPU to show the pot.")
+  expect heading(tab) == "Warm milk"
+  expect tab.texts(css(".protein span")) == ["330.0 g in the milk", "Curd 0.0 g", "Whey 330.0 g"]
+  expect tab.texts(css(".fat span")) == ["360.0 g in the milk", "Curd 0.0 g", "Whey 360.0 g"]
+  expect tab.texts(css(".gauges > div"))
+    == ["Drops left 12", "Grip on fat 0%", "Moisture –", "Temperature 32 °C"]
+
+  tab.click("Lift")
+  wait(1s)
+  expect heading(tab) == "Lifting" and tab.is_disabled("Lift")
+  wait(11s)
+  expect heading(tab) == "Crumbs, 0 g"
+  expect batch_cells(tab) == ["1", "Crumbs", "0 g", "0%", "32 °C"]
+  for width in [1280, 360] {
+    tab.resize(width, 800)
+    expect not tab.overflows_horizontally(css(".batches, .notebook"))
+  }
+
+  tab.click("Fresh milk")
+  wait(1s)
+  expect heading(tab) == "Warm milk" and not tab.is_disabled("Lift")
+}
+
+test "after six watched batches, the table fits, and its columns stand clearly apart" {
+  set_time_limit(20m)
+  tab = playing.open_to_watch()
+  tab.resize(1200, 720)
+
+  // She's cooking the sixth, and gets the warning that a visitor would.
+  wait(370s)
+  expect test_tabs.becomes_true(40s, () => gauge(tab, "Temperature") == "46 °C")
+  expect headline(tab) == [
+    "Cut and weeping",
+    "The heat dries the pieces, but it's loosening their fat. Lift them soon, or turn it down to 40.",
+  ]
+
+  wait(60s)
+  expect tab.texts(css("td:nth-child(2)"))
+    == ["Alpine", "Fromage frais", "Brie", "Alpine", "Lean tomme", "Gouda"]
+
+  // The test's browser hides scroll bars. At 822, the notebook is as narrow as one would leave it.
+  for (width, height) in [(1200, 720), (822, 720), (390, 760), (360, 740)] {
+    tab.resize(width, height)
+    expect tab.count(css("th")) == 5
+    expect not tab.overflows_horizontally(css(".notebook, .batches, th span, td"))
+    words = tab.bounding_boxes(css("td > span"))
+    expect words.all(cell => cell.height == words[0].height)
+    for row in tab.bounding_boxes(css("th span, td > span")).chunks(5) {
+      for k in 1..5 {
+        (before, cell) = (row[k - 1], row[k])
+        expect cell.x - (before.x + before.width) >= 14.0
+      }
+    }
+  }
+}
