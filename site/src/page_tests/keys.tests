@@ -1,9 +1,43 @@
+// The keys, including those that turn the dial.
 import test_tabs { BrowserTab, css, wait }
-import ./page_tests/looking { freshly_cut }
-import ./page_tests/playing
-import ./page_tests/reading { batch_cells, buttons_on, gauge, heading, headline, heat_of, thought }
+import ./playing
+import ./reading { buttons_on, gauge, heading, thought }
 
 with test_tabs
+
+// The buttons that are on, and then the heading.
+fn state_of(tab: BrowserTab) -> List<Text> { buttons_on(tab) + [heading(tab)] }
+
+fn begin_again_with(tab: BrowserTab, tool: Str) {
+  tab.click("Fresh milk")
+  tab.click(tool)
+  wait(200ms)
+}
+
+// What the page shows after these steps, from fresh milk with this tool in hand.
+fn outcome(tab: BrowserTab, tool: Str, steps: fn()) -> List<Text> {
+  begin_again_with(tab, tool)
+  steps()
+  wait(200ms)
+  state_of(tab) + tab.texts(css(".dial span"))
+}
+
+// A letter names its key. Any other character takes Shift on some keyboards, and not on others.
+fn ways_to_type(key: Str) -> List<Text> {
+  if key[0] is 'A'..='Z' { [key.lower_ascii()] } else { [key, "shift {key}"] }
+}
+
+// What the dial reads after each of these keys.
+fn dial_after_each(tab: BrowserTab, keys: [Str]) -> List<Text> {
+  var readings = List<Text>()
+  for key in keys {
+    playing.strike(tab, key)
+    wait(200ms)
+    readings.push(tab.value("Heat"))
+  }
+
+  readings
+}
 
 test "the cheesemaker starts by herself, and a key takes the tools from her" {
   set_time_limit(5m)
@@ -47,28 +81,6 @@ test "each key acts when it goes down, and not again as it repeats" {
   expect state_of(tab) == untouched
 }
 
-// The buttons that are on, and then the heading.
-fn state_of(tab: BrowserTab) -> List<Text> { buttons_on(tab) + [heading(tab)] }
-
-fn begin_again_with(tab: BrowserTab, tool: Str) {
-  tab.click("Fresh milk")
-  tab.click(tool)
-  wait(200ms)
-}
-
-// A letter names its key. Any other character takes Shift on some keyboards, and not on others.
-fn ways_to_type(key: Str) -> List<Text> {
-  if key[0] is 'A'..='Z' { [key.lower_ascii()] } else { [key, "shift {key}"] }
-}
-
-// What the page shows after these steps, from fresh milk with this tool in hand.
-fn outcome(tab: BrowserTab, tool: Str, steps: fn()) -> List<Text> {
-  begin_again_with(tab, tool)
-  steps()
-  wait(200ms)
-  state_of(tab) + tab.texts(css(".dial span"))
-}
-
 test "each key that a tooltip offers does its control's job, however it's typed" {
   set_time_limit(5m)
   tab = playing.open_to_read()
@@ -89,31 +101,6 @@ test "each key that a tooltip offers does its control's job, however it's typed"
       }
     }
   }
-}
-
-test "the pot follows the dial up and down, and fresh milk brings both back to 32" {
-  set_time_limit(10m)
-  tab = playing.open_to_read()
-  expect heat_of(tab) == ("32", "32 °C")
-  tab.type("Heat", "50")
-  wait(10.2s)
-  expect heat_of(tab) == ("50", "42 °C") and heading(tab) == "Warm milk"
-  expect tab.texts(css(".dial span")) == ["Heat", "50 °C"]
-  wait(8s)
-  expect heat_of(tab) == ("50", "50 °C")
-  expect headline(tab) == ["Hot milk", "It's hot enough to kill rennet. Turn down the heat."]
-
-  tab.type("Heat", "20")
-  wait(9.9s)
-  expect heat_of(tab) == ("20", "45 °C")
-  wait(50s)
-  tab.press("-")
-  wait(2s)
-  expect heat_of(tab) == ("20", "20 °C") and heading(tab) == "Cool milk"
-
-  tab.click("Fresh milk")
-  wait(100ms)
-  expect heat_of(tab) == ("32", "32 °C")
 }
 
 test "+ and - turn the dial by a degree, repeat, and take over from the cheesemaker" {
@@ -138,18 +125,6 @@ test "+ and - turn the dial by a degree, repeat, and take over from the cheesema
   tab.key_repeat("-")
   wait(200ms)
   expect tab.value("Heat") == "34"
-}
-
-// What the dial reads after each of these keys.
-fn dial_after_each(tab: BrowserTab, keys: [Str]) -> List<Text> {
-  var readings = List<Text>()
-  for key in keys {
-    playing.strike(tab, key)
-    wait(200ms)
-    readings.push(tab.value("Heat"))
-  }
-
-  readings
 }
 
 test "+ turns the dial up a degree, whether or not it took Shift to type it" {
@@ -219,85 +194,4 @@ test "Shift, =, and the keys that zoom the browser leave the dial alone" {
   for held in ["ctrl", "meta"] {
     expect dial_after_each(tab, ["{held} +", "{held} shift +", "{held} -"]) == ["32", "32", "32"]
   }
-}
-
-test "a cut goes on while + is held, and a second finger on the dial does nothing" {
-  set_time_limit(5m)
-  tab = playing.open_to_look()
-  tab.click("Cut")
-  playing.finger_down(tab, 1, 4.0, -7.0)
-  playing.finger_move(tab, 1, 14.0, -7.0)
-  tab.key_down("+")
-  tab.key_repeat("+")
-  tab.key_up("+")
-  tab.finger_down(css(".dial"), 100.0, 16.0, finger: 2)
-  tab.finger_move(css(".dial"), 200.0, 16.0, finger: 2)
-  playing.finger_move(tab, 1, 34.0, -7.0)
-  expect freshly_cut(tab, [9.0, 24.0, 45.0]) == [9.0, 24.0] and tab.value("Heat") == "34"
-
-  // Nor does it once the first is lifted, until it comes down afresh.
-  tab.finger_up(finger: 1)
-  tab.finger_move(css(".dial"), 100.0, 16.0, finger: 2)
-  tab.finger_up(finger: 2)
-  wait(200ms)
-  expect tab.value("Heat") == "34"
-
-  tab.finger_down(css(".dial"), 100.0, 16.0, finger: 2)
-  tab.finger_move(css(".dial"), 400.0, 16.0, finger: 2)
-  wait(200ms)
-  expect tab.value("Heat") == "60"
-}
-
-test "the dial ignores the mouse while a finger has the tool, and a finger while the mouse has it" {
-  set_time_limit(5m)
-  tab = playing.open_to_look()
-  if each(true, false) {
-    playing.finger_down(tab, 1, 20.0, -6.0)
-    tab.point_at(css(".dial"), 200.0, 16.0)
-    tab.pointer_down()
-    tab.pointer_up()
-  } else {
-    playing.point_at(tab, 20.0, -6.0)
-    tab.pointer_down()
-    tab.tap(css(".dial"))
-  }
-
-  wait(5s)
-  expect tab.value("Heat") == "32" and gauge(tab, "Drops left") == "0"
-}
-
-test "a cut that ends over the dial doesn't turn it, and the mouse can then drag it" {
-  set_time_limit(5m)
-  tab = playing.open_to_read()
-  tab.click("Cut")
-  (dial, canvas) = (tab.bounding_box("Heat"), tab.bounding_box(css("canvas")))
-  playing.point_at(tab, 50.0, -5.0)
-  tab.pointer_down()
-  tab.point_at(css("canvas"), dial.x + 20.0 - canvas.x, dial.y + 16.0 - canvas.y)
-  tab.pointer_up()
-  wait(200ms)
-  expect tab.value("Heat") == "32"
-
-  tab.point_at("Heat", 20.0, 16.0)
-  tab.pointer_down()
-  tab.point_at("Heat", dial.width + 50.0, 16.0)
-  wait(200ms)
-  expect tab.value("Heat") == "60" and buttons_on(tab) == ["Cut"]
-}
-
-test "a pot that's lifted as it warms holds its heat, and the dial is disabled until fresh milk" {
-  set_time_limit(5m)
-  tab = playing.open_to_read()
-  tab.type("Heat", "55")
-  wait(12.4s)
-  tab.press_in("Heat", "l")
-  wait(200ms)
-  tab.press("+")
-  wait(12s)
-  expect tab.is_disabled("Heat") and heat_of(tab) == ("55", "44 °C")
-  expect batch_cells(tab) == ["1", "Crumbs", "0 g", "0%", "44 °C"]
-
-  tab.press("f")
-  wait(200ms)
-  expect tab.is_enabled("Heat") and heat_of(tab) == ("32", "32 °C")
 }
