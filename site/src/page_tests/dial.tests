@@ -37,9 +37,7 @@ test "a pot that's lifted as it warms holds its heat, and the dial is disabled u
   tab.type("Heat", "55")
   wait(12.4s)
   tab.press_in("Heat", "l")
-  wait(200ms)
-  tab.press("+")
-  wait(12s)
+  wait(12.2s)
   expect tab.is_disabled("Heat") and heat_of(tab) == ("55", "44 °C")
   expect batch_cells(tab) == ["1", "Crumbs", "0 g", "0%", "44 °C"]
 

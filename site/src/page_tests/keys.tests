@@ -177,11 +177,17 @@ test "a cut goes on to the floor, though a shifted + is typed halfway down" {
   expect heading(tab) == "Cut and weeping"
 }
 
-test "no key turns the dial from the lift until there's fresh milk" {
+test "no key turns the dial from the lift until there's fresh milk, wherever the focus was" {
   set_time_limit(5m)
   tab = playing.open_to_read()
   tab.type("Heat", "40")
-  tab.click("Lift")
+  if each(true, false) {
+    tab.click("Lift")
+  } else {
+    tab.press_in("Heat", "l")
+    wait(200ms)
+  }
+
   expect dial_after_each(tab, ["shift +", "+", "-"]) == ["40", "40", "40"]
   tab.click("Fresh milk")
   expect dial_after_each(tab, ["shift +"]) == ["33"]
