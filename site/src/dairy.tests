@@ -36,6 +36,22 @@ test "the spoon only stirs while it's pressed" {
   expect (dairy.pot.flow.velocity_at(vec2(29, 16)).x > 5) == is_pressed
 }
 
+// The surface is at 0, and depths run down from it.
+test "a spoon that's swept over the milk moves no speck, and one that's just under it does" {
+  (depth, moves_specks) = each((-2, false), (2, true))
+  var swept = Dairy(1), untouched = Dairy(1)
+  swept.perform(:pick_up(:spoon))
+  swept.perform(:press(vec2(33, F32(depth))))
+  for tick in 0..180 {
+    swept.perform(:move_to(vec2(33 + shading.sin(F32(tick) / 10) * 27, F32(depth))))
+    swept.step()
+    untouched.step()
+  }
+
+  is_as_untouched = swept.pot.specks == untouched.pot.specks
+  expect is_as_untouched == not moves_specks
+}
+
 test "a slow knife parts the web, and one that isn't pressed leaves it whole" {
   set_time_limit(3m)
   var dairy = Dairy(2)

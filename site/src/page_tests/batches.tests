@@ -1,13 +1,23 @@
 // Whole batches, and what they leave in the table and on the shelf.
-import test_tabs { BrowserTab, css, wait }
+import test_tabs { BrowserTab, TestColor, css, wait }
 import ./looking {
   color_at, colors_along, is_blue, is_curd, is_gold, is_lime, is_pale, is_steel, is_whey,
   look_after,
 }
 import ./playing
-import ./reading { batch_cells, gauge, heading, headline }
+import ./reading { batch_cells, gauge, heading, headline, thought }
 
 with test_tabs
+
+fn lift_and_wait(tab: BrowserTab, time: Duration) {
+  tab.click("Lift")
+  wait(time)
+}
+
+// The shelf is at -13, so this line goes through whatever stands on it.
+fn colors_on_shelf(tab: BrowserTab) -> List<TestColor> {
+  colors_along(tab, (1.0, -13.6), (65.0, -13.6), 65)
+}
 
 fn grams_after(label: Str, text: Str) -> F64? {
   (try (try text.strip_prefix(label)).strip_suffix(" g")).replace(",", "").to_float()
@@ -95,8 +105,7 @@ test "the notebook follows a pot of plain milk through the sieve, even with no G
   expect tab.texts(css(".gauges > div"))
     == ["Drops left 12", "Grip on fat 0%", "Moisture –", "Temperature 32 °C"]
 
-  tab.click("Lift")
-  wait(1s)
+  lift_and_wait(tab, 1s)
   expect heading(tab) == "Lifting" and tab.is_disabled("Lift")
   wait(11s)
   expect heading(tab) == "Crumbs, 0 g"
@@ -142,4 +151,63 @@ test "after six watched batches, the table fits, and its columns stand clearly a
       }
     }
   }
+}
+
+test "a batch that's poured away while it drains doesn't count" {
+  set_time_limit(5m)
+  tab = playing.open_to_read()
+  lift_and_wait(tab, 10s)
+  tab.click("Fresh milk")
+  wait(2s)
+  expect tab.count(css("table")) == 0
+
+  tab.click("Watch")
+  wait(200ms)
+  expect thought(tab) == "I'll let it grow firm, and then cut it into blocks."
+}
+
+test "a visitor's batch counts, so the cheesemaker goes on to her second recipe" {
+  set_time_limit(5m)
+  tab = playing.open_to_read()
+  lift_and_wait(tab, 12s)
+  expect tab.count(css("table")) == 1
+  expect headline(tab)
+    == ["Crumbs, 0 g", "Most of the protein ran away. Stir in rennet, and wait for the set."]
+
+  tab.click("Watch")
+  wait(200ms)
+  expect thought(tab) == "Why wait? I'll cut this one soon after it sets."
+}
+
+test "a batch that weighs nothing gets a row, but brings no cheese or mouse to the shelf" {
+  set_time_limit(5m)
+  tab = playing.open_to_look()
+  look_after(tab, 0s)
+  bare = colors_on_shelf(tab)
+  tab.set_gpu_drawing(false)
+  lift_and_wait(tab, 12s)
+  tab.click("Fresh milk")
+  look_after(tab, 300ms)
+  expect batch_cells(tab) == ["1", "Crumbs", "0 g", "0%", "32 °C"]
+
+  // The jug is there.
+  expect is_pale(color_at(tab, 4.0, -19.0)) and colors_on_shelf(tab) == bare
+}
+
+test "the table has the latest batch first, until it's sorted by heat, one way and then the other" {
+  set_time_limit(5m)
+  tab = playing.open_to_read()
+  for degrees in ["36", "41", "34"] {
+    playing.begin_again(tab)
+    tab.type("Heat", degrees)
+    wait(10s)
+    lift_and_wait(tab, 12s)
+  }
+
+  numbers = css("td:first-child")
+  expect tab.texts(numbers) == ["3", "2", "1"]
+  tab.click("Hottest")
+  expect tab.texts(numbers) == ["3", "1", "2"]
+  tab.click("Hottest")
+  expect tab.texts(numbers) == ["2", "1", "3"]
 }

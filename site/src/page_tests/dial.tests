@@ -31,6 +31,15 @@ test "the pot follows the dial up and down, and fresh milk brings both back to 3
   expect heat_of(tab) == ("32", "32 °C")
 }
 
+test "at five frames a second the pot warms slowly, since a frame is four ticks at most" {
+  set_time_limit(5m)
+  tab = playing.open_to_watch(frames_a_second: 5)
+  playing.begin_again(tab)
+  tab.type("Heat", "60")
+  wait(15.5s)
+  expect heat_of(tab) == ("60", "37 °C")
+}
+
 test "a pot that's lifted as it warms holds its heat, and the dial is disabled until fresh milk" {
   set_time_limit(5m)
   tab = playing.open_to_read()

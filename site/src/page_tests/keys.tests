@@ -103,6 +103,18 @@ test "each key that a tooltip offers does its control's job, however it's typed"
   }
 }
 
+test "a letter does nothing while Shift is held" {
+  set_time_limit(5m)
+  tab = playing.open_to_read()
+  tab.click("Stir")
+  tab.key_down("shift")
+  for key in ["d", "c", "l", "f", "w"] {
+    playing.strike(tab, key)
+    wait(200ms)
+    expect state_of(tab) == ["Stir", "Warm milk"] and thought(tab) is none
+  }
+}
+
 test "+ and - turn the dial by a degree, repeat, and take over from the cheesemaker" {
   set_time_limit(5m)
   tab = playing.open_to_watch()
