@@ -2,24 +2,21 @@ import graph { UnionFind }
 import random
 import shading { vec2 }
 import ./dragging { Drag }
+import ./handling { run_ticks }
 import ./pot/making
 import ./pot/vessel
 import ./report
 import ./visiting
 
-fn run_for(edit dairy: Dairy, ticks: Int) {
-  for _ in 0..ticks { dairy.step() }
-}
-
 test "a tap gives one drop, and holding gives more until the dropper is empty" {
   var dairy = Dairy(1)
   dairy.perform(:press(vec2(30, 10)))
   dairy.perform(:release)
-  run_for(edit dairy, 60)
+  run_ticks(edit dairy, 60)
   expect (dairy.pot.rennet.drops_left, dairy.pot.rennet.motes.size) == (11, 36)
 
   dairy.perform(:press(vec2(-50, 10)))
-  run_for(edit dairy, 400)
+  run_ticks(edit dairy, 400)
   expect (dairy.pot.rennet.drops_left, dairy.pot.rennet.motes.size) == (0, 12 * 36)
 }
 
@@ -55,9 +52,9 @@ test "a spoon that's swept over the milk moves no speck, and one that's just und
 test "a slow knife parts the web, and one that isn't pressed leaves it whole" {
   set_time_limit(3m)
   var dairy = Dairy(2)
-  for k in 0..12 { dairy.perform(:press(vec2(3 + F32(k) * 5.5, 0))) }
+  handling.drip_across(edit dairy)
   dairy.perform(:pick_up(:knife))
-  run_for(edit dairy, 1500)
+  run_ticks(edit dairy, 1500)
   for is_pressed in [false, true] {
     expect dairy.pot.web.is_set()
     if is_pressed { dairy.perform(:press(vec2(30, -3))) }
@@ -67,7 +64,7 @@ test "a slow knife parts the web, and one that isn't pressed leaves it whole" {
     }
   }
 
-  run_for(edit dairy, 120)
+  run_ticks(edit dairy, 120)
   expect not dairy.pot.web.is_set()
 }
 
@@ -89,7 +86,7 @@ test "at any pace, a knife that's drawn right through leaves no strand across it
   set_time_limit(5m)
   (seed, seconds_set) = each((1, 0), (2, 5), (3, 20), (4, 20))
   var uncut = Dairy { pot: making.just_set(seed), seed }, rng = random.new(seed)
-  run_for(edit uncut, seconds_set * 60)
+  run_ticks(edit uncut, seconds_set * 60)
   expect is_joined(uncut.pot)
   for pace in [0.15, 0.3, 0.6, 3] {
     var dairy = copy uncut, at = vec2(F32(rng.between(28, 38)), -6)
@@ -98,7 +95,7 @@ test "at any pace, a knife that's drawn right through leaves no strand across it
     while at.y < 36 {
       at += vec2(F32(rng.float()) - 0.5, F32(rng.float()) * 2) * F32(pace)
       dairy.perform(:move_to(at))
-      run_for(edit dairy, if rng.below(20) == 0 { 20 } else { 1 })
+      run_ticks(edit dairy, if rng.below(20) == 0 { 20 } else { 1 })
     }
 
     expect not is_joined(dairy.pot)
@@ -110,7 +107,7 @@ test "a drag breaks the bonds that its tip crosses, and no others" {
   set_time_limit(5m)
   (seed, seconds_set) = each((1, 0), (2, 5), (3, 20))
   var dairy = Dairy { pot: making.just_set(seed), seed }, rng = random.new(seed)
-  run_for(edit dairy, seconds_set * 60)
+  run_ticks(edit dairy, seconds_set * 60)
   var drag = Drag(dairy)
   for _ in 0..12 {
     var at = vec2(F32(rng.between(-5, 70)), F32(rng.between(-5, 38)))
@@ -165,7 +162,7 @@ test "a knife that's held near the left wall doesn't hinder the knitting in the 
 // Lets two seconds pass, and counts the new bonds in the right half of the pot.
 fn formed_on_the_right(edit dairy: Dairy) -> Int {
   began = dairy.pot.tick
-  run_for(edit dairy, 120)
+  run_ticks(edit dairy, 120)
   dairy.pot.web.bonds.count(bond => bond.born > began and dairy.pot.specks[bond.a].body.at.x > 33)
 }
 
@@ -181,7 +178,7 @@ test "a flick through a moving web makes no cut face after its own tick" {
   dairy.perform(:release)
   dairy.step()
   faces = dairy.pot.specks.count(speck => speck.is_on_cut())
-  run_for(edit dairy, 60)
+  run_ticks(edit dairy, 60)
   expect faces > 60 and dairy.pot.specks.count(speck => speck.is_on_cut()) == faces
 }
 
@@ -230,11 +227,11 @@ test "a batch is recorded once, when it has drained, and fresh milk starts anoth
   dairy.perform(:press(vec2(30, 10)))
   dairy.perform(:pick_up(:knife))
   dairy.perform(:lift)
-  run_for(edit dairy, 600)
+  run_ticks(edit dairy, 600)
   expect dairy.made.is_empty()
 
   dairy.perform(:lift)
-  run_for(edit dairy, 200)
+  run_ticks(edit dairy, 200)
   expect dairy.made.size == 1 and dairy.on_shelf().is_empty()
 
   dairy.perform(:pour)
@@ -271,21 +268,21 @@ test "for her sixth batch she cuts three times and cooks an Alpine, and her seve
 test "a visitor's pointer doesn't disturb her, but a press takes over" {
   var dairy = Dairy(1)
   dairy.perform(:watch)
-  run_for(edit dairy, 120)
+  run_ticks(edit dairy, 120)
   dairy.perform(:move_to(vec2(50, 20)))
   expect dairy.maker is not none and dairy.hand.at.y == -7
 
   dairy.perform(:press(vec2(50, 20)))
   dairy.perform(:release)
   drops_left = dairy.pot.rennet.drops_left
-  run_for(edit dairy, 120)
+  run_ticks(edit dairy, 120)
   expect dairy.maker is none and dairy.pot.rennet.drops_left == drops_left
 }
 
 test "she lets go of the dropper if she's stopped while she's squeezing it" {
   var dairy = Dairy(1)
   dairy.perform(:watch)
-  run_for(edit dairy, 120)
+  run_ticks(edit dairy, 120)
   expect dairy.hand.is_pressed
   dairy.perform(each(Act.watch, Act.lift))
   expect dairy.maker is none and not dairy.hand.is_pressed
@@ -322,7 +319,7 @@ test "after rough handling, the sieve still holds just what's counted as curd" {
   var dairy = Dairy(seed), rng = random.new(seed)
   for turn in 0..400 {
     dairy.perform(if turn == 260 { :lift } else { random_act(edit rng) })
-    run_for(edit dairy, 7)
+    run_ticks(edit dairy, 7)
     expect_sound(dairy.pot)
   }
 
@@ -336,7 +333,7 @@ test "curd that's scooped up a wall doesn't cling to the air over the rim" {
   set_time_limit(3m)
   (seed, x) = each((1, 1.5), (2, 64.5), (4, 64.5))
   var dairy = Dairy { pot: making.just_set(seed), seed }, highest: F32 = 0
-  run_for(edit dairy, 300)
+  run_ticks(edit dairy, 300)
   dairy.perform(:pick_up(:spoon))
   for _ in 0..16 {
     dairy.perform(:press(vec2(F32(x), 25)))
@@ -401,7 +398,7 @@ test "the dial stops at its ends, and fresh milk or Watch brings it and the pot 
   expect dairy.pot.heat.dial == 20
 
   for act in [Act.turn_dial(59), :warmer, :warmer] { dairy.perform(act) }
-  run_for(edit dairy, 120)
+  run_ticks(edit dairy, 120)
   expect (dairy.pot.heat.dial, dairy.pot.heat.degrees()) == (60, 34)
 
   dairy.perform(each(Act.pour, Act.watch))
@@ -425,7 +422,7 @@ test "a cut goes on to the floor while the dial is turned" {
 test "turning the dial stops the cheesemaker, and leaves her pot as it is" {
   var dairy = Dairy(1)
   dairy.perform(:watch)
-  run_for(edit dairy, 120)
+  run_ticks(edit dairy, 120)
   hers = copy dairy.pot
   dairy.perform(each(Act.warmer, Act.turn_dial(33)))
   expect dairy.maker is none and not dairy.hand.is_pressed and dairy.pot.heat.dial == 33
@@ -437,12 +434,12 @@ test "once the sieve is in, the temperature holds, and the dial doesn't even sto
   set_time_limit(2m)
   var dairy = Dairy(1)
   dairy.perform(:turn_dial(55))
-  run_for(edit dairy, 12 * 60)
+  run_ticks(edit dairy, 12 * 60)
   dairy.perform(:lift)
   dairy.maker = Maker(0)
   for act in [Act.warmer, :cooler, :turn_dial(20)] {
     dairy.perform(act)
-    run_for(edit dairy, 60)
+    run_ticks(edit dairy, 60)
     expect (dairy.pot.heat.dial, dairy.pot.heat.degrees(), dairy.pot.heat.hottest) == (55, 44, 44)
   }
 

@@ -1,6 +1,7 @@
 import random
-import shading { Vec2, sin, vec2 }
+import shading { Vec2, vec2 }
 import ./hand { Act }
+import ./handling { drip_once, flick_knife }
 import ./visiting { Visit }
 
 // Someone who reads the notebook at every frame. `seen` has each heading, and the tick of the frame
@@ -22,12 +23,6 @@ fn Reader.read_until(edit self, tick: Int) {
   while @dairy.pot.tick < tick { @frame() }
 }
 
-// The drop lands 29 ticks later.
-fn Reader.drip(edit self) {
-  @dairy.perform(:press(vec2(33, -6)))
-  @dairy.perform(:release)
-}
-
 fn Reader.has_seen(self, headings: [(Str, Int)]) -> Bool {
   @seen == headings.map(((title, tick)) => ("{title}", tick))
 }
@@ -36,7 +31,7 @@ test "a heading stays for 120 ticks, and after that the next one doesn't wait" {
   (dripped_at, shown_at) = each((0, 120), (90, 120), (91, 120), (92, 121), (180, 209))
   var reader = Reader(Dairy(1))
   reader.read_until(dripped_at)
-  reader.drip()
+  drip_once(edit reader.dairy)
   reader.read_until(240)
   expect reader.has_seen([("Turning sticky", shown_at)])
 }
@@ -53,7 +48,7 @@ test "a heading that's only left up keeps its advice, and those that come and go
   set_time_limit(2m)
   var reader = reader_of_hot_milk()
   reader.dairy.perform(:turn_dial(32))
-  reader.drip()
+  drip_once(edit reader.dairy)
   reader.read_until(1199)
   expect reader.heading.report.warning == report.Warning.too_hot
 
@@ -77,13 +72,13 @@ test "a heading that fits again doesn't start another two seconds" {
 test "new advice comes at once, and doesn't restart the two seconds" {
   set_time_limit(2m)
   var reader = reader_of_hot_milk()
-  reader.drip()
+  drip_once(edit reader.dairy)
   reader.read_until(1200)
   reader.dairy.perform(:turn_dial(49))
   reader.read_until(1300)
   expect reader.heading.report.warning == report.Warning.dead_rennet
 
-  reader.drip()
+  drip_once(edit reader.dairy)
   reader.frame()
   expect reader.heading.report.warning is none
 
@@ -105,7 +100,7 @@ test "a new pot starts its own two seconds, though its heading is the same as th
   var reader = Reader(Dairy(1))
   reader.read_until(each(1, 60, 200))
   reader.dairy.perform(:pour)
-  reader.drip()
+  drip_once(edit reader.dairy)
   reader.frame(ticks: 4)
   reader.read_until(200)
   expect reader.has_seen([("Turning sticky", 124)])
@@ -121,13 +116,6 @@ test "stopping the cheesemaker brings no new pot, so her heading stays" {
   expect reader.has_seen([("Turning sticky", 120)])
 }
 
-// One flick of the knife, down the middle to this depth.
-fn Reader.cut_to(edit self, depth: F32) {
-  for act in [Act.pick_up(:knife), :press(vec2(33, -5)), :move_to(vec2(33, depth)), :release] {
-    @dairy.perform(act)
-  }
-}
-
 fn Reader.read_until_set(edit self) {
   while not @dairy.pot.web.is_set() and @dairy.pot.tick < 6000 { @frame() }
 }
@@ -141,9 +129,9 @@ test "a nick waits its turn, but a set's heading goes as soon as its web does" {
   set_at = reader.dairy.pot.tick
   reader.seen.clear()
   reader.read_until(set_at + 60)
-  reader.cut_to(3)
+  flick_knife(edit reader.dairy, vec2(33, 3))
   reader.read_until(set_at + 130)
-  reader.cut_to(35)
+  flick_knife(edit reader.dairy, vec2(33, 35))
   reader.read_until(set_at + 300)
   expect reader.has_seen([("Set, and partly cut", set_at + 120), ("Cut and weeping", set_at + 131)])
 }
@@ -167,15 +155,13 @@ test "Knitting is left up over a new set, but goes as soon as that set is lost" 
   left_alone.read_until(knitting_at + 200)
   expect left_alone.has_seen([("Knitting", knitting_at), ("Set, but soft", knitting_at + 120)])
 
-  reader.cut_to(35)
+  flick_knife(edit reader.dairy, vec2(33, 35))
   reader.frame()
   expect reader.has_seen([("Knitting", knitting_at), ("Cut and weeping", set_at + 1)])
 }
 
-fn figure_of_eight(tick: Int) -> Vec2 {
-  angle = F32(tick) / 20
-  vec2(33 + sin(angle) * 27, 16 + sin(angle * 2) * 12)
-}
+// Visit.stir's angle rounds differently, which would move the ticks that are pinned here.
+fn spoon_at(tick: Int) -> Vec2 { handling.figure_of_eight(F32(tick) / 20) }
 
 // The heading that fits this pot changes five times from tick 824 to tick 944, and four times
 // from 1234 to 1310.
@@ -183,10 +169,10 @@ test "while a set comes and goes, Broken curd gets its two seconds each time" {
   set_time_limit(3m)
   var visit = Visit(3)
   visit.perform(:pick_up(:spoon))
-  visit.perform(:press(figure_of_eight(0)))
+  visit.perform(:press(spoon_at(0)))
   var reader = Reader(visit.dairy)
   for tick in 0..1400 {
-    reader.dairy.perform(:move_to(figure_of_eight(tick)))
+    reader.dairy.perform(:move_to(spoon_at(tick)))
     reader.frame()
   }
 
@@ -219,7 +205,9 @@ test "the cheesemaker's lift doesn't wait, and her new pot starts its own two se
   ])
 }
 
-// The ticket's rule and the two that outrank it, by the headings' words and a clock of its own.
+// A heading stays for two seconds, unless there's a lift or a new pot, it calls an unset pot set,
+// or it has her wait for one that's in pieces. This goes by the headings' words, and a clock of its
+// own.
 data Model { shown: Report, ticks_left: Int = 120 }
 
 fn Model.frame(edit self, fitting: Report, ticks: Int, is_new_pot: Bool) {
@@ -241,8 +229,8 @@ fn fidget(tick: Int, degrees: Int, edit rng: random.Rng) -> List<Act> {
   match tick {
     0..=1499 => if rng.below(8) == 0 { [:turn_dial(degrees - rng.below(2))] } else { [] }
     1500..=1559 => [:turn_dial(40), :press(vec2(F32(rng.between(2, 64)), -6))]
-    1560..=1569 => [:pick_up(:spoon), :press(figure_of_eight(tick))]
-    1570..=2999 => [:move_to(figure_of_eight(tick))]
+    1560..=1569 => [:pick_up(:spoon), :press(spoon_at(tick))]
+    1570..=2999 => [:move_to(spoon_at(tick))]
     else => if rng.below(25) == 0 {
       [[Act.lift, :pour, :press(vec2(33, -6))][rng.below(3)]]
     } else {

@@ -1,6 +1,7 @@
 import random
 import shading { Vec2, vec2 }
 import ./dairy { Dairy }
+import ./handling { drip_once }
 import ./pot/heat { Degrees }
 import ./pot/time
 import ./visiting { Visit }
@@ -18,9 +19,7 @@ const wait_a_little: (Text, Text) = (
 
 test "a nicked pot is partly cut, however long it's left, until it's cut right through" {
   set_time_limit(5m)
-  var visit = Visit(1)
-  visit.stir(6)
-  visit.wait_for("Set, but soft")
+  var visit = visiting.stirred_until("Set, but soft", 1, stir_seconds: 6)
   visit.cut(vec2(5, -6), vec2(60, -5))
   expect visit.heading() == "Set, but soft"
 
@@ -34,10 +33,12 @@ test "a nicked pot is partly cut, however long it's left, until it's cut right t
   expect visit.heading() == "Cut and weeping"
 }
 
-// One flick of the knife, from above the rim to this place. It takes a tick.
+// Holds the knife in at this place for one tick, and checks that it has cut something.
 fn nick(edit visit: Visit, to: Vec2 = vec2(33, 3)) {
   faces = visit.dairy.pot.specks.count(speck => speck.is_on_cut())
-  visit.cut(vec2(to.x, -5), to, ticks: 1)
+  handling.plunge_knife(edit visit.dairy, to)
+  visit.step()
+  visit.perform(:release)
   expect visit.dairy.pot.specks.count(speck => speck.is_on_cut()) > faces
 }
 
@@ -111,29 +112,24 @@ fn finish(take visit: Visit) -> Cheese {
 const slow_to_set = "It's slow to set. Drip in more rennet."
 const let_it_rest = "Sticky specks are joining up, but no web spans the pot yet. Let it rest."
 
-fn drip_once(edit visit: Visit) {
-  visit.perform(:press(vec2(33, -6)))
-  visit.perform(:release)
-}
-
 test "forty seconds after a single drop, she's told to add more" {
   set_time_limit(3m)
   var visit = Visit { dairy: Dairy(1) }
-  drip_once(edit visit)
+  drip_once(edit visit.dairy)
   visit.rest(39)
   expect reading(visit) == ("Knitting", let_it_rest)
 
   visit.rest(2)
   expect reading(visit) == ("Knitting", slow_to_set)
 
-  drip_once(edit visit)
+  drip_once(edit visit.dairy)
   expect reading(visit) == ("Knitting", let_it_rest)
 }
 
 test "fresh milk that's left for a minute isn't slow to set, whatever the last batch had" {
   set_time_limit(3m)
   var visit = Visit { dairy: Dairy(1) }
-  drip_once(edit visit)
+  drip_once(edit visit.dairy)
   visit.perform(:pour)
   visit.rest(60)
   expect reading(visit)
@@ -242,7 +238,7 @@ test "milk whose twelve drops were killed may never set, and yields nothing" {
 test "a warning of the heat comes before a slow set, and a pot that's too cool before dead rennet" {
   set_time_limit(5m)
   var visit = Visit { dairy: Dairy(1) }
-  drip_once(edit visit)
+  drip_once(edit visit.dairy)
   visit.rest(41)
   expect reading(visit) == ("Knitting", slow_to_set)
 
@@ -254,9 +250,7 @@ test "a warning of the heat comes before a slow set, and a pot that's too cool b
 
 test "above 40 a set pot is told to turn the heat down, and so is one that's then nicked or cut" {
   set_time_limit(5m)
-  var visit = Visit(1)
-  visit.stir(6)
-  visit.wait_for("Set and firm")
+  var visit = visiting.stirred_until("Set and firm", 1, stir_seconds: 6)
   visit.bring_to(40)
   expect reading(visit).1.starts_with("The web has a good grip")
 

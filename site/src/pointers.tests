@@ -1,6 +1,7 @@
 import shading { vec2 }
 import ./dairy { Dairy }
 import ./hand { Stroke, Tool }
+import ./handling { run_ticks }
 
 type Finger = thumb | index | middle
 type Gesture = land(Finger) | slide(Finger) | raise(Finger) | pick_up_knife | watch
@@ -45,14 +46,14 @@ data Screen { dairy: Dairy, pointers: Pointers = Pointers() }
 
 fn Screen.hear(edit self, finger: Finger, touch: Touch, ticks: Int = 1) {
   if @pointers.hear(Int(finger), touch) is some(act) { @dairy.perform(act) }
-  for _ in 0..ticks { @dairy.step() }
+  run_ticks(edit @dairy, ticks)
 }
 
 fn set_pot_and_knife() -> Screen {
   var dairy = Dairy(2)
-  for k in 0..12 { dairy.perform(:press(vec2(3 + F32(k) * 5.5, -6))) }
+  handling.drip_across(edit dairy)
   dairy.perform(:pick_up(:knife))
-  for _ in 0..1500 { dairy.step() }
+  run_ticks(edit dairy, 1500)
   expect dairy.pot.web.is_set()
   Screen { dairy }
 }

@@ -17,7 +17,7 @@ fn run_until(edit pot: Pot, goal: Stage, edit stages: List<Stage>) {
 test "a good batch goes through every stage in order, and is never broken" {
   set_time_limit(3m)
   var pot = Pot(1), stages = List<Stage>()
-  for k in 0..12 { pot.drip(vec2(3 + F32(k) * 5.5, -6)) }
+  making.drip_across(edit pot)
   run_until(edit pot, :sticky, edit stages)
   making.stir_for(edit pot, 5)
   run_until(edit pot, :firm_set, edit stages)
@@ -33,13 +33,6 @@ test "a good batch goes through every stage in order, and is never broken" {
 const up_to_firm: List<Text> = [
   "Warm milk", "Turning sticky", "Knitting", "Set, but soft", "Set and firm",
 ]
-
-fn firmly_set(seed: Int) -> Visit {
-  var visit = Visit(seed)
-  visit.stir(6)
-  visit.wait_for("Set and firm")
-  visit
-}
 
 fn stir_until_the_chain_goes_out(edit visit: Visit) {
   for _ in 0..10 {
@@ -70,7 +63,7 @@ test "a pot that's stirred too long to set is broken curd, which can be lifted o
 
 test "a set pot that's stirred apart is broken curd, even if the knife has been through the air" {
   set_time_limit(5m)
-  var visit = firmly_set(1)
+  var visit = visiting.stirred_until("Set and firm", 1, stir_seconds: 6)
   if each(false, true) { visit.cut(vec2(5, -6), vec2(60, -6)) }
   stir_until_the_chain_goes_out(edit visit)
   expect visit.heading() == "Broken curd"
@@ -79,7 +72,7 @@ test "a set pot that's stirred apart is broken curd, even if the knife has been 
 
 test "a nicked pot is called set until its chain goes out, and then cut" {
   set_time_limit(5m)
-  var visit = firmly_set(11)
+  var visit = visiting.stirred_until("Set and firm", 11, stir_seconds: 6)
   visit.cut(vec2(33, -4), vec2(33, 6.6))
   visit.rest(5)
   expect visit.heading() == "Set, and partly cut"
@@ -91,9 +84,7 @@ test "a nicked pot is called set until its chain goes out, and then cut" {
 
 test "a firm pot is no longer set once the knife has been drawn slowly right through it" {
   set_time_limit(5m)
-  var visit = Visit(0)
-  visit.stir(5, pace: 2)
-  visit.wait_for("Set, but soft")
+  var visit = visiting.stirred_until("Set, but soft", 0, pace: 2)
   visit.rest(20)
   expect visit.heading() == "Set and firm"
 
@@ -105,9 +96,7 @@ test "a firm pot is no longer set once the knife has been drawn slowly right thr
 test "a young web doesn't heal behind a slow knife" {
   set_time_limit(5m)
   (seed, pace, x, seconds) = each((11, 3, 33, 10), (3, 1, 15, 5))
-  var visit = Visit(seed)
-  visit.stir(6, pace: F32(pace))
-  visit.wait_for("Set, but soft")
+  var visit = visiting.stirred_until("Set, but soft", seed, stir_seconds: 6, pace: F32(pace))
   visit.rest(2)
   visit.cut(vec2(F32(x), -5), vec2(F32(x), 35), ticks: seconds * 60)
   expect visit.heading() == "Cut and weeping"
@@ -119,9 +108,7 @@ test "a young web doesn't heal behind a slow knife" {
 test "wherever and however slowly a set pot is cut right through, it stays cut" {
   set_time_limit(10m)
   (seed, seconds_set) = each((0, 2), (2, 2), (8, 2), (5, 20))
-  var uncut = Visit(seed)
-  uncut.stir(6)
-  uncut.wait_for("Set, but soft")
+  var uncut = visiting.stirred_until("Set, but soft", seed, stir_seconds: 6)
   uncut.rest(seconds_set)
   for x in [15, 24, 33, 42, 51] {
     for ticks in [42, 300, 600] {
@@ -155,15 +142,13 @@ test "a pot that's cut right through stays cut, whether it's chilled, warm or sc
 
 test "broken curd is called set if a web spans the pot after all" {
   set_time_limit(5m)
-  var visit = Visit(55)
-  visit.stir(25)
-  visit.wait_for("Set and firm")
+  var visit = visiting.stirred_until("Set and firm", 55, stir_seconds: 25)
   expect visit.headings[3..] == ["Set, but soft", "Broken curd", "Set, but soft", "Set and firm"]
 }
 
 test "fresh milk and the cheesemaker's batch remember nothing of the last one" {
   set_time_limit(5m)
-  var visit = firmly_set(1)
+  var visit = visiting.stirred_until("Set and firm", 1, stir_seconds: 6)
   stir_until_the_chain_goes_out(edit visit)
   var watched = copy visit
   visit.perform(:pour)

@@ -1,8 +1,9 @@
 // Helpers for tests in which a visitor works at the dairy, and checks the notebook at every tick.
 import graph { UnionFind }
-import shading { Vec2, sin, vec2 }
+import shading { Vec2, vec2 }
 import ./dairy { Dairy }
 import ./hand { Act }
+import ./handling
 import ./pot/heat { Degrees }
 import ./pot/pot { Pot }
 import ./pot/time
@@ -27,10 +28,10 @@ pub fn Visit.new(seed: Int) -> Visit {
   visit
 }
 
-// The same, stirred for five seconds, at the moment that this heading first fits.
-pub fn stirred_until(heading: Str, seed: Int) -> Visit {
+// The same, stirred and then left, at the moment that this heading first fits.
+pub fn stirred_until(heading: Str, seed: Int, stir_seconds: Int = 5, pace: F32 = 3) -> Visit {
   var visit = Visit(seed)
-  visit.stir(5)
+  visit.stir(stir_seconds, pace: pace)
   visit.wait_for(heading)
   visit
 }
@@ -117,18 +118,15 @@ pub fn Visit.bring_to(edit self, degrees: Degrees) {
 }
 
 pub fn Visit.drip_across(edit self, drops: Int = 12) {
-  @perform(:pick_up(:dropper))
-  for k in 0..drops { @perform(:press(vec2(3 + F32(k) * 66 / F32(drops), -6))) }
-  @perform(:release)
+  handling.drip_across(edit @dairy, drops: drops)
 }
 
 // Moves the spoon in a figure of eight. Even at a pace of 1, it reaches the fastest stir there is.
 pub fn Visit.stir(edit self, seconds: Int, pace: F32 = 3) {
   @perform(:pick_up(:spoon))
-  @perform(:press(vec2(33, 16)))
+  @perform(:press(handling.figure_of_eight(0)))
   for tick in 0..seconds * time.ticks_per_second {
-    angle = time.seconds(tick) * pace
-    @perform(:move_to(vec2(33 + sin(angle) * 27, 16 + sin(angle * 2) * 12)))
+    @perform(:move_to(handling.figure_of_eight(time.seconds(tick) * pace)))
     @step()
   }
 

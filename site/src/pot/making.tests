@@ -1,11 +1,20 @@
 // Helpers for tests that make a batch.
-import shading { vec2 }
+import shading { Vec2, vec2 }
 import ./heat { Degrees }
 import ./pot { Pot }
 import ./time
 
 pub fn run_for(edit pot: Pot, seconds: Int) {
   for _ in 0..seconds * time.ticks_per_second { pot.step() }
+}
+
+// Where to hold the dropper, to spread this many drops evenly across the pot.
+pub fn places_across(drops: Int) -> List<Vec2> {
+  List.filled_by(drops, k => vec2(3 + F32(k) * 66 / F32(drops), -6))
+}
+
+pub fn drip_across(edit pot: Pot) {
+  for at in places_across(12) { pot.drip(at) }
 }
 
 // Sweeps the spoon round the pot, once in about three seconds.
@@ -27,7 +36,7 @@ pub fn bring_to(edit pot: Pot, degrees: Degrees) {
 pub fn stirred(seed: Int, degrees: Degrees = 32) -> Pot {
   var pot = Pot(seed)
   bring_to(edit pot, degrees)
-  for k in 0..12 { pot.drip(vec2(3 + F32(k) * 5.5, -6)) }
+  drip_across(edit pot)
   stir_for(edit pot, 6)
   pot
 }

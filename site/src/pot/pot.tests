@@ -200,7 +200,7 @@ test "the sieve lifts out just what the ledgers count as curd, and then the yiel
 test "the loose protein of a half-curdled pot stays behind when the curd is lifted" {
   set_time_limit(3m)
   var pot = Pot(2)
-  for k in 0..3 { pot.drip(vec2(3 + F32(k) * 5.5, -6)) }
+  for at in making.places_across(12)[..3] { pot.drip(at) }
   stir_for(edit pot, 4)
   run_for(edit pot, 28)
   pot.lift()

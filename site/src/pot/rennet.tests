@@ -1,8 +1,12 @@
 import ./making { bring_to, run_for, stir_for }
 import ./pot { Pot }
 
-fn stir_in_six_drops(edit pot: Pot) {
+fn drip_six(edit pot: Pot) {
   for k in 0..6 { pot.drip(vec2(5.5 + F32(k) * 11, -6)) }
+}
+
+fn stir_in_six_drops(edit pot: Pot) {
+  drip_six(edit pot)
   stir_for(edit pot, 6)
 }
 
@@ -36,7 +40,7 @@ test "scalded specks keep their stickiness and go on joining, but only a new dro
   set_time_limit(3m)
   var pot = Pot(1)
   bring_to(edit pot, 47)
-  for k in 0..6 { pot.drip(vec2(5.5 + F32(k) * 11, -6)) }
+  drip_six(edit pot)
   bring_to(edit pot, 50)
   (scalded, bonds) = (stickiness_of(pot), pot.web.bonds.size)
   expect scalded.count(stickiness => 0 < stickiness < 1) > 200
