@@ -313,20 +313,52 @@ fn expect_sound(pot: Pot) {
   }
 }
 
-test "after rough handling, the sieve still holds just what's counted as curd" {
-  set_time_limit(5m)
-  seed = each(1, 2, 3)
+// The rules of heat, from one tick to the next.
+fn expect_lawful_heat(before: Pot, after: Pot) {
+  degrees = after.heat.degrees()
+  if degrees < 25 { expect after.web.bonds.all(bond => bond.born < after.tick) }
+  for k, speck in after.specks {
+    was = before.specks[k]
+    expect speck.stickiness >= was.stickiness and speck.tightness >= was.tightness
+    if speck.stickiness > was.stickiness {
+      expect degrees < 50 and not after.rennet.motes.is_empty()
+    }
+
+    // The specks are binned before the tick's bonds and collisions shift them.
+    if speck.has_met_rennet and not was.has_met_rennet {
+      expect after.rennet.motes.any(mote => (mote.at - speck.body.at).length() < 3)
+    }
+  }
+}
+
+// She acts once in every seven ticks. In the longer batches she also swings the dial between its
+// ends, after each 170 acts, so that the pot is chilled or scalded partway through.
+test "after rough handling at any heat, the rules have held and the sieve has just the curd" {
+  set_time_limit(15m)
+  (seed, lift_at, acts, dials): (Int, Int, Int, List<Int>) = each(
+    (1, 260, 400, []),
+    (2, 260, 400, []),
+    (3, 260, 400, []),
+    (1, 510, 640, [20, 60, 40]),
+    (2, 510, 640, [60, 20, 45]),
+    (3, 510, 640, [45, 60, 60]),
+    (4, 510, 640, [36, 20, 20]),
+  )
   var dairy = Dairy(seed), rng = random.new(seed)
-  for turn in 0..400 {
-    dairy.perform(if turn == 260 { :lift } else { random_act(edit rng) })
-    run_ticks(edit dairy, 7)
+  for turn in 0..acts {
+    if turn % 170 == 0 and dials.get(turn / 170) is some(to) { dairy.perform(:turn_dial(to)) }
+    dairy.perform(if turn == lift_at { :lift } else { random_act(edit rng) })
+    for _ in 0..7 {
+      before = copy dairy.pot
+      dairy.step()
+      expect_lawful_heat(before, dairy.pot)
+    }
+
     expect_sound(dairy.pot)
   }
 
-  pot = dairy.pot
-  expect pot.protein.in_curd > 0 and dairy.made == [cheese.weigh(pot)]
-  for k, speck in pot.specks { expect (speck.body.at.y < -6.5) == pot.protein.is_in_curd(k) }
-  for k, bead in pot.beads { expect (bead.body.at.y < -6.5) == pot.fat.is_in_curd(k) }
+  expect dairy.made == [cheese.weigh(dairy.pot)]
+  making.expect_just_the_curd_in_sieve(dairy.pot)
 }
 
 test "curd that's scooped up a wall doesn't cling to the air over the rim" {
@@ -370,7 +402,7 @@ test "a batch that's left at 32 turns out as it did, down to where each speck li
   expect fingerprint(dairy.pot) == print
 }
 
-// So were these.
+// These ticks and rows were taken from the program, so that no change to a recipe goes unnoticed.
 test "her six recipes are lifted at the same ticks as they were, and give the same rows" {
   set_time_limit(10m)
   var dairy = Dairy(1), lifted_at = List<Int>()
@@ -444,47 +476,6 @@ test "once the sieve is in, the temperature holds, and the dial doesn't even sto
   }
 
   expect dairy.maker is not none
-}
-
-// The rules of heat, from one tick to the next.
-fn expect_lawful_heat(before: Pot, after: Pot) {
-  degrees = after.heat.degrees()
-  if degrees < 25 { expect after.web.bonds.all(bond => bond.born < after.tick) }
-  for k, speck in after.specks {
-    was = before.specks[k]
-    expect speck.stickiness >= was.stickiness and speck.tightness >= was.tightness
-    if speck.stickiness > was.stickiness {
-      expect degrees < 50 and not after.rennet.motes.is_empty()
-    }
-
-    // The specks are binned before the tick's bonds and collisions shift them.
-    if speck.has_met_rennet and not was.has_met_rennet {
-      expect after.rennet.motes.any(mote => (mote.at - speck.body.at).length() < 3)
-    }
-  }
-}
-
-// The dial swings between its ends, so that the pot is chilled or scalded partway through.
-test "after rough handling at any heat, the rules have held and the sieve has just the curd" {
-  set_time_limit(10m)
-  (seed, dials) = each((1, [20, 60, 40]), (2, [60, 20, 45]), (3, [45, 60, 60]), (4, [36, 20, 20]))
-  var dairy = Dairy(seed), rng = random.new(seed)
-  for turn in 0..640 {
-    if turn is 0 | 170 | 340 { dairy.perform(:turn_dial(dials[turn / 170])) }
-    dairy.perform(if turn == 510 { :lift } else { random_act(edit rng) })
-    for _ in 0..7 {
-      before = copy dairy.pot
-      dairy.step()
-      expect_lawful_heat(before, dairy.pot)
-    }
-
-    expect_sound(dairy.pot)
-  }
-
-  pot = dairy.pot
-  expect pot.protein.in_curd > 0 and dairy.made == [cheese.weigh(pot)]
-  for k, speck in pot.specks { expect (speck.body.at.y < -6.5) == pot.protein.is_in_curd(k) }
-  for k, bead in pot.beads { expect (bead.body.at.y < -6.5) == pot.fat.is_in_curd(k) }
 }
 
 // How high the curd stands between these distances from the left wall. Higher is less.

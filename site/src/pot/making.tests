@@ -1,5 +1,6 @@
 // Helpers for tests that make a batch.
 import shading { Vec2, vec2 }
+import ./body { Body }
 import ./heat { Degrees }
 import ./pot { Pot }
 import ./time
@@ -63,4 +64,15 @@ pub fn cut_three_times(edit pot: Pot) {
 pub fn dice(edit pot: Pot) {
   cut_three_times(edit pot)
   pot.cut(vec2(-5, 16), vec2(70, 16))
+}
+
+// A raised sieve hangs with its floor at -7, and the pot's rim is at -3.5. So whatever is above
+// this line between them has been lifted out.
+pub fn is_in_sieve(body: Body) -> Bool { body.at.y < -6.5 }
+
+// There's some curd, and each speck and bead is in the sieve just if it's counted in that curd.
+pub fn expect_just_the_curd_in_sieve(pot: Pot) {
+  expect pot.protein.in_curd > 0
+  for k, speck in pot.specks { expect is_in_sieve(speck.body) == pot.protein.is_in_curd(k) }
+  for k, bead in pot.beads { expect is_in_sieve(bead.body) == pot.fat.is_in_curd(k) }
 }

@@ -175,10 +175,10 @@ test "a firm web keeps its fat when it's cut, and a young one lets it float away
 fn lifted_out(pot: Pot) -> (Int, Int) {
   var fat_out = 0
   for index, bead in pot.beads {
-    if bead.body.at.y < -6.5 { fat_out += fat.weights[index] }
+    if making.is_in_sieve(bead.body) { fat_out += fat.weights[index] }
   }
 
-  (pot.specks.count(speck => speck.body.at.y < -6.5) * 2, fat_out)
+  (pot.specks.count(speck => making.is_in_sieve(speck.body)) * 2, fat_out)
 }
 
 test "the sieve lifts out just what the ledgers count as curd, and then the yield is final" {
@@ -221,9 +221,7 @@ test "whatever the pot holds, each speck and bead ends up in the sieve just if i
   run_for(edit pot, rng.between(0, 5))
   pot.lift()
   while not pot.sieve.has_drained() { pot.step() }
-  expect pot.protein.in_curd > 0
-  for k, speck in pot.specks { expect (speck.body.at.y < -6.5) == pot.protein.is_in_curd(k) }
-  for k, bead in pot.beads { expect (bead.body.at.y < -6.5) == pot.fat.is_in_curd(k) }
+  making.expect_just_the_curd_in_sieve(pot)
 }
 
 test "plain milk runs straight through the sieve" {
