@@ -59,13 +59,13 @@ test "cooking dries cut curd, and above 40 it costs fat" {
 test "heat loosens an uncut pot's grip but doesn't dry it, and the grip grows again as it cools" {
   set_time_limit(5m)
   var pot = making.firm(each(1, 2))
-  (moisture, grip) = (weigh(pot).moisture, pot.firmness())
+  (moisture, grip) = (weigh(pot).moisture, pot.grip())
   pot.turn_dial(48)
   making.run_for(edit pot, 40)
-  loosened = pot.firmness()
+  loosened = pot.grip()
   expect pot.web.is_set() and (weigh(pot).moisture - moisture).abs() <= 1
   expect loosened < grip - 0.05 and pot.specks.all(speck => speck.tightness == 0)
 
   making.bring_to(edit pot, 32)
-  expect pot.firmness() > loosened + 0.05
+  expect pot.grip() > loosened + 0.05
 }

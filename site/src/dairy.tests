@@ -514,7 +514,7 @@ test "an uncut pot that's left at 60 loses only its grip, and turning the heat d
   visit.rest(5 * 60)
   now = report.Report(visit.dairy.pot)
   expect now.fat.curd >= fat
-  expect (now.stage.title, now.firmness) == ("Set, but soft", 0)
+  expect (now.stage.title, now.grip) == ("Set, but soft", 0)
 
   visit.perform(:turn_dial(32))
   visit.wait_for_grip(95)

@@ -7,9 +7,9 @@ import ./pot/pot { Pot }
 import ./pot/time
 import ./pot/vessel
 
-// She cuts into `columns` and `rows` once the pot is set and this firm, turns the dial if she
-// means to cook it, and lifts after `rest` seconds.
-pub table Recipe | firmness: F32 | columns: Int | rows: Int | rest: F32 | cook_at: Degrees?
+// She cuts into `columns` and `rows` once the pot is set and has this `grip` on its fat, turns the
+// dial if she means to cook it, and lifts after `rest` seconds.
+pub table Recipe | grip: F32 | columns: Int | rows: Int | rest: F32 | cook_at: Degrees?
     | thought: Str {
   patient | 0.9  | 4 | 2 | 7  | none | "I'll let it grow firm, and then cut it into blocks."
   hasty   | 0.25 | 4 | 2 | 10 | none | "Why wait? I'll cut this one soon after it sets."
@@ -26,7 +26,7 @@ type Task =
   | glide(to: Vec2, seconds: F32)
   | stir(seconds: F32, pace: F32)
   | pause(seconds: F32)
-  | wait_for_set(firmness: F32)
+  | wait_for_set(grip: F32)
 
 const middle = vec2(vessel.width / 2, vessel.depth / 2)
 const aside = vec2(vessel.width + 2.5, -5)
@@ -67,7 +67,7 @@ fn cutting(recipe: Recipe) -> List<Task> {
 fn tasks_for(recipe: Recipe) -> List<Task> {
   var tasks: List<Task> = [:pause(1)]
   tasks += stroke(vec2(5, -7), vec2(vessel.width - 5, -7), 4.5) + stirring(5, 2)
-  tasks.push(:wait_for_set(recipe.firmness))
+  tasks.push(:wait_for_set(recipe.grip))
   if recipe.columns > 1 {
     tasks += cutting(recipe)
     if recipe.cook_at is some(degrees) { tasks.push(:act(:turn_dial(degrees))) }
@@ -112,7 +112,7 @@ fn Task.is_done(self, spent: F32, pot: Pot) -> Bool {
   match self {
     :act(_) | :press => true
     :glide(_, seconds) | :stir(seconds, _) | :pause(seconds) => spent >= seconds
-    :wait_for_set(firmness) => (pot.web.is_set() and pot.firmness() >= firmness) or spent > patience
+    :wait_for_set(grip) => (pot.web.is_set() and pot.grip() >= grip) or spent > patience
   }
 }
 

@@ -50,7 +50,7 @@ pub view Progress(now: Report) {
   <Balance name="Fat" split={now.fat} class="fat"/>
   <dl class="gauges">
     <div><dt>"Drops left"</dt><dd>"{now.drops_left}"</dd></div>
-    <div><dt>"Grip on fat"</dt><dd>"{now.firmness}%"</dd></div>
+    <div><dt>"Grip on fat"</dt><dd>"{now.grip}%"</dd></div>
     <div>
       <dt>"Moisture"</dt>
       <dd>

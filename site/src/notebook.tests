@@ -58,7 +58,7 @@ test "at every tick, a nicked pot is told to wait just until it's firm or thirty
       visit.step()
     }
 
-    is_young = Report(visit.dairy.pot).firmness < 80 and visit.dairy.pot.tick - nicked_at < 1800
+    is_young = Report(visit.dairy.pot).grip < 80 and visit.dairy.pot.tick - nicked_at < 1800
     expect reading(visit) == if is_young { wait_a_little } else { cut_on }
     if is_young { ticks_told_to_wait += 1 }
   }
@@ -88,7 +88,7 @@ test "fresh milk has its own thirty seconds" {
   expect reading(visit) == wait_a_little
 
   visit.rest(1)
-  expect reading(visit) == cut_on and Report(visit.dairy.pot).firmness < 80
+  expect reading(visit) == cut_on and Report(visit.dairy.pot).grip < 80
 }
 
 test "a young pot that's nicked makes a better cheese for waiting as it's told" {

@@ -28,7 +28,7 @@ pub type Warning = too_hot | too_cool | dead_rennet | loosening | overcooking
 // In tenths of a gram.
 pub data Split { curd: Int, whey: Int, milk: Int }
 
-// `firmness` is a percentage.
+// `grip` is a percentage.
 pub data Report {
   stage: Stage,
   warning: Warning?,
@@ -37,10 +37,13 @@ pub data Report {
   protein: Split,
   fat: Split,
   drops_left: Int,
-  firmness: Int,
+  grip: Int,
   degrees: Degrees,
   cheese: Cheese,
 }
+
+// A set pot is firm once its grip on the fat reads this many percent.
+const firm_grip = 80
 
 // While a pot may still be knitting, a nick that exposes fewer specks than this isn't called a cut.
 const smallest_cut = 20
@@ -56,7 +59,7 @@ pub fn stage_of(pot: Pot) -> Stage {
   if pot.sieve.is_in_use() { return :lifting }
   if pot.web.is_set() {
     if pot.has_been_cut() { return :partly_cut }
-    return if pot.firmness() < 0.8 { :soft_set } else { :firm_set }
+    return if grip_percent(pot) < firm_grip { :soft_set } else { :firm_set }
   }
 
   if pot.is_past_knitting() {
@@ -70,12 +73,12 @@ pub fn stage_of(pot: Pot) -> Stage {
   if pot.heat.is_too_cool_to_knit() { :cool_milk } else { :milk }
 }
 
-fn firmness_of(pot: Pot) -> Int { (pot.firmness() * 100).to_int_clamped(0, 100) }
+fn grip_percent(pot: Pot) -> Int { (pot.grip() * 100).to_int_clamped(0, 100) }
 
 pub fn may_grow_firmer(pot: Pot) -> Bool {
   nicked_at = pot.first_cut_at else return false
   stage_of(pot) == :partly_cut
-    and firmness_of(pot) < 80
+    and grip_percent(pot) < firm_grip
     and pot.tick - nicked_at < ticks_to_firm_after_nick
 }
 
@@ -122,7 +125,7 @@ pub fn Report.new(pot: Pot) -> Report {
   // It may grow firmer just while its grip reads below 80%, for thirty seconds from the first nick.
   claim result.may_grow_firmer
     == (result.stage == :partly_cut
-      and result.firmness < 80
+      and result.grip < 80
       and pot.first_cut_at is some(then)
       and pot.tick - then < 1800)
 
@@ -174,7 +177,7 @@ pub fn Report.new(pot: Pot) -> Report {
     protein: split_of(pot.protein),
     fat: split_of(pot.fat),
     drops_left: pot.rennet.drops_left,
-    firmness: firmness_of(pot),
+    grip: grip_percent(pot),
     degrees: pot.heat.degrees(),
     cheese: cheese.weigh(pot),
   }

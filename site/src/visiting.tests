@@ -107,8 +107,8 @@ pub fn Visit.wait_for(edit self, heading: Str) {
 
 pub fn Visit.wait_for_grip(edit self, percent: Int) {
   deadline = @dairy.pot.tick + 120 * time.ticks_per_second
-  while report.Report(@dairy.pot).firmness < percent and @dairy.pot.tick < deadline { @step() }
-  expect report.Report(@dairy.pot).firmness >= percent
+  while report.Report(@dairy.pot).grip < percent and @dairy.pot.tick < deadline { @step() }
+  expect report.Report(@dairy.pot).grip >= percent
 }
 
 // Turns the dial, and waits until the pot has come to it.

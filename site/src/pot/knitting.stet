@@ -13,15 +13,15 @@ import ./time
 import ./vessel
 
 const reach: F32 = 1.8
-const seconds_to_firm: F32 = 18
+const seconds_to_full_strength: F32 = 18
 
 // In units a second. It takes a current this fast to drag a clinging speck along its wall. The
 // spoon's are faster, but in a firm pot the flame's are under half of it.
 const dragging_speed: F32 = 0.5
 
 // From 0 for a new bond to 1 for one that's as strong as it will get.
-pub fn firmness(bond: Bond, tick: Int) -> F32 {
-  saturate(time.seconds(tick - bond.born) / seconds_to_firm)
+pub fn strength(bond: Bond, tick: Int) -> F32 {
+  saturate(time.seconds(tick - bond.born) / seconds_to_full_strength)
 }
 
 // A bond joined two specks that were close, and did so by this tick.
@@ -134,12 +134,12 @@ fn tug(bond: Bond, edit protein: List<Speck>, tick: Int) -> Bool {
 
   span = protein[bond.b].body.at - protein[bond.a].body.at
   tightness = min(protein[bond.a].tightness, protein[bond.b].tightness)
-  (length, firm) = (max(span.length(), 0.001), max(firmness(bond, tick), tightness))
-  wanted = mix(vessel.from_fine(bond.length), specks.radius * 1.7, max(firm * 0.08, tightness))
-  shift = span * ((length - wanted) / length * mix(0.06, 0.3, firm))
+  (length, stiffness) = (max(span.length(), 0.001), max(strength(bond, tick), tightness))
+  wanted = mix(vessel.from_fine(bond.length), specks.radius * 1.7, max(stiffness * 0.08, tightness))
+  shift = span * ((length - wanted) / length * mix(0.06, 0.3, stiffness))
   protein[bond.a].body.at += shift
   protein[bond.b].body.at -= shift
-  length > wanted + mix(0.9, 2.2, firm) + tightness * 2
+  length > wanted + mix(0.9, 2.2, stiffness) + tightness * 2
 }
 
 fn wall_touched_by(speck: Speck) -> Wall? {

@@ -308,7 +308,7 @@ pub fn Pot.trend(self) -> Trend {
 }
 
 // How well the web grips the fat, from 0 to 1.
-pub fn Pot.firmness(self) -> F32 { @beads.sum(bead => bead.grip()) / F32(@beads.size) }
+pub fn Pot.grip(self) -> F32 { @beads.sum(bead => bead.grip()) / F32(@beads.size) }
 
 pub fn Pot.has_been_cut(self) -> Bool { @first_cut_at is not none }
 

@@ -153,7 +153,7 @@ test "a firm web keeps its fat when it's cut, and a young one lets it float away
   var hasty = just_set(each(1, 2))
   var patient = copy hasty
   run_for(edit patient, 28)
-  expect hasty.firmness() < 0.3 and patient.firmness() > 0.85
+  expect hasty.grip() < 0.3 and patient.grip() > 0.85
 
   dice(edit hasty)
   dice(edit patient)
@@ -266,7 +266,7 @@ test "the grip grows up to 40, and above that it falls, faster the hotter" {
   for degrees in [32, 40, 41, 50, 60] {
     var pot = heated(young, degrees)
     run_for(edit pot, 3)
-    gains.push(pot.firmness() - young.firmness())
+    gains.push(pot.grip() - young.grip())
   }
 
   expect gains[0] > 0.1 and (gains[1] - gains[0]).abs() < 0.01

@@ -13,7 +13,7 @@ import ./shapes
 
 const body_reach: F32 = 1.7
 
-// `age` runs from 0 to 1. For a bond it's the firmness, and for a chain it's how far along it is.
+// `age` runs from 0 to 1. For a bond it's the strength, and for a chain it's how far along it is.
 data Strand { from: Vec2, to: Vec2, age: F32, tightness: F32 = 0 }
 
 // A map of the picture, whose red is how thick the curd is, and whose green is that times its
@@ -67,7 +67,7 @@ pub fn draw_web(edit pass: RenderPass, pot: Pot, view: View) {
   strands = pot.web.bonds.map(bond => Strand {
     from: pot.specks[bond.a].body.at,
     to: pot.specks[bond.b].body.at,
-    age: knitting.firmness(bond, pot.tick),
+    age: knitting.strength(bond, pot.tick),
     tightness: pot.specks[bond.a].tightness,
   })
 
@@ -79,7 +79,7 @@ pub fn draw_web(edit pass: RenderPass, pot: Pot, view: View) {
   )
 }
 
-// A bond flashes as it forms and thickens as it firms, and it's thinnest in the middle.
+// A bond flashes as it forms and thickens as it strengthens, and it's thinnest in the middle.
 fn bond_color(at: Vec2, strand: Strand, view: View) -> Rgba {
   from_end = min((at - strand.from).length(), (at - strand.to).length())
   flash = smoothstep(0.04, 0, strand.age) * smoothstep(0.01, 0, strand.tightness)
