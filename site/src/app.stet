@@ -30,7 +30,7 @@ const commands = [drip, stir, cut, lift, pour, watch, warmer, shifted_warmer, co
 
 var pointers = Pointers()
 
-live is_lifted = session.latest?.stage is some(:lifting | :weighed)
+live is_lifted = session.figures?.stage is some(:lifting | :weighed)
 
 view Page() {
   var listener = shortcuts.Listener()
@@ -53,8 +53,8 @@ view Page() {
     </section>
     <aside class="notebook">
       <h1>"Curds and Whey"</h1>
-      if session.headline is some(fitted) { <notebook.Headline now={fitted}/> }
-      if session.latest is some(now) { <notebook.Progress now={now}/> }
+      if session.words is some(words) { <notebook.Headline now={words}/> }
+      if session.figures is some(figures) { <notebook.Progress now={figures}/> }
       if session.recipe is some(recipe) { <notebook.Thought recipe={recipe}/> }
       if not session.made.is_empty() { <notebook.Batches made={session.made}/> }
     </aside>

@@ -14,8 +14,8 @@ fn Reader.title(self) -> Str { @heading.report.stage.title }
 
 fn Reader.frame(edit self, ticks: Int = 1) {
   before = @heading.report.stage
-  for _ in 0..ticks { @dairy.step() }
-  @heading.follow(@dairy)
+  handling.run_ticks(edit @dairy, ticks)
+  @heading.follow(@dairy, Report(@dairy.pot))
   if @heading.report.stage != before { @seen.push((@title(), @dairy.pot.tick)) }
 }
 

@@ -42,6 +42,10 @@ pub data Report {
   cheese: Cheese,
 }
 
+// What the words may change with. The figures can't wait when one of these changes, or a grip that
+// still read 79% would stand under the advice to cut on.
+pub fn Report.milestones(self) -> (Stage, Degrees, Bool) { (@stage, @degrees, @may_grow_firmer) }
+
 // A set pot is firm once its grip on the fat reads this many percent.
 const firm_grip = 80
 
@@ -75,7 +79,7 @@ pub fn stage_of(pot: Pot) -> Stage {
 
 fn grip_percent(pot: Pot) -> Int { (pot.grip() * 100).to_int_clamped(0, 100) }
 
-pub fn may_grow_firmer(pot: Pot) -> Bool {
+fn may_grow_firmer(pot: Pot) -> Bool {
   nicked_at = pot.first_cut_at else return false
   stage_of(pot) == :partly_cut
     and grip_percent(pot) < firm_grip

@@ -8,25 +8,26 @@ import ./dairy { Dairy }
 import ./hand { Act, Tool }
 import ./heading { Heading }
 import ./maker { Recipe }
+import ./pace { Pace }
 import ./pot/heat { Degrees }
 import ./pot/time
 import ./report { Report }
 import ./scene/camera
 import ./scene/scene
 
-// Figures that changed at every frame would be too quick to read, but a new stage or temperature
-// can't wait. Nor can a grip that changes the advice.
-const ticks_between_reports = 10
+// Figures that changed at every frame would be too quick to read.
+const ticks_between_figures = 10
 
 pub var has_gpu: Bool? = none
 pub var tool = Tool.dropper
 pub var dial: Degrees = heat.usual
 pub var recipe: Recipe? = none
-pub var latest: Report? = none
 pub var made: List<Cheese> = []
 
-// The report that the notebook's heading and advice come from, which may be older than `latest`.
-pub var headline: Report? = none
+// The reports that the notebook takes its words and its figures from. Each lags in its own way, so
+// either may be the older.
+pub var words: Report? = none
+pub var figures: Report? = none
 
 var screen: HTMLCanvasElement? = none
 var pot_frame: HTMLDivElement? = none
@@ -71,32 +72,33 @@ task find_gpu {
 task play {
   var dairy = Dairy(Random.below(1_000_000))
   var heading = Heading(dairy)
-  @headline = heading.report
-  publish(dairy)
-  var last_frame = await Window.next_frame(), ticks_due = 0.25
+  (@words, @figures) = (heading.report, heading.report)
+  var pace = Pace(await Window.next_frame())
   loop {
-    now = await Window.next_frame()
-
-    // A hidden tab gets no frames, so the gap is limited.
-    ticks_due = min(ticks_due + (now - last_frame) * F64(time.ticks_per_second) / 1000.0, 4.25)
-    ticks = ticks_due.to_int_clamped(0, 4)
-    (last_frame, ticks_due) = (now, ticks_due - F64(ticks))
-
-    for act in replace(edit @waiting_acts, []) { dairy.perform(act) }
-    for _ in 0..ticks { dairy.step() }
-    (@tool, @dial, @recipe) = (dairy.hand.tool, dairy.pot.heat.dial, dairy.maker?.recipe)
-    heading.follow(dairy)
-    @headline = heading.report
-    is_news = @latest?.stage != report.stage_of(dairy.pot)
-      or @latest?.degrees != dairy.pot.heat.degrees()
-      or @latest?.may_grow_firmer != report.may_grow_firmer(dairy.pot)
-    if is_news or dairy.pot.tick % ticks_between_reports < ticks { publish(dairy) }
+    ticks = pace.take_ticks(await Window.next_frame())
+    advance(edit dairy, ticks)
+    publish_controls(dairy)
+    publish_notebook(dairy, edit heading, ticks)
     if @has_gpu == true and ticks > 0 { draw(dairy, ticks) }
   }
 }
 
-fn publish(dairy: Dairy) {
-  @latest = Report(dairy.pot)
+fn advance(edit dairy: Dairy, ticks: Int) {
+  for act in replace(edit @waiting_acts, []) { dairy.perform(act) }
+  for _ in 0..ticks { dairy.step() }
+}
+
+fn publish_controls(dairy: Dairy) {
+  (@tool, @dial, @recipe) = (dairy.hand.tool, dairy.pot.heat.dial, dairy.maker?.recipe)
+}
+
+fn publish_notebook(dairy: Dairy, edit heading: Heading, ticks_passed: Int) {
+  now = Report(dairy.pot)
+  heading.follow(dairy, now)
+  @words = heading.report
+
+  are_figures_due = dairy.pot.tick % ticks_between_figures < ticks_passed
+  if are_figures_due or @figures?.milestones() != now.milestones() { @figures = now }
   if @made.size != dairy.made.size { @made = dairy.made }
 }
 
