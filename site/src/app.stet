@@ -30,7 +30,7 @@ const commands = [drip, stir, cut, lift, pour, watch, warmer, shifted_warmer, co
 
 var pointers = Pointers()
 
-live is_lifted = session.figures?.stage is some(:lifting | :weighed)
+live is_lifted = session.figures?.stage.phase is some(:in_sieve)
 
 view Page() {
   var listener = shortcuts.Listener()

@@ -53,7 +53,7 @@ pub fn Heading.follow(edit self, dairy: Dairy, now: Report) {
   // Above 40, a set, broken or cut pot only goes unwarned while a heading has its two seconds.
   spec is_at_risk = pot.web.is_set() or is_past or now.stage == :cut
   claim if is_at_risk and pot.heat.degrees() > 40 and not pot.sieve.is_in_use() {
-    @report.warning is some(:loosening | :overcooking) or pot.tick - @since < 120
+    @report.advice() is some(:loosening | :overcooking) or pot.tick - @since < 120
   }
 
   has_been_read = dairy.pot.tick - @since >= ticks_to_read
@@ -68,9 +68,9 @@ pub fn Heading.follow(edit self, dairy: Dairy, now: Report) {
 // never called set without a web, and nobody is told to wait for one that's in pieces.
 fn may_linger(stage: Stage, pot: Pot) -> Bool {
   if pot.sieve.is_in_use() { return false }
-  match stage {
-    :soft_set | :firm_set | :partly_cut => pot.web.is_set()
-    :sticky | :knitting => pot.web.is_set() or not pot.is_past_knitting()
+  match stage.phase {
+    :set => pot.web.is_set()
+    :curdling => pot.web.is_set() or not pot.is_past_knitting()
     else => true
   }
 }

@@ -50,11 +50,11 @@ test "a heading that's only left up keeps its advice, and those that come and go
   reader.dairy.perform(:turn_dial(32))
   drip_once(edit reader.dairy)
   reader.read_until(1199)
-  expect reader.heading.report.warning == report.Warning.too_hot
+  expect reader.heading.report.advice() == report.Advice.too_hot
 
   reader.frame()
   expect reader.has_seen([("Hot milk", 1080), ("Turning sticky", 1200)])
-  expect reader.heading.report.warning is none
+  expect reader.heading.report.advice() is none
 }
 
 test "a heading that fits again doesn't start another two seconds" {
@@ -76,11 +76,11 @@ test "new advice comes at once, and doesn't restart the two seconds" {
   reader.read_until(1200)
   reader.dairy.perform(:turn_dial(49))
   reader.read_until(1300)
-  expect reader.heading.report.warning == report.Warning.dead_rennet
+  expect reader.heading.report.advice() == report.Advice.dead_rennet
 
   drip_once(edit reader.dairy)
   reader.frame()
-  expect reader.heading.report.warning is none
+  expect reader.heading.report.advice() is none
 
   reader.read_until(1400)
   expect reader.has_seen([("Hot milk", 1080), ("Warm milk", 1201), ("Turning sticky", 1329)])

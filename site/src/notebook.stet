@@ -3,20 +3,22 @@ import fields
 import extra/data_table
 import ./cheese { Cheese }
 import ./maker { Recipe }
-import ./report { Report, Split, Warning }
+import ./report { Advice, Report, Split }
 
-table words_for(warning: Warning, has_drops: Bool) -> Str {
-  :too_hot     | _     => "It's hot enough to kill rennet. Turn down the heat."
-  :too_cool    | _     => "It's too cool to knit. Turn up the heat."
-  :dead_rennet | true  => "The heat killed the rennet. Drip in more."
-  :dead_rennet | false => "The heat killed the rennet, so it may never set."
-  :loosening   | _     => "The heat is loosening the fat. Turn it down."
-  :overcooking | _     => "The heat dries the pieces, but it's loosening their fat. Lift them soon, or turn it down to 40."
+table words_for(advice: Advice, has_drops: Bool) -> Str {
+  :too_hot         | _     => "It's hot enough to kill rennet. Turn down the heat."
+  :too_cool        | _     => "It's too cool to knit. Turn up the heat."
+  :dead_rennet     | true  => "The heat killed the rennet. Drip in more."
+  :dead_rennet     | false => "The heat killed the rennet, so it may never set."
+  :loosening       | _     => "The heat is loosening the fat. Turn it down."
+  :overcooking     | _     => "The heat dries the pieces, but it's loosening their fat. Lift them soon, or turn it down to 40."
+  :slow_to_set     | _     => "It's slow to set. Drip in more rennet."
+  :may_grow_firmer | _     => "It's weeping already, but may still grow firmer. Wait a little before you cut on."
 }
 
-fn advice(now: Report) -> Text {
-  if now.warning is some(warning) { return words_for(warning, now.drops_left > 0) }
-  if now.is_slow_to_set { return "It's slow to set. Drip in more rennet." }
+// What stands under the heading.
+fn paragraph(now: Report) -> Text {
+  if now.advice() is some(advice) { return words_for(advice, now.drops_left > 0) }
   match now.stage {
     :cool_milk | :milk | :hot_milk =>
       "Specks of protein drift among beads of fat. Press over the pot to drip in rennet."
@@ -24,8 +26,6 @@ fn advice(now: Report) -> Text {
     :knitting => "Sticky specks are joining up, but no web spans the pot yet. Let it rest."
     :soft_set => "The blue chain runs from wall to wall. Cut now, though, and fat will slip out."
     :firm_set => "The web has a good grip on the fat. Draw the knife right through it a few times."
-    :partly_cut if now.may_grow_firmer =>
-      "It's weeping already, but may still grow firmer. Wait a little before you cut on."
     :partly_cut => "It's weeping already. Draw the knife right through."
     :broken => "The web is in pieces and may never set. You can cut it, or lift it as it is. Stirring too long does this."
     :cut => "The pieces tighten and squeeze out whey. Cook them gently to get more out, and lift them when they're dry enough."
@@ -41,7 +41,7 @@ pub view Headline(now: Report) {
     } else {
       <h2>{now.stage.title}</h2>
     }
-    <p>{advice(now)}</p>
+    <p>{paragraph(now)}</p>
   </section>
 }
 

@@ -7,7 +7,7 @@ import ./pot/time
 import ./visiting { Visit }
 
 // The heading, and the advice under it.
-fn reading(visit: Visit) -> (Text, Text) { (visit.heading(), advice(Report(visit.dairy.pot))) }
+fn reading(visit: Visit) -> (Text, Text) { (visit.heading(), paragraph(Report(visit.dairy.pot))) }
 
 const cut_on: (Text, Text) =
   ("Set, and partly cut", "It's weeping already. Draw the knife right through.")
@@ -158,7 +158,7 @@ test "at every tick, she's told to add rennet just if the pot has stalled and sh
     has_stalled = dripped_at is some(then)
       and time.seconds(dairy.pot.tick - then) >= 40
       and now.stage.title is "Turning sticky" | "Knitting"
-    expect (advice(now) == slow_to_set) == (has_stalled and drops_left > 0)
+    expect (paragraph(now) == slow_to_set) == (has_stalled and drops_left > 0)
   }
 }
 

@@ -7,33 +7,41 @@ import ./pot/time
 import ./rules/chain
 import ./rules/ledger { Ledger }
 
-pub table Stage | title: Str {
-  cool_milk     | "Cool milk"
-  milk          | "Warm milk"
-  hot_milk      | "Hot milk"
-  sticky        | "Turning sticky"
-  knitting      | "Knitting"
-  soft_set      | "Set, but soft"
-  firm_set      | "Set and firm"
-  partly_cut    | "Set, and partly cut"
-  broken        | "Broken curd"
-  cut           | "Cut and weeping"
-  lifting       | "Lifting"
-  weighed       | "Weighed"
+// How far a batch has come. A pot that's in pieces may yet set again.
+pub type Phase = plain_milk | curdling | set | in_pieces | in_sieve
+
+pub table Stage | title: Str            | phase: Phase {
+  cool_milk     | "Cool milk"           | :plain_milk
+  milk          | "Warm milk"           | :plain_milk
+  hot_milk      | "Hot milk"            | :plain_milk
+  sticky        | "Turning sticky"      | :curdling
+  knitting      | "Knitting"            | :curdling
+  soft_set      | "Set, but soft"       | :set
+  firm_set      | "Set and firm"        | :set
+  partly_cut    | "Set, and partly cut" | :set
+  broken        | "Broken curd"         | :in_pieces
+  cut           | "Cut and weeping"     | :in_pieces
+  lifting       | "Lifting"             | :in_sieve
+  weighed       | "Weighed"             | :in_sieve
 }
 
-// What the heat is doing wrong, or has done.
-pub type Warning = too_hot | too_cool | dead_rennet | loosening | overcooking
+// What the notebook may say in place of a stage's usual words. The most pressing comes first.
+pub type Advice =
+  | too_hot
+  | too_cool
+  | dead_rennet
+  | loosening
+  | overcooking
+  | slow_to_set
+  | may_grow_firmer
 
 // In tenths of a gram.
 pub data Split { curd: Int, whey: Int, milk: Int }
 
-// `grip` is a percentage.
+// `applicable` has all the advice that applies, in order. `grip` is a percentage.
 pub data Report {
   stage: Stage,
-  warning: Warning?,
-  is_slow_to_set: Bool,
-  may_grow_firmer: Bool,
+  applicable: List<Advice>,
   protein: Split,
   fat: Split,
   drops_left: Int,
@@ -42,9 +50,14 @@ pub data Report {
   cheese: Cheese,
 }
 
-// What the words may change with. The figures can't wait when one of these changes, or a grip that
-// still read 79% would stand under the advice to cut on.
-pub fn Report.milestones(self) -> (Stage, Degrees, Bool) { (@stage, @degrees, @may_grow_firmer) }
+// The advice that's given.
+pub fn Report.advice(self) -> Advice? { @applicable.first() }
+
+// The figures can't wait their turn when one of these changes, or they'd disagree with the words.
+// A grip that still read 79% would stand under the advice to cut on.
+pub fn Report.milestones(self) -> (Stage, Degrees, Bool) {
+  (@stage, @degrees, @applicable.has(:may_grow_firmer))
+}
 
 // A set pot is firm once its grip on the fat reads this many percent.
 const firm_grip = 80
@@ -79,23 +92,24 @@ pub fn stage_of(pot: Pot) -> Stage {
 
 fn grip_percent(pot: Pot) -> Int { (pot.grip() * 100).to_int_clamped(0, 100) }
 
-fn may_grow_firmer(pot: Pot) -> Bool {
-  nicked_at = pot.first_cut_at else return false
-  stage_of(pot) == :partly_cut
-    and grip_percent(pot) < firm_grip
-    and pot.tick - nicked_at < ticks_to_firm_after_nick
-}
-
-fn warning_of(pot: Pot, stage: Stage) -> Warning? {
-  if heat.overheat(pot.heat.degrees()) > 0 {
-    if stage is :soft_set | :firm_set | :partly_cut | :broken { return :loosening }
-    if stage == :cut { return :overcooking }
+fn Advice.applies(self, pot: Pot, stage: Stage) -> Bool {
+  is_still_to_set = stage.phase is :plain_milk | :curdling
+  is_overheated = heat.overheat(pot.heat.degrees()) > 0
+  match self {
+    :too_hot => is_still_to_set and pot.heat.kills_rennet()
+    :too_cool => is_still_to_set and pot.heat.is_too_cool_to_knit()
+    :dead_rennet => is_still_to_set and pot.dripped_at is not none and not pot.rennet.is_alive()
+    :loosening => is_overheated and (stage.phase == :set or stage == :broken)
+    :overcooking => is_overheated and stage == :cut
+    :slow_to_set => stage.phase == :curdling
+      and pot.rennet.drops_left > 0
+      and pot.dripped_at is some(latest)
+      and pot.tick - latest >= ticks_to_stall
+    :may_grow_firmer => stage == :partly_cut
+      and grip_percent(pot) < firm_grip
+      and pot.first_cut_at is some(nicked_at)
+      and pot.tick - nicked_at < ticks_to_firm_after_nick
   }
-
-  if stage is not :cool_milk | :milk | :hot_milk | :sticky | :knitting { return none }
-  if pot.heat.kills_rennet() { return :too_hot }
-  if pot.heat.is_too_cool_to_knit() { return :too_cool }
-  if pot.dripped_at is not none and not pot.rennet.is_alive() { :dead_rennet } else { none }
 }
 
 fn split_of(ledger: Ledger) -> Split {
@@ -127,7 +141,7 @@ pub fn Report.new(pot: Pot) -> Report {
   claim (result.stage == :partly_cut) == (is_called_set and pot.has_been_cut())
 
   // It may grow firmer just while its grip reads below 80%, for thirty seconds from the first nick.
-  claim result.may_grow_firmer
+  claim result.applicable.has(:may_grow_firmer)
     == (result.stage == :partly_cut
       and result.grip < 80
       and pot.first_cut_at is some(then)
@@ -144,7 +158,7 @@ pub fn Report.new(pot: Pot) -> Report {
 
   // It's slow to set just if she'd otherwise be told to wait, she has some left, and her
   // latest drop was at least forty seconds ago.
-  claim result.is_slow_to_set
+  claim result.applicable.has(:slow_to_set)
     == (result.stage is :sticky | :knitting
       and result.drops_left > 0
       and pot.dripped_at is some(then)
@@ -158,26 +172,23 @@ pub fn Report.new(pot: Pot) -> Report {
   claim (result.stage == :cool_milk) == (is_milk and result.degrees < 25)
   claim (result.stage == :hot_milk) == (is_milk and result.degrees >= 50)
 
-  // She's warned of the heat in just these cases.
+  // She's warned of the heat in just these cases, whatever other advice applies.
   spec is_waiting = is_milk or result.stage is :sticky | :knitting
   spec have_all_died = pot.dripped_at is not none
     and pot.rennet.motes.is_empty()
     and every drop in pot.rennet.drops { drop.is_dead }
-  claim (result.warning == Warning.too_hot) == (is_waiting and result.degrees >= 50)
-  claim (result.warning == Warning.too_cool) == (is_waiting and result.degrees < 25)
-  claim (result.warning == Warning.dead_rennet)
+  claim (result.advice() == Advice.too_hot) == (is_waiting and result.degrees >= 50)
+  claim (result.advice() == Advice.too_cool) == (is_waiting and result.degrees < 25)
+  claim (result.advice() == Advice.dead_rennet)
     == (is_waiting and 25 <= result.degrees < 50 and have_all_died)
-  claim (result.warning == Warning.loosening)
+  claim (result.advice() == Advice.loosening)
     == ((is_called_set or result.stage == :broken) and result.degrees > 40)
-  claim (result.warning == Warning.overcooking) == (result.stage == :cut and result.degrees > 40)
+  claim (result.advice() == Advice.overcooking) == (result.stage == :cut and result.degrees > 40)
 
   stage = stage_of(pot)
-  has_waited = pot.dripped_at is some(latest) and pot.tick - latest >= ticks_to_stall
   Report {
     stage,
-    warning: warning_of(pot, stage),
-    is_slow_to_set: stage is :sticky | :knitting and pot.rennet.drops_left > 0 and has_waited,
-    may_grow_firmer: may_grow_firmer(pot),
+    applicable: Advice.all.filter(advice => advice.applies(pot, stage)),
     protein: split_of(pot.protein),
     fat: split_of(pot.fat),
     drops_left: pot.rennet.drops_left,
