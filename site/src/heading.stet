@@ -17,11 +17,14 @@ pub fn Heading.new(dairy: Dairy) -> Heading {
 }
 
 // This is for each frame, and not each tick, so that the two seconds begin when a heading is seen.
-pub fn Heading.follow(edit self, dairy: Dairy, now: Report) {
-  proved require now == Report(dairy.pot)
+// It returns the report that fits the pot now, whether or not that's the one shown.
+pub fn Heading.follow(edit self, dairy: Dairy) -> Report {
   spec pot = dairy.pot
+  spec now = Report(pot)
   spec was = old @report.stage
   spec is_past = pot.has_been_set or (pot.curdled_since is some(then) and pot.tick - then >= 600)
+
+  claim result == now
 
   // Another heading appears just when the two seconds are over, or there's a reason not to wait.
   spec cannot_wait = pot.sieve.is_in_use()
@@ -56,12 +59,16 @@ pub fn Heading.follow(edit self, dairy: Dairy, now: Report) {
     @report.advice() is some(:loosening | :overcooking) or pot.tick - @since < 120
   }
 
-  has_been_read = dairy.pot.tick - @since >= ticks_to_read
-  if dairy.seed == @seed and now.stage == @report.stage {
-    @report = now
-  } else if dairy.seed != @seed or has_been_read or not may_linger(@report.stage, dairy.pot) {
-    self = Heading { report: now, since: dairy.pot.tick, seed: dairy.seed }
+  fitting = Heading(dairy)
+  if fitting.seed != @seed {
+    self = fitting
+  } else if fitting.report.stage == @report.stage {
+    @report = fitting.report
+  } else if fitting.since - @since >= ticks_to_read or not may_linger(@report.stage, dairy.pot) {
+    self = fitting
   }
+
+  fitting.report
 }
 
 // Whether a heading that no longer fits may be left up. News of a new set can wait, but the pot is

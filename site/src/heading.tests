@@ -15,7 +15,7 @@ fn Reader.title(self) -> Str { @heading.report.stage.title }
 fn Reader.frame(edit self, ticks: Int = 1) {
   before = @heading.report.stage
   handling.run_ticks(edit @dairy, ticks)
-  @heading.follow(@dairy, Report(@dairy.pot))
+  _ = @heading.follow(@dairy)
   if @heading.report.stage != before { @seen.push((@title(), @dairy.pot.tick)) }
 }
 

@@ -93,8 +93,7 @@ fn publish_controls(dairy: Dairy) {
 }
 
 fn publish_notebook(dairy: Dairy, edit heading: Heading, ticks_passed: Int) {
-  now = Report(dairy.pot)
-  heading.follow(dairy, now)
+  now = heading.follow(dairy)
   @words = heading.report
 
   are_figures_due = dairy.pot.tick % ticks_between_figures < ticks_passed
