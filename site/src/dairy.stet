@@ -5,6 +5,7 @@ import ./maker { Maker }
 import ./pot/heat
 import ./pot/knitting
 import ./pot/pot { Pot }
+import ./pot/tugging
 
 // `maker` is none while a visitor has the tools. Each new pot has the next `seed`.
 pub type Dairy {
@@ -15,7 +16,7 @@ pub type Dairy {
   pub readonly seed: Int,
 }
   // Whenever the pot can be drawn, each speck that clings to a wall is touching it.
-  claim @pot.has_true_marks()
+  claim @pot.touches_where_it_clings()
   // The cut that's being made keeps up with the specks.
   claim if @hand.wake is some(cut) { cut.specks == @pot.points() }
 
@@ -128,7 +129,7 @@ pub fn Dairy.step(edit self) {
     every bond in old @pot.web.bonds {
       @pot.web.bonds.has(bond)
         or @hand.has_crossed(bond, old @pot.points(), @pot.points())
-        or knitting.tug(bond) returned true
+        or tugging.tug(bond) returned true
     }
   }
 
@@ -137,9 +138,7 @@ pub fn Dairy.step(edit self) {
   claim if old @maker is none
       and not old @hand.is_cutting()
       and (every stroke in old @hand.strokes { stroke.age > 0 }) {
-    every bond in old @pot.web.bonds {
-      @pot.web.bonds.has(bond) or knitting.tug(bond) returned true
-    }
+    every bond in old @pot.web.bonds { @pot.web.bonds.has(bond) or tugging.tug(bond) returned true }
   }
 
   // None that it crosses is left, until the sieve is in.

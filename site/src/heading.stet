@@ -1,6 +1,6 @@
 // Leaves each of the notebook's headings up for long enough to read.
 import ./dairy { Dairy }
-import ./pot/knitting
+import ./pot/clinging
 import ./pot/pot { Pot }
 import ./pot/time
 import ./report { Report, Stage }
@@ -44,8 +44,8 @@ pub fn Heading.follow(edit self, dairy: Dairy) -> Report {
   claim if @report.stage is :soft_set | :firm_set | :partly_cut {
     pot.web.span is some(specks)
       and chain.spans(specks, pot.web.bonds, pot.web.walls)
-      and knitting.touches(pot.specks[specks[0]], :right)
-      and knitting.touches(pot.specks[specks[specks.size - 1]], :left)
+      and clinging.touches(pot.specks[specks[0]], :right)
+      and clinging.touches(pot.specks[specks[specks.size - 1]], :left)
   }
 
   // Nobody is told to wait for a pot that's past knitting, unless it's set and the news is late.

@@ -1,7 +1,7 @@
 // What the page says about the pot.
 import ./cheese { Cheese }
+import ./pot/clinging
 import ./pot/heat { Degrees }
-import ./pot/knitting
 import ./pot/pot { Pot }
 import ./pot/time
 import ./rules/chain
@@ -117,7 +117,7 @@ fn split_of(ledger: Ledger) -> Split {
 }
 
 pub fn Report.new(pot: Pot) -> Report {
-  proved require pot.has_true_marks()
+  proved require pot.touches_where_it_clings()
 
   // The figures for the curd and the whey add up to the 330 g and 360 g that the milk began with.
   claim result.protein.curd + result.protein.whey == 3300 and result.protein.milk == 3300
@@ -130,8 +130,8 @@ pub fn Report.new(pot: Pot) -> Report {
   claim if is_called_set {
     pot.web.span is some(specks)
       and chain.spans(specks, pot.web.bonds, pot.web.walls)
-      and knitting.touches(pot.specks[specks[0]], :right)
-      and knitting.touches(pot.specks[specks[specks.size - 1]], :left)
+      and clinging.touches(pot.specks[specks[0]], :right)
+      and clinging.touches(pot.specks[specks[specks.size - 1]], :left)
   }
 
   // A pot that's set is called set, whatever has happened to it before.

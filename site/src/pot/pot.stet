@@ -8,6 +8,7 @@ import ../rules/wake { Wake }
 import ../rules/web { Web }
 import ./bins { Bins }
 import ./body { Body }
+import ./clinging
 import ./droplets { Droplet }
 import ./fat { Bead }
 import ./flow { Flow }
@@ -18,6 +19,7 @@ import ./rennet { Rennet }
 import ./sieve { Sieve }
 import ./specks { Speck }
 import ./time
+import ./tugging
 import ./vessel
 
 const spoon_radius: F32 = 3
@@ -73,7 +75,7 @@ pub type Pot {
   }
   // What's claimed of tearing and of the search relies on these.
   claim specks.are_in_range(@specks)
-  claim every bond in @web.bonds { knitting.is_sound(bond, @tick) }
+  claim every bond in @web.bonds { tugging.is_sound(bond, @tick) }
   claim @tick >= 0
   // What's claimed of slack curd relies on this.
   claim every bead in @beads { 0 <= bead.grip() <= 1 }
@@ -93,7 +95,7 @@ pub type Pot {
   // Only a tick or the spoon moves a speck.
   claim every pub method except [step, stir] {
     (every index, speck in @specks { identical(speck.body, (old @specks)[index].body) })
-      and if old @has_true_marks() { @has_true_marks() }
+      and if old @touches_where_it_clings() { @touches_where_it_clings() }
   }
   // Only a tick moves anything between the curd and the whey.
   claim every pub method except [step] { @protein == old @protein and @fat == old @fat }
@@ -127,7 +129,9 @@ pub spec fn Record.after_knife(self, broke_a_bond: Bool) -> Record {
 }
 
 // The spoon may shove a clinging speck off its wall, but the next tick makes this true again.
-pub spec fn Pot.has_true_marks(self) -> Bool { knitting.are_true_marks(@web.walls, @specks) }
+pub spec fn Pot.touches_where_it_clings(self) -> Bool {
+  clinging.touch_their_walls(@specks, @web.walls)
+}
 
 // The milk has no live rennet, and none is still at work on a speck.
 pub spec fn Pot.is_inert(self) -> Bool {
@@ -149,7 +153,7 @@ pub spec fn Pot.is_fresh(self) -> Bool {
 }
 
 pub fn Pot.new(seed: Int) -> Pot {
-  claim result.is_fresh() and result.tick == 0 and result.has_true_marks()
+  claim result.is_fresh() and result.tick == 0 and result.touches_where_it_clings()
 
   var rng = random.new(seed)
   var scattered = List<Speck>(), beads = List<Bead>()
@@ -327,23 +331,21 @@ pub fn Pot.step(edit self, cut: Wake? = none) {
   claim if not @sieve.is_in_use() { @heat.follows(old @heat) }
 
   // Whatever the spoon has done, each speck that's left clinging is touching its wall.
-  claim @has_true_marks()
+  claim @touches_where_it_clings()
 
   // In a gentle current it's no higher or lower than it was, so the web can't creep along a wall.
   spec places = (old @specks).map(speck => speck.body.at)
-  claim knitting.have_held_fast(@specks, @web.walls, places, old @web.walls, @flow)
+  claim clinging.have_held_fast(@specks, @web.walls, places, old @web.walls, @flow)
 
   // Ten times a second, any web that spans the pot is declared set.
   claim if @is_search_tick() { @web.is_set() == @web.is_spanned() }
 
   // A tick only breaks a bond that it finds overstretched.
-  claim every bond in old @web.bonds { @web.bonds.has(bond) or knitting.tug(bond) returned true }
+  claim every bond in old @web.bonds { @web.bonds.has(bond) or tugging.tug(bond) returned true }
 
   // Until the sieve is in, it only keeps a bond that it finds isn't.
   claim if not @sieve.is_in_use() {
-    every bond in old @web.bonds {
-      not @web.bonds.has(bond) or knitting.tug(bond) returned false
-    }
+    every bond in old @web.bonds { not @web.bonds.has(bond) or tugging.tug(bond) returned false }
   }
 
   // No bond comes back once it has gone, though its specks may join afresh.
@@ -382,7 +384,7 @@ pub fn Pot.step(edit self, cut: Wake? = none) {
   @raise_sieve()
   @drift()
   nearby = Bins(@specks.map(speck => speck.body.at))
-  overstretched = knitting.pull(@web, edit @specks, @tick)
+  overstretched = tugging.pull(@web, edit @specks, @tick)
   @collide(nearby)
   if not @sieve.is_in_use() {
     @web.tear(overstretched)
@@ -451,8 +453,8 @@ fn Pot.collide(edit self, nearby: Bins) {
 fn Pot.knit(edit self, before: [Vec2], nearby: Bins, cut: Wake?) {
   proved require not @sieve.is_in_use() and before.size == @specks.size
   claim @has_been_set == (old @has_been_set or @web.is_set())
-  claim @has_true_marks() and if @is_search_tick() { @web.is_set() == @web.is_spanned() }
-  claim knitting.have_held_fast(@specks, @web.walls, before, old @web.walls, @flow)
+  claim @touches_where_it_clings() and if @is_search_tick() { @web.is_set() == @web.is_spanned() }
+  claim clinging.have_held_fast(@specks, @web.walls, before, old @web.walls, @flow)
   claim every bond in old @web.bonds { @web.bonds.has(bond) }
   claim if @heat.degrees() < 25 { @web.bonds == old @web.bonds }
   claim specks.are_as_sticky(@specks, old @specks)
@@ -461,7 +463,7 @@ fn Pot.knit(edit self, before: [Vec2], nearby: Bins, cut: Wake?) {
       or (bond.born == @tick and not knitting.is_across(bond, cut, @points()))
   }
 
-  knitting.cling(edit @web, edit @specks, before, @flow)
+  clinging.cling(edit @web, edit @specks, before, @flow)
   overheat = heat.overheat(@heat.degrees())
   for edit bead in @beads { bead.update_grip(@specks, overheat) }
   if @is_turn(1) and not @heat.is_too_cool_to_knit() {
@@ -474,13 +476,13 @@ fn Pot.knit(edit self, before: [Vec2], nearby: Bins, cut: Wake?) {
 
 fn Pot.ripen(edit self, nearby: Bins) {
   claim if @curdled_since is some(since) { since == ((old @curdled_since) else @tick) }
-  claim if old @has_true_marks() { @has_true_marks() }
+  claim if old @touches_where_it_clings() { @touches_where_it_clings() }
   claim @points() == old @points()
   claim every index, speck in @specks { identical(speck.body, (old @specks)[index].body) }
   claim if @heat.degrees() >= 50 and @rennet.motes.is_empty() { @is_inert() }
   claim specks.are_only_renneted(@specks, old @specks, not @rennet.motes.is_empty())
 
-  if @is_turn(3) { knitting.spread_exposure(@web, edit @specks) }
+  if @is_turn(3) { specks.spread_exposure(@web, edit @specks) }
   if @is_turn(4) { @weigh_protein() }
   if @heat.kills_rennet() {
     for edit speck in @specks { speck.has_met_rennet = false }

@@ -1,6 +1,7 @@
 // Specks of protein, and how they drift and jostle.
 import random { Rng }
 import shading { Vec2, mix, smoothstep, vec2 }
+import ../rules/web { Web }
 import ./bins { Bins }
 import ./body { Body }
 import ./flow { Flow }
@@ -64,6 +65,20 @@ pub spec fn are_only_renneted(specks: [Speck], before: [Speck], has_live_motes: 
 pub fn Speck.lay_bare(edit self) { (@exposure, @tightness) = (1, max(@tightness, 0.35)) }
 
 pub fn Speck.is_on_cut(self) -> Bool { @exposure == 1 }
+
+// Whey leaves by the cut faces, so a speck is less exposed for each bond between it and one.
+pub fn spread_exposure(web: Web, edit specks: List<Speck>) {
+  claim if are_in_range(old specks) { are_in_range(specks) }
+  claim if (every speck in old specks { speck.is_slack() }) {
+    every speck in specks { speck.is_slack() }
+  }
+
+  for bond in web.bonds {
+    (a, b) = (specks[bond.a].exposure, specks[bond.b].exposure)
+    specks[bond.a].exposure = max(a, b * 0.93)
+    specks[bond.b].exposure = max(b, a * 0.93)
+  }
+}
 
 pub fn Speck.is_loose(self) -> Bool { @curdled <= 0.5 }
 

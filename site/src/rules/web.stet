@@ -46,7 +46,7 @@ pub fn Web.join(edit self, bond: Bond) {
 pub fn Web.cling(edit self, speck: Size, wall: Wall?) {
   require speck < @walls.size
   claim @walls[speck] == wall and @bonds == old @bonds and @walls.size == old @walls.size
-  claim every other, mark in old @walls { other == speck or @walls[other] == mark }
+  claim every other, was in old @walls { other == speck or @walls[other] == was }
 
   if @walls[speck] == wall { return }
   @walls[speck] = wall

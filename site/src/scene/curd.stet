@@ -4,9 +4,9 @@ import graphics { Frame, RenderPass, Texture }
 import shading {
   Quad, Rgb, Rgba, Vec2, mix, rgb, rgba, saturate, sin, smoothstep, transparent, vec2, vec3,
 }
-import ../pot/knitting
 import ../pot/pot { Pot }
 import ../pot/specks { Speck }
+import ../pot/tugging
 import ../pot/vessel
 import ./camera { View }
 import ./shapes
@@ -67,7 +67,7 @@ pub fn draw_web(edit pass: RenderPass, pot: Pot, view: View) {
   strands = pot.web.bonds.map(bond => Strand {
     from: pot.specks[bond.a].body.at,
     to: pot.specks[bond.b].body.at,
-    age: knitting.strength(bond, pot.tick),
+    age: tugging.strength(bond, pot.tick),
     tightness: pot.specks[bond.a].tightness,
   })
 
