@@ -98,16 +98,17 @@ fn Advice.applies(self, pot: Pot, stage: Stage) -> Bool {
   match self {
     :too_hot => is_still_to_set and pot.heat.kills_rennet()
     :too_cool => is_still_to_set and pot.heat.is_too_cool_to_knit()
-    :dead_rennet => is_still_to_set and pot.dripped_at is not none and not pot.rennet.is_alive()
+    :dead_rennet =>
+      is_still_to_set and pot.rennet.dripped_at is not none and not pot.rennet.is_alive()
     :loosening => is_overheated and (stage.phase == :set or stage == :broken)
     :overcooking => is_overheated and stage == :cut
     :slow_to_set => stage.phase == :curdling
       and pot.rennet.drops_left > 0
-      and pot.dripped_at is some(latest)
+      and pot.rennet.dripped_at is some(latest)
       and pot.tick - latest >= ticks_to_stall
     :may_grow_firmer => stage == :partly_cut
       and grip_percent(pot) < firm_grip
-      and pot.first_cut_at is some(nicked_at)
+      and pot.memory.first_cut_at is some(nicked_at)
       and pot.tick - nicked_at < ticks_to_firm_after_nick
   }
 }
@@ -144,11 +145,12 @@ pub fn Report.new(pot: Pot) -> Report {
   claim result.applicable.has(:may_grow_firmer)
     == (result.stage == :partly_cut
       and result.grip < 80
-      and pot.first_cut_at is some(then)
+      and pot.memory.first_cut_at is some(then)
       and pot.tick - then < 1800)
 
   // Nobody is told to wait for the set of a pot that has had one, or been curdled for ten seconds.
-  spec is_past = pot.has_been_set or (pot.curdled_since is some(since) and pot.tick - since >= 600)
+  spec is_past =
+    pot.memory.has_been_set or (pot.memory.curdled_since is some(since) and pot.tick - since >= 600)
   claim if is_past { result.stage is not :sticky | :knitting }
 
   // Such a pot is called cut or broken while it's neither set nor in the sieve. No other is broken.
@@ -161,7 +163,7 @@ pub fn Report.new(pot: Pot) -> Report {
   claim result.applicable.has(:slow_to_set)
     == (result.stage is :sticky | :knitting
       and result.drops_left > 0
-      and pot.dripped_at is some(then)
+      and pot.rennet.dripped_at is some(then)
       and pot.tick - then >= 2400)
 
   // The temperature is rounded down, and milk that has had no live rennet is headed by that figure.
@@ -174,7 +176,7 @@ pub fn Report.new(pot: Pot) -> Report {
 
   // She's warned of the heat in just these cases, whatever other advice applies.
   spec is_waiting = is_milk or result.stage is :sticky | :knitting
-  spec have_all_died = pot.dripped_at is not none
+  spec have_all_died = pot.rennet.dripped_at is not none
     and pot.rennet.motes.is_empty()
     and every drop in pot.rennet.drops { drop.is_dead }
   claim (result.advice() == Advice.too_hot) == (is_waiting and result.degrees >= 50)

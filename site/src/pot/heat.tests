@@ -63,7 +63,7 @@ fn ticks_to_set(degrees: Degrees) -> Int {
   var total = 0
   for seed in 1..=8 {
     var pot = making.stirred(seed, degrees: degrees)
-    dripped_at = pot.dripped_at else panic("it had no rennet")
+    dripped_at = pot.rennet.dripped_at else panic("it had no rennet")
     while not pot.web.is_set() and pot.tick < 6000 { pot.step() }
     expect pot.web.is_set()
     total += pot.tick - dripped_at

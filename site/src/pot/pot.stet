@@ -14,6 +14,7 @@ import ./fat { Bead }
 import ./flow { Flow }
 import ./heat { Degrees, Heat, Trend }
 import ./knitting
+import ./memory { Memory }
 import ./pieces { Pieces }
 import ./rennet { Rennet }
 import ./sieve { Sieve }
@@ -25,13 +26,7 @@ import ./vessel
 const spoon_radius: F32 = 3
 const fastest_stir: F32 = 35
 
-// A pot is past knitting once this much of its protein has been in the curd for this long.
-const curdled_percent = 95
-const ticks_to_knit = 10 * time.ticks_per_second
-
-// A speck or a bead has the same number here as in its ledger. `curdled_since` is the tick since
-// which nearly all of the protein has stayed in the curd, `dripped_at` is the latest drop's, and
-// `first_cut_at` is the one at which the knife first broke a bond.
+// A speck or a bead has the same number here as in its ledger.
 pub type Pot {
   pub readonly specks: List<Speck>,
   pub readonly beads: List<Bead>,
@@ -44,10 +39,7 @@ pub type Pot {
   pub readonly droplets: List<Droplet> = [],
   pub readonly sieve: Sieve = Sieve(),
   pub readonly tick: Int = 0,
-  pub readonly has_been_set: Bool = false,
-  pub readonly first_cut_at: Int? = none,
-  pub readonly curdled_since: Int? = none,
-  pub readonly dripped_at: Int? = none,
+  pub readonly memory: Memory = Memory(),
   rng: Rng,
 }
   // Whatever is done to the pot, the curd and the whey hold 330 g of protein and 360 g of fat.
@@ -61,9 +53,9 @@ pub type Pot {
   // The fat that's counted in the curd is just the fat that's trapped.
   claim every index, bead in @beads { (@fat.portions[index].place == :curd) == bead.is_trapped() }
   // No set goes unnoticed, however brief.
-  claim if @web.is_set() { @has_been_set }
+  claim if @web.is_set() { @memory.has_been_set }
   // The clock runs just while the curd holds at least 95% of the protein, which is 313.5 g.
-  claim (@curdled_since is not none) == (@protein.in_curd >= 3135)
+  claim (@memory.curdled_since is not none) == (@protein.in_curd >= 3135)
   // Nothing clings to a wall once the sieve is in.
   claim if @sieve.is_in_use() {
     every wall in @web.walls { wall is none }
@@ -81,11 +73,12 @@ pub type Pot {
   claim every bead in @beads { 0 <= bead.grip() <= 1 }
   // Only a tick or the knife changes the bonds, or what the pot remembers.
   claim every pub method except [step, cut, cut_passing] {
-    @web.bonds == old @web.bonds and @record() == old @record()
+    @web.bonds == old @web.bonds and @memory == old @memory
   }
+  claim every pub method except [step] { @tick == old @tick }
   // Only the dropper spends rennet, or changes the time of the latest drop.
   claim every pub method except [drip] {
-    @rennet.drops_left == old @rennet.drops_left and @dripped_at == old @dripped_at
+    @rennet.drops_left == old @rennet.drops_left and @rennet.dripped_at == old @rennet.dripped_at
   }
   // Only a tick makes a speck stickier, or lets rennet into the milk.
   claim every pub method except [step] {
@@ -111,23 +104,6 @@ pub type Pot {
   // Nothing but lifting sends the sieve in.
   claim every pub method except [lift] { @sieve.is_in_use() == old @sieve.is_in_use() }
 
-// What the pot remembers of this batch, and the tick by which its time in curd is measured.
-pub spec data Record { has_been_set: Bool, first_cut_at: Int?, curdled_since: Int?, tick: Int }
-
-pub spec fn Pot.record(self) -> Record {
-  Record {
-    has_been_set: @has_been_set,
-    first_cut_at: @first_cut_at,
-    curdled_since: @curdled_since,
-    tick: @tick,
-  }
-}
-
-// The knife's first broken bond is noted, and nothing else changes.
-pub spec fn Record.after_knife(self, broke_a_bond: Bool) -> Record {
-  if broke_a_bond and @first_cut_at is none { Record { ..self, first_cut_at: @tick } } else { self }
-}
-
 // The spoon may shove a clinging speck off its wall, but the next tick makes this true again.
 pub spec fn Pot.touches_where_it_clings(self) -> Bool {
   clinging.touch_their_walls(@specks, @web.walls)
@@ -145,10 +121,10 @@ pub spec fn Pot.is_search_tick(self) -> Bool { @tick % (time.ticks_per_second / 
 pub spec fn Pot.is_fresh(self) -> Bool {
   @web.bonds.is_empty()
     and not @sieve.is_in_use()
-    and not @has_been_set
+    and not @memory.has_been_set
     and not @has_been_cut()
-    and @curdled_since is none
-    and @dripped_at is none
+    and @memory.curdled_since is none
+    and @rennet.dripped_at is none
     and (@heat.dial, @heat.steps, @heat.hottest) == (32, 32 * 120, 32)
 }
 
@@ -171,13 +147,12 @@ pub fn Pot.new(seed: Int) -> Pot {
 
 pub fn Pot.drip(edit self, hand: Vec2) {
   claim if @rennet.drops_left < old @rennet.drops_left {
-    @dripped_at == @tick
+    @rennet.dripped_at == @tick
   } else {
-    @dripped_at == old @dripped_at
+    @rennet.dripped_at == old @rennet.dripped_at
   }
 
-  if @rennet.drops_left > 0 { @dripped_at = @tick }
-  @rennet.drip(hand)
+  @rennet.drip(hand, @tick)
 }
 
 pub fn Pot.turn_dial(edit self, to: Degrees) {
@@ -232,7 +207,7 @@ pub fn Pot.cut(edit self, from: Vec2, to: Vec2) {
     @web.bonds.has(bond) == (@sieve.is_in_use() or not is_in_path(bond, from, to, old @points()))
   }
 
-  claim @record() == (old @record()).after_knife(@web.bonds.size < old @web.bonds.size)
+  claim @memory == (old @memory).after_knife(@web.bonds.size < old @web.bonds.size, @tick)
   claim @points() == old @points()
 
   if @sieve.is_in_use() { return }
@@ -264,7 +239,7 @@ pub fn Pot.cut_passing(edit self, tip: Vec2, before: [Point]) {
         or not drifts_over(bond, tip, before, old @points()))
   }
 
-  claim @record() == (old @record()).after_knife(@web.bonds.size < old @web.bonds.size)
+  claim @memory == (old @memory).after_knife(@web.bonds.size < old @web.bonds.size, @tick)
   claim @points() == old @points()
   claim @web.is_set() == (old @web.is_set() and @web.is_spanned())
   claim if @web.is_spanned() { old @web.is_spanned() }
@@ -281,14 +256,14 @@ pub fn Pot.cut_passing(edit self, tip: Vec2, before: [Point]) {
   )
   @web.tear(broken)
 
-  // The record's proof is slow to find without this.
+  // The memory's proof is slow to find without this.
   prove broken.is_empty() == (@web.bonds.size == old @web.bonds.size)
   @lay_bare(broken)
 }
 
 // The bonds that the knife has broken leave cut faces.
 fn Pot.lay_bare(edit self, broken: [Bond]) {
-  if not broken.is_empty() { @first_cut_at = @first_cut_at else @tick }
+  if not broken.is_empty() { @memory.note_cut(@tick) }
   for bond in broken {
     @specks[bond.a].lay_bare()
     @specks[bond.b].lay_bare()
@@ -314,18 +289,16 @@ pub fn Pot.trend(self) -> Trend {
 // How well the web grips the fat, from 0 to 1.
 pub fn Pot.grip(self) -> F32 { @beads.sum(bead => bead.grip()) / F32(@beads.size) }
 
-pub fn Pot.has_been_cut(self) -> Bool { @first_cut_at is not none }
+pub fn Pot.has_been_cut(self) -> Bool { @memory.first_cut_at is not none }
 
 // Whether it's too late to promise a set, though one may still come.
-pub fn Pot.is_past_knitting(self) -> Bool {
-  @has_been_set or (@curdled_since is some(since) and @tick - since >= ticks_to_knit)
-}
+pub fn Pot.is_past_knitting(self) -> Bool { @memory.is_past_knitting(@tick) }
 
 // Moves everything on by one tick. `cut` is the one that the knife is making, if it's pressed.
 pub fn Pot.step(edit self, cut: Wake? = none) {
-  claim @tick == old @tick + 1 and @first_cut_at == old @first_cut_at
-  claim @has_been_set == (old @has_been_set or @web.is_set())
-  claim if @curdled_since is some(since) { since == ((old @curdled_since) else @tick) }
+  claim @tick == old @tick + 1 and @memory.first_cut_at == old @memory.first_cut_at
+  claim @memory.has_been_set == (old @memory.has_been_set or @web.is_set())
+  claim if @memory.curdled_since is some(since) { since == ((old @memory.curdled_since) else @tick) }
 
   // Until the sieve is in, the temperature follows the dial.
   claim if not @sieve.is_in_use() { @heat.follows(old @heat) }
@@ -452,7 +425,7 @@ fn Pot.collide(edit self, nearby: Bins) {
 // `before` has the specks' places at the start of the tick.
 fn Pot.knit(edit self, before: [Vec2], nearby: Bins, cut: Wake?) {
   proved require not @sieve.is_in_use() and before.size == @specks.size
-  claim @has_been_set == (old @has_been_set or @web.is_set())
+  claim @memory.has_been_set == (old @memory.has_been_set or @web.is_set())
   claim @touches_where_it_clings() and if @is_search_tick() { @web.is_set() == @web.is_spanned() }
   claim clinging.have_held_fast(@specks, @web.walls, before, old @web.walls, @flow)
   claim every bond in old @web.bonds { @web.bonds.has(bond) }
@@ -471,11 +444,11 @@ fn Pot.knit(edit self, before: [Vec2], nearby: Bins, cut: Wake?) {
   }
 
   if @is_turn(2) { @web.test_the_set() }
-  if @web.is_set() { @has_been_set = true }
+  if @web.is_set() { @memory.note_set() }
 }
 
 fn Pot.ripen(edit self, nearby: Bins) {
-  claim if @curdled_since is some(since) { since == ((old @curdled_since) else @tick) }
+  claim if @memory.curdled_since is some(since) { since == ((old @memory.curdled_since) else @tick) }
   claim if old @touches_where_it_clings() { @touches_where_it_clings() }
   claim @points() == old @points()
   claim every index, speck in @specks { identical(speck.body, (old @specks)[index].body) }
@@ -513,8 +486,7 @@ fn Pot.weigh_protein(edit self) {
     @protein.put(speck, if is_curd { :curd } else { :whey })
   }
 
-  is_curdled = @protein.in_curd * 100 >= @protein.in_milk * curdled_percent
-  @curdled_since = if is_curdled { @curdled_since else @tick } else { none }
+  @memory.note_curd(@protein, @tick)
 }
 
 fn Pot.shed_whey(edit self, nearby: Bins) {

@@ -18,9 +18,11 @@ pub const reach: F32 = 0.9
 
 pub data Drop { at: Vec2, speed: F32 = 0, motes: Int = motes_per_drop, is_dead: Bool = false }
 
-// `motes` has just the live ones. `has_had_live_motes` stays true after they've died.
+// `dripped_at` is the latest drop's tick. `motes` has just the live ones, and `has_had_live_motes`
+// stays true after they've died.
 pub type Rennet {
   pub readonly drops_left: Size = drops_per_batch,
+  pub readonly dripped_at: Int? = none,
   pub readonly drops: List<Drop> = [],
   pub readonly motes: List<Body> = [],
   pub readonly dead_motes: List<Body> = [],
@@ -35,9 +37,10 @@ pub fn dropper_tip(hand: Vec2) -> Vec2 {
   vec2(clamp(hand.x, 2, vessel.width - 2), clamp(hand.y, -10, -6))
 }
 
-pub fn Rennet.drip(edit self, hand: Vec2) {
+pub fn Rennet.drip(edit self, hand: Vec2, tick: Int) {
   if @drops_left == 0 { return }
   @drops_left -= 1
+  @dripped_at = tick
   @drops.push(Drop { at: dropper_tip(hand) })
 }
 
