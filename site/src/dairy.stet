@@ -31,7 +31,9 @@ pub fn Dairy.perform(edit self, act: Act) {
 
   // No other act changes a bond, or what the pot remembers. The knife cuts as the ticks go by.
   claim if not brings_milk {
-    @pot.web.bonds == old @pot.web.bonds and @pot.memory == old @pot.memory and @pot.tick == old @pot.tick
+    @pot.web.bonds == old @pot.web.bonds
+      and @pot.memory == old @pot.memory
+      and @pot.tick == old @pot.tick
   }
 
   claim if not brings_milk {

@@ -22,7 +22,8 @@ pub fn Heading.follow(edit self, dairy: Dairy) -> Report {
   spec pot = dairy.pot
   spec now = Report(pot)
   spec was = old @report.stage
-  spec is_past = pot.memory.has_been_set or (pot.memory.curdled_since is some(then) and pot.tick - then >= 600)
+  spec is_past =
+    pot.memory.has_been_set or (pot.memory.curdled_since is some(then) and pot.tick - then >= 600)
 
   claim result == now
 

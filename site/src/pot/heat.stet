@@ -5,6 +5,9 @@ import ./time
 pub const lowest = 20
 pub const highest = 60
 pub const usual = 32
+const coolest_to_knit = 25
+const hottest_to_grip = 40
+const scalding = 50
 
 pub type Degrees = Int where lowest <= it <= highest
 
@@ -12,7 +15,7 @@ pub type Degrees = Int where lowest <= it <= highest
 const steps_per_degree = 2 * time.ticks_per_second
 
 // By how many degrees this is too hot for the web to keep its grip on the fat.
-pub fn overheat(degrees: Degrees) -> Int { max(degrees - 40, 0) }
+pub fn overheat(degrees: Degrees) -> Int { max(degrees - hottest_to_grip, 0) }
 
 pub type Trend = warming | holding | cooling
 
@@ -35,8 +38,8 @@ pub fn Heat.degrees(self) -> Degrees {
   @steps / steps_per_degree
 }
 
-pub fn Heat.is_too_cool_to_knit(self) -> Bool { @degrees() < 25 }
-pub fn Heat.kills_rennet(self) -> Bool { @degrees() >= 50 }
+pub fn Heat.is_too_cool_to_knit(self) -> Bool { @degrees() < coolest_to_knit }
+pub fn Heat.kills_rennet(self) -> Bool { @degrees() >= scalding }
 
 // How many times as fast specks turn sticky as they do at 32.
 pub fn Heat.rennet_pace(self) -> F32 { (F32(@degrees()) / usual).powi(4) }

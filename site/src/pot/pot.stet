@@ -298,7 +298,9 @@ pub fn Pot.is_past_knitting(self) -> Bool { @memory.is_past_knitting(@tick) }
 pub fn Pot.step(edit self, cut: Wake? = none) {
   claim @tick == old @tick + 1 and @memory.first_cut_at == old @memory.first_cut_at
   claim @memory.has_been_set == (old @memory.has_been_set or @web.is_set())
-  claim if @memory.curdled_since is some(since) { since == ((old @memory.curdled_since) else @tick) }
+  claim if @memory.curdled_since is some(since) {
+    since == ((old @memory.curdled_since) else @tick)
+  }
 
   // Until the sieve is in, the temperature follows the dial.
   claim if not @sieve.is_in_use() { @heat.follows(old @heat) }
@@ -353,23 +355,41 @@ pub fn Pot.step(edit self, cut: Wake? = none) {
 
   before = @specks.map(speck => speck.body.at)
   @tick += 1
+  job = job_at(@tick)
   if not @sieve.is_in_use() { @heat.step() }
+
+  // Everything moves.
   @raise_sieve()
   @drift()
   nearby = Bins(@specks.map(speck => speck.body.at))
   overstretched = tugging.pull(@web, edit @specks, @tick)
   @collide(nearby)
+
+  // The web changes, until the sieve is in.
   if not @sieve.is_in_use() {
     @web.tear(overstretched)
-    @knit(before, nearby, cut)
+    clinging.cling(edit @web, edit @specks, before, @flow)
+    @update_grips()
+    if job == :knit { @knit(nearby, cut) }
+    if job == :search { @search_for_set() }
   }
 
-  if not @sieve.has_drained() { @ripen(nearby) }
-  if @is_turn(0) { @shed_whey(nearby) }
+  // The curd changes, until it has drained.
+  if not @sieve.has_drained() {
+    if job == :spread_exposure { specks.spread_exposure(@web, edit @specks) }
+    if job == :weigh_protein { @weigh_protein() }
+    @ripen(nearby)
+    @update_holds(nearby)
+  }
+
+  if job == :shed_whey { @shed_whey(nearby) }
 }
 
-// The slower jobs take turns, so that no tick is much longer than the rest.
-fn Pot.is_turn(self, turn: Int) -> Bool { @tick % 6 == turn }
+// The slower jobs take turns in this order, so that no tick is much longer than the others. Each
+// comes round ten times a second.
+type Job = shed_whey | knit | search | spread_exposure | weigh_protein | rest
+
+fn job_at(tick: Int) -> Job { Job.all[tick % Job.all.size] }
 
 // The whey among the curd mostly rises with it. Otherwise its drag would flatten the pieces.
 fn Pot.raise_sieve(edit self) {
@@ -422,54 +442,58 @@ fn Pot.collide(edit self, nearby: Bins) {
   }
 }
 
-// `before` has the specks' places at the start of the tick.
-fn Pot.knit(edit self, before: [Vec2], nearby: Bins, cut: Wake?) {
-  proved require not @sieve.is_in_use() and before.size == @specks.size
-  claim @memory.has_been_set == (old @memory.has_been_set or @web.is_set())
-  claim @touches_where_it_clings() and if @is_search_tick() { @web.is_set() == @web.is_spanned() }
-  claim clinging.have_held_fast(@specks, @web.walls, before, old @web.walls, @flow)
+fn Pot.update_grips(edit self) {
+  overheat = heat.overheat(@heat.degrees())
+  for edit bead in @beads { bead.update_grip(@specks, overheat) }
+}
+
+fn Pot.knit(edit self, nearby: Bins, cut: Wake?) {
+  proved require not @sieve.is_in_use()
   claim every bond in old @web.bonds { @web.bonds.has(bond) }
   claim if @heat.degrees() < 25 { @web.bonds == old @web.bonds }
-  claim specks.are_as_sticky(@specks, old @specks)
+  claim @web.walls == old @web.walls
   claim every bond in @web.bonds {
     (old @web.bonds).has(bond)
       or (bond.born == @tick and not knitting.is_across(bond, cut, @points()))
   }
 
-  clinging.cling(edit @web, edit @specks, before, @flow)
-  overheat = heat.overheat(@heat.degrees())
-  for edit bead in @beads { bead.update_grip(@specks, overheat) }
-  if @is_turn(1) and not @heat.is_too_cool_to_knit() {
-    knitting.knit(edit @web, @specks, @points(), nearby, cut, @tick, edit @rng)
-  }
+  if @heat.is_too_cool_to_knit() { return }
+  knitting.knit(edit @web, @specks, @points(), nearby, cut, @tick, edit @rng)
+}
 
-  if @is_turn(2) { @web.test_the_set() }
+fn Pot.search_for_set(edit self) {
+  claim @web.is_set() == @web.is_spanned()
+  claim @memory.has_been_set == (old @memory.has_been_set or @web.is_set())
+
+  @web.test_the_set()
   if @web.is_set() { @memory.note_set() }
 }
 
+fn Pot.weigh_protein(edit self) {
+  claim if @memory.curdled_since is some(since) {
+    since == ((old @memory.curdled_since) else @tick)
+  }
+
+  Pieces(@web.bonds, @specks).label(edit @specks)
+  for speck, is_curd in pieces.find_curd(@specks) {
+    @protein.put(speck, if is_curd { :curd } else { :whey })
+  }
+
+  @memory.note_curd(@protein, @tick)
+}
+
+// Specks turn sticky, curdle and tighten.
 fn Pot.ripen(edit self, nearby: Bins) {
-  claim if @memory.curdled_since is some(since) { since == ((old @memory.curdled_since) else @tick) }
   claim if old @touches_where_it_clings() { @touches_where_it_clings() }
   claim @points() == old @points()
   claim every index, speck in @specks { identical(speck.body, (old @specks)[index].body) }
   claim if @heat.degrees() >= 50 and @rennet.motes.is_empty() { @is_inert() }
   claim specks.are_only_renneted(@specks, old @specks, not @rennet.motes.is_empty())
 
-  if @is_turn(3) { specks.spread_exposure(@web, edit @specks) }
-  if @is_turn(4) { @weigh_protein() }
-  if @heat.kills_rennet() {
-    for edit speck in @specks { speck.has_met_rennet = false }
-  }
-
-  @rennet.touch(edit @specks, nearby)
+  @rennet.touch(edit @specks, nearby, @heat.kills_rennet())
   (rennet_pace, cooking) = (@heat.rennet_pace(), @cooking())
   for index, edit speck in @specks {
     speck.ripen(@protein.is_in_curd(index), @sieve, rennet_pace, cooking)
-  }
-
-  for index, edit bead in @beads {
-    bead.update_hold(@specks, @protein, nearby, @sieve)
-    @fat.put(index, if bead.is_trapped() { :curd } else { :whey })
   }
 }
 
@@ -480,13 +504,12 @@ fn Pot.cooking(self) -> F32 {
   if @has_been_cut() and not @sieve.is_in_use() { @heat.cooking() } else { 0 }
 }
 
-fn Pot.weigh_protein(edit self) {
-  Pieces(@web.bonds, @specks).label(edit @specks)
-  for speck, is_curd in pieces.find_curd(@specks) {
-    @protein.put(speck, if is_curd { :curd } else { :whey })
+// The curd catches beads and loses them, and the ledger follows.
+fn Pot.update_holds(edit self, nearby: Bins) {
+  for index, edit bead in @beads {
+    bead.update_hold(@specks, @protein, nearby, @sieve)
+    @fat.put(index, if bead.is_trapped() { :curd } else { :whey })
   }
-
-  @memory.note_curd(@protein, @tick)
 }
 
 fn Pot.shed_whey(edit self, nearby: Bins) {

@@ -91,7 +91,12 @@ fn scatter(edit motes: List<Body>, flow: Flow, edit rng: Rng) {
   }
 }
 
-pub fn Rennet.touch(self, edit protein: List<Speck>, nearby: Bins) {
+// Live motes get to work on the specks that they meet. Scalding kills what was already at work.
+pub fn Rennet.touch(self, edit protein: List<Speck>, nearby: Bins, is_scalding: Bool) {
+  if is_scalding {
+    for edit speck in protein { speck.has_met_rennet = false }
+  }
+
   for mote in @motes {
     nearby.each_near(mote.at, reach, speck => { protein[speck].has_met_rennet = true })
   }
