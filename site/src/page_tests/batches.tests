@@ -5,7 +5,7 @@ import ./looking {
   look_after,
 }
 import ./playing
-import ./reading { batch_cells, gauge, heading, headline, thought }
+import ./reading { batch_cells, gauge, grip_of, heading, headline, thought }
 
 with test_tabs
 
@@ -61,6 +61,23 @@ fn expect_a_full_sieve(tab: BrowserTab) {
   expect heading(tab) == "{cheese}, {grams}" and hottest == "32 °C"
   expect 950.0 < (grams_after("", grams) else 0.0) < 1200.0
   expect fat_kept == "{(fat.0 / 3.6 + 0.001).floor().to_fixed(0)}%"
+}
+
+test "the first cheese in README.md turns out as it says" {
+  set_time_limit(15m)
+  tab = playing.open_to_look()
+  expect heading(tab) == "Warm milk"
+  playing.drip_across(tab)
+  expect gauge(tab, "Drops left") == "0"
+  playing.stir(tab)
+  wait(20s)
+  expect test_tabs.becomes_true(20s, () => heading(tab) == "Set and firm" and grip_of(tab) >= 90)
+
+  playing.cut_three_times(tab)
+  expect heading(tab) == "Cut and weeping"
+  wait(20s)
+  lift_and_wait(tab, 12s)
+  expect 1000.0 < (grams_after("Gouda, ", heading(tab)) else 0.0) < 1200.0
 }
 
 test "a batch is made by hand" {

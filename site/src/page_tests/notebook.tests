@@ -1,7 +1,7 @@
 // The notebook's headings and advice, and when they appear.
 import test_tabs { BrowserTab, wait }
 import ./playing
-import ./reading { gauge, heading, headline, heat_of }
+import ./reading { gauge, grip_of, heading, headline, heat_of }
 
 with test_tabs
 
@@ -16,10 +16,6 @@ const turning_sticky: List<Text> = [
 ]
 
 const hot_milk: List<Text> = ["Hot milk", "It's hot enough to kill rennet. Turn down the heat."]
-
-fn grip_of(tab: BrowserTab) -> Int {
-  gauge(tab, "Grip on fat").replace("%", "").to_int() else panic("the grip should be a percentage")
-}
 
 // Reads the notebook after each of `open_to_read`'s frames, which are 50ms apart.
 fn expect_to_stay(tab: BrowserTab, words: List<Text>, time: Duration) {

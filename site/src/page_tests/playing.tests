@@ -91,9 +91,13 @@ pub fn stir(tab: BrowserTab) {
   )
 }
 
-// Cuts the curd into eight blocks, and takes the knife away.
-pub fn dice(tab: BrowserTab) {
+pub fn cut_three_times(tab: BrowserTab) {
   tab.click("Cut")
   for x in [16.5, 33.0, 49.5] { drag(tab, [(x, -5.0), (x, 35.0)]) }
+}
+
+// Cuts the curd into eight blocks, and takes the knife away.
+pub fn dice(tab: BrowserTab) {
+  cut_three_times(tab)
   drag(tab, [(-2.0, 16.0), (70.0, 16.0)])
 }

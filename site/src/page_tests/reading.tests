@@ -22,6 +22,10 @@ pub fn gauge(tab: BrowserTab, label: Str) -> Text {
   panic("there should be a gauge for {label}")
 }
 
+pub fn grip_of(tab: BrowserTab) -> Int {
+  gauge(tab, "Grip on fat").replace("%", "").to_int() else panic("the grip should be a percentage")
+}
+
 // The dial, and the pot's temperature.
 pub fn heat_of(tab: BrowserTab) -> (Text, Text) { (tab.value("Heat"), gauge(tab, "Temperature")) }
 
